@@ -1,0 +1,3 @@
+// A boundary file from which any region can be drawn at any detail.
+
+pub module
