@@ -1,0 +1,107 @@
+// Cuts the districts' outlines at their junctions, and keeps one copy of each border.
+
+import ./junctions { Paths }
+import ./shapes { District, Point, Ring }
+
+// Why a map can't be packed.
+pub type BadMap = too_few_points(district: Text, ring: Size) | too_many_points
+
+BadMap is Shown {
+  fn text(self) -> Text {
+    match self {
+      :too_few_points(district, ring) => "ring {ring} of {district} has fewer than three points"
+      :too_many_points => "the map has more than {junctions.max_points} points"
+    }
+  }
+}
+
+// One ring's use of a border.
+pub data Side { border: Size, is_reversed: Bool }
+
+// A ring, as the borders that it follows. The last two fields restore it exactly as it was given.
+pub data Circuit {
+  sides: List<Side>,
+  is_hole: Bool,
+
+  // How many points came before the first side, not counting repeats.
+  lead: Size,
+
+  // The positions in the original, in order, of points that only repeat a neighbor.
+  repeats: List<Size>,
+}
+
+// Each border runs from one junction to the next, and includes both.
+pub data Network { borders: List<List<Point>>, districts: List<List<Circuit>> }
+
+pub fn cut(districts: [District]) -> Network fails BadMap {
+  var paths = Paths {}, circuits = List<List<Circuit>>()
+  paths.points.reserve(districts.sum(district => district.rings.sum(ring => ring.points.size)))
+  for district in districts {
+    circuits.push(List.filled_by(district.rings.size, number => {
+      ring = district.rings[number]
+      repeats = add_path(edit paths, ring)
+      if ring.points.size - repeats.size < 3 { fail BadMap.too_few_points(district.name, number) }
+      Circuit { sides: [], is_hole: ring.is_hole, lead: 0, repeats }
+    }))
+  }
+
+  if paths.points.size > junctions.max_points { fail :too_many_points }
+  is_junction = junctions.find(paths)
+
+  var cutter = Cutter {}, number = 0
+  for edit district in circuits {
+    for edit circuit in district {
+      (start, end) = (paths.bounds[number], paths.bounds[number + 1])
+      cutter.cut_ring(paths.points[start..end], is_junction[start..end], edit circuit)
+      number += 1
+    }
+  }
+
+  Network { borders: take cutter.borders, districts: circuits }
+}
+
+// Adds the ring without its repeats, and returns their positions. A repeat is the same as the point
+// before it, or closes the ring by returning to its first point, as GeoJSON does.
+fn add_path(edit paths: Paths, ring: Ring) -> List<Size> {
+  var end = ring.points.size, repeats = List<Size>()
+  while end > 1 and ring.points[end - 1] == ring.points[0] { end -= 1 }
+  for at, point in ring.points {
+    if at >= end or (at > 0 and point == ring.points[at - 1]) {
+      repeats.push(at)
+    } else {
+      paths.points.push(point)
+    }
+  }
+
+  paths.bounds.push(paths.points.size)
+  repeats
+}
+
+// The first step from a junction decides the whole border, so that's what `by_first_step` is keyed
+// by. It has an entry for each end.
+type Cutter { borders: List<List<Point>> = [], by_first_step: Map<(Point, Point), Side> = Map() }
+
+fn Cutter.cut_ring(edit self, points: [Point], is_junction: [Bool], edit circuit: Circuit) {
+  lead = is_junction.find(true) else panic("every ring has a junction")
+  circuit.lead = lead
+
+  var start = lead
+  for end in lead + 1..points.size {
+    if not is_junction[end] { continue }
+    circuit.sides.push(@side_along(points[start..end + 1]))
+    start = end
+  }
+
+  circuit.sides.push(@side_along(points[start..].list() + points[..lead + 1].list()))
+}
+
+// Returns the side that follows `path`, and adds the border if it's new.
+fn Cutter.side_along(edit self, path: [Point]) -> Side {
+  if @by_first_step.get((path[0], path[1])) is some(side) { return side }
+
+  border = @borders.size
+  @borders.push(path.list())
+  @by_first_step[(path[path.size - 1], path[path.size - 2])] = Side { border, is_reversed: true }
+  @by_first_step[(path[0], path[1])] = Side { border, is_reversed: false }
+  Side { border, is_reversed: false }
+}

@@ -1,0 +1,60 @@
+import ./samples { Scribbles, district, enclave, path, scribbled, twins }
+
+test "neighbors share one copy of their border" {
+  network = cut(twins())
+  expect network.borders == [
+    path([100, 0, 130, 40, 112, 70, 100, 100]),
+    path([100, 100, 0, 100, 0, 0, 100, 0]),
+    path([100, 0, 200, 0, 200, 100, 100, 100]),
+  ]
+
+  expect network.districts[1][0].sides
+    == [Side { border: 0, is_reversed: true }, Side { border: 2, is_reversed: false }]
+}
+
+test "an enclave shares its border with the hole around it" {
+  network = cut(enclave())
+  expect network.borders.size == 2
+  expect network.districts[0][1].sides == [Side { border: 1, is_reversed: false }]
+  expect network.districts[1][0].sides == [Side { border: 1, is_reversed: true }]
+}
+
+test "repeated points are set aside, and don't become junctions" {
+  network = cut([district("A", [9, 0, 9, 9, 9, 9, 0, 0, 9, 0])])
+  expect network.borders == [path([0, 0, 9, 0, 9, 9, 0, 0])]
+  expect network.districts[0][0].repeats == [2, 4]
+}
+
+test "a ring needs three points" {
+  expect cut([district("A", [])]) fails :too_few_points("A", 0)
+  expect cut([district("A", [1, 1, 1, 1, 1, 1])]) fails :too_few_points("A", 0)
+  expect cut([district("A", [0, 0, 5, 5, 0, 0])]) fails :too_few_points("A", 0)
+}
+
+test "each ring follows its borders, and no edge is stored twice" (scribbles: Scribbles) {
+  districts = scribbled(scribbles)
+  network = cut(districts)
+
+  var edges = Set<(Point, Point)>()
+  for border in network.borders {
+    for i in 1..border.size {
+      expect not edges.has((border[i - 1], border[i]))
+      edges.extend([(border[i - 1], border[i]), (border[i], border[i - 1])])
+    }
+  }
+
+  for number, given in districts {
+    circuit = network.districts[number][0]
+    var followed = List<Point>(), expected = copy given.rings[0].points
+    for side in circuit.sides {
+      var border = copy network.borders[side.border]
+      if side.is_reversed { border.reverse() }
+      followed.extend(border[..border.size - 1])
+    }
+
+    followed.rotate_right(circuit.lead)
+    expected.dedup()
+    if expected.last() == expected.first() { expected.pop() }
+    expect followed == expected
+  }
+}

@@ -1,0 +1,45 @@
+// Maps that the tests share.
+
+import ./shapes { District, Point, Ring }
+
+// Makes points of a list of coordinates, which alternate between x and y.
+pub fn path(coordinates: [i32]) -> List<Point> {
+  coordinates.chunks(2).map(pair => Point { x: pair[0], y: pair[1] })
+}
+
+pub fn district(name: Str, coordinates: [i32]) -> District {
+  District { name, rings: [Ring { points: path(coordinates) }] }
+}
+
+// Two squares, whose shared border has one large bend and one small one.
+pub fn twins() -> List<District> {
+  [
+    district("West", [0, 0, 100, 0, 130, 40, 112, 70, 100, 100, 0, 100]),
+    district("East", [200, 0, 200, 100, 100, 100, 112, 70, 130, 40, 100, 0]),
+  ]
+}
+
+// A ring of land around an enclave. The hole and the enclave start at different points.
+pub fn enclave() -> List<District> {
+  outer = Ring { points: path([0, 0, 90, 0, 90, 90, 0, 90]) }
+  hole = Ring { points: path([60, 60, 60, 30, 30, 30, 30, 60]), is_hole: true }
+  [
+    District { name: "County", rings: [outer, hole] },
+    district("City", [60, 30, 60, 60, 30, 60, 30, 30]),
+  ]
+}
+
+// Rings with so few places to go that they touch, cross, turn back and repeat in every way.
+pub type Coordinate = i32 where 0 <= it <= 3
+pub type Scribbles = List<List<(Coordinate, Coordinate)>>
+
+pub fn scribbled(scribbles: Scribbles) -> List<District> {
+  var districts = List<District>()
+  for number, scribble in scribbles {
+    // The corners make sure that there are three different points.
+    points = scribble.map(((x, y)) => Point { x, y }) + path([3, 0, 3, 3, 0, 3])
+    districts.push(District { name: "{number}", rings: [Ring { points }] })
+  }
+
+  districts
+}
