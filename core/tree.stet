@@ -1,0 +1,157 @@
+// Packs a border's refinement tree into bits, and unpacks as much of it as is wanted.
+//
+// The nodes are stored from the highest rank to the lowest, so every level of detail is a prefix of
+// them. They're divided into layers by the bit width of their rank, and a border's nodes in one
+// layer are a chunk. All of a chunk's nodes are the same size, and have these fields:
+//
+//   rank    without its top bit, which the layer implies
+//   gap     the segment that the node splits. 0 is the one that follows the border's start, and n is
+//           the one that follows the nth node, as the line stands before this node is added
+//   dx, dy  the zigzag codes of the point's offset from the middle of that segment
+//
+// Fields are packed lowest bit first, and a chunk is padded to a whole byte.
+
+import cursor/low_bits
+
+import ./ranking { Bend, Rank }
+import ./shapes { Point }
+
+// Layer 0 has the points that are exactly in line, and the top layer has those that are pinned.
+pub const top_layer = 34
+pub type Layer = u8 where it <= top_layer
+pub type OffsetWidth = u8 where it <= 32
+
+// A chunk holds the nodes numbered `start..end`.
+pub data Chunk { start: u32, end: u32, layer: Layer, offset_width: OffsetWidth } where start < end
+
+// `bytes` has the chunks end to end.
+pub data Tree { chunks: List<Chunk>, bytes: List<u8> }
+
+pub fn layer_of(rank: Rank) -> Layer { u8(rank.bit_width()) }
+
+pub fn Chunk.count(self) -> Int { @end - @start }
+pub fn Chunk.byte_size(self) -> Int { (@count() * @node_width() + 7) / 8 }
+
+fn Chunk.lowest_rank(self) -> Int { (1 << @layer) >> 1 }
+
+fn Chunk.rank_width(self) -> Int {
+  if 0 < @layer < top_layer { @layer - 1 } else { 0 }
+}
+
+fn Chunk.gap_width(self) -> Int { @end.bit_width() }
+fn Chunk.node_width(self) -> Int { @rank_width() + @gap_width() + 2 * Int(@offset_width) }
+
+// Returns the rank of the node numbered `node`. `bytes` begins with this chunk.
+pub fn Chunk.rank_of(self, bytes: [u8], node: Int) -> Int {
+  require @start <= node < @end
+
+  @lowest_rank() + Int(field(bytes, (node - @start) * @node_width(), @rank_width()))
+}
+
+data Node { rank: Rank, gap: u32, dx: u32, dy: u32 }
+
+pub fn pack(border: [Point], bends: [Bend]) -> Tree {
+  var gap_after = List.filled(border.size, u32(0))
+  nodes = List.filled_by(bends.size, number => {
+    bend = bends[number]
+    gap_after[bend.at] = u32(number + 1)
+    (point, middle) = (border[bend.at], middle_of(border[bend.start], border[bend.end]))
+    (dx, dy) = (to_code(point.x, middle.x), to_code(point.y, middle.y))
+    Node { rank: bend.rank, gap: gap_after[bend.start], dx, dy }
+  })
+
+  var chunks = List<Chunk>(), out = low_bits.Writer.new(), start = u32(0)
+  for run in nodes.chunks_by(node => layer_of(node.rank)) {
+    var all_bits = u32(0)
+    for node in run { all_bits |= node.dx | node.dy }
+    end = start + u32(run.size)
+    chunk = Chunk {
+      start,
+      end,
+      layer: layer_of(run[0].rank),
+      offset_width: u8(all_bits.bit_width()),
+    }
+
+    for node in run {
+      out.put(node.rank - chunk.lowest_rank(), chunk.rank_width())
+      out.put(node.gap, chunk.gap_width())
+      out.put(node.dx, chunk.offset_width)
+      out.put(node.dy, chunk.offset_width)
+    }
+
+    out.align()
+    chunks.push(chunk)
+    start = end
+  }
+
+  Tree { chunks, bytes: out.finish() }
+}
+
+// A border that's being refined, as a linked list, so that a node is added in constant time. Slot 0
+// has the border's start, slot n has the nth node, and the last slot has the border's end.
+pub type Line { points: List<Point> = [], next: List<u32> = [] }
+
+pub fn Line.new() -> Line { Line {} }
+
+// Starts again with a straight line, and room for this many nodes.
+pub fn Line.reset(edit self, start: Point, end: Point, nodes: Size) {
+  @points.clear()
+  @points.grow_to(nodes + 2, end)
+  @points[0] = start
+  @next.clear()
+  @next.grow_to(nodes + 1, u32(nodes + 1))
+}
+
+// Adds the chunk's nodes, as far as there's room. The chunks have to come in order, and `bytes`
+// begins with this one. Returns false if a node names a gap that doesn't exist.
+pub fn Line.refine(edit self, chunk: Chunk, bytes: [u8]) -> Bool {
+  (gap_width, offset_width) = (chunk.gap_width(), Int(chunk.offset_width))
+  node_width = chunk.node_width()
+  var bit = chunk.rank_width()
+  for slot in Int(chunk.start) + 1..min(Int(chunk.end) + 1, @next.size) {
+    gap = Int(field(bytes, bit, gap_width))
+    if gap >= slot { return false }
+    dx = field(bytes, bit + gap_width, offset_width)
+    dy = field(bytes, bit + gap_width + offset_width, offset_width)
+    bit += node_width
+
+    following = @next[gap]
+    middle = middle_of(@points[gap], @points[following])
+    @points[slot] = Point { x: from_code(dx, middle.x), y: from_code(dy, middle.y) }
+    @next[slot] = following
+    @next[gap] = u32(slot)
+  }
+
+  true
+}
+
+// Appends the line's points in order, with both of its ends.
+pub fn Line.append_to(self, edit out: List<Point>) {
+  var slot = 0
+  for _ in 0..@next.size {
+    out.push(@points[slot])
+    slot = @next[slot]
+  }
+
+  out.push(@points[slot])
+}
+
+inline fn field(bytes: [u8], bit: Int, width: Int) -> u32 {
+  require 0 <= width <= 32
+
+  u32(low_bits.peek_at(bytes, bit) & ((u64(1) << width) - 1))
+}
+
+fn middle_of(a: Point, b: Point) -> Point {
+  Point { x: i32((Int(a.x) + b.x) >> 1), y: i32((Int(a.y) + b.y) >> 1) }
+}
+
+// The subtraction wraps, so that the offset between any two coordinates fits in 32 bits.
+fn to_code(coordinate: i32, middle: i32) -> u32 {
+  claim from_code(result, middle) == coordinate
+
+  offset = coordinate -% middle
+  (u32.wrap(offset) <<% 1) ^ u32.wrap(offset >> 31)
+}
+
+fn from_code(code: u32, middle: i32) -> i32 { middle +% (i32(code >> 1) ^ -i32(code & 1)) }

@@ -1,0 +1,55 @@
+import ./samples { path }
+
+fn unpacked(border: [Point], tree: Tree, nodes: Size) -> List<Point> {
+  var line = Line.new(), at = 0, points = List<Point>()
+  line.reset(border[0], border[border.size - 1], nodes)
+  for chunk in tree.chunks {
+    expect line.refine(chunk, tree.bytes[at..at + chunk.byte_size()])
+    at += chunk.byte_size()
+  }
+
+  expect at == tree.bytes.size
+  line.append_to(edit points)
+  points
+}
+
+test "the format, worked by hand" {
+  border = path([0, 0, 4, 6, 8, 0])
+
+  // The rank is 6, so the layer is 3, and two bits hold the rest of it. The gap is 0, in one bit.
+  // The offset from (4, 0) is (0, 6), whose codes are 0 and 12, in four bits each.
+  expect pack(border, ranking.rank(border, 0)) == Tree {
+    chunks: [Chunk { start: 0, end: 1, layer: 3, offset_width: 4 }],
+    bytes: [0b0_0000_0_10, 0b110],
+  }
+}
+
+test "every prefix unpacks to its own points, in order" (
+  start: Point,
+  middle: List<Point>,
+  end: Point,
+  is_pinned: Bool,
+) {
+  border = [start].list() + middle + [end].list()
+  bends = ranking.rank(border, Int(is_pinned))
+  tree = pack(border, bends)
+  for nodes in 0..=bends.size {
+    inner = bends[..nodes].map(bend => bend.at).sorted().map(at => border[at])
+    expect unpacked(border, tree, nodes) == [start].list() + inner + [end].list()
+  }
+
+  var at = 0
+  for chunk in tree.chunks {
+    for node in chunk.start..chunk.end {
+      expect chunk.rank_of(tree.bytes[at..], node) == bends[node].rank
+    }
+
+    at += chunk.byte_size()
+  }
+}
+
+test "a node can't split a segment that comes after it" {
+  var line = Line.new()
+  line.reset(Point { x: 0, y: 0 }, Point { x: 8, y: 0 }, 1)
+  expect not line.refine(Chunk { start: 0, end: 1, layer: 0, offset_width: 0 }, [1])
+}
