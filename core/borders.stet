@@ -18,16 +18,19 @@ BadMap is Shown {
 // One ring's use of a border.
 pub data Side { border: Size, is_reversed: Bool }
 
-// A ring, as the borders that it follows. The last two fields restore it exactly as it was given.
+// A ring, as the borders that it follows. The last three fields restore it exactly as it was given.
 pub data Circuit {
-  sides: List<Side>,
+  sides: List<Side> = [],
   is_hole: Bool,
 
   // How many points came before the first side, not counting repeats.
-  lead: Size,
+  lead: Size = 0,
 
-  // The positions in the original, in order, of points that only repeat a neighbor.
-  repeats: List<Size>,
+  // Whether it ended by returning to its first point, as a ring in GeoJSON does.
+  is_closed: Bool = false,
+
+  // For each point that only repeated the one before it, how many others came earlier.
+  repeats: List<Size> = [],
 }
 
 // Each border runs from one junction to the next, and includes both.
@@ -38,10 +41,8 @@ pub fn cut(districts: [District]) -> Network fails BadMap {
   paths.points.reserve(districts.sum(district => district.rings.sum(ring => ring.points.size)))
   for district in districts {
     circuits.push(List.filled_by(district.rings.size, number => {
-      ring = district.rings[number]
-      repeats = add_path(edit paths, ring)
-      if ring.points.size - repeats.size < 3 { fail BadMap.too_few_points(district.name, number) }
-      Circuit { sides: [], is_hole: ring.is_hole, lead: 0, repeats }
+      add_path(edit paths, district.rings[number])
+        else fail BadMap.too_few_points(district.name, number)
     }))
   }
 
@@ -60,21 +61,24 @@ pub fn cut(districts: [District]) -> Network fails BadMap {
   Network { borders: take cutter.borders, districts: circuits }
 }
 
-// Adds the ring without its repeats, and returns their positions. A repeat is the same as the point
-// before it, or closes the ring by returning to its first point, as GeoJSON does.
-fn add_path(edit paths: Paths, ring: Ring) -> List<Size> {
-  var end = ring.points.size, repeats = List<Size>()
-  while end > 1 and ring.points[end - 1] == ring.points[0] { end -= 1 }
+// Adds the ring without its repeats, and returns a circuit that records them and has no sides yet.
+// Returns none if fewer than three points are left.
+fn add_path(edit paths: Paths, ring: Ring) -> Circuit? {
+  start = paths.points.size
+  var circuit = Circuit { is_hole: ring.is_hole }
   for at, point in ring.points {
-    if at >= end or (at > 0 and point == ring.points[at - 1]) {
-      repeats.push(at)
+    if at > 0 and point == ring.points[at - 1] {
+      circuit.repeats.push(paths.points.size - start)
     } else {
       paths.points.push(point)
     }
   }
 
+  circuit.is_closed = ring.points.first() == ring.points.last()
+  if paths.points.size - start - Int(circuit.is_closed) < 3 { return none }
+  if circuit.is_closed { paths.points.pop() }
   paths.bounds.push(paths.points.size)
-  repeats
+  circuit
 }
 
 // The first step from a junction decides the whole border, so that's what `by_first_step` is keyed
@@ -104,4 +108,22 @@ fn Cutter.side_along(edit self, path: [Point]) -> Side {
   @by_first_step[(path[path.size - 1], path[path.size - 2])] = Side { border, is_reversed: true }
   @by_first_step[(path[0], path[1])] = Side { border, is_reversed: false }
   Side { border, is_reversed: false }
+}
+
+// Turns the points that the circuit's sides pass through, at full detail, into the original ring.
+pub fn Circuit.restore(self, take points: List<Point>) -> List<Point> {
+  var ring = take points
+  ring.rotate_right(@lead)
+  if @is_closed { ring.push(copy ring[0]) }
+  if @repeats.is_empty() { return ring }
+
+  var restored = List<Point>(), done = 0
+  for earlier in @repeats {
+    restored.extend(ring[done..earlier])
+    restored.push(ring[earlier - 1])
+    done = earlier
+  }
+
+  restored.extend(ring[done..])
+  restored
 }

@@ -22,7 +22,7 @@ test "an enclave shares its border with the hole around it" {
 test "repeated points are set aside, and don't become junctions" {
   network = cut([district("A", [9, 0, 9, 9, 9, 9, 0, 0, 9, 0])])
   expect network.borders == [path([0, 0, 9, 0, 9, 9, 0, 0])]
-  expect network.districts[0][0].repeats == [2, 4]
+  expect network.districts[0][0].repeats == [2] and network.districts[0][0].is_closed
 }
 
 test "a ring needs three points" {
@@ -45,16 +45,21 @@ test "each ring follows its borders, and no edge is stored twice" (scribbles: Sc
 
   for number, given in districts {
     circuit = network.districts[number][0]
-    var followed = List<Point>(), expected = copy given.rings[0].points
+    var followed = List<Point>()
     for side in circuit.sides {
       var border = copy network.borders[side.border]
       if side.is_reversed { border.reverse() }
       followed.extend(border[..border.size - 1])
     }
 
-    followed.rotate_right(circuit.lead)
-    expected.dedup()
-    if expected.last() == expected.first() { expected.pop() }
-    expect followed == expected
+    expect circuit.restore(followed) == given.rings[0].points
+  }
+}
+
+test "a repeat at the end isn't mistaken for a closing point" {
+  for ending in [path([0, 9, 0, 9]), path([0, 9, 0, 0]), path([0, 9, 0, 0, 0, 0])] {
+    points = path([0, 0, 9, 0]) + ending
+    network = cut([District { name: "A", rings: [Ring { points }] }])
+    expect network.districts[0][0].restore(path([0, 0, 9, 0, 0, 9])) == points
   }
 }
