@@ -4,11 +4,15 @@ import ./junctions { Paths }
 import ./shapes { District, Point, Ring }
 
 // Why a map can't be packed.
-pub type BadMap = too_few_points(district: Text, ring: Size) | too_many_points
+pub type BadMap =
+  | duplicate_name(Text)
+  | too_few_points(district: Text, ring: Size)
+  | too_many_points
 
 BadMap is Shown {
   fn text(self) -> Text {
     match self {
+      :duplicate_name(name) => "two districts are named {name}"
       :too_few_points(district, ring) => "ring {ring} of {district} has fewer than three points"
       :too_many_points => "the map has more than {junctions.max_points} points"
     }
