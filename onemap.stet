@@ -4,10 +4,12 @@ pub module
 
 import parallel
 
-import ./core/borders
-import ./core/index { Entry, PackedBorder }
+import ./core/borders { Side }
+import ./core/index { Entry, Index, PackedBorder }
 import ./core/ranking
+import ./core/request { Reader }
 import ./core/shapes
+import ./core/source
 import ./core/tree
 
 pub type Point = shapes.Point
@@ -15,6 +17,19 @@ pub type Ring = shapes.Ring
 pub type District = shapes.District
 pub type BadMap = borders.BadMap
 pub type BadFile = index.BadFile
+pub type InMemory = source.InMemory
+pub trait Source = source.Source
+
+// Why a request can't be answered, though the file is sound.
+pub type BadRequest = unknown_district(Text)
+
+BadRequest is Shown {
+  fn text(self) -> Text {
+    match self {
+      :unknown_district(name) => "there's no district named {name}"
+    }
+  }
+}
 
 // Returns the bytes of a file that holds these districts. Neighbors share a border wherever their
 // rings have the same points.
@@ -35,4 +50,48 @@ pub fn pack(districts: [District]) -> List<u8> fails BadMap {
   })
 
   index.write_file(packed, entries)
+}
+
+// An open file. Requests don't change it.
+pub type Atlas<S: Source + Owned> { reader: Reader<S> }
+
+// Reads the file's index, and leaves the borders' points until a request needs them. `file` can be
+// an `io.File` or any other Source.
+pub fn open<S: Source + Owned>(take file: S) -> Atlas<S> fails BadFile | S.Failure {
+  Atlas { reader: Reader.open(file) }
+}
+
+// Opens a file that's already in memory.
+pub fn open_bytes(take bytes: List<u8>) -> Atlas<InMemory> fails BadFile {
+  open(InMemory { bytes })
+}
+
+// Returns every district's name, in the order that they were packed.
+pub fn Atlas.names(self) -> List<Text> { @reader.index.districts.keys() }
+
+// Returns the outlines of these districts, in the order that they're named.
+pub fn Atlas.outlines(self, names: [Text]) -> List<District>
+    fails BadRequest | BadFile | S.Failure {
+  entries = names.map(name => entry_named(@reader.index, name))
+  var sides = List<[Side]>()
+  for entry in entries {
+    for circuit in entry.circuits { sides.push(circuit.sides) }
+  }
+
+  var drawn = @reader.draw(sides), next = 0
+  List.filled_by(names.size, number => {
+    rings = entries[number].circuits.map(circuit => {
+      points = drawn[next].take()
+      next += 1
+      Ring { points: circuit.restore(points), is_hole: circuit.is_hole }
+    })
+
+    District { name: names[number], rings }
+  })
+}
+
+fn entry_named(contents: Index, name: Str) -> read Entry fails BadRequest {
+  from contents
+
+  contents.districts.get(name) else fail :unknown_district(name)
 }

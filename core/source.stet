@@ -1,0 +1,25 @@
+// Where a file's bytes come from.
+
+import io
+
+// Anything that can be read at an offset. An open file is a source, and a type of your own can be,
+// such as one that makes HTTP range requests.
+pub trait Source {
+  type Failure
+
+  // Returns exactly `size` bytes from offset `at`, or none if the source ends first. A damaged file
+  // can ask for any size, so don't allocate it before you know that it's there.
+  read_range(self, at: Size, size: Size) -> List<u8>? fails Self.Failure
+}
+
+pub data InMemory { bytes: List<u8> }
+
+pub InMemory is Source {
+  fn read_range(self, at: Size, size: Size) -> List<u8>? {
+    (try @bytes.slice(at, at + size)).list()
+  }
+}
+
+pub io.File is Source {
+  fn read_range(self, at: Size, size: Size) -> List<u8>? fails io.Error { @read_exact(at, size) }
+}

@@ -1,0 +1,48 @@
+import io
+import system { FakeDisk }
+
+import ./core/samples { Scribbles, district, enclave, path, scribbled, twins }
+
+fn read_back(file: [u8]) -> List<District> {
+  atlas = open_bytes(file.list())
+  atlas.outlines(atlas.names())
+}
+
+fn restored(districts: [District]) -> List<District> { read_back(pack(districts)) }
+
+test "full detail restores the original outlines" {
+  for districts in [twins(), enclave(), [], [District { name: "", rings: [] }]] {
+    expect restored(districts) == districts
+  }
+}
+
+test "full detail restores rings that touch, cross and repeat" (scribbles: Scribbles) {
+  expect restored(scribbled(scribbles)) == scribbled(scribbles)
+}
+
+test "full detail restores any coordinates" (points: List<Point>, is_hole: Bool) {
+  ring = Ring { points: points + path([-0x8000_0000, 5, 0x7fff_ffff, 7, 6, 0x7fff_ffff]), is_hole }
+  districts = [District { name: "A", rings: [ring] }].list()
+  expect restored(districts) == districts
+}
+
+test "districts come back in the order that they're named" {
+  atlas = open_bytes(pack(twins()))
+  expect atlas.outlines(["East", "West", "East"]) == [twins()[1], twins()[0], twins()[1]]
+  expect atlas.outlines([]) == []
+  expect atlas.outlines(["West", "North"]) fails BadRequest.unknown_district("North")
+}
+
+test "a file on disk is a source" with Fs, Disk, FileInfo, FileControl = FakeDisk.new() {
+  io.save("twins.onemap", pack(twins()))
+  expect open(io.open("twins.onemap")).outlines(["East"]) == [twins()[1]]
+
+  // This header claims an index of 2^50 bytes.
+  io.save("liar.onemap", concat(["ONEMAP", [1, 0], [0, 0, 0, 0, 0, 0, 4, 0]]))
+  expect open(io.open("liar.onemap")) fails BadFile.truncated
+}
+
+test "a file that's cut short anywhere doesn't give full detail" {
+  file = pack(twins())
+  for size in 0..file.size { expect read_back(file[..size]) fails BadFile.truncated }
+}
