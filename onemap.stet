@@ -17,6 +17,7 @@ pub type Ring = shapes.Ring
 pub type District = shapes.District
 pub type BadMap = borders.BadMap
 pub type BadFile = index.BadFile
+pub type Detail = request.Detail
 pub type InMemory = source.InMemory
 pub trait Source = source.Source
 
@@ -42,7 +43,7 @@ pub fn pack(districts: [District]) -> List<u8> fails BadMap {
     entries[district.name] = Entry { circuits: network.districts[number] }
   }
 
-  pins = ranking.pins_needed(network.borders)
+  pins = ranking.pins_needed(network)
   packed = parallel.filled_by(pins.size, number => {
     border = network.borders[number]
     bends = ranking.rank(border, pins[number])
@@ -70,7 +71,7 @@ pub fn open_bytes(take bytes: List<u8>) -> Atlas<InMemory> fails BadFile {
 pub fn Atlas.names(self) -> List<Text> { @reader.index.districts.keys() }
 
 // Returns the outlines of these districts, in the order that they're named.
-pub fn Atlas.outlines(self, names: [Text]) -> List<District>
+pub fn Atlas.outlines(self, names: [Text], detail: Detail) -> List<District>
     fails BadRequest | BadFile | S.Failure {
   entries = names.map(name => entry_named(@reader.index, name))
   var sides = List<[Side]>()
@@ -78,12 +79,15 @@ pub fn Atlas.outlines(self, names: [Text]) -> List<District>
     for circuit in entry.circuits { sides.push(circuit.sides) }
   }
 
-  var drawn = @reader.draw(sides), next = 0
+  var drawn = @reader.draw(sides, detail), next = 0
   List.filled_by(names.size, number => {
     rings = entries[number].circuits.map(circuit => {
       points = drawn[next].take()
       next += 1
-      Ring { points: circuit.restore(points), is_hole: circuit.is_hole }
+      Ring {
+        points: if detail is :full { circuit.restore(points) } else { points },
+        is_hole: circuit.is_hole,
+      }
     })
 
     District { name: names[number], rings }

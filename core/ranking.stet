@@ -2,6 +2,7 @@
 // is the point that's farthest from the straight line between the border's ends. It splits the
 // border in two, and each half gets a subtree in the same way.
 
+import ./borders { Network }
 import ./shapes { Point }
 
 // A point's rank is how far the border strays from the line that the point splits, rounded up, but
@@ -98,16 +99,24 @@ fn farthest(stretch: [Point], margin: Int) -> (Int, F64) {
   (best, (best_score / (ux * ux + uy * uy)).sqrt())
 }
 
-// Returns how many points to pin on each border, so that no ring collapses to a line, whether it's
-// a district's or a group's. A ring with fewer than three junctions is either one border that's a
-// loop, or two that have the same ends.
-pub fn pins_needed(borders: [List<Point>]) -> List<Size> {
+// Returns how many points to pin on each border, so that every ring keeps three, whether it's a
+// district's or a group's. A ring with fewer than three junctions is one border that's a loop, two
+// that have the same ends, or one that it follows out and back.
+pub fn pins_needed(network: Network) -> List<Size> {
   var sharing = Map<(Int, Int), Int>()
-  for border in borders { sharing.increment(ends_of(border)) }
-  borders.map(border => {
+  for border in network.borders { sharing.increment(ends_of(border)) }
+  var pins: List<Size> = network.borders.map(border => {
     ends = ends_of(border)
     if ends.0 == ends.1 { 2 } else if sharing.get(ends) == 1 { 0 } else { 1 }
   })
+
+  for circuits in network.districts {
+    for circuit in circuits {
+      if circuit.sides is [there, _] { pins[there.border] = max(pins[there.border], 1) }
+    }
+  }
+
+  pins
 }
 
 fn ends_of(border: [Point]) -> (Int, Int) {

@@ -69,5 +69,5 @@ test "only loops and borders with the same ends are pinned" {
     path([30, 0, 35, 5, 39, 0, 30, 0]),
   ]
 
-  expect pins_needed(borders) == [1, 1, 0, 2]
+  expect pins_needed(Network { borders, districts: [] }) == [1, 1, 0, 2]
 }

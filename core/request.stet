@@ -1,10 +1,19 @@
 // Answers a request, by reading the borders that it needs and joining them into rings.
 
 import ./borders { Side }
+import ./cutoff { Cutoff }
 import ./index { BadFile, Index, Placed }
 import ./shapes { Point }
 import ./source { Source }
 import ./tree { Layer, Line }
+
+// How much detail a request wants.
+pub type Detail =
+  // Every ring exactly as it was packed.
+  | full
+
+  // No point of the original is farther than this from what's drawn, in the coordinates' units.
+  | tolerance(Size)
 
 // An open file, of which only the index is in memory.
 pub type Reader<S: Source + Owned> { source: S, pub readonly index: Index, trees_at: Size }
@@ -20,10 +29,16 @@ fn read_exactly<S: Source>(source: S, at: Size, size: Size) -> List<u8> fails Ba
 }
 
 // Returns the points of each ring. Each border is unpacked once, however many rings follow it.
-pub fn Reader.draw(self, rings: [[Side]]) -> List<List<Point>> fails BadFile | S.Failure {
+pub fn Reader.draw(self, rings: [[Side]], detail: Detail) -> List<List<Point>>
+    fails BadFile | S.Failure {
   wanted = borders_of(rings)
-  fetched = @fetch(wanted, 0)
-  lines = unpack(@index, wanted, fetched)
+  cutoff = match detail {
+    :full => Cutoff.after_all()
+    :tolerance(tolerance) => Cutoff.at_tolerance(tolerance)
+  }
+
+  fetched = @fetch(wanted, cutoff.lowest_layer())
+  lines = unpack(@index, wanted, fetched, cutoff)
   rings.map(sides => join(sides, wanted, lines))
 }
 
@@ -47,6 +62,15 @@ fn Rows.end_row(edit self) { @bounds.push(@items.size) }
 
 // `pieces` has a row for each wanted border. A piece's `at` is where its chunk is in `bytes`.
 type Fetched { bytes: List<u8>, pieces: Rows<Placed> }
+
+// Returns how many of a border's nodes come before the cutoff. Only the last chunk that was fetched
+// can have any that don't.
+fn Fetched.nodes_kept(self, row: Int, border: Size, cutoff: Cutoff) -> Size {
+  Placed { chunk, at } = @pieces.row(row).last() else return 0
+  chunk.start + chunk.count().partition_point(i => {
+    cutoff.keeps(chunk.rank_of(@bytes[at..], chunk.start + i), border, chunk.start + i)
+  })
+}
 
 // Reads the borders' chunks down to the given layer, and nothing else. Chunks that are next to each
 // other in the file are read together.
@@ -90,11 +114,12 @@ fn Reader.fetch(self, wanted: [Size], lowest: Layer) -> Fetched fails BadFile | 
 type Range { at: Int, size: Int }
 
 // Returns a row of points for each wanted border.
-fn unpack(contents: Index, wanted: [Size], fetched: Fetched) -> Rows<Point> fails BadFile {
+fn unpack(contents: Index, wanted: [Size], fetched: Fetched, cutoff: Cutoff) -> Rows<Point>
+    fails BadFile {
   var lines = Rows<Point> {}, line = Line.new()
   for row, number in wanted {
     border = contents.borders[number]
-    line.reset(border.start, border.end, border.inner_points())
+    line.reset(border.start, border.end, fetched.nodes_kept(row, number, cutoff))
     for piece in fetched.pieces.row(row) {
       if not line.refine(piece.chunk, fetched.bytes[piece.at..]) { fail :damaged }
     }

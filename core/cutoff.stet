@@ -1,0 +1,49 @@
+// Decides which points a drawing has. All of a file's nodes are in one order: by rank from the
+// highest, then by border, and then by their number in the border. A drawing keeps the nodes that
+// come before its cutoff. That doesn't depend on which district is being drawn, so neighbors agree,
+// and a later cutoff only adds points.
+
+import ./ranking { Rank, pinned }
+import ./tree { Layer }
+
+// The first place in the order that's left out. A rank of -1 comes after every node.
+pub type Cutoff { rank: Int, border: Size, node: Size } where -1 <= rank < pinned
+
+pub Cutoff is Equal
+
+pub fn Cutoff.keeps(self, rank: Rank, border: Size, node: Size) -> Bool {
+  claim if rank == pinned { result }
+
+  rank > @rank or (rank == @rank and (border < @border or (border == @border and node < @node)))
+}
+
+// Of any two cutoffs, one keeps everything that the other does.
+pub proof fn cutoffs_are_nested(
+  a: Cutoff,
+  b: Cutoff,
+  p: (Rank, Size, Size),
+  q: (Rank, Size, Size),
+) {
+  require a.keeps(p.0, p.1, p.2), not b.keeps(p.0, p.1, p.2)
+
+  claim if b.keeps(q.0, q.1, q.2) { a.keeps(q.0, q.1, q.2) }
+}
+
+pub fn Cutoff.after_all() -> Cutoff { Cutoff { rank: -1, border: 0, node: 0 } }
+
+pub fn Cutoff.at_tolerance(tolerance: Size) -> Cutoff {
+  claim every rank: Rank, border: Size, node: Size {
+    result.keeps(rank, border, node) == (rank > tolerance or rank == pinned)
+  }
+
+  Cutoff { rank: min(tolerance, pinned - 1), border: 0, node: 0 }
+}
+
+// Returns the deepest layer that has to be read.
+pub fn Cutoff.lowest_layer(self) -> Layer {
+  claim every rank: Rank, border: Size, node: Size {
+    if @keeps(rank, border, node) { tree.layer_of(rank) >= result }
+  }
+
+  tree.layer_of(if @rank >= 0 and @keeps(@rank, 0, 0) { @rank } else { @rank + 1 })
+}
