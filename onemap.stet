@@ -5,6 +5,7 @@ pub module
 import parallel
 
 import ./core/borders { Side }
+import ./core/cutoff
 import ./core/index { Entry, Index, PackedBorder }
 import ./core/ranking
 import ./core/request { Reader }
@@ -17,20 +18,15 @@ pub type Ring = shapes.Ring
 pub type District = shapes.District
 pub type BadMap = borders.BadMap
 pub type BadFile = index.BadFile
+pub type BadRequest = request.BadRequest
 pub type Detail = request.Detail
+pub type Cutoff = cutoff.Cutoff
 pub type InMemory = source.InMemory
 pub trait Source = source.Source
 
-// Why a request can't be answered, though the file is sound.
-pub type BadRequest = unknown_district(Text)
-
-BadRequest is Shown {
-  fn text(self) -> Text {
-    match self {
-      :unknown_district(name) => "there's no district named {name}"
-    }
-  }
-}
+// `detail` is the one that was asked for, or for a budget, the one that it reached. Pass it to
+// another request, and the two will use the same points wherever they share a border.
+pub data Outlines { districts: List<District>, detail: Detail }
 
 // Returns the bytes of a file that holds these districts. Neighbors share a border wherever their
 // rings have the same points.
@@ -71,27 +67,30 @@ pub fn open_bytes(take bytes: List<u8>) -> Atlas<InMemory> fails BadFile {
 pub fn Atlas.names(self) -> List<Text> { @reader.index.districts.keys() }
 
 // Returns the outlines of these districts, in the order that they're named.
-pub fn Atlas.outlines(self, names: [Text], detail: Detail) -> List<District>
+pub fn Atlas.outlines(self, names: [Text], detail: Detail) -> Outlines
     fails BadRequest | BadFile | S.Failure {
   entries = names.map(name => entry_named(@reader.index, name))
-  var sides = List<[Side]>()
+  var sides = List<[Side]>(), repeats = 0
   for entry in entries {
-    for circuit in entry.circuits { sides.push(circuit.sides) }
+    for circuit in entry.circuits {
+      sides.push(circuit.sides)
+      repeats += circuit.repeats.size + Int(circuit.is_closed)
+    }
   }
 
-  var drawn = @reader.draw(sides, detail), next = 0
-  List.filled_by(names.size, number => {
+  var drawn = @reader.draw(sides, detail, repeats), next = 0
+  districts = List.filled_by(names.size, number => {
     rings = entries[number].circuits.map(circuit => {
-      points = drawn[next].take()
+      var points = drawn.rings[next].take()
       next += 1
-      Ring {
-        points: if detail is :full { circuit.restore(points) } else { points },
-        is_hole: circuit.is_hole,
-      }
+      if drawn.detail is :full { points = circuit.restore(points) }
+      Ring { points, is_hole: circuit.is_hole }
     })
 
     District { name: names[number], rings }
   })
+
+  Outlines { districts, detail: drawn.detail }
 }
 
 fn entry_named(contents: Index, name: Str) -> read Entry fails BadRequest {

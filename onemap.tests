@@ -5,7 +5,7 @@ import ./core/samples { Scribbles, district, enclave, path, scribbled, twins }
 
 fn read_back(file: [u8]) -> List<District> {
   atlas = open_bytes(file.list())
-  atlas.outlines(atlas.names(), :full)
+  atlas.outlines(atlas.names(), :full).districts
 }
 
 fn restored(districts: [District]) -> List<District> { read_back(pack(districts)) }
@@ -28,14 +28,15 @@ test "full detail restores any coordinates" (points: List<Point>, is_hole: Bool)
 
 test "districts come back in the order that they're named" {
   atlas = open_bytes(pack(twins()))
-  expect atlas.outlines(["East", "West", "East"], :full) == [twins()[1], twins()[0], twins()[1]]
-  expect atlas.outlines([], :full) == []
+  expect atlas.outlines(["East", "West", "East"], :full).districts
+    == [twins()[1], twins()[0], twins()[1]]
+  expect atlas.outlines([], :full).districts == []
   expect atlas.outlines(["West", "North"], :full) fails BadRequest.unknown_district("North")
 }
 
 test "a file on disk is a source" with Fs, Disk, FileInfo, FileControl = FakeDisk.new() {
   io.save("twins.onemap", pack(twins()))
-  expect open(io.open("twins.onemap")).outlines(["East"], :full) == [twins()[1]]
+  expect open(io.open("twins.onemap")).outlines(["East"], :full).districts == [twins()[1]]
 
   // This header claims an index of 2^50 bytes.
   io.save("liar.onemap", concat(["ONEMAP", [1, 0], [0, 0, 0, 0, 0, 0, 4, 0]]))
@@ -49,13 +50,13 @@ test "a file that's cut short anywhere doesn't give full detail" {
 
 test "a tolerance drops the smaller bends" {
   atlas = open_bytes(pack(twins()))
-  west = atlas.outlines(["West"], :tolerance(each(3, 29)))[0]
+  west = atlas.outlines(["West"], :tolerance(each(3, 29))).districts[0]
   expect west.rings[0].points == path([100, 0, 130, 40, 100, 100, 0, 100, 0, 0])
-  east = atlas.outlines(["East"], :tolerance(2))[0]
+  east = atlas.outlines(["East"], :tolerance(2)).districts[0]
   expect east.rings[0].points == path([100, 100, 112, 70, 130, 40, 100, 0, 200, 0, 200, 100])
 }
 
 test "an island is still a triangle at the largest tolerance" {
-  city = open_bytes(pack(enclave())).outlines(["City"], :tolerance(1 << 56))[0]
+  city = open_bytes(pack(enclave())).outlines(["City"], :tolerance(1 << 56)).districts[0]
   expect city.rings[0].points.size == 3
 }

@@ -11,7 +11,7 @@ pub type Cutoff { rank: Int, border: Size, node: Size } where -1 <= rank < pinne
 
 pub Cutoff is Equal
 
-pub fn Cutoff.keeps(self, rank: Rank, border: Size, node: Size) -> Bool {
+internal fn Cutoff.keeps(self, rank: Rank, border: Size, node: Size) -> Bool {
   claim if rank == pinned { result }
 
   rank > @rank or (rank == @rank and (border < @border or (border == @border and node < @node)))
@@ -29,9 +29,16 @@ pub proof fn cutoffs_are_nested(
   claim if b.keeps(q.0, q.1, q.2) { a.keeps(q.0, q.1, q.2) }
 }
 
-pub fn Cutoff.after_all() -> Cutoff { Cutoff { rank: -1, border: 0, node: 0 } }
+internal fn Cutoff.after_all() -> Cutoff { Cutoff { rank: -1, border: 0, node: 0 } }
 
-pub fn Cutoff.at_tolerance(tolerance: Size) -> Cutoff {
+// The cutoff at which this node is the first to be left out.
+internal fn Cutoff.before(rank: Rank, border: Size, node: Size) -> Cutoff {
+  require rank < pinned
+
+  Cutoff { rank, border, node }
+}
+
+internal fn Cutoff.at_tolerance(tolerance: Size) -> Cutoff {
   claim every rank: Rank, border: Size, node: Size {
     result.keeps(rank, border, node) == (rank > tolerance or rank == pinned)
   }
@@ -40,7 +47,7 @@ pub fn Cutoff.at_tolerance(tolerance: Size) -> Cutoff {
 }
 
 // Returns the deepest layer that has to be read.
-pub fn Cutoff.lowest_layer(self) -> Layer {
+internal fn Cutoff.lowest_layer(self) -> Layer {
   claim every rank: Rank, border: Size, node: Size {
     if @keeps(rank, border, node) { tree.layer_of(rank) >= result }
   }

@@ -3,9 +3,10 @@
 import ./borders { Side }
 import ./cutoff { Cutoff }
 import ./index { BadFile, Index, Placed }
+import ./ranking { Rank, pinned }
 import ./shapes { Point }
 import ./source { Source }
-import ./tree { Layer, Line }
+import ./tree { Layer, Line, top_layer }
 
 // How much detail a request wants.
 pub type Detail =
@@ -14,6 +15,24 @@ pub type Detail =
 
   // No point of the original is farther than this from what's drawn, in the coordinates' units.
   | tolerance(Size)
+
+  // The most important points, up to this many in all of the answer's rings together.
+  | budget(Size)
+
+  // The detail that an earlier request's budget reached. It only has a meaning for the same file.
+  | reached(Cutoff)
+
+// Why a request can't be answered, though the file is sound.
+pub type BadRequest = unknown_district(Text) | budget_too_small(needed: Int)
+
+BadRequest is Shown {
+  fn text(self) -> Text {
+    match self {
+      :unknown_district(name) => "there's no district named {name}"
+      :budget_too_small(needed) => "the coarsest drawing of this region has {needed} points"
+    }
+  }
+}
 
 // An open file, of which only the index is in memory.
 pub type Reader<S: Source + Owned> { source: S, pub readonly index: Index, trees_at: Size }
@@ -28,30 +47,70 @@ fn read_exactly<S: Source>(source: S, at: Size, size: Size) -> List<u8> fails Ba
   source.read_range(at, size) else fail BadFile.truncated
 }
 
+// `detail` is the one that was asked for, unless that was a budget.
+pub data Drawn { rings: List<List<Point>>, detail: Detail }
+
 // Returns the points of each ring. Each border is unpacked once, however many rings follow it.
-pub fn Reader.draw(self, rings: [[Side]], detail: Detail) -> List<List<Point>>
-    fails BadFile | S.Failure {
+// `repeats` is how many points the caller will add at full detail, which a budget has to allow for.
+pub fn Reader.draw(self, rings: [[Side]], detail: Detail, repeats: Size) -> Drawn
+    fails BadRequest | BadFile | S.Failure {
   wanted = borders_of(rings)
-  cutoff = match detail {
-    :full => Cutoff.after_all()
-    :tolerance(tolerance) => Cutoff.at_tolerance(tolerance)
+  (cutoff, given) = match detail {
+    :full => (Cutoff.after_all(), detail)
+    :tolerance(tolerance) => (Cutoff.at_tolerance(tolerance), detail)
+    :reached(earlier) => (earlier, detail)
+    :budget(budget) if budget - repeats >= rings.sum(sides => @index.ring_size(sides)) => {
+      (Cutoff.after_all(), Detail.full)
+    }
+    :budget(budget) => {
+      // This cutoff depends on the ranks in the lowest layer, so the reading has to come first.
+      plan = plan_budget(@index, wanted, budget)
+      fetched = @fetch(wanted, plan.lowest)
+      reached = fetched.spend(wanted, plan)
+      points = trace_rings(@index, rings, wanted, fetched, reached)
+      return Drawn { rings: points, detail: :reached(reached) }
+    }
   }
 
   fetched = @fetch(wanted, cutoff.lowest_layer())
-  lines = unpack(@index, wanted, fetched, cutoff)
-  rings.map(sides => join(sides, wanted, lines))
+  Drawn { rings: trace_rings(@index, rings, wanted, fetched, cutoff), detail: given }
 }
 
+// A border, and how many times the rings follow it.
+data Wanted { border: Size, uses: Size }
+
 // Returns the borders that the rings follow, in order.
-fn borders_of(rings: [[Side]]) -> List<Size> {
+fn borders_of(rings: [[Side]]) -> List<Wanted> {
   var numbers = List<Size>()
   for sides in rings {
     for side in sides { numbers.push(side.border) }
   }
 
   numbers.sort_by_int(number => number)
-  numbers.dedup()
-  numbers
+  numbers.chunks_by(number => number).map(run => Wanted { border: run[0], uses: run.size })
+}
+
+// The layers above `lowest` fit in the budget, and leave `spare` points to spend on that one.
+data Plan { lowest: Layer, spare: Size }
+
+// Finds the layer in which the budget runs out, from the index alone.
+fn plan_budget(contents: Index, wanted: [Wanted], budget: Size) -> Plan fails BadRequest {
+  var costs = [0; top_layer + 1]
+  for Wanted { border, uses } in wanted {
+    costs[top_layer] += uses  // Each side starts with a junction.
+    for placed in contents.borders[border].chunks {
+      costs[placed.chunk.layer] += uses * placed.chunk.count()
+    }
+  }
+
+  if budget < costs[top_layer] { fail :budget_too_small(costs[top_layer]) }
+  var spare = budget, lowest = top_layer
+  while lowest > 0 and spare > costs[lowest] {
+    spare -= costs[lowest]
+    lowest -= 1
+  }
+
+  Plan { lowest: u8(lowest), spare }
 }
 
 // A list of lists, stored end to end. The nth is `items[bounds[n]..bounds[n + 1]]`.
@@ -72,12 +131,45 @@ fn Fetched.nodes_kept(self, row: Int, border: Size, cutoff: Cutoff) -> Size {
   })
 }
 
+// Takes the lowest layer's nodes in order, and returns the cutoff at the first that doesn't fit.
+// Going on to a cheaper one would be wrong, since a larger budget would then take it away again.
+fn Fetched.spend(self, wanted: [Wanted], plan: Plan) -> Cutoff {
+  var candidates = List<Candidate>()
+  for row in 0..wanted.size {
+    Placed { chunk, at } = @pieces.row(row).last() else continue
+    if chunk.layer != plan.lowest { continue }
+    for node in chunk.start..chunk.end {
+      candidates.push(Candidate {
+        rank: chunk.rank_of(@bytes[at..], node),
+        row: u32(row),
+        node: u32(node),
+      })
+    }
+  }
+
+  // The sort is stable, so ties stay in the order of their borders and nodes.
+  candidates.sort_by_int(candidate => pinned - candidate.rank)
+  var spare: Int = plan.spare
+  for Candidate { rank, row, node } in candidates {
+    spare -= wanted[row].uses
+    if spare < 0 { return Cutoff.before(rank, wanted[row].border, node) }
+  }
+
+  if plan.lowest == 0 {
+    Cutoff.after_all()
+  } else {
+    Cutoff.at_tolerance(tree.lowest_rank(plan.lowest) - 1)
+  }
+}
+
+data Candidate { rank: Rank, row: u32, node: u32 }
+
 // Reads the borders' chunks down to the given layer, and nothing else. Chunks that are next to each
 // other in the file are read together.
-fn Reader.fetch(self, wanted: [Size], lowest: Layer) -> Fetched fails BadFile | S.Failure {
+fn Reader.fetch(self, wanted: [Wanted], lowest: Layer) -> Fetched fails BadFile | S.Failure {
   var pieces = Rows<Placed> {}
-  for number in wanted {
-    for placed in @index.borders[number].chunks {
+  for each in wanted {
+    for placed in @index.borders[each.border].chunks {
       if placed.chunk.layer < lowest { break }
       pieces.items.push(placed)
     }
@@ -113,13 +205,18 @@ fn Reader.fetch(self, wanted: [Size], lowest: Layer) -> Fetched fails BadFile | 
 
 type Range { at: Int, size: Int }
 
-// Returns a row of points for each wanted border.
-fn unpack(contents: Index, wanted: [Size], fetched: Fetched, cutoff: Cutoff) -> Rows<Point>
-    fails BadFile {
+// Unpacks each wanted border as far as the cutoff, and joins them into the rings.
+fn trace_rings(
+  contents: Index,
+  rings: [[Side]],
+  wanted: [Wanted],
+  fetched: Fetched,
+  cutoff: Cutoff,
+) -> List<List<Point>> fails BadFile {
   var lines = Rows<Point> {}, line = Line.new()
-  for row, number in wanted {
-    border = contents.borders[number]
-    line.reset(border.start, border.end, fetched.nodes_kept(row, number, cutoff))
+  for row, each in wanted {
+    border = contents.borders[each.border]
+    line.reset(border.start, border.end, fetched.nodes_kept(row, each.border, cutoff))
     for piece in fetched.pieces.row(row) {
       if not line.refine(piece.chunk, fetched.bytes[piece.at..]) { fail :damaged }
     }
@@ -128,12 +225,12 @@ fn unpack(contents: Index, wanted: [Size], fetched: Fetched, cutoff: Cutoff) -> 
     lines.end_row()
   }
 
-  lines
+  rings.map(sides => join(sides, wanted, lines))
 }
 
 // Each side leaves out its last point, since the next one starts with it.
-fn join(sides: [Side], wanted: [Size], lines: Rows<Point>) -> List<Point> {
-  paths = sides.map(side => lines.row(wanted.partition_point(number => number < side.border)))
+fn join(sides: [Side], wanted: [Wanted], lines: Rows<Point>) -> List<Point> {
+  paths = sides.map(side => lines.row(wanted.partition_point(each => each.border < side.border)))
   var ring = List<Point>()
   ring.reserve_exact(paths.sum(path => path.size))
   for i, path in paths {

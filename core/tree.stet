@@ -28,11 +28,10 @@ pub data Chunk { start: u32, end: u32, layer: Layer, offset_width: OffsetWidth }
 pub data Tree { chunks: List<Chunk>, bytes: List<u8> }
 
 pub fn layer_of(rank: Rank) -> Layer { u8(rank.bit_width()) }
+pub fn lowest_rank(layer: Layer) -> Rank { (1 << layer) >> 1 }
 
 pub fn Chunk.count(self) -> Int { @end - @start }
 pub fn Chunk.byte_size(self) -> Int { (@count() * @node_width() + 7) / 8 }
-
-fn Chunk.lowest_rank(self) -> Int { (1 << @layer) >> 1 }
 
 fn Chunk.rank_width(self) -> Int {
   if 0 < @layer < top_layer { @layer - 1 } else { 0 }
@@ -45,7 +44,7 @@ fn Chunk.node_width(self) -> Int { @rank_width() + @gap_width() + 2 * Int(@offse
 pub fn Chunk.rank_of(self, bytes: [u8], node: Int) -> Int {
   require @start <= node < @end
 
-  @lowest_rank() + Int(field(bytes, (node - @start) * @node_width(), @rank_width()))
+  lowest_rank(@layer) + Int(field(bytes, (node - @start) * @node_width(), @rank_width()))
 }
 
 data Node { rank: Rank, gap: u32, dx: u32, dy: u32 }
@@ -73,7 +72,7 @@ pub fn pack(border: [Point], bends: [Bend]) -> Tree {
     }
 
     for node in run {
-      out.put(node.rank - chunk.lowest_rank(), chunk.rank_width())
+      out.put(node.rank - lowest_rank(chunk.layer), chunk.rank_width())
       out.put(node.gap, chunk.gap_width())
       out.put(node.dx, chunk.offset_width)
       out.put(node.dy, chunk.offset_width)

@@ -11,8 +11,8 @@ fn expect_rules(districts: [District], tolerances: [Size]) {
   var coarser = Set<Point>()
   for tolerance in tolerances {
     // Each district is its own request, so that agreeing can't come from being drawn together.
-    drawn = atlas.names().map(name => atlas.outlines([name], :tolerance(tolerance))[0])
-    expect drawn == atlas.outlines(atlas.names(), :tolerance(tolerance))
+    drawn = atlas.names().map(name => atlas.outlines([name], :tolerance(tolerance)).districts[0])
+    expect drawn == atlas.outlines(atlas.names(), :tolerance(tolerance)).districts
     judge.expect_consistent(districts, drawn)
     judge.expect_within(tolerance, districts, drawn)
     expect drawn.all(district => district.rings.all(ring => ring.points.size >= 3))
@@ -38,7 +38,8 @@ test "a border has just the points that the textbook keeps" (seed: u16, toleranc
   ring = (try districts.first_where(district => district.name == "1,1")).rings[0].points
   closed = ring + [ring[0]].list()
   expected = List.filled_by(4, i => plain.simplified(closed[16 * i..16 * i + 17], tolerance / 8))
-  drawn = onemap.open_bytes(onemap.pack(districts)).outlines(["1,1"], :tolerance(tolerance / 8))
+  drawn =
+    onemap.open_bytes(onemap.pack(districts)).outlines(["1,1"], :tolerance(tolerance / 8)).districts
   expect drawn[0].rings[0].points == judge.corners(expected.flatten())
 }
 
