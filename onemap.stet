@@ -8,7 +8,8 @@ import ./core/borders { Side }
 import ./core/cutoff
 import ./core/index { Entry, Index, PackedBorder }
 import ./core/ranking
-import ./core/request { Reader }
+import ./core/reader { Reader }
+import ./core/request
 import ./core/shapes
 import ./core/source
 import ./core/tree
@@ -78,7 +79,7 @@ pub fn Atlas.outlines(self, names: [Text], detail: Detail) -> Outlines
     }
   }
 
-  var drawn = @reader.draw(sides, detail, repeats), next = 0
+  var drawn = request.draw(@reader, sides, detail, repeats), next = 0
   districts = List.filled_by(names.size, number => {
     rings = entries[number].circuits.map(circuit => {
       var points = drawn.rings[next].take()
