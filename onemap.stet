@@ -4,8 +4,9 @@ pub module
 
 import parallel
 
-import ./core/borders { Side }
+import ./core/borders { Circuit, Side }
 import ./core/cutoff
+import ./core/group
 import ./core/index { Entry, Index, PackedBorder }
 import ./core/ranking
 import ./core/reader { Reader }
@@ -28,6 +29,7 @@ pub trait Source = source.Source
 // `detail` is the one that was asked for, or for a budget, the one that it reached. Pass it to
 // another request, and the two will use the same points wherever they share a border.
 pub data Outlines { districts: List<District>, detail: Detail }
+pub data OuterEdge { rings: List<Ring>, detail: Detail }
 
 // Returns the bytes of a file that holds these districts. Neighbors share a border wherever their
 // rings have the same points.
@@ -44,7 +46,12 @@ pub fn pack(districts: [District]) -> List<u8> fails BadMap {
   packed = parallel.filled_by(pins.size, number => {
     border = network.borders[number]
     bends = ranking.rank(border, pins[number])
-    PackedBorder { start: border[0], end: border[border.size - 1], tree: tree.pack(border, bends) }
+    PackedBorder {
+      start: border[0],
+      end: border[border.size - 1],
+      area: shapes.swept_area(border),
+      tree: tree.pack(border, bends),
+    }
   })
 
   index.write_file(packed, entries)
@@ -92,6 +99,23 @@ pub fn Atlas.outlines(self, names: [Text], detail: Detail) -> Outlines
   })
 
   Outlines { districts, detail: drawn.detail }
+}
+
+// Returns the edge of these districts taken together, without the borders between them. When y
+// points up, its outer rings run counterclockwise, and its holes run clockwise.
+pub fn Atlas.outer_edge(self, names: [Text], detail: Detail) -> OuterEdge
+    fails BadRequest | BadFile | S.Failure {
+  var circuits = List<read Circuit>(), seen = Set<Str>()
+  for name in names {
+    if not seen.add(name) { continue }
+    for circuit in entry_named(@reader.index, name).circuits { circuits.push(circuit) }
+  }
+
+  edge = group.outer_edge(@reader.index, circuits)
+  var drawn = request.draw(@reader, edge.map(circuit => circuit.sides[..]), detail, 0)
+  rings =
+    List.filled_by(edge.size, i => Ring { points: drawn.rings[i].take(), is_hole: edge[i].is_hole })
+  OuterEdge { rings, detail: drawn.detail }
 }
 
 fn entry_named(contents: Index, name: Str) -> read Entry fails BadRequest {

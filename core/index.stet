@@ -6,6 +6,7 @@
 //
 //   the number of borders, and for each
 //     its start, as an offset from the previous border's end, and its end, as one from its start
+//     twice the area between it and its chord, as a quotient and a remainder by 2^62
 //     a mask of the layers in which it has a chunk
 //     for each chunk, from the top layer down, 64 * (its nodes - 1) + its offsets' width
 //   the number of districts, and for each
@@ -31,6 +32,9 @@ const magic = "ONEMAP"
 const version = 1
 pub const header_size = 16
 
+// An area can be too large for one varint.
+const area_unit = 1 << 62
+
 // Why a file can't be read.
 pub type BadFile = not_a_map | unknown_version(u16) | truncated | damaged
 
@@ -47,7 +51,9 @@ BadFile is Shown {
 
 // `at` is where the chunk is, counting from the end of the index.
 pub data Placed { chunk: Chunk, at: Int }
-pub data Border { start: Point, end: Point, chunks: List<Placed> }
+
+// `area` is what `shapes.swept_area` gives for the border at full detail.
+pub data Border { start: Point, end: Point, area: i128, chunks: List<Placed> }
 pub data Entry { circuits: List<Circuit> }
 pub data Index { borders: List<Border>, districts: Map<Text, Entry> }
 
@@ -58,7 +64,16 @@ pub fn Index.ring_size(self, sides: [Side]) -> Int {
   sides.sum(side => 1 + @borders[side.border].inner_points())
 }
 
-pub data PackedBorder { start: Point, end: Point, tree: Tree }
+// Twice the ring's area at full detail, which is negative if it runs clockwise.
+pub fn Index.swept_area(self, sides: [Side]) -> i128 {
+  sides.sum(side => if side.is_reversed {
+    -@borders[side.border].area
+  } else {
+    @borders[side.border].area
+  })
+}
+
+pub data PackedBorder { start: Point, end: Point, area: i128, tree: Tree }
 
 pub fn write_file(packed: [PackedBorder], districts: Map<Text, Entry>) -> List<u8> {
   var file = copy magic.bytes
@@ -71,6 +86,9 @@ pub fn write_file(packed: [PackedBorder], districts: Map<Text, Entry>) -> List<u
     put_point(edit file, border.start, previous)
     put_point(edit file, border.end, border.start)
     previous = border.end
+    bulge = border.area - shapes.swept_area([border.start, border.end])
+    leb128.put_zigzag(edit file, Int(bulge / area_unit))
+    leb128.put_zigzag(edit file, Int(bulge % area_unit))
     put(edit file, border.tree.chunks.sum(chunk => 1 << chunk.layer))
     for chunk in border.tree.chunks {
       put(edit file, 64 * (chunk.count() - 1) + chunk.offset_width)
@@ -150,6 +168,7 @@ fn read_borders(edit input: Cursor) -> List<Border> {
     start = read_point(edit input, previous)
     end = read_point(edit input, start)
     previous = end
+    area = read_bulge(edit input) + shapes.swept_area([start, end])
 
     var layers = input.varint(), chunks = List<Placed>(), nodes = 0
     if layers.bit_width() > top_layer + 1 { fail BadFile.damaged }
@@ -168,7 +187,7 @@ fn read_borders(edit input: Cursor) -> List<Border> {
       nodes += count
     }
 
-    list.push(Border { start, end, chunks })
+    list.push(Border { start, end, area, chunks })
   }
 
   // So far, each chunk's position is within its layer.
@@ -184,6 +203,13 @@ fn read_point(edit input: Cursor, origin: Point) -> Point {
   x = i32.of(i128(input.zigzag_varint()) + origin.x) else fail BadFile.damaged
   y = i32.of(i128(input.zigzag_varint()) + origin.y) else fail BadFile.damaged
   Point { x, y }
+}
+
+fn read_bulge(edit input: Cursor) -> i128 {
+  // Each of a border's edges sweeps less than 2^63, and it has at most 2^32 of them.
+  quotient = input.zigzag_varint()
+  if not (-(1 << 34) < quotient < 1 << 34) { fail BadFile.damaged }
+  i128(quotient) * area_unit + input.zigzag_varint()
 }
 
 fn read_circuit(edit input: Cursor, index: Index) -> Circuit {

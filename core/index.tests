@@ -10,11 +10,13 @@ test "a file, worked by hand" {
   expect file == concat([
     "ONEMAP",
     [1, 0],
-    [19, 0, 0, 0, 0, 0, 0, 0],
+    [21, 0, 0, 0, 0, 0, 0, 0],
 
-    // One border, from (0, 0) to (0, 0). It has two pinned nodes, with offsets of 4 bits.
+    // One border, from (0, 0) to (0, 0). Its area is 4, and it has two pinned nodes, with offsets
+    // of 4 bits.
     [1],
     [0, 0, 0, 0],
+    [0, 16],
     [0x80, 0x80, 0x80, 0x80, 0x40],
     [64 + 4],
 

@@ -34,3 +34,14 @@ pub fn simplified(line: [Point], tolerance: Int) -> List<Point> {
 
   simplified(line[..best + 1], tolerance) + simplified(line[best..], tolerance)[1..].list()
 }
+
+// Twice a ring's area, by trapezoids. It's negative if the ring runs clockwise.
+pub fn twice_area(ring: [Point]) -> i128 {
+  var total = i128(0)
+  for i, a in ring {
+    b = ring[(i + 1) % ring.size]
+    total += (i128(a.x) - b.x) * (i128(a.y) + b.y)
+  }
+
+  total
+}

@@ -8,8 +8,8 @@ pub data Ring { points: List<Point>, is_hole: Bool = false }
 
 pub data District { name: Text, rings: List<Ring> }
 
-// A number that identifies the point, and orders points from left to right.
-pub fn Point.key(self) -> Int { Int(@x) * (1 << 32) + Int(u32.wrap(@y)) }
+// A number that identifies the point, and orders points by x and then by y.
+pub fn Point.key(self) -> Int { Int(@x) * (1 << 32) + (Int(@y) + (1 << 31)) }
 
 // Adds up the shoelace formula along a path. Over a closed path, that's twice the area that's
 // enclosed, and it's positive if the inside is on the left when y points up.

@@ -85,3 +85,12 @@ test "a coarse map of everything is one read, and only needs the file's start" {
     == onemap.open_bytes(file).outlines(everything(), detail)
   expect start.outlines(everything(), :tolerance(100)) fails BadFile.truncated
 }
+
+test "an outer edge doesn't read the inner borders" {
+  atlas = onemap.open(Metered { file })
+  opening = Meter.bytes
+  _ = atlas.outer_edge(everything(), :full)
+
+  // The coast has 20 of the grid's 60 borders, and some islands.
+  expect Meter.bytes - opening < (file.size - opening) * 2 / 5
+}
