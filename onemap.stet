@@ -11,6 +11,7 @@ import ./core/index { Entry, Index, PackedBorder }
 import ./core/ranking
 import ./core/reader { Reader }
 import ./core/request
+import ./core/seams
 import ./core/shapes
 import ./core/source
 import ./core/tree
@@ -35,6 +36,9 @@ pub data OuterEdge { rings: List<Ring>, detail: Detail }
 // rings have the same points.
 pub fn pack(districts: [District]) -> List<u8> fails BadMap {
   network = borders.cut(districts)
+  if seams.find_miss(network.borders) is some(miss) {
+    fail :missing_point(districts[network.first_user(miss.line)].name, miss.point)
+  }
 
   var entries = Map<Text, Entry>()
   for number, district in districts {
@@ -55,6 +59,13 @@ pub fn pack(districts: [District]) -> List<u8> fails BadMap {
   })
 
   index.write_file(packed, entries)
+}
+
+// Where two outlines run along one line and only one of them has a point, as at a T in a brick
+// wall, gives the other that point too. No shape changes. `pack` refuses a map that needs this,
+// since it couldn't both share that border and restore the outlines as they were given.
+pub fn add_missing_points(take districts: List<District>) -> List<District> {
+  seams.add_missing_points(districts)
 }
 
 // An open file. Requests don't change it.

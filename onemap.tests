@@ -22,7 +22,7 @@ test "full detail restores rings that touch, cross and repeat" (scribbles: Scrib
 
 test "full detail restores any coordinates" (points: List<Point>, is_hole: Bool) {
   ring = Ring { points: points + path([-0x8000_0000, 5, 0x7fff_ffff, 7, 6, 0x7fff_ffff]), is_hole }
-  districts = [District { name: "A", rings: [ring] }].list()
+  districts = add_missing_points([District { name: "A", rings: [ring] }])
   expect restored(districts) == districts
 }
 

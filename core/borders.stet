@@ -7,6 +7,7 @@ import ./shapes { District, Point, Ring }
 pub type BadMap =
   | duplicate_name(Text)
   | too_few_points(district: Text, ring: Size)
+  | missing_point(district: Text, point: Point)
   | too_many_points
 
 BadMap is Shown {
@@ -14,6 +15,10 @@ BadMap is Shown {
     match self {
       :duplicate_name(name) => "two districts are named {name}"
       :too_few_points(district, ring) => "ring {ring} of {district} has fewer than three points"
+      :missing_point(district, point) => {
+        "an edge of {district} passes ({point.x}, {point.y}), where another edge along it ends, "
+          + "without a point there. add_missing_points adds such points"
+      }
       :too_many_points => "the map has more than {junctions.max_points} points"
     }
   }
@@ -39,6 +44,13 @@ pub data Circuit {
 
 // Each border runs from one junction to the next, and includes both.
 pub data Network { borders: List<List<Point>>, districts: List<List<Circuit>> }
+
+// Returns the number of the first district that follows this border.
+pub fn Network.first_user(self, border: Size) -> Size {
+  @districts.find_where(circuits => {
+    circuits.any(circuit => circuit.sides.any(side => side.border == border))
+  }) else panic("every border came from a ring")
+}
 
 pub fn cut(districts: [District]) -> Network fails BadMap {
   var paths = Paths {}, circuits = List<List<Circuit>>()

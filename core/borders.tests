@@ -1,4 +1,4 @@
-import ./samples { Scribbles, district, enclave, path, scribbled, twins }
+import ./samples { Scribbles, district, enclave, path, raw_scribbled, twins }
 
 test "neighbors share one copy of their border" {
   network = cut(twins())
@@ -32,7 +32,7 @@ test "a ring needs three points" {
 }
 
 test "each ring follows its borders, and no edge is stored twice" (scribbles: Scribbles) {
-  districts = scribbled(scribbles)
+  districts = raw_scribbled(scribbles)
   network = cut(districts)
 
   var edges = Set<(Point, Point)>()

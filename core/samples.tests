@@ -1,5 +1,6 @@
 // Maps that the tests share.
 
+import ./seams
 import ./shapes { District, Point, Ring }
 
 // Makes points of a list of coordinates, which alternate between x and y.
@@ -34,6 +35,11 @@ pub type Coordinate = i32 where 0 <= it <= 3
 pub type Scribbles = List<List<(Coordinate, Coordinate)>>
 
 pub fn scribbled(scribbles: Scribbles) -> List<District> {
+  seams.add_missing_points(raw_scribbled(scribbles))
+}
+
+// These may have missing points, which `pack` refuses.
+pub fn raw_scribbled(scribbles: Scribbles) -> List<District> {
   var districts = List<District>()
   for number, scribble in scribbles {
     // The corners make sure that there are three different points.
