@@ -19,6 +19,7 @@ import ./core/tree
 pub type Point = shapes.Point
 pub type Ring = shapes.Ring
 pub type District = shapes.District
+pub type Bounds = shapes.Bounds
 pub type BadMap = borders.BadMap
 pub type BadFile = index.BadFile
 pub type BadRequest = request.BadRequest
@@ -43,7 +44,8 @@ pub fn pack(districts: [District]) -> List<u8> fails BadMap {
   var entries = Map<Text, Entry>()
   for number, district in districts {
     if entries.has(district.name) { fail :duplicate_name(district.name) }
-    entries[district.name] = Entry { circuits: network.districts[number] }
+    bounds = shapes.around(district.rings.filter_map(ring => shapes.bounds_of(ring.points)))
+    entries[district.name] = Entry { circuits: network.districts[number], bounds }
   }
 
   pins = ranking.pins_needed(network)
@@ -84,6 +86,19 @@ pub fn open_bytes(take bytes: List<u8>) -> Atlas<InMemory> fails BadFile {
 
 // Returns every district's name, in the order that they were packed.
 pub fn Atlas.names(self) -> List<Text> { @reader.index.districts.keys() }
+
+// Returns the districts whose bounds overlap the window, which includes all that can be seen in it.
+pub fn Atlas.names_in(self, window: Bounds) -> List<Text> {
+  @reader.index.districts.filter_map((name, entry) => {
+    if (try entry.bounds).overlaps(window) { name } else { none }
+  })
+}
+
+// Returns the smallest rectangle around these districts at full detail, or none if they have no
+// rings. It reads nothing, so use it to work out a scale, and from that a tolerance.
+pub fn Atlas.bounds(self, names: [Text]) -> Bounds? fails BadRequest {
+  shapes.around(names.filter_map(name => entry_named(@reader.index, name).bounds))
+}
 
 // Returns the outlines of these districts, in the order that they're named.
 pub fn Atlas.outlines(self, names: [Text], detail: Detail) -> Outlines

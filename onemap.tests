@@ -60,3 +60,23 @@ test "an island is still a triangle at the largest tolerance" {
   city = open_bytes(pack(enclave())).outlines(["City"], :tolerance(1 << 56)).districts[0]
   expect city.rings[0].points.size == 3
 }
+
+fn window(left: i32, bottom: i32, right: i32, top: i32) -> Bounds {
+  Bounds { low: Point { x: left, y: bottom }, high: Point { x: right, y: top } }
+}
+
+test "a region's bounds cover all of its rings" {
+  atlas = open_bytes(pack(twins() + [District { name: "Empty", rings: [] }]))
+  expect atlas.bounds(["West"]) == window(0, 0, 130, 100)
+  expect atlas.bounds(["East", "Empty", "West"]) == window(0, 0, 200, 100)
+  expect atlas.bounds(["Empty"]) is none and atlas.bounds([]) is none
+  expect atlas.bounds(["North"]) fails BadRequest.unknown_district("North")
+}
+
+test "a window finds the districts that reach it" {
+  atlas = open_bytes(pack(twins() + [District { name: "Empty", rings: [] }]))
+  expect atlas.names_in(window(10, 10, 99, 20)) == ["West"]
+  expect atlas.names_in(window(130, 100, 500, 500)) == ["West", "East"]
+  expect atlas.names_in(window(131, -5, 500, 500)) == ["East"]
+  expect atlas.names_in(window(0, 101, 500, 500)) == []
+}

@@ -15,6 +15,7 @@
 //       4 * its sides + 2 * is_closed + is_hole
 //       for each side, 2 * its border + is_reversed
 //       its lead, the number of its repeats, and then each of them (see `Circuit`)
+//     if it has rings, its bounds' low corner, and the high one as an offset from that
 //
 // The trees' chunks (see tree.stet) are stored a layer at a time from the top down, and in the
 // borders' order within a layer. So a coarse drawing of the whole map only needs the file's start,
@@ -25,7 +26,7 @@ import leb128
 
 import ./borders { Circuit, Side }
 import ./junctions
-import ./shapes { Point }
+import ./shapes { Bounds, Point }
 import ./tree { Chunk, OffsetWidth, Tree, top_layer }
 
 const magic = "ONEMAP"
@@ -34,6 +35,8 @@ pub const header_size = 16
 
 // An area can be too large for one varint.
 const area_unit = 1 << 62
+
+const zero = Point { x: 0, y: 0 }
 
 // Why a file can't be read.
 pub type BadFile = not_a_map | unknown_version(u16) | truncated | damaged
@@ -54,7 +57,7 @@ pub data Placed { chunk: Chunk, at: Int }
 
 // `area` is what `shapes.swept_area` gives for the border at full detail.
 pub data Border { start: Point, end: Point, area: i128, chunks: List<Placed> }
-pub data Entry { circuits: List<Circuit> }
+pub data Entry { circuits: List<Circuit>, bounds: Bounds? }
 pub data Index { borders: List<Border>, districts: Map<Text, Entry> }
 
 pub fn Border.inner_points(self) -> Int { @chunks.last()?.chunk.end else 0 }
@@ -81,7 +84,7 @@ pub fn write_file(packed: [PackedBorder], districts: Map<Text, Entry>) -> List<u
   file.put_le64(0)
 
   put(edit file, packed.size)
-  var previous = Point { x: 0, y: 0 }
+  var previous = zero
   for border in packed {
     put_point(edit file, border.start, previous)
     put_point(edit file, border.end, border.start)
@@ -100,6 +103,10 @@ pub fn write_file(packed: [PackedBorder], districts: Map<Text, Entry>) -> List<u
     cursor.put_length_prefixed(edit file, name)
     put(edit file, entry.circuits.size)
     for circuit in entry.circuits { put_circuit(edit file, circuit) }
+    if entry.bounds is some(bounds) {
+      put_point(edit file, bounds.low, zero)
+      put_point(edit file, bounds.high, bounds.low)
+    }
   }
 
   file.store_le64(8, u64(file.size - header_size))
@@ -151,7 +158,8 @@ pub fn read_index(bytes: [u8]) -> Index fails BadFile {
       if index.districts.has(name) { fail BadFile.damaged }
       var circuits = List<Circuit>()
       for _ in 0..input.varint_size() { circuits.push(read_circuit(edit input, index)) }
-      index.districts[name] = Entry { circuits }
+      bounds = if circuits.is_empty() { none } else { read_bounds(edit input) }
+      index.districts[name] = Entry { circuits, bounds }
     }
 
     if not input.is_at_end() { fail BadFile.damaged }
@@ -162,7 +170,7 @@ pub fn read_index(bytes: [u8]) -> Index fails BadFile {
 }
 
 fn read_borders(edit input: Cursor) -> List<Border> {
-  var list = List<Border>(), previous = Point { x: 0, y: 0 }
+  var list = List<Border>(), previous = zero
   var layer_sizes = [0; top_layer + 1], points = 0
   for _ in 0..input.varint_size() {
     start = read_point(edit input, previous)
@@ -203,6 +211,11 @@ fn read_point(edit input: Cursor, origin: Point) -> Point {
   x = i32.of(i128(input.zigzag_varint()) + origin.x) else fail BadFile.damaged
   y = i32.of(i128(input.zigzag_varint()) + origin.y) else fail BadFile.damaged
   Point { x, y }
+}
+
+fn read_bounds(edit input: Cursor) -> Bounds {
+  low = read_point(edit input, zero)
+  Bounds { low, high: read_point(edit input, low) }
 }
 
 fn read_bulge(edit input: Cursor) -> i128 {

@@ -10,7 +10,7 @@ test "a file, worked by hand" {
   expect file == concat([
     "ONEMAP",
     [1, 0],
-    [21, 0, 0, 0, 0, 0, 0, 0],
+    [25, 0, 0, 0, 0, 0, 0, 0],
 
     // One border, from (0, 0) to (0, 0). Its area is 4, and it has two pinned nodes, with offsets
     // of 4 bits.
@@ -20,13 +20,14 @@ test "a file, worked by hand" {
     [0x80, 0x80, 0x80, 0x80, 0x40],
     [64 + 4],
 
-    // One district, with one ring of one side.
+    // One district, with one ring of one side, and bounds from (0, 0) to (4, 2).
     [1],
     [1, 'A'],
     [1],
     [4],
     [0],
     [0, 0],
+    [0, 0, 8, 4],
 
     // The first node is in gap 0 at an offset of (4, 0), and the second is in gap 1 at (-2, 2).
     [0b00_1000_00, 0b0011_01_00, 0b0100],

@@ -8,6 +8,30 @@ pub data Ring { points: List<Point>, is_hole: Bool = false }
 
 pub data District { name: Text, rings: List<Ring> }
 
+// A rectangle, with its edges included.
+pub data Bounds { low: Point, high: Point }
+
+pub fn Bounds.overlaps(self, other: Bounds) -> Bool {
+  max(@low.x, other.low.x) <= min(@high.x, other.high.x)
+    and max(@low.y, other.low.y) <= min(@high.y, other.high.y)
+}
+
+// Returns the smallest rectangle around the points, or none if there aren't any.
+pub fn bounds_of(points: [Point]) -> Bounds? {
+  var low = try points.first(), high = low
+  for point in points {
+    low = Point { x: min(low.x, point.x), y: min(low.y, point.y) }
+    high = Point { x: max(high.x, point.x), y: max(high.y, point.y) }
+  }
+
+  Bounds { low, high }
+}
+
+// Returns the smallest rectangle around all of these, or none if there aren't any.
+pub fn around(parts: [Bounds]) -> Bounds? {
+  bounds_of(parts.flat_map(part => [part.low, part.high]))
+}
+
 // A number that identifies the point, and orders points by x and then by y.
 pub fn Point.key(self) -> Int { Int(@x) * (1 << 32) + (Int(@y) + (1 << 31)) }
 
