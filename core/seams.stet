@@ -7,6 +7,9 @@ import parallel
 
 import ./shapes { District, Point, Ring }
 
+// How many edges ahead their points are prefetched.
+const lookahead = 16
+
 // The edge that starts at `lines[line][at]` passes over `point`.
 pub data Miss { line: u32, at: u32, point: Point }
 
@@ -67,13 +70,32 @@ fn each_miss<E>(lines: [List<Point>], visit: fn(Miss) fails E) fails E {
 
   parallel.sort_by_int(edit edges, edge => edge.fingerprint)
 
-  // Most edges are alone on their line, and need no more work.
-  var start = 0
+  var start = 0, scratch = List<Extent>()
   for end in 1..=edges.size {
+    if edges.get(end + lookahead) is some(coming) { lines[coming.line].prefetch(coming.at) }
     if end < edges.size and edges[end].fingerprint == edges[start].fingerprint { continue }
-    if end - start > 1 { visit_run(lines, edges[start..end], visit) }
+    run = edges[start..end]
+    if run.size > 1 and may_overlap(lines, run, edit scratch) { visit_run(lines, run, visit) }
     start = end
   }
+}
+
+// The keys of an edge's ends. On one line, the order of the points' keys is their order along it.
+data Extent { low: Int, high: Int }
+
+// Returns false if any two of the edges are either apart or the same, as nearly all are. It's much
+// quicker than `visit_run`.
+fn may_overlap(lines: [List<Point>], edges: [Edge], edit extents: List<Extent>) -> Bool {
+  extents.clear()
+  for edge in edges {
+    (a, b) = (lines[edge.line][edge.at].key(), lines[edge.line][edge.at + 1].key())
+    extents.push(Extent { low: min(a, b), high: max(a, b) })
+  }
+
+  extents.sort_by_int(extent => extent.low)
+  (extents.size - 1).any_below(i => {
+    extents[i].high > extents[i + 1].low and extents[i] != extents[i + 1]
+  })
 }
 
 // The edges have one fingerprint, but that doesn't make it certain that they're on one line.
@@ -85,7 +107,6 @@ fn visit_run<E>(lines: [List<Point>], edges: [Edge], visit: fn(Miss) fails E) fa
 
   spans.sort_by(span => (span.course.dx, span.course.dy, span.course.offset))
   for along in spans.chunks_by(span => span.course) {
-    // On one line, the order of the points' keys is their order along it.
     var stops = List<Point>()
     for span in along { stops.extend([span.start, span.end]) }
     stops.sort_by_int(point => point.key())
