@@ -1,0 +1,65 @@
+import leb128
+import onemap { Detail }
+
+import ../core/samples { district, enclave, twins }
+
+// It has shared borders, a loop, a hole, a point that's in line and both kinds of repeat.
+const sample: List<u8> = onemap.pack(
+  twins()
+    + enclave().map(each => moved(each))
+    + [district("Z", [0, 300, 5, 300, 9, 300, 9, 300, 9, 309, 0, 300])]
+)
+
+fn moved(take original: onemap.District) -> onemap.District {
+  var shifted = take original
+  for edit ring in shifted.rings {
+    for edit point in ring.points { point.x += 500 }
+  }
+
+  shifted
+}
+
+// Makes every kind of request, and returns how many were answered.
+fn answers(file: [u8]) -> Int {
+  atlas = onemap.open_bytes(file.list()) catch _ { return 0 }
+  var count = 0
+  for detail in [Detail.full, :tolerance(0), :tolerance(5), :budget(24), :budget(26)] {
+    _ = atlas.outlines(atlas.names(), detail) catch _ { continue }
+    count += 1
+    _ = atlas.outer_edge(atlas.names(), detail) catch _ { continue }
+    count += 1
+  }
+
+  count
+}
+
+test "the sample answers every request" { expect answers(sample) == 10 }
+
+test "no flipped bit causes a panic, and any in the header is refused" {
+  for bit in 0..8 * sample.size {
+    var file = copy sample
+    file[bit / 8] ^= u8(1) << (bit % 8)
+    count = answers(file)
+    if bit < 8 * 16 { expect count == 0 }
+  }
+}
+
+test "no changed bytes cause a panic" (changes: List<(u16, u8)>) {
+  var file = copy sample
+  for (at, byte) in changes.first_items(4) { file[Int(at) % sample.size] = byte }
+  count = answers(file)
+  if file == sample { expect count == 10 }
+}
+
+test "no huge number in the index causes a panic" {
+  index_size = Int(sample.load_le64(8))
+  for huge in [u64(1) << 32, (u64(1) << 38) - 1, u64(1) << 56, u64.max_value()] {
+    var number = List<u8>()
+    leb128.put(edit number, huge)
+    for at in 16..16 + index_size {
+      var file = concat([sample[..at], number, sample[at + 1..]])
+      file.store_le64(8, u64(index_size + number.size - 1))
+      expect answers(file) <= 10
+    }
+  }
+}
