@@ -80,3 +80,10 @@ test "a window finds the districts that reach it" {
   expect atlas.names_in(window(131, -5, 500, 500)) == ["East"]
   expect atlas.names_in(window(0, 101, 500, 500)) == []
 }
+
+test "a failure's message says where the problem is, and what to do" {
+  message = "{BadMap.missing_point("Long", Point { x: 8, y: 10 })}"
+  expect message.contains("Long passes (8, 10)") and message.contains("add_missing_points")
+  expect "{BadFile.unknown_version(2)}" == "the file has version 2 of the format, and not 1"
+  expect "{BadRequest.budget_too_small(12)}" == "the coarsest drawing of this region has 12 points"
+}

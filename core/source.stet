@@ -21,5 +21,7 @@ pub InMemory is Source {
 }
 
 pub io.File is Source {
-  fn read_range(self, at: Size, size: Size) -> List<u8>? fails io.Error { @read_exact(at, size) }
+  fn read_range(self, at: Size, size: Size) -> List<u8>? fails io.Error uses files.read {
+    @read_exact(at, size)
+  }
 }
