@@ -13,3 +13,17 @@
 5. A group's outer edge encloses just what its districts do, and has none of the borders between them.
 6. A drawing never strays beyond its tolerance or spends more than its point budget.
 7. A request reads only the borders that it draws, and only as deep as its detail requires.
+
+## Other rules
+- A junction is a point where outlines meet, part or turn back. A ring that meets no other gets one at its leftmost point.
+- Every ring keeps at least three points at any detail, so no district or island vanishes. The points that ensure this are "pinned", and count toward a budget.
+- `pack` refuses a ring with fewer than three points apart from repeats, two districts with one name, and a map of 2^32 points or more. It accepts districts that overlap, and rings that cross themselves.
+- Repeated points, a closing point among them, only come back at full detail, or with a budget that covers everything. At other details a ring keeps its direction, but starts at its first junction.
+- A tolerance of 0 leaves out the points that are exactly in line.
+- Distances are worked out in floating point, so on a map billions of units wide, a tolerance can be exceeded by about a hundred-thousandth of a unit.
+- On a border whose tree is more than 128 deep, such as a spiral, the deeper splits are taken from the middle half of their stretch. Tolerances still hold, but a few more points may be drawn.
+- A budget stops at the first point that doesn't fit, so it may leave a point or so unspent. Among equally important points, those of the districts that were packed first come first.
+- A request may read all of its last layer, which spans a factor of two in tolerance, and use only part of it.
+- `outlines` returns a district once for each time that it's named, and `outer_edge` counts it once.
+- `outer_edge` removes a border that has the group on both sides. It doesn't merge districts that overlap, and doesn't say which outer ring a hole is in.
+- A file that's cut short after its index still opens. A request that needs the missing part fails with `truncated`.

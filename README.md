@@ -1,3 +1,87 @@
 # onemap
 
-A boundary file that stores shared borders once, with their points ranked by importance, so that any region can be drawn at any detail by reading only what's needed.
+A boundary file from which any region can be drawn at any detail. It cuts districts' outlines into shared borders, stores each border once, and packs its points in a refinement tree with the biggest bends nearest the root. A request reads only the borders that it draws, and only as deep as its tolerance or point budget requires.
+
+Add it to your program with `stet add DIR desk/onemap`, where DIR is this folder.
+
+```stet
+import desk/onemap { District, Point, Ring }
+
+fn district(name: Str, corners: [(i32, i32)]) -> District {
+  District { name, rings: [Ring { points: corners.map(((x, y)) => Point { x, y }) }] }
+}
+
+fn main() {
+  bytes = onemap.pack([
+    district("West", [(0, 0), (100, 0), (130, 40), (112, 70), (100, 100), (0, 100)]),
+    district("East", [(200, 0), (200, 100), (100, 100), (112, 70), (130, 40), (100, 0)]),
+  ])
+
+  atlas = onemap.open_bytes(bytes)
+
+  // The large bend in the shared border stays, and the small one goes.
+  west = atlas.outlines(["West"], :tolerance(5)).districts[0]
+  Console.print("{west.rings[0].points.size} points")  // 5 points
+
+  // To draw on top of a budget's answer, ask for the detail that it reached.
+  map = atlas.outlines(atlas.names(), :budget(10))
+  edge = atlas.outer_edge(["West", "East"], map.detail)
+  Console.print("{edge.rings[0].points.size} points")  // 6 points
+}
+```
+
+`stet build demo/main.stet -o tmp/demo && tmp/demo` packs a made-up country, and draws it from the one file as tmp/thumbnail.svg, tmp/phone.svg and tmp/page.svg.
+
+## Calls
+
+| Call | What it does |
+|-|-|
+| `pack(districts)` | Returns a file's bytes. Coordinates are i32s, so project and scale yours first. Rings may run either way, and may repeat their first point at the end. Mark a hole with `is_hole`. |
+| `add_missing_points(districts)` | Mends a map that `pack` refuses because one outline has a point on a shared edge and its neighbor doesn't. |
+| `open(source)`, `open_bytes(bytes)` | Reads the index, and returns an Atlas. A source is an `io.File`, for which package.stet has to grant this package `may use files.read`, or your own type that `is Source`. |
+| `atlas.outlines(names, detail)` | Returns those districts. |
+| `atlas.outer_edge(names, detail)` | Returns the rings around the group, without its inner borders. |
+| `atlas.names()`, `names_in(window)`, `bounds(names)` | Choose a region and a scale, from the index alone. |
+
+| Detail | What's drawn |
+|-|-|
+| `:full` | The original rings, point for point. |
+| `:tolerance(t)` | The points that keep the whole original within t units of the drawing. |
+| `:budget(n)` | The most important points, up to n in the whole answer, so a point counts once for each ring that has it. If even the coarsest drawing has more, it fails and says how many. |
+| An earlier answer's `detail` | The same points as that answer, wherever the two share a border. Separate requests with budgets of their own need not agree. |
+
+Neighbors share a border where their coordinates are exactly equal, and nothing is snapped. Simplified borders can cross each other where they run closer than the tolerance. The file has no checksum, so damage can give wrong points.
+
+The format is described at the top of core/index.stet and core/tree.stet. The coarsest layers come first, so the start of a file is enough for a coarse map of everything.
+
+## Speed
+
+bench/main.stet gave these times on four cores, for 3,448 districts with 13.5 million points, in a file of 29 MB that the system had cached.
+
+| Job | Points returned | Time |
+|-|-:|-:|
+| Pack | | 0.8 s |
+| Open | | 1 ms |
+| Every district, coarsely | 26,000 | 0.9 ms |
+| Every district, in full | 13,500,000 | 64 ms |
+| One district, in full | 4,096 | 0.04 ms |
+
+## What's proved
+
+These are about the rule that chooses points, and about one coordinate's code.
+
+- Of any two cutoffs, one keeps every point that the other does.
+- A tolerance's cutoff keeps exactly the points that are ranked above it or pinned, and no cutoff drops a pinned point.
+- No point that a cutoff keeps is in a layer below the one that it says to read.
+- Any coordinate is recovered exactly from its code.
+
+## What's only tested
+
+The promises about whole drawings are tested on generated countries, and on rings that touch, cross and repeat. The checks use plain, exact geometry that shares no code with the package.
+
+- Neighbors use the same points, more detail never removes a point, junctions are kept, and full detail restores the original.
+- A tolerance keeps the points that the textbook Douglas-Peucker method does, and a budget is never exceeded.
+- A group's edge is its districts' edges, less those between them.
+- What a request reads is in proportion to what it draws, and a coarse map only needs the file's start.
+- A damaged file causes no panic. Indexes and sums that aren't proved safe are checked at run time.
+- Maps of millions of points, spirals and zigzags are packed and restored (test/large.stet).
