@@ -1,0 +1,128 @@
+// Answers requests in the plainest way, from the borders' points and with no file, for the tests to
+// compare an Atlas with. Of the package's code, it only calls the rule in cutoff.stet.
+
+import ./cutoff { Cutoff }
+import ./plain
+import ./plain_pack { Circuit, Network, Side, pinned }
+import ./request { BadRequest, Detail }
+import ./shapes { District, Point, Ring }
+
+// `chosen` has the districts' numbers.
+pub fn outlines(
+  districts: [District],
+  network: Network,
+  chosen: [Int],
+  detail: Detail,
+) -> (List<District>, Detail) fails BadRequest {
+  sides = chosen.flat_map(number => network.districts[number].flat_map(circuit => circuit.sides))
+  full_size = chosen.sum(number => districts[number].rings.sum(ring => ring.points.size))
+  reached = settle(network, sides, full_size, detail)
+  drawn = chosen.map(number => {
+    if reached is :full { return districts[number] }
+    rings = network.districts[number].map(circuit => {
+      Ring { points: follow(network, circuit.sides, reached), is_hole: circuit.is_hole }
+    })
+
+    District { name: districts[number].name, rings }
+  })
+
+  (drawn, reached)
+}
+
+fn follow(network: Network, sides: [Side], detail: Detail) -> List<Point> {
+  sides.flat_map(side => {
+    border = network.borders[side.border]
+    var kept: List<Int> = [0, border.size - 1]
+    for node, bend in network.bends[side.border] {
+      is_kept = match detail {
+        :tolerance(tolerance) => bend.rank > tolerance or bend.rank == pinned
+        :reached(cutoff) => cutoff.keeps(bend.rank, side.border, node)
+        :full | :budget(_) => true
+      }
+
+      if is_kept { kept.push(bend.at) }
+    }
+
+    kept.sort_by(at => if side.is_reversed { -at } else { at })
+    kept[..kept.size - 1].map(at => border[at])
+  })
+}
+
+// Replaces a budget with the detail that it reaches.
+fn settle(network: Network, sides: [Side], full_size: Int, detail: Detail) -> Detail
+    fails BadRequest {
+  :budget(budget) = detail else return detail
+  if budget >= full_size { return :full }
+
+  var nodes = List<(Int, Int, Int)>()
+  for side in sides {
+    for node, bend in network.bends[side.border] { nodes.push((bend.rank, side.border, node)) }
+  }
+
+  nodes.sort_by(((rank, border, node)) => (-rank, border, node))
+  least = sides.size + nodes.count(node => node.0 == pinned)
+  if budget < least { fail :budget_too_small(least) }
+
+  // A budget that ends just where a layer does reaches that layer's tolerance.
+  count = budget - sides.size
+  if count > nodes.size { return :reached(Cutoff.after_all()) }
+  last_layer = (if count == 0 { pinned } else { nodes[count - 1].0 }).bit_width()
+  if nodes.get(count) is some((rank, border, node)) and rank.bit_width() == last_layer {
+    return :reached(Cutoff.before(rank, border, node))
+  }
+
+  if last_layer == 0 { return :reached(Cutoff.after_all()) }
+  :reached(Cutoff.at_tolerance((1 << (last_layer - 1)) - 1))
+}
+
+data Step { side: Side, next: Int, twin: Int? = none }
+
+pub fn outer_edge(network: Network, chosen: [Int], detail: Detail) -> (List<Ring>, Detail)
+    fails BadRequest {
+  var steps = List<Step>()
+  for number in Set.of(chosen) {
+    for circuit in network.districts[number] { add_steps(edit steps, network, circuit) }
+  }
+
+  for i in 0..steps.size {
+    opposite = Side { border: steps[i].side.border, is_reversed: not steps[i].side.is_reversed }
+    other =
+      steps[..i].find_last_where(step => step.side == opposite and step.twin is none) else continue
+    steps[i].twin = other
+    steps[other].twin = i
+  }
+
+  var edge = List<List<Side>>(), done = Set<Int>()
+  for first in 0..steps.size {
+    var sides = List<Side>(), at = first
+    while steps[first].twin is none and done.add(at) {
+      sides.push(steps[at].side)
+      at = steps[at].next
+      while steps[at].twin is some(twin) { at = steps[twin].next }
+    }
+
+    if not sides.is_empty() { edge.push(sides) }
+  }
+
+  reached = settle(network, edge.flatten(), follow(network, edge.flatten(), :full).size, detail)
+  rings = edge.map(sides => {
+    Ring { points: follow(network, sides, reached), is_hole: is_clockwise(network, sides) }
+  })
+
+  (rings, reached)
+}
+
+fn is_clockwise(network: Network, sides: [Side]) -> Bool {
+  plain.twice_area(follow(network, sides, :full)) < 0
+}
+
+fn add_steps(edit steps: List<Step>, network: Network, circuit: Circuit) {
+  (first, count) = (steps.size, circuit.sides.size)
+  is_backward = is_clockwise(network, circuit.sides) != circuit.is_hole
+  for i, side in circuit.sides {
+    steps.push(Step {
+      side: Side { border: side.border, is_reversed: side.is_reversed != is_backward },
+      next: first + (if is_backward { i - 1 } else { i + 1 }).floor_mod(count),
+    })
+  }
+}

@@ -1,0 +1,79 @@
+// Compares the package's files and answers with those of the plain versions.
+
+import onemap { Detail, District, Point, Ring }
+import random { Rng }
+
+import ../core/plain_draw
+import ../core/plain_pack
+import ../core/samples { Scribbles, enclave, scribbled, twins }
+import ../demo/country
+import ./judge { points_of }
+
+// Packs the map, and makes requests of every kind about all of it and about random parts.
+fn expect_same(districts: [District], seed: Int) {
+  file = onemap.pack(districts)
+  expect file == plain_pack.pack(districts)
+
+  (atlas, network) = (onemap.open_bytes(file), plain_pack.network_of(districts))
+  everything = List.filled_by(districts.size, i => i)
+  var rng = random.new(seed)
+  for chosen in [everything, everything.map(_ => rng.below(districts.size))] {
+    names = chosen.map(number => districts[number].name)
+    least = points_of(atlas.outlines(names, :tolerance(1 << 40)).districts).size
+    most = points_of(atlas.outlines(names, :full).districts).size
+    budget = Detail.budget(rng.between(least, most))
+    reached = atlas.outlines(names, budget).detail
+    for detail in [:full, :tolerance(any_size(edit rng)), :budget(least), budget, reached] {
+      drawn = atlas.outlines(names, detail)
+      expect (drawn.districts, drawn.detail)
+        == plain_draw.outlines(districts, network, chosen, detail)
+      edge = atlas.outer_edge(names, detail)
+      expect (edge.rings, edge.detail) == plain_draw.outer_edge(network, chosen, detail)
+    }
+  }
+}
+
+fn any_size(edit rng: Rng) -> Size { rng.below(1 << rng.below(15)) }
+
+test "the samples" {
+  for districts in [twins(), enclave(), [], [District { name: "", rings: [] }]] {
+    expect_same(districts, each(0..8))
+  }
+}
+
+test "a country" (seed: u16) { expect_same(country.make(3, 2, seed % 6, seed), seed) }
+test "scribbles" (scribbles: Scribbles, seed: u16) { expect_same(scribbled(scribbles), seed) }
+
+test "any coordinates" (rings: List<List<Point>>, seed: u16) {
+  corners = samples.path([-0x8000_0000, 5, 0x7fff_ffff, 7, 6, 0x7fff_ffff])
+  district = District { name: "A", rings: rings.map(points => Ring { points: points + corners }) }
+  expect_same(onemap.add_missing_points([district]), seed)
+}
+
+// Short steps on a small grid make many ties, repeats, crossings and edges that are in line.
+test "random walks" (seed: u16) {
+  var rng = random.new(seed)
+  (reach, scale) = (rng.between(1, 9), [1, 1, 1000, 600_000][rng.below(4)])
+  districts = List.filled_by(3, number => {
+    var x = 0, y = 0
+    points = List.filled_by(rng.between(20, 90), i => {
+      x += rng.between(-reach, reach) + reach / 2
+      y += if i < 3 { 1 } else { rng.between(-reach, reach) }
+      Point { x: i32(x * scale), y: i32(y * scale) }
+    })
+
+    District { name: "{number}", rings: [Ring { points, is_hole: rng.chance(0.2) }] }
+  })
+
+  expect_same(onemap.add_missing_points(districts), seed)
+}
+
+test "a tree that's too deep to split freely" {
+  zigzag = List.filled_by(400, i => Point { x: i32(i), y: i32(if i % 2 == 0 { i } else { -i }) })
+  ring = Ring { points: zigzag + samples.path([7, -9000]) }
+  expect_same([District { name: "A", rings: [ring] }], 1)
+}
+
+test "a ring that goes round twice" {
+  expect_same([samples.district("A", [9, 0, 9, 9, 0, 0, 9, 0, 9, 9, 0, 0])], 1)
+}
