@@ -1,7 +1,7 @@
 // Turns a point budget into a cutoff.
 
 import ./cutoff { Cutoff }
-import ./index { Index, Placed }
+import ./index { Index }
 import ./ranking { Rank, pinned }
 import ./reader { Fetched, Wanted }
 import ./request { BadRequest }
@@ -32,14 +32,15 @@ pub fn plan(contents: Index, wanted: [Wanted], budget: Size) -> Plan fails BadRe
 
 // Takes the lowest layer's nodes in order, and returns the cutoff at the first that doesn't fit.
 // Going on to a cheaper one would be wrong, since a larger budget would then take it away again.
-pub fn Plan.spend(self, wanted: [Wanted], fetched: Fetched) -> Cutoff {
+pub fn Plan.spend(self, contents: Index, wanted: [Wanted], fetched: Fetched) -> Cutoff {
   var candidates = List<Candidate>()
   for row in 0..wanted.size {
-    Placed { chunk, at } = fetched.pieces.row(row).last() else continue
-    if chunk.layer != @lowest { continue }
+    chunks = contents.borders[wanted[row].border].chunks
+    placed = chunks.first_where(each => each.chunk.layer == @lowest) else continue
+    chunk = placed.chunk
     for node in chunk.start..chunk.end {
       candidates.push(Candidate {
-        rank: chunk.rank_of(fetched.bytes[at..], node),
+        rank: chunk.rank_of(fetched.bytes_of(placed), node),
         row: u32(row),
         node: u32(node),
       })

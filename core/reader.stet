@@ -4,7 +4,7 @@ import ./borders { Side }
 import ./cutoff { Cutoff }
 import ./index { BadFile, Index, Placed }
 import ./source { Source }
-import ./tree { Layer }
+import ./tree { Layer, layer_count }
 
 // An open file, of which only the index is in memory.
 pub type Reader<S: Source + Owned> { source: S, pub readonly index: Index, trees_at: Size }
@@ -39,55 +39,86 @@ pub data Rows<T: Plain> { items: List<T> = [], bounds: List<Int> = [0] }
 pub fn Rows.row(self, n: Int) -> [T] { @items[@bounds[n]..@bounds[n + 1]] }
 pub fn Rows.end_row(edit self) { @bounds.push(@items.size) }
 
-// `pieces` has a row for each wanted border. A piece's `at` is where its chunk is in `bytes`.
-pub data Fetched { bytes: List<u8>, pieces: Rows<Placed> }
+// The bytes of one read. `at` counts from the end of the index.
+data Part { at: Int, bytes: List<u8> }
+
+// The chunks that a request needs, down to the layer `lowest`. The parts are in the file's order,
+// and `first_parts` says where each layer begins among them.
+pub type Fetched { pub readonly lowest: Layer, parts: List<Part>, first_parts: [u32; layer_count] }
+
+// Returns bytes that begin with this chunk, which has to be one that was fetched.
+pub inline fn Fetched.bytes_of(self, placed: Placed) -> [u8] {
+  var number: Int = @first_parts[placed.chunk.layer]
+  if placed.at - @parts[number].at >= @parts[number].bytes.size {
+    number = @parts.partition_point(part => part.at <= placed.at) - 1
+  }
+
+  @parts[number].bytes[placed.at - @parts[number].at..]
+}
 
 // Returns how many of a border's nodes come before the cutoff. Only the last chunk that was fetched
 // can have any that don't.
-pub fn Fetched.nodes_kept(self, row: Int, border: Size, cutoff: Cutoff) -> Size {
-  Placed { chunk, at } = @pieces.row(row).last() else return 0
+pub fn Fetched.nodes_kept(self, chunks: [Placed], border: Size, cutoff: Cutoff) -> Size {
+  last = chunks.last_where(placed => placed.chunk.layer >= @lowest) else return 0
+  (chunk, bytes) = (last.chunk, @bytes_of(last))
   chunk.start + chunk.count().partition_point(i => {
-    cutoff.keeps(chunk.rank_of(@bytes[at..], chunk.start + i), border, chunk.start + i)
+    cutoff.keeps(chunk.rank_of(bytes, chunk.start + i), border, chunk.start + i)
   })
 }
 
-// Reads the borders' chunks down to the given layer, and nothing else. Chunks that are next to each
-// other in the file are read together.
-pub fn Reader.fetch(self, wanted: [Wanted], lowest: Layer) -> Fetched fails BadFile | S.Failure {
-  var pieces = Rows<Placed> {}
-  for each in wanted {
-    for placed in @index.borders[each.border].chunks {
-      if placed.chunk.layer < lowest { break }
-      pieces.items.push(placed)
+// Reads the chunks of these sides' borders, down to the given layer.
+pub fn Reader.fetch(self, runs: [[Side]], lowest: Layer) -> Fetched fails BadFile | S.Failure {
+  var ranges = ranges_needed(@index, runs, lowest, S.page_size)
+  ranges.sort_by_int(range => range.start)
+
+  var parts = List<Part>(), first_parts = [u32.max_value(); layer_count], next = 0
+  while ranges.get(next) is some(first) {
+    var whole = copy first
+    while ranges.get(next) is some(range) and whole.absorb(range, S.page_size) {
+      first_parts[range.layer] = min(first_parts[range.layer], u32(parts.size))
+      next += 1
     }
 
-    pieces.end_row()
+    bytes = read_exactly(@source, @trees_at + whole.start, whole.end - whole.start)
+    parts.push(Part { at: whole.start, bytes })
   }
 
-  // The borders are in order already, so this puts the pieces in the file's order.
-  var order = List.filled_by(pieces.items.size, i => i)
-  order.sort_by_int(i => -Int(pieces.items[i].chunk.layer))
-
-  var ranges = List<Range>(), total = 0
-  for i in order {
-    edit piece = pieces.items[i]
-    size = piece.chunk.byte_size()
-    if edit ranges.last() is some(range) and range.at + range.size == piece.at {
-      range.size += size
-    } else {
-      ranges.push(Range { at: piece.at, size })
-    }
-
-    piece.at = total
-    total += size
-  }
-
-  var bytes = List<u8>()
-  for range in ranges {
-    bytes.append(read_exactly(@source, @trees_at + range.at, range.size))
-  }
-
-  Fetched { bytes, pieces }
+  Fetched { lowest, parts, first_parts }
 }
 
-type Range { at: Int, size: Int }
+// Some of the bytes in one layer.
+data Range { start: Int, end: Int, layer: Layer }
+
+// Grows to cover the other range too, unless a whole page would fit between them.
+inline fn Range.absorb(edit self, other: Range, page_size: Size) -> Bool {
+  if max(@start, other.start) - min(@end, other.end) >= page_size { return false }
+  (@start, @end) = (min(@start, other.start), max(@end, other.end))
+  true
+}
+
+// Returns ranges that cover the chunks, in any order. Borders that are drawn one after another tend
+// to be close in the file, so most chunks join the range that their layer had last.
+simd fn ranges_needed(
+  contents: Index,
+  runs: [[Side]],
+  lowest: Layer,
+  page_size: Size,
+) -> List<Range> {
+  var ranges = List<Range>(), latest = [-1; layer_count]
+  for sides in runs {
+    for side in sides {
+      for Placed { chunk, at } in contents.borders[side.border].chunks {
+        if chunk.layer < lowest { break }
+        range = Range { start: at, end: at + chunk.byte_size(), layer: chunk.layer }
+        if edit ranges.get(latest[chunk.layer]) is some(last) and last.absorb(range, page_size) {
+          continue
+        }
+
+        latest[chunk.layer] = ranges.size
+        ranges.push(range)
+      }
+    }
+  }
+
+  ranges
+}

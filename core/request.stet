@@ -57,14 +57,14 @@ pub fn draw<S: Source + Owned>(
     :budget(limit) => {
       // This cutoff depends on the ranks in the lowest layer, so the reading has to come first.
       plan = budget.plan(file.index, wanted, limit)
-      fetched = file.fetch(wanted, plan.lowest)
-      reached = plan.spend(wanted, fetched)
+      fetched = file.fetch(rings, plan.lowest)
+      reached = plan.spend(file.index, wanted, fetched)
       points = trace_rings(file.index, rings, wanted, fetched, reached)
       return Drawn { rings: points, detail: :reached(reached) }
     }
   }
 
-  fetched = file.fetch(wanted, cutoff.lowest_layer())
+  fetched = file.fetch(rings, cutoff.lowest_layer())
   Drawn { rings: trace_rings(file.index, rings, wanted, fetched, cutoff), detail: given }
 }
 
@@ -77,11 +77,12 @@ fn trace_rings(
   cutoff: Cutoff,
 ) -> List<List<Point>> fails BadFile {
   var lines = Rows<Point> {}, line = Line.new()
-  for row, each in wanted {
+  for each in wanted {
     border = contents.borders[each.border]
-    line.reset(border.start, border.end, fetched.nodes_kept(row, each.border, cutoff))
-    for piece in fetched.pieces.row(row) {
-      if not line.refine(piece.chunk, fetched.bytes[piece.at..]) { fail :damaged }
+    line.reset(border.start, border.end, fetched.nodes_kept(border.chunks, each.border, cutoff))
+    for piece in border.chunks {
+      if piece.chunk.layer < fetched.lowest { break }
+      if not line.refine(piece.chunk, fetched.bytes_of(piece)) { fail :damaged }
     }
 
     line.append_to(edit lines.items)

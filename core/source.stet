@@ -7,6 +7,10 @@ import io
 pub trait Source {
   type Failure
 
+  // The source gets its bytes in pages of this size, whatever it's asked for. Pieces that are less
+  // than a page apart are asked for in one call, which touches no page that they wouldn't have.
+  const page_size: Size = 1
+
   // Returns exactly `size` bytes from offset `at`, or none if the source ends first. A damaged file
   // can ask for any size, so don't allocate it before you know that it's there.
   read_range(self, at: Size, size: Size) -> List<u8>? fails Self.Failure
@@ -21,6 +25,8 @@ pub InMemory is Source {
 }
 
 pub io.File is Source {
+  page_size = 4096
+
   fn read_range(self, at: Size, size: Size) -> List<u8>? fails io.Error uses files.read {
     @read_exact(at, size)
   }

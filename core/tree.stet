@@ -18,6 +18,7 @@ import ./shapes { Point }
 
 // Layer 0 has the points that are exactly in line, and the top layer has those that are pinned.
 pub const top_layer = 34
+pub const layer_count = top_layer + 1
 pub type Layer = u8 where it <= top_layer
 pub type OffsetWidth = u8 where it <= 32
 

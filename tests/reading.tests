@@ -94,3 +94,36 @@ test "an outer edge doesn't read the inner borders" {
   // The coast has 20 of the grid's 60 borders, and some islands.
   expect Meter.bytes - opening < (file.size - opening) * 2 / 5
 }
+
+// A source that has pages, as a disk does, and that reports its reads too.
+type Paged { file: List<u8> }
+
+Paged is Source {
+  page_size = 64
+
+  fn read_range(self, at: Size, size: Size) -> List<u8>? {
+    Meter.record(at, size)
+    (try @file.slice(at, at + size)).list()
+  }
+}
+
+// Returns the pages that the reads have touched, leaving out the first few reads.
+fn pages_read(skipped: Int) -> Set<Int> {
+  Set.of(Meter.record.calls[skipped..].flat_map(call => {
+    (first, last) = (call.args.at / 64, (call.args.at + call.args.size - 1) / 64)
+    List.filled_by(last - first + 1, i => first + i)
+  }))
+}
+
+test "a source with pages gets fewer calls, for just the same pages" (chosen: List<u8>, bits: u8) {
+  (exact, paged) = (onemap.open(Metered { file }), onemap.open(Paged { file }))
+  names = chosen.first_items(6).map(i => everything()[Int(i) % everything().size])
+  detail = Detail.tolerance((1 << (bits % 16)) - 1)
+
+  opening = Meter.reads
+  answer = paged.outlines(names, detail)
+  (calls, pages) = (Meter.reads - opening, pages_read(opening))
+  expect answer == exact.outlines(names, detail)
+  expect pages == pages_read(opening + calls)
+  expect calls <= Meter.reads - opening - calls
+}
