@@ -4,10 +4,10 @@ pub module
 
 import parallel
 
-import ./core/borders { Circuit, Side }
+import ./core/borders { Side }
 import ./core/cutoff
 import ./core/group
-import ./core/index { Entry, Index, PackedBorder }
+import ./core/index { Course, Entry, Index }
 import ./core/ranking
 import ./core/reader { Reader }
 import ./core/request
@@ -15,6 +15,7 @@ import ./core/seams
 import ./core/shapes
 import ./core/source
 import ./core/tree
+import ./core/writing { PackedBorder }
 
 pub type Point = shapes.Point
 pub type Ring = shapes.Ring
@@ -41,11 +42,11 @@ pub fn pack(districts: [District]) -> List<u8> fails BadMap {
     fail :missing_point(districts[network.first_user(miss.line)].name, miss.point)
   }
 
-  var entries = Map<Text, Entry>()
+  var entries = Map<Text, writing.Entry>()
   for number, district in districts {
     if entries.has(district.name) { fail :duplicate_name(district.name) }
     bounds = shapes.around(district.rings.filter_map(ring => shapes.bounds_of(ring.points)))
-    entries[district.name] = Entry { circuits: network.districts[number], bounds }
+    entries[district.name] = writing.Entry { circuits: network.districts[number], bounds }
   }
 
   pins = ranking.pins_needed(network)
@@ -60,7 +61,7 @@ pub fn pack(districts: [District]) -> List<u8> fails BadMap {
     }
   })
 
-  index.write_file(packed, entries)
+  writing.write_file(packed, entries)
 }
 
 // Where two outlines run along one line and only one of them has a point, as at a T in a brick
@@ -106,19 +107,27 @@ pub fn Atlas.outlines(self, names: [Text], detail: Detail) -> Outlines
   entries = names.map(name => entry_named(@reader.index, name))
   var sides = List<[Side]>(), repeats = 0
   for entry in entries {
-    for circuit in entry.circuits {
-      sides.push(circuit.sides)
-      repeats += circuit.repeats.size + Int(circuit.is_closed)
+    for course in @reader.index.courses_of(entry) {
+      sides.push(@reader.index.sides_of(course))
+      repeats += @reader.index.repeats[course.repeats].size + Int(course.is_closed)
     }
   }
 
   var drawn = request.draw(@reader, sides, detail, repeats), next = 0
   districts = List.filled_by(names.size, number => {
-    rings = entries[number].circuits.map(circuit => {
+    rings = @reader.index.courses_of(entries[number]).map(course => {
       var points = drawn.rings[next].take()
       next += 1
-      if drawn.detail is :full { points = circuit.restore(points) }
-      Ring { points, is_hole: circuit.is_hole }
+      if drawn.detail is :full {
+        points = borders.restore(
+          points,
+          course.lead,
+          course.is_closed,
+          @reader.index.repeats[course.repeats],
+        )
+      }
+
+      Ring { points, is_hole: course.is_hole }
     })
 
     District { name: names[number], rings }
@@ -131,13 +140,13 @@ pub fn Atlas.outlines(self, names: [Text], detail: Detail) -> Outlines
 // points up, its outer rings run counterclockwise, and its holes run clockwise.
 pub fn Atlas.outer_edge(self, names: [Text], detail: Detail) -> OuterEdge
     fails BadRequest | BadFile | S.Failure {
-  var circuits = List<read Circuit>(), seen = Set<Str>()
+  var courses = List<Course>(), seen = Set<Str>()
   for name in names {
     if not seen.add(name) { continue }
-    for circuit in entry_named(@reader.index, name).circuits { circuits.push(circuit) }
+    courses.extend(@reader.index.courses_of(entry_named(@reader.index, name)))
   }
 
-  edge = group.outer_edge(@reader.index, circuits)
+  edge = group.outer_edge(@reader.index, courses)
   var drawn = request.draw(@reader, edge.map(circuit => circuit.sides[..]), detail, 0)
   rings =
     List.filled_by(edge.size, i => Ring { points: drawn.rings[i].take(), is_hole: edge[i].is_hole })

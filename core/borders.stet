@@ -25,7 +25,7 @@ BadMap is Shown {
 }
 
 // One ring's use of a border.
-pub data Side { border: Size, is_reversed: Bool }
+pub data Side { border: u32, is_reversed: Bool }
 
 // A ring, as the borders that it follows. The last three fields restore it exactly as it was given.
 pub data Circuit {
@@ -119,22 +119,27 @@ fn Cutter.cut_ring(edit self, points: [Point], is_junction: [Bool], edit circuit
 fn Cutter.side_along(edit self, path: [Point]) -> Side {
   if @by_first_step.get((path[0], path[1])) is some(side) { return side }
 
-  border = @borders.size
+  border = u32(@borders.size)
   @borders.push(path.list())
   @by_first_step[(path[path.size - 1], path[path.size - 2])] = Side { border, is_reversed: true }
   @by_first_step[(path[0], path[1])] = Side { border, is_reversed: false }
   Side { border, is_reversed: false }
 }
 
-// Turns the points that the circuit's sides pass through, at full detail, into the original ring.
-pub fn Circuit.restore(self, take points: List<Point>) -> List<Point> {
+// Turns the points that a circuit's sides pass through, at full detail, into the original ring.
+pub fn restore(
+  take points: List<Point>,
+  lead: Size,
+  is_closed: Bool,
+  repeats: [Size],
+) -> List<Point> {
   var ring = take points
-  ring.rotate_right(@lead)
-  if @is_closed { ring.push(copy ring[0]) }
-  if @repeats.is_empty() { return ring }
+  ring.rotate_right(lead)
+  if is_closed { ring.push(copy ring[0]) }
+  if repeats.is_empty() { return ring }
 
   var restored = List<Point>(), done = 0
-  for earlier in @repeats {
+  for earlier in repeats {
     restored.extend(ring[done..earlier])
     restored.push(ring[earlier - 1])
     done = earlier

@@ -63,3 +63,7 @@ test "a repeat at the end isn't mistaken for a closing point" {
     expect network.districts[0][0].restore(path([0, 0, 9, 0, 0, 9])) == points
   }
 }
+
+fn Circuit.restore(self, points: [Point]) -> List<Point> {
+  restore(points.list(), @lead, @is_closed, @repeats)
+}

@@ -15,8 +15,8 @@ pub fn plan(contents: Index, wanted: [Wanted], budget: Size) -> Plan fails BadRe
   var costs = [0; top_layer + 1]
   for Wanted { border, uses } in wanted {
     costs[top_layer] += uses  // Each side starts with a junction.
-    for placed in contents.borders[border].chunks {
-      costs[placed.chunk.layer] += uses * placed.chunk.count()
+    for placed in contents.chunks(border, 0) {
+      costs[placed.chunk.layer] += uses * placed.chunk.count
     }
   }
 
@@ -35,14 +35,15 @@ pub fn plan(contents: Index, wanted: [Wanted], budget: Size) -> Plan fails BadRe
 pub fn Plan.spend(self, contents: Index, wanted: [Wanted], fetched: Fetched) -> Cutoff {
   var candidates = List<Candidate>()
   for row in 0..wanted.size {
-    chunks = contents.borders[wanted[row].border].chunks
+    chunks = contents.chunks(wanted[row].border, @lowest)
     placed = chunks.first_where(each => each.chunk.layer == @lowest) else continue
     chunk = placed.chunk
-    for node in chunk.start..chunk.end {
+    earlier = chunks.sum(each => Int(each.chunk.count)) - chunk.count
+    for node in 0..chunk.count {
       candidates.push(Candidate {
         rank: chunk.rank_of(fetched.bytes_of(placed), node),
         row: u32(row),
-        node: u32(node),
+        node: u32(earlier + node),
       })
     }
   }

@@ -1,7 +1,7 @@
 // Finds a group's outer edge from the index alone, so that its inner borders are never read.
 
 import ./borders { Circuit, Side }
-import ./index { Index }
+import ./index { Course, Index }
 
 // A side, with its district on the left. `next` is the step that follows it in its ring, and `twin`
 // is a step that goes along the same border the other way, which makes it an inner border.
@@ -9,9 +9,9 @@ data Step { side: Side, next: Int, twin: Int? = none }
 
 // Returns the rings that are left when the borders between these rings are removed. Each has the
 // group on its left.
-pub fn outer_edge(contents: Index, circuits: [read Circuit]) -> List<Circuit> {
+pub fn outer_edge(contents: Index, courses: [Course]) -> List<Circuit> {
   var steps = List<Step>()
-  for circuit in circuits { add_steps(edit steps, contents, circuit) }
+  for course in courses { add_steps(edit steps, contents, course) }
   pair_twins(edit steps)
 
   var edge = List<Circuit>(), is_done = List.filled(steps.size, false)
@@ -35,10 +35,10 @@ pub fn outer_edge(contents: Index, circuits: [read Circuit]) -> List<Circuit> {
   edge
 }
 
-fn add_steps(edit steps: List<Step>, contents: Index, circuit: Circuit) {
-  (first, count) = (steps.size, circuit.sides.size)
-  is_backward = (contents.swept_area(circuit.sides) < 0) != circuit.is_hole
-  for i, side in circuit.sides {
+fn add_steps(edit steps: List<Step>, contents: Index, course: Course) {
+  (first, count) = (steps.size, contents.sides_of(course).size)
+  is_backward = course.is_backward
+  for i, side in contents.sides_of(course) {
     steps.push(Step {
       side: Side { border: side.border, is_reversed: side.is_reversed != is_backward },
       next: first + (if is_backward { i - 1 } else { i + 1 }).floor_mod(count),

@@ -3,6 +3,7 @@
 import ./borders { Side }
 import ./cutoff { Cutoff }
 import ./index { BadFile, Index, Placed }
+import ./opening
 import ./source { Source }
 import ./tree { Layer, layer_count }
 
@@ -10,9 +11,9 @@ import ./tree { Layer, layer_count }
 pub type Reader<S: Source + Owned> { source: S, pub readonly index: Index, trees_at: Size }
 
 pub fn Reader.open(take source: S) -> Reader<S> fails BadFile | S.Failure {
-  size = index.read_header(read_exactly(source, 0, index.header_size))
+  size = opening.read_header(read_exactly(source, 0, index.header_size))
   bytes = read_exactly(source, index.header_size, size)
-  Reader { source, index: index.read_index(bytes), trees_at: index.header_size + size }
+  Reader { source, index: opening.read_index(bytes), trees_at: index.header_size + size }
 }
 
 fn read_exactly<S: Source>(source: S, at: Size, size: Size) -> List<u8> fails BadFile | S.Failure {
@@ -59,11 +60,11 @@ pub inline fn Fetched.bytes_of(self, placed: Placed) -> [u8] {
 // Returns how many of a border's nodes come before the cutoff. Only the last chunk that was fetched
 // can have any that don't.
 pub fn Fetched.nodes_kept(self, chunks: [Placed], border: Size, cutoff: Cutoff) -> Size {
-  last = chunks.last_where(placed => placed.chunk.layer >= @lowest) else return 0
+  last = chunks.last() else return 0
   (chunk, bytes) = (last.chunk, @bytes_of(last))
-  chunk.start + chunk.count().partition_point(i => {
-    cutoff.keeps(chunk.rank_of(bytes, chunk.start + i), border, chunk.start + i)
-  })
+  earlier = chunks.sum(placed => Int(placed.chunk.count)) - chunk.count
+  earlier + Int(chunk.count)
+    .partition_point(i => { cutoff.keeps(chunk.rank_of(bytes, i), border, earlier + i) })
 }
 
 // Reads the chunks of these sides' borders, down to the given layer.
@@ -107,8 +108,7 @@ simd fn ranges_needed(
   var ranges = List<Range>(), latest = [-1; layer_count]
   for sides in runs {
     for side in sides {
-      for Placed { chunk, at } in contents.borders[side.border].chunks {
-        if chunk.layer < lowest { break }
+      for Placed { chunk, at } in contents.chunks(side.border, lowest) {
         range = Range { start: at, end: at + chunk.byte_size(), layer: chunk.layer }
         if edit ranges.get(latest[chunk.layer]) is some(last) and last.absorb(range, page_size) {
           continue

@@ -79,10 +79,12 @@ fn trace_rings(
   var lines = Rows<Point> {}, line = Line.new()
   for each in wanted {
     border = contents.borders[each.border]
-    line.reset(border.start, border.end, fetched.nodes_kept(border.chunks, each.border, cutoff))
-    for piece in border.chunks {
-      if piece.chunk.layer < fetched.lowest { break }
-      if not line.refine(piece.chunk, fetched.bytes_of(piece)) { fail :damaged }
+    chunks = contents.chunks(each.border, fetched.lowest)
+    line.reset(border.start, border.end, fetched.nodes_kept(chunks, each.border, cutoff))
+    var earlier = 0
+    for piece in chunks {
+      if not line.refine(piece.chunk, earlier, fetched.bytes_of(piece)) { fail :damaged }
+      earlier += piece.chunk.count
     }
 
     line.append_to(edit lines.items)

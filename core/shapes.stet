@@ -39,9 +39,8 @@ pub fn Point.key(self) -> Int { Int(@x) * (1 << 32) + (Int(@y) + (1 << 31)) }
 // enclosed, and it's positive if the inside is on the left when y points up.
 pub fn swept_area(path: [Point]) -> i128 {
   var total = i128(0)
-  for i in 1..path.size {
-    total += i128(Int(path[i - 1].x) * path[i].y) - Int(path[i].x) * path[i - 1].y
-  }
-
+  for i in 1..path.size { total += swept_by(path[i - 1], path[i]) }
   total
 }
+
+pub inline fn swept_by(a: Point, b: Point) -> i128 { i128(Int(a.x) * b.y) - Int(b.x) * a.y }

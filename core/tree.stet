@@ -22,8 +22,14 @@ pub const layer_count = top_layer + 1
 pub type Layer = u8 where it <= top_layer
 pub type OffsetWidth = u8 where it <= 32
 
-// A chunk holds the nodes numbered `start..end`.
-pub data Chunk { start: u32, end: u32, layer: Layer, offset_width: OffsetWidth } where start < end
+// A chunk has `count` nodes, which are numbered on from those of the border's earlier chunks.
+pub data Chunk {
+  count: u32,
+  layer: Layer,
+  gap_width: u8,
+  offset_width: OffsetWidth,
+  node_width: u8,
+}
 
 // `bytes` has the chunks end to end.
 pub data Tree { chunks: List<Chunk>, bytes: List<u8> }
@@ -31,21 +37,25 @@ pub data Tree { chunks: List<Chunk>, bytes: List<u8> }
 pub fn layer_of(rank: Rank) -> Layer { u8(rank.bit_width()) }
 pub fn lowest_rank(layer: Layer) -> Rank { (1 << layer) >> 1 }
 
-pub fn Chunk.count(self) -> Int { @end - @start }
-pub fn Chunk.byte_size(self) -> Int { (@count() * @node_width() + 7) / 8 }
-
-fn Chunk.rank_width(self) -> Int {
-  if 0 < @layer < top_layer { @layer - 1 } else { 0 }
+// `end` is how many nodes the border has in this chunk and the earlier ones.
+pub inline fn Chunk.new(layer: Layer, count: u32, end: u32, offset_width: OffsetWidth) -> Chunk {
+  gap_width = u8(end.bit_width())
+  node_width = rank_widths[layer] + gap_width + 2 * offset_width
+  Chunk { count, layer, gap_width, offset_width, node_width }
 }
 
-fn Chunk.gap_width(self) -> Int { @end.bit_width() }
-fn Chunk.node_width(self) -> Int { @rank_width() + @gap_width() + 2 * Int(@offset_width) }
+const rank_widths: List<u8> = List.filled_by(layer_count, layer => {
+  if 0 < layer < top_layer { u8(layer - 1) } else { 0 }
+})
 
-// Returns the rank of the node numbered `node`. `bytes` begins with this chunk.
-pub fn Chunk.rank_of(self, bytes: [u8], node: Int) -> Int {
-  require @start <= node < @end
+pub fn Chunk.byte_size(self) -> Int { (Int(@count) * @node_width + 7) >> 3 }
+fn Chunk.rank_width(self) -> Int { rank_widths[@layer] }
 
-  lowest_rank(@layer) + Int(field(bytes, (node - @start) * @node_width(), @rank_width()))
+// Returns the rank of the chunk's nth node. `bytes` begins with this chunk.
+pub inline fn Chunk.rank_of(self, bytes: [u8], n: Int) -> Int {
+  require 0 <= n < @count
+
+  lowest_rank(@layer) + Int(field(bytes, n * @node_width, @rank_width()))
 }
 
 data Node { rank: Rank, gap: u32, dx: u32, dy: u32 }
@@ -65,16 +75,10 @@ pub fn pack(border: [Point], bends: [Bend]) -> Tree {
     var all_bits = u32(0)
     for node in run { all_bits |= node.dx | node.dy }
     end = start + u32(run.size)
-    chunk = Chunk {
-      start,
-      end,
-      layer: layer_of(run[0].rank),
-      offset_width: u8(all_bits.bit_width()),
-    }
-
+    chunk = Chunk.new(layer_of(run[0].rank), u32(run.size), end, u8(all_bits.bit_width()))
     for node in run {
       out.put(node.rank - lowest_rank(chunk.layer), chunk.rank_width())
-      out.put(node.gap, chunk.gap_width())
+      out.put(node.gap, Int(chunk.gap_width))
       out.put(node.dx, chunk.offset_width)
       out.put(node.dy, chunk.offset_width)
     }
@@ -104,11 +108,11 @@ pub fn Line.reset(edit self, start: Point, end: Point, nodes: Size) {
 
 // Adds the chunk's nodes, as far as there's room. The chunks have to come in order, and `bytes`
 // begins with this one. Returns false if a node names a gap that doesn't exist.
-pub fn Line.refine(edit self, chunk: Chunk, bytes: [u8]) -> Bool {
-  (gap_width, offset_width) = (chunk.gap_width(), Int(chunk.offset_width))
-  node_width = chunk.node_width()
+pub fn Line.refine(edit self, chunk: Chunk, earlier: Int, bytes: [u8]) -> Bool {
+  (gap_width, offset_width) = (Int(chunk.gap_width), Int(chunk.offset_width))
+  node_width = Int(chunk.node_width)
   var bit = chunk.rank_width()
-  for slot in Int(chunk.start) + 1..min(Int(chunk.end) + 1, @next.size) {
+  for slot in earlier + 1..min(earlier + chunk.count + 1, @next.size) {
     gap = Int(field(bytes, bit, gap_width))
     if gap >= slot { return false }
     dx = field(bytes, bit + gap_width, offset_width)

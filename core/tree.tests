@@ -1,11 +1,11 @@
 import ./samples { path }
 
 fn unpacked(border: [Point], tree: Tree, nodes: Size) -> List<Point> {
-  var line = Line.new(), at = 0, points = List<Point>()
+  var line = Line.new(), at = 0, earlier = 0, points = List<Point>()
   line.reset(border[0], border[border.size - 1], nodes)
   for chunk in tree.chunks {
-    expect line.refine(chunk, tree.bytes[at..at + chunk.byte_size()])
-    at += chunk.byte_size()
+    expect line.refine(chunk, earlier, tree.bytes[at..at + chunk.byte_size()])
+    (at, earlier) = (at + chunk.byte_size(), earlier + chunk.count)
   }
 
   expect at == tree.bytes.size
@@ -19,7 +19,7 @@ test "the format, worked by hand" {
   // The rank is 6, so the layer is 3, and two bits hold the rest of it. The gap is 0, in one bit.
   // The offset from (4, 0) is (0, 6), whose codes are 0 and 12, in four bits each.
   expect pack(border, ranking.rank(border, 0)) == Tree {
-    chunks: [Chunk { start: 0, end: 1, layer: 3, offset_width: 4 }],
+    chunks: [Chunk { count: 1, layer: 3, gap_width: 1, offset_width: 4, node_width: 11 }],
     bytes: [0b0_0000_0_10, 0b110],
   }
 }
@@ -38,18 +38,18 @@ test "every prefix unpacks to its own points, in order" (
     expect unpacked(border, tree, nodes) == [start].list() + inner + [end].list()
   }
 
-  var at = 0
+  var at = 0, earlier = 0
   for chunk in tree.chunks {
-    for node in chunk.start..chunk.end {
-      expect chunk.rank_of(tree.bytes[at..], node) == bends[node].rank
+    for n in 0..chunk.count {
+      expect chunk.rank_of(tree.bytes[at..], n) == bends[earlier + n].rank
     }
 
-    at += chunk.byte_size()
+    (at, earlier) = (at + chunk.byte_size(), earlier + chunk.count)
   }
 }
 
 test "a node can't split a segment that comes after it" {
   var line = Line.new()
   line.reset(Point { x: 0, y: 0 }, Point { x: 8, y: 0 }, 1)
-  expect not line.refine(Chunk { start: 0, end: 1, layer: 0, offset_width: 0 }, [1])
+  expect not line.refine(Chunk.new(0, 1, 1, 0), 0, [1])
 }

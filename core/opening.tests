@@ -1,3 +1,4 @@
+import ../demo/country
 import ../onemap
 import ./samples { district, enclave, twins }
 
@@ -37,8 +38,8 @@ test "a file, worked by hand" {
 test "the chunks fill the rest of the file, from the top layer down" {
   file = onemap.pack(twins())
   bytes = index_bytes(file)
-  var at = 0, layer = top_layer
-  for placed in read_index(bytes).borders.flat_map(border => border.chunks).sorted_by(p => p.at) {
+  var at = 0, layer = tree.top_layer
+  for placed in read_index(bytes).shelves.flat_map(shelf => shelf.chunks).sorted_by(p => p.at) {
     expect placed.at == at and placed.chunk.layer <= layer
     (at, layer) = (at + placed.chunk.byte_size(), placed.chunk.layer)
   }
@@ -48,9 +49,18 @@ test "the chunks fill the rest of the file, from the top layer down" {
 
 test "the districts' circuits are read back" {
   districts = enclave() + [district("Closed", [200, 0, 200, 0, 190, 9, 190, 0, 200, 0])]
-  entries = read_index(index_bytes(onemap.pack(districts))).districts
+  contents = read_index(index_bytes(onemap.pack(districts)))
+  entries = contents.districts
   expect entries.keys() == ["County", "City", "Closed"]
-  expect entries.map((_, entry) => entry.circuits) == borders.cut(districts).districts
+  circuits = entries.map((_, entry) => contents.courses_of(entry).map(course => borders.Circuit {
+    sides: contents.sides_of(course).list(),
+    is_hole: course.is_hole,
+    lead: course.lead,
+    is_closed: course.is_closed,
+    repeats: contents.repeats[course.repeats],
+  }))
+
+  expect circuits == borders.cut(districts).districts
 }
 
 test "a header says what's wrong with it" {
@@ -68,4 +78,20 @@ test "an index that's too short or too long is refused" {
 
 test "two districts can't have the same name" {
   expect onemap.pack(twins() + [twins()[0]].list()) fails :duplicate_name("West")
+}
+
+test "the quick way of reading a head agrees with the plain one" (numbers: List<(u64, u8)>) {
+  var bytes = List<u8>(), scratch = [u64(0); max_skip + 1]
+  for (number, shift) in numbers { leb128.put(edit bytes, number >> (shift % 64)) }
+  bytes.grow_by(each(0, 70), each(1, 0x81))
+  if read_head_quickly(bytes, 0, edit scratch) is some(found) {
+    expect found == read_head(bytes, 0)
+  }
+}
+
+test "a map with several shelves is read back" {
+  districts = country.make(24, 24, 1, 1)
+  atlas = onemap.open_bytes(onemap.pack(districts))
+  expect read_index(index_bytes(onemap.pack(districts))).shelves.size == 2
+  expect atlas.outlines(atlas.names(), :full).districts == districts
 }

@@ -1,0 +1,319 @@
+// Reads a file's header and index, whose format is in index.stet.
+
+import cursor { Cursor }
+import leb128
+import masks
+import parallel
+
+import ./borders { Side }
+import ./index {
+  BadFile, Border, Course, Entry, Index, Placed, Shelf, header_size, shelf_size, zero,
+}
+import ./junctions { max_points }
+import ./shapes { Bounds, Point }
+import ./tree { Chunk, OffsetWidth, layer_count }
+
+// Returns the size of the index that follows.
+pub fn read_header(header: [u8]) -> Size fails BadFile {
+  require header.size == header_size
+
+  if not header.starts_with(index.magic) { fail :not_a_map }
+  if header.load_le16(6) != index.version { fail :unknown_version(header.load_le16(6)) }
+  Size.of(header.load_le64(8)) else fail :damaged
+}
+
+// One pass finds where each border's chunks are listed. Other cores then read those lists, while
+// this one reads the districts.
+pub fn read_index(bytes: [u8]) -> Index fails BadFile {
+  {
+    heads = read_heads(bytes)
+    count = heads.borders.size.ceil_div(shelf_size)
+    (districts, loads) = if count > 1 {
+      parallel.both_complete(
+        () => read_districts(bytes[heads.end..], heads.borders.size),
+        () => parallel.filled_by(count, number => read_shelf(bytes, heads, number)),
+      )
+    } else {
+      (
+        read_districts(bytes[heads.end..], heads.borders.size),
+        List.filled_by(count, number => read_shelf(bytes, heads, number)),
+      )
+    }
+
+    assemble(heads, districts, loads)
+  } catch cursor.Error(_) {
+    fail :damaged
+  }
+}
+
+// All that the index says of the borders, but for their chunks, which are listed at `lists_at`.
+type Heads {
+  borders: List<Border> = [],
+  areas: List<i128> = [],
+  lists_at: List<Int> = [],
+  end: Int = 0,
+}
+
+// The varints that come before a border's list of chunks.
+const head_size = 7
+type Head = [u64; head_size]
+
+simd fn read_heads(bytes: [u8]) -> Heads {
+  var input = cursor.new(bytes), heads = Heads {}, previous = zero, chunks = u32(0)
+  count = input.varint_size()
+
+  // A false count mustn't claim much memory.
+  if count > min(input.remaining() / head_size, max_points) { fail BadFile.damaged }
+  heads.borders.reserve_exact(count)
+  heads.areas.reserve_exact(count)
+  heads.lists_at.reserve_exact(count)
+
+  var at = input.position(), later_ends = [u64(0); max_skip + 1]
+  for number in 0..count {
+    (head, list_at, next) = read_head_quickly(bytes, at, edit later_ends) else read_head(bytes, at)
+    start = moved(previous, head[0], head[1])
+    end = moved(start, head[2], head[3])
+    (quotient, remainder) = (leb128.from_zigzag(head[4]), leb128.from_zigzag(head[5]))
+    layers = head[6]
+
+    // Each of a border's edges sweeps less than 2^63, and it has at most 2^32 of them.
+    if not (-(1 << 34) < quotient < 1 << 34) or layers >> layer_count != 0 { fail BadFile.damaged }
+    if number % shelf_size == 0 { chunks = 0 }
+    heads.borders.push(Border { start, end, layers, first_chunk: chunks })
+    heads.areas.push(i128(quotient) * index.area_unit + remainder + shapes.swept_by(start, end))
+    heads.lists_at.push(list_at)
+    (at, previous, chunks) = (next, end, chunks + u32(layers.count_ones()))
+  }
+
+  heads.end = at
+  heads
+}
+
+// Returns a border's head, where its list of chunks is, and where the next border is.
+fn read_head(bytes: [u8], at: Int) -> (Head, Int, Int) {
+  var input = cursor.new(bytes[at..]), head: Head = [0; head_size]
+  for edit number in head { number = input.varint() }
+  list_at = at + input.position()
+  for _ in 0..head[head_size - 1].count_ones() { _ = input.varint() }
+  (head, list_at, at + input.position())
+}
+
+// The most chunks that `read_head_quickly` passes over.
+const max_skip = 20
+
+// Does what `read_head` does for a border of the usual size, or returns none. It finds the ends of
+// all the varints at once, so that none has to wait for the one before it.
+inline fn read_head_quickly(
+  bytes: [u8],
+  at: Int,
+  edit later_ends: [u64; max_skip + 1],
+) -> (Head, Int, Int)? {
+  window = try bytes.slice(at, at + 64 + 8)
+  var ends = masks.bitmask_x64(k => window[k] < 0x80), head: Head = [0; head_size]
+  var start = 0, all_stops = ~u64(0)
+  for k in 0..head_size {
+    word = window.load_le64(start)
+    stops = ~word & 0x8080_8080_8080_8080
+    all_stops = min(all_stops, stops)
+    head[k] = squeeze(word & (stops ^ (stops -% 1)))
+    if k < head_size - 1 {
+      start = min(ends.trailing_zeros() + 1, 64)
+      ends &= ends -% 1
+    }
+  }
+
+  for k in 0..=max_skip {
+    later_ends[k] = ends
+    ends &= ends -% 1
+  }
+
+  last = try later_ends.get(head[head_size - 1].count_ones())
+  if last == 0 or all_stops == 0 { return none }
+  (head, at + later_ends[0].trailing_zeros() + 1, at + last.trailing_zeros() + 1)
+}
+
+// Joins the low seven bits of each byte.
+inline fn squeeze(word: u64) -> u64 {
+  pairs = (word & 0x007f_007f_007f_007f) | ((word >> 1) & 0x3f80_3f80_3f80_3f80)
+  fours = (pairs & 0x0000_3fff_0000_3fff) | ((pairs >> 2) & 0x0fff_c000_0fff_c000)
+  (fours & 0x0fff_ffff) | ((fours >> 32) << 28)
+}
+
+inline fn moved(origin: Point, dx: u64, dy: u64) -> Point {
+  if (dx | dy) >> 33 != 0 { fail BadFile.damaged }
+  x = i32.of(origin.x + leb128.from_zigzag(dx)) else fail BadFile.damaged
+  y = i32.of(origin.y + leb128.from_zigzag(dy)) else fail BadFile.damaged
+  Point { x, y }
+}
+
+// A shelf whose chunks are placed as if it were the only one, and what it adds to each layer.
+type Load { shelf: Shelf, sizes: [Int; layer_count], nodes: [Int; layer_count] }
+
+simd fn read_shelf(bytes: [u8], heads: Heads, number: Int) -> Load {
+  borders = heads.borders.chunk_up_to(number, shelf_size)
+  lists_at = heads.lists_at.chunk_up_to(number, shelf_size)
+  last = borders[borders.size - 1]
+  var chunks = List<Placed>(), inner_points = List.filled(borders.size, u32(0))
+  chunks.reserve_exact(last.first_chunk + last.layers.count_ones())
+
+  var sizes = [0; layer_count], nodes = [0; layer_count]
+  for i, border in borders {
+    var at = lists_at[i], layers = border.layers, end = 0
+    while layers != 0 {
+      layer = u8(layers.bit_width() - 1)
+      layers ^= u64(1) << layer
+      code = read_code(bytes, edit at)
+      count = Int(code >> 6) + 1
+      end += count
+      if end > max_points { fail BadFile.damaged }
+      offset_width = OffsetWidth.of(u8(code & 63)) else fail BadFile.damaged
+      chunk = Chunk.new(layer, u32(count), u32(end), offset_width)
+      chunks.push(Placed { chunk, at: sizes[layer] })
+      sizes[layer] += chunk.byte_size()
+      nodes[layer] += count
+    }
+
+    inner_points[i] = u32(end)
+  }
+
+  Load { shelf: Shelf { chunks, inner_points }, sizes, nodes }
+}
+
+// Reads a varint. Most of a list's have one or two bytes, in no order that a branch could learn.
+inline fn read_code(bytes: [u8], edit at: Int) -> u64 {
+  if bytes.le16(at) is some(pair) and pair & 0x8080 != 0x8080 {
+    more = u64(pair >> 7) & 1
+    at += 1 + Int(more)
+    return u64(pair & 0x7f) | (u64((pair >> 8) << 7) & (0 -% more))
+  }
+
+  leb128.read(bytes, edit at) else fail BadFile.damaged
+}
+
+// `uses` says how many sides follow each border, up to 2.
+type Districts {
+  entries: Map<Text, Entry> = Map(),
+  courses: List<Course> = [],
+  sides: List<Side> = [],
+  repeats: List<List<Size>> = [[]],
+  uses: List<u8>,
+}
+
+// No more is reserved than the bytes could hold, so a false count can't claim much memory.
+fn read_districts(bytes: [u8], border_count: Int) -> Districts {
+  var input = cursor.new(bytes), all = Districts { uses: List.filled(border_count, 0) }
+  count = input.varint_size()
+  all.entries.reserve(min(count, bytes.size / 2))
+  all.courses.reserve(min(border_count, bytes.size / 4))
+  all.sides.reserve(min(2 * border_count, bytes.size))
+  for number in 0..count {
+    name = input.length_prefixed().utf8() else fail BadFile.damaged
+    first_course = all.courses.size
+    for _ in 0..input.varint_size() { all.read_course(edit input) }
+    bounds = if all.courses.size == first_course { none } else { read_bounds(edit input) }
+    entry = Entry { first_course: u32(first_course), end_course: u32(all.courses.size), bounds }
+    if all.entries.position_or_insert(name, entry) != number { fail BadFile.damaged }
+  }
+
+  if not input.is_at_end() or all.uses.has(0) { fail BadFile.damaged }
+  all
+}
+
+inline fn Districts.read_course(edit self, edit input: Cursor) {
+  flags = input.varint_size()
+  first_side = u32(@sides.size)
+  end_side = u32.of(first_side + flags / 4) else fail BadFile.damaged
+  if end_side == first_side { fail BadFile.damaged }
+  for _ in first_side..end_side {
+    code = input.varint_size()
+    edit uses = @uses.get(code / 2) else fail BadFile.damaged
+    uses = 1 + u8(uses != 0)
+    @sides.push(Side { border: u32(code / 2), is_reversed: code % 2 == 1 })
+  }
+
+  lead = u32.of(input.varint()) else fail BadFile.damaged
+  repeat_count = input.varint_size()
+  if repeat_count > input.remaining() { fail BadFile.damaged }
+  repeats = if repeat_count == 0 { 0 } else { u32(@repeats.size) }
+  if repeat_count > 0 {
+    list: List<Size> = List.filled_by(repeat_count, _ => input.varint_size())
+    if list[0] < 1 or not list.is_sorted() { fail BadFile.damaged }
+    @repeats.push(list)
+  }
+
+  (is_hole, is_closed) = (flags & 1 != 0, flags & 2 != 0)
+  @courses.push(Course { first_side, end_side, is_hole, is_closed, lead, repeats })
+}
+
+inline fn read_bounds(edit input: Cursor) -> Bounds {
+  low = moved(zero, input.varint(), input.varint())
+  Bounds { low, high: moved(low, input.varint(), input.varint()) }
+}
+
+// Places the chunks in the file, and checks the rings against their borders.
+fn assemble(take heads: Heads, take districts: Districts, take loads: List<Load>) -> Index {
+  var starts = List.filled(loads.size, [0; layer_count]), at = 0
+  var layer_ends = [0; layer_count], layer_nodes = [0; layer_count]
+  for layer in reverse 0..layer_count {
+    for number, load in loads {
+      starts[number][layer] = at
+      at += load.sizes[layer]
+      layer_nodes[layer] += load.nodes[layer]
+    }
+
+    layer_ends[layer] = at
+    if layer_nodes.sum() > max_points { fail BadFile.damaged }
+  }
+
+  var shelves = List<Shelf>(), courses = take districts.courses
+  for load in take loads { shelves.push(take load.shelf) }
+  shelves.parallel_each((number, edit shelf) => {
+    shelf_starts = starts[number]
+    for edit placed in shelf.chunks { placed.at += shelf_starts[placed.chunk.layer] }
+  })
+
+  var contents = Index {
+    borders: take heads.borders,
+    shelves,
+    areas: take heads.areas,
+    layer_ends,
+    layer_nodes,
+    districts: take districts.entries,
+    courses: [],
+    sides: take districts.sides,
+    repeats: take districts.repeats,
+  }
+
+  courses.parallel_chunks(shelf_size, (_, edit batch) => {
+    for edit course in batch { complete(edit course, contents, districts.uses) }
+  })
+
+  contents.courses = courses
+  contents
+}
+
+inline fn complete(edit course: Course, contents: Index, uses: [u8]) {
+  sides = contents.sides_of(course)
+  if not is_joined_up(sides, contents.borders) { fail BadFile.damaged }
+  course.size = u32.of(contents.ring_size(sides)) else fail BadFile.damaged
+  last_repeat = contents.repeats[course.repeats].last() else 0
+  if course.lead >= course.size or last_repeat > course.size + Int(course.is_closed) {
+    fail BadFile.damaged
+  }
+
+  course.is_backward = (contents.swept_area(sides) < 0) != course.is_hole
+  course.is_alone = sides.size == 1 and uses[sides[0].border] == 1
+}
+
+// Whether each side starts where the one before it ends.
+inline fn is_joined_up(sides: [Side], list: [Border]) -> Bool {
+  last = sides[sides.size - 1]
+  var arrival = if last.is_reversed { list[last.border].start } else { list[last.border].end }
+  for side in sides {
+    Border { start, end, .. } = list[side.border]
+    if arrival != (if side.is_reversed { end } else { start }) { return false }
+    arrival = if side.is_reversed { start } else { end }
+  }
+
+  true
+}
