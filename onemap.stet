@@ -7,7 +7,7 @@ import parallel
 import ./core/borders { Side }
 import ./core/cutoff
 import ./core/group
-import ./core/index { Course, Entry, Index }
+import ./core/index { Course, Entry, Index, Region }
 import ./core/ranking
 import ./core/reader { Reader }
 import ./core/request
@@ -113,7 +113,12 @@ pub fn Atlas.outlines(self, names: [Text], detail: Detail) -> Outlines
     }
   }
 
-  var drawn = request.draw(@reader, sides, detail, repeats), next = 0
+  region = Region {
+    runs: entries.map(entry => @reader.index.all_sides_of(entry)),
+    is_whole: names == @names(),
+  }
+
+  var drawn = request.draw(@reader, sides, region, detail, repeats), next = 0
   districts = List.filled_by(names.size, number => {
     rings = @reader.index.courses_of(entries[number]).map(course => {
       var points = drawn.rings[next].take()
@@ -147,7 +152,8 @@ pub fn Atlas.outer_edge(self, names: [Text], detail: Detail) -> OuterEdge
   }
 
   edge = group.outer_edge(@reader.index, courses)
-  var drawn = request.draw(@reader, edge.map(circuit => circuit.sides[..]), detail, 0)
+  region = Region { runs: edge.map(circuit => circuit.sides[..]) }
+  var drawn = request.draw(@reader, region.runs, region, detail, 0)
   rings =
     List.filled_by(edge.size, i => Ring { points: drawn.rings[i].take(), is_hole: edge[i].is_hole })
   OuterEdge { rings, detail: drawn.detail }

@@ -1,23 +1,30 @@
 // Turns a point budget into a cutoff.
 
+import parallel
+
+import ./borders { Side }
 import ./cutoff { Cutoff }
-import ./index { Index }
-import ./ranking { Rank, pinned }
-import ./reader { Fetched, Wanted }
+import ./index { Index, Region }
+import ./ranking { Rank }
+import ./reader { Fetched }
 import ./request { BadRequest }
-import ./tree { Layer, top_layer }
+import ./tree { Layer, layer_count, top_layer }
 
 // The layers above `lowest` fit in the budget, and leave `spare` points to spend on that one.
 pub data Plan { lowest: Layer, spare: Size }
 
+// A core takes this many runs at a time.
+const batch_size = 128
+
 // Finds the layer in which the budget runs out, from the index alone.
-pub fn plan(contents: Index, wanted: [Wanted], budget: Size) -> Plan fails BadRequest {
-  var costs = [0; top_layer + 1]
-  for Wanted { border, uses } in wanted {
-    costs[top_layer] += uses  // Each side starts with a junction.
-    for placed in contents.chunks(border, 0) {
-      costs[placed.chunk.layer] += uses * placed.chunk.count
-    }
+pub fn plan(contents: Index, region: Region, budget: Size) -> Plan fails BadRequest {
+  floor = if region.is_whole { deepest_possible(contents, budget) } else { 0 }
+  var costs = [0; layer_count]
+  for part in parallel.map(
+    region.runs.chunks(batch_size).list(),
+    runs => cost(contents, runs, floor),
+  ) {
+    for layer in 0..layer_count { costs[layer] += part[layer] }
   }
 
   if budget < costs[top_layer] { fail :budget_too_small(costs[top_layer]) }
@@ -30,33 +37,91 @@ pub fn plan(contents: Index, wanted: [Wanted], budget: Size) -> Plan fails BadRe
   Plan { lowest: u8(lowest), spare }
 }
 
-// Takes the lowest layer's nodes in order, and returns the cutoff at the first that doesn't fit.
-// Going on to a cheaper one would be wrong, since a larger budget would then take it away again.
-pub fn Plan.spend(self, contents: Index, wanted: [Wanted], fetched: Fetched) -> Cutoff {
-  var candidates = List<Candidate>()
-  for row in 0..wanted.size {
-    chunks = contents.chunks(wanted[row].border, @lowest)
-    placed = chunks.first_where(each => each.chunk.layer == @lowest) else continue
-    chunk = placed.chunk
-    earlier = chunks.sum(each => Int(each.chunk.count)) - chunk.count
-    for node in 0..chunk.count {
-      candidates.push(Candidate {
-        rank: chunk.rank_of(fetched.bytes_of(placed), node),
-        row: u32(row),
-        node: u32(earlier + node),
-      })
+// A drawing of the whole map has each node at least once, so its budget can't go below this layer.
+fn deepest_possible(contents: Index, budget: Size) -> Layer {
+  var spare = budget - contents.sides.size, lowest = top_layer
+  while lowest > 0 and spare > contents.layer_nodes[lowest] {
+    spare -= contents.layer_nodes[lowest]
+    lowest -= 1
+  }
+
+  u8(lowest)
+}
+
+// Returns how many points each layer adds to these sides, down to `floor`.
+simd fn cost(contents: Index, runs: [[Side]], floor: Layer) -> [Int; layer_count] {
+  var costs = [0; layer_count]
+  for sides in runs {
+    costs[top_layer] += sides.size  // Each side starts with a junction.
+    for side in sides {
+      for placed in contents.chunks(side.border, floor) {
+        costs[placed.chunk.layer] += placed.chunk.count
+      }
     }
   }
 
-  // The sort is stable, so ties stay in the order of their borders and nodes.
-  candidates.sort_by_int(candidate => pinned - candidate.rank)
-  var spare: Int = @spare
-  for Candidate { rank, row, node } in candidates {
-    spare -= wanted[row].uses
-    if spare < 0 { return Cutoff.before(rank, wanted[row].border, node) }
+  costs
+}
+
+// Takes the lowest layer's nodes in order, and returns the cutoff at the first that doesn't fit.
+// Going on to a cheaper one would be wrong, since a larger budget would then take it away again.
+pub fn Plan.spend(self, contents: Index, region: Region, fetched: Fetched) -> Cutoff {
+  if @lowest == top_layer { return Cutoff.at_tolerance(tree.lowest_rank(top_layer)) }
+
+  batches = region.runs.chunks(batch_size).list()
+  candidates = parallel.map(batches, runs => candidates_in(contents, runs, fetched)).flatten()
+  if @spare < candidates.size {
+    Candidate { rank, border, node } = select(candidates, @spare)
+    return Cutoff.before(rank, border, node)
   }
 
   if @lowest == 0 { Cutoff.after_all() } else { Cutoff.at_tolerance(tree.lowest_rank(@lowest) - 1) }
 }
 
-data Candidate { rank: Rank, row: u32, node: u32 }
+data Candidate { rank: Rank, border: u32, node: u32 }
+
+// Returns the nodes in the lowest layer, once for each side that has them.
+simd fn candidates_in(contents: Index, runs: [[Side]], fetched: Fetched) -> List<Candidate> {
+  var candidates = List<Candidate>()
+  for sides in runs {
+    for Side { border, .. } in sides {
+      if (contents.borders[border].layers >> fetched.lowest) & 1 == 0 { continue }
+      chunks = contents.chunks(border, fetched.lowest)
+      last = chunks[chunks.size - 1]
+      earlier = chunks.sum(placed => placed.chunk.count) - last.chunk.count
+      bytes = fetched.bytes_of(last)
+      for n in 0..last.chunk.count {
+        candidates.push(Candidate {
+          rank: last.chunk.rank_of(bytes, n),
+          border,
+          node: u32(earlier + n),
+        })
+      }
+    }
+  }
+
+  candidates
+}
+
+// Returns the candidate that would have this position, if they were in the order of cutoff.stet.
+// It finds its rank a byte at a time, so only the candidates with that rank have to be sorted.
+fn select(take candidates: List<Candidate>, position: Size) -> Candidate {
+  require position < candidates.size
+
+  var tied = take candidates, ahead: Int = position
+  width = tied[0].rank.bit_width()
+  for done in 0..width by 8 {
+    shift = max(width - done - 8, 0)
+    var counts = [0; 256], digit = 255
+    for candidate in tied { counts[(candidate.rank >> shift) & 255] += 1 }
+    while ahead >= counts[digit] {
+      ahead -= counts[digit]
+      digit -= 1
+    }
+
+    tied.retain(candidate => (candidate.rank >> shift) & 255 == digit)
+  }
+
+  tied.sort_by(candidate => (candidate.border, candidate.node))
+  tied[ahead]
+}

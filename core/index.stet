@@ -117,6 +117,13 @@ pub inline fn Index.sides_of(self, course: Course) -> [Side] {
   @sides[course.first_side..course.end_side]
 }
 
+// Returns the sides of all of the district's rings.
+pub inline fn Index.all_sides_of(self, entry: Entry) -> [Side] {
+  courses = @courses_of(entry)
+  if courses.is_empty() { return @sides[..0] }
+  @sides[courses[0].first_side..courses[courses.size - 1].end_side]
+}
+
 // How many points the ring has at full detail, not counting repeats.
 pub fn Index.ring_size(self, sides: [Side]) -> Int {
   sides.sum(side => {
@@ -128,3 +135,6 @@ pub fn Index.ring_size(self, sides: [Side]) -> Int {
 pub fn Index.swept_area(self, sides: [Side]) -> i128 {
   sides.sum(side => if side.is_reversed { -@areas[side.border] } else { @areas[side.border] })
 }
+
+// The sides that a request draws, in any number of runs. It's whole if they're all the file's.
+pub data Region { runs: List<[Side]>, is_whole: Bool = false }

@@ -2,7 +2,7 @@
 
 import ./borders { Side }
 import ./cutoff { Cutoff }
-import ./index { BadFile, Index, Placed }
+import ./index { BadFile, Index, Placed, Region }
 import ./opening
 import ./source { Source }
 import ./tree { Layer, layer_count }
@@ -67,9 +67,14 @@ pub fn Fetched.nodes_kept(self, chunks: [Placed], border: Size, cutoff: Cutoff) 
     .partition_point(i => { cutoff.keeps(chunk.rank_of(bytes, i), border, earlier + i) })
 }
 
-// Reads the chunks of these sides' borders, down to the given layer.
-pub fn Reader.fetch(self, runs: [[Side]], lowest: Layer) -> Fetched fails BadFile | S.Failure {
-  var ranges = ranges_needed(@index, runs, lowest, S.page_size)
+// Reads the chunks of the region's borders, down to the given layer.
+pub fn Reader.fetch(self, region: Region, lowest: Layer) -> Fetched fails BadFile | S.Failure {
+  if region.is_whole and @index.layer_ends[lowest] > 0 {
+    bytes = read_exactly(@source, @trees_at, @index.layer_ends[lowest])
+    return Fetched { lowest, parts: [Part { at: 0, bytes }], first_parts: [0; layer_count] }
+  }
+
+  var ranges = ranges_needed(@index, region.runs, lowest, S.page_size)
   ranges.sort_by_int(range => range.start)
 
   var parts = List<Part>(), first_parts = [u32.max_value(); layer_count], next = 0

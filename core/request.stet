@@ -3,7 +3,7 @@
 import ./borders { Side }
 import ./budget
 import ./cutoff { Cutoff }
-import ./index { BadFile, Index }
+import ./index { BadFile, Index, Region }
 import ./reader { Fetched, Reader, Rows, Wanted }
 import ./shapes { Point }
 import ./source { Source }
@@ -43,6 +43,7 @@ pub data Drawn { rings: List<List<Point>>, detail: Detail }
 pub fn draw<S: Source + Owned>(
   file: Reader<S>,
   rings: [[Side]],
+  region: Region,
   detail: Detail,
   repeats: Size,
 ) -> Drawn fails BadRequest | BadFile | S.Failure {
@@ -56,15 +57,15 @@ pub fn draw<S: Source + Owned>(
     }
     :budget(limit) => {
       // This cutoff depends on the ranks in the lowest layer, so the reading has to come first.
-      plan = budget.plan(file.index, wanted, limit)
-      fetched = file.fetch(rings, plan.lowest)
-      reached = plan.spend(file.index, wanted, fetched)
+      plan = budget.plan(file.index, region, limit)
+      fetched = file.fetch(region, plan.lowest)
+      reached = plan.spend(file.index, region, fetched)
       points = trace_rings(file.index, rings, wanted, fetched, reached)
       return Drawn { rings: points, detail: :reached(reached) }
     }
   }
 
-  fetched = file.fetch(rings, cutoff.lowest_layer())
+  fetched = file.fetch(region, cutoff.lowest_layer())
   Drawn { rings: trace_rings(file.index, rings, wanted, fetched, cutoff), detail: given }
 }
 
