@@ -4,10 +4,9 @@ pub module
 
 import parallel
 
-import ./core/borders { Side }
+import ./core/borders
 import ./core/cutoff
-import ./core/group
-import ./core/index { Course, Entry, Index, Region }
+import ./core/index
 import ./core/ranking
 import ./core/reader { Reader }
 import ./core/request
@@ -98,69 +97,21 @@ pub fn Atlas.names_in(self, window: Bounds) -> List<Text> {
 // Returns the smallest rectangle around these districts at full detail, or none if they have no
 // rings. It reads nothing, so use it to work out a scale, and from that a tolerance.
 pub fn Atlas.bounds(self, names: [Text]) -> Bounds? fails BadRequest {
-  shapes.around(names.filter_map(name => entry_named(@reader.index, name).bounds))
+  numbers = request.numbers_of(@reader.index, names)
+  shapes.around(numbers.filter_map(number => @reader.index.entry(number).bounds))
 }
 
 // Returns the outlines of these districts, in the order that they're named.
 pub fn Atlas.outlines(self, names: [Text], detail: Detail) -> Outlines
     fails BadRequest | BadFile | S.Failure {
-  entries = names.map(name => entry_named(@reader.index, name))
-  var sides = List<[Side]>(), repeats = 0
-  for entry in entries {
-    for course in @reader.index.courses_of(entry) {
-      sides.push(@reader.index.sides_of(course))
-      repeats += @reader.index.repeats[course.repeats].size + Int(course.is_closed)
-    }
-  }
-
-  region = Region {
-    runs: entries.map(entry => @reader.index.all_sides_of(entry)),
-    is_whole: names == @names(),
-  }
-
-  var drawn = request.draw(@reader, sides, region, detail, repeats), next = 0
-  districts = List.filled_by(names.size, number => {
-    rings = @reader.index.courses_of(entries[number]).map(course => {
-      var points = drawn.rings[next].take()
-      next += 1
-      if drawn.detail is :full {
-        points = borders.restore(
-          points,
-          course.lead,
-          course.is_closed,
-          @reader.index.repeats[course.repeats],
-        )
-      }
-
-      Ring { points, is_hole: course.is_hole }
-    })
-
-    District { name: names[number], rings }
-  })
-
-  Outlines { districts, detail: drawn.detail }
+  (districts, reached) = request.outlines(@reader, request.numbers_of(@reader.index, names), detail)
+  Outlines { districts, detail: reached }
 }
 
 // Returns the edge of these districts taken together, without the borders between them. When y
 // points up, its outer rings run counterclockwise, and its holes run clockwise.
 pub fn Atlas.outer_edge(self, names: [Text], detail: Detail) -> OuterEdge
     fails BadRequest | BadFile | S.Failure {
-  var courses = List<Course>(), seen = Set<Str>()
-  for name in names {
-    if not seen.add(name) { continue }
-    courses.extend(@reader.index.courses_of(entry_named(@reader.index, name)))
-  }
-
-  edge = group.outer_edge(@reader.index, courses)
-  region = Region { runs: edge.map(circuit => circuit.sides[..]) }
-  var drawn = request.draw(@reader, region.runs, region, detail, 0)
-  rings =
-    List.filled_by(edge.size, i => Ring { points: drawn.rings[i].take(), is_hole: edge[i].is_hole })
-  OuterEdge { rings, detail: drawn.detail }
-}
-
-fn entry_named(contents: Index, name: Str) -> read Entry fails BadRequest {
-  from contents
-
-  contents.districts.get(name) else fail :unknown_district(name)
+  (rings, reached) = request.outer_edge(@reader, request.numbers_of(@reader.index, names), detail)
+  OuterEdge { rings, detail: reached }
 }

@@ -1,27 +1,36 @@
 // Finds a group's outer edge from the index alone, so that its inner borders are never read.
 
-import ./borders { Circuit, Side }
+import ./borders { Side }
 import ./index { Course, Index }
 
 // A side, with its district on the left. `next` is the step that follows it in its ring, and `twin`
 // is a step that goes along the same border the other way, which makes it an inner border.
 data Step { side: Side, next: Int, twin: Int? = none }
 
-// Returns the rings that are left when the borders between these rings are removed. Each has the
-// group on its left.
-pub fn outer_edge(contents: Index, courses: [Course]) -> List<Circuit> {
+// The courses are stretches of `sides`.
+pub data Edge { courses: List<Course> = [], sides: List<Side> = [] }
+
+// Returns the rings that are left when the borders between these districts are removed. Each has
+// the group on its left.
+pub fn outer_edge(contents: Index, numbers: [u32]) -> Edge {
   var steps = List<Step>()
-  for course in courses { add_steps(edit steps, contents, course) }
+  for number in Set.of(numbers) {
+    for course in contents.courses_of(contents.entry(number)) {
+      add_steps(edit steps, contents, course)
+    }
+  }
+
   pair_twins(edit steps)
 
-  var edge = List<Circuit>(), is_done = List.filled(steps.size, false)
+  var edge = Edge {}, is_done = List.filled(steps.size, false)
   for first in 0..steps.size {
     if is_done[first] or steps[first].twin is not none { continue }
 
-    var sides = List<Side>(), at = first
+    first_side = u32(edge.sides.size)
+    var at = first
     while not is_done[at] {
       is_done[at] = true
-      sides.push(steps[at].side)
+      edge.sides.push(steps[at].side)
 
       // At an inner border, cross to the neighbor, and carry on from the same junction in its ring.
       // No two steps lead to the same one, so this gets back to the edge, and at last to `first`.
@@ -29,7 +38,8 @@ pub fn outer_edge(contents: Index, courses: [Course]) -> List<Circuit> {
       while steps[at].twin is some(twin) { at = steps[twin].next }
     }
 
-    edge.push(Circuit { is_hole: contents.swept_area(sides) < 0, sides })
+    is_hole = contents.swept_area(edge.sides[first_side..]) < 0
+    edge.courses.push(Course { first_side, end_side: u32(edge.sides.size), is_hole })
   }
 
   edge

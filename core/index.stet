@@ -109,6 +109,8 @@ pub inline fn Index.chunks(self, border: Int, lowest: Layer) -> [Placed] {
   @shelves[border / shelf_size].chunks[first..first + count]
 }
 
+pub inline fn Index.entry(self, number: Int) -> read Entry { @districts.value_at(number) }
+
 pub inline fn Index.courses_of(self, entry: Entry) -> [Course] {
   @courses[entry.first_course..entry.end_course]
 }
@@ -128,6 +130,13 @@ pub inline fn Index.all_sides_of(self, entry: Entry) -> [Side] {
 pub fn Index.ring_size(self, sides: [Side]) -> Int {
   sides.sum(side => {
     1 + Int(@shelves[side.border / shelf_size].inner_points[side.border % shelf_size])
+  })
+}
+
+// How many points the district has at full detail.
+pub fn Index.full_size(self, number: Int) -> Int {
+  @courses_of(@entry(number)).sum(course => {
+    course.size + Int(course.is_closed) + @repeats[course.repeats].size
   })
 }
 

@@ -1,7 +1,6 @@
 // Reads the parts of a file that a request needs.
 
 import ./borders { Side }
-import ./cutoff { Cutoff }
 import ./index { BadFile, Index, Placed, Region }
 import ./opening
 import ./source { Source }
@@ -20,26 +19,6 @@ fn read_exactly<S: Source>(source: S, at: Size, size: Size) -> List<u8> fails Ba
   source.read_range(at, size) else fail BadFile.truncated
 }
 
-// A border, and how many times the rings follow it.
-pub data Wanted { border: Size, uses: Size }
-
-// Returns the borders that the rings follow, in order.
-pub fn borders_of(rings: [[Side]]) -> List<Wanted> {
-  var numbers = List<Size>()
-  for sides in rings {
-    for side in sides { numbers.push(side.border) }
-  }
-
-  numbers.sort_by_int(number => number)
-  numbers.chunks_by(number => number).map(run => Wanted { border: run[0], uses: run.size })
-}
-
-// A list of lists, stored end to end. The nth is `items[bounds[n]..bounds[n + 1]]`.
-pub data Rows<T: Plain> { items: List<T> = [], bounds: List<Int> = [0] }
-
-pub fn Rows.row(self, n: Int) -> [T] { @items[@bounds[n]..@bounds[n + 1]] }
-pub fn Rows.end_row(edit self) { @bounds.push(@items.size) }
-
 // The bytes of one read. `at` counts from the end of the index.
 data Part { at: Int, bytes: List<u8> }
 
@@ -57,15 +36,7 @@ pub inline fn Fetched.bytes_of(self, placed: Placed) -> [u8] {
   @parts[number].bytes[placed.at - @parts[number].at..]
 }
 
-// Returns how many of a border's nodes come before the cutoff. Only the last chunk that was fetched
-// can have any that don't.
-pub fn Fetched.nodes_kept(self, chunks: [Placed], border: Size, cutoff: Cutoff) -> Size {
-  last = chunks.last() else return 0
-  (chunk, bytes) = (last.chunk, @bytes_of(last))
-  earlier = chunks.sum(placed => Int(placed.chunk.count)) - chunk.count
-  earlier + Int(chunk.count)
-    .partition_point(i => { cutoff.keeps(chunk.rank_of(bytes, i), border, earlier + i) })
-}
+pub fn Fetched.byte_size(self) -> Int { @parts.sum(part => part.bytes.size) }
 
 // Reads the chunks of the region's borders, down to the given layer.
 pub fn Reader.fetch(self, region: Region, lowest: Layer) -> Fetched fails BadFile | S.Failure {

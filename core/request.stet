@@ -1,13 +1,16 @@
 // Answers a request, by reading the borders that it needs and joining them into rings.
 
+import parallel
+
 import ./borders { Side }
 import ./budget
 import ./cutoff { Cutoff }
-import ./index { BadFile, Index, Region }
-import ./reader { Fetched, Reader, Rows, Wanted }
-import ./shapes { Point }
+import ./group
+import ./index { BadFile, Course, Index, Region }
+import ./reader { Fetched, Reader }
+import ./shapes { District, Ring }
 import ./source { Source }
-import ./tree { Line }
+import ./tracing { Tracer }
 
 // How much detail a request wants.
 pub type Detail =
@@ -35,80 +38,151 @@ BadRequest is Shown {
   }
 }
 
-// `detail` is the one that was asked for, unless that was a budget.
-pub data Drawn { rings: List<List<Point>>, detail: Detail }
+// Returns the numbers of the districts with these names.
+pub fn numbers_of(contents: Index, names: [Text]) -> List<u32> fails BadRequest {
+  // Names often come in the file's order, and comparing one is quicker than looking it up.
+  var next = 0
+  names.map(name => {
+    is_next = next < contents.districts.size and contents.districts.key_at(next) == name
+    number = if is_next {
+      next
+    } else {
+      contents.districts.position(name) else fail BadRequest.unknown_district(name)
+    }
 
-// Returns the points of each ring. Each border is unpacked once, however many rings follow it.
-// `repeats` is how many points the caller will add at full detail, which a budget has to allow for.
-pub fn draw<S: Source + Owned>(
+    next = number + 1
+    u32(number)
+  })
+}
+
+// Returns the districts with these numbers, and the detail that they reached.
+pub fn outlines<S: Source + Owned>(
   file: Reader<S>,
-  rings: [[Side]],
+  numbers: [u32],
+  detail: Detail,
+) -> (List<District>, Detail) fails BadRequest | BadFile | S.Failure {
+  contents = file.index
+  region = Region {
+    runs: numbers.map(number => contents.all_sides_of(contents.entry(number))),
+    is_whole: numbers.size == contents.districts.size
+      and numbers.size.all_below(i => numbers[i] == i),
+  }
+
+  reading = read_for(file, region, detail, () => numbers.sum(number => contents.full_size(number)))
+  districts = in_batches(region, reading, (start, end) => {
+    trace_districts(contents, numbers[start..end], reading)
+  })
+
+  (districts, reading.detail)
+}
+
+// Returns the rings around the districts with these numbers, and the detail that they reached.
+pub fn outer_edge<S: Source + Owned>(
+  file: Reader<S>,
+  numbers: [u32],
+  detail: Detail,
+) -> (List<Ring>, Detail) fails BadRequest | BadFile | S.Failure {
+  contents = file.index
+  edge = group.outer_edge(contents, numbers)
+  region = Region {
+    runs: edge.courses.map(course => edge.sides[course.first_side..course.end_side]),
+  }
+
+  reading = read_for(file, region, detail, () => contents.ring_size(edge.sides))
+  rings = in_batches(region, reading, (start, end) => {
+    trace_rings(contents, edge.courses[start..end], region.runs[start..end], reading)
+  })
+
+  (rings, reading.detail)
+}
+
+// `detail` is the one that was asked for, unless that was a budget.
+type Reading { fetched: Fetched, cutoff: Cutoff, detail: Detail }
+
+// `full_size` returns how many points the answer would have at full detail.
+fn read_for<S: Source + Owned>(
+  file: Reader<S>,
   region: Region,
   detail: Detail,
-  repeats: Size,
-) -> Drawn fails BadRequest | BadFile | S.Failure {
-  wanted = reader.borders_of(rings)
+  full_size: fn() -> Int,
+) -> Reading fails BadRequest | BadFile | S.Failure {
   (cutoff, given) = match detail {
     :full => (Cutoff.after_all(), detail)
     :tolerance(tolerance) => (Cutoff.at_tolerance(tolerance), detail)
     :reached(earlier) => (earlier, detail)
-    :budget(limit) if limit - repeats >= rings.sum(sides => file.index.ring_size(sides)) => {
-      (Cutoff.after_all(), Detail.full)
-    }
+    :budget(limit) if limit >= full_size() => (Cutoff.after_all(), Detail.full)
     :budget(limit) => {
       // This cutoff depends on the ranks in the lowest layer, so the reading has to come first.
       plan = budget.plan(file.index, region, limit)
       fetched = file.fetch(region, plan.lowest)
       reached = plan.spend(file.index, region, fetched)
-      points = trace_rings(file.index, rings, wanted, fetched, reached)
-      return Drawn { rings: points, detail: :reached(reached) }
+      return Reading { fetched, cutoff: reached, detail: :reached(reached) }
     }
   }
 
-  fetched = file.fetch(region, cutoff.lowest_layer())
-  Drawn { rings: trace_rings(file.index, rings, wanted, fetched, cutoff), detail: given }
+  Reading { fetched: file.fetch(region, cutoff.lowest_layer()), cutoff, detail: given }
 }
 
-// Unpacks each wanted border as far as the cutoff, and joins them into the rings.
-fn trace_rings(
+// A batch has to have this much work to be worth another core's while. A byte that's unpacked
+// counts as 1, and a side as `side_work`.
+const least_work = 4096
+const side_work = 16
+const max_batches = 32
+
+// Divides the region's runs into batches with about as many sides each, and joins what `work`
+// returns for them.
+inline fn in_batches<T: Owned>(
+  region: Region,
+  reading: Reading,
+  work: pure fn(Int, Int) -> List<T> fails BadFile,
+) -> List<T> fails BadFile {
+  sides = region.runs.sum(run => run.size)
+  count = min((side_work * sides + reading.fetched.byte_size()) / least_work, max_batches)
+  if count < 2 { return work(0, region.runs.size) }
+
+  var bounds: List<Int> = [0], done = 0
+  for i, run in region.runs {
+    if done * count >= sides * bounds.size { bounds.push(i) }
+    done += run.size
+  }
+
+  bounds.push(region.runs.size)
+  var all = List<T>()
+  all.reserve_exact(region.runs.size)
+  for batch in take parallel.filled_by(bounds.size - 1, k => work(bounds[k], bounds[k + 1])) {
+    all.append(batch)
+  }
+
+  all
+}
+
+simd fn trace_districts(contents: Index, numbers: [u32], reading: Reading) -> List<District>
+    fails BadFile {
+  var tracer = Tracer.new()
+  numbers.map(number => {
+    rings = contents.courses_of(contents.entry(number)).map(course => {
+      var points = tracer.ring(contents, contents.sides_of(course), reading.fetched, reading.cutoff)
+      if reading.detail is :full {
+        points =
+          borders.restore(points, course.lead, course.is_closed, contents.repeats[course.repeats])
+      }
+
+      Ring { points, is_hole: course.is_hole }
+    })
+
+    District { name: contents.districts.key_at(number), rings }
+  })
+}
+
+simd fn trace_rings(
   contents: Index,
-  rings: [[Side]],
-  wanted: [Wanted],
-  fetched: Fetched,
-  cutoff: Cutoff,
-) -> List<List<Point>> fails BadFile {
-  var lines = Rows<Point> {}, line = Line.new()
-  for each in wanted {
-    border = contents.borders[each.border]
-    chunks = contents.chunks(each.border, fetched.lowest)
-    line.reset(border.start, border.end, fetched.nodes_kept(chunks, each.border, cutoff))
-    var earlier = 0
-    for piece in chunks {
-      if not line.refine(piece.chunk, earlier, fetched.bytes_of(piece)) { fail :damaged }
-      earlier += piece.chunk.count
-    }
-
-    line.append_to(edit lines.items)
-    lines.end_row()
-  }
-
-  rings.map(sides => join(sides, wanted, lines))
-}
-
-// Each side leaves out its last point, since the next one starts with it.
-fn join(sides: [Side], wanted: [Wanted], lines: Rows<Point>) -> List<Point> {
-  paths = sides.map(side => lines.row(wanted.partition_point(each => each.border < side.border)))
-  var ring = List<Point>()
-  ring.reserve_exact(paths.sum(path => path.size))
-  for i, path in paths {
-    start = ring.size
-    if sides[i].is_reversed {
-      ring.extend(path[1..])
-      ring[start..].reverse()
-    } else {
-      ring.extend(path[..path.size - 1])
-    }
-  }
-
-  ring
+  courses: [Course],
+  runs: [[Side]],
+  reading: Reading,
+) -> List<Ring> fails BadFile {
+  var tracer = Tracer.new()
+  List.filled_by(courses.size, i => Ring {
+    points: tracer.ring(contents, runs[i], reading.fetched, reading.cutoff),
+    is_hole: courses[i].is_hole,
+  })
 }

@@ -11,6 +11,7 @@
 //
 // Fields are packed lowest bit first, and a chunk is padded to a whole byte.
 
+import hint
 import cursor/low_bits
 
 import ./ranking { Bend, Rank }
@@ -92,58 +93,95 @@ pub fn pack(border: [Point], bends: [Bend]) -> Tree {
 }
 
 // A border that's being refined, as a linked list, so that a node is added in constant time. Slot 0
-// has the border's start, slot n has the nth node, and the last slot has the border's end.
-pub type Line { points: List<Point> = [], next: List<u32> = [] }
+// has the border's end, slot 1 has its start, and the nodes follow. Any slots past those are spare.
+pub type Line { slots: List<Slot>, pub readonly nodes: Int = 0 }
 
-pub fn Line.new() -> Line { Line {} }
+data Slot { point: Point, next: u32 }
 
-// Starts again with a straight line, and room for this many nodes.
-pub fn Line.reset(edit self, start: Point, end: Point, nodes: Size) {
-  @points.clear()
-  @points.grow_to(nodes + 2, end)
-  @points[0] = start
-  @next.clear()
-  @next.grow_to(nodes + 1, u32(nodes + 1))
+const spare_slot = Slot { point: Point { x: 0, y: 0 }, next: 0 }
+
+pub fn Line.new() -> Line { Line { slots: List.filled(32, spare_slot) } }
+
+// Starts again with a straight line.
+pub inline fn Line.reset(edit self, start: Point, end: Point) {
+  @slots[0].point = end
+  @slots[1] = Slot { point: start, next: 0 }
+  @nodes = 0
 }
 
-// Adds the chunk's nodes, as far as there's room. The chunks have to come in order, and `bytes`
-// begins with this one. Returns false if a node names a gap that doesn't exist.
-pub fn Line.refine(edit self, chunk: Chunk, earlier: Int, bytes: [u8]) -> Bool {
-  (gap_width, offset_width) = (Int(chunk.gap_width), Int(chunk.offset_width))
-  node_width = Int(chunk.node_width)
-  var bit = chunk.rank_width()
-  for slot in earlier + 1..min(earlier + chunk.count + 1, @next.size) {
-    gap = Int(field(bytes, bit, gap_width))
-    if gap >= slot { return false }
-    dx = field(bytes, bit + gap_width, offset_width)
-    dy = field(bytes, bit + gap_width + offset_width, offset_width)
-    bit += node_width
+// Adds the chunk's nodes, up to the first whose rank and number `keeps` turns down. The chunks have
+// to come in order, and `bytes` begins with this one. Returns false if a node names a gap that
+// doesn't exist.
+pub inline fn Line.refine(
+  edit self,
+  chunk: Chunk,
+  bytes: [u8],
+  keeps: fn(Rank, Size) -> Bool,
+) -> Bool {
+  (first, end) = (@nodes + 2, @nodes + 2 + chunk.count)
+  if @slots.size < end { @slots.grow_to(end, spare_slot) }
+  edit slots = @slots[..end]
 
-    following = @next[gap]
-    middle = middle_of(@points[gap], @points[following])
-    @points[slot] = Point { x: from_code(dx, middle.x), y: from_code(dy, middle.y) }
-    @next[slot] = following
-    @next[gap] = u32(slot)
+  (least_rank, rank_width) = (lowest_rank(chunk.layer), chunk.rank_width())
+  (gap_width, offset_width) = (Int(chunk.gap_width), Int(chunk.offset_width))
+  var slot = first, bit = 0
+  while slot < end {
+    (rank, gap) = two_fields(bytes, bit, rank_width, gap_width)
+    if not keeps(least_rank + rank, slot - 2) { break }
+    (dx, dy) = two_fields(bytes, bit + rank_width + gap_width, offset_width, offset_width)
+    before = Int(gap) + 1
+    if before >= slot { return false }
+
+    next = slots[before].next
+    middle = middle_of(slots[before].point, slots[next].point)
+    slots[slot] = Slot {
+      point: Point { x: from_code(dx, middle.x), y: from_code(dy, middle.y) },
+      next,
+    }
+
+    slots[before].next = u32(slot)
+    (slot, bit) = (slot + 1, bit + chunk.node_width)
   }
 
+  @nodes = slot - 2
   true
 }
 
-// Appends the line's points in order, with both of its ends.
-pub fn Line.append_to(self, edit out: List<Point>) {
-  var slot = 0
-  for _ in 0..@next.size {
-    out.push(@points[slot])
-    slot = @next[slot]
+// Writes the nodes' points, in order from the border's start or from its end.
+pub inline fn Line.write_to(self, edit out: [Point], is_reversed: Bool) {
+  require out.size == @nodes
+
+  (first, step) = if is_reversed { (out.size - 1, -1) } else { (0, 1) }
+  var slot = @slots[1].next, at = first
+  for _ in 0..out.size {
+    out[at] = @slots[slot].point
+    (slot, at) = (@slots[slot].next, at + step)
+  }
+}
+
+// One load has both fields, unless they're very wide.
+inline fn two_fields(bytes: [u8], bit: Int, width: Int, next_width: Int) -> (u32, u32) {
+  require 0 <= width <= 32, 0 <= next_width <= 32
+
+  if width + next_width > 57 {
+    hint.cold_path()
+    return (field(bytes, bit, width), field(bytes, bit + width, next_width))
   }
 
-  out.push(@points[slot])
+  word = low_bits.peek_at(bytes, bit)
+  (low_part(word, width), low_part(word >> width, next_width))
 }
 
 inline fn field(bytes: [u8], bit: Int, width: Int) -> u32 {
   require 0 <= width <= 32
 
-  u32(low_bits.peek_at(bytes, bit) & ((u64(1) << width) - 1))
+  low_part(low_bits.peek_at(bytes, bit), width)
+}
+
+inline fn low_part(word: u64, width: Int) -> u32 {
+  require 0 <= width <= 32
+
+  u32(word & ((u64(1) << width) - 1))
 }
 
 fn middle_of(a: Point, b: Point) -> Point {

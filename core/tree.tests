@@ -1,16 +1,19 @@
 import ./samples { path }
 
 fn unpacked(border: [Point], tree: Tree, nodes: Size) -> List<Point> {
-  var line = Line.new(), at = 0, earlier = 0, points = List<Point>()
-  line.reset(border[0], border[border.size - 1], nodes)
+  var line = Line.new(), at = 0
+  line.reset(border[0], border[border.size - 1])
   for chunk in tree.chunks {
-    expect line.refine(chunk, earlier, tree.bytes[at..at + chunk.byte_size()])
-    (at, earlier) = (at + chunk.byte_size(), earlier + chunk.count)
+    expect line.refine(chunk, tree.bytes[at..at + chunk.byte_size()], (_, node) => node < nodes)
+    at += chunk.byte_size()
   }
 
   expect at == tree.bytes.size
-  line.append_to(edit points)
-  points
+  var forward = List.filled(line.nodes, border[0]), backward = copy forward
+  line.write_to(edit forward, false)
+  line.write_to(edit backward, true)
+  expect backward == forward.reversed()
+  forward
 }
 
 test "the format, worked by hand" {
@@ -35,7 +38,7 @@ test "every prefix unpacks to its own points, in order" (
   tree = pack(border, bends)
   for nodes in 0..=bends.size {
     inner = bends[..nodes].map(bend => bend.at).sorted().map(at => border[at])
-    expect unpacked(border, tree, nodes) == [start].list() + inner + [end].list()
+    expect unpacked(border, tree, nodes) == inner
   }
 
   var at = 0, earlier = 0
@@ -50,6 +53,6 @@ test "every prefix unpacks to its own points, in order" (
 
 test "a node can't split a segment that comes after it" {
   var line = Line.new()
-  line.reset(Point { x: 0, y: 0 }, Point { x: 8, y: 0 }, 1)
-  expect not line.refine(Chunk.new(0, 1, 1, 0), 0, [1])
+  line.reset(Point { x: 0, y: 0 }, Point { x: 8, y: 0 })
+  expect not line.refine(Chunk.new(0, 1, 1, 0), [1], (_, _) => true)
 }
