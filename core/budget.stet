@@ -54,9 +54,9 @@ simd fn cost(contents: Index, runs: [[Side]], floor: Layer) -> [Int; layer_count
   for sides in runs {
     costs[top_layer] += sides.size  // Each side starts with a junction.
     for side in sides {
-      for placed in contents.chunks(side.border, floor) {
+      contents.each_chunk(side.border, floor, placed => {
         costs[placed.chunk.layer] += placed.chunk.count
-      }
+      })
     }
   }
 
@@ -86,17 +86,18 @@ simd fn candidates_in(contents: Index, runs: [[Side]], fetched: Fetched) -> List
   for sides in runs {
     for Side { border, .. } in sides {
       if (contents.borders[border].layers >> fetched.lowest) & 1 == 0 { continue }
-      chunks = contents.chunks(border, fetched.lowest)
-      last = chunks[chunks.size - 1]
-      earlier = chunks.sum(placed => placed.chunk.count) - last.chunk.count
-      bytes = fetched.bytes_of(last)
-      for n in 0..last.chunk.count {
-        candidates.push(Candidate {
-          rank: last.chunk.rank_of(bytes, n),
-          border,
-          node: u32(earlier + n),
-        })
-      }
+      var earlier = 0
+      contents.each_chunk(border, fetched.lowest, placed => {
+        if placed.chunk.layer == fetched.lowest {
+          bytes = fetched.bytes_of(placed)
+          for n in 0..placed.chunk.count {
+            rank = placed.chunk.rank_of(bytes, n)
+            candidates.push(Candidate { rank, border, node: u32(earlier + n) })
+          }
+        }
+
+        earlier += placed.chunk.count
+      })
     }
   }
 

@@ -22,9 +22,11 @@
 // borders' order within a layer. So a coarse drawing of the whole map only needs the file's start,
 // and borders that were numbered together are read together.
 
+import hint
+
 import ./borders { Side }
 import ./shapes { Bounds, Point }
-import ./tree { Chunk, Layer, layer_count }
+import ./tree { Chunk, Layer, OffsetWidth, layer_count }
 
 pub const magic = "ONEMAP"
 pub const version = 1
@@ -52,14 +54,28 @@ BadFile is Shown {
 // `at` is where the chunk is, counting from the end of the index.
 pub data Placed { chunk: Chunk, at: Int }
 
-// `layers` has a bit for each layer in which the border has a chunk. `first_chunk` is in its shelf.
-pub data Border { start: Point, end: Point, layers: u64, first_chunk: u32 }
+// `layers` has a bit for each layer in which the border has a chunk.
+pub data Border { start: Point, end: Point, layers: u64 }
 
 // The borders' chunks are kept in shelves, so that each core can read some of them from the index.
 pub const shelf_size = 1024
 
-// `inner_points` has an item for each of the shelf's borders.
-pub data Shelf { chunks: List<Placed>, inner_points: List<u32> }
+// `cells` has every border's first chunk, then every border's second, and so on, in rows that are
+// `stride` apart. A coarse drawing only needs the first rows, which stay in the processor's cache.
+pub data Shelf {
+  cells: List<Cell>,
+  stride: Size,
+  large: List<Placed>,
+
+  // The chunks' positions count from these.
+  layer_starts: [Int; layer_count] = [0; layer_count],
+
+  // How many nodes each border has.
+  inner_points: List<u32>,
+}
+
+// A chunk in half the room. If it doesn't fit, `count` is 0, and `at` is its position in `large`.
+pub data Cell { at: u32, count: u16, gap_width: u8, offset_width: OffsetWidth }
 
 // A ring, as a stretch of a list of sides. The rest is as in `Circuit`, apart from these:
 pub data Course {
@@ -102,11 +118,32 @@ pub data Index {
   repeats: List<List<Size>>,
 }
 
-// Returns the border's chunks, from the top layer down to `lowest`.
-pub inline fn Index.chunks(self, border: Int, lowest: Layer) -> [Placed] {
-  first = Int(@borders[border].first_chunk)
-  count = (@borders[border].layers >> lowest).count_ones()
-  @shelves[border / shelf_size].chunks[first..first + count]
+// Visits the border's chunks, from the top layer down to `lowest`.
+pub inline fn Index.each_chunk<E>(self, border: Int, lowest: Layer, visit: fn(Placed) fails E)
+    fails E {
+  var layers = (@borders[border].layers >> lowest) << lowest, cell = border % shelf_size
+  while layers != 0 {
+    layer = u8(layers.bit_width() - 1)
+    layers ^= u64(1) << layer
+    shelf = @shelves[border / shelf_size]
+    visit(shelf.chunk_in(cell, layer))
+    cell += shelf.stride
+  }
+}
+
+// Returns the border's first chunk, which is in this layer.
+pub inline fn Index.first_chunk(self, border: Int, layer: Layer) -> Placed {
+  @shelves[border / shelf_size].chunk_in(border % shelf_size, layer)
+}
+
+inline fn Shelf.chunk_in(self, cell: Int, layer: Layer) -> Placed {
+  Cell { at, count, gap_width, offset_width } = @cells[cell]
+  if count == 0 {
+    hint.cold_path()
+    return Placed { ..@large[at], at: @layer_starts[layer] + @large[at].at }
+  }
+
+  Placed { chunk: Chunk { count, layer, gap_width, offset_width }, at: @layer_starts[layer] + at }
 }
 
 pub inline fn Index.entry(self, number: Int) -> read Entry { @districts.value_at(number) }

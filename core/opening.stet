@@ -7,7 +7,7 @@ import parallel
 
 import ./borders { Side }
 import ./index {
-  BadFile, Border, Course, Entry, Index, Placed, Shelf, header_size, shelf_size, zero,
+  BadFile, Border, Cell, Course, Entry, Index, Placed, Shelf, header_size, shelf_size, zero,
 }
 import ./junctions { max_points }
 import ./shapes { Bounds, Point }
@@ -59,7 +59,7 @@ const head_size = 7
 type Head = [u64; head_size]
 
 simd fn read_heads(bytes: [u8]) -> Heads {
-  var input = cursor.new(bytes), heads = Heads {}, previous = zero, chunks = u32(0)
+  var input = cursor.new(bytes), heads = Heads {}, previous = zero
   count = input.varint_size()
 
   // A false count mustn't claim much memory.
@@ -69,7 +69,7 @@ simd fn read_heads(bytes: [u8]) -> Heads {
   heads.lists_at.reserve_exact(count)
 
   var at = input.position(), later_ends = [u64(0); max_skip + 1]
-  for number in 0..count {
+  for _ in 0..count {
     (head, list_at, next) = read_head_quickly(bytes, at, edit later_ends) else read_head(bytes, at)
     start = moved(previous, head[0], head[1])
     end = moved(start, head[2], head[3])
@@ -78,11 +78,10 @@ simd fn read_heads(bytes: [u8]) -> Heads {
 
     // Each of a border's edges sweeps less than 2^63, and it has at most 2^32 of them.
     if not (-(1 << 34) < quotient < 1 << 34) or layers >> layer_count != 0 { fail BadFile.damaged }
-    if number % shelf_size == 0 { chunks = 0 }
-    heads.borders.push(Border { start, end, layers, first_chunk: chunks })
+    heads.borders.push(Border { start, end, layers })
     heads.areas.push(i128(quotient) * index.area_unit + remainder + shapes.swept_by(start, end))
     heads.lists_at.push(list_at)
-    (at, previous, chunks) = (next, end, chunks + u32(layers.count_ones()))
+    (at, previous) = (next, end)
   }
 
   heads.end = at
@@ -146,19 +145,22 @@ inline fn moved(origin: Point, dx: u64, dy: u64) -> Point {
   Point { x, y }
 }
 
-// A shelf whose chunks are placed as if it were the only one, and what it adds to each layer.
+// A shelf, and what it adds to each layer.
 type Load { shelf: Shelf, sizes: [Int; layer_count], nodes: [Int; layer_count] }
 
 simd fn read_shelf(bytes: [u8], heads: Heads, number: Int) -> Load {
   borders = heads.borders.chunk_up_to(number, shelf_size)
   lists_at = heads.lists_at.chunk_up_to(number, shelf_size)
-  last = borders[borders.size - 1]
-  var chunks = List<Placed>(), inner_points = List.filled(borders.size, u32(0))
-  chunks.reserve_exact(last.first_chunk + last.layers.count_ones())
+  var rows = 0
+  for border in borders { rows = max(rows, border.layers.count_ones()) }
 
+  // Rows that were a power of two apart would compete for the same lines of the cache.
+  stride = borders.size + borders.size / 128
+  var cells = List.filled(rows * stride, Cell { at: 0, count: 0, gap_width: 0, offset_width: 0 })
+  var large = List<Placed>(), inner_points = List.filled(borders.size, u32(0))
   var sizes = [0; layer_count], nodes = [0; layer_count]
   for i, border in borders {
-    var at = lists_at[i], layers = border.layers, end = 0
+    var at = lists_at[i], layers = border.layers, end = 0, cell = i
     while layers != 0 {
       layer = u8(layers.bit_width() - 1)
       layers ^= u64(1) << layer
@@ -167,16 +169,24 @@ simd fn read_shelf(bytes: [u8], heads: Heads, number: Int) -> Load {
       end += count
       if end > max_points { fail BadFile.damaged }
       offset_width = OffsetWidth.of(u8(code & 63)) else fail BadFile.damaged
-      chunk = Chunk.new(layer, u32(count), u32(end), offset_width)
-      chunks.push(Placed { chunk, at: sizes[layer] })
+      gap_width = u8(end.bit_width())
+      chunk = Chunk { count: u32(count), layer, gap_width, offset_width }
+      if u16.of(count) is some(few) and u32.of(sizes[layer]) is some(near) {
+        cells[cell] = Cell { at: near, count: few, gap_width, offset_width }
+      } else {
+        cells[cell].at = u32(large.size)
+        large.push(Placed { chunk, at: sizes[layer] })
+      }
+
       sizes[layer] += chunk.byte_size()
       nodes[layer] += count
+      cell += stride
     }
 
     inner_points[i] = u32(end)
   }
 
-  Load { shelf: Shelf { chunks, inner_points }, sizes, nodes }
+  Load { shelf: Shelf { cells, stride, large, inner_points }, sizes, nodes }
 }
 
 // Reads a varint. Most of a list's have one or two bytes, in no order that a branch could learn.
@@ -252,11 +262,11 @@ inline fn read_bounds(edit input: Cursor) -> Bounds {
 
 // Places the chunks in the file, and checks the rings against their borders.
 fn assemble(take heads: Heads, take districts: Districts, take loads: List<Load>) -> Index {
-  var starts = List.filled(loads.size, [0; layer_count]), at = 0
+  var placed = take loads, at = 0
   var layer_ends = [0; layer_count], layer_nodes = [0; layer_count]
   for layer in reverse 0..layer_count {
-    for number, load in loads {
-      starts[number][layer] = at
+    for edit load in placed {
+      load.shelf.layer_starts[layer] = at
       at += load.sizes[layer]
       layer_nodes[layer] += load.nodes[layer]
     }
@@ -266,12 +276,7 @@ fn assemble(take heads: Heads, take districts: Districts, take loads: List<Load>
   }
 
   var shelves = List<Shelf>(), courses = take districts.courses
-  for load in take loads { shelves.push(take load.shelf) }
-  shelves.parallel_each((number, edit shelf) => {
-    shelf_starts = starts[number]
-    for edit placed in shelf.chunks { placed.at += shelf_starts[placed.chunk.layer] }
-  })
-
+  for load in take placed { shelves.push(take load.shelf) }
   var contents = Index {
     borders: take heads.borders,
     shelves,

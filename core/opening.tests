@@ -39,7 +39,13 @@ test "the chunks fill the rest of the file, from the top layer down" {
   file = onemap.pack(twins())
   bytes = index_bytes(file)
   var at = 0, layer = tree.top_layer
-  for placed in read_index(bytes).shelves.flat_map(shelf => shelf.chunks).sorted_by(p => p.at) {
+  contents = read_index(bytes)
+  var chunks = List<Placed>()
+  for border in 0..contents.borders.size {
+    contents.each_chunk(border, 0, placed => chunks.push(placed))
+  }
+
+  for placed in chunks.sorted_by(p => p.at) {
     expect placed.at == at and placed.chunk.layer <= layer
     (at, layer) = (at + placed.chunk.byte_size(), placed.chunk.layer)
   }
@@ -94,4 +100,17 @@ test "a map with several shelves is read back" {
   atlas = onemap.open_bytes(onemap.pack(districts))
   expect read_index(index_bytes(onemap.pack(districts))).shelves.size == 2
   expect atlas.outlines(atlas.names(), :full).districts == districts
+}
+
+test "a chunk that's too large for a cell is read back" {
+  line = List.filled_by(70_000, i => Point { x: i32(i), y: 0 })
+  districts = [
+    shapes.District {
+      name: "A",
+      rings: [shapes.Ring { points: line + [Point { x: 5, y: 9 }].list() }],
+    },
+  ].list()
+  file = onemap.pack(districts)
+  expect read_index(index_bytes(file)).shelves[0].large.size == 1
+  expect onemap.open_bytes(file).outlines(["A"], :full).districts == districts
 }

@@ -22,9 +22,14 @@ fn read_exactly<S: Source>(source: S, at: Size, size: Size) -> List<u8> fails Ba
 // The bytes of one read. `at` counts from the end of the index.
 data Part { at: Int, bytes: List<u8> }
 
-// The chunks that a request needs, down to the layer `lowest`. The parts are in the file's order,
-// and `first_parts` says where each layer begins among them.
-pub type Fetched { pub readonly lowest: Layer, parts: List<Part>, first_parts: [u32; layer_count] }
+// The chunks that a request needs, down to the layer `lowest`, with about `nodes` nodes. The parts
+// are in the file's order, and `first_parts` says where each layer begins among them.
+pub type Fetched {
+  pub readonly lowest: Layer,
+  pub readonly nodes: Int,
+  parts: List<Part>,
+  first_parts: [u32; layer_count],
+}
 
 // Returns bytes that begin with this chunk, which has to be one that was fetched.
 pub inline fn Fetched.bytes_of(self, placed: Placed) -> [u8] {
@@ -36,16 +41,16 @@ pub inline fn Fetched.bytes_of(self, placed: Placed) -> [u8] {
   @parts[number].bytes[placed.at - @parts[number].at..]
 }
 
-pub fn Fetched.byte_size(self) -> Int { @parts.sum(part => part.bytes.size) }
-
 // Reads the chunks of the region's borders, down to the given layer.
 pub fn Reader.fetch(self, region: Region, lowest: Layer) -> Fetched fails BadFile | S.Failure {
   if region.is_whole and @index.layer_ends[lowest] > 0 {
     bytes = read_exactly(@source, @trees_at, @index.layer_ends[lowest])
-    return Fetched { lowest, parts: [Part { at: 0, bytes }], first_parts: [0; layer_count] }
+    nodes = @index.layer_nodes[lowest..].sum()
+    return Fetched { lowest, nodes, parts: [Part { at: 0, bytes }], first_parts: [0; layer_count] }
   }
 
-  var ranges = ranges_needed(@index, region.runs, lowest, S.page_size)
+  (found, nodes) = ranges_needed(@index, region.runs, lowest, S.page_size)
+  var ranges = take found
   ranges.sort_by_int(range => range.start)
 
   var parts = List<Part>(), first_parts = [u32.max_value(); layer_count], next = 0
@@ -60,7 +65,7 @@ pub fn Reader.fetch(self, region: Region, lowest: Layer) -> Fetched fails BadFil
     parts.push(Part { at: whole.start, bytes })
   }
 
-  Fetched { lowest, parts, first_parts }
+  Fetched { lowest, nodes, parts, first_parts }
 }
 
 // Some of the bytes in one layer.
@@ -73,28 +78,31 @@ inline fn Range.absorb(edit self, other: Range, page_size: Size) -> Bool {
   true
 }
 
-// Returns ranges that cover the chunks, in any order. Borders that are drawn one after another tend
-// to be close in the file, so most chunks join the range that their layer had last.
+// Returns ranges that cover the chunks, in any order, and how many nodes those have. Borders that
+// are drawn one after another tend to be close in the file, so most chunks join the range that
+// their layer had last.
 simd fn ranges_needed(
   contents: Index,
   runs: [[Side]],
   lowest: Layer,
   page_size: Size,
-) -> List<Range> {
-  var ranges = List<Range>(), latest = [-1; layer_count]
+) -> (List<Range>, Int) {
+  var ranges = List<Range>(), latest = [-1; layer_count], nodes = 0
+  ranges.reserve(16)
   for sides in runs {
     for side in sides {
-      for Placed { chunk, at } in contents.chunks(side.border, lowest) {
+      contents.each_chunk(side.border, lowest, placed => {
+        Placed { chunk, at } = placed
         range = Range { start: at, end: at + chunk.byte_size(), layer: chunk.layer }
-        if edit ranges.get(latest[chunk.layer]) is some(last) and last.absorb(range, page_size) {
-          continue
+        nodes += chunk.count
+        number = latest[chunk.layer]
+        if number < 0 or not ranges[number].absorb(range, page_size) {
+          latest[chunk.layer] = ranges.size
+          ranges.push(range)
         }
-
-        latest[chunk.layer] = ranges.size
-        ranges.push(range)
-      }
+      })
     }
   }
 
-  ranges
+  (ranges, nodes)
 }

@@ -123,10 +123,10 @@ fn read_for<S: Source + Owned>(
   Reading { fetched: file.fetch(region, cutoff.lowest_layer()), cutoff, detail: given }
 }
 
-// A batch has to have this much work to be worth another core's while. A byte that's unpacked
+// A batch has to have this much work to be worth another core's while. A node that's unpacked
 // counts as 1, and a side as `side_work`.
-const least_work = 4096
-const side_work = 16
+const least_work = 2048
+const side_work = 2
 const max_batches = 32
 
 // Divides the region's runs into batches with about as many sides each, and joins what `work`
@@ -137,7 +137,7 @@ inline fn in_batches<T: Owned>(
   work: pure fn(Int, Int) -> List<T> fails BadFile,
 ) -> List<T> fails BadFile {
   sides = region.runs.sum(run => run.size)
-  count = min((side_work * sides + reading.fetched.byte_size()) / least_work, max_batches)
+  count = min((side_work * sides + reading.fetched.nodes) / least_work, max_batches)
   if count < 2 { return work(0, region.runs.size) }
 
   var bounds: List<Int> = [0], done = 0

@@ -2,10 +2,10 @@
 
 import ./borders { Side }
 import ./cutoff { Cutoff }
-import ./index { BadFile, Index, zero }
+import ./index { BadFile, Border, Index, zero }
 import ./reader { Fetched }
 import ./shapes { Point }
-import ./tree { Line }
+import ./tree { Line, top_layer }
 
 // Scratch space, which is kept from one ring to the next.
 pub type Tracer { line: Line, points: List<Point> }
@@ -21,6 +21,8 @@ pub inline fn Tracer.ring(
   fetched: Fetched,
   cutoff: Cutoff,
 ) -> List<Point> fails BadFile {
+  if sides is [only] and triangle(contents, only, fetched) is some(points) { return points }
+
   var size = 0
   for side in sides {
     border = contents.borders[side.border]
@@ -30,13 +32,20 @@ pub inline fn Tracer.ring(
     if border.layers >> fetched.lowest == 0 { continue }
 
     @line.reset(border.start, border.end)
-    for placed in contents.chunks(side.border, fetched.lowest) {
-      is_sound = @line.refine(placed.chunk, fetched.bytes_of(placed), (rank, node) => {
-        cutoff.keeps(rank, side.border, node)
-      })
+    contents.each_chunk(side.border, fetched.lowest, placed => {
+      (chunk, bytes) = (placed.chunk, fetched.bytes_of(placed))
 
-      if not is_sound { fail :damaged }
-    }
+      // Only the last layer that was fetched can have nodes that come after the cutoff.
+      count = if chunk.layer > fetched.lowest {
+        Int(chunk.count)
+      } else {
+        Int(chunk.count).partition_point(n => {
+          cutoff.keeps(chunk.rank_of(bytes, n), side.border, @line.nodes + n)
+        })
+      }
+
+      if not @line.refine(chunk, bytes, count) { fail BadFile.damaged }
+    })
 
     end = size + @line.nodes
     if @points.size < end { @points.grow_to(end, zero) }
@@ -45,4 +54,15 @@ pub inline fn Tracer.ring(
   }
 
   @points[..size].list()
+}
+
+// Returns the ring of one side, if it's drawn with just its two pinned nodes.
+inline fn triangle(contents: Index, side: Side, fetched: Fetched) -> List<Point>? fails BadFile {
+  Border { start, layers, .. } = contents.borders[side.border]
+  if layers >> fetched.lowest != (u64(1) << top_layer) >> fetched.lowest { return none }
+  placed = contents.first_chunk(side.border, top_layer)
+  if placed.chunk.count != 2 { return none }
+
+  (a, b) = placed.chunk.pair_on_loop(fetched.bytes_of(placed), start) else fail :damaged
+  if side.is_reversed { [start, b, a] } else { [start, a, b] }
 }

@@ -11,7 +11,7 @@
 //
 // Fields are packed lowest bit first, and a chunk is padded to a whole byte.
 
-import hint
+import arrays
 import cursor/low_bits
 
 import ./ranking { Bend, Rank }
@@ -24,13 +24,7 @@ pub type Layer = u8 where it <= top_layer
 pub type OffsetWidth = u8 where it <= 32
 
 // A chunk has `count` nodes, which are numbered on from those of the border's earlier chunks.
-pub data Chunk {
-  count: u32,
-  layer: Layer,
-  gap_width: u8,
-  offset_width: OffsetWidth,
-  node_width: u8,
-}
+pub data Chunk { count: u32, layer: Layer, gap_width: u8, offset_width: OffsetWidth }
 
 // `bytes` has the chunks end to end.
 pub data Tree { chunks: List<Chunk>, bytes: List<u8> }
@@ -38,25 +32,19 @@ pub data Tree { chunks: List<Chunk>, bytes: List<u8> }
 pub fn layer_of(rank: Rank) -> Layer { u8(rank.bit_width()) }
 pub fn lowest_rank(layer: Layer) -> Rank { (1 << layer) >> 1 }
 
-// `end` is how many nodes the border has in this chunk and the earlier ones.
-pub inline fn Chunk.new(layer: Layer, count: u32, end: u32, offset_width: OffsetWidth) -> Chunk {
-  gap_width = u8(end.bit_width())
-  node_width = rank_widths[layer] + gap_width + 2 * offset_width
-  Chunk { count, layer, gap_width, offset_width, node_width }
-}
-
-const rank_widths: List<u8> = List.filled_by(layer_count, layer => {
+const rank_widths: [u8; layer_count] = arrays.filled_by(layer => {
   if 0 < layer < top_layer { u8(layer - 1) } else { 0 }
 })
 
-pub fn Chunk.byte_size(self) -> Int { (Int(@count) * @node_width + 7) >> 3 }
+pub inline fn Chunk.byte_size(self) -> Int { (Int(@count) * @node_width() + 7) >> 3 }
+inline fn Chunk.node_width(self) -> Int { @rank_width() + @gap_width + 2 * Int(@offset_width) }
 fn Chunk.rank_width(self) -> Int { rank_widths[@layer] }
 
 // Returns the rank of the chunk's nth node. `bytes` begins with this chunk.
 pub inline fn Chunk.rank_of(self, bytes: [u8], n: Int) -> Int {
   require 0 <= n < @count
 
-  lowest_rank(@layer) + Int(field(bytes, n * @node_width, @rank_width()))
+  lowest_rank(@layer) + Int(field(bytes, n * @node_width(), @rank_width()))
 }
 
 data Node { rank: Rank, gap: u32, dx: u32, dy: u32 }
@@ -76,7 +64,13 @@ pub fn pack(border: [Point], bends: [Bend]) -> Tree {
     var all_bits = u32(0)
     for node in run { all_bits |= node.dx | node.dy }
     end = start + u32(run.size)
-    chunk = Chunk.new(layer_of(run[0].rank), u32(run.size), end, u8(all_bits.bit_width()))
+    chunk = Chunk {
+      count: u32(run.size),
+      layer: layer_of(run[0].rank),
+      gap_width: u8(end.bit_width()),
+      offset_width: u8(all_bits.bit_width()),
+    }
+
     for node in run {
       out.put(node.rank - lowest_rank(chunk.layer), chunk.rank_width())
       out.put(node.gap, Int(chunk.gap_width))
@@ -109,42 +103,75 @@ pub inline fn Line.reset(edit self, start: Point, end: Point) {
   @nodes = 0
 }
 
-// Adds the chunk's nodes, up to the first whose rank and number `keeps` turns down. The chunks have
-// to come in order, and `bytes` begins with this one. Returns false if a node names a gap that
-// doesn't exist.
-pub inline fn Line.refine(
-  edit self,
-  chunk: Chunk,
-  bytes: [u8],
-  keeps: fn(Rank, Size) -> Bool,
-) -> Bool {
-  (first, end) = (@nodes + 2, @nodes + 2 + chunk.count)
+// Adds the first `count` of the chunk's nodes. The chunks have to come in order, and `bytes` begins
+// with this one. Returns false if a node names a gap that doesn't exist.
+pub inline fn Line.refine(edit self, chunk: Chunk, bytes: [u8], count: Size) -> Bool {
+  (first, end) = (@nodes + 2, @nodes + 2 + count)
   if @slots.size < end { @slots.grow_to(end, spare_slot) }
   edit slots = @slots[..end]
+  @nodes += count
 
-  (least_rank, rank_width) = (lowest_rank(chunk.layer), chunk.rank_width())
   (gap_width, offset_width) = (Int(chunk.gap_width), Int(chunk.offset_width))
-  var slot = first, bit = 0
-  while slot < end {
-    (rank, gap) = two_fields(bytes, bit, rank_width, gap_width)
-    if not keeps(least_rank + rank, slot - 2) { break }
-    (dx, dy) = two_fields(bytes, bit + rank_width + gap_width, offset_width, offset_width)
-    before = Int(gap) + 1
-    if before >= slot { return false }
+  node_width = chunk.node_width()
+  var bit = chunk.rank_width()
 
-    next = slots[before].next
-    middle = middle_of(slots[before].point, slots[next].point)
-    slots[slot] = Slot {
-      point: Point { x: from_code(dx, middle.x), y: from_code(dy, middle.y) },
-      next,
+  // One load has all of a node's fields, unless it's very wide or at the very end.
+  if gap_width + 2 * offset_width <= 57 and ((count * node_width) >> 3) + 8 <= bytes.size {
+    (gap_mask, offset_mask) = ((u64(1) << gap_width) - 1, (u64(1) << offset_width) - 1)
+    for slot in first..end {
+      word = bytes.load_le64(bit >> 3) >> (bit & 7)
+      offsets = word >> gap_width
+      (dx, dy) = (u32(offsets & offset_mask), u32((offsets >> offset_width) & offset_mask))
+      if not add_node(edit slots, slot, u32(word & gap_mask), dx, dy) { return false }
+      bit += node_width
     }
 
-    slots[before].next = u32(slot)
-    (slot, bit) = (slot + 1, bit + chunk.node_width)
+    return true
   }
 
-  @nodes = slot - 2
+  for slot in first..end {
+    dx = field(bytes, bit + gap_width, offset_width)
+    dy = field(bytes, bit + gap_width + offset_width, offset_width)
+    if not add_node(edit slots, slot, field(bytes, bit, gap_width), dx, dy) { return false }
+    bit += node_width
+  }
+
   true
+}
+
+inline fn add_node(edit slots: [Slot], slot: Int, gap: u32, dx: u32, dy: u32) -> Bool {
+  before = Int(gap) + 1
+  if before >= slot { return false }
+  next = slots[before].next
+  point = offset_from(middle_of(slots[before].point, slots[next].point), dx, dy)
+  slots[slot] = Slot { point, next }
+  slots[before].next = u32(slot)
+  true
+}
+
+// Returns the two nodes of a loop's pinned chunk, in order along the loop, or none if one names a
+// gap that doesn't exist. Most islands are drawn with just these.
+pub inline fn Chunk.pair_on_loop(self, bytes: [u8], start: Point) -> (Point, Point)? {
+  require @count == 2, @layer == top_layer, @gap_width == 2
+
+  width = Int(@offset_width)
+  (first_gap, dx, dy) = pinned_node(bytes, 0, width)
+  first = offset_from(start, dx, dy)
+  (second_gap, next_dx, next_dy) = pinned_node(bytes, 2 + 2 * width, width)
+  second = offset_from(middle_of(start, first), next_dx, next_dy)
+  if first_gap > 0 or second_gap > 1 { return none }
+  if second_gap == 0 { (second, first) } else { (first, second) }
+}
+
+inline fn pinned_node(bytes: [u8], bit: Int, width: Int) -> (u32, u32, u32) {
+  word = low_bits.peek_at(bytes, bit)
+  dy = if 2 + 2 * width <= 57 {
+    low_part(word >> (2 + width), width)
+  } else {
+    field(bytes, bit + 2 + width, width)
+  }
+
+  (low_part(word, 2), low_part(word >> 2, width), dy)
 }
 
 // Writes the nodes' points, in order from the border's start or from its end.
@@ -157,19 +184,6 @@ pub inline fn Line.write_to(self, edit out: [Point], is_reversed: Bool) {
     out[at] = @slots[slot].point
     (slot, at) = (@slots[slot].next, at + step)
   }
-}
-
-// One load has both fields, unless they're very wide.
-inline fn two_fields(bytes: [u8], bit: Int, width: Int, next_width: Int) -> (u32, u32) {
-  require 0 <= width <= 32, 0 <= next_width <= 32
-
-  if width + next_width > 57 {
-    hint.cold_path()
-    return (field(bytes, bit, width), field(bytes, bit + width, next_width))
-  }
-
-  word = low_bits.peek_at(bytes, bit)
-  (low_part(word, width), low_part(word >> width, next_width))
 }
 
 inline fn field(bytes: [u8], bit: Int, width: Int) -> u32 {
@@ -186,6 +200,10 @@ inline fn low_part(word: u64, width: Int) -> u32 {
 
 fn middle_of(a: Point, b: Point) -> Point {
   Point { x: i32((Int(a.x) + b.x) >> 1), y: i32((Int(a.y) + b.y) >> 1) }
+}
+
+inline fn offset_from(middle: Point, dx: u32, dy: u32) -> Point {
+  Point { x: from_code(dx, middle.x), y: from_code(dy, middle.y) }
 }
 
 // The subtraction wraps, so that the offset between any two coordinates fits in 32 bits.

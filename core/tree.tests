@@ -4,7 +4,7 @@ fn unpacked(border: [Point], tree: Tree, nodes: Size) -> List<Point> {
   var line = Line.new(), at = 0
   line.reset(border[0], border[border.size - 1])
   for chunk in tree.chunks {
-    expect line.refine(chunk, tree.bytes[at..at + chunk.byte_size()], (_, node) => node < nodes)
+    expect line.refine(chunk, tree.bytes[at..], min(chunk.count, nodes - line.nodes))
     at += chunk.byte_size()
   }
 
@@ -22,7 +22,7 @@ test "the format, worked by hand" {
   // The rank is 6, so the layer is 3, and two bits hold the rest of it. The gap is 0, in one bit.
   // The offset from (4, 0) is (0, 6), whose codes are 0 and 12, in four bits each.
   expect pack(border, ranking.rank(border, 0)) == Tree {
-    chunks: [Chunk { count: 1, layer: 3, gap_width: 1, offset_width: 4, node_width: 11 }],
+    chunks: [Chunk { count: 1, layer: 3, gap_width: 1, offset_width: 4 }],
     bytes: [0b0_0000_0_10, 0b110],
   }
 }
@@ -54,5 +54,9 @@ test "every prefix unpacks to its own points, in order" (
 test "a node can't split a segment that comes after it" {
   var line = Line.new()
   line.reset(Point { x: 0, y: 0 }, Point { x: 8, y: 0 })
-  expect not line.refine(Chunk.new(0, 1, 1, 0), [1], (_, _) => true)
+  expect not line.refine(
+    Chunk { count: 1, layer: 0, gap_width: 1, offset_width: 0 },
+    concat([[1], List.filled(each(0, 8), u8(0))]),
+    1,
+  )
 }
