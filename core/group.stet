@@ -3,77 +3,133 @@
 import ./borders { Side }
 import ./index { Course, Index }
 
-// A side, with its district on the left. `next` is the step that follows it in its ring, and `twin`
-// is a step that goes along the same border the other way, which makes it an inner border.
-data Step { side: Side, next: Int, twin: Int? = none }
-
 // The courses are stretches of `sides`.
 pub data Edge { courses: List<Course> = [], sides: List<Side> = [] }
 
+// A side, with its district on the left. `next` is the step that follows it in its ring, and `twin`
+// is a step that goes along the same border the other way, which makes it an inner border.
+data Step { side: Side, next: u32, twin: u32 = no_step }
+
+const no_step = u32.max_value()
+
 // Returns the rings that are left when the borders between these districts are removed. Each has
 // the group on its left.
-pub fn outer_edge(contents: Index, numbers: [u32]) -> Edge {
-  var steps = List<Step>()
-  for number in Set.of(numbers) {
+pub simd fn outer_edge(contents: Index, numbers: [u32]) -> Edge {
+  members = without_repeats(numbers)
+  var steps = List<Step>(), ring_count = 0, side_count = 0
+  for number in members {
+    ring_count += contents.courses_of(contents.entry(number)).size
+    side_count += contents.all_sides_of(contents.entry(number)).size
+  }
+
+  // A ring that's alone can't be joined to any other, so it needs no steps.
+  steps.reserve_exact(side_count)
+  for number in members {
     for course in contents.courses_of(contents.entry(number)) {
-      add_steps(edit steps, contents, course)
+      if not course.is_alone {
+        add_steps(edit steps, contents.sides_of(course), course.is_backward)
+      }
     }
   }
 
   pair_twins(edit steps)
 
-  var edge = Edge {}, is_done = List.filled(steps.size, false)
-  for first in 0..steps.size {
-    if is_done[first] or steps[first].twin is not none { continue }
+  var edge = Edge {}, is_done = steps.map(step => step.twin != no_step), first = 0
+  edge.courses.reserve_exact(ring_count)
+  edge.sides.reserve_exact(side_count)
+  for number in members {
+    for course in contents.courses_of(contents.entry(number)) {
+      if course.is_alone {
+        edge.add_loop(contents, course)
+        continue
+      }
 
-    first_side = u32(edge.sides.size)
-    var at = first
-    while not is_done[at] {
-      is_done[at] = true
-      edge.sides.push(steps[at].side)
-
-      // At an inner border, cross to the neighbor, and carry on from the same junction in its ring.
-      // No two steps lead to the same one, so this gets back to the edge, and at last to `first`.
-      at = steps[at].next
-      while steps[at].twin is some(twin) { at = steps[twin].next }
+      for _ in course.first_side..course.end_side {
+        if not is_done[first] { edge.add_ring(contents, steps, first, edit is_done) }
+        first += 1
+      }
     }
-
-    is_hole = contents.swept_area(edge.sides[first_side..]) < 0
-    edge.courses.push(Course { first_side, end_side: u32(edge.sides.size), is_hole })
   }
 
   edge
 }
 
-fn add_steps(edit steps: List<Step>, contents: Index, course: Course) {
-  (first, count) = (steps.size, contents.sides_of(course).size)
-  is_backward = course.is_backward
-  for i, side in contents.sides_of(course) {
-    steps.push(Step {
-      side: Side { border: side.border, is_reversed: side.is_reversed != is_backward },
-      next: first + (if is_backward { i - 1 } else { i + 1 }).floor_mod(count),
-    })
+// Keeps the first of each number. Numbers that rise, as they often do, have no repeats to look for.
+fn without_repeats(numbers: [u32]) -> List<u32> {
+  if (numbers.size - 1).all_below(i => numbers[i] < numbers[i + 1]) { return numbers.list() }
+  Set.of(numbers).keys()
+}
+
+inline fn add_steps(edit steps: List<Step>, sides: [Side], is_backward: Bool) {
+  (first, last) = (u32(steps.size), u32(steps.size + sides.size - 1))
+  for side in sides {
+    at = u32(steps.size)
+    next = if is_backward {
+      if at == first { last } else { at - 1 }
+    } else {
+      if at == last { first } else { at + 1 }
+    }
+
+    steps.push(Step { side: turned(side, is_backward), next })
   }
 }
 
-// A border only has more than two steps if districts overlap. As many as possible are paired then.
-fn pair_twins(edit steps: [Step]) {
-  var order = List.filled_by(steps.size, i => i)
-  order.sort_by_int(i => steps[i].side.border)
+inline fn turned(side: Side, is_backward: Bool) -> Side {
+  Side { border: side.border, is_reversed: side.is_reversed != is_backward }
+}
 
-  // These all go the same way along one border.
-  var unpaired = List<Int>()
-  for i in order {
-    if unpaired.last() is some(other) and steps[other].side.border != steps[i].side.border {
-      unpaired.clear()
+// Pairs each step with the latest unpaired one that goes the other way along its border. A border
+// only has more than two steps if districts overlap. As many as possible are paired then.
+inline fn pair_twins(edit steps: [Step]) {
+  // A hash table of the unpaired steps, with a chain for each slot, from the latest step back.
+  bits = (4 * steps.size).bit_width()
+  var latest = List.filled(1 << bits, no_step), earlier = List.filled(steps.size, no_step)
+  for at in 0..steps.size {
+    side = steps[at].side
+    slot = Int((u64(side.border) *% 0x9e37_79b9_7f4a_7c15) >> (64 - bits))
+    var other = latest[slot], later = no_step
+    while other != no_step and steps[other].side.border != side.border {
+      (other, later) = (earlier[other], other)
     }
 
-    if unpaired.last() is some(other) and steps[other].side != steps[i].side {
-      steps[i].twin = other
-      steps[other].twin = i
-      unpaired.pop()
+    // A border's unpaired steps all go the same way, so the latest speaks for them all.
+    if other == no_step or steps[other].side.is_reversed == side.is_reversed {
+      (earlier[at], latest[slot]) = (latest[slot], u32(at))
     } else {
-      unpaired.push(i)
+      (steps[at].twin, steps[other].twin) = (other, u32(at))
+      if later == no_step { latest[slot] = earlier[other] } else { earlier[later] = earlier[other] }
     }
   }
+}
+
+// Turned so that its district is on its left, a loop runs clockwise if it's a hole with any area.
+inline fn Edge.add_loop(edit self, contents: Index, course: Course) {
+  side = turned(contents.sides[course.first_side], course.is_backward)
+  at = u32(@sides.size)
+  is_hole = course.is_hole and course.has_area
+  @courses.push(Course { first_side: at, end_side: at + 1, is_hole })
+  @sides.push(side)
+}
+
+inline fn Edge.add_ring(
+  edit self,
+  contents: Index,
+  steps: [Step],
+  first: Int,
+  edit is_done: [Bool],
+) {
+  first_side = u32(@sides.size)
+  var at = first
+  while not is_done[at] {
+    is_done[at] = true
+    @sides.push(steps[at].side)
+
+    // At an inner border, cross to the neighbor, and carry on from the same junction in its ring.
+    // No two steps lead to the same one, so this gets back to the edge, and at last to `first`.
+    at = steps[at].next
+    while steps[at].twin != no_step { at = steps[steps[at].twin].next }
+  }
+
+  is_hole = contents.swept_area(@sides[first_side..]) < 0
+  @courses.push(Course { first_side, end_side: u32(@sides.size), is_hole })
 }

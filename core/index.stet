@@ -91,7 +91,8 @@ pub data Course {
   // How many points it has at full detail, not counting repeats or a closing point.
   size: u32 = 0,
 
-  // Whether it has its district on its right.
+  // Whether it encloses any area, and whether it has its district on its right.
+  has_area: Bool = false,
   is_backward: Bool = false,
 
   // Whether it's one loop that no other ring follows, as an island is.

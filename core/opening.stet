@@ -306,7 +306,9 @@ inline fn complete(edit course: Course, contents: Index, uses: [u8]) {
     fail BadFile.damaged
   }
 
-  course.is_backward = (contents.swept_area(sides) < 0) != course.is_hole
+  area = contents.swept_area(sides)
+  course.has_area = area != 0
+  course.is_backward = (area < 0) != course.is_hole
   course.is_alone = sides.size == 1 and uses[sides[0].border] == 1
 }
 
