@@ -135,10 +135,17 @@ pub fn restore(
 ) -> List<Point> {
   var ring = take points
   ring.rotate_right(lead)
+  with_repeats(ring, is_closed, repeats)
+}
+
+// Puts back a ring's closing point, and the points that only repeated the one before them.
+pub fn with_repeats(take points: List<Point>, is_closed: Bool, repeats: [Size]) -> List<Point> {
+  var ring = take points
   if is_closed { ring.push(copy ring[0]) }
   if repeats.is_empty() { return ring }
 
   var restored = List<Point>(), done = 0
+  restored.reserve_exact(ring.size + repeats.size)
   for earlier in repeats {
     restored.extend(ring[done..earlier])
     restored.push(ring[earlier - 1])

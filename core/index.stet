@@ -166,9 +166,11 @@ pub inline fn Index.all_sides_of(self, entry: Entry) -> [Side] {
 
 // How many points the ring has at full detail, not counting repeats.
 pub fn Index.ring_size(self, sides: [Side]) -> Int {
-  sides.sum(side => {
-    1 + Int(@shelves[side.border / shelf_size].inner_points[side.border % shelf_size])
-  })
+  sides.sum(side => 1 + @inner_points(side.border))
+}
+
+pub inline fn Index.inner_points(self, border: Int) -> Int {
+  @shelves[border / shelf_size].inner_points[border % shelf_size]
 }
 
 // How many points the district has at full detail.

@@ -8,6 +8,7 @@ import ./cutoff { Cutoff }
 import ./group
 import ./index { BadFile, Course, Index, Region }
 import ./reader { Fetched, Reader }
+import ./restoring
 import ./shapes { District, Ring }
 import ./source { Source }
 import ./tracing { Tracer }
@@ -68,12 +69,26 @@ pub fn outlines<S: Source + Owned>(
       and numbers.size.all_below(i => numbers[i] == i),
   }
 
-  reading = read_for(file, region, detail, () => numbers.sum(number => contents.full_size(number)))
+  full_size = if detail is :full | :budget(_) {
+    numbers.sum(number => contents.full_size(number))
+  } else {
+    0
+  }
+
+  if is_full(detail, full_size) and full_size >= max(restoring.least_wave, contents.borders.size) {
+    return (restoring.districts(file, numbers, region), :full)
+  }
+
+  reading = read_for(file, region, detail, full_size)
   districts = in_batches(region, reading, (start, end) => {
     trace_districts(contents, numbers[start..end], reading)
   })
 
   (districts, reading.detail)
+}
+
+fn is_full(detail: Detail, full_size: Int) -> Bool {
+  detail is :full or (detail is :budget(limit) and limit >= full_size)
 }
 
 // Returns the rings around the districts with these numbers, and the detail that they reached.
@@ -88,7 +103,8 @@ pub fn outer_edge<S: Source + Owned>(
     runs: edge.courses.map(course => edge.sides[course.first_side..course.end_side]),
   }
 
-  reading = read_for(file, region, detail, () => contents.ring_size(edge.sides))
+  full_size = if detail is :budget(_) { contents.ring_size(edge.sides) } else { 0 }
+  reading = read_for(file, region, detail, full_size)
   rings = in_batches(region, reading, (start, end) => {
     trace_rings(contents, edge.courses[start..end], region.runs[start..end], reading)
   })
@@ -99,18 +115,18 @@ pub fn outer_edge<S: Source + Owned>(
 // `detail` is the one that was asked for, unless that was a budget.
 type Reading { fetched: Fetched, cutoff: Cutoff, detail: Detail }
 
-// `full_size` returns how many points the answer would have at full detail.
+// `full_size` is how many points the answer has at full detail. Only a budget needs it.
 fn read_for<S: Source + Owned>(
   file: Reader<S>,
   region: Region,
   detail: Detail,
-  full_size: fn() -> Int,
+  full_size: Int,
 ) -> Reading fails BadRequest | BadFile | S.Failure {
   (cutoff, given) = match detail {
     :full => (Cutoff.after_all(), detail)
     :tolerance(tolerance) => (Cutoff.at_tolerance(tolerance), detail)
     :reached(earlier) => (earlier, detail)
-    :budget(limit) if limit >= full_size() => (Cutoff.after_all(), Detail.full)
+    :budget(limit) if limit >= full_size => (Cutoff.after_all(), Detail.full)
     :budget(limit) => {
       // This cutoff depends on the ranks in the lowest layer, so the reading has to come first.
       plan = budget.plan(file.index, region, limit)

@@ -19,6 +19,9 @@ pub trait Source {
 pub data InMemory { bytes: List<u8> }
 
 pub InMemory is Source {
+  // This is a line of the processor's cache.
+  page_size = 64
+
   fn read_range(self, at: Size, size: Size) -> List<u8>? {
     (try @bytes.slice(at, at + size)).list()
   }

@@ -1,0 +1,190 @@
+// Restores a large region at full detail. Every ring's size is known then, so it can be filled in
+// any order. Each border is unpacked once and copied to the rings that follow it, and the file is
+// read in waves, so that little more than the answer is ever in memory.
+
+import parallel
+
+import ./borders { Side }
+import ./index { BadFile, Course, Index, Region, zero }
+import ./reader { Fetched, Reader }
+import ./shapes { District, Point, Ring }
+import ./source { Source }
+import ./tree { Line }
+
+// A wave has at least this many points, and a core takes a small part of one at a time. Each wave
+// looks at every side, so there's a limit on how many there are.
+pub const least_wave = 1 << 18
+const max_waves = 32
+const parts_in_wave = 16
+
+// `region` has the sides of the districts with these numbers.
+pub fn districts<S: Source + Owned>(
+  file: Reader<S>,
+  numbers: [u32],
+  region: Region,
+  least_points: Size = least_wave,
+) -> List<District> fails BadFile | S.Failure {
+  contents = file.index
+  (wanted, starts) = lay_out(contents, region)
+  cuts = divide(wanted, starts, max(least_points, starts[contents.borders.size] / max_waves))
+  waves = List.filled_by(cuts.size - 1, k => wanted[cuts[k]..cuts[k + 1]])
+
+  var answer = numbers.map(number => District {
+    name: contents.districts.key_at(number),
+    rings: contents.courses_of(contents.entry(number))
+      .map(course => Ring { points: [], is_hole: course.is_hole }),
+  })
+
+  // A source without pages may be far away, and is asked for everything at once.
+  var lines = List<Point>()
+  if S.page_size == 1 {
+    fetched = file.fetch(region, 0)
+    for wave in waves {
+      pour(contents, numbers, wave, starts, fetched, edit lines, edit answer)
+    }
+  } else {
+    orders = parallel.map(
+      waves,
+      wave => reader.order_for(contents, Region { runs: [wave] }, 0, S.page_size),
+    )
+
+    // Otherwise a damaged index could claim any amount of memory for a ring.
+    file.check_size(orders)
+    for k, wave in waves {
+      pour(contents, numbers, wave, starts, file.fetch_order(orders[k]), edit lines, edit answer)
+    }
+  }
+
+  answer.parallel_each((i, edit district) => {
+    for k, course in contents.courses_of(contents.entry(numbers[i])) {
+      edit points = district.rings[k].points
+      points =
+        borders.with_repeats(points.take(), course.is_closed, contents.repeats[course.repeats])
+    }
+  })
+
+  answer
+}
+
+// Returns the region's borders in order, and where each border of the file would start if those
+// were laid end to end, with both of their ends. One more start follows the last border.
+fn lay_out(contents: Index, region: Region) -> (List<Side>, List<Int>) {
+  var is_wanted = List.filled(contents.borders.size, false)
+  for sides in region.runs {
+    for side in sides { is_wanted[side.border] = true }
+  }
+
+  var wanted = List<Side>(), starts: List<Int> = [0]
+  for border in 0..contents.borders.size {
+    if is_wanted[border] {
+      wanted.push(Side { border: u32(border), is_reversed: false })
+    }
+
+    starts.push(
+      starts[border] + if is_wanted[border] { contents.inner_points(border) + 2 } else { 0 }
+    )
+  }
+
+  (wanted, starts)
+}
+
+// Returns the bounds of groups of these borders. Each but the last has at least `points` points.
+fn divide(wanted: [Side], starts: [Int], points: Int) -> List<Int> {
+  var cuts = List<Int>(), next = 0
+  for i, side in wanted {
+    if starts[side.border] < next { continue }
+    cuts.push(i)
+    next = starts[side.border] + points
+  }
+
+  cuts.push(wanted.size)
+  cuts
+}
+
+// Unpacks the wave's borders into `lines`, and copies them to the rings that follow them.
+fn pour(
+  contents: Index,
+  numbers: [u32],
+  wave: [Side],
+  starts: [Int],
+  fetched: Fetched,
+  edit lines: List<Point>,
+  edit answer: [District],
+) fails BadFile {
+  (first, last) = (wave[0].border, wave[wave.size - 1].border)
+  (base, size) = (starts[first], starts[last + 1] - starts[first])
+  lines.grow_to(size, zero)
+  cuts = divide(wave, starts, size / parts_in_wave)
+  bounds = cuts.map(cut => if cut < wave.size { starts[wave[cut].border] - base } else { size })
+  parallel.parts(edit lines, bounds, (k, edit part) => {
+    unpack(contents, wave[cuts[k]..cuts[k + 1]], fetched, edit part)
+  })
+
+  unpacked = Unpacked { first, last, points: lines, starts }
+  answer.parallel_each((i, edit district) => {
+    entry = contents.entry(numbers[i])
+    if not contents.all_sides_of(entry).any(side => unpacked.has(side)) { return }
+    for k, course in contents.courses_of(entry) {
+      fill_ring(contents, course, unpacked, edit district.rings[k].points)
+    }
+  })
+}
+
+// Writes the borders end to end.
+simd fn unpack(contents: Index, wanted: [Side], fetched: Fetched, edit out: [Point]) fails BadFile {
+  var line = Line.new(), at = 0
+  for side in wanted {
+    border = contents.borders[side.border]
+    line.reset(border.start, border.end)
+    contents.each_chunk(side.border, 0, placed => {
+      if not line.refine(placed.chunk, fetched.bytes_of(placed), placed.chunk.count) {
+        fail BadFile.damaged
+      }
+    })
+
+    end = at + 1 + line.nodes
+    (out[at], out[end]) = (border.start, border.end)
+    line.write_to(edit out[at + 1..end], false)
+    at = end + 1
+  }
+}
+
+// The points of the wanted borders from `first` to `last`.
+type Unpacked { first: u32, last: u32, points: [Point], starts: [Int] }
+
+inline fn Unpacked.has(self, side: Side) -> Bool { @first <= side.border <= @last }
+
+// Copies in the sides that are in this wave. A ring gets its memory when it's first needed, and
+// starts where the original did.
+simd fn fill_ring(contents: Index, course: Course, unpacked: Unpacked, edit ring: List<Point>) {
+  var at = Int(course.lead)
+  for side in contents.sides_of(course) {
+    count = contents.inner_points(side.border) + 1
+    if unpacked.has(side) {
+      if ring.is_empty() {
+        ring.reserve_exact(course.size + Int(course.is_closed))
+        ring.grow_to(course.size, zero)
+      }
+
+      start = unpacked.starts[side.border] - unpacked.starts[unpacked.first]
+      line = unpacked.points[start..start + count + 1]
+      fit = min(count, ring.size - at)
+      if side.is_reversed {
+        copy_backward(edit ring[at..at + fit], line[count + 1 - fit..])
+        copy_backward(edit ring[..count - fit], line[1..count + 1 - fit])
+      } else {
+        ring[at..at + fit].copy_from(line[..fit])
+        ring[..count - fit].copy_from(line[fit..count])
+      }
+    }
+
+    at += count
+    if at >= course.size { at -= course.size }
+  }
+}
+
+inline fn copy_backward(edit out: [Point], points: [Point]) {
+  require out.size == points.size
+
+  for i in 0..out.size { out[i] = points[points.size - 1 - i] }
+}
