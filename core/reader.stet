@@ -3,7 +3,7 @@
 import ./borders { Side }
 import ./index { BadFile, Index, Placed, Region }
 import ./opening
-import ./source { Source }
+import ./source { Job, Source }
 import ./tree { Layer, layer_count }
 
 // An open file, of which only the index is in memory.
@@ -41,40 +41,64 @@ pub inline fn Fetched.bytes_of(self, placed: Placed) -> [u8] {
   @parts[number].bytes[placed.at - @parts[number].at..]
 }
 
-// What has to be read for a region. The ranges are in order, but may touch or overlap.
-pub type Order { lowest: Layer, nodes: Int, ranges: List<Range> }
+// What has to be read for a region. `reads` has each part's `at` and size.
+pub type Order {
+  lowest: Layer,
+  nodes: Int,
+  reads: List<(Size, Size)>,
+  first_parts: [u32; layer_count],
+}
 
 // Works out where the chunks of the region's borders are, down to the given layer.
 pub fn order_for(contents: Index, region: Region, lowest: Layer, page_size: Size) -> Order {
-  var order = Order { lowest, nodes: 0, ranges: [] }
-  order.ranges.reserve(16)
-  if region.is_whole {
-    order.add_layers(contents)
+  (found, nodes) = if region.is_whole {
+    whole_layers(contents, lowest)
   } else {
-    order.add_chunks(contents, region.runs, page_size)
+    chunk_ranges(contents, region.runs, lowest, page_size)
   }
 
-  order.ranges.sort_by_int(range => range.start)
-  order
+  var ranges = take found
+  ranges.sort_by_int(range => range.start)
+
+  var reads = List<(Size, Size)>(), first_parts = [u32.max_value(); layer_count], next = 0
+  while ranges.get(next) is some(first) {
+    var whole = copy first
+    while ranges.get(next) is some(range) and whole.absorb(range, page_size) {
+      first_parts[range.layer] = min(first_parts[range.layer], u32(reads.size))
+      next += 1
+    }
+
+    reads.push((whole.start, whole.end - whole.start))
+  }
+
+  Order { lowest, nodes, reads, first_parts }
 }
 
-fn Order.add_layers(edit self, contents: Index) {
-  var start = 0
-  for layer in reverse Int(@lowest)..layer_count {
+// These two return ranges that cover the chunks, in any order, and how many nodes those have.
+fn whole_layers(contents: Index, lowest: Layer) -> (List<Range>, Int) {
+  var ranges = List<Range>(), start = 0
+  for layer in reverse Int(lowest)..layer_count {
     end = contents.layer_ends[layer]
-    if start < end { @ranges.push(Range { start, end, layer: u8(layer) }) }
-    @nodes += contents.layer_nodes[layer]
+    if start < end { ranges.push(Range { start, end, layer: u8(layer) }) }
     start = end
   }
+
+  (ranges, contents.layer_nodes[lowest..].sum())
 }
 
 // Borders that are drawn one after another tend to be close in the file, so most chunks join the
 // range that their layer had last.
-simd fn Order.add_chunks(edit self, contents: Index, runs: [[Side]], page_size: Size) {
-  var latest = [-1; layer_count], ranges = @ranges.take(), nodes = 0
+simd fn chunk_ranges(
+  contents: Index,
+  runs: [[Side]],
+  lowest: Layer,
+  page_size: Size,
+) -> (List<Range>, Int) {
+  var latest = [-1; layer_count], ranges = List<Range>(), nodes = 0
+  ranges.reserve(16)
   for sides in runs {
     for side in sides {
-      contents.each_chunk(side.border, @lowest, placed => {
+      contents.each_chunk(side.border, lowest, placed => {
         Placed { chunk, at } = placed
         range = Range { start: at, end: at + chunk.byte_size(), layer: chunk.layer }
         nodes += chunk.count
@@ -87,33 +111,32 @@ simd fn Order.add_chunks(edit self, contents: Index, runs: [[Side]], page_size: 
     }
   }
 
-  (@ranges, @nodes) = (ranges, nodes)
+  (ranges, nodes)
 }
 
 // Reads the chunks of the region's borders, down to the given layer.
 pub fn Reader.fetch(self, region: Region, lowest: Layer) -> Fetched fails BadFile | S.Failure {
-  @fetch_order(order_for(@index, region, lowest, S.page_size))
+  Order { nodes, reads, first_parts, .. } = order_for(@index, region, lowest, S.page_size)
+  parts = reads.map(((at, size)) => Part { at, bytes: read_exactly(@source, @trees_at + at, size) })
+  Fetched { lowest, nodes, parts, first_parts }
 }
 
-pub fn Reader.fetch_order(self, order: Order) -> Fetched fails BadFile | S.Failure {
-  var parts = List<Part>(), first_parts = [u32.max_value(); layer_count], next = 0
-  while order.ranges.get(next) is some(first) {
-    var whole = copy first
-    while order.ranges.get(next) is some(range) and whole.absorb(range, S.page_size) {
-      first_parts[range.layer] = min(first_parts[range.layer], u32(parts.size))
-      next += 1
-    }
+// Reads what the order says to, and runs the job, at the same time if the source can.
+pub fn Reader.fetch_during<S: Source + Owned, J: Job>(self, order: Order, edit job: J) -> Fetched
+    fails BadFile | S.Failure {
+  ranges: List<(Size, Size)> = order.reads.map(((at, size)) => (@trees_at + at, size))
+  var found = @source.read_ranges_during(ranges, edit job)
+  parts = List.filled_by(ranges.size, i => Part {
+    at: order.reads[i].0,
+    bytes: found[i].take() else fail BadFile.truncated,
+  })
 
-    bytes = read_exactly(@source, @trees_at + whole.start, whole.end - whole.start)
-    parts.push(Part { at: whole.start, bytes })
-  }
-
-  Fetched { lowest: order.lowest, nodes: order.nodes, parts, first_parts }
+  Fetched { lowest: order.lowest, nodes: order.nodes, parts, first_parts: order.first_parts }
 }
 
 // Fails if the file ends before the last byte that these orders need.
 pub fn Reader.check_size(self, orders: [Order]) fails BadFile | S.Failure {
-  end = orders.flat_map(order => order.ranges.map(range => range.end)).max() else return
+  end = orders.flat_map(order => order.reads.map(((at, size)) => at + size)).max() else return
   _ = read_exactly(@source, @trees_at + end - 1, 1)
 }
 

@@ -8,12 +8,12 @@ import ./borders { Side }
 import ./index { BadFile, Course, Index, Region, zero }
 import ./reader { Fetched, Reader }
 import ./shapes { District, Point, Ring }
-import ./source { Source }
+import ./source { Job, Source }
 import ./tree { Line }
 
 // A wave has at least this many points, and a core takes a small part of one at a time. Each wave
 // looks at every side, so there's a limit on how many there are.
-pub const least_wave = 1 << 18
+pub const least_wave = 1 << 19
 const max_waves = 32
 const parts_in_wave = 16
 
@@ -29,32 +29,30 @@ pub fn districts<S: Source + Owned>(
   cuts = divide(wanted, starts, max(least_points, starts[contents.borders.size] / max_waves))
   waves = List.filled_by(cuts.size - 1, k => wanted[cuts[k]..cuts[k + 1]])
 
-  var answer = numbers.map(number => District {
-    name: contents.districts.key_at(number),
-    rings: contents.courses_of(contents.entry(number))
-      .map(course => Ring { points: [], is_hole: course.is_hole }),
-  })
+  orders =
+    parallel.map(waves, wave => reader.order_for(contents, Region { runs: [wave] }, 0, S.page_size))
 
   // A source without pages may be far away, and is asked for everything at once.
-  var lines = List<Point>()
-  if S.page_size == 1 {
-    fetched = file.fetch(region, 0)
-    for wave in waves {
-      pour(contents, numbers, wave, starts, fetched, edit lines, edit answer)
-    }
-  } else {
-    orders = parallel.map(
-      waves,
-      wave => reader.order_for(contents, Region { runs: [wave] }, 0, S.page_size),
-    )
+  is_piecemeal = S.page_size > 1 and waves.size > 1
+  fetched = file.fetch(if is_piecemeal { Region { runs: [waves[0]] } } else { region }, 0)
 
-    // Otherwise a damaged index could claim any amount of memory for a ring.
-    file.check_size(orders)
-    for k, wave in waves {
-      pour(contents, numbers, wave, starts, file.fetch_order(orders[k]), edit lines, edit answer)
+  // Otherwise a damaged index could claim any amount of memory for a ring.
+  if is_piecemeal { file.check_size(orders) }
+
+  blank = numbers.map(number => without_points(contents, number))
+  var work = Work { contents, numbers, starts, wave: [], fetched, answer: blank }
+  for k, wave in waves {
+    work.wave = wave
+    if is_piecemeal and k + 1 < waves.size {
+      next = file.fetch_during(orders[k + 1], edit work)
+      work.fetched = next
+    } else {
+      work.pour()
     }
   }
 
+  if work.is_damaged { fail :damaged }
+  var answer = take work.answer
   answer.parallel_each((i, edit district) => {
     for k, course in contents.courses_of(contents.entry(numbers[i])) {
       edit points = district.rings[k].points
@@ -64,6 +62,28 @@ pub fn districts<S: Source + Owned>(
   })
 
   answer
+}
+
+// An answer that's being filled in, and the next wave to pour into it.
+type Work {
+  contents: read Index,
+  numbers: [u32],
+  starts: [Int],
+  wave: [Side],
+  fetched: Fetched,
+  answer: List<District>,
+  lines: List<Point> = [],
+  is_damaged: Bool = false,
+}
+
+Work is Job {
+  fn run(edit self) { @pour() }
+}
+
+fn without_points(contents: Index, number: Int) -> District {
+  courses = contents.courses_of(contents.entry(number))
+  rings = courses.map(course => Ring { points: [], is_hole: course.is_hole })
+  District { name: contents.districts.key_at(number), rings }
 }
 
 // Returns the region's borders in order, and where each border of the file would start if those
@@ -102,26 +122,23 @@ fn divide(wanted: [Side], starts: [Int], points: Int) -> List<Int> {
 }
 
 // Unpacks the wave's borders into `lines`, and copies them to the rings that follow them.
-fn pour(
-  contents: Index,
-  numbers: [u32],
-  wave: [Side],
-  starts: [Int],
-  fetched: Fetched,
-  edit lines: List<Point>,
-  edit answer: [District],
-) fails BadFile {
+fn Work.pour(edit self) {
+  contents = @contents
+  (numbers, starts, wave) = (@numbers, @starts, @wave)
+  fetched = @fetched
   (first, last) = (wave[0].border, wave[wave.size - 1].border)
   (base, size) = (starts[first], starts[last + 1] - starts[first])
-  lines.grow_to(size, zero)
+  @lines.grow_to(size, zero)
   cuts = divide(wave, starts, size / parts_in_wave)
   bounds = cuts.map(cut => if cut < wave.size { starts[wave[cut].border] - base } else { size })
-  parallel.parts(edit lines, bounds, (k, edit part) => {
+  parallel.parts(edit @lines, bounds, (k, edit part) => {
     unpack(contents, wave[cuts[k]..cuts[k + 1]], fetched, edit part)
-  })
+  }) catch _ {
+    @is_damaged = true
+  }
 
-  unpacked = Unpacked { first, last, points: lines, starts }
-  answer.parallel_each((i, edit district) => {
+  unpacked = Unpacked { first, last, points: @lines, starts }
+  @answer.parallel_each((i, edit district) => {
     entry = contents.entry(numbers[i])
     if not contents.all_sides_of(entry).any(side => unpacked.has(side)) { return }
     for k, course in contents.courses_of(entry) {

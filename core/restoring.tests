@@ -1,3 +1,6 @@
+import io
+import system { FakeDisk }
+
 import ../demo/country
 import ../onemap
 import ./samples { Scribbles, scribbled }
@@ -39,4 +42,17 @@ test "waves restore rings that touch, cross and repeat" (scribbles: Scribbles, p
 test "a file that's cut short is noticed" {
   bytes = onemap.pack(samples.twins())
   expect in_waves(InMemory { bytes: bytes[..bytes.size - 1] }, [0, 1], 1) fails :truncated
+}
+
+test "a file on disk is read while the last wave is poured"
+    with Fs, Disk, FileInfo, FileControl = FakeDisk.new() {
+  map = country.make(3, 3, 4, 1)
+  io.save("map", onemap.pack(map))
+  expect in_waves(io.open("map"), List.filled_by(map.size, i => u32(i)), 50) == map
+}
+
+test "damage in any wave is noticed" {
+  var bytes = onemap.pack(country.make(3, 3, 4, 1))
+  bytes.last_items(200).fill(255)
+  expect in_waves(InMemory { bytes }, [0, 1, 2, 3, 4, 5, 6, 7, 8], each(1, 50, 5000)) fails :damaged
 }
