@@ -13,6 +13,7 @@ import ./core/request
 import ./core/seams
 import ./core/shapes
 import ./core/source
+import ./core/strips
 import ./core/tree
 import ./core/writing { PackedBorder }
 
@@ -36,15 +37,17 @@ pub data OuterEdge { rings: List<Ring>, detail: Detail }
 // Returns the bytes of a file that holds these districts. Neighbors share a border wherever their
 // rings have the same points.
 pub fn pack(districts: [District]) -> List<u8> fails BadMap {
-  network = borders.cut(districts)
+  rings = borders.rings_of(districts)
+  network = borders.cut(districts, rings, borders.survey(rings, strips.divide(rings)))
   if seams.find_miss(network.borders) is some(miss) {
     fail :missing_point(districts[network.first_user(miss.line)].name, miss.point)
   }
 
-  var entries = Map<Text, writing.Entry>()
+  var entries = Map<Text, writing.Entry>(), next = 0
   for number, district in districts {
     if entries.has(district.name) { fail :duplicate_name(district.name) }
-    bounds = shapes.around(district.rings.filter_map(ring => shapes.bounds_of(ring.points)))
+    bounds = shapes.around(rings[next..next + district.rings.size].filter_map(ring => ring.bounds))
+    next += district.rings.size
     entries[district.name] = writing.Entry { circuits: network.districts[number], bounds }
   }
 

@@ -1,7 +1,11 @@
 // Cuts the districts' outlines at their junctions, and keeps one copy of each border.
 
-import ./junctions { Paths }
-import ./shapes { District, Point, Ring }
+import parallel
+
+import ./junctions { Finder, Visit }
+import ./outlines { Outline, max_points }
+import ./shapes { District, Point }
+import ./strips { Piece }
 
 // Why a map can't be packed.
 pub type BadMap =
@@ -19,7 +23,7 @@ BadMap is Shown {
         "an edge of {district} passes ({point.x}, {point.y}), where another edge along it ends, "
           + "without a point there. add_missing_points adds such points"
       }
-      :too_many_points => "the map has more than {junctions.max_points} points"
+      :too_many_points => "the map has more than {max_points} points"
     }
   }
 }
@@ -52,78 +56,100 @@ pub fn Network.first_user(self, border: Size) -> Size {
   }) else panic("every border came from a ring")
 }
 
-pub fn cut(districts: [District]) -> Network fails BadMap {
-  var paths = Paths {}, circuits = List<List<Circuit>>()
-  paths.points.reserve(districts.sum(district => district.rings.sum(ring => ring.points.size)))
+// Returns every ring of every district, in order.
+pub fn rings_of(districts: [District]) -> List<Outline> fails BadMap {
+  rings = outlines.of(districts)
+  var next = 0
   for district in districts {
-    circuits.push(List.filled_by(district.rings.size, number => {
-      add_path(edit paths, district.rings[number])
-        else fail BadMap.too_few_points(district.name, number)
-    }))
-  }
-
-  if paths.points.size > junctions.max_points { fail :too_many_points }
-  is_junction = junctions.find(paths)
-
-  var cutter = Cutter {}, number = 0
-  for edit district in circuits {
-    for edit circuit in district {
-      (start, end) = (paths.bounds[number], paths.bounds[number + 1])
-      cutter.cut_ring(paths.points[start..end], is_junction[start..end], edit circuit)
-      number += 1
+    for number in 0..district.rings.size {
+      if rings[next].points().size < 3 { fail :too_few_points(district.name, number) }
+      next += 1
     }
   }
 
-  Network { borders: take cutter.borders, districts: circuits }
+  if rings.sum(ring => ring.points().size) > max_points { fail :too_many_points }
+  rings
 }
 
-// Adds the ring without its repeats, and returns a circuit that records them and has no sides yet.
-// Returns none if fewer than three points are left.
-fn add_path(edit paths: Paths, ring: Ring) -> Circuit? {
-  start = paths.points.size
-  var circuit = Circuit { is_hole: ring.is_hole }
-  for at, point in ring.points {
-    if at > 0 and point == ring.points[at - 1] {
-      circuit.repeats.push(paths.points.size - start)
-    } else {
-      paths.points.push(point)
-    }
+// Returns each ring's junctions, as positions in it. `pieces` is what `strips.divide` gives.
+pub fn survey(rings: [Outline], pieces: [Piece]) -> List<List<u32>> {
+  bins = pieces.chunks_by(piece => piece.bin)
+  cuts = strips.batches(bins.size, bin => bins[bin].sum(piece => Int(piece.count)))
+  found = parallel.filled_by(cuts.size - 1, k => {
+    var finder = Finder.new(), visits = List<Visit>()
+    for bin in bins[cuts[k]..cuts[k + 1]] { finder.search(rings, bin, edit visits) }
+    visits
+  })
+
+  var stops = List.filled(rings.size, List<u32>())
+  for visits in found {
+    for visit in visits { stops[visit.ring].push(visit.at) }
   }
 
-  circuit.is_closed = ring.points.first() == ring.points.last()
-  if paths.points.size - start - Int(circuit.is_closed) < 3 { return none }
-  if circuit.is_closed { paths.points.pop() }
-  paths.bounds.push(paths.points.size)
-  circuit
+  stops.parallel_each((ring, edit list) => {
+    if list.is_empty() { list = junctions.leftmost(rings[ring]) } else { list.sort() }
+  })
+
+  stops
+}
+
+// `stops` has each ring's junctions.
+pub fn cut(districts: [District], rings: [Outline], stops: [List<u32>]) -> Network {
+  var cutter = Cutter {}, next = 0
+  cutter.by_first_step.reserve(stops.sum(list => list.size) + stops.size)
+  circuits = districts.map(district => district.rings.map(given => {
+    ring = rings[next]
+    sides = cutter.cut_ring(u32(next), ring.points(), stops[next])
+    lead = stops[next][0]
+    next += 1
+    Circuit {
+      sides,
+      is_hole: given.is_hole,
+      lead,
+      is_closed: ring.is_closed,
+      repeats: ring.repeats,
+    }
+  }))
+
+  borders = parallel.map(cutter.borders, border => {
+    var points = List<Point>()
+    border.append_to(edit points, rings)
+    points
+  })
+
+  Network { borders, districts: circuits }
+}
+
+// A border, as the first ring to follow it does: from its point `start`, for this many edges.
+pub data Stretch { ring: u32, start: u32, edges: u32 }
+
+// Appends the border's points, with both of its ends.
+pub fn Stretch.append_to(self, edit out: List<Point>, rings: [Outline]) {
+  points = rings[@ring].points()
+  end = Int(@start) + @edges + 1
+  out.extend(points[@start..min(end, points.size)])
+  out.extend(points[..max(end - points.size, 0)])
 }
 
 // The first step from a junction decides the whole border, so that's what `by_first_step` is keyed
 // by. It has an entry for each end.
-type Cutter { borders: List<List<Point>> = [], by_first_step: Map<(Point, Point), Side> = Map() }
+type Cutter { borders: List<Stretch> = [], by_first_step: Map<(Point, Point), Side> = Map() }
 
-fn Cutter.cut_ring(edit self, points: [Point], is_junction: [Bool], edit circuit: Circuit) {
-  lead = is_junction.find(true) else panic("every ring has a junction")
-  circuit.lead = lead
+fn Cutter.cut_ring(edit self, ring: u32, points: [Point], stops: [u32]) -> List<Side> {
+  List.filled_by(stops.size, i => {
+    (start, end) = (Int(stops[i]), Int(stops.get(i + 1) else stops[0]))
+    second = points[if start + 1 == points.size { 0 } else { start + 1 }]
+    new = Side { border: u32(@borders.size), is_reversed: false }
+    side = copy @by_first_step.get_or_insert((points[start], second), new)
+    if side == new {
+      last_step = (points[end], points[(if end == 0 { points.size } else { end }) - 1])
+      _ = @by_first_step.get_or_insert(last_step, Side { ..new, is_reversed: true })
+      edges = if end > start { end - start } else { end + points.size - start }
+      @borders.push(Stretch { ring, start: u32(start), edges: u32(edges) })
+    }
 
-  var start = lead
-  for end in lead + 1..points.size {
-    if not is_junction[end] { continue }
-    circuit.sides.push(@side_along(points[start..end + 1]))
-    start = end
-  }
-
-  circuit.sides.push(@side_along(points[start..].list() + points[..lead + 1].list()))
-}
-
-// Returns the side that follows `path`, and adds the border if it's new.
-fn Cutter.side_along(edit self, path: [Point]) -> Side {
-  if @by_first_step.get((path[0], path[1])) is some(side) { return side }
-
-  border = u32(@borders.size)
-  @borders.push(path.list())
-  @by_first_step[(path[path.size - 1], path[path.size - 2])] = Side { border, is_reversed: true }
-  @by_first_step[(path[0], path[1])] = Side { border, is_reversed: false }
-  Side { border, is_reversed: false }
+    side
+  })
 }
 
 // Turns the points that a circuit's sides pass through, at full detail, into the original ring.

@@ -1,7 +1,14 @@
+import ./plain_pack
 import ./samples { Scribbles, district, enclave, path, raw_scribbled, twins }
+import ./shapes { Ring }
+
+fn network_of(districts: [District]) -> Network {
+  rings = rings_of(districts)
+  cut(districts, rings, survey(rings, strips.divide(rings)))
+}
 
 test "neighbors share one copy of their border" {
-  network = cut(twins())
+  network = network_of(twins())
   expect network.borders == [
     path([100, 0, 130, 40, 112, 70, 100, 100]),
     path([100, 100, 0, 100, 0, 0, 100, 0]),
@@ -13,27 +20,27 @@ test "neighbors share one copy of their border" {
 }
 
 test "an enclave shares its border with the hole around it" {
-  network = cut(enclave())
+  network = network_of(enclave())
   expect network.borders.size == 2
   expect network.districts[0][1].sides == [Side { border: 1, is_reversed: false }]
   expect network.districts[1][0].sides == [Side { border: 1, is_reversed: true }]
 }
 
 test "repeated points are set aside, and don't become junctions" {
-  network = cut([district("A", [9, 0, 9, 9, 9, 9, 0, 0, 9, 0])])
+  network = network_of([district("A", [9, 0, 9, 9, 9, 9, 0, 0, 9, 0])])
   expect network.borders == [path([0, 0, 9, 0, 9, 9, 0, 0])]
   expect network.districts[0][0].repeats == [2] and network.districts[0][0].is_closed
 }
 
 test "a ring needs three points" {
-  expect cut([district("A", [])]) fails :too_few_points("A", 0)
-  expect cut([district("A", [1, 1, 1, 1, 1, 1])]) fails :too_few_points("A", 0)
-  expect cut([district("A", [0, 0, 5, 5, 0, 0])]) fails :too_few_points("A", 0)
+  expect network_of([district("A", [])]) fails :too_few_points("A", 0)
+  expect network_of([district("A", [1, 1, 1, 1, 1, 1])]) fails :too_few_points("A", 0)
+  expect network_of([district("A", [0, 0, 5, 5, 0, 0])]) fails :too_few_points("A", 0)
 }
 
 test "each ring follows its borders, and no edge is stored twice" (scribbles: Scribbles) {
   districts = raw_scribbled(scribbles)
-  network = cut(districts)
+  network = network_of(districts)
 
   var edges = Set<(Point, Point)>()
   for border in network.borders {
@@ -59,11 +66,19 @@ test "each ring follows its borders, and no edge is stored twice" (scribbles: Sc
 test "a repeat at the end isn't mistaken for a closing point" {
   for ending in [path([0, 9, 0, 9]), path([0, 9, 0, 0]), path([0, 9, 0, 0, 0, 0])] {
     points = path([0, 0, 9, 0]) + ending
-    network = cut([District { name: "A", rings: [Ring { points }] }])
+    network = network_of([District { name: "A", rings: [Ring { points }] }])
     expect network.districts[0][0].restore(path([0, 0, 9, 0, 0, 9])) == points
   }
 }
 
 fn Circuit.restore(self, points: [Point]) -> List<Point> {
   restore(points.list(), @lead, @is_closed, @repeats)
+}
+
+test "strips of any width find the plain version's junctions" (scribbles: Scribbles, across: u8) {
+  districts = raw_scribbled(scribbles)
+  rings = rings_of(districts)
+  pieces = strips.divide(rings, across % 3, each(1, 10, 1000))
+  expect cut(districts, rings, survey(rings, pieces)).borders
+    == plain_pack.network_of(districts).borders
 }

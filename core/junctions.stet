@@ -1,90 +1,153 @@
-// Finds the junctions, which are the points where outlines meet or part.
+// Finds the junctions, which are the points where outlines meet or part. A point is one if two
+// visits to it have different neighbors, or an outline turns back there. So all the rings that pass
+// a point that isn't a junction follow the same course, in both directions, until they reach one.
 
+import ./outlines { Outline }
 import ./shapes { Point }
+import ./strips { Piece }
 
-// Every ring's points, end to end. Ring r is `points[bounds[r]..bounds[r + 1]]`. It has at least
-// three points, and none is the same as the one before it.
-pub data Paths { points: List<Point> = [], bounds: List<Int> = [0] }
+// A ring's visit to a junction.
+pub data Visit { ring: u32, at: u32 }
 
-// Points are numbered with u32s, and the table in `first_visits` keeps one value for an empty slot.
-pub const max_points = 0xffff_ffff
-const vacant = u32(max_points)
+// Searches one bin at a time, and keeps its lists for the next.
+pub type Finder {
+  // The bin's pieces, end to end. Each has the point before it and the point after it, twice over.
+  // No ring has a point twice running, so a match can't be followed past the end of a piece.
+  trail: List<Point> = [],
 
-// How many points ahead the table's slots are prefetched.
-const lookahead = 16
+  // For each position in the trail: its point's hash, where that point first appears, and if this
+  // is that place, whether it's a junction.
+  hashes: List<u32> = [],
+  first: List<u32> = [],
+  is_junction: List<Bool> = [],
 
-// Says of each point in `paths` whether it's a junction. A point is one if two visits to it have
-// different neighbors, or an outline turns back there. So all the rings that pass a point that
-// isn't a junction follow the same course, in both directions, until they reach one.
-//
-// A ring that meets no other, such as an island, gets its leftmost point as a junction. That
-// doesn't depend on where the ring starts, so an enclave and the hole around it choose alike.
-pub fn find(paths: Paths) -> List<Bool> {
-  points = paths.points
-  first = first_visits(points)
-
-  var starts_ring = List.filled(points.size + 1, false)
-  for bound in paths.bounds { starts_ring[bound] = true }
-
-  // At first, only a point's first visit is marked.
-  var is_junction = List.filled(points.size, false)
-  for at in 0..points.size {
-    (before, after) = neighbors(paths, starts_ring, at)
-    if before == after { is_junction[first[at]] = true }
-    if first[at] == at { continue }
-    earlier = neighbors(paths, starts_ring, first[at])
-    if earlier != (after, before) and earlier != (before, after) { is_junction[first[at]] = true }
-  }
-
-  for ring in 1..paths.bounds.size {
-    (start, end) = (paths.bounds[ring - 1], paths.bounds[ring])
-    if first[start..end].any(visit => is_junction[visit]) { continue }
-    leftmost = points[start..end].find_min_by(point => point.key()) else panic("an empty ring")
-    is_junction[first[start + leftmost]] = true
-  }
-
-  for at, visit in first { is_junction[at] = is_junction[visit] }
-  is_junction
+  // An open-addressed table of positions in the trail. 0 is an empty slot.
+  slots: List<u32> = [],
 }
 
-// Returns the points before and after `at` in its ring.
-inline fn neighbors(paths: Paths, starts_ring: [Bool], at: Int) -> (Point, Point) {
-  if not starts_ring[at] and not starts_ring[at + 1] {
-    return (paths.points[at - 1], paths.points[at + 1])
+pub fn Finder.new() -> Finder { Finder {} }
+
+const margin = 2
+
+// How many pieces ahead their points are prefetched.
+const lookahead = 4
+
+// Adds the visits that these pieces, which are all of one bin's, make to junctions.
+pub simd fn Finder.search(edit self, rings: [Outline], pieces: [Piece], edit visits: List<Visit>) {
+  @gather(rings, pieces)
+  size = @trail.size
+  @hashes.grow_to(size, 0)
+  hash_all(@trail, edit @hashes[..size])
+
+  bits = min((3 * size).bit_width(), 32)
+  @slots.clear()
+  @slots.grow_to(1 << bits, 0)
+  @first.grow_to(size, 0)
+  @is_junction.clear()
+  @is_junction.grow_to(size, false)
+
+  var start = margin
+  for piece in pieces {
+    @match_piece(start, start + piece.count, bits)
+    start += piece.count + 2 * margin
   }
 
-  next_ring = paths.bounds.partition_point(bound => bound <= at)
-  (start, end) = (paths.bounds[next_ring - 1], paths.bounds[next_ring])
-  before = if at == start { end - 1 } else { at - 1 }
-  after = if at == end - 1 { start } else { at + 1 }
-  (paths.points[before], paths.points[after])
-}
-
-// Returns, for each point, the position where it first appears.
-fn first_visits(points: [Point]) -> List<u32> {
-  require points.size <= max_points
-  tested claim points.size > 100 or every at, visit in result { points.find(points[at]) == visit }
-
-  // An open-addressed table of positions, which is at most two thirds full.
-  bits = (points.size + points.size / 2 + 1).bit_width()
-  var slots = List.filled(1 << bits, vacant), first = List.filled(points.size, u32(0))
-  for at, point in points {
-    if points.get(at + lookahead) is some(coming) { slots.prefetch(home_slot(coming, bits)) }
-
-    var slot = home_slot(point, bits)
-    while slots[slot] != vacant and points[slots[slot]] != point {
-      slot = (slot + 1) & (slots.size - 1)
+  start = margin
+  for piece in pieces {
+    for i, first in @first[start..start + piece.count] {
+      if @is_junction[first] {
+        visits.push(Visit { ring: piece.ring, at: u32(piece.start + i) })
+      }
     }
 
-    if slots[slot] == vacant { slots[slot] = u32(at) }
-    first[at] = slots[slot]
+    start += piece.count + 2 * margin
   }
+}
 
-  first
+inline fn Finder.gather(edit self, rings: [Outline], pieces: [Piece]) {
+  @trail.clear()
+  for i, Piece { ring, start, count, .. } in pieces {
+    if pieces.get(i + 2 * lookahead) is some(coming) { rings.prefetch(coming.ring) }
+    if pieces.get(i + lookahead) is some(coming) {
+      for at in 0..min(Int(coming.count) + 8, 64) by 8 {
+        rings[coming.ring].points().prefetch(coming.start + at)
+      }
+    }
+
+    points = rings[ring].points()
+    end = Int(start) + count
+    before = points[(if start == 0 { points.size } else { Int(start) }) - 1]
+    after = points[if end == points.size { 0 } else { end }]
+    @trail.extend([before, before])
+    @trail.extend(points[start..end])
+    @trail.extend([after, after])
+  }
 }
 
 // It takes two rounds of mixing to keep the points of a regular grid from forming long runs.
-inline fn home_slot(point: Point, bits: Int) -> Int {
-  mixed = u64.wrap(point.key()) *% 0x9e37_79b9_7f4a_7c15
-  Int(((mixed ^ (mixed >> 32)) *% 0xd6e8_feb8_6659_fd93) >> (64 - bits))
+inline fn hash_all(points: [Point], edit hashes: [u32]) {
+  require hashes.size == points.size
+
+  for i, point in points {
+    mixed = (u32.wrap(point.x) *% 0x9e37_79b1) +% (u32.wrap(point.y) *% 0x85eb_ca77)
+    hashes[i] = (mixed ^ (mixed >> 15)) *% 0x2c1b_3c6d
+  }
+}
+
+// Looks up the points from `start` to `end`, and marks those that turn out to be junctions.
+inline fn Finder.match_piece(edit self, start: Int, end: Int, bits: Int) {
+  (trail, hashes) = (@trail[..], @hashes[..])
+  edit slots = @slots[..]
+  edit first = @first[..]
+  var at = start
+  while at < end {
+    var slot = Int(hashes[at] >> (32 - bits))
+    while slots[slot] != 0 and trail[slots[slot]] != trail[at] {
+      slot = (slot + 1) & (slots.size - 1)
+    }
+
+    if slots[slot] == 0 { slots[slot] = u32(at) }
+    earlier = Int(slots[slot])
+    first[at] = slots[slot]
+    if trail[at - 1] == trail[at + 1] { @is_junction[earlier] = true }
+    if earlier == at {
+      at += 1
+      continue
+    }
+
+    step = if trail[at - 1] == trail[earlier - 1] { 1 } else { -1 }
+    if trail[at - 1] != trail[earlier - step] or trail[at + 1] != trail[earlier + step] {
+      @is_junction[earlier] = true
+      at += 1
+      continue
+    }
+
+    // Two rings run together here. For as long as they do, there's nothing new to learn.
+    var other = earlier + step
+    at += 1
+    while at < end and trail[at + 1] == trail[other + step] {
+      first[at] = first[other]
+      (at, other) = (at + 1, other + step)
+    }
+  }
+}
+
+// A ring that meets no other, such as an island, gets its leftmost point as a junction. That
+// doesn't depend on where the ring starts, so an enclave and the hole around it choose alike.
+// Returns each visit to that point, since a ring may go round twice.
+pub fn leftmost(ring: Outline) -> List<u32> {
+  points = ring.points()
+  left = (ring.bounds else panic("a ring has points")).low.x
+  var visits = List<u32>()
+  for at, point in points {
+    if point.x != left { continue }
+    if visits.first() is some(best) and points[best].y != point.y {
+      if points[best].y < point.y { continue }
+      visits.clear()
+    }
+
+    visits.push(u32(at))
+  }
+
+  visits
 }

@@ -9,7 +9,7 @@ import ./borders { Side }
 import ./index {
   BadFile, Border, Cell, Course, Entry, Index, Placed, Shelf, header_size, shelf_size, zero,
 }
-import ./junctions { max_points }
+import ./outlines { max_points }
 import ./shapes { Bounds, Point }
 import ./tree { Chunk, OffsetWidth, layer_count }
 

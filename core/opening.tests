@@ -1,6 +1,7 @@
 import ../demo/country
 import ../onemap
 import ./samples { district, enclave, twins }
+import ./strips
 
 fn index_bytes(file: [u8]) -> [u8] {
   file[header_size..header_size + read_header(file[..header_size])]
@@ -66,7 +67,9 @@ test "the districts' circuits are read back" {
     repeats: contents.repeats[course.repeats],
   }))
 
-  expect circuits == borders.cut(districts).districts
+  rings = borders.rings_of(districts)
+  stops = borders.survey(rings, strips.divide(rings))
+  expect circuits == borders.cut(districts, rings, stops).districts
 }
 
 test "a header says what's wrong with it" {
