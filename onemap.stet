@@ -38,8 +38,9 @@ pub data OuterEdge { rings: List<Ring>, detail: Detail }
 // rings have the same points.
 pub fn pack(districts: [District]) -> List<u8> fails BadMap {
   rings = borders.rings_of(districts)
-  network = borders.cut(districts, rings, borders.survey(rings, strips.divide(rings)))
-  if seams.find_miss(network.borders) is some(miss) {
+  survey = borders.survey(rings, strips.divide(rings))
+  network = borders.cut(districts, rings, survey.stops)
+  if survey.has_miss and seams.find_miss(network.borders) is some(miss) {
     fail :missing_point(districts[network.first_user(miss.line)].name, miss.point)
   }
 

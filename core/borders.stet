@@ -4,6 +4,7 @@ import parallel
 
 import ./junctions { Finder, Visit }
 import ./outlines { Outline, max_points }
+import ./overlaps { Checker }
 import ./shapes { District, Point }
 import ./strips { Piece }
 
@@ -71,18 +72,26 @@ pub fn rings_of(districts: [District]) -> List<Outline> fails BadMap {
   rings
 }
 
-// Returns each ring's junctions, as positions in it. `pieces` is what `strips.divide` gives.
-pub fn survey(rings: [Outline], pieces: [Piece]) -> List<List<u32>> {
+// `stops` has each ring's junctions, as positions in it. `has_miss` is whether any edge has a
+// missing point (see seams.stet).
+pub data Survey { stops: List<List<u32>>, has_miss: Bool }
+
+// `pieces` is what `strips.divide` gives.
+pub fn survey(rings: [Outline], pieces: [Piece]) -> Survey {
   bins = pieces.chunks_by(piece => piece.bin)
   cuts = strips.batches(bins.size, bin => bins[bin].sum(piece => Int(piece.count)))
   found = parallel.filled_by(cuts.size - 1, k => {
-    var finder = Finder.new(), visits = List<Visit>()
-    for bin in bins[cuts[k]..cuts[k + 1]] { finder.search(rings, bin, edit visits) }
-    visits
+    var finder = Finder.new(), checker = Checker.new(), visits = List<Visit>(), has_miss = false
+    for bin in bins[cuts[k]..cuts[k + 1]] {
+      finder.search(rings, bin, edit visits, edit checker)
+      if checker.finish() { has_miss = true }
+    }
+
+    (visits, has_miss)
   })
 
   var stops = List.filled(rings.size, List<u32>())
-  for visits in found {
+  for (visits, _) in found {
     for visit in visits { stops[visit.ring].push(visit.at) }
   }
 
@@ -90,7 +99,7 @@ pub fn survey(rings: [Outline], pieces: [Piece]) -> List<List<u32>> {
     if list.is_empty() { list = junctions.leftmost(rings[ring]) } else { list.sort() }
   })
 
-  stops
+  Survey { stops, has_miss: found.any(((_, has_miss)) => has_miss) }
 }
 
 // `stops` has each ring's junctions.

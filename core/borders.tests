@@ -4,7 +4,7 @@ import ./shapes { Ring }
 
 fn network_of(districts: [District]) -> Network {
   rings = rings_of(districts)
-  cut(districts, rings, survey(rings, strips.divide(rings)))
+  cut(districts, rings, survey(rings, strips.divide(rings)).stops)
 }
 
 test "neighbors share one copy of their border" {
@@ -79,6 +79,6 @@ test "strips of any width find the plain version's junctions" (scribbles: Scribb
   districts = raw_scribbled(scribbles)
   rings = rings_of(districts)
   pieces = strips.divide(rings, across % 3, each(1, 10, 1000))
-  expect cut(districts, rings, survey(rings, pieces)).borders
+  expect cut(districts, rings, survey(rings, pieces).stops).borders
     == plain_pack.network_of(districts).borders
 }

@@ -3,6 +3,7 @@
 // a point that isn't a junction follow the same course, in both directions, until they reach one.
 
 import ./outlines { Outline }
+import ./overlaps { Checker }
 import ./shapes { Point }
 import ./strips { Piece }
 
@@ -32,8 +33,15 @@ const margin = 2
 // How many pieces ahead their points are prefetched.
 const lookahead = 4
 
-// Adds the visits that these pieces, which are all of one bin's, make to junctions.
-pub simd fn Finder.search(edit self, rings: [Outline], pieces: [Piece], edit visits: List<Visit>) {
+// Adds the visits that these pieces, which are all of one bin's, make to junctions. The checker
+// gets all of their edges, but for those that are known to repeat an earlier one.
+pub simd fn Finder.search(
+  edit self,
+  rings: [Outline],
+  pieces: [Piece],
+  edit visits: List<Visit>,
+  edit checker: Checker,
+) {
   @gather(rings, pieces)
   size = @trail.size
   @hashes.grow_to(size, 0)
@@ -48,7 +56,7 @@ pub simd fn Finder.search(edit self, rings: [Outline], pieces: [Piece], edit vis
 
   var start = margin
   for piece in pieces {
-    @match_piece(start, start + piece.count, bits)
+    @match_piece(start, start + piece.count, bits, edit checker)
     start += piece.count + 2 * margin
   }
 
@@ -95,11 +103,11 @@ inline fn hash_all(points: [Point], edit hashes: [u32]) {
 }
 
 // Looks up the points from `start` to `end`, and marks those that turn out to be junctions.
-inline fn Finder.match_piece(edit self, start: Int, end: Int, bits: Int) {
+inline fn Finder.match_piece(edit self, start: Int, end: Int, bits: Int, edit checker: Checker) {
   (trail, hashes) = (@trail[..], @hashes[..])
   edit slots = @slots[..]
   edit first = @first[..]
-  var at = start
+  var at = start, new_from = start
   while at < end {
     var slot = Int(hashes[at] >> (32 - bits))
     while slots[slot] != 0 and trail[slots[slot]] != trail[at] {
@@ -123,13 +131,18 @@ inline fn Finder.match_piece(edit self, start: Int, end: Int, bits: Int) {
     }
 
     // Two rings run together here. For as long as they do, there's nothing new to learn.
+    if new_from < at { checker.add(trail[new_from - 1..at + 1]) }
     var other = earlier + step
     at += 1
     while at < end and trail[at + 1] == trail[other + step] {
       first[at] = first[other]
       (at, other) = (at + 1, other + step)
     }
+
+    new_from = at
   }
+
+  if new_from < end or start == end { checker.add(trail[new_from - 1..end + 1]) }
 }
 
 // A ring that meets no other, such as an island, gets its leftmost point as a junction. That

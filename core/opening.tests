@@ -68,7 +68,7 @@ test "the districts' circuits are read back" {
   }))
 
   rings = borders.rings_of(districts)
-  stops = borders.survey(rings, strips.divide(rings))
+  stops = borders.survey(rings, strips.divide(rings)).stops
   expect circuits == borders.cut(districts, rings, stops).districts
 }
 

@@ -127,9 +127,9 @@ data Span { course: Course, start: Point, end: Point, edge: Edge }
 
 // An endless line, in a form that's the same for any two of its points. (dx, dy) is its shortest
 // whole step in the direction of rising keys, and `offset` tells it from the lines parallel to it.
-data Course { dx: Int, dy: Int, offset: i128 }
+pub data Course { dx: Int, dy: Int, offset: i128 }
 
-fn Course.of(a: Point, b: Point) -> Course {
+pub fn Course.of(a: Point, b: Point) -> Course {
   require a != b
 
   (run, rise) = (Int(b.x) - a.x, Int(b.y) - a.y)
@@ -138,7 +138,7 @@ fn Course.of(a: Point, b: Point) -> Course {
   Course { dx, dy, offset: i128(dx) * a.y - i128(dy) * a.x }
 }
 
-fn Course.fingerprint(self) -> Int {
+pub fn Course.fingerprint(self) -> Int {
   odd: u64 = 0x9e37_79b9_7f4a_7c15
   Int((((u64.wrap(@dx) *% odd +% u64.wrap(@dy)) *% odd +% u64.wrap(@offset)) *% odd) >> 31)
 }
