@@ -53,17 +53,23 @@ pub fn pack(districts: [District]) -> List<u8> fails BadMap {
   }
 
   pins = ranking.pins_needed(network)
-  packed = parallel.filled_by(pins.size, number => {
-    border = network.borders[number]
-    bends = ranking.rank(border, pins[number])
-    PackedBorder {
-      start: border[0],
-      end: border[border.size - 1],
-      area: shapes.swept_area(border),
-      tree: tree.pack(border, bends),
-    }
+  cuts = strips.batches(pins.size, number => network.borders[number].size)
+  batches = parallel.filled_by(cuts.size - 1, k => {
+    var ranker = ranking.Ranker.new()
+    List.filled_by(cuts[k + 1] - cuts[k], i => {
+      border = network.borders[cuts[k] + i]
+      ranker.rank(border, pins[cuts[k] + i])
+      PackedBorder {
+        start: border[0],
+        end: border[border.size - 1],
+        area: shapes.swept_area(border),
+        tree: tree.pack(border, ranker.bends()),
+      }
+    })
   })
 
+  var packed = List<PackedBorder>()
+  for batch in take batches { packed.append(batch) }
   writing.write_file(packed, entries)
 }
 

@@ -2,7 +2,11 @@
 // is the point that's farthest from the straight line between the border's ends. It splits the
 // border in two, and each half gets a subtree in the same way.
 
+import cpu/simd512
+import sorted/numbers
+
 import ./borders { Network }
+import ./farthest { Search, lanes }
 import ./shapes { Point }
 
 // A point's rank is how far the border strays from the line that the point splits, rounded up, but
@@ -22,81 +26,158 @@ pub data Bend { at: u32, start: u32, end: u32, rank: Rank }
 // points is about 50 deep.
 const max_free_depth = 128
 
-// A bend whose children haven't been found yet.
-type Pending { bend: Bend, depth: Int }
+// A stretch of a border that has yet to be split. `order` is its bend's place when the tree is
+// listed with each parent first, then its earlier half and then its later half.
+data Pending { start: u32, end: u32, order: u32, depth: u32, parent_rank: Rank }
 
-// Returns the border's inner points from the highest rank to the lowest, with every parent before
-// its children. The first `pins` of them are pinned.
-pub fn rank(border: [Point], pins: Size) -> List<Bend> {
-  var bends = List<Bend>(), pending = List<Pending>()
-  bends.reserve(border.size)
-  add_split(edit pending, border, 0, border.size - 1, pinned, 0)
-  while not pending.is_empty() {
-    if bends.size < pins {
-      pending.sort_by_int(each => each.bend.rank)
-      pending[pending.size - 1].bend.rank = pinned
-    }
+const no_stretch = Pending { start: 0, end: 0, order: 0, depth: 0, parent_rank: 0 }
+const no_bend = Bend { at: 0, start: 0, end: 0, rank: 0 }
 
-    Pending { bend, depth } = pending.remove(pending.size - 1)
-    bends.push(bend)
-    add_split(edit pending, border, bend.at, bend.end, bend.rank, depth + 1)
-    add_split(edit pending, border, bend.start, bend.at, bend.rank, depth + 1)
-  }
+// Ranks one border at a time, and keeps its lists for the next.
+pub type Ranker {
+  search: Search = Search.new(),
 
-  // The sort is stable, which keeps a parent ahead of a child with the same rank.
-  bends.sort_by_int(bend => pinned - bend.rank)
-  bends
+  // Stretches are split in the order that they're found, so the processor can work on several at
+  // once. The short ones have a queue of their own, since each takes just one vector.
+  long: List<Pending> = [],
+  short: List<Pending> = [],
+
+  // The bends by their `order`, and then by their rank.
+  tree: List<Bend> = [],
+  keys: List<u64> = [],
+  bends: List<Bend> = [],
 }
 
-// Adds the bend that splits the stretch from `start` to `end`, if it has any inner points.
-inline fn add_split(
-  edit pending: List<Pending>,
-  border: [Point],
-  start: Int,
-  end: Int,
-  parent_rank: Rank,
-  depth: Int,
-) {
-  if end - start < 2 { return }
-  stretch = border[start..end + 1]
-  (widest, distance) = farthest(stretch, 1)
-  at = if depth < max_free_depth { widest } else { farthest(stretch, stretch.size.ceil_div(4)).0 }
+pub fn Ranker.new() -> Ranker { Ranker {} }
+
+// Returns the inner points of the border that was ranked last, from the highest rank to the lowest,
+// with every parent before its children.
+pub fn Ranker.bends(self) -> [Bend] { @bends }
+
+// The first `pins` of the bends are pinned.
+pub simd fn Ranker.rank(edit self, border: [Point], pins: Size) {
+  require border.size >= 2, pins <= 2
+
+  simd512.enable()
+  count = border.size - 2
+  @bends.clear()
+  if count == 0 { return }
+
+  @search.load(border)
+  @tree.grow_to(count, no_bend)
+  @short.grow_to(count + 2, no_stretch)
+  @long.clear()
+  @split_top(u32(border.size - 1), pins)
+
+  var next = 0, shorts = 0
+  while @long.get(next) is some(found) {
+    stretch = copy found
+    next += 1
+    if stretch.end - stretch.start <= lanes + 1 and stretch.depth < max_free_depth - lanes {
+      @short[shorts] = stretch
+      shorts += Int(stretch.end - stretch.start >= 2)
+      continue
+    }
+
+    if stretch.end - stretch.start < 2 { continue }
+    bend = @split(stretch)
+    @tree[stretch.order] = bend
+    (earlier, later) = halves(stretch, bend)
+    @long.push(earlier)
+    @long.push(later)
+  }
+
+  split_short(@search, edit @short, shorts, edit @tree)
+  @sort(count, min(pins, count))
+}
+
+// Queues the whole border, or what's left of it after its pinned bends. The second of those is the
+// higher of the root's children, and its subtree then comes before the other's.
+fn Ranker.split_top(edit self, end: u32, pins: Size) {
+  whole = Pending { start: 0, end, order: 0, depth: 0, parent_rank: pinned }
+  if pins == 0 { return @long.push(whole) }
+
+  root = Bend { ..@split(whole), rank: pinned }
+  @tree[0] = root
+  (earlier, later) = halves(whole, root)
+  if pins == 1 { return @long.extend([earlier, later]) }
+
+  var children = List<(Pending, Bend)>(), order = u32(1)
+  for half in [earlier, later] {
+    if half.end - half.start >= 2 { children.push((half, @split(half))) }
+  }
+
+  if children is [(_, a), (_, b)] and b.rank > a.rank { children.swap(0, 1) }
+  for (half, child) in children {
+    bend = if order == 1 { Bend { ..child, rank: pinned } } else { child }
+    @tree[order] = bend
+    (first, second) = halves(Pending { ..half, order }, bend)
+    @long.extend([first, second])
+    order += half.end - half.start - 1
+  }
+}
+
+inline fn Ranker.split(edit self, stretch: Pending) -> Bend {
+  Pending { start, end, .. } = stretch
+  (widest, distance) = @search.farthest(start, end, 1)
+  at = if stretch.depth < max_free_depth {
+    widest
+  } else {
+    @search.farthest(start, end, (Int(end) - start + 1).ceil_div(4)).0
+  }
+
+  bend_at(stretch, at, distance)
+}
+
+// Splits the first `count` stretches in the queue, and all that they split into.
+inline fn split_short(search: Search, edit queue: [Pending], count: Int, edit tree: [Bend]) {
+  var next = 0, end = count
+  while next < end {
+    stretch = copy queue[next]
+    (at, distance) = search.farthest_of_few(stretch.start, stretch.end)
+    bend = bend_at(stretch, at, distance)
+    tree[stretch.order] = bend
+
+    // A half with no inner points is written over by the next.
+    (earlier, later) = halves(stretch, bend)
+    queue[end] = earlier
+    end += Int(at - stretch.start >= 2)
+    queue[end] = later
+    end += Int(stretch.end - at >= 2)
+    next += 1
+  }
+}
+
+inline fn bend_at(stretch: Pending, at: Int, distance: F64) -> Bend {
   own_rank = distance.ceil().to_int(0, pinned - 1) else panic("points are less than 2^33 apart")
-  rank = min(own_rank, parent_rank)
-  bend = Bend { at: u32(start + at), start: u32(start), end: u32(end), rank }
-  pending.push(Pending { bend, depth })
+  Bend {
+    at: u32(at),
+    start: stretch.start,
+    end: stretch.end,
+    rank: min(own_rank, stretch.parent_rank),
+  }
 }
 
-// Returns the position and the distance of the point that's farthest from the segment between the
-// stretch's ends, leaving out `margin` points at each end. A tie goes to the point that's nearest
-// the middle, which keeps the tree of a straight line or a staircase shallow.
-fn farthest(stretch: [Point], margin: Int) -> (Int, F64) {
-  require 1 <= margin, 2 * margin < stretch.size
+inline fn halves(stretch: Pending, bend: Bend) -> (Pending, Pending) {
+  Pending { start, end, order, .. } = stretch
+  (depth, parent_rank) = (stretch.depth + 1, bend.rank)
+  (
+    Pending { start, end: bend.at, order: order + 1, depth, parent_rank },
+    Pending { start: bend.at, end, order: order + (bend.at - start), depth, parent_rank },
+  )
+}
 
-  (first, last) = (stretch[0], stretch[stretch.size - 1])
-  dx = F64(Int(last.x) - first.x)
-  dy = F64(Int(last.y) - first.y)
-  length_squared = dx * dx + dy * dy
+// Sorts the bends by rank. Those with the same rank stay in order, which keeps a parent first.
+inline fn Ranker.sort(edit self, count: Int, pins: Int) {
+  @bends.extend(@tree[..pins])
+  rest = @tree[pins..count]
 
-  // A loop's segment is a single point, so any direction will do.
-  (ux, uy) = if first == last { (1.0, 0.0) } else { (dx, dy) }
-
-  var best = margin, best_score = -1.0
-  for at in margin..stretch.size - margin {
-    x = F64(Int(stretch[at].x) - first.x)
-    y = F64(Int(stretch[at].y) - first.y)
-    across = x * uy - y * ux
-    along = x * ux + y * uy
-
-    // This is the squared distance, times the squared length of (ux, uy).
-    beyond = along - along.clamp(0.0, length_squared)
-    score = across * across + beyond * beyond
-    if score > best_score or (score == best_score and at + best < stretch.size - 1) {
-      (best, best_score) = (at, score)
-    }
-  }
-
-  (best, (best_score / (ux * ux + uy * uy)).sqrt())
+  // A key has 33 bits for the rank, and 31 for the place.
+  if rest.size > 1 << 31 { return @bends.append(rest.sorted_by(bend => -bend.rank)) }
+  @keys.clear()
+  for i, bend in rest { @keys.push((u64(pinned - 1 - bend.rank) << 31) | u64(i)) }
+  numbers.sort_u64s(edit @keys)
+  for key in @keys { @bends.push(rest[Int(key & 0x7fff_ffff)]) }
 }
 
 // Returns how many points to pin on each border, so that every ring keeps three, whether it's a

@@ -1,5 +1,14 @@
+import random
+
 import ./plain
+import ./plain_pack
 import ./samples { path }
+
+fn rank(border: [Point], pins: Size) -> List<Bend> {
+  var ranker = Ranker.new()
+  ranker.rank(border, pins)
+  ranker.bends().list()
+}
 
 // The positions that are drawn at this tolerance, with both ends.
 fn kept(border: [Point], bends: [Bend], tolerance: Int) -> List<Int> {
@@ -70,4 +79,24 @@ test "only loops and borders with the same ends are pinned" {
   ]
 
   expect pins_needed(Network { borders, districts: [] }) == [1, 1, 0, 2]
+}
+
+// Small steps make many ties, and a ranker that has done a longer border has its lists' leftovers.
+test "a ranker gives the plain version's bends, border after border" (seed: u32) {
+  var rng = random.new(seed), ranker = Ranker.new()
+  for _ in 0..3 {
+    (reach, pins) = (1 << rng.below(23), rng.below(3))
+    var x = 0, y = 0, border = List<Point>()
+    steps = [reach, rng.below(2), reach][rng.below(3)]
+    for _ in 0..rng.between(2, 200) {
+      (x, y) = (x + rng.between(0, reach), y + rng.between(-steps, steps))
+      border.push(Point { x: i32(x), y: i32(y) })
+    }
+
+    if pins == 2 { border.push(copy border[0]) }
+    ranker.rank(border, pins)
+    expect ranker.bends()
+        .map(bend => (Int(bend.at), Int(bend.start), Int(bend.end), Int(bend.rank)))
+      == plain_pack.rank(border, pins).map(bend => (bend.at, bend.start, bend.end, bend.rank))
+  }
 }

@@ -1,5 +1,11 @@
 import ./samples { path }
 
+fn ranked(border: [Point], pins: Size) -> List<Bend> {
+  var ranker = ranking.Ranker.new()
+  ranker.rank(border, pins)
+  ranker.bends().list()
+}
+
 fn unpacked(border: [Point], tree: Tree, nodes: Size) -> List<Point> {
   var line = Line.new(), at = 0
   line.reset(border[0], border[border.size - 1])
@@ -21,7 +27,7 @@ test "the format, worked by hand" {
 
   // The rank is 6, so the layer is 3, and two bits hold the rest of it. The gap is 0, in one bit.
   // The offset from (4, 0) is (0, 6), whose codes are 0 and 12, in four bits each.
-  expect pack(border, ranking.rank(border, 0)) == Tree {
+  expect pack(border, ranked(border, 0)) == Tree {
     chunks: [Chunk { count: 1, layer: 3, gap_width: 1, offset_width: 4 }],
     bytes: [0b0_0000_0_10, 0b110],
   }
@@ -34,7 +40,7 @@ test "every prefix unpacks to its own points, in order" (
   is_pinned: Bool,
 ) {
   border = [start].list() + middle + [end].list()
-  bends = ranking.rank(border, Int(is_pinned))
+  bends = ranked(border, Int(is_pinned))
   tree = pack(border, bends)
   for nodes in 0..=bends.size {
     inner = bends[..nodes].map(bend => bend.at).sorted().map(at => border[at])
