@@ -21,8 +21,8 @@ pub inline fn Search.load(edit self, border: [Point]) {
   for i, point in border { (xs[i], ys[i]) = (F64(point.x), F64(point.y)) }
 }
 
-// Returns the position and the distance of the farthest point between `start` and `end`, leaving
-// out `margin` points at each end.
+// Returns the position and the squared distance of the farthest point between `start` and `end`,
+// leaving out `margin` points at each end.
 pub inline fn Search.farthest(edit self, start: Int, end: Int, margin: Int) -> (Int, F64) {
   chord = @chord(start, end)
   (first, count) = (start + margin, end - start + 1 - 2 * margin)
@@ -49,7 +49,7 @@ pub inline fn Search.farthest(edit self, start: Int, end: Int, margin: Int) -> (
     if found < 0 or at + found < count - 1 { found = at }
   }
 
-  (first + found, chord.distance(top))
+  (first + found, chord.squared_distance(top))
 }
 
 // Does the same for a stretch whose inner points fit in one vector, with no margin and no branch.
@@ -59,7 +59,13 @@ pub inline fn Search.farthest_of_few(self, start: Int, end: Int) -> (Int, F64) {
   scores = only_first(count, chord.scores(@xs, @ys, start + 1))
   top = largest(scores)
   choice = nearest_of_few[((count - 1) << lanes) + Int(lanes_with(top, scores))]
-  (start + 1 + choice, chord.distance(top))
+  (start + 1 + choice, chord.squared_distance(top))
+}
+
+// Returns the squared distance of the point after `start`, when it's the stretch's only inner one.
+pub inline fn Search.distance_of_only(self, start: Int) -> F64 {
+  chord = @chord(start, start + 2)
+  chord.squared_distance(chord.score(@xs[start + 1], @ys[start + 1]))
 }
 
 // What `nearest` gives for each count of points, and each set of ties among them.
@@ -88,21 +94,22 @@ inline fn Search.chord(self, start: Int, end: Int) -> Chord {
 }
 
 // A point's score is its squared distance, times the squared length of (ux, uy).
+inline fn Chord.score(self, point_x: F64, point_y: F64) -> F64 {
+  (x, y) = (point_x - @x, point_y - @y)
+  across = x * @uy - y * @ux
+  along = x * @ux + y * @uy
+  beyond = along - smaller(larger(along, 0.0), @length_squared)
+  across * across + beyond * beyond
+}
+
 inline fn Chord.scores(self, xs: [F64], ys: [F64], first: Int) -> Row {
   (some_xs, some_ys) = (xs[first..first + lanes], ys[first..first + lanes])
   var scores: Row = [0.0; lanes]
-  for k in 0..lanes {
-    (x, y) = (some_xs[k] - @x, some_ys[k] - @y)
-    across = x * @uy - y * @ux
-    along = x * @ux + y * @uy
-    beyond = along - smaller(larger(along, 0.0), @length_squared)
-    scores[k] = across * across + beyond * beyond
-  }
-
+  for k in 0..lanes { scores[k] = @score(some_xs[k], some_ys[k]) }
   scores
 }
 
-inline fn Chord.distance(self, score: F64) -> F64 { (score / larger(@length_squared, 1.0)).sqrt() }
+inline fn Chord.squared_distance(self, score: F64) -> F64 { score / larger(@length_squared, 1.0) }
 
 // Gives the lanes from `count` on a score that can't win.
 inline fn only_first(count: Int, scores: Row) -> Row {
@@ -135,6 +142,6 @@ inline fn larger(a: F64, b: F64) -> F64 {
   if a > b { a } else { b }
 }
 
-inline fn smaller(a: F64, b: F64) -> F64 {
+pub inline fn smaller(a: F64, b: F64) -> F64 {
   if a < b { a } else { b }
 }

@@ -2,11 +2,12 @@
 // is the point that's farthest from the straight line between the border's ends. It splits the
 // border in two, and each half gets a subtree in the same way.
 
+import hint
 import cpu/simd512
 import sorted/numbers
 
 import ./borders { Network }
-import ./farthest { Search, lanes }
+import ./farthest { Search, lanes, smaller }
 import ./shapes { Point }
 
 // A point's rank is how far the border strays from the line that the point splits, rounded up, but
@@ -27,23 +28,39 @@ pub data Bend { at: u32, start: u32, end: u32, rank: Rank }
 const max_free_depth = 128
 
 // A stretch of a border that has yet to be split. `order` is its bend's place when the tree is
-// listed with each parent first, then its earlier half and then its later half.
-data Pending { start: u32, end: u32, order: u32, depth: u32, parent_rank: Rank }
+// listed with each parent first, then its earlier half and then its later half. Until they're
+// sorted, ranks are squared distances, and `limit` is the parent's.
+data Pending { start: u32, end: u32, order: u32, depth: u32, limit: F64 }
 
-const no_stretch = Pending { start: 0, end: 0, order: 0, depth: 0, parent_rank: 0 }
-const no_bend = Bend { at: 0, start: 0, end: 0, rank: 0 }
+// Where a stretch splits. Its `limit` has been lowered to its own rank.
+data Split { stretch: Pending, at: u32 }
+
+const no_stretch = Pending { start: 0, end: 0, order: 0, depth: 0, limit: 0.0 }
+const no_limit = F64.max_value()
+
+// Stretches wait in one of these queues, by how many inner points they have. Those in a queue are
+// searched together, so that the processor can work on several at once, and guesses no branches.
+const empty = 0
+const single = 1
+const few = 2
+const many = 3
+
+data Node { at: u32, start: u32, end: u32 }
 
 // Ranks one border at a time, and keeps its lists for the next.
 pub type Ranker {
   search: Search = Search.new(),
 
-  // Stretches are split in the order that they're found, so the processor can work on several at
-  // once. The short ones have a queue of their own, since each takes just one vector.
-  long: List<Pending> = [],
-  short: List<Pending> = [],
+  // The queues are in one list. Each runs from its item of `starts` to its item of `ends`.
+  queues: List<Pending> = [],
+  starts: [Int; 4] = [0; 4],
+  ends: [Int; 4] = [0; 4],
+  splits: List<Split> = [],
 
-  // The bends by their `order`, and then by their rank.
-  tree: List<Bend> = [],
+  // These two go by `order`.
+  nodes: List<Node> = [],
+  squares: List<F64> = [],
+
   keys: List<u64> = [],
   bends: List<Bend> = [],
 }
@@ -64,121 +81,141 @@ pub simd fn Ranker.rank(edit self, border: [Point], pins: Size) {
   if count == 0 { return }
 
   @search.load(border)
-  @tree.grow_to(count, no_bend)
-  @short.grow_to(count + 2, no_stretch)
-  @long.clear()
+  @make_room(count)
   @split_top(u32(border.size - 1), pins)
-
-  var next = 0, shorts = 0
-  while @long.get(next) is some(found) {
-    stretch = copy found
-    next += 1
-    if stretch.end - stretch.start <= lanes + 1 and stretch.depth < max_free_depth - lanes {
-      @short[shorts] = stretch
-      shorts += Int(stretch.end - stretch.start >= 2)
-      continue
-    }
-
-    if stretch.end - stretch.start < 2 { continue }
-    bend = @split(stretch)
-    @tree[stretch.order] = bend
-    (earlier, later) = halves(stretch, bend)
-    @long.push(earlier)
-    @long.push(later)
+  while @ends[many] > @starts[many] { @split_queue(many) }
+  while @ends[few] > @starts[few] { @split_queue(few) }
+  for stretch in @queues[@starts[single]..@ends[single]] {
+    Pending { start, end, order, limit, .. } = stretch
+    @nodes[order] = Node { at: start + 1, start, end }
+    @squares[order] = smaller(@search.distance_of_only(start), limit)
   }
 
-  split_short(@search, edit @short, shorts, edit @tree)
   @sort(count, min(pins, count))
+}
+
+// The stretches that are waiting don't overlap, which limits how many there can be of each size.
+inline fn Ranker.make_room(edit self, count: Int) {
+  edges = count + 1
+  @starts = [0, 1, 1 + edges / 2, 1 + edges / 2 + edges / 3]
+  @ends = @starts
+  @queues.grow_to(@starts[many] + edges / (lanes + 2), no_stretch)
+  @splits.grow_to(edges / 3, Split { stretch: no_stretch, at: 0 })
+  @nodes.grow_to(count, Node { at: 0, start: 0, end: 0 })
+  @squares.grow_to(count, 0.0)
+  @keys.grow_to(count, 0)
 }
 
 // Queues the whole border, or what's left of it after its pinned bends. The second of those is the
 // higher of the root's children, and its subtree then comes before the other's.
-fn Ranker.split_top(edit self, end: u32, pins: Size) {
-  whole = Pending { start: 0, end, order: 0, depth: 0, parent_rank: pinned }
-  if pins == 0 { return @long.push(whole) }
+inline fn Ranker.split_top(edit self, end: u32, pins: Size) {
+  whole = Pending { start: 0, end, order: 0, depth: 0, limit: no_limit }
+  if pins == 0 { return enqueue(edit @queues, edit @ends, whole) }
 
-  root = Bend { ..@split(whole), rank: pinned }
-  @tree[0] = root
-  (earlier, later) = halves(whole, root)
-  if pins == 1 { return @long.extend([earlier, later]) }
+  root = Split { stretch: whole, at: split_any(edit @search, whole).at }
+  if pins == 1 { return @record(root) }
 
-  var children = List<(Pending, Bend)>(), order = u32(1)
-  for half in [earlier, later] {
-    if half.end - half.start >= 2 { children.push((half, @split(half))) }
+  @nodes[0] = Node { at: root.at, start: 0, end }
+  var children = List<Split>(), order = u32(1)
+  for half in halves(root) {
+    if half.end - half.start >= 2 { children.push(split_any(edit @search, half)) }
   }
 
-  if children is [(_, a), (_, b)] and b.rank > a.rank { children.swap(0, 1) }
-  for (half, child) in children {
-    bend = if order == 1 { Bend { ..child, rank: pinned } } else { child }
-    @tree[order] = bend
-    (first, second) = halves(Pending { ..half, order }, bend)
-    @long.extend([first, second])
-    order += half.end - half.start - 1
+  if children is [a, b] and rank_of(b.stretch.limit) > rank_of(a.stretch.limit) {
+    children.swap(0, 1)
+  }
+
+  for Split { stretch, at } in children {
+    limit = if order == 1 { no_limit } else { stretch.limit }
+    @record(Split { stretch: Pending { ..stretch, order, limit }, at })
+    order += stretch.end - stretch.start - 1
   }
 }
 
-inline fn Ranker.split(edit self, stretch: Pending) -> Bend {
+// Splits all the stretches in one queue, and queues their halves.
+inline fn Ranker.split_queue(edit self, queue: Int) {
+  waiting = @queues[@starts[queue]..@ends[queue]]
+  edit splits = @splits[..waiting.size]
+  for i, stretch in waiting {
+    splits[i] = if queue == few and stretch.depth < max_free_depth {
+      split_at(stretch, @search.farthest_of_few(stretch.start, stretch.end))
+    } else {
+      split_any(edit @search, stretch)
+    }
+  }
+
+  count = splits.size
+  @ends[queue] = @starts[queue]
+  for i in 0..count { @record(copy @splits[i]) }
+}
+
+inline fn split_any(edit search: Search, stretch: Pending) -> Split {
   Pending { start, end, .. } = stretch
-  (widest, distance) = @search.farthest(start, end, 1)
-  at = if stretch.depth < max_free_depth {
-    widest
-  } else {
-    @search.farthest(start, end, (Int(end) - start + 1).ceil_div(4)).0
-  }
+  (widest, square) = search.farthest(start, end, 1)
+  if stretch.depth < max_free_depth { return split_at(stretch, (widest, square)) }
 
-  bend_at(stretch, at, distance)
+  hint.cold_path()
+  split_at(stretch, (search.farthest(start, end, (Int(end) - start + 1).ceil_div(4)).0, square))
 }
 
-// Splits the first `count` stretches in the queue, and all that they split into.
-inline fn split_short(search: Search, edit queue: [Pending], count: Int, edit tree: [Bend]) {
-  var next = 0, end = count
-  while next < end {
-    stretch = copy queue[next]
-    (at, distance) = search.farthest_of_few(stretch.start, stretch.end)
-    bend = bend_at(stretch, at, distance)
-    tree[stretch.order] = bend
-
-    // A half with no inner points is written over by the next.
-    (earlier, later) = halves(stretch, bend)
-    queue[end] = earlier
-    end += Int(at - stretch.start >= 2)
-    queue[end] = later
-    end += Int(stretch.end - at >= 2)
-    next += 1
-  }
+inline fn split_at(stretch: Pending, found: (Int, F64)) -> Split {
+  Split { stretch: Pending { ..stretch, limit: smaller(found.1, stretch.limit) }, at: u32(found.0) }
 }
 
-inline fn bend_at(stretch: Pending, at: Int, distance: F64) -> Bend {
-  own_rank = distance.ceil().to_int(0, pinned - 1) else panic("points are less than 2^33 apart")
-  Bend {
-    at: u32(at),
-    start: stretch.start,
-    end: stretch.end,
-    rank: min(own_rank, stretch.parent_rank),
-  }
+// Adds a bend to the tree, and queues the halves of its stretch.
+inline fn Ranker.record(edit self, split: Split) {
+  Pending { start, end, order, limit, .. } = split.stretch
+  @nodes[order] = Node { at: split.at, start, end }
+  @squares[order] = limit
+  both = halves(split)
+  enqueue(edit @queues, edit @ends, both[0])
+  enqueue(edit @queues, edit @ends, both[1])
 }
 
-inline fn halves(stretch: Pending, bend: Bend) -> (Pending, Pending) {
-  Pending { start, end, order, .. } = stretch
-  (depth, parent_rank) = (stretch.depth + 1, bend.rank)
-  (
-    Pending { start, end: bend.at, order: order + 1, depth, parent_rank },
-    Pending { start: bend.at, end, order: order + (bend.at - start), depth, parent_rank },
-  )
+inline fn halves(split: Split) -> [Pending; 2] {
+  Pending { start, end, order, limit, .. } = split.stretch
+  (at, depth) = (split.at, split.stretch.depth + 1)
+  [
+    Pending { start, end: at, order: order + 1, depth, limit },
+    Pending { start: at, end, order: order + (at - start), depth, limit },
+  ]
+}
+
+// The queue of stretches with no inner points has one place, which is written over each time.
+inline fn enqueue(edit queues: [Pending], edit ends: [Int; 4], stretch: Pending) {
+  count = Int(stretch.end) - stretch.start - 1
+  queue = Int(count > 0) + Int(count > 1) + Int(count > lanes)
+  queues[ends[queue]] = stretch
+  ends[queue] += Int(queue != empty)
+}
+
+// No two points are 2^33 apart, so this is a whole number below 2^52. Adding that puts it in the
+// low bits of a float, which is a conversion that every processor's vectors can make.
+inline fn rank_of(square: F64) -> u64 {
+  (square.sqrt().ceil() + F64(1 << 52)).bits() & (pinned - 1)
 }
 
 // Sorts the bends by rank. Those with the same rank stay in order, which keeps a parent first.
 inline fn Ranker.sort(edit self, count: Int, pins: Int) {
-  @bends.extend(@tree[..pins])
-  rest = @tree[pins..count]
+  for node in @nodes[..pins] { @bends.push(node.bend(pinned)) }
+  (nodes, squares) = (@nodes[pins..count], @squares[pins..count])
 
   // A key has 33 bits for the rank, and 31 for the place.
-  if rest.size > 1 << 31 { return @bends.append(rest.sorted_by(bend => -bend.rank)) }
-  @keys.clear()
-  for i, bend in rest { @keys.push((u64(pinned - 1 - bend.rank) << 31) | u64(i)) }
-  numbers.sort_u64s(edit @keys)
-  for key in @keys { @bends.push(rest[Int(key & 0x7fff_ffff)]) }
+  if nodes.size > 1 << 31 {
+    rest = List.filled_by(nodes.size, i => nodes[i].bend(Int(rank_of(squares[i]))))
+    return @bends.append(rest.sorted_by(bend => -bend.rank))
+  }
+
+  edit keys = @keys[..squares.size]
+  for i, square in squares { keys[i] = (~rank_of(square) <<% 31) | u64(i) }
+  numbers.sort_u64s(edit keys)
+  @bends.reserve(keys.size)
+  for key in keys {
+    @bends.push(nodes[Int(key & 0x7fff_ffff)].bend(Int(~key >> 31)))
+  }
 }
+
+inline fn Node.bend(self, rank: Rank) -> Bend { Bend { at: @at, start: @start, end: @end, rank } }
 
 // Returns how many points to pin on each border, so that every ring keeps three, whether it's a
 // district's or a group's. A ring with fewer than three junctions is one border that's a loop, two
