@@ -2,20 +2,16 @@
 
 pub module
 
-import parallel
-
 import ./core/borders
 import ./core/cutoff
 import ./core/index
-import ./core/ranking
 import ./core/reader { Reader }
 import ./core/request
 import ./core/seams
 import ./core/shapes
 import ./core/source
 import ./core/strips
-import ./core/tree
-import ./core/writing { PackedBorder }
+import ./core/writing
 
 pub type Point = shapes.Point
 pub type Ring = shapes.Ring
@@ -40,37 +36,16 @@ pub fn pack(districts: [District]) -> List<u8> fails BadMap {
   rings = borders.rings_of(districts)
   survey = borders.survey(rings, strips.divide(rings))
   network = borders.cut(districts, rings, survey.stops)
-  if survey.has_miss and seams.find_miss(network.borders) is some(miss) {
+  if survey.has_miss and seams.find_miss(network.lines(rings)) is some(miss) {
     fail :missing_point(districts[network.first_user(miss.line)].name, miss.point)
   }
 
-  var entries = Map<Text, writing.Entry>(), next = 0
-  for number, district in districts {
-    if entries.has(district.name) { fail :duplicate_name(district.name) }
-    bounds = shapes.around(rings[next..next + district.rings.size].filter_map(ring => ring.bounds))
-    next += district.rings.size
-    entries[district.name] = writing.Entry { circuits: network.districts[number], bounds }
+  var names = Set<Str>()
+  for district in districts {
+    if not names.add(district.name) { fail :duplicate_name(district.name) }
   }
 
-  pins = ranking.pins_needed(network)
-  cuts = strips.batches(pins.size, number => network.borders[number].size)
-  batches = parallel.filled_by(cuts.size - 1, k => {
-    var ranker = ranking.Ranker.new()
-    List.filled_by(cuts[k + 1] - cuts[k], i => {
-      border = network.borders[cuts[k] + i]
-      ranker.rank(border, pins[cuts[k] + i])
-      PackedBorder {
-        start: border[0],
-        end: border[border.size - 1],
-        area: shapes.swept_area(border),
-        tree: tree.pack(border, ranker.bends()),
-      }
-    })
-  })
-
-  var packed = List<PackedBorder>()
-  for batch in take batches { packed.append(batch) }
-  writing.write_file(packed, entries)
+  writing.write_file(districts, rings, network)
 }
 
 // Where two outlines run along one line and only one of them has a point, as at a T in a brick

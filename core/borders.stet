@@ -48,7 +48,15 @@ pub data Circuit {
 }
 
 // Each border runs from one junction to the next, and includes both.
-pub data Network { borders: List<List<Point>>, districts: List<List<Circuit>> }
+pub data Network { borders: List<Stretch>, districts: List<List<Circuit>> }
+
+pub fn Network.lines(self, rings: [Outline]) -> List<List<Point>> {
+  @borders.map(border => {
+    var points = List<Point>()
+    border.append_to(edit points, rings)
+    points
+  })
+}
 
 // Returns the number of the first district that follows this border.
 pub fn Network.first_user(self, border: Size) -> Size {
@@ -120,17 +128,11 @@ pub fn cut(districts: [District], rings: [Outline], stops: [List<u32>]) -> Netwo
     }
   }))
 
-  borders = parallel.map(cutter.borders, border => {
-    var points = List<Point>()
-    border.append_to(edit points, rings)
-    points
-  })
-
-  Network { borders, districts: circuits }
+  Network { borders: take cutter.borders, districts: circuits }
 }
 
 // A border, as the first ring to follow it does: from its point `start`, for this many edges.
-pub data Stretch { ring: u32, start: u32, edges: u32 }
+pub data Stretch { ring: u32, start: u32, edges: u32, first: Point, last: Point }
 
 // Appends the border's points, with both of its ends.
 pub fn Stretch.append_to(self, edit out: List<Point>, rings: [Outline]) {
@@ -154,7 +156,13 @@ fn Cutter.cut_ring(edit self, ring: u32, points: [Point], stops: [u32]) -> List<
       last_step = (points[end], points[(if end == 0 { points.size } else { end }) - 1])
       _ = @by_first_step.get_or_insert(last_step, Side { ..new, is_reversed: true })
       edges = if end > start { end - start } else { end + points.size - start }
-      @borders.push(Stretch { ring, start: u32(start), edges: u32(edges) })
+      @borders.push(Stretch {
+        ring,
+        start: u32(start),
+        edges: u32(edges),
+        first: points[start],
+        last: points[end],
+      })
     }
 
     side

@@ -2,9 +2,13 @@ import ./plain_pack
 import ./samples { Scribbles, district, enclave, path, raw_scribbled, twins }
 import ./shapes { Ring }
 
-fn network_of(districts: [District]) -> Network {
+// A network, with its borders' points written out.
+data Cut { borders: List<List<Point>>, districts: List<List<Circuit>> }
+
+fn network_of(districts: [District]) -> Cut {
   rings = rings_of(districts)
-  cut(districts, rings, survey(rings, strips.divide(rings)).stops)
+  network = cut(districts, rings, survey(rings, strips.divide(rings)).stops)
+  Cut { borders: network.lines(rings), districts: network.districts }
 }
 
 test "neighbors share one copy of their border" {
@@ -79,6 +83,6 @@ test "strips of any width find the plain version's junctions" (scribbles: Scribb
   districts = raw_scribbled(scribbles)
   rings = rings_of(districts)
   pieces = strips.divide(rings, across % 3, each(1, 10, 1000))
-  expect cut(districts, rings, survey(rings, pieces).stops).borders
+  expect cut(districts, rings, survey(rings, pieces).stops).lines(rings)
     == plain_pack.network_of(districts).borders
 }

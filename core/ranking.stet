@@ -6,7 +6,7 @@ import hint
 import cpu/simd512
 import sorted/numbers
 
-import ./borders { Network }
+import ./borders { Network, Stretch }
 import ./farthest { Search, lanes, smaller }
 import ./shapes { Point }
 
@@ -222,10 +222,12 @@ inline fn Node.bend(self, rank: Rank) -> Bend { Bend { at: @at, start: @start, e
 // that have the same ends, or one that it follows out and back.
 pub fn pins_needed(network: Network) -> List<Size> {
   var sharing = Map<(Int, Int), Int>()
-  for border in network.borders { sharing.increment(ends_of(border)) }
+  for border in network.borders {
+    if border.first != border.last { sharing.increment(ends_of(border)) }
+  }
+
   var pins: List<Size> = network.borders.map(border => {
-    ends = ends_of(border)
-    if ends.0 == ends.1 { 2 } else if sharing.get(ends) == 1 { 0 } else { 1 }
+    if border.first == border.last { 2 } else if sharing.get(ends_of(border)) == 1 { 0 } else { 1 }
   })
 
   for circuits in network.districts {
@@ -237,7 +239,7 @@ pub fn pins_needed(network: Network) -> List<Size> {
   pins
 }
 
-fn ends_of(border: [Point]) -> (Int, Int) {
-  (first, last) = (border[0].key(), border[border.size - 1].key())
+fn ends_of(border: Stretch) -> (Int, Int) {
+  (first, last) = (border.first.key(), border.last.key())
   (min(first, last), max(first, last))
 }

@@ -78,7 +78,15 @@ test "only loops and borders with the same ends are pinned" {
     path([30, 0, 35, 5, 39, 0, 30, 0]),
   ]
 
-  expect pins_needed(Network { borders, districts: [] }) == [1, 1, 0, 2]
+  stretches = borders.map(line => Stretch {
+    ring: 0,
+    start: 0,
+    edges: u32(line.size - 1),
+    first: line[0],
+    last: line[line.size - 1],
+  })
+
+  expect pins_needed(Network { borders: stretches, districts: [] }) == [1, 1, 0, 2]
 }
 
 // Small steps make many ties, and a ranker that has done a longer border has its lists' leftovers.

@@ -26,9 +26,6 @@ pub type OffsetWidth = u8 where it <= 32
 // A chunk has `count` nodes, which are numbered on from those of the border's earlier chunks.
 pub data Chunk { count: u32, layer: Layer, gap_width: u8, offset_width: OffsetWidth }
 
-// `bytes` has the chunks end to end.
-pub data Tree { chunks: List<Chunk>, bytes: List<u8> }
-
 pub fn layer_of(rank: Rank) -> Layer { u8(rank.bit_width()) }
 pub fn lowest_rank(layer: Layer) -> Rank { (1 << layer) >> 1 }
 
@@ -47,43 +44,107 @@ pub inline fn Chunk.rank_of(self, bytes: [u8], n: Int) -> Int {
   lowest_rank(@layer) + Int(field(bytes, n * @node_width(), @rank_width()))
 }
 
-data Node { rank: Rank, gap: u32, dx: u32, dy: u32 }
+// Packs borders' trees one after another. `bytes` has the chunks end to end, and then spare room.
+pub type Packer {
+  pub readonly chunks: List<Chunk> = [],
+  bytes: List<u8> = [],
+  size: Size = 0,
 
-pub fn pack(border: [Point], bends: [Bend]) -> Tree {
-  var gap_after = List.filled(border.size, u32(0))
-  nodes = List.filled_by(bends.size, number => {
-    bend = bends[number]
-    gap_after[bend.at] = u32(number + 1)
-    (point, middle) = (border[bend.at], middle_of(border[bend.start], border[bend.end]))
-    (dx, dy) = (to_code(point.x, middle.x), to_code(point.y, middle.y))
-    Node { rank: bend.rank, gap: gap_after[bend.start], dx, dy }
-  })
+  // For each of a border's points, the gap that follows it. For each node, its offset's codes.
+  gap_after: List<u32> = [],
+  codes: List<(u32, u32)> = [],
+}
 
-  var chunks = List<Chunk>(), out = low_bits.Writer.new(), start = u32(0)
-  for run in nodes.chunks_by(node => layer_of(node.rank)) {
-    var all_bits = u32(0)
-    for node in run { all_bits |= node.dx | node.dy }
-    end = start + u32(run.size)
+pub fn Packer.new() -> Packer { Packer {} }
+pub fn Packer.bytes(self) -> [u8] { @bytes[..@size] }
+
+pub simd fn Packer.add(edit self, border: [Point], bends: [Bend]) {
+  @gap_after.grow_to(border.size, 0)
+  @gap_after[0] = 0
+  @codes.grow_to(bends.size, (0, 0))
+
+  var start = 0
+  while start < bends.size {
+    layer = layer_of(bends[start].rank)
+    (end, all_bits) =
+      find_codes(border, bends, start, lowest_rank(layer), edit @gap_after, edit @codes)
     chunk = Chunk {
-      count: u32(run.size),
-      layer: layer_of(run[0].rank),
+      count: u32(end - start),
+      layer,
       gap_width: u8(end.bit_width()),
       offset_width: u8(all_bits.bit_width()),
     }
 
-    for node in run {
-      out.put(node.rank - lowest_rank(chunk.layer), chunk.rank_width())
-      out.put(node.gap, Int(chunk.gap_width))
-      out.put(node.dx, chunk.offset_width)
-      out.put(node.dy, chunk.offset_width)
-    }
-
-    out.align()
-    chunks.push(chunk)
+    @bytes.grow_to(@size + chunk.byte_size() + 8, 0)
+    write_nodes(chunk, bends[start..end], @codes[start..end], @gap_after, edit @bytes[@size..])
+    @size += chunk.byte_size()
+    @chunks.push(chunk)
     start = end
   }
+}
 
-  Tree { chunks, bytes: out.finish() }
+// Works out the codes from the bend `start` until one has less than this rank. Returns which that
+// is, and all the bits that were set in any code.
+inline fn find_codes(
+  border: [Point],
+  bends: [Bend],
+  start: Int,
+  least_rank: Rank,
+  edit gap_after: [u32],
+  edit codes: [(u32, u32)],
+) -> (Int, u32) {
+  var number = start, all_bits = u32(0)
+  while bends.get(number) is some(bend) and bend.rank >= least_rank {
+    (point, middle) = (border[bend.at], middle_of(border[bend.start], border[bend.end]))
+    (dx, dy) = (to_code(point.x, middle.x), to_code(point.y, middle.y))
+    codes[number] = (dx, dy)
+    all_bits |= dx | dy
+    number += 1
+    gap_after[bend.at] = u32(number)
+  }
+
+  (number, all_bits)
+}
+
+// `out` has to have 8 bytes to spare.
+inline fn write_nodes(
+  chunk: Chunk,
+  bends: [Bend],
+  codes: [(u32, u32)],
+  gap_after: [u32],
+  edit out: [u8],
+) {
+  require codes.size == bends.size
+
+  (rank_width, gap_width) = (chunk.rank_width(), Int(chunk.gap_width))
+  (offset_width, node_width) = (Int(chunk.offset_width), chunk.node_width())
+  rank_mask = (u64(1) << rank_width) - 1
+  var at = 0, word = u64(0), waiting = 0
+
+  // One store has all of a node's fields, unless it's very wide.
+  if node_width <= 56 {
+    for i, bend in bends {
+      offsets = u64(codes[i].0) | (u64(codes[i].1) <<% offset_width)
+      after_rank = u64(gap_after[bend.start]) | (offsets <<% gap_width)
+      word |= ((u64(bend.rank) & rank_mask) | (after_rank <<% rank_width)) <<% waiting
+      waiting += node_width
+      low_bits.flush_bytes(edit out, edit at, edit word, edit waiting)
+    }
+
+    return
+  }
+
+  for i, bend in bends {
+    for (value, width) in [
+      (u64(bend.rank), rank_width),
+      (u64(gap_after[bend.start]), gap_width),
+      (u64(codes[i].0), offset_width),
+      (u64(codes[i].1), offset_width),
+    ] {
+      low_bits.add_bits(edit word, edit waiting, value, width)
+      low_bits.flush_bytes(edit out, edit at, edit word, edit waiting)
+    }
+  }
 }
 
 // A border that's being refined, as a linked list, so that a node is added in constant time. Slot 0

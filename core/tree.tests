@@ -1,5 +1,13 @@
 import ./samples { path }
 
+data Tree { chunks: List<Chunk>, bytes: List<u8> }
+
+fn pack(border: [Point], bends: [Bend]) -> Tree {
+  var packer = Packer.new()
+  packer.add(border, bends)
+  Tree { chunks: packer.chunks, bytes: packer.bytes() }
+}
+
 fn ranked(border: [Point], pins: Size) -> List<Bend> {
   var ranker = ranking.Ranker.new()
   ranker.rank(border, pins)

@@ -2,59 +2,110 @@
 
 import cursor
 import leb128
+import parallel
 
-import ./borders { Circuit }
+import ./borders { Circuit, Network }
 import ./index { area_unit, header_size, magic, version, zero }
-import ./shapes { Bounds, Point }
-import ./tree { Tree, top_layer }
+import ./outlines { Outline }
+import ./ranking { Ranker }
+import ./shapes { District, Point }
+import ./strips
+import ./tree { Chunk, Packer, layer_count }
 
-pub data Entry { circuits: List<Circuit>, bounds: Bounds? }
-pub data PackedBorder { start: Point, end: Point, area: i128, tree: Tree }
+// `network` is what the districts' rings were cut into.
+pub fn write_file(districts: [District], rings: [Outline], network: Network) -> List<u8> {
+  pins = ranking.pins_needed(network)
+  cuts = strips.batches(pins.size, border => network.borders[border].edges)
+  batches =
+    parallel.filled_by(cuts.size - 1, k => pack_batch(rings, network, pins, cuts[k], cuts[k + 1]))
 
-pub fn write_file(packed: [PackedBorder], districts: Map<Text, Entry>) -> List<u8> {
-  var file = copy magic.bytes
-  file.put_le16(version)
-  file.put_le64(0)
+  var start = copy magic.bytes, listed = List<u8>()
+  put_districts(edit listed, districts, rings, network)
+  start.put_le16(version)
+  start.put_le64(0)
+  put(edit start, network.borders.size)
+  index_end = start.size + batches.sum(batch => batch.index.size) + listed.size
+  start.store_le64(8, u64(index_end - header_size))
 
-  put(edit file, packed.size)
-  var previous = zero
-  for border in packed {
-    put_point(edit file, border.start, previous)
-    put_point(edit file, border.end, border.start)
-    previous = border.end
-    bulge = border.area - shapes.swept_area([border.start, border.end])
-    leb128.put_zigzag(edit file, Int(bulge / area_unit))
-    leb128.put_zigzag(edit file, Int(bulge % area_unit))
-    put(edit file, border.tree.chunks.sum(chunk => 1 << chunk.layer))
-    for chunk in border.tree.chunks {
-      put(edit file, 64 * (Int(chunk.count) - 1) + chunk.offset_width)
+  var parts: List<[u8]> = [start]
+  for batch in batches { parts.push(batch.index) }
+  parts.push(listed)
+  for layer in reverse 0..layer_count {
+    for batch in batches {
+      if not batch.layer(layer).is_empty() { parts.push(batch.layer(layer)) }
     }
   }
 
-  put(edit file, districts.size)
-  for name, entry in districts {
-    cursor.put_length_prefixed(edit file, name)
-    put(edit file, entry.circuits.size)
-    for circuit in entry.circuits { put_circuit(edit file, circuit) }
-    if entry.bounds is some(bounds) {
-      put_point(edit file, bounds.low, zero)
-      put_point(edit file, bounds.high, bounds.low)
-    }
-  }
+  join(parts)
+}
 
-  file.store_le64(8, u64(file.size - header_size))
-
-  var layers = List.filled(top_layer + 1, List<u8>())
-  for border in packed {
-    var at = 0
-    for chunk in border.tree.chunks {
-      layers[chunk.layer].extend(border.tree.bytes[at..at + chunk.byte_size()])
-      at += chunk.byte_size()
-    }
-  }
-
-  for layer in reverse layers { file.extend(layer) }
+fn join(parts: [[u8]]) -> List<u8> {
+  var bounds: List<Int> = [0]
+  for i, part in parts { bounds.push(bounds[i] + part.size) }
+  var file = List.filled(bounds[parts.size], u8(0))
+  parallel.parts(edit file, bounds, (i, edit place) => place.copy_from(parts[i]))
   file
+}
+
+// Some borders' part of the index, and their chunks by layer.
+type Batch { index: List<u8>, chunks: List<u8>, layer_starts: [Int; layer_count + 1] }
+
+fn Batch.layer(self, layer: Int) -> [u8] { @chunks[@layer_starts[layer]..@layer_starts[layer + 1]] }
+
+// Ranks and packs the borders from `first` up to `end`.
+fn pack_batch(rings: [Outline], network: Network, pins: [Size], first: Int, end: Int) -> Batch {
+  var ranker = Ranker.new(), packer = Packer.new(), heads = List<u8>(), points = List<Point>()
+  for number in first..end {
+    points.clear()
+    network.borders[number].append_to(edit points, rings)
+    ranker.rank(points, pins[number])
+    earlier = packer.chunks.size
+    packer.add(points, ranker.bends())
+    previous = network.borders.get(number - 1)?.last else zero
+    put_border(edit heads, points, previous, packer.chunks[earlier..])
+  }
+
+  var starts = [0; layer_count + 1]
+  for chunk in packer.chunks { starts[chunk.layer + 1] += chunk.byte_size() }
+  for layer in 0..layer_count { starts[layer + 1] += starts[layer] }
+
+  var chunks = List.filled(starts[layer_count], u8(0)), ends = copy starts, rest = packer.bytes()
+  for chunk in packer.chunks {
+    (at, size) = (ends[chunk.layer], chunk.byte_size())
+    chunks[at..at + size].copy_from(rest[..size])
+    (ends[chunk.layer], rest) = (at + size, rest[size..])
+  }
+
+  Batch { index: heads, chunks, layer_starts: starts }
+}
+
+fn put_border(edit out: List<u8>, points: [Point], previous: Point, chunks: [Chunk]) {
+  (start, end) = (points[0], points[points.size - 1])
+  put_point(edit out, start, previous)
+  put_point(edit out, end, start)
+  bulge = shapes.swept_area(points) - shapes.swept_by(start, end)
+  leb128.put_zigzag(edit out, Int(bulge / area_unit))
+  leb128.put_zigzag(edit out, Int(bulge % area_unit))
+  put(edit out, chunks.sum(chunk => 1 << chunk.layer))
+  for chunk in chunks {
+    put(edit out, 64 * (Int(chunk.count) - 1) + chunk.offset_width)
+  }
+}
+
+fn put_districts(edit out: List<u8>, districts: [District], rings: [Outline], network: Network) {
+  put(edit out, districts.size)
+  var rest = rings
+  for number, circuits in network.districts {
+    cursor.put_length_prefixed(edit out, districts[number].name)
+    put(edit out, circuits.size)
+    for circuit in circuits { put_circuit(edit out, circuit) }
+    if shapes.around(rest[..circuits.size].filter_map(ring => ring.bounds)) is some(bounds) {
+      put_point(edit out, bounds.low, zero)
+      put_point(edit out, bounds.high, bounds.low)
+    }
+
+    rest = rest[circuits.size..]
+  }
 }
 
 fn put(edit out: List<u8>, n: Int) { leb128.put(edit out, u64(n)) }
