@@ -1,6 +1,8 @@
 // Answers a request, by reading the borders that it needs and joining them into rings.
 
 import parallel
+import cpu/simd
+import cpu/simd512
 
 import ./borders { Side }
 import ./budget
@@ -174,6 +176,8 @@ inline fn in_batches<T: Owned>(
 
 simd fn trace_districts(contents: Index, numbers: [u32], reading: Reading) -> List<District>
     fails BadFile {
+  simd.enable_gathers()
+  simd512.enable()
   var tracer = Tracer.new()
   numbers.map(number => {
     rings = contents.courses_of(contents.entry(number)).map(course => {
@@ -196,6 +200,8 @@ simd fn trace_rings(
   runs: [[Side]],
   reading: Reading,
 ) -> List<Ring> fails BadFile {
+  simd.enable_gathers()
+  simd512.enable()
   var tracer = Tracer.new()
   List.filled_by(courses.size, i => Ring {
     points: tracer.ring(contents, runs[i], reading.fetched, reading.cutoff),

@@ -3,6 +3,8 @@
 // read in waves, so that little more than the answer is ever in memory.
 
 import parallel
+import cpu/simd
+import cpu/simd512
 
 import ./borders { Side }
 import ./index { BadFile, Course, Index, Region, zero }
@@ -149,19 +151,19 @@ fn Work.pour(edit self) {
 
 // Writes the borders end to end.
 simd fn unpack(contents: Index, wanted: [Side], fetched: Fetched, edit out: [Point]) fails BadFile {
+  simd.enable_gathers()
+  simd512.enable()
   var line = Line.new(), at = 0
   for side in wanted {
     border = contents.borders[side.border]
-    line.reset(border.start, border.end)
+    line.reset()
     contents.each_chunk(side.border, 0, placed => {
-      if not line.refine(placed.chunk, fetched.bytes_of(placed), placed.chunk.count) {
-        fail BadFile.damaged
-      }
+      line.unpack(placed.chunk, fetched.bytes_of(placed), placed.chunk.count)
     })
 
     end = at + 1 + line.nodes
     (out[at], out[end]) = (border.start, border.end)
-    line.write_to(edit out[at + 1..end], false)
+    if not line.join(border.start, border.end, false, edit out[at + 1..end]) { fail :damaged }
     at = end + 1
   }
 }

@@ -31,7 +31,7 @@ pub inline fn Tracer.ring(
     size += 1
     if border.layers >> fetched.lowest == 0 { continue }
 
-    @line.reset(border.start, border.end)
+    @line.reset()
     contents.each_chunk(side.border, fetched.lowest, placed => {
       (chunk, bytes) = (placed.chunk, fetched.bytes_of(placed))
 
@@ -44,12 +44,15 @@ pub inline fn Tracer.ring(
         })
       }
 
-      if not @line.refine(chunk, bytes, count) { fail BadFile.damaged }
+      @line.unpack(chunk, bytes, count)
     })
 
     end = size + @line.nodes
     if @points.size < end { @points.grow_to(end, zero) }
-    @line.write_to(edit @points[size..end], side.is_reversed)
+    if not @line.join(border.start, border.end, side.is_reversed, edit @points[size..end]) {
+      fail :damaged
+    }
+
     size = end
   }
 

@@ -12,6 +12,7 @@
 // Fields are packed lowest bit first, and a chunk is padded to a whole byte.
 
 import arrays
+import hint
 import cursor/low_bits
 
 import ./ranking { Bend, Rank }
@@ -147,66 +148,131 @@ inline fn write_nodes(
   }
 }
 
-// A border that's being refined, as a linked list, so that a node is added in constant time. Slot 0
-// has the border's end, slot 1 has its start, and the nodes follow. Any slots past those are spare.
-pub type Line { slots: List<Slot>, pub readonly nodes: Int = 0 }
+const lanes = 8
 
-data Slot { point: Point, next: u32 }
+// Eight nodes lie within this many bytes, with room for a load to run past the last.
+const row_reach = 136
 
-const spare_slot = Slot { point: Point { x: 0, y: 0 }, next: 0 }
+// A border that's being refined. Slot 0 is for its start, slot n for its nth node, and the slot
+// after the last node for its end. A node's slot first holds its offset and its gap. `join`
+// replaces those with its point and the slot of the next one, so that a node is added in constant
+// time.
+pub type Line { points: List<Point>, links: List<u32>, pub readonly nodes: Int = 0 }
 
-pub fn Line.new() -> Line { Line { slots: List.filled(32, spare_slot) } }
+const origin = Point { x: 0, y: 0 }
+
+pub fn Line.new() -> Line {
+  Line { points: List.filled(64, origin), links: List.filled(64, 0) }
+}
 
 // Starts again with a straight line.
-pub inline fn Line.reset(edit self, start: Point, end: Point) {
-  @slots[0].point = end
-  @slots[1] = Slot { point: start, next: 0 }
-  @nodes = 0
-}
+pub inline fn Line.reset(edit self) { @nodes = 0 }
 
 // Adds the first `count` of the chunk's nodes. The chunks have to come in order, and `bytes` begins
-// with this one. Returns false if a node names a gap that doesn't exist.
-pub inline fn Line.refine(edit self, chunk: Chunk, bytes: [u8], count: Size) -> Bool {
-  (first, end) = (@nodes + 2, @nodes + 2 + count)
-  if @slots.size < end { @slots.grow_to(end, spare_slot) }
-  edit slots = @slots[..end]
+// with this one.
+pub inline fn Line.unpack(edit self, chunk: Chunk, bytes: [u8], count: Size) {
+  (first, end) = (@nodes + 1, @nodes + 1 + count)
+  if @links.size < end + lanes {
+    @points.grow_to(end + lanes, origin)
+    @links.grow_to(end + lanes, 0)
+  }
+
+  edit points = @points[first..end + lanes]
+  edit links = @links[first..end + lanes]
   @nodes += count
 
+  // One load has all of a node's fields, unless it's very wide. A row may run past the last node.
   (gap_width, offset_width) = (Int(chunk.gap_width), Int(chunk.offset_width))
-  node_width = chunk.node_width()
-  var bit = chunk.rank_width()
-
-  // One load has all of a node's fields, unless it's very wide or at the very end.
-  if gap_width + 2 * offset_width <= 57 and ((count * node_width) >> 3) + 8 <= bytes.size {
-    (gap_mask, offset_mask) = ((u64(1) << gap_width) - 1, (u64(1) << offset_width) - 1)
-    for slot in first..end {
-      word = bytes.load_le64(bit >> 3) >> (bit & 7)
-      offsets = word >> gap_width
-      (dx, dy) = (u32(offsets & offset_mask), u32((offsets >> offset_width) & offset_mask))
-      if not add_node(edit slots, slot, u32(word & gap_mask), dx, dy) { return false }
-      bit += node_width
+  (rank_width, node_width) = (chunk.rank_width(), chunk.node_width())
+  var n = 0, rest = bytes
+  if gap_width + 2 * offset_width <= 57 {
+    while n < count and rest.size >= row_reach {
+      words = load_row(rest[..row_reach], rank_width, node_width)
+      split_row(words, gap_width, offset_width, edit points[n..n + lanes], edit links[n..n + lanes])
+      (n, rest) = (n + lanes, rest[node_width..])
     }
-
-    return true
   }
 
-  for slot in first..end {
+  while n < count {
+    hint.cold_path()
+    bit = n * node_width + rank_width
+    links[n] = field(bytes, bit, gap_width)
     dx = field(bytes, bit + gap_width, offset_width)
-    dy = field(bytes, bit + gap_width + offset_width, offset_width)
-    if not add_node(edit slots, slot, field(bytes, bit, gap_width), dx, dy) { return false }
-    bit += node_width
+    points[n] = offset_from(origin, dx, field(bytes, bit + gap_width + offset_width, offset_width))
+    n += 1
   }
-
-  true
 }
 
-inline fn add_node(edit slots: [Slot], slot: Int, gap: u32, dx: u32, dy: u32) -> Bool {
-  before = Int(gap) + 1
-  if before >= slot { return false }
-  next = slots[before].next
-  point = offset_from(middle_of(slots[before].point, slots[next].point), dx, dy)
-  slots[slot] = Slot { point, next }
-  slots[before].next = u32(slot)
+// Returns the bits of eight nodes, from `first_bit` of each.
+inline fn load_row(bytes: [u8], first_bit: Int, node_width: Int) -> [u64; lanes] {
+  require bytes.size == row_reach, 0 <= first_bit <= 32, 0 <= node_width <= 128
+
+  var words = [u64(0); lanes]
+  for k in 0..lanes {
+    bit = u32(first_bit) + u32(k) * u32(node_width)
+    words[k] = bytes.load_le64(Int(bit >> 3)) >> (bit & 7)
+  }
+
+  words
+}
+
+inline fn split_row(
+  words: [u64; lanes],
+  gap_width: Int,
+  offset_width: Int,
+  edit offsets: [Point],
+  edit gaps: [u32],
+) {
+  require offsets.size == lanes, gaps.size == lanes, 0 <= gap_width <= 32, 0 <= offset_width <= 32
+
+  for k in 0..lanes { gaps[k] = low_part(words[k], gap_width) }
+  for k in 0..lanes {
+    codes = words[k] >> gap_width
+    offsets[k] = offset_from(
+      origin,
+      low_part(codes, offset_width),
+      low_part(codes >> offset_width, offset_width),
+    )
+  }
+}
+
+// Works out the nodes' points, and writes them in order from the border's start or from its end.
+// Returns false if a node names a gap that doesn't exist.
+pub inline fn Line.join(
+  edit self,
+  start: Point,
+  end: Point,
+  is_reversed: Bool,
+  edit out: [Point],
+) -> Bool {
+  require out.size == @nodes
+
+  last = out.size + 1
+  edit points = @points[..last + 1]
+  edit links = @links[..last + 1]
+  (points[0], points[last], links[0]) = (start, end, u32(last))
+  for slot in 1..last {
+    gap = Int(links[slot])
+    if gap >= slot { return false }
+    next = links[gap]
+    (middle, offset) = (middle_of(points[gap], points[next]), points[slot])
+    points[slot] = Point { x: middle.x +% offset.x, y: middle.y +% offset.y }
+    (links[slot], links[gap]) = (next, u32(slot))
+  }
+
+  var slot = 0
+  if is_reversed {
+    for edit point in reverse out {
+      slot = links[slot]
+      point = points[slot]
+    }
+  } else {
+    for edit point in out {
+      slot = links[slot]
+      point = points[slot]
+    }
+  }
+
   true
 }
 
@@ -233,18 +299,6 @@ inline fn pinned_node(bytes: [u8], bit: Int, width: Int) -> (u32, u32, u32) {
   }
 
   (low_part(word, 2), low_part(word >> 2, width), dy)
-}
-
-// Writes the nodes' points, in order from the border's start or from its end.
-pub inline fn Line.write_to(self, edit out: [Point], is_reversed: Bool) {
-  require out.size == @nodes
-
-  (first, step) = if is_reversed { (out.size - 1, -1) } else { (0, 1) }
-  var slot = @slots[1].next, at = first
-  for _ in 0..out.size {
-    out[at] = @slots[slot].point
-    (slot, at) = (@slots[slot].next, at + step)
-  }
 }
 
 inline fn field(bytes: [u8], bit: Int, width: Int) -> u32 {

@@ -14,20 +14,19 @@ fn ranked(border: [Point], pins: Size) -> List<Bend> {
   ranker.bends().list()
 }
 
-fn unpacked(border: [Point], tree: Tree, nodes: Size) -> List<Point> {
+// Nodes are unpacked a row at a time if enough bytes follow them, and otherwise one by one.
+fn unpacked(border: [Point], tree: Tree, nodes: Size, is_reversed: Bool) -> List<Point> {
   var line = Line.new(), at = 0
-  line.reset(border[0], border[border.size - 1])
+  bytes = tree.bytes + List.filled(if is_reversed { 0 } else { row_reach }, 255)
   for chunk in tree.chunks {
-    expect line.refine(chunk, tree.bytes[at..], min(chunk.count, nodes - line.nodes))
+    line.unpack(chunk, bytes[at..], min(chunk.count, nodes - line.nodes))
     at += chunk.byte_size()
   }
 
   expect at == tree.bytes.size
-  var forward = List.filled(line.nodes, border[0]), backward = copy forward
-  line.write_to(edit forward, false)
-  line.write_to(edit backward, true)
-  expect backward == forward.reversed()
-  forward
+  var points = List.filled(line.nodes, origin)
+  expect line.join(border[0], border[border.size - 1], is_reversed, edit points)
+  points
 }
 
 test "the format, worked by hand" {
@@ -52,7 +51,8 @@ test "every prefix unpacks to its own points, in order" (
   tree = pack(border, bends)
   for nodes in 0..=bends.size {
     inner = bends[..nodes].map(bend => bend.at).sorted().map(at => border[at])
-    expect unpacked(border, tree, nodes) == inner
+    expect unpacked(border, tree, nodes, false) == inner
+    expect unpacked(border, tree, nodes, true) == inner.reversed()
   }
 
   var at = 0, earlier = 0
@@ -66,11 +66,8 @@ test "every prefix unpacks to its own points, in order" (
 }
 
 test "a node can't split a segment that comes after it" {
-  var line = Line.new()
-  line.reset(Point { x: 0, y: 0 }, Point { x: 8, y: 0 })
-  expect not line.refine(
-    Chunk { count: 1, layer: 0, gap_width: 1, offset_width: 0 },
-    concat([[1], List.filled(each(0, 8), u8(0))]),
-    1,
-  )
+  var line = Line.new(), points = List.filled(1, origin)
+  bytes = List.filled(each(1, row_reach), u8(1))
+  line.unpack(Chunk { count: 1, layer: 0, gap_width: 1, offset_width: 0 }, bytes, 1)
+  expect not line.join(origin, Point { x: 8, y: 0 }, false, edit points)
 }
