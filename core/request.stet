@@ -143,9 +143,9 @@ fn read_for<S: Source + Owned>(
 
 // A batch has to have this much work to be worth another core's while. A node that's unpacked
 // counts as 1, and a side as `side_work`.
-const least_work = 2048
+const least_work = 3000
 const side_work = 2
-const max_batches = 32
+const max_batches = 16
 
 // Divides the region's runs into batches with about as many sides each, and joins what `work`
 // returns for them.
@@ -178,7 +178,7 @@ simd fn trace_districts(contents: Index, numbers: [u32], reading: Reading) -> Li
     fails BadFile {
   simd.enable_gathers()
   simd512.enable()
-  var tracer = Tracer.new()
+  var tracer = Tracer.new(8 * numbers.size)
   numbers.map(number => {
     rings = contents.courses_of(contents.entry(number)).map(course => {
       var points = tracer.ring(contents, contents.sides_of(course), reading.fetched, reading.cutoff)
@@ -202,7 +202,7 @@ simd fn trace_rings(
 ) -> List<Ring> fails BadFile {
   simd.enable_gathers()
   simd512.enable()
-  var tracer = Tracer.new()
+  var tracer = Tracer.new(0)
   List.filled_by(courses.size, i => Ring {
     points: tracer.ring(contents, runs[i], reading.fetched, reading.cutoff),
     is_hole: courses[i].is_hole,

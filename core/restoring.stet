@@ -189,8 +189,8 @@ simd fn fill_ring(contents: Index, course: Course, unpacked: Unpacked, edit ring
       line = unpacked.points[start..start + count + 1]
       fit = min(count, ring.size - at)
       if side.is_reversed {
-        copy_backward(edit ring[at..at + fit], line[count + 1 - fit..])
-        copy_backward(edit ring[..count - fit], line[1..count + 1 - fit])
+        shapes.copy_backward(edit ring[at..at + fit], line[count + 1 - fit..])
+        shapes.copy_backward(edit ring[..count - fit], line[1..count + 1 - fit])
       } else {
         ring[at..at + fit].copy_from(line[..fit])
         ring[..count - fit].copy_from(line[fit..count])
@@ -200,10 +200,4 @@ simd fn fill_ring(contents: Index, course: Course, unpacked: Unpacked, edit ring
     at += count
     if at >= course.size { at -= course.size }
   }
-}
-
-inline fn copy_backward(edit out: [Point], points: [Point]) {
-  require out.size == points.size
-
-  for i in 0..out.size { out[i] = points[points.size - 1 - i] }
 }

@@ -44,3 +44,9 @@ pub fn swept_area(path: [Point]) -> i128 {
 }
 
 pub inline fn swept_by(a: Point, b: Point) -> i128 { i128(Int(a.x) * b.y) - Int(b.x) * a.y }
+
+pub inline fn copy_backward(edit out: [Point], points: [Point]) {
+  require out.size == points.size
+
+  for i in 0..out.size { out[i] = points[points.size - 1 - i] }
+}
