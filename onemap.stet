@@ -70,20 +70,27 @@ pub fn open_bytes(take bytes: List<u8>) -> Atlas<InMemory> fails BadFile {
 }
 
 // Returns every district's name, in the order that they were packed.
-pub fn Atlas.names(self) -> List<Text> { @reader.index.districts.keys() }
+pub fn Atlas.names(self) -> List<Text> { @reader.index.names.keys() }
 
 // Returns the districts whose bounds overlap the window, which includes all that can be seen in it.
 pub fn Atlas.names_in(self, window: Bounds) -> List<Text> {
-  @reader.index.districts.filter_map((name, entry) => {
-    if (try entry.bounds).overlaps(window) { name } else { none }
-  })
+  var names = List<Text>()
+  for number, bounds in @reader.index.bounds {
+    if bounds.overlaps(window) { names.push(@reader.index.names.key_at(number)) }
+  }
+
+  names
 }
 
 // Returns the smallest rectangle around these districts at full detail, or none if they have no
 // rings. It reads nothing, so use it to work out a scale, and from that a tolerance.
 pub fn Atlas.bounds(self, names: [Text]) -> Bounds? fails BadRequest {
-  numbers = request.numbers_of(@reader.index, names)
-  shapes.around(numbers.filter_map(number => @reader.index.entry(number).bounds))
+  var all = index.nowhere
+  for number in request.numbers_of(@reader.index, names) {
+    all = all.joined(@reader.index.bounds[number])
+  }
+
+  if all == index.nowhere { none } else { all }
 }
 
 // Returns the outlines of these districts, in the order that they're named.

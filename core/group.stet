@@ -3,8 +3,8 @@
 import ./borders { Side }
 import ./index { Course, Index }
 
-// The courses are stretches of `sides`.
-pub data Edge { courses: List<Course> = [], sides: List<Side> = [] }
+// The rings' sides are end to end. Ring n has those from `starts[n]` up to `starts[n + 1]`.
+pub data Edge { sides: List<Side> = [], starts: List<Int> = [], holes: List<Bool> = [] }
 
 // A side, with its district on the left. `next` is the step that follows it in its ring, and `twin`
 // is a step that goes along the same border the other way, which makes it an inner border.
@@ -16,16 +16,13 @@ const no_step = u32.max_value()
 // the group on its left.
 pub simd fn outer_edge(contents: Index, numbers: [u32]) -> Edge {
   members = without_repeats(numbers)
-  var steps = List<Step>(), ring_count = 0, side_count = 0
-  for number in members {
-    ring_count += contents.courses_of(contents.entry(number)).size
-    side_count += contents.all_sides_of(contents.entry(number)).size
-  }
+  var steps = List<Step>(), side_count = 0
+  for number in members { side_count += contents.all_sides_of(number).size }
 
   // A ring that's alone can't be joined to any other, so it needs no steps.
   steps.reserve_exact(side_count)
   for number in members {
-    for course in contents.courses_of(contents.entry(number)) {
+    for course in contents.courses_of(number) {
       if not course.is_alone {
         add_steps(edit steps, contents.sides_of(course), course.is_backward)
       }
@@ -35,10 +32,12 @@ pub simd fn outer_edge(contents: Index, numbers: [u32]) -> Edge {
   pair_twins(edit steps)
 
   var edge = Edge {}, is_done = steps.map(step => step.twin != no_step), first = 0
-  edge.courses.reserve_exact(ring_count)
   edge.sides.reserve_exact(side_count)
+  edge.starts.reserve_exact(side_count + 1)
+  edge.holes.reserve_exact(side_count)
+  edge.starts.push(0)
   for number in members {
-    for course in contents.courses_of(contents.entry(number)) {
+    for course in contents.courses_of(number) {
       if course.is_alone {
         edge.add_loop(contents, course)
         continue
@@ -104,11 +103,13 @@ inline fn pair_twins(edit steps: [Step]) {
 
 // Turned so that its district is on its left, a loop runs clockwise if it's a hole with any area.
 inline fn Edge.add_loop(edit self, contents: Index, course: Course) {
-  side = turned(contents.sides[course.first_side], course.is_backward)
-  at = u32(@sides.size)
-  is_hole = course.is_hole and course.has_area
-  @courses.push(Course { first_side: at, end_side: at + 1, is_hole })
-  @sides.push(side)
+  @sides.push(turned(contents.sides[course.first_side], course.is_backward))
+  @end_ring(course.is_hole & course.has_area)
+}
+
+inline fn Edge.end_ring(edit self, is_hole: Bool) {
+  @starts.push(@sides.size)
+  @holes.push(is_hole)
 }
 
 inline fn Edge.add_ring(
@@ -118,7 +119,7 @@ inline fn Edge.add_ring(
   first: Int,
   edit is_done: [Bool],
 ) {
-  first_side = u32(@sides.size)
+  first_side = @sides.size
   var at = first
   while not is_done[at] {
     is_done[at] = true
@@ -130,6 +131,5 @@ inline fn Edge.add_ring(
     while steps[at].twin != no_step { at = steps[steps[at].twin].next }
   }
 
-  is_hole = contents.swept_area(@sides[first_side..]) < 0
-  @courses.push(Course { first_side, end_side: u32(@sides.size), is_hole })
+  @end_ring(contents.swept_area(@sides[first_side..]) < 0)
 }

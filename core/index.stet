@@ -99,8 +99,14 @@ pub data Course {
   is_alone: Bool = false,
 }
 
-// A district's rings are `courses[first_course..end_course]`.
-pub data Entry { first_course: u32, end_course: u32, bounds: Bounds? }
+// Where a district's rings and sides start in the index's lists of those.
+pub data Entry { course: u32, side: u32 }
+
+// The bounds of a district with no rings. They overlap nothing, and add nothing to other bounds.
+pub const nowhere = Bounds {
+  low: Point { x: i32.max_value(), y: i32.max_value() },
+  high: Point { x: i32.min_value(), y: i32.min_value() },
+}
 
 pub data Index {
   borders: List<Border>,
@@ -113,7 +119,12 @@ pub data Index {
   layer_ends: [Int; layer_count],
   layer_nodes: [Int; layer_count],
 
-  districts: Map<Text, Entry>,
+  // These go by the districts' numbers, which are also their positions in `names`. One more entry
+  // says where the last district ends.
+  names: Map<Text, u32>,
+  entries: List<Entry>,
+  bounds: List<Bounds>,
+
   courses: List<Course>,
   sides: List<Side>,
   repeats: List<List<Size>>,
@@ -147,10 +158,8 @@ inline fn Shelf.chunk_in(self, cell: Int, layer: Layer) -> Placed {
   Placed { chunk: Chunk { count, layer, gap_width, offset_width }, at: @layer_starts[layer] + at }
 }
 
-pub inline fn Index.entry(self, number: Int) -> read Entry { @districts.value_at(number) }
-
-pub inline fn Index.courses_of(self, entry: Entry) -> [Course] {
-  @courses[entry.first_course..entry.end_course]
+pub inline fn Index.courses_of(self, district: Int) -> [Course] {
+  @courses[@entries[district].course..@entries[district + 1].course]
 }
 
 pub inline fn Index.sides_of(self, course: Course) -> [Side] {
@@ -158,10 +167,8 @@ pub inline fn Index.sides_of(self, course: Course) -> [Side] {
 }
 
 // Returns the sides of all of the district's rings.
-pub inline fn Index.all_sides_of(self, entry: Entry) -> [Side] {
-  courses = @courses_of(entry)
-  if courses.is_empty() { return @sides[..0] }
-  @sides[courses[0].first_side..courses[courses.size - 1].end_side]
+pub inline fn Index.all_sides_of(self, district: Int) -> [Side] {
+  @sides[@entries[district].side..@entries[district + 1].side]
 }
 
 // How many points the ring has at full detail, not counting repeats.
@@ -175,7 +182,7 @@ pub inline fn Index.inner_points(self, border: Int) -> Int {
 
 // How many points the district has at full detail.
 pub fn Index.full_size(self, number: Int) -> Int {
-  @courses_of(@entry(number)).sum(course => {
+  @courses_of(number).sum(course => {
     course.size + Int(course.is_closed) + @repeats[course.repeats].size
   })
 }

@@ -202,7 +202,9 @@ inline fn read_code(bytes: [u8], edit at: Int) -> u64 {
 
 // `uses` says how many sides follow each border, up to 2.
 type Districts {
-  entries: Map<Text, Entry> = Map(),
+  names: Map<Text, u32> = Map(),
+  entries: List<Entry> = [Entry { course: 0, side: 0 }],
+  bounds: List<Bounds> = [],
   courses: List<Course> = [],
   sides: List<Side> = [],
   repeats: List<List<Size>> = [[]],
@@ -213,16 +215,18 @@ type Districts {
 fn read_districts(bytes: [u8], border_count: Int) -> Districts {
   var input = cursor.new(bytes), all = Districts { uses: List.filled(border_count, 0) }
   count = input.varint_size()
-  all.entries.reserve(min(count, bytes.size / 2))
+  all.names.reserve(min(count, bytes.size / 2))
   all.courses.reserve(min(border_count, bytes.size / 4))
   all.sides.reserve(min(2 * border_count, bytes.size))
   for number in 0..count {
     name = input.length_prefixed().utf8() else fail BadFile.damaged
     first_course = all.courses.size
     for _ in 0..input.varint_size() { all.read_course(edit input) }
-    bounds = if all.courses.size == first_course { none } else { read_bounds(edit input) }
-    entry = Entry { first_course: u32(first_course), end_course: u32(all.courses.size), bounds }
-    if all.entries.position_or_insert(name, entry) != number { fail BadFile.damaged }
+    all.bounds.push(
+      if all.courses.size == first_course { index.nowhere } else { read_bounds(edit input) }
+    )
+    all.entries.push(Entry { course: u32(all.courses.size), side: u32(all.sides.size) })
+    if all.names.position_or_insert(name, u32(number)) != number { fail BadFile.damaged }
   }
 
   if not input.is_at_end() or all.uses.has(0) { fail BadFile.damaged }
@@ -283,7 +287,9 @@ fn assemble(take heads: Heads, take districts: Districts, take loads: List<Load>
     areas: take heads.areas,
     layer_ends,
     layer_nodes,
-    districts: take districts.entries,
+    names: take districts.names,
+    entries: take districts.entries,
+    bounds: take districts.bounds,
     courses: [],
     sides: take districts.sides,
     repeats: take districts.repeats,

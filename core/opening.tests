@@ -57,7 +57,7 @@ test "the chunks fill the rest of the file, from the top layer down" {
 test "the districts' circuits are read back" {
   districts = enclave() + [district("Closed", [200, 0, 200, 0, 190, 9, 190, 0, 200, 0])]
   contents = read_index(index_bytes(onemap.pack(districts)))
-  entries = contents.districts
+  entries = contents.names
   expect entries.keys() == ["County", "City", "Closed"]
   circuits = entries.map((_, entry) => contents.courses_of(entry).map(course => borders.Circuit {
     sides: contents.sides_of(course).list(),

@@ -4,11 +4,11 @@ import parallel
 import cpu/simd
 import cpu/simd512
 
-import ./borders { Side }
+import ./borders
 import ./budget
 import ./cutoff { Cutoff }
-import ./group
-import ./index { BadFile, Course, Index, Region }
+import ./group { Edge }
+import ./index { BadFile, Index, Region }
 import ./reader { Fetched, Reader }
 import ./restoring
 import ./shapes { District, Ring }
@@ -46,15 +46,15 @@ pub fn numbers_of(contents: Index, names: [Text]) -> List<u32> fails BadRequest 
   // Names often come in the file's order, and comparing one is quicker than looking it up.
   var next = 0
   names.map(name => {
-    is_next = next < contents.districts.size and contents.districts.key_at(next) == name
+    is_next = next < contents.names.size and contents.names.key_at(next) == name
     number = if is_next {
-      next
+      u32(next)
     } else {
-      contents.districts.position(name) else fail BadRequest.unknown_district(name)
+      copy contents.names.get(name) else fail BadRequest.unknown_district(name)
     }
 
-    next = number + 1
-    u32(number)
+    next = Int(number) + 1
+    number
   })
 }
 
@@ -66,9 +66,8 @@ pub fn outlines<S: Source + Owned>(
 ) -> (List<District>, Detail) fails BadRequest | BadFile | S.Failure {
   contents = file.index
   region = Region {
-    runs: numbers.map(number => contents.all_sides_of(contents.entry(number))),
-    is_whole: numbers.size == contents.districts.size
-      and numbers.size.all_below(i => numbers[i] == i),
+    runs: numbers.map(number => contents.all_sides_of(number)),
+    is_whole: numbers.size == contents.names.size and numbers.size.all_below(i => numbers[i] == i),
   }
 
   full_size = if detail is :full | :budget(_) {
@@ -82,7 +81,9 @@ pub fn outlines<S: Source + Owned>(
   }
 
   reading = read_for(file, region, detail, full_size)
-  districts = in_batches(region, reading, (start, end) => {
+  var starts: List<Int> = [0]
+  for i, run in region.runs { starts.push(starts[i] + run.size) }
+  districts = in_batches(starts, reading, (start, end) => {
     trace_districts(contents, numbers[start..end], reading)
   })
 
@@ -101,15 +102,14 @@ pub fn outer_edge<S: Source + Owned>(
 ) -> (List<Ring>, Detail) fails BadRequest | BadFile | S.Failure {
   contents = file.index
   edge = group.outer_edge(contents, numbers)
-  region = Region {
-    runs: edge.courses.map(course => edge.sides[course.first_side..course.end_side]),
-  }
-
+  region = Region { runs: [edge.sides] }
   full_size = if detail is :budget(_) { contents.ring_size(edge.sides) } else { 0 }
   reading = read_for(file, region, detail, full_size)
-  rings = in_batches(region, reading, (start, end) => {
-    trace_rings(contents, edge.courses[start..end], region.runs[start..end], reading)
-  })
+  rings = in_batches(
+    edge.starts,
+    reading,
+    (start, end) => trace_rings(contents, edge, start, end, reading),
+  )
 
   (rings, reading.detail)
 }
@@ -147,26 +147,22 @@ const least_work = 3000
 const side_work = 2
 const max_batches = 16
 
-// Divides the region's runs into batches with about as many sides each, and joins what `work`
-// returns for them.
+// Divides some items into batches with about as many sides each, and joins what `work` returns for
+// them. Item n has the sides from `starts[n]` up to `starts[n + 1]`.
 inline fn in_batches<T: Owned>(
-  region: Region,
+  starts: [Int],
   reading: Reading,
   work: pure fn(Int, Int) -> List<T> fails BadFile,
 ) -> List<T> fails BadFile {
-  sides = region.runs.sum(run => run.size)
+  (items, sides) = (starts.size - 1, starts[starts.size - 1])
   count = min((side_work * sides + reading.fetched.nodes) / least_work, max_batches)
-  if count < 2 { return work(0, region.runs.size) }
+  if count < 2 { return work(0, items) }
 
-  var bounds: List<Int> = [0], done = 0
-  for i, run in region.runs {
-    if done * count >= sides * bounds.size { bounds.push(i) }
-    done += run.size
-  }
-
-  bounds.push(region.runs.size)
+  var bounds =
+    List.filled_by(count, k => starts.partition_point(start => start < sides * k / count))
+  bounds.push(items)
   var all = List<T>()
-  all.reserve_exact(region.runs.size)
+  all.reserve_exact(items)
   for batch in take parallel.filled_by(bounds.size - 1, k => work(bounds[k], bounds[k + 1])) {
     all.append(batch)
   }
@@ -180,7 +176,7 @@ simd fn trace_districts(contents: Index, numbers: [u32], reading: Reading) -> Li
   simd512.enable()
   var tracer = Tracer.new(8 * numbers.size)
   numbers.map(number => {
-    rings = contents.courses_of(contents.entry(number)).map(course => {
+    rings = contents.courses_of(number).map(course => {
       var points = tracer.ring(contents, contents.sides_of(course), reading.fetched, reading.cutoff)
       if reading.detail is :full {
         points =
@@ -190,21 +186,25 @@ simd fn trace_districts(contents: Index, numbers: [u32], reading: Reading) -> Li
       Ring { points, is_hole: course.is_hole }
     })
 
-    District { name: contents.districts.key_at(number), rings }
+    District { name: contents.names.key_at(number), rings }
   })
 }
 
 simd fn trace_rings(
   contents: Index,
-  courses: [Course],
-  runs: [[Side]],
+  edge: Edge,
+  start: Int,
+  end: Int,
   reading: Reading,
 ) -> List<Ring> fails BadFile {
   simd.enable_gathers()
   simd512.enable()
   var tracer = Tracer.new(0)
-  List.filled_by(courses.size, i => Ring {
-    points: tracer.ring(contents, runs[i], reading.fetched, reading.cutoff),
-    is_hole: courses[i].is_hole,
+  List.filled_by(end - start, i => {
+    sides = edge.sides[edge.starts[start + i]..edge.starts[start + i + 1]]
+    Ring {
+      points: tracer.ring(contents, sides, reading.fetched, reading.cutoff),
+      is_hole: edge.holes[start + i],
+    }
   })
 }

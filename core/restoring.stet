@@ -56,7 +56,7 @@ pub fn districts<S: Source + Owned>(
   if work.is_damaged { fail :damaged }
   var answer = take work.answer
   answer.parallel_each((i, edit district) => {
-    for k, course in contents.courses_of(contents.entry(numbers[i])) {
+    for k, course in contents.courses_of(numbers[i]) {
       edit points = district.rings[k].points
       points =
         borders.with_repeats(points.take(), course.is_closed, contents.repeats[course.repeats])
@@ -83,9 +83,9 @@ Work is Job {
 }
 
 fn without_points(contents: Index, number: Int) -> District {
-  courses = contents.courses_of(contents.entry(number))
+  courses = contents.courses_of(number)
   rings = courses.map(course => Ring { points: [], is_hole: course.is_hole })
-  District { name: contents.districts.key_at(number), rings }
+  District { name: contents.names.key_at(number), rings }
 }
 
 // Returns the region's borders in order, and where each border of the file would start if those
@@ -141,9 +141,8 @@ fn Work.pour(edit self) {
 
   unpacked = Unpacked { first, last, points: @lines, starts }
   @answer.parallel_each((i, edit district) => {
-    entry = contents.entry(numbers[i])
-    if not contents.all_sides_of(entry).any(side => unpacked.has(side)) { return }
-    for k, course in contents.courses_of(entry) {
+    if not contents.all_sides_of(numbers[i]).any(side => unpacked.has(side)) { return }
+    for k, course in contents.courses_of(numbers[i]) {
       fill_ring(contents, course, unpacked, edit district.rings[k].points)
     }
   })

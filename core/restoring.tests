@@ -18,7 +18,7 @@ Remote is Source {
 fn in_waves<S: Source + Owned>(take source: S, numbers: [u32], least_points: Size) -> List<District>
     fails BadFile | S.Failure {
   file = Reader.open(source)
-  runs = numbers.map(number => file.index.all_sides_of(file.index.entry(number)))
+  runs = numbers.map(number => file.index.all_sides_of(number))
   districts(file, numbers, Region { runs }, least_points)
 }
 

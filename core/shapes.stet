@@ -12,24 +12,14 @@ pub data District { name: Text, rings: List<Ring> }
 pub data Bounds { low: Point, high: Point }
 
 pub fn Bounds.overlaps(self, other: Bounds) -> Bool {
-  max(@low.x, other.low.x) <= min(@high.x, other.high.x)
-    and max(@low.y, other.low.y) <= min(@high.y, other.high.y)
+  (max(@low.x, other.low.x) <= min(@high.x, other.high.x))
+    & (max(@low.y, other.low.y) <= min(@high.y, other.high.y))
 }
 
-// Returns the smallest rectangle around the points, or none if there aren't any.
-pub fn bounds_of(points: [Point]) -> Bounds? {
-  var low = try points.first(), high = low
-  for point in points {
-    low = Point { x: min(low.x, point.x), y: min(low.y, point.y) }
-    high = Point { x: max(high.x, point.x), y: max(high.y, point.y) }
-  }
-
-  Bounds { low, high }
-}
-
-// Returns the smallest rectangle around all of these, or none if there aren't any.
-pub fn around(parts: [Bounds]) -> Bounds? {
-  bounds_of(parts.flat_map(part => [part.low, part.high]))
+// Returns the smallest rectangle around both.
+pub fn Bounds.joined(self, other: Bounds) -> Bounds {
+  low = Point { x: min(@low.x, other.low.x), y: min(@low.y, other.low.y) }
+  Bounds { low, high: Point { x: max(@high.x, other.high.x), y: max(@high.y, other.high.y) } }
 }
 
 // A number that identifies the point, and orders points by x and then by y.

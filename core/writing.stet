@@ -99,7 +99,12 @@ fn put_districts(edit out: List<u8>, districts: [District], rings: [Outline], ne
     cursor.put_length_prefixed(edit out, districts[number].name)
     put(edit out, circuits.size)
     for circuit in circuits { put_circuit(edit out, circuit) }
-    if shapes.around(rest[..circuits.size].filter_map(ring => ring.bounds)) is some(bounds) {
+    if not circuits.is_empty() {
+      var bounds = index.nowhere
+      for part in rest[..circuits.size].filter_map(ring => ring.bounds) {
+        bounds = bounds.joined(part)
+      }
+
       put_point(edit out, bounds.low, zero)
       put_point(edit out, bounds.high, bounds.low)
     }
