@@ -26,7 +26,7 @@ import hint
 
 import ./borders { Side }
 import ./shapes { Bounds, Point }
-import ./tree { Chunk, Layer, OffsetWidth, layer_count }
+import ./tree { Chunk, Layer, layer_count }
 
 pub const magic = "ONEMAP"
 pub const version = 1
@@ -74,8 +74,13 @@ pub data Shelf {
   inner_points: List<u32>,
 }
 
-// A chunk in half the room. If it doesn't fit, `count` is 0, and `at` is its position in `large`.
-pub data Cell { at: u32, count: u16, gap_width: u8, offset_width: OffsetWidth }
+// A chunk in half the room. If it doesn't fit, `shape` is 0, and `at` is its position in `large`.
+pub data Cell { at: u32, shape: u32 }
+
+// The count has to fit in 16 bits, and each width in 6.
+pub inline fn shape_of(count: u32, gap_width: u32, offset_width: u32) -> u32 {
+  (count <<% 16) | (gap_width <<% 8) | offset_width
+}
 
 // A ring, as a stretch of a list of sides. The rest is as in `Circuit`, apart from these:
 pub data Course {
@@ -149,12 +154,13 @@ pub inline fn Index.first_chunk(self, border: Int, layer: Layer) -> Placed {
 }
 
 inline fn Shelf.chunk_in(self, cell: Int, layer: Layer) -> Placed {
-  Cell { at, count, gap_width, offset_width } = @cells[cell]
-  if count == 0 {
+  Cell { at, shape } = @cells[cell]
+  if shape == 0 {
     hint.cold_path()
     return Placed { ..@large[at], at: @layer_starts[layer] + @large[at].at }
   }
 
+  (count, gap_width, offset_width) = (shape >> 16, u8((shape >> 8) & 63), u8(shape & 63))
   Placed { chunk: Chunk { count, layer, gap_width, offset_width }, at: @layer_starts[layer] + at }
 }
 

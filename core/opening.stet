@@ -6,12 +6,11 @@ import masks
 import parallel
 
 import ./borders { Side }
-import ./index {
-  BadFile, Border, Cell, Course, Entry, Index, Placed, Shelf, header_size, shelf_size, zero,
-}
+import ./index { BadFile, Border, Course, Entry, Index, Shelf, header_size, shelf_size, zero }
 import ./outlines { max_points }
 import ./shapes { Bounds, Point }
-import ./tree { Chunk, OffsetWidth, layer_count }
+import ./shelving { Load }
+import ./tree { layer_count }
 
 // Returns the size of the index that follows.
 pub fn read_header(header: [u8]) -> Size fails BadFile {
@@ -31,12 +30,12 @@ pub fn read_index(bytes: [u8]) -> Index fails BadFile {
     (districts, loads) = if count > 1 {
       parallel.both_complete(
         () => read_districts(bytes[heads.end..], heads.borders.size),
-        () => parallel.filled_by(count, number => read_shelf(bytes, heads, number)),
+        () => parallel.filled_by(count, number => heads.shelf(bytes, number)),
       )
     } else {
       (
         read_districts(bytes[heads.end..], heads.borders.size),
-        List.filled_by(count, number => read_shelf(bytes, heads, number)),
+        List.filled_by(count, number => heads.shelf(bytes, number)),
       )
     }
 
@@ -52,6 +51,14 @@ type Heads {
   areas: List<i128> = [],
   lists_at: List<Int> = [],
   end: Int = 0,
+}
+
+fn Heads.shelf(self, bytes: [u8], number: Int) -> Load {
+  shelving.read(
+    bytes,
+    @borders.chunk_up_to(number, shelf_size),
+    @lists_at.chunk_up_to(number, shelf_size),
+  )
 }
 
 // The varints that come before a border's list of chunks.
@@ -143,61 +150,6 @@ inline fn moved(origin: Point, dx: u64, dy: u64) -> Point {
   x = i32.of(origin.x + leb128.from_zigzag(dx)) else fail BadFile.damaged
   y = i32.of(origin.y + leb128.from_zigzag(dy)) else fail BadFile.damaged
   Point { x, y }
-}
-
-// A shelf, and what it adds to each layer.
-type Load { shelf: Shelf, sizes: [Int; layer_count], nodes: [Int; layer_count] }
-
-simd fn read_shelf(bytes: [u8], heads: Heads, number: Int) -> Load {
-  borders = heads.borders.chunk_up_to(number, shelf_size)
-  lists_at = heads.lists_at.chunk_up_to(number, shelf_size)
-  var rows = 0
-  for border in borders { rows = max(rows, border.layers.count_ones()) }
-
-  // Rows that were a power of two apart would compete for the same lines of the cache.
-  stride = borders.size + borders.size / 128
-  var cells = List.filled(rows * stride, Cell { at: 0, count: 0, gap_width: 0, offset_width: 0 })
-  var large = List<Placed>(), inner_points = List.filled(borders.size, u32(0))
-  var sizes = [0; layer_count], nodes = [0; layer_count]
-  for i, border in borders {
-    var at = lists_at[i], layers = border.layers, end = 0, cell = i
-    while layers != 0 {
-      layer = u8(layers.bit_width() - 1)
-      layers ^= u64(1) << layer
-      code = read_code(bytes, edit at)
-      count = Int(code >> 6) + 1
-      end += count
-      if end > max_points { fail BadFile.damaged }
-      offset_width = OffsetWidth.of(u8(code & 63)) else fail BadFile.damaged
-      gap_width = u8(end.bit_width())
-      chunk = Chunk { count: u32(count), layer, gap_width, offset_width }
-      if u16.of(count) is some(few) and u32.of(sizes[layer]) is some(near) {
-        cells[cell] = Cell { at: near, count: few, gap_width, offset_width }
-      } else {
-        cells[cell].at = u32(large.size)
-        large.push(Placed { chunk, at: sizes[layer] })
-      }
-
-      sizes[layer] += chunk.byte_size()
-      nodes[layer] += count
-      cell += stride
-    }
-
-    inner_points[i] = u32(end)
-  }
-
-  Load { shelf: Shelf { cells, stride, large, inner_points }, sizes, nodes }
-}
-
-// Reads a varint. Most of a list's have one or two bytes, in no order that a branch could learn.
-inline fn read_code(bytes: [u8], edit at: Int) -> u64 {
-  if bytes.le16(at) is some(pair) and pair & 0x8080 != 0x8080 {
-    more = u64(pair >> 7) & 1
-    at += 1 + Int(more)
-    return u64(pair & 0x7f) | (u64((pair >> 8) << 7) & (0 -% more))
-  }
-
-  leb128.read(bytes, edit at) else fail BadFile.damaged
 }
 
 // `uses` says how many sides follow each border, up to 2.

@@ -41,7 +41,7 @@ test "the chunks fill the rest of the file, from the top layer down" {
   bytes = index_bytes(file)
   var at = 0, layer = tree.top_layer
   contents = read_index(bytes)
-  var chunks = List<Placed>()
+  var chunks = List<index.Placed>()
   for border in 0..contents.borders.size {
     contents.each_chunk(border, 0, placed => chunks.push(placed))
   }

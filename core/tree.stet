@@ -36,7 +36,8 @@ const rank_widths: [u8; layer_count] = arrays.filled_by(layer => {
 
 pub inline fn Chunk.byte_size(self) -> Int { (Int(@count) * @node_width() + 7) >> 3 }
 inline fn Chunk.node_width(self) -> Int { @rank_width() + @gap_width + 2 * Int(@offset_width) }
-fn Chunk.rank_width(self) -> Int { rank_widths[@layer] }
+fn Chunk.rank_width(self) -> Int { rank_width_in(@layer) }
+pub fn rank_width_in(layer: Layer) -> u8 { rank_widths[layer] }
 
 // Returns the rank of the chunk's nth node. `bytes` begins with this chunk.
 pub inline fn Chunk.rank_of(self, bytes: [u8], n: Int) -> Int {

@@ -1,0 +1,142 @@
+// Reads the index's lists of chunks into shelves.
+
+import leb128
+import cpu/simd
+
+import ./index { BadFile, Border, Cell, Placed, Shelf }
+import ./outlines { max_points }
+import ./tree { Chunk, OffsetWidth, layer_count }
+
+// A shelf, and how many bytes and nodes it adds to each layer.
+pub data Load {
+  shelf: Shelf,
+  sizes: [Int; layer_count] = [0; layer_count],
+  nodes: [Int; layer_count] = [0; layer_count],
+}
+
+// `lists_at` says where each of these borders' lists is in the bytes.
+pub simd fn read(bytes: [u8], borders: [Border], lists_at: [Int]) -> Load fails BadFile {
+  simd.enable_gathers()
+  var load = empty_load(borders), done = 0
+  while done + lanes <= borders.size and lists_at[done] + reach + 4 <= bytes.size {
+    if not load.add_row(bytes, borders[done..done + lanes], lists_at[done..done + lanes], done) {
+      (load, done) = (empty_load(borders), 0)
+      break
+    }
+
+    done += lanes
+  }
+
+  for i in done..borders.size { load.add_one(bytes, borders[i], lists_at[i], i) }
+  load
+}
+
+fn empty_load(borders: [Border]) -> Load {
+  var rows = 0
+  for border in borders { rows = max(rows, border.layers.count_ones()) }
+
+  // Rows that were a power of two apart would compete for the same lines of the cache.
+  stride = borders.size + borders.size / 128
+  cells = List.filled((rows + 1) * stride, Cell { at: 0, shape: 0 })
+  Load { shelf: Shelf { cells, stride, large: [], inner_points: List.filled(borders.size, 0) } }
+}
+
+// Reads the list of the shelf's border with this number.
+fn Load.add_one(edit self, bytes: [u8], border: Border, list_at: Int, number: Int) fails BadFile {
+  var at = list_at, layers = border.layers, end = 0, cell = number
+  while layers != 0 {
+    layer = u8(layers.bit_width() - 1)
+    layers ^= u64(1) << layer
+    code = leb128.read(bytes, edit at) else fail :damaged
+    count = Int(code >> 6) + 1
+    end += count
+    if end > max_points { fail :damaged }
+    offset_width = OffsetWidth.of(u8(code & 63)) else fail :damaged
+    gap_width = u8(end.bit_width())
+    chunk = Chunk { count: u32(count), layer, gap_width, offset_width }
+    if u16.of(count) is some(few) and u32.of(@sizes[layer]) is some(near) {
+      @shelf.cells[cell] = Cell { at: near, shape: index.shape_of(few, gap_width, offset_width) }
+    } else {
+      @shelf.cells[cell] = Cell { at: u32(@shelf.large.size), shape: 0 }
+      @shelf.large.push(Placed { chunk, at: @sizes[layer] })
+    }
+
+    @sizes[layer] += chunk.byte_size()
+    @nodes[layer] += count
+    cell += @shelf.stride
+  }
+
+  @shelf.inner_points[number] = u32(end)
+}
+
+const lanes = 16
+type Row = [u32; lanes]
+
+// Sixteen borders' lists, with the heads between them, usually lie within this many bytes.
+const reach = 2048
+
+// Does what `add_one` does for sixteen borders, each in a lane of a vector, a layer at a time. If
+// any has a number that's unusually large, it returns false, and what it has added has to be
+// undone.
+inline fn Load.add_row(
+  edit self,
+  bytes: [u8],
+  borders: [Border],
+  lists_at: [Int],
+  first: Int,
+) -> Bool {
+  require borders.size == lanes, lists_at.size == lanes
+
+  window = bytes[lists_at[0]..lists_at[0] + reach + 4]
+  if lists_at[lanes - 1] - lists_at[0] + 3 * layer_count >= reach { return false }
+
+  var at: Row = [0; lanes], cell: Row = [0; lanes], ends: Row = [0; lanes]
+  var low: Row = [0; lanes], high: Row = [0; lanes], layers = u64(0), flaws: Row = [0; lanes]
+  for k in 0..lanes {
+    (at[k], cell[k]) = (u32(lists_at[k] - lists_at[0]), u32(first + k))
+    (low[k], high[k]) = (u32.wrap(borders[k].layers), u32(borders[k].layers >> 32))
+    layers |= borders[k].layers
+  }
+
+  stride = u32(@shelf.stride)
+  edit cells = @shelf.cells[..]
+  while layers != 0 {
+    layer = u8(layers.bit_width() - 1)
+    layers ^= u64(1) << layer
+    rank_width = u32(tree.rank_width_in(layer))
+
+    // Lanes can't overflow, since a varint here has three bytes at most, and a shelf has 1,024.
+    var counts: Row = [0; lanes], sizes: Row = [0; lanes], shapes: Row = [0; lanes], places = cell
+    for k in 0..lanes {
+      has_chunk = 0 -% (((if layer < 32 { low[k] } else { high[k] }) >> (layer % 32)) & 1)
+      word = window.load_le32(Int(at[k] % reach)) & has_chunk
+      stops = ~word & 0x80_8080
+      own = word & (stops ^ (stops -% 1))
+      code = (own & 0x7f) | ((own >> 1) & 0x3f80) | ((own >> 2) & 0x1f_c000)
+      at[k] +%= (1 +% ((own >> 7) & 1) +% ((own >> 15) & 1)) & has_chunk
+      flaws[k] |= u32(stops == 0) | u32(code & 63 > 32)
+
+      counts[k] = ((code >> 6) +% 1) & has_chunk
+      ends[k] +%= counts[k]
+      gap_width = (F32(i32.wrap(ends[k] | 1)).bits() >> 23) -% 126
+      sizes[k] = (counts[k] *% (rank_width +% gap_width +% 2 *% (code & 63)) +% 7) >> 3
+      shapes[k] = index.shape_of(counts[k], gap_width, code & 63)
+      cell[k] +%= stride & has_chunk
+    }
+
+    // A border with no chunk here writes to its next cell, which is either replaced or never read.
+    var size = u32(@sizes[layer])
+    for k in 0..lanes {
+      cells[places[k]] = Cell { at: size, shape: shapes[k] }
+      size +%= sizes[k]
+    }
+
+    var nodes = u32(0)
+    for k in 0..lanes { nodes +%= counts[k] }
+    @sizes[layer] = size
+    @nodes[layer] += nodes
+  }
+
+  @shelf.inner_points[first..first + lanes].copy_from(ends)
+  flaws == [0; lanes]
+}
