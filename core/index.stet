@@ -186,11 +186,17 @@ pub inline fn Index.inner_points(self, border: Int) -> Int {
   @shelves[border / shelf_size].inner_points[border % shelf_size]
 }
 
-// How many points the district has at full detail.
-pub fn Index.full_size(self, number: Int) -> Int {
-  @courses_of(number).sum(course => {
-    course.size + Int(course.is_closed) + @repeats[course.repeats].size
-  })
+// Returns how many points the districts have at full detail, but stops once it's past `enough`.
+pub fn Index.full_size(self, districts: [u32], enough: Int) -> Int {
+  var total = 0
+  for district in districts {
+    if total > enough { break }
+    for course in @courses_of(district) {
+      total += course.size + Int(course.is_closed) + @repeats[course.repeats].size
+    }
+  }
+
+  total
 }
 
 // Twice the ring's area at full detail, which is negative if it runs clockwise.

@@ -70,17 +70,18 @@ pub fn outlines<S: Source + Owned>(
     is_whole: numbers.size == contents.names.size and numbers.size.all_below(i => numbers[i] == i),
   }
 
-  full_size = if detail is :full | :budget(_) {
-    numbers.sum(number => contents.full_size(number))
+  settled = if detail is :budget(limit) and contents.full_size(numbers, limit) <= limit {
+    Detail.full
   } else {
-    0
+    detail
   }
 
-  if is_full(detail, full_size) and full_size >= max(restoring.least_wave, contents.borders.size) {
+  large = max(restoring.least_wave, contents.borders.size)
+  if settled is :full and contents.full_size(numbers, large) > large {
     return (restoring.districts(file, numbers, region), :full)
   }
 
-  reading = read_for(file, region, detail, full_size)
+  reading = read_for(file, region, settled)
   var starts: List<Int> = [0]
   for i, run in region.runs { starts.push(starts[i] + run.size) }
   districts = in_batches(starts, reading, (start, end) => {
@@ -88,10 +89,6 @@ pub fn outlines<S: Source + Owned>(
   })
 
   (districts, reading.detail)
-}
-
-fn is_full(detail: Detail, full_size: Int) -> Bool {
-  detail is :full or (detail is :budget(limit) and limit >= full_size)
 }
 
 // Returns the rings around the districts with these numbers, and the detail that they reached.
@@ -103,8 +100,8 @@ pub fn outer_edge<S: Source + Owned>(
   contents = file.index
   edge = group.outer_edge(contents, numbers)
   region = Region { runs: [edge.sides] }
-  full_size = if detail is :budget(_) { contents.ring_size(edge.sides) } else { 0 }
-  reading = read_for(file, region, detail, full_size)
+  is_covered = detail is :budget(limit) and contents.ring_size(edge.sides) <= limit
+  reading = read_for(file, region, if is_covered { :full } else { detail })
   rings = in_batches(
     edge.starts,
     reading,
@@ -117,18 +114,13 @@ pub fn outer_edge<S: Source + Owned>(
 // `detail` is the one that was asked for, unless that was a budget.
 type Reading { fetched: Fetched, cutoff: Cutoff, detail: Detail }
 
-// `full_size` is how many points the answer has at full detail. Only a budget needs it.
-fn read_for<S: Source + Owned>(
-  file: Reader<S>,
-  region: Region,
-  detail: Detail,
-  full_size: Int,
-) -> Reading fails BadRequest | BadFile | S.Failure {
+// A budget has to be one that doesn't cover every point.
+fn read_for<S: Source + Owned>(file: Reader<S>, region: Region, detail: Detail) -> Reading
+    fails BadRequest | BadFile | S.Failure {
   (cutoff, given) = match detail {
     :full => (Cutoff.after_all(), detail)
     :tolerance(tolerance) => (Cutoff.at_tolerance(tolerance), detail)
     :reached(earlier) => (earlier, detail)
-    :budget(limit) if limit >= full_size => (Cutoff.after_all(), Detail.full)
     :budget(limit) => {
       // This cutoff depends on the ranks in the lowest layer, so the reading has to come first.
       plan = budget.plan(file.index, region, limit)
@@ -141,9 +133,9 @@ fn read_for<S: Source + Owned>(
   Reading { fetched: file.fetch(region, cutoff.lowest_layer()), cutoff, detail: given }
 }
 
-// A batch has to have this much work to be worth another core's while. A node that's unpacked
+// A batch has to have this much work to be worth waking another core. A node that's unpacked
 // counts as 1, and a side as `side_work`.
-const least_work = 3000
+const least_work = 12_000
 const side_work = 2
 const max_batches = 16
 
