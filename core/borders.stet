@@ -87,7 +87,9 @@ pub data Survey { stops: List<List<u32>>, has_miss: Bool }
 // `pieces` is what `strips.divide` gives.
 pub fn survey(rings: [Outline], pieces: [Piece]) -> Survey {
   bins = pieces.chunks_by(piece => piece.bin)
-  cuts = strips.batches(bins.size, bin => bins[bin].sum(piece => Int(piece.count)))
+
+  // Each batch has to make tables of its own, so there are few.
+  cuts = strips.batches(bins.size, 16, bin => bins[bin].sum(piece => Int(piece.count)))
   found = parallel.filled_by(cuts.size - 1, k => {
     var finder = Finder.new(), checker = Checker.new(), visits = List<Visit>(), has_miss = false
     for bin in bins[cuts[k]..cuts[k + 1]] {

@@ -12,10 +12,14 @@ pub type Search { xs: List<F64> = [], ys: List<F64> = [], scores: List<Row> = []
 
 pub fn Search.new() -> Search { Search {} }
 
+pub inline fn Search.make_room(edit self, points: Size) {
+  @xs.grow_to(points + lanes, 0.0)
+  @ys.grow_to(points + lanes, 0.0)
+  @scores.grow_to(points / lanes + 1, [0.0; lanes])
+}
+
 pub inline fn Search.load(edit self, border: [Point]) {
-  @xs.grow_to(border.size + lanes, 0.0)
-  @ys.grow_to(border.size + lanes, 0.0)
-  @scores.grow_to(border.size / lanes + 1, [0.0; lanes])
+  @make_room(border.size)
   edit xs = @xs[..border.size]
   edit ys = @ys[..border.size]
   for i, point in border { (xs[i], ys[i]) = (F64(point.x), F64(point.y)) }

@@ -109,6 +109,7 @@ inline fn Finder.match_piece(edit self, start: Int, end: Int, bits: Int, edit ch
   edit first = @first[..]
   var at = start, new_from = start
   while at < end {
+    if hashes.get(at + 8) is some(coming) { slots.prefetch(Int(coming >> (32 - bits))) }
     var slot = Int(hashes[at] >> (32 - bits))
     while slots[slot] != 0 and trail[slots[slot]] != trail[at] {
       slot = (slot + 1) & (slots.size - 1)

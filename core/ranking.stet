@@ -65,7 +65,14 @@ pub type Ranker {
   bends: List<Bend> = [],
 }
 
-pub fn Ranker.new() -> Ranker { Ranker {} }
+// It makes room for a border of `longest` points, so that its lists needn't grow.
+pub fn Ranker.new(longest: Size = 0) -> Ranker {
+  var ranker = Ranker {}
+  ranker.search.make_room(longest)
+  ranker.make_room(longest)
+  ranker.bends.reserve_exact(longest)
+  ranker
+}
 
 // Returns the inner points of the border that was ranked last, from the highest rank to the lowest,
 // with every parent before its children.

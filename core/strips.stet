@@ -26,7 +26,7 @@ pub fn divide(
   width = F64(across) * rings.sum(ring => ring.travel) / F64(max(points, 1))
   shift = min((width.to_int() else panic("an edge is less than 2^32 wide")).bit_width(), 31)
   bins = 1 << (points / per_bin).bit_width()
-  cuts = batches(rings.size, ring => rings[ring].points().size)
+  cuts = batches(rings.size, 64, ring => rings[ring].points().size)
   found = parallel.filled_by(cuts.size - 1, k => {
     var pieces = List<Piece>()
     for ring in cuts[k]..cuts[k + 1] {
@@ -53,14 +53,14 @@ pub fn divide(
   sorted
 }
 
-// A batch has enough points to be worth a core's while, and there are enough to share out evenly.
+// A batch has enough points to be worth a core's while.
 const least_batch = 4096
-const max_batches = 128
 
-// Returns the bounds of batches of the numbers below `count`, with about as many points in each.
-pub fn batches(count: Int, points_in: fn(Int) -> Int) -> List<Int> {
+// Returns the bounds of up to about `most` batches of the numbers below `count`, with about as many
+// points in each.
+pub fn batches(count: Int, most: Int, points_in: fn(Int) -> Int) -> List<Int> {
   sizes = List.filled_by(count, points_in)
-  least = max(least_batch, sizes.sum() / max_batches)
+  least = max(least_batch, sizes.sum() / most)
   var cuts = List<Int>(), filled = least
   for number, size in sizes {
     if filled >= least {

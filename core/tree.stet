@@ -57,7 +57,15 @@ pub type Packer {
   codes: List<(u32, u32)> = [],
 }
 
-pub fn Packer.new() -> Packer { Packer {} }
+// It reserves room for a border of `longest` points, and for `total` nodes of a usual size.
+pub fn Packer.new(longest: Size = 0, total: Size = 0) -> Packer {
+  var packer = Packer {}
+  packer.gap_after.reserve_exact(longest)
+  packer.codes.reserve_exact(longest)
+  packer.bytes.reserve_exact(6 * total + 8)
+  packer
+}
+
 pub fn Packer.bytes(self) -> [u8] { @bytes[..@size] }
 
 pub simd fn Packer.add(edit self, border: [Point], bends: [Bend]) {

@@ -15,7 +15,7 @@ import ./tree { Chunk, Packer, layer_count }
 // `network` is what the districts' rings were cut into.
 pub fn write_file(districts: [District], rings: [Outline], network: Network) -> List<u8> {
   pins = ranking.pins_needed(network)
-  cuts = strips.batches(pins.size, border => network.borders[border].edges)
+  cuts = strips.batches(pins.size, 48, border => network.borders[border].edges)
   batches =
     parallel.filled_by(cuts.size - 1, k => pack_batch(rings, network, pins, cuts[k], cuts[k + 1]))
 
@@ -54,7 +54,13 @@ fn Batch.layer(self, layer: Int) -> [u8] { @chunks[@layer_starts[layer]..@layer_
 
 // Ranks and packs the borders from `first` up to `end`.
 fn pack_batch(rings: [Outline], network: Network, pins: [Size], first: Int, end: Int) -> Batch {
-  var ranker = Ranker.new(), packer = Packer.new(), heads = List<u8>(), points = List<Point>()
+  longest = network.borders[first..end].max_by(border => border.edges)?.edges else 0
+  total = network.borders[first..end].sum(border => Int(border.edges))
+  var ranker = Ranker.new(Int(longest) + 1)
+  var packer = Packer.new(Int(longest) + 1, total)
+  var heads = List<u8>()
+  var points = List<Point>()
+  points.reserve_exact(Int(longest) + 1)
   for number in first..end {
     points.clear()
     network.borders[number].append_to(edit points, rings)
