@@ -105,13 +105,14 @@ simd fn candidates_in(contents: Index, runs: [[Side]], fetched: Fetched) -> List
 }
 
 // Returns the candidate that would have this position, if they were in the order of cutoff.stet.
-// It finds its rank a byte at a time, so only the candidates with that rank have to be sorted.
+// It narrows them down by a byte of their ranks at a time, so that few have to be sorted.
 fn select(take candidates: List<Candidate>, position: Size) -> Candidate {
   require position < candidates.size
 
   var tied = take candidates, ahead: Int = position
   width = tied[0].rank.bit_width()
   for done in 0..width by 8 {
+    if tied.size <= 16 { break }
     shift = max(width - done - 8, 0)
     var counts = [0; 256], digit = 255
     for candidate in tied { counts[(candidate.rank >> shift) & 255] += 1 }
@@ -123,6 +124,6 @@ fn select(take candidates: List<Candidate>, position: Size) -> Candidate {
     tied.retain(candidate => (candidate.rank >> shift) & 255 == digit)
   }
 
-  tied.sort_by(candidate => (candidate.border, candidate.node))
+  tied.sort_by(candidate => (-candidate.rank, candidate.border, candidate.node))
   tied[ahead]
 }

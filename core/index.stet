@@ -204,5 +204,5 @@ pub fn Index.swept_area(self, sides: [Side]) -> i128 {
   sides.sum(side => if side.is_reversed { -@areas[side.border] } else { @areas[side.border] })
 }
 
-// The sides that a request draws, in any number of runs. It's whole if they're all the file's.
+// The sides that a request draws, in any number of runs. It's whole if it has all the file's.
 pub data Region { runs: List<[Side]>, is_whole: Bool = false }

@@ -67,7 +67,7 @@ pub fn outlines<S: Source + Owned>(
   contents = file.index
   region = Region {
     runs: numbers.map(number => contents.all_sides_of(number)),
-    is_whole: numbers.size == contents.names.size and numbers.size.all_below(i => numbers[i] == i),
+    is_whole: has_all(numbers, contents.names.size),
   }
 
   settled = if detail is :budget(limit) and contents.full_size(numbers, limit) <= limit {
@@ -89,6 +89,14 @@ pub fn outlines<S: Source + Owned>(
   })
 
   (districts, reading.detail)
+}
+
+// Whether every number below `count` is among these.
+fn has_all(numbers: [u32], count: Size) -> Bool {
+  if numbers.size < count { return false }
+  var is_there = List.filled(count, false)
+  for number in numbers { is_there[number] = true }
+  not is_there.has(false)
 }
 
 // Returns the rings around the districts with these numbers, and the detail that they reached.

@@ -17,7 +17,8 @@ fn expect_same(districts: [District], seed: Int) {
   (atlas, network) = (onemap.open_bytes(file), plain_pack.network_of(districts))
   everything = List.filled_by(districts.size, i => i)
   var rng = random.new(seed)
-  for chosen in [everything, everything.map(_ => rng.below(districts.size))] {
+  picks = everything.map(_ => rng.below(districts.size))
+  for chosen in [everything, everything.reversed() + picks, picks] {
     names = chosen.map(number => districts[number].name)
     least = points_of(atlas.outlines(names, :tolerance(1 << 40)).districts).size
     most = points_of(atlas.outlines(names, :full).districts).size
