@@ -22,8 +22,6 @@
 // borders' order within a layer. So a coarse drawing of the whole map only needs the file's start,
 // and borders that were numbered together are read together.
 
-import hint
-
 import ./borders { Side }
 import ./shapes { Bounds, Point }
 import ./tree { Chunk, Layer, layer_count }
@@ -156,7 +154,6 @@ pub inline fn Index.first_chunk(self, border: Int, layer: Layer) -> Placed {
 inline fn Shelf.chunk_in(self, cell: Int, layer: Layer) -> Placed {
   Cell { at, shape } = @cells[cell]
   if shape == 0 {
-    hint.cold_path()
     return Placed { ..@large[at], at: @layer_starts[layer] + @large[at].at }
   }
 

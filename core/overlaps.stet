@@ -1,8 +1,6 @@
 // Says quickly whether any edges in a strip have a missing point. If some do, seams.stet can then
 // take its time to say which.
 
-import hint
-
 import ./seams { Course }
 import ./shapes { Point }
 
@@ -74,7 +72,6 @@ inline fn mark_lines(starts: [Point], ends: [Point], edit marks: [F64]) {
 
 // A long edge may be on a line that has short ones too, so it goes by the line's shortest step.
 fn long_mark(start: Point, end: Point) -> u64 {
-  hint.no_inline()
   course = Course.of(start, end)
   mark = mark_of(F64(start.x), F64(start.y), F64(course.dx), F64(course.dy))
   if mark < too_long { mark.bits() } else { u64(course.fingerprint()) }

@@ -2,7 +2,6 @@
 // is the point that's farthest from the straight line between the border's ends. It splits the
 // border in two, and each half gets a subtree in the same way.
 
-import hint
 import cpu/simd512
 import sorted/numbers
 
@@ -161,7 +160,6 @@ inline fn split_any(edit search: Search, stretch: Pending) -> Split {
   (widest, square) = search.farthest(start, end, 1)
   if stretch.depth < max_free_depth { return split_at(stretch, (widest, square)) }
 
-  hint.cold_path()
   split_at(stretch, (search.farthest(start, end, (Int(end) - start + 1).ceil_div(4)).0, square))
 }
 

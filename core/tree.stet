@@ -11,8 +11,6 @@
 //
 // Fields are packed lowest bit first, and a chunk is padded to a whole byte.
 
-import arrays
-import hint
 import cursor/low_bits
 
 import ./ranking { Bend, Rank }
@@ -30,9 +28,13 @@ pub data Chunk { count: u32, layer: Layer, gap_width: u8, offset_width: OffsetWi
 pub fn layer_of(rank: Rank) -> Layer { u8(rank.bit_width()) }
 pub fn lowest_rank(layer: Layer) -> Rank { (1 << layer) >> 1 }
 
-const rank_widths: [u8; layer_count] = arrays.filled_by(layer => {
-  if 0 < layer < top_layer { u8(layer - 1) } else { 0 }
-})
+const rank_widths = make_rank_widths()
+
+fn make_rank_widths() -> [u8; layer_count] {
+  var widths = [u8(0); layer_count]
+  for layer in 1..top_layer { widths[layer] = u8(layer - 1) }
+  widths
+}
 
 pub inline fn Chunk.byte_size(self) -> Int { (Int(@count) * @node_width() + 7) >> 3 }
 inline fn Chunk.node_width(self) -> Int { @rank_width() + @gap_width + 2 * Int(@offset_width) }
@@ -203,7 +205,6 @@ pub inline fn Line.unpack(edit self, chunk: Chunk, bytes: [u8], count: Size) {
   }
 
   while n < count {
-    hint.cold_path()
     bit = n * node_width + rank_width
     links[n] = field(bytes, bit, gap_width)
     dx = field(bytes, bit + gap_width, offset_width)
