@@ -1,7 +1,7 @@
 // Finds a group's outer edge from the index alone, so that its inner borders are never read.
 
 import ./borders { Side }
-import ./index { Course, Index }
+import ./index { Route, Index }
 
 // The rings' sides are end to end. Ring n has those from `starts[n]` up to `starts[n + 1]`.
 pub data Edge { sides: List<Side> = [], starts: List<Int> = [], holes: List<Bool> = [] }
@@ -22,9 +22,9 @@ pub simd fn outer_edge(contents: Index, numbers: [u32]) -> Edge {
   // A ring that's alone can't be joined to any other, so it needs no steps.
   steps.reserve_exact(side_count)
   for number in members {
-    for course in contents.courses_of(number) {
-      if not course.is_alone {
-        add_steps(edit steps, contents.sides_of(course), course.is_backward)
+    for route in contents.routes_of(number) {
+      if not route.is_alone {
+        add_steps(edit steps, contents.sides_of(route), route.is_backward)
       }
     }
   }
@@ -37,13 +37,13 @@ pub simd fn outer_edge(contents: Index, numbers: [u32]) -> Edge {
   edge.holes.reserve_exact(side_count)
   edge.starts.push(0)
   for number in members {
-    for course in contents.courses_of(number) {
-      if course.is_alone {
-        edge.add_loop(contents, course)
+    for route in contents.routes_of(number) {
+      if route.is_alone {
+        edge.add_loop(contents, route)
         continue
       }
 
-      for _ in course.first_side..course.end_side {
+      for _ in route.first_side..route.end_side {
         if not is_done[first] { edge.add_ring(contents, steps, first, edit is_done) }
         first += 1
       }
@@ -102,9 +102,9 @@ inline fn pair_twins(edit steps: [Step]) {
 }
 
 // Turned so that its district is on its left, a loop runs clockwise if it's a hole with any area.
-inline fn Edge.add_loop(edit self, contents: Index, course: Course) {
-  @sides.push(turned(contents.sides[course.first_side], course.is_backward))
-  @end_ring(course.is_hole & course.has_area)
+inline fn Edge.add_loop(edit self, contents: Index, route: Route) {
+  @sides.push(turned(contents.sides[route.first_side], route.is_backward))
+  @end_ring(route.is_hole & route.has_area)
 }
 
 inline fn Edge.end_ring(edit self, is_hole: Bool) {

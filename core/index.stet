@@ -81,7 +81,7 @@ pub inline fn shape_of(count: u32, gap_width: u32, offset_width: u32) -> u32 {
 }
 
 // A ring, as a stretch of a list of sides. The rest is as in `Circuit`, apart from these:
-pub data Course {
+pub data Route {
   first_side: u32,
   end_side: u32,
   is_hole: Bool,
@@ -103,7 +103,7 @@ pub data Course {
 }
 
 // Where a district's rings and sides start in the index's lists of those.
-pub data Entry { course: u32, side: u32 }
+pub data Entry { route: u32, side: u32 }
 
 // The bounds of a district with no rings. They overlap nothing, and add nothing to other bounds.
 pub const nowhere = Bounds {
@@ -128,7 +128,7 @@ pub data Index {
   entries: List<Entry>,
   bounds: List<Bounds>,
 
-  courses: List<Course>,
+  routes: List<Route>,
   sides: List<Side>,
   repeats: List<List<Size>>,
 }
@@ -161,12 +161,12 @@ inline fn Shelf.chunk_in(self, cell: Int, layer: Layer) -> Placed {
   Placed { chunk: Chunk { count, layer, gap_width, offset_width }, at: @layer_starts[layer] + at }
 }
 
-pub inline fn Index.courses_of(self, district: Int) -> [Course] {
-  @courses[@entries[district].course..@entries[district + 1].course]
+pub inline fn Index.routes_of(self, district: Int) -> [Route] {
+  @routes[@entries[district].route..@entries[district + 1].route]
 }
 
-pub inline fn Index.sides_of(self, course: Course) -> [Side] {
-  @sides[course.first_side..course.end_side]
+pub inline fn Index.sides_of(self, route: Route) -> [Side] {
+  @sides[route.first_side..route.end_side]
 }
 
 // Returns the sides of all of the district's rings.
@@ -188,8 +188,8 @@ pub fn Index.full_size(self, districts: [u32], enough: Int) -> Int {
   var total = 0
   for district in districts {
     if total > enough { break }
-    for course in @courses_of(district) {
-      total += course.size + Int(course.is_closed) + @repeats[course.repeats].size
+    for route in @routes_of(district) {
+      total += route.size + Int(route.is_closed) + @repeats[route.repeats].size
     }
   }
 

@@ -6,7 +6,7 @@ import masks
 import parallel
 
 import ./borders { Side }
-import ./index { BadFile, Border, Course, Entry, Index, Shelf, header_size, shelf_size, zero }
+import ./index { BadFile, Border, Route, Entry, Index, Shelf, header_size, shelf_size, zero }
 import ./outlines { max_points }
 import ./shapes { Bounds, Point }
 import ./shelving { Load }
@@ -155,9 +155,9 @@ inline fn moved(origin: Point, dx: u64, dy: u64) -> Point {
 // `uses` says how many sides follow each border, up to 2.
 type Districts {
   names: Map<Text, u32> = Map(),
-  entries: List<Entry> = [Entry { course: 0, side: 0 }],
+  entries: List<Entry> = [Entry { route: 0, side: 0 }],
   bounds: List<Bounds> = [],
-  courses: List<Course> = [],
+  routes: List<Route> = [],
   sides: List<Side> = [],
   repeats: List<List<Size>> = [[]],
   uses: List<u8>,
@@ -168,16 +168,16 @@ fn read_districts(bytes: [u8], border_count: Int) -> Districts {
   var input = cursor.new(bytes), all = Districts { uses: List.filled(border_count, 0) }
   count = input.varint_size()
   all.names.reserve(min(count, bytes.size / 2))
-  all.courses.reserve(min(border_count, bytes.size / 4))
+  all.routes.reserve(min(border_count, bytes.size / 4))
   all.sides.reserve(min(2 * border_count, bytes.size))
   for number in 0..count {
     name = input.length_prefixed().utf8() else fail BadFile.damaged
-    first_course = all.courses.size
-    for _ in 0..input.varint_size() { all.read_course(edit input) }
+    first_route = all.routes.size
+    for _ in 0..input.varint_size() { all.read_route(edit input) }
     all.bounds.push(
-      if all.courses.size == first_course { index.nowhere } else { read_bounds(edit input) }
+      if all.routes.size == first_route { index.nowhere } else { read_bounds(edit input) }
     )
-    all.entries.push(Entry { course: u32(all.courses.size), side: u32(all.sides.size) })
+    all.entries.push(Entry { route: u32(all.routes.size), side: u32(all.sides.size) })
     if all.names.position_or_insert(name, u32(number)) != number { fail BadFile.damaged }
   }
 
@@ -185,7 +185,7 @@ fn read_districts(bytes: [u8], border_count: Int) -> Districts {
   all
 }
 
-inline fn Districts.read_course(edit self, edit input: Cursor) {
+inline fn Districts.read_route(edit self, edit input: Cursor) {
   flags = input.varint_size()
   first_side = u32(@sides.size)
   end_side = u32.of(first_side + flags / 4) else fail BadFile.damaged
@@ -208,7 +208,7 @@ inline fn Districts.read_course(edit self, edit input: Cursor) {
   }
 
   (is_hole, is_closed) = (flags & 1 != 0, flags & 2 != 0)
-  @courses.push(Course { first_side, end_side, is_hole, is_closed, lead, repeats })
+  @routes.push(Route { first_side, end_side, is_hole, is_closed, lead, repeats })
 }
 
 inline fn read_bounds(edit input: Cursor) -> Bounds {
@@ -231,7 +231,7 @@ fn assemble(take heads: Heads, take districts: Districts, take loads: List<Load>
     if layer_nodes.sum() > max_points { fail BadFile.damaged }
   }
 
-  var shelves = List<Shelf>(), courses = take districts.courses
+  var shelves = List<Shelf>(), routes = take districts.routes
   for load in take placed { shelves.push(take load.shelf) }
   var contents = Index {
     borders: take heads.borders,
@@ -242,32 +242,32 @@ fn assemble(take heads: Heads, take districts: Districts, take loads: List<Load>
     names: take districts.names,
     entries: take districts.entries,
     bounds: take districts.bounds,
-    courses: [],
+    routes: [],
     sides: take districts.sides,
     repeats: take districts.repeats,
   }
 
-  courses.parallel_chunks(shelf_size, (_, edit batch) => {
-    for edit course in batch { complete(edit course, contents, districts.uses) }
+  routes.parallel_chunks(shelf_size, (_, edit batch) => {
+    for edit route in batch { complete(edit route, contents, districts.uses) }
   })
 
-  contents.courses = courses
+  contents.routes = routes
   contents
 }
 
-inline fn complete(edit course: Course, contents: Index, uses: [u8]) {
-  sides = contents.sides_of(course)
+inline fn complete(edit route: Route, contents: Index, uses: [u8]) {
+  sides = contents.sides_of(route)
   if not is_joined_up(sides, contents.borders) { fail BadFile.damaged }
-  course.size = u32.of(contents.ring_size(sides)) else fail BadFile.damaged
-  last_repeat = contents.repeats[course.repeats].last() else 0
-  if course.lead >= course.size or last_repeat > course.size + Int(course.is_closed) {
+  route.size = u32.of(contents.ring_size(sides)) else fail BadFile.damaged
+  last_repeat = contents.repeats[route.repeats].last() else 0
+  if route.lead >= route.size or last_repeat > route.size + Int(route.is_closed) {
     fail BadFile.damaged
   }
 
   area = contents.swept_area(sides)
-  course.has_area = area != 0
-  course.is_backward = (area < 0) != course.is_hole
-  course.is_alone = sides.size == 1 and uses[sides[0].border] == 1
+  route.has_area = area != 0
+  route.is_backward = (area < 0) != route.is_hole
+  route.is_alone = sides.size == 1 and uses[sides[0].border] == 1
 }
 
 // Whether each side starts where the one before it ends.

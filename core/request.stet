@@ -176,14 +176,14 @@ simd fn trace_districts(contents: Index, numbers: [u32], reading: Reading) -> Li
   simd512.enable()
   var tracer = Tracer.new(8 * numbers.size)
   numbers.map(number => {
-    rings = contents.courses_of(number).map(course => {
-      var points = tracer.ring(contents, contents.sides_of(course), reading.fetched, reading.cutoff)
+    rings = contents.routes_of(number).map(route => {
+      var points = tracer.ring(contents, contents.sides_of(route), reading.fetched, reading.cutoff)
       if reading.detail is :full {
         points =
-          borders.restore(points, course.lead, course.is_closed, contents.repeats[course.repeats])
+          borders.restore(points, route.lead, route.is_closed, contents.repeats[route.repeats])
       }
 
-      Ring { points, is_hole: course.is_hole }
+      Ring { points, is_hole: route.is_hole }
     })
 
     District { name: contents.names.key_at(number), rings }

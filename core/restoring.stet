@@ -7,7 +7,7 @@ import cpu/simd
 import cpu/simd512
 
 import ./borders { Side }
-import ./index { BadFile, Course, Index, Region, zero }
+import ./index { BadFile, Route, Index, Region, zero }
 import ./reader { Fetched, Reader }
 import ./shapes { District, Point, Ring }
 import ./source { Job, Source }
@@ -56,10 +56,9 @@ pub fn districts<S: Source + Owned>(
   if work.is_damaged { fail :damaged }
   var answer = take work.answer
   answer.parallel_each((i, edit district) => {
-    for k, course in contents.courses_of(numbers[i]) {
+    for k, route in contents.routes_of(numbers[i]) {
       edit points = district.rings[k].points
-      points =
-        borders.with_repeats(points.take(), course.is_closed, contents.repeats[course.repeats])
+      points = borders.with_repeats(points.take(), route.is_closed, contents.repeats[route.repeats])
     }
   })
 
@@ -83,8 +82,8 @@ Work is Job {
 }
 
 fn without_points(contents: Index, number: Int) -> District {
-  courses = contents.courses_of(number)
-  rings = courses.map(course => Ring { points: [], is_hole: course.is_hole })
+  routes = contents.routes_of(number)
+  rings = routes.map(route => Ring { points: [], is_hole: route.is_hole })
   District { name: contents.names.key_at(number), rings }
 }
 
@@ -142,8 +141,8 @@ fn Work.pour(edit self) {
   unpacked = Unpacked { first, last, points: @lines, starts }
   @answer.parallel_each((i, edit district) => {
     if not contents.all_sides_of(numbers[i]).any(side => unpacked.has(side)) { return }
-    for k, course in contents.courses_of(numbers[i]) {
-      fill_ring(contents, course, unpacked, edit district.rings[k].points)
+    for k, route in contents.routes_of(numbers[i]) {
+      fill_ring(contents, route, unpacked, edit district.rings[k].points)
     }
   })
 }
@@ -174,14 +173,14 @@ inline fn Unpacked.has(self, side: Side) -> Bool { @first <= side.border <= @las
 
 // Copies in the sides that are in this wave. A ring gets its memory when it's first needed, and
 // starts where the original did.
-simd fn fill_ring(contents: Index, course: Course, unpacked: Unpacked, edit ring: List<Point>) {
-  var at = Int(course.lead)
-  for side in contents.sides_of(course) {
+simd fn fill_ring(contents: Index, route: Route, unpacked: Unpacked, edit ring: List<Point>) {
+  var at = Int(route.lead)
+  for side in contents.sides_of(route) {
     count = contents.inner_points(side.border) + 1
     if unpacked.has(side) {
       if ring.is_empty() {
-        ring.reserve_exact(course.size + Int(course.is_closed))
-        ring.grow_to(course.size, zero)
+        ring.reserve_exact(route.size + Int(route.is_closed))
+        ring.grow_to(route.size, zero)
       }
 
       start = unpacked.starts[side.border] - unpacked.starts[unpacked.first]
@@ -197,6 +196,6 @@ simd fn fill_ring(contents: Index, course: Course, unpacked: Unpacked, edit ring
     }
 
     at += count
-    if at >= course.size { at -= course.size }
+    if at >= route.size { at -= route.size }
   }
 }

@@ -13,7 +13,7 @@ fn contents_of(load: Load, borders: [Border]) -> (List<Placed>, List<u32>, List<
     names: Map(),
     entries: [],
     bounds: [],
-    courses: [],
+    routes: [],
     sides: [],
     repeats: [],
   }
