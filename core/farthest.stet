@@ -45,7 +45,7 @@ pub inline fn Search.farthest(edit self, start: Int, end: Int, margin: Int) -> (
   for word in 0..=rows / 8 {
     var ties = u64(0)
     for row in 8 * word..min(8 * word + 8, rows + 1) {
-      ties |= lanes_with(top, @scores[row]) <<% (lanes * (row & 7))
+      ties |= lanes_with(top, @scores[row]) << (lanes * (row & 7))
     }
 
     if ties == 0 { continue }
@@ -79,7 +79,7 @@ const nearest_of_few: List<u8> = List.filled_by(lanes << lanes, i => {
 
 // Returns the set bit that's nearest to half of `twice_middle`, or the lower of two that are.
 fn nearest(ties: u64, twice_middle: Int) -> Int {
-  var best = ties.trailing_zeros(), rest = ties & (ties -% 1)
+  var best = ties.trailing_zeros(), rest = ties & (ties - 1)
   while rest != 0 and rest.trailing_zeros() + best < twice_middle {
     (best, rest) = (rest.trailing_zeros(), rest & (rest - 1))
   }

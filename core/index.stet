@@ -75,12 +75,11 @@ pub data Shelf {
 // A chunk in half the room. If it doesn't fit, `shape` is 0, and `at` is its position in `large`.
 pub data Cell { at: u32, shape: u32 }
 
-// The count has to fit in 16 bits, and each width in 6.
-pub inline fn shape_of(count: u32, gap_width: u32, offset_width: u32) -> u32 {
-  (count <<% 16) | (gap_width <<% 8) | offset_width
+pub inline fn shape_of(count: u16, gap_width: u8, offset_width: u8) -> u32 {
+  (u32(count) << 16) | (u32(gap_width) << 8) | u32(offset_width)
 }
 
-// A ring, as a stretch of a list of sides. The rest is as in `Circuit`, apart from these:
+// A ring, as a stretch of a list of sides. `is_hole`, `is_closed` and `lead` are as in `Circuit`.
 pub data Route {
   first_side: u32,
   end_side: u32,

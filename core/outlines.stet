@@ -65,9 +65,7 @@ simd fn measure(points: [Point]) -> Measure {
     (a, b) = (points[i - 1], points[i])
     (left, right, bottom, top) = (min(left, b.x), max(right, b.x), min(bottom, b.y), max(top, b.y))
     has_repeats |= u32((a.x == b.x) & (a.y == b.y))
-
-    // The distance fits in a u32, and a ring that could be packed has under 2^32 of them.
-    travel = travel +% u64(u32.wrap(max(a.x, b.x) -% min(a.x, b.x)))
+    travel += u64((Int(a.x) - b.x).abs())
   }
 
   bounds = Bounds { low: Point { x: left, y: bottom }, high: Point { x: right, y: top } }

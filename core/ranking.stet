@@ -212,11 +212,11 @@ inline fn Ranker.sort(edit self, count: Int, pins: Int) {
   }
 
   edit keys = @keys[..squares.size]
-  for i, square in squares { keys[i] = (~rank_of(square) <<% 31) | u64(i) }
+  for i, square in squares { keys[i] = ((pinned - 1 - rank_of(square)) << 31) | u64(i) }
   numbers.sort_u64s(edit keys)
   @bends.reserve(keys.size)
   for key in keys {
-    @bends.push(nodes[Int(key & 0x7fff_ffff)].bend(Int(~key >> 31)))
+    @bends.push(nodes[Int(key & 0x7fff_ffff)].bend(pinned - 1 - Int(key >> 31)))
   }
 }
 

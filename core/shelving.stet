@@ -72,6 +72,18 @@ fn Load.add_one(edit self, bytes: [u8], border: Border, list_at: Int, number: In
 const lanes = 16
 type Row = [u32; lanes]
 
+const total_limit = 1 << 24
+type Total = u32 where it < total_limit
+type Totals = [Total; lanes]
+
+// Adds with no branch. A sum that's too large sets a bit of `flaw`, and mustn't be used.
+inline fn add(total: Total, more: u32, edit flaw: u32) -> Total {
+  require more < total_limit
+
+  flaw |= (total + more) / total_limit
+  (total + more) % total_limit
+}
+
 // Sixteen borders' lists, with the heads between them, usually lie within this many bytes.
 const reach = 2048
 
@@ -90,53 +102,60 @@ inline fn Load.add_row(
   window = bytes[lists_at[0]..lists_at[0] + reach + 4]
   if lists_at[lanes - 1] - lists_at[0] + 3 * layer_count >= reach { return false }
 
-  var at: Row = [0; lanes], cell: Row = [0; lanes], ends: Row = [0; lanes]
+  var at: Totals = [0; lanes], cell: Totals = [0; lanes], ends: Totals = [0; lanes]
   var low: Row = [0; lanes], high: Row = [0; lanes], layers = u64(0), flaws: Row = [0; lanes]
   for k in 0..lanes {
     (at[k], cell[k]) = (u32(lists_at[k] - lists_at[0]), u32(first + k))
-    (low[k], high[k]) = (u32.wrap(borders[k].layers), u32(borders[k].layers >> 32))
+    (low[k], high[k]) = (u32(borders[k].layers & 0xffff_ffff), u32(borders[k].layers >> 32))
     layers |= borders[k].layers
   }
 
-  stride = u32(@shelf.stride)
+  stride = u32(u16(@shelf.stride))
   edit cells = @shelf.cells[..]
   while layers != 0 {
     layer = u8(layers.bit_width() - 1)
     layers ^= u64(1) << layer
     rank_width = u32(tree.rank_width_in(layer))
 
-    // Lanes can't overflow, since a varint here has three bytes at most, and a shelf has 1,024.
-    var counts: Row = [0; lanes], sizes: Row = [0; lanes], shapes: Row = [0; lanes], places = cell
+    var counts: [u16; lanes] = [0; lanes], sizes: Row = [0; lanes], shapes: Row = [0; lanes]
+    places = cell
     for k in 0..lanes {
-      has_chunk = 0 -% (((if layer < 32 { low[k] } else { high[k] }) >> (layer % 32)) & 1)
-      word = window.load_le32(Int(at[k] % reach)) & has_chunk
-      stops = ~word & 0x80_8080
-      own = word & (stops ^ (stops -% 1))
-      code = (own & 0x7f) | ((own >> 1) & 0x3f80) | ((own >> 2) & 0x1f_c000)
-      at[k] +%= (1 +% ((own >> 7) & 1) +% ((own >> 15) & 1)) & has_chunk
-      flaws[k] |= u32(stops == 0) | u32(code & 63 > 32)
+      has_chunk = ((if layer < 32 { low[k] } else { high[k] }) >> (layer % 32)) & 1
+      loaded = window.load_le32(Int(at[k] % reach))
+      word = if has_chunk == 1 { loaded } else { 0 }
+      has_second = (word >> 7) & 1
+      has_third = (word >> 15) & has_second
+      second = if has_second == 1 { (word >> 1) & 0x3f80 } else { 0 }
+      third = if has_third == 1 { (word >> 2) & 0x1f_c000 } else { 0 }
+      code = (word & 0x7f) | second | third
+      count = (code >> 6) + has_chunk
 
-      counts[k] = ((code >> 6) +% 1) & has_chunk
-      ends[k] +%= counts[k]
-      gap_width = (F32(i32.wrap(ends[k] | 1)).bits() >> 23) -% 126
-      sizes[k] = (counts[k] *% (rank_width +% gap_width +% 2 *% (code & 63)) +% 7) >> 3
-      shapes[k] = index.shape_of(counts[k], gap_width, code & 63)
-      cell[k] +%= stride & has_chunk
+      var flaw = ((word >> 23) & has_third) | u32(code & 63 > 32)
+      at[k] = add(at[k], has_chunk + has_second + has_third, edit flaw)
+      cell[k] = add(cell[k], if has_chunk == 1 { stride } else { 0 }, edit flaw)
+      ends[k] = add(ends[k], count, edit flaw)
+      flaws[k] |= flaw
+
+      // A float's exponent is 126 more than the number's width, or 0 for zero.
+      gap_width = u8(max((F32(i32(ends[k])).bits() >> 23) & 255, 126) - 126)
+      sizes[k] = (count * (rank_width + u32(gap_width) + 2 * (code & 63)) + 7) >> 3
+      counts[k] = u16(count)
+      shapes[k] = index.shape_of(u16(count), gap_width, u8(code & 63))
     }
 
     // A border with no chunk here writes to its next cell, which is either replaced or never read.
-    var size = u32(@sizes[layer])
+    var size = @sizes[layer]
     for k in 0..lanes {
-      cells[places[k]] = Cell { at: size, shape: shapes[k] }
-      size +%= sizes[k]
+      cells[places[k]] = Cell { at: u32(size), shape: shapes[k] }
+      size += sizes[k]
     }
 
     var nodes = u32(0)
-    for k in 0..lanes { nodes +%= counts[k] }
+    for k in 0..lanes { nodes += counts[k] }
     @sizes[layer] = size
     @nodes[layer] += nodes
   }
 
-  @shelf.inner_points[first..first + lanes].copy_from(ends)
+  for k in 0..lanes { @shelf.inner_points[first + k] = ends[k] }
   flaws == [0; lanes]
 }

@@ -136,9 +136,9 @@ inline fn write_nodes(
   // One store has all of a node's fields, unless it's very wide.
   if node_width <= 56 {
     for i, bend in bends {
-      offsets = u64(codes[i].0) | (u64(codes[i].1) <<% offset_width)
-      after_rank = u64(gap_after[bend.start]) | (offsets <<% gap_width)
-      word |= ((u64(bend.rank) & rank_mask) | (after_rank <<% rank_width)) <<% waiting
+      offsets = u64(codes[i].0) | (u64(codes[i].1) << offset_width)
+      after_rank = u64(gap_after[bend.start]) | (offsets << gap_width)
+      word |= ((u64(bend.rank) & rank_mask) | (after_rank << rank_width)) << waiting
       waiting += node_width
       low_bits.flush_bytes(edit out, edit at, edit word, edit waiting)
     }
