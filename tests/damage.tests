@@ -1,7 +1,9 @@
 import leb128
 import onemap { Detail }
+import random
 
 import ../core/samples { district, enclave, twins }
+import ../demo/country
 
 // It has shared borders, a loop, a hole, a point that's in line and both kinds of repeat.
 const sample: List<u8> = onemap.pack(
@@ -20,10 +22,10 @@ fn moved(take original: onemap.District) -> onemap.District {
 }
 
 // Makes every kind of request, and returns how many were answered.
-fn answers(file: [u8]) -> Int {
+fn answers(file: [u8], budget: Size = 24) -> Int {
   atlas = onemap.open_bytes(file.list()) catch _ { return 0 }
   var count = 0
-  for detail in [Detail.full, :tolerance(0), :tolerance(5), :budget(24), :budget(26)] {
+  for detail in [Detail.full, :tolerance(0), :tolerance(5), :budget(budget), :budget(budget + 2)] {
     _ = atlas.outlines(atlas.names(), detail) catch _ { continue }
     count += 1
     _ = atlas.outer_edge(atlas.names(), detail) catch _ { continue }
@@ -61,5 +63,18 @@ test "no huge number in the index causes a panic" {
       file.store_le64(8, u64(index_size + number.size - 1))
       expect answers(file) <= 10
     }
+  }
+}
+
+// Its index is long enough to be read by vectors, and so are its longer borders.
+test "no changed bytes in a larger file cause a panic" (seed: u32) {
+  var file = onemap.pack(country.make(7, 7, 4, 1)), rng = random.new(seed)
+  index_size = Int(file.load_le64(8))
+  expect index_size > 3000 and answers(file, 700) == 10
+
+  for _ in 0..rng.between(1, 4) {
+    at = 16 + rng.below(if rng.chance(0.7) { index_size } else { file.size - 16 })
+    for edit byte in file[at..min(at + rng.between(1, 4), file.size)] { byte = u8(rng.below(256)) }
+    expect answers(file, 700) <= 10
   }
 }

@@ -1,0 +1,81 @@
+// Checks the files and answers for maps that are too large for the plain versions, and large enough
+// to be shared among cores. The digests are those that the package gave before it was tuned.
+
+import io
+import onemap { Atlas, Detail, District, Point, Ring, Source }
+
+import ../bench/counties
+import ../demo/country
+
+fn mix(edit digest: u64, number: Int) {
+  digest = (digest ^ (digest >> 29) ^ u64.wrap(number)) *% 0x9e37_79b9_7f4a_7c15
+}
+
+fn mix_rings(edit digest: u64, rings: [Ring]) {
+  mix(edit digest, rings.size)
+  for ring in rings {
+    mix(edit digest, 2 * ring.points.size + Int(ring.is_hole))
+    for point in ring.points { mix(edit digest, Int(point.x) * (1 << 31) + point.y) }
+  }
+}
+
+// Draws the whole map, a part of it backward, and scattered districts, at every kind of detail.
+fn digest_of_answers<S: Source + Owned>(atlas: Atlas<S>) -> u64
+    fails onemap.BadRequest | onemap.BadFile | S.Failure {
+  var digest = u64(0)
+  all = atlas.names()
+  scattered = List.filled_by(all.size / 7 + 1, i => all[i * 7919 % all.size])
+  for names in [all, all[all.size / 3..].reversed(), scattered] {
+    coarsest = atlas.outlines(names, :tolerance(1 << 40)).districts
+    least = coarsest.sum(district => district.rings.sum(ring => ring.points.size))
+    for detail in [Detail.full, :tolerance(0), :tolerance(900), :budget(least + 30_000)] {
+      drawn = atlas.outlines(names, detail)
+      for district in drawn.districts { mix_rings(edit digest, district.rings) }
+      mix_rings(edit digest, atlas.outer_edge(names, drawn.detail).rings)
+    }
+  }
+
+  digest
+}
+
+fn try_map(title: Str, take given: List<District>, expected: Str) {
+  bytes = onemap.pack(onemap.add_missing_points(given))
+  var of_file = u64(0)
+  for byte in bytes { mix(edit of_file, byte) }
+
+  path: Path = "tmp/same_as_before.onemap"
+  io.save(path, bytes)
+  from_disk = digest_of_answers(onemap.open(io.open(path)))
+  io.remove(path)
+  for of_answers in [from_disk, digest_of_answers(onemap.open_bytes(copy bytes))] {
+    found = "{of_file.hex(16)} {of_answers.hex(16)}"
+    if found != expected { panic("{title} gave {found}, and not {expected}") }
+  }
+}
+
+// Returns one district, whose ring follows the curve and comes back by a corner far below it.
+fn island(curve: fn(Int) -> (Int, Int)) -> List<District> {
+  var points = List.filled_by(300_000, i => {
+    (x, y) = curve(i)
+    Point { x: i32(x), y: i32(y) }
+  })
+
+  points.push(Point { x: 7, y: -1_000_000_007 })
+  [District { name: "Island", rings: [Ring { points }] }]
+}
+
+fn main() {
+  io.make_folders("tmp")
+  try_map("the counties", counties.make(1_000_000), "34be5589a660dec0 9839f7ad328b82b5")
+  try_map("a country", country.make(40, 40, 7, 1), "17642c8d2124a475 551828ecf64e91b5")
+  try_map("many small districts", country.make(200, 200, 1, 2), "859075e4f57ed539 baea49bb2d24fa1e")
+
+  line = island(i => (i, 0))
+  staircase = island(i => (i / 2, (i + 1) / 2))
+  zigzag = island(i => (i, if i % 2 == 0 { i } else { -i }))
+  spiral = island(i => [(i, i), (-i, i), (-i, -i), (i, -i)][i % 4])
+  try_map("a straight line", line, "18091a1a8712c969 b44b691268b47d21")
+  try_map("a staircase", staircase, "91b90c42b5c8ada9 153b74a3bfe562f7")
+  try_map("a widening zigzag", zigzag, "b544e4e81bdeb097 e2627e8401cefead")
+  try_map("a square spiral", spiral, "3edf9d7c2072d0de d355298059b61f5b")
+}
