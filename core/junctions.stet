@@ -19,11 +19,11 @@ pub type Finder {
   // For each position in the trail: its point's hash, where that point first appears, and if this
   // is that place, whether it's a junction.
   hashes: List<u32> = [],
-  first: List<u32> = [],
+  first: List<Int> = [],
   is_junction: List<Bool> = [],
 
   // An open-addressed table of positions in the trail. 0 is an empty slot.
-  slots: List<u32> = [],
+  slots: List<Int> = [],
 }
 
 pub fn Finder.new() -> Finder { Finder {} }
@@ -115,9 +115,9 @@ inline fn Finder.match_piece(edit self, start: Int, end: Int, bits: Int, edit ch
       slot = (slot + 1) & (slots.size - 1)
     }
 
-    if slots[slot] == 0 { slots[slot] = u32(at) }
-    earlier = Int(slots[slot])
-    first[at] = slots[slot]
+    if slots[slot] == 0 { slots[slot] = at }
+    earlier = slots[slot]
+    first[at] = earlier
     if trail[at - 1] == trail[at + 1] { @is_junction[earlier] = true }
     if earlier == at {
       at += 1

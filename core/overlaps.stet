@@ -14,7 +14,7 @@ pub type Checker {
 }
 
 // `hash` is that of the endless line that the edge is on.
-data Suspect { hash: u32, edge: u32 }
+data Suspect { hash: u32, edge: Int }
 
 pub fn Checker.new() -> Checker { Checker {} }
 
@@ -34,7 +34,7 @@ pub simd fn Checker.finish(edit self) -> Bool {
   for edge, mark in @marks[..suspects.size] {
     bits = if mark < too_long { mark.bits() } else { long_mark(@starts[edge], @ends[edge]) }
     hash = u32(((bits ^ (bits >> 32)) *% 0x9e37_79b9_7f4a_7c15) >> 32)
-    suspects[edge] = Suspect { hash, edge: u32(edge) }
+    suspects[edge] = Suspect { hash, edge }
   }
 
   // Most edges are the only one on their line. Each sieve goes by other bits of the hashes.
@@ -99,7 +99,7 @@ inline fn sieve(edit suspects: [Suspect], turn: Int, edit counts: List<u8>) -> I
 }
 
 // An edge, with how far along its line its lower end is in the low half of `key`.
-data Span { key: Int, high: i32, edge: u32 }
+data Span { key: Int, high: i32, edge: Int }
 
 fn any_miss(suspects: [Suspect], starts: [Point], ends: [Point]) -> Bool {
   var spans = suspects.map(suspect => {
@@ -130,6 +130,6 @@ fn any_miss(suspects: [Suspect], starts: [Point], ends: [Point]) -> Bool {
   false
 }
 
-fn is_same(a: u32, b: u32, starts: [Point], ends: [Point]) -> Bool {
+fn is_same(a: Int, b: Int, starts: [Point], ends: [Point]) -> Bool {
   (starts[a], ends[a]) == (starts[b], ends[b]) or (starts[a], ends[a]) == (ends[b], starts[b])
 }
