@@ -56,19 +56,23 @@ The format is described at the top of core/index.stet and core/tree.stet. The co
 
 ## Speed
 
-bench/main.stet gave these times on four cores, for 3,448 districts with 13.5 million points, in a file of 29 MB that the system had cached.
+Packing, opening and large requests use several cores. bench/main.stet gave these times on four, for 3,448 districts with 13.5 million points, in a file of 29 MB that the system had cached.
 
 | Job | Points returned | Time |
 |-|-:|-:|
-| Pack | | 0.8 s |
-| Open | | 1 ms |
-| Every district, coarsely | 26,000 | 0.9 ms |
-| Every district, in full | 13,500,000 | 64 ms |
+| Pack | | 0.16 s |
+| Open | | 0.8 ms |
+| Every district, coarsely | 26,000 | 0.6 ms |
+| Every district, in full | 13,500,000 | 50 ms |
 | One district, in full | 4,096 | 0.04 ms |
+
+bench/day.stet times a graphics desk's day, in which a map of 3,000 counties and 9.6 million points is packed, and 100 jobs open it and draw from it. That took between 2.2 and 3.3 s on a shared machine. Its memory peaked at about 215 MB, of which 77 MB is the caller's map and as much again is an answer at full detail.
+
+Your own `Source` is asked for just the bytes that a request needs. If its calls are costly and it reads in pages anyway, set its `page_size`, and pieces that are less than a page apart are asked for in one call.
 
 ## What's proved
 
-These are about the rule that chooses points, and about one coordinate's code.
+These are about the rule that chooses points, and about one coordinate's code. That the packer and the reader apply them is only tested.
 
 - Of any two cutoffs, one keeps every point that the other does.
 - A tolerance's cutoff keeps exactly the points that are ranked above it or pinned, and no cutoff drops a pinned point.
@@ -82,6 +86,7 @@ The promises about whole drawings are tested on generated countries, and on ring
 - Neighbors use the same points, more detail never removes a point, junctions are kept, and full detail restores the original.
 - A tolerance keeps the points that the textbook Douglas-Peucker method does, and a budget is never exceeded.
 - A group's edge is its districts' edges, less those between them.
-- What a request reads is in proportion to what it draws, and a coarse map only needs the file's start.
+- What a request reads is in proportion to what it draws, and a coarse map only needs the file's start. Joining reads touches no extra page.
+- Files and answers are exactly those of a plain packer and a plain reader that are kept in the tests. On large maps, they match digests from before the package was tuned (test/same_as_before.stet).
 - A damaged file causes no panic. Indexes and sums that aren't proved safe are checked at run time.
 - Maps of millions of points, spirals and zigzags are packed and restored (test/large.stet).
