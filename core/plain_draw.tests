@@ -14,9 +14,8 @@ pub fn outlines(
   chosen: [Int],
   detail: Detail,
 ) -> (List<District>, Detail) fails BadRequest {
-  sides = chosen.flat_map(number => network.districts[number].flat_map(circuit => circuit.sides))
   full_size = chosen.sum(number => districts[number].rings.sum(ring => ring.points.size))
-  reached = settle(network, sides, full_size, detail)
+  reached = settle(network, sides_of(network, chosen), full_size, detail)
   drawn = chosen.map(number => {
     if reached is :full { return districts[number] }
     rings = network.districts[number].map(circuit => {
@@ -29,18 +28,35 @@ pub fn outlines(
   (drawn, reached)
 }
 
+pub fn sides_of(network: Network, chosen: [Int]) -> List<Side> {
+  chosen.flat_map(number => network.districts[number].flat_map(circuit => circuit.sides))
+}
+
+fn is_kept(detail: Detail, rank: Int, border: Int, node: Int) -> Bool {
+  match detail {
+    :tolerance(tolerance) => rank > tolerance or rank == pinned
+    :reached(cutoff) => cutoff.keeps(rank, border, node)
+    :full | :budget(_) => true
+  }
+}
+
+// Returns the deepest layer that a drawing of these sides can need. A budget needs the layer in
+// which it runs out, and any other detail needs each layer whose first node it could keep.
+pub fn lowest_layer(network: Network, sides: [Side], detail: Detail) -> Int {
+  if detail is :budget(budget) {
+    ranks = sides.flat_map(side => network.bends[side.border].map(bend => bend.rank)).sorted()
+    return (ranks.last_items(budget - sides.size).first() else pinned).bit_width()
+  }
+
+  List.filled_by(34, layer => layer).count(layer => not is_kept(detail, (1 << layer) - 1, 0, 0))
+}
+
 fn follow(network: Network, sides: [Side], detail: Detail) -> List<Point> {
   sides.flat_map(side => {
     border = network.borders[side.border]
     var kept: List<Int> = [0, border.size - 1]
     for node, bend in network.bends[side.border] {
-      is_kept = match detail {
-        :tolerance(tolerance) => bend.rank > tolerance or bend.rank == pinned
-        :reached(cutoff) => cutoff.keeps(bend.rank, side.border, node)
-        :full | :budget(_) => true
-      }
-
-      if is_kept { kept.push(bend.at) }
+      if is_kept(detail, bend.rank, side.border, node) { kept.push(bend.at) }
     }
 
     kept.sort_by(at => if side.is_reversed { -at } else { at })
@@ -79,6 +95,17 @@ data Step { side: Side, next: Int, twin: Int? = none }
 
 pub fn outer_edge(network: Network, chosen: [Int], detail: Detail) -> (List<Ring>, Detail)
     fails BadRequest {
+  edge = edge_of(network, chosen)
+  reached = settle(network, edge.flatten(), follow(network, edge.flatten(), :full).size, detail)
+  rings = edge.map(sides => {
+    Ring { points: follow(network, sides, reached), is_hole: is_clockwise(network, sides) }
+  })
+
+  (rings, reached)
+}
+
+// Returns the sides of each ring around the group.
+pub fn edge_of(network: Network, chosen: [Int]) -> List<List<Side>> {
   var steps = List<Step>()
   for number in Set.of(chosen) {
     for circuit in network.districts[number] { add_steps(edit steps, network, circuit) }
@@ -104,12 +131,7 @@ pub fn outer_edge(network: Network, chosen: [Int], detail: Detail) -> (List<Ring
     if not sides.is_empty() { edge.push(sides) }
   }
 
-  reached = settle(network, edge.flatten(), follow(network, edge.flatten(), :full).size, detail)
-  rings = edge.map(sides => {
-    Ring { points: follow(network, sides, reached), is_hole: is_clockwise(network, sides) }
-  })
-
-  (rings, reached)
+  edge
 }
 
 fn is_clockwise(network: Network, sides: [Side]) -> Bool {

@@ -174,6 +174,29 @@ pub fn pack(districts: [District]) -> List<u8> {
   concat(["ONEMAP", [1, 0], u64(index.size).le_bytes(), index, layers.reversed().flatten()])
 }
 
+// The bytes from `start` up to `end` have a border's nodes in one layer.
+pub data Piece { border: Int, layer: Int, start: Int, end: Int }
+
+// Returns where every node is in a file of this size, in the file's order.
+pub fn pieces_of(network: Network, file_size: Int) -> List<Piece> {
+  sizes = List.filled_by(network.borders.size, border => {
+    var index = List<u8>(), layers = List.filled(35, List<u8>())
+    put_tree(network.borders[border], network.bends[border], edit index, edit layers)
+    layers.map(bytes => bytes.size)
+  })
+
+  var pieces = List<Piece>(), start = file_size - sizes.flatten().sum()
+  for layer in reverse 0..35 {
+    for border, by_layer in sizes {
+      end = start + by_layer[layer]
+      if start < end { pieces.push(Piece { border, layer, start, end }) }
+      start = end
+    }
+  }
+
+  pieces
+}
+
 fn put_tree(border: [Point], bends: [Bend], edit index: List<u8>, edit layers: [List<u8>]) {
   chunks = bends.chunks_by(bend => bend.rank.bit_width())
   put(edit index, chunks.sum(chunk => 1 << chunk[0].rank.bit_width()))

@@ -1,0 +1,120 @@
+// Compares what each request reads with where the plain packer puts the nodes that it needs.
+
+import io
+import onemap { Atlas, BadFile, BadRequest, Detail, District, InMemory, Source }
+import random { Rng }
+import system { FakeDisk }
+
+import ../core/metering { Counter, Exact, Meter, Paged, Read, pages_of }
+import ../core/plain_draw
+import ../core/plain_pack { Network, Piece, Side }
+import ../core/samples { Scribbles, scribbled }
+import ../demo/country
+import ./judge { points_of }
+
+with Meter = Counter {}
+
+data Packed { districts: List<District>, file: List<u8>, network: Network, pieces: List<Piece> }
+
+fn packed(take districts: List<District>) -> Packed {
+  (file, network) = (onemap.pack(districts), plain_pack.network_of(districts))
+  pieces = plain_pack.pieces_of(network, file.size)
+  Packed { districts, file, network, pieces }
+}
+
+// Returns the fewest reads that get these sides, if pieces less than a page apart are joined.
+fn Packed.needs(self, sides: [Side], detail: Detail, page_size: Int) -> List<Read> {
+  lowest = plain_draw.lowest_layer(@network, sides, detail)
+  var reads = List<Read>()
+  for Piece { border, layer, start, end } in @pieces {
+    if layer < lowest or not sides.any(side => side.border == border) { continue }
+    if reads.last() is some(last) and start - last.end < page_size {
+      reads[reads.size - 1].end = end
+    } else {
+      reads.push(Read { start, end })
+    }
+  }
+
+  reads
+}
+
+// Makes requests of every kind. `reads` returns all that the source has been asked for so far.
+fn expect_only_needed<S: Source + Owned>(
+  map: Packed,
+  atlas: Atlas<S>,
+  page_size: Int,
+  seed: Int,
+  reads: fn() -> List<Read>,
+) fails BadRequest | BadFile | S.Failure {
+  var rng = random.new(seed)
+  everything = List.filled_by(map.districts.size, i => i)
+  picks = everything.map(_ => rng.below(everything.size))
+  for chosen in [everything, everything.last_items(everything.size / 2).list(), picks] {
+    names = chosen.map(number => map.districts[number].name)
+    for detail in details_for(map, names, edit rng) {
+      opening = reads().size
+      _ = atlas.outlines(names, detail)
+      drawing = reads().size
+      sides = plain_draw.sides_of(map.network, chosen)
+      expect reads()[opening..] == map.needs(sides, detail, page_size)
+      expect pages_of(reads()[opening..], page_size)
+        == pages_of(map.needs(sides, detail, 1), page_size)
+
+      _ = atlas.outer_edge(names, detail)
+      edge = plain_draw.edge_of(map.network, chosen).flatten()
+      expect reads()[drawing..] == map.needs(edge, detail, page_size)
+    }
+  }
+}
+
+// Many of these end just where a layer does, or one step into the next.
+fn details_for(map: Packed, names: [Text], edit rng: Rng) -> List<Detail> {
+  atlas = onemap.open_bytes(map.file)
+  size_at = [Detail.tolerance(1 << 40), :tolerance((1 << rng.below(15)) - 1), :full].map(
+    detail => points_of(atlas.outlines(names, detail).districts).size
+  )
+  budgets = [size_at[0], size_at[1], size_at[1] + 1, rng.between(size_at[0], size_at[2])].map(
+    budget => Detail.budget(budget)
+  )
+  top = 2 << rng.below(15)
+  tolerances = [0, top - 2, top - 1, rng.below(top), 1 << 40].map(each => Detail.tolerance(each))
+  [Detail.full].list()
+    + tolerances
+    + budgets
+    + budgets.map(each => atlas.outlines(names, each).detail)
+}
+
+fn expect_metered(take districts: List<District>, seed: Int) {
+  map = packed(districts)
+  expect_only_needed(map, onemap.open(Exact { file: map.file }), 1, seed, () => Meter.reads)
+  expect_only_needed(
+    map,
+    onemap.open(Paged { file: map.file }),
+    Paged.page_size,
+    seed,
+    () => Meter.reads,
+  )
+}
+
+test "a request in a country reads just what it needs" (seed: u16) {
+  expect_metered(country.make(3, 2, seed % 6, seed), seed)
+}
+
+test "a request among scribbles reads just what it needs" (scribbles: Scribbles, seed: u16) {
+  expect_metered(scribbled(scribbles), seed)
+}
+
+test "a file on disk is read in pages of 4,096 bytes"
+    with Fs, Disk, FileInfo, FileControl = FakeDisk.new() {
+  map = packed(country.make(5, 5, 8, 1))
+  expect map.file.size > 10 * 4096
+  io.save("map", map.file)
+  expect_only_needed(map, onemap.open(io.open("map")), 4096, 1, () => {
+    Disk.read_at.calls.map(call => {
+      :ok(size) = call.result else panic("the fake disk doesn't fail")
+      Read { start: call.args.at, end: call.args.at + size }
+    })
+  })
+}
+
+test "a file in memory is read in pages of 64 bytes" { expect InMemory.page_size == 64 }
