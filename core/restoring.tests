@@ -3,6 +3,9 @@ import system { FakeDisk }
 
 import ../demo/country
 import ../onemap
+import ./metering { Counter, Exact, Meter, Paged, pages_of }
+import ./plain_draw
+import ./plain_pack
 import ./samples { Scribbles, scribbled }
 import ./source { InMemory }
 
@@ -55,4 +58,62 @@ test "damage in any wave is noticed" {
   var bytes = onemap.pack(country.make(3, 3, 4, 1))
   bytes.last_items(200).fill(255)
   expect in_waves(InMemory { bytes }, [0, 1, 2, 3, 4, 5, 6, 7, 8], each(1, 50, 5000)) fails :damaged
+}
+
+with Meter = Counter {}
+
+// Only a piece that's smaller than a page can be read on the way to another.
+test "waves read each piece that they need once, and no other page" (seed: u16, picks: List<u8>) {
+  map = country.make(3, 3, 5, seed)
+  (file, network) = (onemap.pack(map), plain_pack.network_of(map))
+  chosen = picks.map(pick => Int(pick) % map.size) + [0]
+  sides = plain_draw.sides_of(network, chosen)
+  pieces = plain_pack.pieces_of(network, file.size)
+  needed = pieces.filter(piece => sides.any(side => side.border == piece.border))
+
+  _ = in_waves(Paged { file }, chosen.map(number => u32(number)), each(1, 100))
+  reads = Meter.reads[2..]
+  expect pages_of(reads, Paged.page_size) == pages_of(
+    needed.map(piece => metering.Read { start: piece.start, end: piece.end }),
+    Paged.page_size,
+  )
+  for piece in pieces.filter(piece => piece.end - piece.start >= Paged.page_size) {
+    expect reads.count(read => read.start <= piece.start < read.end) == Int(needed.has(piece))
+  }
+}
+
+test "a source with pages is read a wave at a time, and one without all at once" {
+  map = country.make(3, 3, 5, 1)
+  (file, numbers) = (onemap.pack(map), List.filled_by(map.size, i => u32(i)))
+  _ = in_waves(Exact { file }, numbers, 100)
+  expect Meter.reads.size == 3
+
+  _ = in_waves(Paged { file }, numbers, 100)
+  expect Meter.reads[5..].all(read => read.end - read.start < file.size / 20)
+}
+
+// A ring gets all the memory that the index claims for it when its first side is poured.
+type Unpourable { bytes: List<u8> }
+
+Unpourable is Source {
+  page_size = 8
+
+  fn read_range(self, at: Size, size: Size) -> List<u8>? {
+    (try @bytes.slice(at, at + size)).list()
+  }
+
+  fn read_ranges_during<J: Job>(self, _ranges: [(Size, Size)], edit _job: J) -> List<List<u8>?> {
+    panic("a wave was poured before the file was known to have the others")
+  }
+}
+
+test "nothing is poured if the index lists nodes that the file doesn't have" {
+  map = country.make(3, 3, 5, 1)
+  (file, numbers) = (onemap.pack(map), List.filled_by(map.size, i => u32(i)))
+  missing = each(1, 2, 100, 1000)
+  expect in_waves(
+    Unpourable { bytes: file[..file.size - missing] },
+    numbers,
+    each(1, 100),
+  ) fails :truncated
 }
