@@ -14,6 +14,7 @@
 import cursor/low_bits
 
 import ./ranking { Bend, Rank }
+import ./refining { Node, is_tree, offset_of, place_of, refined, split }
 import ./shapes { Point }
 
 // Layer 0 has the points that are exactly in line, and the top layer has those that are pinned.
@@ -107,8 +108,8 @@ inline fn find_codes(
 ) -> (Int, u32) {
   var number = start, all_bits = u32(0)
   while bends.get(number) is some(bend) and bend.rank >= least_rank {
-    (point, middle) = (border[bend.at], middle_of(border[bend.start], border[bend.end]))
-    (dx, dy) = (to_code(point.x, middle.x), to_code(point.y, middle.y))
+    offset = offset_of(border[bend.at], border[bend.start], border[bend.end])
+    (dx, dy) = (to_code(offset.x), to_code(offset.y))
     codes[number] = (dx, dy)
     all_bits |= dx | dy
     number += 1
@@ -169,11 +170,19 @@ const row_reach = 136
 // replaces those with its point and the slot of the next one, so that a node is added in constant
 // time.
 pub type Line { points: List<Point>, links: List<u32>, pub readonly nodes: Int = 0 }
+  claim 0 <= @nodes, @nodes + 1 < @links.size, @points.size == @links.size
 
 const origin = Point { x: 0, y: 0 }
 
 pub fn Line.new() -> Line {
   Line { points: List.filled(64, origin), links: List.filled(64, 0) }
+}
+
+// The nodes that have been unpacked, and are waiting to be joined.
+pub spec fn Line.waiting(self) -> [Node] {
+  claim result.size == @nodes
+
+  range_list(1, @nodes + 1).map(slot => Node { gap: @links[slot], offset: @points[slot] })
 }
 
 // Starts again with a straight line.
@@ -208,7 +217,7 @@ pub inline fn Line.unpack(edit self, chunk: Chunk, bytes: [u8], count: Size) {
     bit = n * node_width + rank_width
     links[n] = field(bytes, bit, gap_width)
     dx = field(bytes, bit + gap_width, offset_width)
-    points[n] = offset_from(origin, dx, field(bytes, bit + gap_width + offset_width, offset_width))
+    points[n] = offset_from(dx, field(bytes, bit + gap_width + offset_width, offset_width))
     n += 1
   }
 }
@@ -238,11 +247,8 @@ inline fn split_row(
   for k in 0..lanes { gaps[k] = low_part(words[k], gap_width) }
   for k in 0..lanes {
     codes = words[k] >> gap_width
-    offsets[k] = offset_from(
-      origin,
-      low_part(codes, offset_width),
-      low_part(codes >> offset_width, offset_width),
-    )
+    offsets[k] =
+      offset_from(low_part(codes, offset_width), low_part(codes >> offset_width, offset_width))
   }
 }
 
@@ -256,34 +262,119 @@ pub inline fn Line.join(
   edit out: [Point],
 ) -> Bool {
   require out.size == @nodes
+  spec nodes = (old self).waiting()
+  spec inner = refined(start, end, nodes)[1..nodes.size + 1]
+  claim result == is_tree(nodes)
+  claim if result {
+    out == if is_reversed { inner.reversed() } else { inner }
+  }
 
   last = out.size + 1
   edit points = @points[..last + 1]
   edit links = @links[..last + 1]
   (points[0], points[last], links[0]) = (start, end, u32(last))
-  for slot in 1..last {
-    gap = Int(links[slot])
-    if gap >= slot { return false }
-    next = links[gap]
-    (middle, offset) = (middle_of(points[gap], points[next]), points[slot])
-    points[slot] = Point { x: middle.x +% offset.x, y: middle.y +% offset.y }
-    (links[slot], links[gap]) = (next, u32(slot))
-  }
+  if not link_up(edit points, edit links, proof_only(nodes)) { return false }
 
   var slot = 0
   if is_reversed {
-    for edit point in reverse out {
+    for i, edit point in reverse out {
+      invariant 0 <= slot < last and place_of(nodes, slot) == out.size - i
+      invariant every k in i..out.size { out[k] == inner[out.size - 1 - k] }
+
       slot = links[slot]
       point = points[slot]
     }
   } else {
-    for edit point in out {
+    for i, edit point in out {
+      invariant 0 <= slot < last and place_of(nodes, slot) == i
+      invariant every k in 0..i { out[k] == inner[k] }
+
       slot = links[slot]
       point = points[slot]
     }
   }
 
   true
+}
+
+// Whether each slot that's been joined has its point of the line, and links to the next one.
+spec fn is_linked(points: [Point], links: [u32], line: [Point], joined: [Node]) -> Bool {
+  joined.size + 1 < points.size
+    and links.size == points.size
+    and line.size == joined.size + 2
+    and every slot in 0..joined.size + 1 {
+      (at, next) = (place_of(joined, slot), Int(links[slot]))
+      points[slot] == line[at]
+        and if at == joined.size {
+          next == points.size - 1
+        } else {
+          next <= joined.size and place_of(joined, next) == at + 1
+        }
+    }
+}
+
+inline fn link_up(edit points: [Point], edit links: [u32], nodes: ProofOnly<List<Node>>) -> Bool {
+  require points.size == links.size, points.size >= 2
+  proved require points.size == nodes.size + 2, links[0] == nodes.size + 1
+  proved require every i in 0..nodes.size {
+    nodes[i] == Node { gap: links[i + 1], offset: points[i + 1] }
+  }
+
+  spec start = (old points)[0]
+  spec end = (old points)[nodes.size + 1]
+  claim result == is_tree(nodes)
+  claim if result { is_linked(points, links, refined(start, end, nodes), nodes) }
+
+  for slot in 1..points.size - 1 {
+    spec joined = nodes[..slot - 1]
+
+    invariant is_tree(joined) and is_linked(points, links, refined(start, end, joined), joined)
+    invariant every i in slot..points.size {
+      points[i] == (old points)[i] and links[i] == (old links)[i]
+    }
+
+    gap = Int(links[slot])
+    if gap >= slot { return false }
+    next = links[gap]
+    spec (was_points, was_links) = (points, links)
+    points[slot] = split(points[gap], points[next], points[slot])
+    (links[slot], links[gap]) = (next, u32(slot))
+    proof adding_keeps_links(was_points, was_links, points, links, start, nodes[..slot])
+  }
+
+  true
+}
+
+proof fn adding_keeps_links(
+  points: [Point],
+  links: [u32],
+  new_points: [Point],
+  new_links: [u32],
+  start: Point,
+  nodes: [Node],
+) {
+  require 0 < nodes.size < points.size - 1, is_tree(nodes)
+
+  spec slot = nodes.size
+  spec end = points[points.size - 1]
+  spec joined = nodes[..slot - 1]
+  spec gap = nodes[slot - 1].gap
+
+  require is_linked(points, links, refined(start, end, joined), joined)
+  require new_points.size == points.size, new_links.size == links.size
+  require new_points[slot] == split(points[gap], points[links[gap]], nodes[slot - 1].offset)
+  require new_links[slot] == links[gap], new_links[gap] == slot
+  require every i in 0..slot {
+    new_points[i] == points[i] and (i == gap or new_links[i] == links[i])
+  }
+
+  claim is_linked(new_points, new_links, refined(start, end, nodes), nodes)
+
+  prove every i in 0..slot {
+    if i != gap { place_of(joined, i) != place_of(joined, gap) }
+  } by {
+    refining.places_differ(joined, i, gap)
+  }
 }
 
 // Returns the two nodes of a loop's pinned chunk, in order along the loop, or none if one names a
@@ -293,9 +384,9 @@ pub inline fn Chunk.pair_on_loop(self, bytes: [u8], start: Point) -> (Point, Poi
 
   width = Int(@offset_width)
   (first_gap, dx, dy) = pinned_node(bytes, 0, width)
-  first = offset_from(start, dx, dy)
+  first = split(start, start, offset_from(dx, dy))
   (second_gap, next_dx, next_dy) = pinned_node(bytes, 2 + 2 * width, width)
-  second = offset_from(middle_of(start, first), next_dx, next_dy)
+  second = split(start, first, offset_from(next_dx, next_dy))
   if first_gap > 0 or second_gap > 1 { return none }
   if second_gap == 0 { (second, first) } else { (first, second) }
 }
@@ -323,20 +414,12 @@ inline fn low_part(word: u64, width: Int) -> u32 {
   u32(word & ((u64(1) << width) - 1))
 }
 
-fn middle_of(a: Point, b: Point) -> Point {
-  Point { x: i32((Int(a.x) + b.x) >> 1), y: i32((Int(a.y) + b.y) >> 1) }
-}
+inline fn offset_from(dx: u32, dy: u32) -> Point { Point { x: from_code(dx), y: from_code(dy) } }
 
-inline fn offset_from(middle: Point, dx: u32, dy: u32) -> Point {
-  Point { x: from_code(dx, middle.x), y: from_code(dy, middle.y) }
-}
+fn to_code(offset: i32) -> u32 {
+  claim from_code(result) == offset
 
-// The subtraction wraps, so that the offset between any two coordinates fits in 32 bits.
-fn to_code(coordinate: i32, middle: i32) -> u32 {
-  claim from_code(result, middle) == coordinate
-
-  offset = coordinate -% middle
   (u32.wrap(offset) <<% 1) ^ u32.wrap(offset >> 31)
 }
 
-fn from_code(code: u32, middle: i32) -> i32 { middle +% (i32(code >> 1) ^ -i32(code & 1)) }
+fn from_code(code: u32) -> i32 { i32(code >> 1) ^ -i32(code & 1) }
