@@ -5,7 +5,7 @@ import cpu/simd
 
 import ./index { BadFile, Border, Cell, Placed, Shelf }
 import ./outlines { max_points }
-import ./tree { Chunk, OffsetWidth, layer_count }
+import ./tree { Chunk, Width, layer_count }
 
 // A shelf, and how many bytes and nodes it adds to each layer.
 pub data Load {
@@ -51,7 +51,7 @@ fn Load.add_one(edit self, bytes: [u8], border: Border, list_at: Int, number: In
     count = Int(code >> 6) + 1
     end += count
     if end > max_points { fail :damaged }
-    offset_width = OffsetWidth.of(u8(code & 63)) else fail :damaged
+    offset_width = Width.of(u8(code & 63)) else fail :damaged
     gap_width = u8(end.bit_width())
     chunk = Chunk { count: u32(count), layer, gap_width, offset_width }
     if u16.of(count) is some(few) and u32.of(@sizes[layer]) is some(near) {

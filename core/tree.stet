@@ -11,7 +11,9 @@
 //
 // Fields are packed lowest bit first, and a chunk is padded to a whole byte.
 
-import cursor/low_bits
+part proofs/line
+
+import cursor/low_bits { number_at, word_matches }
 
 import ./ranking { Bend, Rank }
 import ./refining { Node, is_tree, offset_of, place_of, refined, split }
@@ -21,18 +23,18 @@ import ./shapes { Point }
 pub const top_layer = 34
 pub const layer_count = top_layer + 1
 pub type Layer = u8 where it <= top_layer
-pub type OffsetWidth = u8 where it <= 32
+pub type Width = u8 where it <= 32
 
 // A chunk has `count` nodes, which are numbered on from those of the border's earlier chunks.
-pub data Chunk { count: u32, layer: Layer, gap_width: u8, offset_width: OffsetWidth }
+pub data Chunk { count: u32, layer: Layer, gap_width: Width, offset_width: Width } where count > 0
 
 pub fn layer_of(rank: Rank) -> Layer { u8(rank.bit_width()) }
 pub fn lowest_rank(layer: Layer) -> Rank { (1 << layer) >> 1 }
 
 const rank_widths = make_rank_widths()
 
-fn make_rank_widths() -> [u8; layer_count] {
-  var widths = [u8(0); layer_count]
+fn make_rank_widths() -> [Width; layer_count] {
+  var widths: [Width; layer_count] = [0; layer_count]
   for layer in 1..top_layer { widths[layer] = u8(layer - 1) }
   widths
 }
@@ -40,11 +42,42 @@ fn make_rank_widths() -> [u8; layer_count] {
 pub inline fn Chunk.byte_size(self) -> Int { (Int(@count) * @node_width() + 7) >> 3 }
 inline fn Chunk.node_width(self) -> Int { @rank_width() + @gap_width + 2 * Int(@offset_width) }
 fn Chunk.rank_width(self) -> Int { rank_width_in(@layer) }
-pub fn rank_width_in(layer: Layer) -> u8 { rank_widths[layer] }
+
+pub fn rank_width_in(layer: Layer) -> Width {
+  claim result == if 0 < layer < top_layer { layer - 1 } else { 0 }
+
+  rank_widths[layer]
+}
+
+// The nth node of a chunk that these bytes begin with.
+pub spec fn Chunk.node_at(self, bytes: [u8], n: Int) -> Node {
+  @node_from(bytes, n * @node_width() + @rank_width())
+}
+
+// The node whose gap is at this bit.
+spec fn Chunk.node_from(self, bytes: [u8], bit: Int) -> Node {
+  dx = code_at(bytes, bit + @gap_width, @offset_width)
+  dy = code_at(bytes, bit + @gap_width + @offset_width, @offset_width)
+  Node { gap: number_at(bytes, bit, @gap_width), offset: offset_from(dx, dy) }
+}
+
+spec fn code_at(bytes: [u8], bit: Int, width: Width) -> u32 { u32(number_at(bytes, bit, width)) }
+
+pub spec fn Chunk.rank_at(self, bytes: [u8], n: Int) -> Int {
+  claim 0 <= result <= ranking.pinned and result.bit_width() == @layer
+
+  lowest_rank(@layer) + number_at(bytes, n * @node_width(), @rank_width())
+}
+
+// Its first nodes.
+pub spec fn Chunk.nodes(self, bytes: [u8], count: Int) -> [Node] {
+  range_list(0, count).map(n => @node_at(bytes, n))
+}
 
 // Returns the rank of the chunk's nth node. `bytes` begins with this chunk.
 pub inline fn Chunk.rank_of(self, bytes: [u8], n: Int) -> Int {
   require 0 <= n < @count
+  claim result == @rank_at(bytes, n)
 
   lowest_rank(@layer) + Int(field(bytes, n * @node_width(), @rank_width()))
 }
@@ -191,15 +224,36 @@ pub inline fn Line.reset(edit self) { @nodes = 0 }
 // Adds the first `count` of the chunk's nodes. The chunks have to come in order, and `bytes` begins
 // with this one.
 pub inline fn Line.unpack(edit self, chunk: Chunk, bytes: [u8], count: Size) {
+  claim @nodes == old @nodes + count
+  claim @waiting() == (old self).waiting() + chunk.nodes(bytes, count)
+
   (first, end) = (@nodes + 1, @nodes + 1 + count)
   if @links.size < end + lanes {
     @points.grow_to(end + lanes, origin)
     @links.grow_to(end + lanes, 0)
   }
 
-  edit points = @points[first..end + lanes]
-  edit links = @links[first..end + lanes]
+  unpack_nodes(
+    chunk,
+    bytes,
+    count,
+    edit @points[first..end + lanes],
+    edit @links[first..end + lanes],
+  )
   @nodes += count
+}
+
+inline fn unpack_nodes(
+  chunk: Chunk,
+  bytes: [u8],
+  count: Size,
+  edit points: [Point],
+  edit links: [u32],
+) {
+  require points.size == count + lanes, links.size == count + lanes
+  claim every i in 0..count {
+    Node { gap: links[i], offset: points[i] } == chunk.node_at(bytes, i)
+  }
 
   // One load has all of a node's fields, unless it's very wide. A row may run past the last node.
   (gap_width, offset_width) = (Int(chunk.gap_width), Int(chunk.offset_width))
@@ -207,13 +261,37 @@ pub inline fn Line.unpack(edit self, chunk: Chunk, bytes: [u8], count: Size) {
   var n = 0, rest = bytes
   if gap_width + 2 * offset_width <= 57 {
     while n < count and rest.size >= row_reach {
+      invariant 0 <= n
+        and n % lanes == 0
+        and n / lanes * node_width <= bytes.size
+        and rest == bytes[n / lanes * node_width..]
+      invariant every i in 0..min(n, count) {
+        Node { gap: links[i], offset: points[i] } == chunk.node_at(bytes, i)
+      }
+
       words = load_row(rest[..row_reach], rank_width, node_width)
       split_row(words, gap_width, offset_width, edit points[n..n + lanes], edit links[n..n + lanes])
+      prove every k in 0..lanes {
+        Node { gap: links[n + k], offset: points[n + k] } == chunk.node_at(bytes, n + k)
+      } by {
+        row_has_node(chunk, bytes, n / lanes, k, words[k])
+      }
+
+      prove every i in n..n + lanes {
+        Node { gap: links[i], offset: points[i] } == chunk.node_at(bytes, i)
+      } by {
+        prove i == n + (i - n)
+      }
+
       (n, rest) = (n + lanes, rest[node_width..])
     }
   }
 
   while n < count {
+    invariant 0 <= n and every i in 0..min(n, count) {
+      Node { gap: links[i], offset: points[i] } == chunk.node_at(bytes, i)
+    }
+
     bit = n * node_width + rank_width
     links[n] = field(bytes, bit, gap_width)
     dx = field(bytes, bit + gap_width, offset_width)
@@ -225,11 +303,19 @@ pub inline fn Line.unpack(edit self, chunk: Chunk, bytes: [u8], count: Size) {
 // Returns the bits of eight nodes, from `first_bit` of each.
 inline fn load_row(bytes: [u8], first_bit: Int, node_width: Int) -> [u64; lanes] {
   require bytes.size == row_reach, 0 <= first_bit <= 32, 0 <= node_width <= 128
+  claim every k in 0..lanes {
+    word_matches(result[k], bytes, first_bit + k * node_width, 0, 57)
+  }
 
   var words = [u64(0); lanes]
   for k in 0..lanes {
+    invariant every i in 0..k {
+      word_matches(words[i], bytes, first_bit + i * node_width, 0, 57)
+    }
+
     bit = u32(first_bit) + u32(k) * u32(node_width)
     words[k] = bytes.load_le64(Int(bit >> 3)) >> (bit & 7)
+    proof low_bits.shifted_load_matches(bytes, bit)
   }
 
   words
@@ -243,6 +329,9 @@ inline fn split_row(
   edit gaps: [u32],
 ) {
   require offsets.size == lanes, gaps.size == lanes, 0 <= gap_width <= 32, 0 <= offset_width <= 32
+  claim every k in 0..lanes {
+    Node { gap: gaps[k], offset: offsets[k] } == node_in(words[k], gap_width, offset_width)
+  }
 
   for k in 0..lanes { gaps[k] = low_part(words[k], gap_width) }
   for k in 0..lanes {
@@ -297,22 +386,6 @@ pub inline fn Line.join(
   true
 }
 
-// Whether each slot that's been joined has its point of the line, and links to the next one.
-spec fn is_linked(points: [Point], links: [u32], line: [Point], joined: [Node]) -> Bool {
-  joined.size + 1 < points.size
-    and links.size == points.size
-    and line.size == joined.size + 2
-    and every slot in 0..joined.size + 1 {
-      (at, next) = (place_of(joined, slot), Int(links[slot]))
-      points[slot] == line[at]
-        and if at == joined.size {
-          next == points.size - 1
-        } else {
-          next <= joined.size and place_of(joined, next) == at + 1
-        }
-    }
-}
-
 inline fn link_up(edit points: [Point], edit links: [u32], nodes: ProofOnly<List<Node>>) -> Bool {
   require points.size == links.size, points.size >= 2
   proved require points.size == nodes.size + 2, links[0] == nodes.size + 1
@@ -345,54 +418,39 @@ inline fn link_up(edit points: [Point], edit links: [u32], nodes: ProofOnly<List
   true
 }
 
-proof fn adding_keeps_links(
-  points: [Point],
-  links: [u32],
-  new_points: [Point],
-  new_links: [u32],
-  start: Point,
-  nodes: [Node],
-) {
-  require 0 < nodes.size < points.size - 1, is_tree(nodes)
-
-  spec slot = nodes.size
-  spec end = points[points.size - 1]
-  spec joined = nodes[..slot - 1]
-  spec gap = nodes[slot - 1].gap
-
-  require is_linked(points, links, refined(start, end, joined), joined)
-  require new_points.size == points.size, new_links.size == links.size
-  require new_points[slot] == split(points[gap], points[links[gap]], nodes[slot - 1].offset)
-  require new_links[slot] == links[gap], new_links[gap] == slot
-  require every i in 0..slot {
-    new_points[i] == points[i] and (i == gap or new_links[i] == links[i])
-  }
-
-  claim is_linked(new_points, new_links, refined(start, end, nodes), nodes)
-
-  prove every i in 0..slot {
-    if i != gap { place_of(joined, i) != place_of(joined, gap) }
-  } by {
-    refining.places_differ(joined, i, gap)
-  }
-}
-
 // Returns the two nodes of a loop's pinned chunk, in order along the loop, or none if one names a
 // gap that doesn't exist. Most islands are drawn with just these.
 pub inline fn Chunk.pair_on_loop(self, bytes: [u8], start: Point) -> (Point, Point)? {
   require @count == 2, @layer == top_layer, @gap_width == 2
+  claim (result is not none) == is_tree(@nodes(bytes, 2))
+  claim if result is some((a, b)) {
+    refined(start, start, @nodes(bytes, 2)) == [start, a, b, start]
+  }
 
   width = Int(@offset_width)
   (first_gap, dx, dy) = pinned_node(bytes, 0, width)
   first = split(start, start, offset_from(dx, dy))
   (second_gap, next_dx, next_dy) = pinned_node(bytes, 2 + 2 * width, width)
   second = split(start, first, offset_from(next_dx, next_dy))
+  proof pair_is_refined(start, @nodes(bytes, 2))
+  prove @nodes(bytes, 2)[0] == Node { gap: first_gap, offset: offset_from(dx, dy) }
+  prove @nodes(bytes, 2)[1] == Node { gap: second_gap, offset: offset_from(next_dx, next_dy) }
   if first_gap > 0 or second_gap > 1 { return none }
   if second_gap == 0 { (second, first) } else { (first, second) }
 }
 
 inline fn pinned_node(bytes: [u8], bit: Int, width: Int) -> (u32, u32, u32) {
+  require 0 <= bit <= 66, 0 <= width <= 32
+  claim result.0 == number_at(bytes, bit, 2), result.1 == number_at(bytes, bit + 2, width)
+  claim result.2 == number_at(bytes, bit + 2 + width, width)
+
   word = low_bits.peek_at(bytes, bit)
+  proof {
+    low_bits.field_is_number(word, bytes, bit, 0, 2)
+    low_bits.field_is_number(word, bytes, bit, 2, width)
+    if 2 + 2 * width <= 57 { low_bits.field_is_number(word, bytes, bit, 2 + width, width) }
+  }
+
   dy = if 2 + 2 * width <= 57 {
     low_part(word >> (2 + width), width)
   } else {
@@ -403,8 +461,10 @@ inline fn pinned_node(bytes: [u8], bit: Int, width: Int) -> (u32, u32, u32) {
 }
 
 inline fn field(bytes: [u8], bit: Int, width: Int) -> u32 {
-  require 0 <= width <= 32
+  require 0 <= bit, 0 <= width <= 32
+  claim result == number_at(bytes, bit, width)
 
+  proof low_part_is_number(low_bits.peek_at(bytes, bit), bytes, bit, width)
   low_part(low_bits.peek_at(bytes, bit), width)
 }
 
