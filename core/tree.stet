@@ -11,9 +11,9 @@
 //
 // Fields are packed lowest bit first, and a chunk is padded to a whole byte.
 
-part proofs/line
+part proofs/line, proofs/packer
 
-import cursor/low_bits { number_at, word_matches }
+import cursor/low_bits { bit_at, number_at, word_matches }
 
 import ./ranking { Bend, Rank }
 import ./refining { Node, is_tree, offset_of, place_of, refined, split }
@@ -161,35 +161,78 @@ inline fn write_nodes(
   edit out: [u8],
 ) {
   require codes.size == bends.size
+  spec fields = range_list(0, bends.size).map(i => fields_of(bends[i], codes[i], gap_after))
+  claim every i in 0..bends.size {
+    if chunk.fits(fields[i]) { chunk.has(out, i, fields[i]) }
+  }
 
-  (rank_width, gap_width) = (chunk.rank_width(), Int(chunk.gap_width))
-  (offset_width, node_width) = (Int(chunk.offset_width), chunk.node_width())
-  rank_mask = (u64(1) << rank_width) - 1
-  var at = 0, word = u64(0), waiting = 0
+  node_width = chunk.node_width()
+  var pen = Pen {}
 
   // One store has all of a node's fields, unless it's very wide.
   if node_width <= 56 {
     for i, bend in bends {
-      offsets = u64(codes[i].0) | (u64(codes[i].1) << offset_width)
-      after_rank = u64(gap_after[bend.start]) | (offsets << gap_width)
-      word |= ((u64(bend.rank) & rank_mask) | (after_rank << rank_width)) << waiting
-      waiting += node_width
-      low_bits.flush_bytes(edit out, edit at, edit word, edit waiting)
+      invariant pen.is_at(out, i * node_width)
+      invariant every k in 0..i {
+        if chunk.fits(fields[k]) { chunk.has(out, k, fields[k]) }
+      }
+
+      spec before = out
+      node = Fields { rank: bend.rank, gap: gap_after[bend.start], dx: codes[i].0, dy: codes[i].1 }
+      pen.put(edit out, chunk.word_of(node), node_width)
+      proof earlier_nodes_stay(chunk, before, out, i)
+      proof if chunk.fits(node) { word_is_node(chunk, out, i, node) }
     }
 
     return
   }
 
   for i, bend in bends {
-    for (value, width) in [
-      (u64(bend.rank), rank_width),
-      (u64(gap_after[bend.start]), gap_width),
-      (u64(codes[i].0), offset_width),
-      (u64(codes[i].1), offset_width),
-    ] {
-      low_bits.add_bits(edit word, edit waiting, value, width)
-      low_bits.flush_bytes(edit out, edit at, edit word, edit waiting)
+    invariant pen.is_at(out, i * node_width)
+    invariant every k in 0..i {
+      if chunk.fits(fields[k]) { chunk.has(out, k, fields[k]) }
     }
+
+    spec before = out
+    node = Fields { rank: bend.rank, gap: gap_after[bend.start], dx: codes[i].0, dy: codes[i].1 }
+    pen.put(edit out, u64(node.rank), chunk.rank_width())
+    pen.put(edit out, node.gap, chunk.gap_width)
+    pen.put(edit out, node.dx, chunk.offset_width)
+    pen.put(edit out, node.dy, chunk.offset_width)
+    proof earlier_nodes_stay(chunk, before, out, i)
+    proof if chunk.fits(node) { fields_are_node(chunk, out, i, node) }
+  }
+}
+
+data Fields { rank: Rank, gap: u32, dx: u32, dy: u32 }
+
+inline fn Chunk.word_of(self, node: Fields) -> u64 {
+  offsets = u64(node.dx) | (u64(node.dy) << @offset_width)
+  after_rank = u64(node.gap) | (offsets <<% @gap_width)
+  u64(low_part(u64(node.rank), @rank_width())) | (after_rank <<% @rank_width())
+}
+
+// Where the next bit goes. `word` has the bits that are already in the byte `at`.
+type Pen { at: Int = 0, word: u64 = 0, waiting: Int = 0 }
+
+// Writes the low bits of the value.
+inline fn Pen.put(edit self, edit out: [u8], value: u64, width: Int) {
+  require 0 <= width <= 56
+  spec bit = 8 * old @at + old @waiting
+  proved require @is_at(out, bit)
+  claim @is_at(out, bit + width), same_bits(out, old out, bit)
+  claim word_matches(value, out, bit, 0, width)
+
+  low_bits.add_bits(edit @word, edit @waiting, value, width)
+  spec (word, at) = (@word, @at)
+  low_bits.flush_bytes(edit out, edit @at, edit @word, edit @waiting)
+  proof low_bits.same_bytes_match(word, out, at)
+  proof low_bits.right_shift_matches(word, out, 8 * at, 64, 8 * (@at - at))
+  prove every i in 0..old @waiting { has_bit(word, i) == has_bit(old @word, i) }
+  prove every i in 0..width { has_bit(word, old @waiting + i) == has_bit(value, i) }
+  prove same_bits(out, old out, 8 * at)
+  prove every i in 8 * at..bit { bit_at(out, i) == bit_at(old out, i) } by {
+    prove bit_at(out, 8 * at + (i - 8 * at)) == Int(has_bit(word, i - 8 * at))
   }
 }
 
