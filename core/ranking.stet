@@ -20,6 +20,21 @@ pub const pinned = 1 << 33
 // border.
 pub data Bend { at: u32, start: u32, end: u32, rank: Rank }
 
+// Whether these are all the inner points of a border with this many points, from the highest rank
+// to the lowest, and each splits a segment of the line that the earlier ones make.
+pub spec fn is_ranking(size: Int, bends: [Bend]) -> Bool {
+  bends.size == size - 2
+    and (every k in 1..bends.size { bends[k].rank <= bends[k - 1].rank })
+    and every k in 0..bends.size { splits_a_segment(size, bends[..k], bends[k]) }
+}
+
+pub spec fn splits_a_segment(size: Int, earlier: [Bend], bend: Bend) -> Bool {
+  bend.start < bend.at < bend.end < size
+    and (bend.start == 0 or any other in earlier { other.at == bend.start })
+    and (bend.end == size - 1 or any other in earlier { other.at == bend.end })
+    and every other in earlier { other.at <= bend.start or bend.end <= other.at }
+}
+
 // On a spiral or a widening zigzag, each split only peels off a few points, which would take
 // quadratic time. So below this depth, a split has to be in the middle half of its stretch. Its
 // rank still covers the whole stretch, so tolerances still hold. A natural border of a million
@@ -80,6 +95,7 @@ pub fn Ranker.bends(self) -> [Bend] { @bends }
 // The first `pins` of the bends are pinned.
 pub simd fn Ranker.rank(edit self, border: [Point], pins: Size) {
   require border.size >= 2, pins <= 2
+  tested claim border.size > 300 or is_ranking(border.size, @bends)
 
   simd512.enable()
   count = border.size - 2

@@ -15,7 +15,7 @@ part proofs/line, proofs/packer
 
 import cursor/low_bits { bit_at, number_at, word_matches }
 
-import ./ranking { Bend, Rank }
+import ./ranking { Bend, Rank, is_ranking }
 import ./refining { Node, is_tree, offset_of, place_of, refined, split }
 import ./shapes { Point }
 
@@ -69,6 +69,21 @@ pub spec fn Chunk.rank_at(self, bytes: [u8], n: Int) -> Int {
   lowest_rank(@layer) + number_at(bytes, n * @node_width(), @rank_width())
 }
 
+pub spec data Ranked { rank: Int, node: Node }
+
+pub spec fn Chunk.ranked(self, bytes: [u8]) -> [Ranked] {
+  claim result.size == @count
+
+  range_list(0, @count).map(n => Ranked { rank: @rank_at(bytes, n), node: @node_at(bytes, n) })
+}
+
+// The nodes of chunks that lie end to end, and end where the bytes do.
+pub spec fn ranked_in(chunks: [Chunk], bytes: [u8]) -> [Ranked] {
+  chunk = chunks.last() else return []
+  start = max(bytes.size - chunk.byte_size(), 0)
+  ranked_in(chunks[..chunks.size - 1], bytes[..start]) + chunk.ranked(bytes[start..])
+}
+
 // Its first nodes.
 pub spec fn Chunk.nodes(self, bytes: [u8], count: Int) -> [Node] {
   range_list(0, count).map(n => @node_at(bytes, n))
@@ -92,6 +107,7 @@ pub type Packer {
   gap_after: List<u32> = [],
   codes: List<(u32, u32)> = [],
 }
+  claim @size <= @bytes.size
 
 // It reserves room for a border of `longest` points, and for `total` nodes of a usual size.
 pub fn Packer.new(longest: Size = 0, total: Size = 0) -> Packer {
@@ -104,13 +120,36 @@ pub fn Packer.new(longest: Size = 0, total: Size = 0) -> Packer {
 
 pub fn Packer.bytes(self) -> [u8] { @bytes[..@size] }
 
+// Whether these nodes have the bends' ranks, and refine a straight line into the border.
+pub spec fn spells(written: [Ranked], border: [Point], bends: [Bend]) -> Bool {
+  nodes = written.map(each => each.node)
+  border.size >= 2
+    and is_tree(nodes)
+    and refined(border[0], border[border.size - 1], nodes) == border
+    and written.map(each => each.rank) == bends.map(bend => Int(bend.rank))
+}
+
 pub simd fn Packer.add(edit self, border: [Point], bends: [Bend]) {
+  spec first = old @chunks.size
+  spec is_valid = is_ranking(border.size, bends)
+  claim terminates
+  claim first <= @chunks.size
+    and if is_valid { spells(ranked_in(@chunks[first..], @bytes()), border, bends) }
+
   @gap_after.grow_to(border.size, 0)
   @gap_after[0] = 0
   @codes.grow_to(bends.size, (0, 0))
 
   var start = 0
   while start < bends.size {
+    invariant 0 <= start <= bends.size, first <= @chunks.size, @size <= @bytes.size
+    invariant if is_valid { has_slots(@gap_after, bends, start) }
+    invariant if is_valid {
+      ranked_in(@chunks[first..], @bytes[..@size]) == wanted(border, bends)[..start]
+    }
+
+    decreases bends.size - start
+
     layer = layer_of(bends[start].rank)
     (end, all_bits) =
       find_codes(border, bends, start, lowest_rank(layer), edit @gap_after, edit @codes)
@@ -121,12 +160,23 @@ pub simd fn Packer.add(edit self, border: [Point], bends: [Bend]) {
       offset_width: u8(all_bits.bit_width()),
     }
 
+    spec (earlier_chunks, earlier_bytes) = (@chunks[first..], @bytes[..@size])
     @bytes.grow_to(@size + chunk.byte_size() + 8, 0)
     write_nodes(chunk, bends[start..end], @codes[start..end], @gap_after, edit @bytes[@size..])
+    proof if is_valid {
+      chunk_is_wanted(chunk, @bytes[@size..], border, bends, start, @codes, @gap_after, all_bits)
+      chunk_is_added(earlier_chunks, earlier_bytes, chunk, @bytes[@size..@size + chunk.byte_size()])
+    }
+
+    prove @bytes[..@size + chunk.byte_size()]
+      == earlier_bytes + @bytes[@size..@size + chunk.byte_size()]
     @size += chunk.byte_size()
     @chunks.push(chunk)
+    prove @chunks[first..] == earlier_chunks + [chunk]
     start = end
   }
+
+  proof if is_valid { wanted_spells_border(border, bends) }
 }
 
 // Works out the codes from the bend `start` until one has less than this rank. Returns which that
@@ -139,11 +189,30 @@ inline fn find_codes(
   edit gap_after: [u32],
   edit codes: [(u32, u32)],
 ) -> (Int, u32) {
+  require 0 <= start < bends.size, bends[start].rank >= least_rank
+  spec is_valid = is_ranking(border.size, bends) and has_slots(old gap_after, bends, start)
+  claim start < result.0 <= bends.size
+  claim every k in start..result.0 { bends[k].rank >= least_rank }
+  claim has_codes(codes, border, bends, start, result.0, result.1)
+  claim if is_valid { has_slots(gap_after, bends, result.0) }
+
   var number = start, all_bits = u32(0)
   while bends.get(number) is some(bend) and bend.rank >= least_rank {
+    invariant start <= number <= bends.size,
+      every k in start..number { bends[k].rank >= least_rank }
+    invariant has_codes(codes, border, bends, start, number, all_bits)
+    invariant if is_valid { has_slots(gap_after, bends, number) }
+
+    prove if is_valid {
+      bend.at > 0 and every k in 0..number { bends[k].at != bend.at }
+    } by {
+      prove ranking.splits_a_segment(border.size, bends[..number], bend)
+    }
+
     offset = offset_of(border[bend.at], border[bend.start], border[bend.end])
     (dx, dy) = (to_code(offset.x), to_code(offset.y))
     codes[number] = (dx, dy)
+    proof or_is_as_wide(all_bits, dx, dy)
     all_bits |= dx | dy
     number += 1
     gap_after[bend.at] = u32(number)
