@@ -1,4 +1,4 @@
-// Says what a border's nodes mean, for claims to use. tree.stet has the code that has to agree.
+// Says what a border's nodes mean. The packer and the reader are both proved to agree with it.
 
 import ./shapes { Point }
 
