@@ -54,9 +54,9 @@ simd fn cost(contents: Index, runs: [[Side]], floor: Layer) -> [Int; layer_count
   for sides in runs {
     costs[top_layer] += sides.size  // Each side starts with a junction.
     for side in sides {
-      contents.each_chunk(side.border, floor, placed => {
+      for placed in contents.chunks(side.border, floor) {
         costs[placed.chunk.layer] += placed.chunk.count
-      })
+      }
     }
   }
 
@@ -87,7 +87,7 @@ simd fn candidates_in(contents: Index, runs: [[Side]], fetched: Fetched) -> List
     for Side { border, .. } in sides {
       if (contents.borders[border].layers >> fetched.lowest) & 1 == 0 { continue }
       var earlier = 0
-      contents.each_chunk(border, fetched.lowest, placed => {
+      for placed in contents.chunks(border, fetched.lowest) {
         if placed.chunk.layer == fetched.lowest {
           bytes = fetched.bytes_of(placed)
           for n in 0..placed.chunk.count {
@@ -97,7 +97,7 @@ simd fn candidates_in(contents: Index, runs: [[Side]], fetched: Fetched) -> List
         }
 
         earlier += placed.chunk.count
-      })
+      }
     }
   }
 

@@ -132,28 +132,96 @@ pub data Index {
   repeats: List<List<Size>>,
 }
 
-// Visits the border's chunks, from the top layer down to `lowest`.
-pub inline fn Index.each_chunk<E>(self, border: Int, lowest: Layer, visit: fn(Placed) fails E)
-    fails E {
-  var layers = (@borders[border].layers >> lowest) << lowest, cell = border % shelf_size
-  while layers != 0 {
-    layer = u8(layers.bit_width() - 1)
-    layers ^= u64(1) << layer
-    shelf = @shelves[border / shelf_size]
-    visit(shelf.chunk_in(cell, layer))
-    cell += shelf.stride
+// Returns the border's chunks, from the top layer down to `lowest`.
+pub inline fn Index.chunks(self, border: Int, lowest: Layer) -> Chunks {
+  claim result.lowest == lowest and result.below() == @all_chunks(border)
+
+  shelf = @shelves[border / shelf_size]
+  Chunks { shelf, layers: @borders[border].layers, cell: border % shelf_size, lowest }
+}
+
+pub type Chunks { shelf: read Shelf, layers: u64, cell: Int, pub readonly lowest: Layer }
+
+// The chunks that haven't been reached, with those that are below `lowest`.
+pub spec fn Chunks.below(self) -> [Placed] { @shelf.column(@layers, @cell) }
+
+pub Chunks is Iterator {
+  inline fn next(edit self) -> Placed? {
+    claim @lowest == old @lowest
+    claim if result is some(placed) {
+      (old self).below() == [placed] + @below()
+        and placed.chunk.layer >= @lowest
+        and is_under(@below(), placed.chunk.layer)
+    } else {
+      @below() == (old self).below() and is_under(@below(), @lowest)
+    }
+
+    if @layers >> @lowest == 0 { return none }
+    layer = u8(@layers.bit_width() - 1)
+    placed = @shelf.chunk_in(@cell, layer)
+    proof top_bit_is_cleared(@layers)
+    @layers ^= u64(1) << layer
+    @cell += @shelf.stride
+    placed
   }
 }
 
-// Returns the border's first chunk, which is in this layer.
-pub inline fn Index.first_chunk(self, border: Int, layer: Layer) -> Placed {
-  @shelves[border / shelf_size].chunk_in(border % shelf_size, layer)
+pub spec fn is_under(chunks: [Placed], layer: Int) -> Bool {
+  every placed in chunks { placed.chunk.layer < layer }
+}
+
+pub spec fn Index.all_chunks(self, border: Int) -> [Placed] {
+  if not (0 <= border < @borders.size and border / shelf_size < @shelves.size) { return [] }
+  @shelves[border / shelf_size].column(@borders[border].layers, border % shelf_size)
+}
+
+// The chunks of these layers, starting from this cell.
+spec fn Shelf.column(self, layers: u64, cell: Int) -> [Placed] {
+  decreases layers
+  claim is_under(result, layers.bit_width())
+
+  if layers == 0 or layers.bit_width() > layer_count { return [] }
+  layer = u8(layers.bit_width() - 1)
+  placed = @chunk_at(cell, layer) else return []
+  proof top_bit_is_cleared(layers)
+  [placed] + @column(layers ^ (u64(1) << layer), cell + @stride)
+}
+
+proof fn top_bit_is_cleared(layers: u64) {
+  require layers != 0
+  claim (layers ^ (u64(1) << (layers.bit_width() - 1))).bit_width() < layers.bit_width()
+}
+
+spec fn Shelf.chunk_at(self, cell: Int, layer: Layer) -> Placed? {
+  claim if result is some(placed) { placed.chunk.layer == layer }
+
+  Cell { at, shape } = try @cells.get(cell)
+  if shape == 0 {
+    large = try @large.get(at)
+    if not (Int.min_value() <= @layer_starts[layer] + large.at <= Int.max_value()) { return none }
+    return Placed { chunk: Chunk { ..large.chunk, layer }, at: @layer_starts[layer] + large.at }
+  }
+
+  (count, gap_width, offset_width) = (shape >> 16, u8((shape >> 8) & 63), u8(shape & 63))
+  if count == 0
+      or gap_width > 32
+      or offset_width > 32
+      or @layer_starts[layer] + at > Int.max_value() {
+    return none
+  }
+
+  Placed { chunk: Chunk { count, layer, gap_width, offset_width }, at: @layer_starts[layer] + at }
 }
 
 inline fn Shelf.chunk_in(self, cell: Int, layer: Layer) -> Placed {
+  claim result == @chunk_at(cell, layer)
+
   Cell { at, shape } = @cells[cell]
   if shape == 0 {
-    return Placed { ..@large[at], at: @layer_starts[layer] + @large[at].at }
+    return Placed {
+      chunk: Chunk { ..@large[at].chunk, layer },
+      at: @layer_starts[layer] + @large[at].at,
+    }
   }
 
   (count, gap_width, offset_width) = (shape >> 16, u8((shape >> 8) & 63), u8(shape & 63))

@@ -43,7 +43,7 @@ test "the chunks fill the rest of the file, from the top layer down" {
   contents = read_index(bytes)
   var chunks = List<index.Placed>()
   for border in 0..contents.borders.size {
-    contents.each_chunk(border, 0, placed => chunks.push(placed))
+    for placed in contents.chunks(border, 0) { chunks.push(placed) }
   }
 
   for placed in chunks.sorted_by(p => p.at) {

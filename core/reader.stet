@@ -98,7 +98,7 @@ simd fn chunk_ranges(
   ranges.reserve(16)
   for sides in runs {
     for side in sides {
-      contents.each_chunk(side.border, lowest, placed => {
+      for placed in contents.chunks(side.border, lowest) {
         Placed { chunk, at } = placed
         range = Range { start: at, end: at + chunk.byte_size(), layer: chunk.layer }
         nodes += chunk.count
@@ -107,7 +107,7 @@ simd fn chunk_ranges(
           latest[chunk.layer] = ranges.size
           ranges.push(range)
         }
-      })
+      }
     }
   }
 

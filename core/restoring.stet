@@ -155,9 +155,9 @@ simd fn unpack(contents: Index, wanted: [Side], fetched: Fetched, edit out: [Poi
   for side in wanted {
     border = contents.borders[side.border]
     line.reset()
-    contents.each_chunk(side.border, 0, placed => {
+    for placed in contents.chunks(side.border, 0) {
       line.unpack(placed.chunk, fetched.bytes_of(placed), placed.chunk.count)
-    })
+    }
 
     end = at + 1 + line.nodes
     (out[at], out[end]) = (border.start, border.end)

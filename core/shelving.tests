@@ -20,7 +20,7 @@ fn contents_of(load: Load, borders: [Border]) -> (List<Placed>, List<u32>, List<
 
   var chunks = List<Placed>()
   for border in 0..borders.size {
-    contents.each_chunk(border, 0, placed => chunks.push(placed))
+    for placed in contents.chunks(border, 0) { chunks.push(placed) }
   }
 
   (chunks, load.shelf.inner_points, load.sizes.list() + load.nodes.list())

@@ -73,7 +73,7 @@ pub inline fn Tracer.ring(
 // Puts the border's nodes in the line, as far as the cutoff.
 inline fn unpack(edit line: Line, contents: Index, border: u32, fetched: Fetched, cutoff: Cutoff) {
   line.reset()
-  contents.each_chunk(border, fetched.lowest, placed => {
+  for placed in contents.chunks(border, fetched.lowest) {
     (chunk, bytes) = (placed.chunk, fetched.bytes_of(placed))
 
     // Only the last layer that was fetched can have nodes that come after the cutoff.
@@ -85,7 +85,7 @@ inline fn unpack(edit line: Line, contents: Index, border: u32, fetched: Fetched
     }
 
     line.unpack(chunk, bytes, count)
-  })
+  }
 }
 
 inline fn repeat(points: [Point], earlier: Traced, side: Side, edit out: [Point]) {
@@ -97,7 +97,8 @@ inline fn repeat(points: [Point], earlier: Traced, side: Side, edit out: [Point]
 inline fn triangle(contents: Index, side: Side, fetched: Fetched) -> List<Point>? fails BadFile {
   Border { start, layers, .. } = contents.borders[side.border]
   if layers >> fetched.lowest != (u64(1) << top_layer) >> fetched.lowest { return none }
-  placed = contents.first_chunk(side.border, top_layer)
+  var chunks = contents.chunks(side.border, top_layer)
+  placed = try chunks.next()
   if placed.chunk.count != 2 { return none }
 
   (a, b) = placed.chunk.pair_on_loop(fetched.bytes_of(placed), start) else fail :damaged
