@@ -11,10 +11,21 @@ pub type Cutoff { rank: Int, border: Size, node: Size } where -1 <= rank < pinne
 
 pub Cutoff is Equal
 
+internal spec fn Cutoff.is_after(self, rank: Int, border: Int, node: Int) -> Bool {
+  rank > @rank or (rank == @rank and (border < @border or (border == @border and node < @node)))
+}
+
 internal fn Cutoff.keeps(self, rank: Rank, border: Size, node: Size) -> Bool {
+  claim result == @is_after(rank, border, node)
   claim if rank == pinned { result }
 
   rank > @rank or (rank == @rank and (border < @border or (border == @border and node < @node)))
+}
+
+// Whether it keeps every node above this layer, and none below.
+internal fn Cutoff.ends_in(self, layer: Layer) -> Bool {
+  least = tree.lowest_rank(layer)
+  @rank < max(2 * least, 1) and (least == 0 or not @keeps(least - 1, 0, 0))
 }
 
 // Of any two cutoffs, one keeps everything that the other does.
@@ -51,6 +62,9 @@ internal fn Cutoff.lowest_layer(self) -> Layer {
   claim every rank: Rank, border: Size, node: Size {
     if @keeps(rank, border, node) { tree.layer_of(rank) >= result }
   }
+
+  // It's never deeper than it has to be, since that layer's highest rank can be kept.
+  claim @keeps(min((1 << result) - 1, pinned), 0, 0), @ends_in(result)
 
   tree.layer_of(if @rank >= 0 and @keeps(@rank, 0, 0) { @rank } else { @rank + 1 })
 }

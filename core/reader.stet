@@ -31,14 +31,26 @@ pub type Fetched {
   first_parts: [u32; layer_count],
 }
 
+// Whether all that was read is what these bytes, which follow the index, have there.
+pub spec fn Fetched.is_from(self, trees: [u8]) -> Bool {
+  every part in @parts { appears_at(trees, part.bytes, part.at) }
+}
+
 // Returns bytes that begin with this chunk, which has to be one that was fetched.
 pub inline fn Fetched.bytes_of(self, placed: Placed) -> [u8] {
+  claim result.size >= placed.chunk.byte_size()
+  claim every trees: List<u8> {
+    if @is_from(trees) { appears_at(trees, result, placed.at) }
+  }
+
   var number: Int = @first_parts[placed.chunk.layer]
   if placed.at - @parts[number].at >= @parts[number].bytes.size {
     number = @parts.partition_point(part => part.at <= placed.at) - 1
   }
 
-  @parts[number].bytes[placed.at - @parts[number].at..]
+  bytes = @parts[number].bytes[placed.at - @parts[number].at..]
+  if bytes.size < placed.chunk.byte_size() { panic("a chunk is read whole") }
+  bytes
 }
 
 // What has to be read for a region. `reads` has each part's `at` and size.

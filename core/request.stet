@@ -9,11 +9,11 @@ import ./budget
 import ./cutoff { Cutoff }
 import ./group { Edge }
 import ./index { BadFile, Index, Region }
-import ./reader { Fetched, Reader }
+import ./reader { Reader }
 import ./restoring
 import ./shapes { District, Ring }
 import ./source { Source }
-import ./tracing { Tracer }
+import ./tracing { Reading, Tracer }
 
 // How much detail a request wants.
 pub type Detail =
@@ -81,14 +81,14 @@ pub fn outlines<S: Source + Owned>(
     return (restoring.districts(file, numbers, region), :full)
   }
 
-  reading = read_for(file, region, settled)
+  (reading, reached) = read_for(file, region, settled)
   var starts: List<Int> = [0]
   for i, run in region.runs { starts.push(starts[i] + run.size) }
   districts = in_batches(starts, reading, (start, end) => {
-    trace_districts(contents, numbers[start..end], reading)
+    trace_districts(contents, numbers[start..end], reading, reached is :full)
   })
 
-  (districts, reading.detail)
+  (districts, reached)
 }
 
 // Whether every number below `count` is among these.
@@ -109,36 +109,34 @@ pub fn outer_edge<S: Source + Owned>(
   edge = group.outer_edge(contents, numbers)
   region = Region { runs: [edge.sides] }
   is_covered = detail is :budget(limit) and contents.ring_size(edge.sides) <= limit
-  reading = read_for(file, region, if is_covered { :full } else { detail })
+  (reading, reached) = read_for(file, region, if is_covered { :full } else { detail })
   rings = in_batches(
     edge.starts,
     reading,
     (start, end) => trace_rings(contents, edge, start, end, reading),
   )
 
-  (rings, reading.detail)
+  (rings, reached)
 }
 
-// `detail` is the one that was asked for, unless that was a budget.
-type Reading { fetched: Fetched, cutoff: Cutoff, detail: Detail }
-
-// A budget has to be one that doesn't cover every point.
-fn read_for<S: Source + Owned>(file: Reader<S>, region: Region, detail: Detail) -> Reading
+// Also returns the detail that was asked for, or for a budget, the one that it reached. A budget
+// has to be one that doesn't cover every point.
+fn read_for<S: Source + Owned>(file: Reader<S>, region: Region, detail: Detail) -> (Reading, Detail)
     fails BadRequest | BadFile | S.Failure {
-  (cutoff, given) = match detail {
-    :full => (Cutoff.after_all(), detail)
-    :tolerance(tolerance) => (Cutoff.at_tolerance(tolerance), detail)
-    :reached(earlier) => (earlier, detail)
+  cutoff = match detail {
+    :full => Cutoff.after_all()
+    :tolerance(tolerance) => Cutoff.at_tolerance(tolerance)
+    :reached(earlier) => earlier
     :budget(limit) => {
       // This cutoff depends on the ranks in the lowest layer, so the reading has to come first.
       plan = budget.plan(file.index, region, limit)
       fetched = file.fetch(region, plan.lowest)
       reached = plan.spend(file.index, region, fetched)
-      return Reading { fetched, cutoff: reached, detail: :reached(reached) }
+      return (Reading { fetched, cutoff: reached }, :reached(reached))
     }
   }
 
-  Reading { fetched: file.fetch(region, cutoff.lowest_layer()), cutoff, detail: given }
+  (Reading { fetched: file.fetch(region, cutoff.lowest_layer()), cutoff }, detail)
 }
 
 // A batch has to have this much work to be worth waking another core. A node that's unpacked
@@ -170,15 +168,19 @@ inline fn in_batches<T: Owned>(
   all
 }
 
-simd fn trace_districts(contents: Index, numbers: [u32], reading: Reading) -> List<District>
-    fails BadFile {
+simd fn trace_districts(
+  contents: Index,
+  numbers: [u32],
+  reading: Reading,
+  is_full: Bool,
+) -> List<District> fails BadFile {
   simd.enable_gathers()
   simd512.enable()
   var tracer = Tracer.new(8 * numbers.size)
   numbers.map(number => {
     rings = contents.routes_of(number).map(route => {
-      var points = tracer.ring(contents, contents.sides_of(route), reading.fetched, reading.cutoff)
-      if reading.detail is :full {
+      var points = tracer.ring(contents, contents.sides_of(route), reading)
+      if is_full {
         points =
           borders.restore(points, route.lead, route.is_closed, contents.repeats[route.repeats])
       }
@@ -202,9 +204,6 @@ simd fn trace_rings(
   var tracer = Tracer.new(0)
   List.filled_by(end - start, i => {
     sides = edge.sides[edge.starts[start + i]..edge.starts[start + i + 1]]
-    Ring {
-      points: tracer.ring(contents, sides, reading.fetched, reading.cutoff),
-      is_hole: edge.holes[start + i],
-    }
+    Ring { points: tracer.ring(contents, sides, reading), is_hole: edge.holes[start + i] }
   })
 }

@@ -37,6 +37,7 @@ pub inline fn swept_by(a: Point, b: Point) -> i128 { i128(Int(a.x) * b.y) - Int(
 
 pub inline fn copy_backward(edit out: [Point], points: [Point]) {
   require out.size == points.size
+  claim out == points.reversed()
 
   for i in 0..out.size { out[i] = points[points.size - 1 - i] }
 }

@@ -1,11 +1,23 @@
 // Unpacks borders, and joins them into rings.
 
+part proofs/tracing
+
 import ./borders { Side }
 import ./cutoff { Cutoff }
-import ./index { BadFile, Border, Index, zero }
+import ./drawing { is_falling, kept, line_of, nodes_in, nodes_of, ring_of }
+import ./index { BadFile, Border, Index, Placed, is_under, zero }
 import ./reader { Fetched }
+import ./refining { refined }
 import ./shapes { Point }
-import ./tree { Line, top_layer }
+import ./tree { Chunk, Layer, Line, Ranked, top_layer }
+
+// What a request has read, and where its drawing stops.
+pub data Reading { fetched: Fetched, cutoff: Cutoff } where cutoff.ends_in(fetched.lowest)
+
+// Whether it was read from a file with these trees, whose nodes are in order.
+pub spec fn Reading.is_from(self, contents: Index, trees: [u8]) -> Bool {
+  @fetched.is_from(trees) and drawing.is_in_order(contents, trees)
+}
 
 // Scratch space, which is kept from one ring to the next. The first `size` of `points` are the
 // latest rings. A neighbor usually comes soon after, so `recent` remembers where their borders are.
@@ -22,85 +34,258 @@ const max_recent = 1024
 
 // `sides` is how many the rings have that may share a border.
 pub fn Tracer.new(sides: Size) -> Tracer {
+  claim result.is_fresh()
+
   recent = List.filled(min(1 << (16 * sides).bit_width(), max_recent), nothing_traced)
   Tracer { line: Line.new(), points: List.filled(256, zero), recent }
 }
 
-// Returns the points that the sides pass through, as far as the cutoff. Each side leaves out its
-// last point, since the next one starts with it.
+// Returns the points that the sides pass through, as far as the cutoff.
 pub inline fn Tracer.ring(
   edit self,
   contents: Index,
   sides: [Side],
-  fetched: Fetched,
-  cutoff: Cutoff,
+  reading: Reading,
 ) -> List<Point> fails BadFile {
-  if sides is [only] and triangle(contents, only, fetched) is some(points) { return points }
+  proved require @suits(contents, reading)
+  claim if succeeds { @suits(contents, reading) }
+  claim every trees: List<u8> {
+    if succeeds and reading.is_from(contents, trees) {
+      result == ring_of(contents, trees, reading.cutoff, sides)
+    }
+  }
+
+  if sides is [only] and triangle(contents, only, reading) is some(points) { return points }
   if @size > max_remembered {
     @size = 0
     @recent.fill(nothing_traced)
   }
 
-  var size = @size
-  for side in sides {
-    border = contents.borders[side.border]
-    if size == @points.size { @points.grow_by(size, zero) }
-    @points[size] = if side.is_reversed { border.end } else { border.start }
-    size += 1
-    if border.layers >> fetched.lowest == 0 { continue }
-
-    slot = Int(side.border) & (@recent.size - 1)
-    earlier = copy @recent[slot]
-    is_known = earlier.side.border == side.border and earlier.end > 0
-    if not is_known { unpack(edit @line, contents, side.border, fetched, cutoff) }
-    end = size + if is_known { Int(earlier.end) - earlier.start } else { @line.nodes }
-    if @points.size < end { @points.grow_to(2 * end, zero) }
-
-    if is_known {
-      repeat(@points[..size], earlier, side, edit @points[size..end])
-    } else if not @line.join(border.start, border.end, side.is_reversed, edit @points[size..end]) {
-      fail :damaged
-    } else if sides.size > 1 and end <= 2 * max_remembered {
-      @recent[slot] = Traced { side, start: u32(size), end: u32(end) }
+  first = @size
+  for i, side in sides {
+    invariant first <= @size and @suits(contents, reading)
+    invariant every trees: List<u8> {
+      if reading.is_from(contents, trees) {
+        @points[first..@size] == ring_of(contents, trees, reading.cutoff, sides[..i])
+      }
     }
 
-    size = end
+    spec (size, points) = (@size, @points)
+    @add_side(contents, side, reading, sides.size > 1)
+    prove @points[first..@size] == points[first..size] + @points[size..@size]
+    prove sides[..i + 1] == sides[..i] + [side]
   }
 
-  @points[replace(edit @size, size)..size].list()
+  @points[first..@size].list()
+}
+
+inline fn Tracer.add_side(
+  edit self,
+  contents: Index,
+  side: Side,
+  reading: Reading,
+  may_be_shared: Bool,
+) fails BadFile {
+  proved require @suits(contents, reading)
+  spec first = old @size
+  claim if succeeds {
+    @suits(contents, reading) and first < @size and @points[..first] == (old @points)[..first]
+  }
+
+  claim every trees: List<u8> {
+    if succeeds and reading.is_from(contents, trees) {
+      @points[first..@size] == ring_of(contents, trees, reading.cutoff, [side])
+    }
+  }
+
+  border = contents.borders[side.border]
+  if @size == @points.size { @points.grow_by(@size, zero) }
+  @points[@size] = if side.is_reversed { border.end } else { border.start }
+  @size += 1
+  proof memory_stays(old self, self, contents, reading)
+  spec before = self
+  if border.layers >> reading.fetched.lowest != 0 {
+    @add_inner_points(contents, side, reading, may_be_shared)
+  }
+
+  prove @points[first..@size] == [before.points[first]] + @points[first + 1..@size]
+  prove every trees: List<u8> {
+    if reading.is_from(contents, trees) {
+      @points[first..@size] == ring_of(contents, trees, reading.cutoff, [side])
+    }
+  } by {
+    side_is_drawn(contents, trees, reading.cutoff, side)
+    if border.layers >> reading.fetched.lowest == 0 { none_is_kept(contents, trees, reading, side) }
+  }
+}
+
+inline fn Tracer.add_inner_points(
+  edit self,
+  contents: Index,
+  side: Side,
+  reading: Reading,
+  may_be_shared: Bool,
+) fails BadFile {
+  proved require @suits(contents, reading)
+  spec first = old @size
+  claim if succeeds {
+    @suits(contents, reading) and first <= @size and @points[..first] == (old @points)[..first]
+  }
+
+  claim if succeeds { is_inner(@points[first..@size], contents, reading, side) }
+
+  (border, start) = (contents.borders[side.border], @size)
+  slot = Int(side.border) & (@recent.size - 1)
+  earlier = copy @recent[slot]
+  is_known = earlier.side.border == side.border and earlier.end > 0
+  if not is_known { unpack(edit @line, contents, side.border, reading) }
+  end = start + if is_known { Int(earlier.end) - earlier.start } else { @line.nodes }
+  if @points.size < end { @points.grow_to(2 * end, zero) }
+
+  if is_known {
+    prove @points[..start][earlier.start..earlier.end] == (old @points)[earlier.start..earlier.end]
+    repeat(@points[..start], earlier, side, edit @points[start..end])
+    proof copy_is_inner(
+      (old @points)[earlier.start..earlier.end],
+      @points[start..end],
+      contents,
+      reading,
+      earlier.side,
+      side,
+    )
+  } else {
+    spec nodes = @line.waiting()
+    if not @line.join(border.start, border.end, side.is_reversed, edit @points[start..end]) {
+      fail :damaged
+    }
+
+    proof joined_is_inner(nodes, @points[start..end], contents, reading, side)
+  }
+
+  @size = end
+  proof memory_stays(old self, self, contents, reading)
+  if not is_known and may_be_shared and end <= 2 * max_remembered {
+    @recent[slot] = Traced { side, start: u32(start), end: u32(end) }
+  }
 }
 
 // Puts the border's nodes in the line, as far as the cutoff.
-inline fn unpack(edit line: Line, contents: Index, border: u32, fetched: Fetched, cutoff: Cutoff) {
-  line.reset()
-  for placed in contents.chunks(border, fetched.lowest) {
-    (chunk, bytes) = (placed.chunk, fetched.bytes_of(placed))
+inline fn unpack(edit line: Line, contents: Index, border: u32, reading: Reading) {
+  claim every trees: List<u8> {
+    if reading.is_from(contents, trees) {
+      line.waiting() == kept(nodes_of(contents, trees, border), reading.cutoff, border)
+    }
+  }
 
-    // Only the last layer that was fetched can have nodes that come after the cutoff.
-    count = if chunk.layer > fetched.lowest {
-      Int(chunk.count)
-    } else {
-      Int(chunk.count)
-        .partition_point(n => cutoff.keeps(chunk.rank_of(bytes, n), border, line.nodes + n))
+  line.reset()
+  var chunks = contents.chunks(border, reading.fetched.lowest)
+  while chunks.next() is some(placed) {
+    invariant chunks.lowest == reading.fetched.lowest
+    invariant every trees: List<u8> {
+      if reading.is_from(contents, trees) {
+        is_partway(line.waiting(), chunks.below(), contents, trees, reading, border)
+      }
     }
 
-    line.unpack(chunk, bytes, count)
+    decreases chunks.below().size
+
+    bytes = reading.fetched.bytes_of(placed)
+    count = count_kept(placed.chunk, bytes, reading, border, line.nodes)
+    prove every trees: List<u8> {
+      if reading.is_from(contents, trees) {
+        is_partway(
+          line.waiting() + placed.chunk.nodes(bytes, count),
+          chunks.below(),
+          contents,
+          trees,
+          reading,
+          border,
+        )
+      }
+    } by {
+      chunk_is_kept(
+        line.waiting(),
+        placed,
+        chunks.below(),
+        bytes,
+        count,
+        contents,
+        trees,
+        reading,
+        border,
+      )
+    }
+
+    line.unpack(placed.chunk, bytes, count)
+  }
+
+  prove every trees: List<u8> {
+    if reading.is_from(contents, trees) {
+      line.waiting() == kept(nodes_of(contents, trees, border), reading.cutoff, border)
+    }
+  } by {
+    rest_is_left_out(line.waiting(), chunks.below(), contents, trees, reading, border)
   }
 }
 
+// Returns how many of the chunk's nodes come before the cutoff. They're numbered from `first`.
+inline fn count_kept(chunk: Chunk, bytes: [u8], reading: Reading, border: u32, first: Int) -> Size {
+  require chunk.layer >= reading.fetched.lowest
+  claim stops_at(result, chunk, bytes, reading, border, first)
+
+  // Only the last layer that was fetched can have nodes that come after the cutoff.
+  if chunk.layer > reading.fetched.lowest { return chunk.count }
+  Int(chunk.count)
+    .partition_point(n => reading.cutoff.keeps(chunk.rank_of(bytes, n), border, first + n))
+}
+
 inline fn repeat(points: [Point], earlier: Traced, side: Side, edit out: [Point]) {
+  claim out
+    == if earlier.side == side {
+      points[earlier.start..earlier.end]
+    } else {
+      points[earlier.start..earlier.end].reversed()
+    }
+
   known = points[earlier.start..earlier.end]
   if earlier.side == side { out.copy_from(known) } else { shapes.copy_backward(edit out, known) }
 }
 
-// Returns the ring of one side, if it's drawn with just its two pinned nodes.
-inline fn triangle(contents: Index, side: Side, fetched: Fetched) -> List<Point>? fails BadFile {
-  Border { start, layers, .. } = contents.borders[side.border]
-  if layers >> fetched.lowest != (u64(1) << top_layer) >> fetched.lowest { return none }
-  var chunks = contents.chunks(side.border, top_layer)
+// Returns the ring of a loop, if it's drawn with just its two pinned nodes.
+inline fn triangle(contents: Index, side: Side, reading: Reading) -> List<Point>? fails BadFile {
+  claim every trees: List<u8> {
+    if succeeds and result is some(points) and reading.is_from(contents, trees) {
+      points == ring_of(contents, trees, reading.cutoff, [side])
+    }
+  }
+
+  Border { start, end, layers } = contents.borders[side.border]
+  lowest = reading.fetched.lowest
+  if layers >> lowest != (u64(1) << top_layer) >> lowest or start != end { return none }
+  var chunks = contents.chunks(side.border, lowest)
   placed = try chunks.next()
   if placed.chunk.count != 2 { return none }
 
-  (a, b) = placed.chunk.pair_on_loop(fetched.bytes_of(placed), start) else fail :damaged
+  bytes = reading.fetched.bytes_of(placed)
+  (a, b) = placed.chunk.pair_on_loop(bytes, start) else fail :damaged
+  proof index.only_top_is_above(contents, side.border, lowest)
+  prove every trees: List<u8> {
+    if reading.is_from(contents, trees) {
+      kept(nodes_of(contents, trees, side.border), reading.cutoff, side.border)
+        == placed.chunk.nodes(bytes, 2)
+    }
+  } by {
+    prove is_partway([], contents.all_chunks(side.border), contents, trees, reading, side.border)
+    chunk_is_kept([], placed, chunks.below(), bytes, 2, contents, trees, reading, side.border)
+    rest_is_left_out(
+      placed.chunk.nodes(bytes, 2),
+      chunks.below(),
+      contents,
+      trees,
+      reading,
+      side.border,
+    )
+  }
+
   if side.is_reversed { [start, b, a] } else { [start, a, b] }
 }
