@@ -96,14 +96,14 @@ pub fn Atlas.bounds(self, names: [Text]) -> Bounds? fails BadRequest {
 // Returns the outlines of these districts, in the order that they're named.
 pub fn Atlas.outlines(self, names: [Text], detail: Detail) -> Outlines
     fails BadRequest | BadFile | S.Failure {
-  (districts, reached) = request.outlines(@reader, request.numbers_of(@reader.index, names), detail)
-  Outlines { districts, detail: reached }
+  answer = request.outlines(@reader, request.numbers_of(@reader.index, names), detail)
+  Outlines { districts: take answer.items, detail: answer.detail }
 }
 
 // Returns the edge of these districts taken together, without the borders between them. When y
 // points up, its outer rings run counterclockwise, and its holes run clockwise.
 pub fn Atlas.outer_edge(self, names: [Text], detail: Detail) -> OuterEdge
     fails BadRequest | BadFile | S.Failure {
-  (rings, reached) = request.outer_edge(@reader, request.numbers_of(@reader.index, names), detail)
-  OuterEdge { rings, detail: reached }
+  answer = request.outer_edge(@reader, request.numbers_of(@reader.index, names), detail)
+  OuterEdge { rings: take answer.items, detail: answer.detail }
 }

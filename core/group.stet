@@ -6,6 +6,11 @@ import ./index { Route, Index }
 // The rings' sides are end to end. Ring n has those from `starts[n]` up to `starts[n + 1]`.
 pub data Edge { sides: List<Side> = [], starts: List<Int> = [], holes: List<Bool> = [] }
 
+pub spec fn Edge.sides_for(self, n: Int) -> [Side] {
+  if not (0 <= n < @starts.size - 1) { return [] }
+  @sides.slice(@starts[n], @starts[n + 1]) else []
+}
+
 // A side, with its district on the left. `next` is the step that follows it in its ring, and `twin`
 // is a step that goes along the same border the other way, which makes it an inner border.
 data Step { side: Side, next: u32, twin: u32 = no_step }

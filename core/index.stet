@@ -243,11 +243,25 @@ inline fn Shelf.chunk_in(self, cell: Int, layer: Layer) -> Placed {
   Placed { chunk: Chunk { count, layer, gap_width, offset_width }, at: @layer_starts[layer] + at }
 }
 
+// These two are what the next two return, and are empty where those would panic.
+pub spec fn Index.routes_for(self, district: Int) -> [Route] {
+  if not (0 <= district < @entries.size - 1) { return [] }
+  @routes.slice(@entries[district].route, @entries[district + 1].route) else []
+}
+
+pub spec fn Index.sides_for(self, route: Route) -> [Side] {
+  @sides.slice(route.first_side, route.end_side) else []
+}
+
 pub inline fn Index.routes_of(self, district: Int) -> [Route] {
+  claim result == @routes_for(district)
+
   @routes[@entries[district].route..@entries[district + 1].route]
 }
 
 pub inline fn Index.sides_of(self, route: Route) -> [Side] {
+  claim result == @sides_for(route)
+
   @sides[route.first_side..route.end_side]
 }
 

@@ -128,6 +128,8 @@ simd fn chunk_ranges(
 
 // Reads the chunks of the region's borders, down to the given layer.
 pub fn Reader.fetch(self, region: Region, lowest: Layer) -> Fetched fails BadFile | S.Failure {
+  claim if succeeds { result.lowest == lowest }
+
   Order { nodes, reads, first_parts, .. } = order_for(@index, region, lowest, S.page_size)
   parts = reads.map(((at, size)) => Part { at, bytes: read_exactly(@source, @trees_at + at, size) })
   Fetched { lowest, nodes, parts, first_parts }

@@ -1,5 +1,7 @@
 // Answers a request, by reading the borders that it needs and joining them into rings.
 
+part batching
+
 import parallel
 import cpu/simd
 import cpu/simd512
@@ -7,9 +9,10 @@ import cpu/simd512
 import ./borders
 import ./budget
 import ./cutoff { Cutoff }
+import ./drawing { is_in_order, ring_of }
 import ./group { Edge }
 import ./index { BadFile, Index, Region }
-import ./reader { Reader }
+import ./reader { Fetched, Reader }
 import ./restoring
 import ./shapes { District, Ring }
 import ./source { Source }
@@ -28,6 +31,51 @@ pub type Detail =
 
   // The detail that an earlier request's budget reached. It only has a meaning for the same file.
   | reached(Cutoff)
+
+// Whether a request for this detail may be answered with that one.
+pub spec fn is_settled(asked: Detail, given: Detail) -> Bool {
+  if asked is :budget(_) { given is :full | :reached(_) } else { given == asked }
+}
+
+// Where the drawing stops. A budget has no cutoff until it's been spent.
+pub spec fn cutoff_of(detail: Detail) -> Cutoff {
+  match detail {
+    :tolerance(tolerance) => Cutoff.at_tolerance(tolerance)
+    :reached(cutoff) => cutoff
+    :full | :budget(_) => Cutoff.after_all()
+  }
+}
+
+// Whether this is the file's drawing of the district with this number.
+pub spec fn is_district(
+  drawn: District,
+  contents: Index,
+  trees: [u8],
+  cutoff: Cutoff,
+  number: Int,
+) -> Bool {
+  routes = contents.routes_for(number)
+  0 <= number < contents.names.size
+    and drawn.name == contents.names.key_at(number)
+    and drawn.rings.size == routes.size
+    and every k in 0..routes.size {
+      drawn.rings[k].is_hole == routes[k].is_hole
+        and drawn.rings[k].points == ring_of(contents, trees, cutoff, contents.sides_for(routes[k]))
+    }
+}
+
+// Whether this is the file's drawing of the edge's nth ring.
+pub spec fn is_edge_ring(
+  drawn: Ring,
+  contents: Index,
+  trees: [u8],
+  cutoff: Cutoff,
+  edge: Edge,
+  n: Int,
+) -> Bool {
+  edge.holes.get(n) == drawn.is_hole
+    and drawn.points == ring_of(contents, trees, cutoff, edge.sides_for(n))
+}
 
 // Why a request can't be answered, though the file is sound.
 pub type BadRequest = unknown_district(Text) | budget_too_small(needed: Int)
@@ -58,12 +106,29 @@ pub fn numbers_of(contents: Index, names: [Text]) -> List<u32> fails BadRequest 
   })
 }
 
-// Returns the districts with these numbers, and the detail that they reached.
+// `detail` is the one that was asked for, or for a budget, the one that it reached. Claims speak of
+// any file that has the bytes which were `fetched`.
+pub data Answer<T: Owned> { items: List<T>, detail: Detail, fetched: ProofOnly<Fetched?> }
+
+pub spec fn Answer.is_from(self, contents: Index, trees: [u8]) -> Bool {
+  (if @fetched is some(fetched) { fetched.is_from(trees) }) and is_in_order(contents, trees)
+}
+
+// Returns the districts with these numbers.
 pub fn outlines<S: Source + Owned>(
   file: Reader<S>,
   numbers: [u32],
   detail: Detail,
-) -> (List<District>, Detail) fails BadRequest | BadFile | S.Failure {
+) -> Answer<District> fails BadRequest | BadFile | S.Failure {
+  claim if succeeds { is_settled(detail, result.detail) }
+  claim every trees: List<u8> {
+    if succeeds and result.detail is not :full and result.is_from(file.index, trees) {
+      result.items.size == numbers.size and every i, number in numbers {
+        is_district(result.items[i], file.index, trees, cutoff_of(result.detail), number)
+      }
+    }
+  }
+
   contents = file.index
   region = Region {
     runs: numbers.map(number => contents.all_sides_of(number)),
@@ -78,17 +143,18 @@ pub fn outlines<S: Source + Owned>(
 
   large = max(restoring.least_wave, contents.borders.size)
   if settled is :full and contents.full_size(numbers, large) > large {
-    return (restoring.districts(file, numbers, region), :full)
+    return Answer {
+      items: restoring.districts(file, numbers, region),
+      detail: :full,
+      fetched: proof_only(none),
+    }
   }
 
   (reading, reached) = read_for(file, region, settled)
   var starts: List<Int> = [0]
   for i, run in region.runs { starts.push(starts[i] + run.size) }
-  districts = in_batches(starts, reading, (start, end) => {
-    trace_districts(contents, numbers[start..end], reading, reached is :full)
-  })
-
-  (districts, reached)
+  items = draw_districts(contents, numbers, starts, reading, reached is :full)
+  Answer { items, detail: reached, fetched: proof_only(reading.fetched) }
 }
 
 // Whether every number below `count` is among these.
@@ -99,30 +165,39 @@ fn has_all(numbers: [u32], count: Size) -> Bool {
   not is_there.has(false)
 }
 
-// Returns the rings around the districts with these numbers, and the detail that they reached.
+// Returns the rings around the districts with these numbers.
 pub fn outer_edge<S: Source + Owned>(
   file: Reader<S>,
   numbers: [u32],
   detail: Detail,
-) -> (List<Ring>, Detail) fails BadRequest | BadFile | S.Failure {
+) -> Answer<Ring> fails BadRequest | BadFile | S.Failure {
+  claim if succeeds { is_settled(detail, result.detail) }
+  claim every trees: List<u8> {
+    if succeeds and result.is_from(file.index, trees) {
+      edge = group.outer_edge(file.index, numbers)
+      result.items.size == edge.starts.size - 1 and every n, ring in result.items {
+        is_edge_ring(ring, file.index, trees, cutoff_of(result.detail), edge, n)
+      }
+    }
+  }
+
   contents = file.index
   edge = group.outer_edge(contents, numbers)
   region = Region { runs: [edge.sides] }
   is_covered = detail is :budget(limit) and contents.ring_size(edge.sides) <= limit
   (reading, reached) = read_for(file, region, if is_covered { :full } else { detail })
-  rings = in_batches(
-    edge.starts,
-    reading,
-    (start, end) => trace_rings(contents, edge, start, end, reading),
-  )
-
-  (rings, reached)
+  items = draw_rings(contents, edge, reading)
+  Answer { items, detail: reached, fetched: proof_only(reading.fetched) }
 }
 
 // Also returns the detail that was asked for, or for a budget, the one that it reached. A budget
 // has to be one that doesn't cover every point.
 fn read_for<S: Source + Owned>(file: Reader<S>, region: Region, detail: Detail) -> (Reading, Detail)
     fails BadRequest | BadFile | S.Failure {
+  claim if succeeds {
+    is_settled(detail, result.1) and result.0.cutoff == cutoff_of(result.1)
+  }
+
   cutoff = match detail {
     :full => Cutoff.after_all()
     :tolerance(tolerance) => Cutoff.at_tolerance(tolerance)
@@ -137,73 +212,4 @@ fn read_for<S: Source + Owned>(file: Reader<S>, region: Region, detail: Detail) 
   }
 
   (Reading { fetched: file.fetch(region, cutoff.lowest_layer()), cutoff }, detail)
-}
-
-// A batch has to have this much work to be worth waking another core. A node that's unpacked
-// counts as 1, and a side as `side_work`.
-const least_work = 12_000
-const side_work = 2
-const max_batches = 16
-
-// Divides some items into batches with about as many sides each, and joins what `work` returns for
-// them. Item n has the sides from `starts[n]` up to `starts[n + 1]`.
-inline fn in_batches<T: Owned>(
-  starts: [Int],
-  reading: Reading,
-  work: pure fn(Int, Int) -> List<T> fails BadFile,
-) -> List<T> fails BadFile {
-  (items, sides) = (starts.size - 1, starts[starts.size - 1])
-  count = min((side_work * sides + reading.fetched.nodes) / least_work, max_batches)
-  if count < 2 { return work(0, items) }
-
-  var bounds =
-    List.filled_by(count, k => starts.partition_point(start => start < sides * k / count))
-  bounds.push(items)
-  var all = List<T>()
-  all.reserve_exact(items)
-  for batch in take parallel.filled_by(bounds.size - 1, k => work(bounds[k], bounds[k + 1])) {
-    all.append(batch)
-  }
-
-  all
-}
-
-simd fn trace_districts(
-  contents: Index,
-  numbers: [u32],
-  reading: Reading,
-  is_full: Bool,
-) -> List<District> fails BadFile {
-  simd.enable_gathers()
-  simd512.enable()
-  var tracer = Tracer.new(8 * numbers.size)
-  numbers.map(number => {
-    rings = contents.routes_of(number).map(route => {
-      var points = tracer.ring(contents, contents.sides_of(route), reading)
-      if is_full {
-        points =
-          borders.restore(points, route.lead, route.is_closed, contents.repeats[route.repeats])
-      }
-
-      Ring { points, is_hole: route.is_hole }
-    })
-
-    District { name: contents.names.key_at(number), rings }
-  })
-}
-
-simd fn trace_rings(
-  contents: Index,
-  edge: Edge,
-  start: Int,
-  end: Int,
-  reading: Reading,
-) -> List<Ring> fails BadFile {
-  simd.enable_gathers()
-  simd512.enable()
-  var tracer = Tracer.new(0)
-  List.filled_by(end - start, i => {
-    sides = edge.sides[edge.starts[start + i]..edge.starts[start + i + 1]]
-    Ring { points: tracer.ring(contents, sides, reading), is_hole: edge.holes[start + i] }
-  })
 }

@@ -1,0 +1,209 @@
+// Traces a request's rings, on several cores if there are many.
+
+part of request
+
+// A batch has to have this much work to be worth waking another core. A node that's unpacked
+// counts as 1, and a side as `side_work`.
+const least_work = 12_000
+const side_work = 2
+const max_batches = 16
+
+// Divides some items into batches with about as many sides each, and returns the batches' bounds.
+// Item n has the sides from `starts[n]` up to `starts[n + 1]`. It returns none if one batch will
+// do.
+fn batches_of(starts: [Int], reading: Reading) -> List<Int>? {
+  claim if result is some(bounds) {
+    bounds.size >= 2 and bounds[0] == 0 and bounds[bounds.size - 1] == starts.size - 1
+  }
+
+  (items, sides) = (starts.size - 1, starts[starts.size - 1])
+  count = min((side_work * sides + reading.fetched.nodes) / least_work, max_batches)
+  if count < 2 { return none }
+
+  var bounds: List<Int> = [0]
+  for k in 1..count {
+    bounds.push(starts.partition_point(start => start < sides * k / count))
+  }
+
+  bounds.push(items)
+  bounds
+}
+
+// Returns what `trace_districts` would, on several cores if there's enough to do.
+fn draw_districts(
+  contents: Index,
+  numbers: [u32],
+  starts: [Int],
+  reading: Reading,
+  is_full: Bool,
+) -> List<District> fails BadFile {
+  require starts.size == numbers.size + 1
+  claim if succeeds { result.size == numbers.size }
+  claim if succeeds and not is_full { are_districts(result, contents, reading, numbers) }
+
+  bounds =
+    batches_of(starts, reading) else return trace_districts(contents, numbers, reading, is_full)
+  var batches = parallel.filled_by(bounds.size - 1, k => {
+    some(trace_districts(contents, numbers[bounds[k]..bounds[k + 1]], reading, is_full)) catch _ {
+      none
+    }
+  })
+
+  spec all = batches
+  var districts = List<District>()
+  districts.reserve_exact(numbers.size)
+  for k, batch in take batches {
+    invariant districts.size == bounds[k]
+    invariant if not is_full { are_districts(districts, contents, reading, numbers) }
+
+    districts.append(batch else fail :damaged)
+  }
+
+  districts
+}
+
+// Does the same for `trace_rings`.
+fn draw_rings(contents: Index, edge: Edge, reading: Reading) -> List<Ring> fails BadFile {
+  claim if succeeds {
+    result.size == edge.starts.size - 1 and are_edge_rings(result, contents, reading, edge, 0)
+  }
+
+  count = edge.starts.size - 1
+  bounds =
+    batches_of(edge.starts, reading) else return trace_rings(contents, edge, 0, count, reading)
+  var batches = parallel.filled_by(bounds.size - 1, k => {
+    some(trace_rings(contents, edge, bounds[k], bounds[k + 1], reading)) catch _ { none }
+  })
+
+  var rings = List<Ring>()
+  rings.reserve_exact(count)
+  for k, batch in take batches {
+    invariant rings.size == bounds[k] and are_edge_rings(rings, contents, reading, edge, 0)
+
+    rings.append(batch else fail :damaged)
+  }
+
+  rings
+}
+
+simd fn trace_districts(
+  contents: Index,
+  numbers: [u32],
+  reading: Reading,
+  is_full: Bool,
+) -> List<District> fails BadFile {
+  claim if succeeds { result.size == numbers.size }
+  claim if succeeds and not is_full { are_districts(result, contents, reading, numbers) }
+
+  simd.enable_gathers()
+  simd512.enable()
+  var tracer = Tracer.new(8 * numbers.size), districts = List<District>()
+  districts.reserve_exact(numbers.size)
+  for i, number in numbers {
+    invariant tracer.suits(contents, reading) and districts.size == i
+    invariant if not is_full { are_districts(districts, contents, reading, numbers) }
+
+    districts.push(trace_district(edit tracer, contents, number, reading, is_full))
+  }
+
+  districts
+}
+
+spec fn are_districts(
+  drawn: [District],
+  contents: Index,
+  reading: Reading,
+  numbers: [u32],
+) -> Bool {
+  drawn.size <= numbers.size and every trees: List<u8> {
+    if reading.is_from(contents, trees) {
+      every i in 0..drawn.size {
+        is_district(drawn[i], contents, trees, reading.cutoff, numbers[i])
+      }
+    }
+  }
+}
+
+inline fn trace_district(
+  edit tracer: Tracer,
+  contents: Index,
+  number: u32,
+  reading: Reading,
+  is_full: Bool,
+) -> District fails BadFile {
+  proved require tracer.suits(contents, reading)
+  claim if succeeds { tracer.suits(contents, reading) }
+  claim every trees: List<u8> {
+    if succeeds and not is_full and reading.is_from(contents, trees) {
+      is_district(result, contents, trees, reading.cutoff, number)
+    }
+  }
+
+  routes = contents.routes_of(number)
+  var rings = List<Ring>()
+  rings.reserve_exact(routes.size)
+  for done, route in routes {
+    invariant tracer.suits(contents, reading) and rings.size == done
+    invariant every trees: List<u8> {
+      if not is_full and reading.is_from(contents, trees) {
+        every k in 0..done {
+          rings[k].is_hole == routes[k].is_hole
+            and rings[k].points
+              == ring_of(contents, trees, reading.cutoff, contents.sides_for(routes[k]))
+        }
+      }
+    }
+
+    var points = tracer.ring(contents, contents.sides_of(route), reading)
+    if is_full {
+      points = borders.restore(points, route.lead, route.is_closed, contents.repeats[route.repeats])
+    }
+
+    rings.push(Ring { points, is_hole: route.is_hole })
+  }
+
+  District { name: contents.names.key_at(number), rings }
+}
+
+simd fn trace_rings(
+  contents: Index,
+  edge: Edge,
+  start: Int,
+  end: Int,
+  reading: Reading,
+) -> List<Ring> fails BadFile {
+  require start <= end
+  claim if succeeds {
+    result.size == end - start and are_edge_rings(result, contents, reading, edge, start)
+  }
+
+  simd.enable_gathers()
+  simd512.enable()
+  var tracer = Tracer.new(0), rings = List<Ring>()
+  rings.reserve_exact(end - start)
+  for n in start..end {
+    invariant tracer.suits(contents, reading) and rings.size == n - start
+    invariant are_edge_rings(rings, contents, reading, edge, start)
+
+    points = tracer.ring(contents, edge.sides[edge.starts[n]..edge.starts[n + 1]], reading)
+    rings.push(Ring { points, is_hole: edge.holes[n] })
+  }
+
+  rings
+}
+
+spec fn are_edge_rings(
+  drawn: [Ring],
+  contents: Index,
+  reading: Reading,
+  edge: Edge,
+  start: Int,
+) -> Bool {
+  every trees: List<u8> {
+    if reading.is_from(contents, trees) {
+      every i in 0..drawn.size {
+        is_edge_ring(drawn[i], contents, trees, reading.cutoff, edge, start + i)
+      }
+    }
+  }
+}
