@@ -28,6 +28,11 @@ internal fn Cutoff.ends_in(self, layer: Layer) -> Bool {
   @rank < max(2 * least, 1) and (least == 0 or not @keeps(least - 1, 0, 0))
 }
 
+// Whether it's no later in the order than the other one.
+internal spec fn Cutoff.is_up_to(self, other: Cutoff) -> Bool {
+  other.rank < 0 or not @is_after(other.rank, other.border, other.node)
+}
+
 // Of any two cutoffs, one keeps everything that the other does.
 pub proof fn cutoffs_are_nested(
   a: Cutoff,

@@ -14,6 +14,8 @@ pub spec fn nodes_of(contents: Index, trees: [u8], border: Int) -> [Ranked] {
 }
 
 pub spec fn nodes_in(chunks: [Placed], trees: [u8]) -> [Ranked] {
+  claim every each in result { each.rank >= 0 }
+
   first = chunks.first() else return []
   first.chunk.ranked(trees[first.at.clamp(0, trees.size)..]) + nodes_in(chunks[1..], trees)
 }

@@ -1,0 +1,128 @@
+// The spec's promises, as laws of the drawing that drawing.stet defines. The claims on
+// `request.outlines` and `request.outer_edge` say that an answer's rings are that drawing's.
+
+import ./borders { Side }
+import ./cutoff { Cutoff }
+import ./drawing { is_falling, kept, line_of, nodes_of, ring_of }
+import ./index { Index }
+import ./refining { Node, refined }
+import ./request { Detail, cutoff_of }
+import ./shapes { Point }
+import ./tree { Ranked }
+
+// Two rings that follow one border have the same points along it, whatever else they follow.
+pub proof fn neighbors_agree(
+  contents: Index,
+  trees: [u8],
+  cutoff: Cutoff,
+  before: [Side],
+  side: Side,
+  after: [Side],
+) {
+  spec shared = line_of(contents, trees, cutoff, Side { border: side.border, is_reversed: false })
+  spec line = if side.is_reversed { shared.reversed() } else { shared }
+  claim ring_of(contents, trees, cutoff, before + [side] + after)
+    == ring_of(contents, trees, cutoff, before)
+      + line[..line.size - 1]
+      + ring_of(contents, trees, cutoff, after)
+}
+
+// A ring has the junction at which each of its sides starts.
+pub proof fn junctions_are_kept(
+  contents: Index,
+  trees: [u8],
+  cutoff: Cutoff,
+  sides: [Side],
+  i: Int,
+) {
+  require 0 <= i < sides.size, sides[i].border < contents.borders.size
+
+  spec border = contents.borders[sides[i].border]
+  claim ring_of(contents, trees, cutoff, sides)
+    .has(if sides[i].is_reversed { border.end } else { border.start })
+
+  prove sides == sides[..i] + [sides[i]] + sides[i + 1..]
+  neighbors_agree(contents, trees, cutoff, sides[..i], sides[i], sides[i + 1..])
+  prove ring_of(contents, trees, cutoff, sides)[ring_of(contents, trees, cutoff, sides[..i]).size]
+    == if sides[i].is_reversed { border.end } else { border.start }
+}
+
+// A ring has all its points at any later cutoff too.
+pub proof fn detail_only_adds(
+  contents: Index,
+  trees: [u8],
+  coarse: Cutoff,
+  fine: Cutoff,
+  sides: [Side],
+) {
+  require drawing.is_in_order(contents, trees), coarse.is_up_to(fine)
+  claim every point in ring_of(contents, trees, coarse, sides) {
+    ring_of(contents, trees, fine, sides).has(point)
+  }
+
+  side = sides.last() else return
+  earlier = sides[..sides.size - 1]
+  detail_only_adds(contents, trees, coarse, fine, earlier)
+  side_only_gains(contents, trees, coarse, fine, side)
+  prove sides == earlier + [side]
+}
+
+// A smaller tolerance has a later cutoff, and full detail has the last. Of any two details, one
+// is at least as fine as the other everywhere.
+pub proof fn details_are_in_order(large: Size, small: Size, a: Detail, b: Detail) {
+  require small <= large
+  claim cutoff_of(:tolerance(large)).is_up_to(cutoff_of(:tolerance(small)))
+  claim cutoff_of(a).is_up_to(cutoff_of(:full))
+  claim cutoff_of(a).is_up_to(cutoff_of(b)) or cutoff_of(b).is_up_to(cutoff_of(a))
+}
+
+proof fn side_only_gains(contents: Index, trees: [u8], coarse: Cutoff, fine: Cutoff, side: Side) {
+  require drawing.is_in_order(contents, trees), coarse.is_up_to(fine)
+  claim every point in ring_of(contents, trees, coarse, [side]) {
+    ring_of(contents, trees, fine, [side]).has(point)
+  }
+
+  border = contents.borders.get(side.border) else return
+  nodes = nodes_of(contents, trees, side.border)
+  (few, many) = (kept(nodes, coarse, side.border), kept(nodes, fine, side.border))
+  kept_is_prefix(nodes, coarse, fine, side.border)
+  nodes_only_add(border.start, border.end, many, few.size)
+  (a, b) = (refined(border.start, border.end, few), refined(border.start, border.end, many))
+  prove every point in a[1..a.size - 1] { b[1..b.size - 1].has(point) }
+  junction = if side.is_reversed { border.end } else { border.start }
+  prove ring_of(contents, trees, coarse, [side])
+    == [junction] + if side.is_reversed { a[1..a.size - 1].reversed() } else { a[1..a.size - 1] }
+  prove ring_of(contents, trees, fine, [side])
+    == [junction] + if side.is_reversed { b[1..b.size - 1].reversed() } else { b[1..b.size - 1] }
+}
+
+proof fn kept_is_prefix(nodes: [Ranked], coarse: Cutoff, fine: Cutoff, border: Int) {
+  require is_falling(nodes),
+    coarse.is_up_to(fine),
+    border >= 0,
+    every each in nodes { each.rank >= 0 }
+  claim kept(nodes, coarse, border).is_prefix_of(kept(nodes, fine, border))
+  claim if nodes.last() is some(last) and coarse.is_after(last.rank, border, nodes.size - 1) {
+    kept(nodes, coarse, border) == kept(nodes, fine, border)
+  }
+
+  if nodes.size > 0 {
+    kept_is_prefix(nodes[..nodes.size - 1], coarse, fine, border)
+  }
+}
+
+proof fn nodes_only_add(start: Point, end: Point, nodes: [Node], count: Int) {
+  require 0 <= count <= nodes.size
+  claim every point in refined(start, end, nodes[..count])[1..count + 1] {
+    refined(start, end, nodes)[1..nodes.size + 1].has(point)
+  }
+
+  if count == nodes.size { return }
+  earlier = nodes[..nodes.size - 1]
+  nodes_only_add(start, end, earlier, count)
+  prove earlier[..count] == nodes[..count]
+  (line, at) = (refined(start, end, earlier), refining.place_of(earlier, nodes[nodes.size - 1].gap))
+  prove refined(start, end, nodes)[1..nodes.size + 1]
+    == line[1..at + 1] + [refined(start, end, nodes)[at + 1]] + line[at + 1..nodes.size]
+  prove line[1..nodes.size] == line[1..at + 1] + line[at + 1..nodes.size]
+}
