@@ -4,13 +4,14 @@ pub module
 
 import ./core/borders
 import ./core/cutoff
+import ./core/drawing
 import ./core/index
+import ./core/opening
 import ./core/reader { Reader }
 import ./core/request
 import ./core/seams
 import ./core/shapes
 import ./core/source
-import ./core/strips
 import ./core/writing
 
 pub type Point = shapes.Point
@@ -33,8 +34,14 @@ pub data OuterEdge { rings: List<Ring>, detail: Detail }
 // Returns the bytes of a file that holds these districts. Neighbors share a border wherever their
 // rings have the same points.
 pub fn pack(districts: [District]) -> List<u8> fails BadMap {
-  rings = borders.rings_of(districts)
-  survey = borders.survey(rings, strips.divide(rings))
+  // The proofs about answers take the first of these as given. Only small maps are quick to try.
+  tested claim if succeeds and result.size <= 2000 { is_in_order(result) }
+  tested claim if succeeds and result.size <= 2000 {
+    open_bytes(result).outlines(districts.map(district => district.name), :full).districts
+      == districts
+  }
+
+  (rings, survey) = borders.survey_map(districts)
   network = borders.cut(districts, rings, survey.stops)
   if survey.has_miss and seams.find_miss(network.lines(rings)) is some(miss) {
     fail :missing_point(districts[network.first_user(miss.line)].name, miss.point)
@@ -46,6 +53,11 @@ pub fn pack(districts: [District]) -> List<u8> fails BadMap {
   }
 
   writing.write_file(districts, rings, network)
+}
+
+spec fn is_in_order(file: [u8]) -> Bool fails BadFile {
+  trees_at = index.header_size + Int(file.load_le64(8))
+  drawing.is_in_order(opening.read_index(file[index.header_size..trees_at]), file[trees_at..])
 }
 
 // Where two outlines run along one line and only one of them has a point, as at a T in a brick

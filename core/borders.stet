@@ -84,6 +84,17 @@ pub fn rings_of(districts: [District]) -> List<Outline> fails BadMap {
 // missing point (see seams.stet).
 pub data Survey { stops: List<List<u32>>, has_miss: Bool }
 
+// Returns the districts' rings, and what a survey finds in them.
+pub fn survey_map(districts: [District]) -> (List<Outline>, Survey) fails BadMap {
+  tested claim if succeeds and result.0.sum(ring => ring.points().size) <= 100 {
+    junctions.are_stops(result.1.stops, result.0)
+  }
+
+  rings = rings_of(districts)
+  found = survey(rings, strips.divide(rings))
+  (rings, found)
+}
+
 // `pieces` is what `strips.divide` gives.
 pub fn survey(rings: [Outline], pieces: [Piece]) -> Survey {
   bins = pieces.chunks_by(piece => piece.bin)

@@ -6,8 +6,8 @@ import ./shapes { Ring }
 data Cut { borders: List<List<Point>>, districts: List<List<Circuit>> }
 
 fn network_of(districts: [District]) -> Cut {
-  rings = rings_of(districts)
-  network = cut(districts, rings, survey(rings, strips.divide(rings)).stops)
+  (rings, found) = survey_map(districts)
+  network = cut(districts, rings, found.stops)
   Cut { borders: network.lines(rings), districts: network.districts }
 }
 

@@ -7,6 +7,40 @@ import ./overlaps { Checker }
 import ./shapes { Point }
 import ./strips { Piece }
 
+// Whether each ring stops at just its junctions, or at its leftmost point if it has none.
+pub spec fn are_stops(stops: [List<u32>], rings: [Outline]) -> Bool {
+  passes = rings.flat_map(ring => passes_of(ring.points()))
+  stops.size == rings.size and every number, ring in rings {
+    points = ring.points()
+    all = range_list(0, points.size)
+    found = all.filter(at => is_junction(points[at], passes))
+    leftmost = all.filter(at => points.all(other => points[at].key() <= other.key()))
+    stops[number] == if found.size > 0 { found } else { leftmost }
+  }
+}
+
+spec data Pass { before: Point, point: Point, after: Point }
+
+spec fn passes_of(ring: [Point]) -> [Pass] {
+  range_list(0, ring.size).map(at => Pass {
+    before: ring[(at + ring.size - 1) % ring.size],
+    point: ring[at],
+    after: ring[(at + 1) % ring.size],
+  })
+}
+
+// Outlines meet or part at a point if it has a third neighbor, and one may also turn back there.
+spec fn is_junction(point: Point, passes: [Pass]) -> Bool {
+  here = passes.filter(pass => pass.point == point)
+  here.any(
+    pass => pass.before == pass.after
+      or not here.all(
+        other => [other.before, other.after].has(pass.before)
+          and [other.before, other.after].has(pass.after)
+      )
+  )
+}
+
 // A ring's visit to a junction.
 pub data Visit { ring: u32, at: u32 }
 
