@@ -108,7 +108,19 @@ pub fn Atlas.bounds(self, names: [Text]) -> Bounds? fails BadRequest {
 // Returns the outlines of these districts, in the order that they're named.
 pub fn Atlas.outlines(self, names: [Text], detail: Detail) -> Outlines
     fails BadRequest | BadFile | S.Failure {
+  claim if succeeds { request.is_settled(detail, result.detail) }
+  claim if succeeds and detail is :budget(limit) {
+    result.districts.sum(district => district.rings.sum(ring => ring.points.size)) <= limit
+  }
+
   answer = request.outlines(@reader, request.numbers_of(@reader.index, names), detail)
+  if detail is :budget(limit) {
+    check_spending(
+      answer.items.sum(district => district.rings.sum(ring => ring.points.size)),
+      limit,
+    )
+  }
+
   Outlines { districts: take answer.items, detail: answer.detail }
 }
 
@@ -116,6 +128,20 @@ pub fn Atlas.outlines(self, names: [Text], detail: Detail) -> Outlines
 // points up, its outer rings run counterclockwise, and its holes run clockwise.
 pub fn Atlas.outer_edge(self, names: [Text], detail: Detail) -> OuterEdge
     fails BadRequest | BadFile | S.Failure {
+  claim if succeeds { request.is_settled(detail, result.detail) }
+  claim if succeeds and detail is :budget(limit) {
+    result.rings.sum(ring => ring.points.size) <= limit
+  }
+
   answer = request.outer_edge(@reader, request.numbers_of(@reader.index, names), detail)
+  if detail is :budget(limit) {
+    check_spending(answer.items.sum(ring => ring.points.size), limit)
+  }
+
   OuterEdge { rings: take answer.items, detail: answer.detail }
+}
+
+// A cutoff only stops where the budget ran out if the ranks are in order, which damage can change.
+fn check_spending(points: Int, budget: Size) fails BadFile {
+  if points > budget { fail :damaged }
 }

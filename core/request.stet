@@ -91,19 +91,34 @@ BadRequest is Shown {
 
 // Returns the numbers of the districts with these names.
 pub fn numbers_of(contents: Index, names: [Text]) -> List<u32> fails BadRequest {
+  claim fails == names.any(name => not contents.names.has(name))
+  claim if succeeds {
+    result.size == names.size and every i, number in result {
+      number < contents.names.size and contents.names.key_at(number) == names[i]
+    }
+  }
+
   // Names often come in the file's order, and comparing one is quicker than looking it up.
-  var next = 0
-  names.map(name => {
-    is_next = next < contents.names.size and contents.names.key_at(next) == name
-    number = if is_next {
-      u32(next)
-    } else {
-      copy contents.names.get(name) else fail BadRequest.unknown_district(name)
+  var numbers = List<u32>(), next = 0
+  numbers.reserve_exact(names.size)
+  for done, name in names {
+    invariant numbers.size == done and 0 <= next
+    invariant every i, number in numbers {
+      number < contents.names.size and contents.names.key_at(number) == names[i]
     }
 
-    next = Int(number) + 1
-    number
-  })
+    is_next = next < contents.names.size and contents.names.key_at(next) == name
+    number = if is_next {
+      next
+    } else {
+      contents.names.position(name) else fail :unknown_district(name)
+    }
+
+    numbers.push(u32(number))
+    next = number + 1
+  }
+
+  numbers
 }
 
 // `detail` is the one that was asked for, or for a budget, the one that it reached. Claims speak of
