@@ -107,7 +107,10 @@ test "a map with several shelves is read back" {
 
 test "a chunk that's too large for a cell is read back" {
   line = List.filled_by(70_000, i => Point { x: i32(i), y: 0 })
+
+  // The first district has a chunk in the same layer, so the large one isn't at that layer's start.
   districts = [
+    district("Small", [0, 50, 3, 50, 9, 50, 9, 59]),
     shapes.District {
       name: "A",
       rings: [shapes.Ring { points: line + [Point { x: 5, y: 9 }].list() }],
@@ -115,5 +118,5 @@ test "a chunk that's too large for a cell is read back" {
   ].list()
   file = onemap.pack(districts)
   expect read_index(index_bytes(file)).shelves[0].large.size == 1
-  expect onemap.open_bytes(file).outlines(["A"], :full).districts == districts
+  expect onemap.open_bytes(file).outlines(["Small", "A"], :full).districts == districts
 }

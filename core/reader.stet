@@ -16,7 +16,17 @@ pub fn Reader.open(take source: S) -> Reader<S> fails BadFile | S.Failure {
 }
 
 fn read_exactly<S: Source>(source: S, at: Size, size: Size) -> List<u8> fails BadFile | S.Failure {
-  source.read_range(at, size) else fail BadFile.truncated
+  whole(source.read_range(at, size), size)
+}
+
+// A source that returns too few bytes has ended early, as an HTTP response may.
+fn whole(take found: List<u8>?, size: Size) -> List<u8> fails BadFile {
+  claim if succeeds { result.size == size }
+
+  var bytes = take found else fail :truncated
+  if bytes.size < size { fail :truncated }
+  bytes.truncate(size)
+  bytes
 }
 
 // The bytes of one read. `at` counts from the end of the index.
@@ -74,13 +84,13 @@ pub fn order_for(contents: Index, region: Region, lowest: Layer, page_size: Size
 
   var reads = List<(Size, Size)>(), first_parts = [u32.max_value(); layer_count], next = 0
   while ranges.get(next) is some(first) {
-    var whole = copy first
-    while ranges.get(next) is some(range) and whole.absorb(range, page_size) {
+    var joined = copy first
+    while ranges.get(next) is some(range) and joined.absorb(range, page_size) {
       first_parts[range.layer] = min(first_parts[range.layer], u32(reads.size))
       next += 1
     }
 
-    reads.push((whole.start, whole.end - whole.start))
+    reads.push((joined.start, joined.end - joined.start))
   }
 
   Order { lowest, nodes, reads, first_parts }
@@ -142,7 +152,7 @@ pub fn Reader.fetch_during<S: Source + Owned, J: Job>(self, order: Order, edit j
   var found = @source.read_ranges_during(ranges, edit job)
   parts = List.filled_by(ranges.size, i => Part {
     at: order.reads[i].0,
-    bytes: found[i].take() else fail BadFile.truncated,
+    bytes: whole(found[i].take(), ranges[i].1),
   })
 
   Fetched { lowest: order.lowest, nodes: order.nodes, parts, first_parts: order.first_parts }

@@ -117,3 +117,24 @@ test "nothing is poured if the index lists nodes that the file doesn't have" {
     each(1, 100),
   ) fails :truncated
 }
+
+// It has lost the bytes from `start` up to `end`, and returns what it has before those, or nothing.
+type Patchy { bytes: List<u8>, start: Size, end: Size, gives_part: Bool }
+
+Patchy is Source {
+  page_size = 2
+
+  fn read_range(self, at: Size, size: Size) -> List<u8>? {
+    if at + size <= @start or at >= @end { return @bytes[at..at + size].list() }
+    if @gives_part { @bytes[at..max(at, @start)].list() } else { none }
+  }
+}
+
+test "a read that comes back short or not at all is noticed, wherever it is" {
+  map = country.make(2, 2, 3, 1)
+  (bytes, numbers) = (onemap.pack(map), List.filled_by(map.size, i => u32(i)))
+  for start in 0..bytes.size {
+    source = Patchy { bytes, start, end: start + 1, gives_part: start % 2 == 0 }
+    expect in_waves(source, numbers, 20) fails :truncated
+  }
+}

@@ -19,6 +19,9 @@ fn try_map(title: Str, take given: List<District>) {
   names = atlas.names()
   check(atlas.outlines(names, :full).districts == districts, "full detail restores {title}")
 
+  covered = atlas.outlines(names, :budget(points_in(districts)))
+  check(covered.detail is :full and covered.districts == districts, "a budget can cover {title}")
+
   least = points_in(atlas.outlines(names, :tolerance(1 << 40)).districts)
   budget = least + (points_in(districts) - least) / 3
   drawn = atlas.outlines(names, :budget(budget))

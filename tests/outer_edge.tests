@@ -1,4 +1,5 @@
 import onemap { BadRequest, Detail, District, Ring }
+import random
 
 import ../core/plain
 import ../core/samples { Scribbles, district, enclave, path, scribbled, twins }
@@ -100,4 +101,20 @@ test "the largest ring that there can be keeps its direction" {
   world = district("World", [low, low, low, high, high, high, high, low])
   counterclockwise = path([low, low, high, low, high, high, low, high])
   expect edge_of([world], ["World"]) == [Ring { points: counterclockwise }]
+}
+
+test "a hole with no area isn't a hole in the edge" {
+  bow = Ring { points: path([0, 0, 4, 4, 4, 0, 0, 4]), is_hole: true }
+  expect edge_of([District { name: "A", rings: [bow] }], ["A"]).map(ring => ring.is_hole) == [false]
+}
+
+// Steps are paired through a hash table, whose chains only get long when many are waiting at once.
+test "a large group in any order has no inner borders left" (seed: u16) {
+  districts = country.make(12, 12, 0, seed)
+  var names = districts.map(each => each.name), rng = random.new(seed)
+  atlas = onemap.open_bytes(onemap.pack(districts))
+  rng.shuffle(edit names)
+  rings = atlas.outer_edge(names, :full).rings
+  expect rings.count(ring => ring.points.size == 48) == 1
+  expect rings.all(ring => not ring.is_hole and (ring.points.size == 48 or ring.points.size == 4))
 }
