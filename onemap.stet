@@ -78,6 +78,9 @@ pub fn open<S: Source + Owned>(take file: S) -> Atlas<S> fails BadFile | S.Failu
 
 // Opens a file that's already in memory.
 pub fn open_bytes(take bytes: List<u8>) -> Atlas<InMemory> fails BadFile {
+  claim never panics
+  claim terminates
+
   open(InMemory { bytes })
 }
 
@@ -86,6 +89,8 @@ pub fn Atlas.names(self) -> List<Text> { @reader.index.names.keys() }
 
 // Returns the districts whose bounds overlap the window, which includes all that can be seen in it.
 pub fn Atlas.names_in(self, window: Bounds) -> List<Text> {
+  claim never panics
+
   var names = List<Text>()
   for number, bounds in @reader.index.bounds {
     if bounds.overlaps(window) { names.push(@reader.index.names.key_at(number)) }
@@ -97,6 +102,8 @@ pub fn Atlas.names_in(self, window: Bounds) -> List<Text> {
 // Returns the smallest rectangle around these districts at full detail, or none if they have no
 // rings. It reads nothing, so use it to work out a scale, and from that a tolerance.
 pub fn Atlas.bounds(self, names: [Text]) -> Bounds? fails BadRequest {
+  claim never panics
+
   var all = index.nowhere
   for number in request.numbers_of(@reader.index, names) {
     all = all.joined(@reader.index.bounds[number])

@@ -33,6 +33,10 @@ pub const header_size = 16
 // An area can be too large for one varint.
 pub const area_unit = 1 << 62
 
+// Each of a border's edges sweeps less than 2^63, and it has fewer than 2^32 of them.
+pub type Area = i128 where -area_limit < it < area_limit
+const area_limit = i128(1) << 95
+
 pub const zero = Point { x: 0, y: 0 }
 
 // Why a file can't be read.
@@ -115,7 +119,7 @@ pub data Index {
   shelves: List<Shelf>,
 
   // What `shapes.swept_area` gives for each border at full detail.
-  areas: List<i128>,
+  areas: List<Area>,
 
   // Where each layer ends, and how many nodes it has.
   layer_ends: [Int; layer_count],
@@ -123,13 +127,24 @@ pub data Index {
 
   // These go by the districts' numbers, which are also their positions in `names`. One more entry
   // says where the last district ends.
-  names: Map<Text, u32>,
+  names: Set<Text>,
   entries: List<Entry>,
   bounds: List<Bounds>,
 
   routes: List<Route>,
   sides: List<Side>,
   repeats: List<List<Size>>,
+}
+
+// Whether each border has an area and a count of its nodes, and each side is of a real border.
+pub spec fn Index.has_borders(self) -> Bool {
+  @areas.size == @borders.size
+    and @shelves.size == @borders.size.ceil_div(shelf_size)
+    and (every n, shelf in @shelves {
+      shelf.inner_points.size == min(shelf_size, @borders.size - n * shelf_size)
+    })
+    and @sides.size <= u32.max_value()
+    and every side in @sides { side.border < @borders.size }
 }
 
 // Returns the border's chunks, from the top layer down to `lowest`.
@@ -202,7 +217,7 @@ pub proof fn none_is_above(contents: Index, border: Int, lowest: Layer) {
   claim is_under(contents.all_chunks(border), lowest)
 }
 
-proof fn top_bit_is_cleared(layers: u64) {
+pub proof fn top_bit_is_cleared(layers: u64) {
   require layers != 0
   claim (layers ^ (u64(1) << (layers.bit_width() - 1))).bit_width() < layers.bit_width()
 }
@@ -271,8 +286,15 @@ pub inline fn Index.all_sides_of(self, district: Int) -> [Side] {
 }
 
 // How many points the ring has at full detail, not counting repeats.
-pub fn Index.ring_size(self, sides: [Side]) -> Int {
-  sides.sum(side => 1 + @inner_points(side.border))
+pub inline fn Index.ring_size(self, sides: [Side]) -> i128 {
+  var total = i128(0)
+  for done, side in sides {
+    invariant 0 <= total <= done << 32
+
+    total += 1 + @inner_points(side.border)
+  }
+
+  total
 }
 
 pub inline fn Index.inner_points(self, border: Int) -> Int {
@@ -293,8 +315,15 @@ pub fn Index.full_size(self, districts: [u32], enough: Int) -> Int {
 }
 
 // Twice the ring's area at full detail, which is negative if it runs clockwise.
-pub fn Index.swept_area(self, sides: [Side]) -> i128 {
-  sides.sum(side => if side.is_reversed { -@areas[side.border] } else { @areas[side.border] })
+pub inline fn Index.swept_area(self, sides: [Side]) -> i128 {
+  var total = i128(0)
+  for done, side in sides {
+    invariant -done * area_limit <= total <= done * area_limit
+
+    total += if side.is_reversed { -@areas[side.border] } else { @areas[side.border] }
+  }
+
+  total
 }
 
 // The sides that a request draws, in any number of runs. It's whole if it has all the file's.

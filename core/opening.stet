@@ -1,20 +1,24 @@
 // Reads a file's header and index, whose format is in index.stet.
 
+part proofs/opening
+
+import cost
 import cursor { Cursor }
 import leb128
 import masks
 import parallel
 
 import ./borders { Side }
-import ./index { BadFile, Border, Route, Entry, Index, Shelf, header_size, shelf_size, zero }
+import ./index { Area, BadFile, Border, Route, Entry, Index, Shelf, header_size, shelf_size, zero }
 import ./outlines { max_points }
 import ./shapes { Bounds, Point }
-import ./shelving { Load }
+import ./shelving { Load, are_listed }
 import ./tree { layer_count }
 
 // Returns the size of the index that follows.
 pub fn read_header(header: [u8]) -> Size fails BadFile {
   require header.size == header_size
+  claim never panics
 
   if not header.starts_with(index.magic) { fail :not_a_map }
   if header.load_le16(6) != index.version { fail :unknown_version(header.load_le16(6)) }
@@ -24,13 +28,17 @@ pub fn read_header(header: [u8]) -> Size fails BadFile {
 // One pass finds where each border's chunks are listed. Other cores then read those lists, while
 // this one reads the districts.
 pub fn read_index(bytes: [u8]) -> Index fails BadFile {
+  claim never panics
+  claim terminates
+  claim if succeeds { result.bounds.size == result.names.size }
+
   {
     heads = read_heads(bytes)
     count = heads.borders.size.ceil_div(shelf_size)
     (districts, loads) = if count > 1 {
       parallel.both_complete(
         () => read_districts(bytes[heads.end..], heads.borders.size),
-        () => parallel.filled_by(count, number => heads.shelf(bytes, number)),
+        () => heads.shelves(bytes),
       )
     } else {
       (
@@ -48,12 +56,27 @@ pub fn read_index(bytes: [u8]) -> Index fails BadFile {
 // All that the index says of the borders, but for their chunks, which are listed at `lists_at`.
 type Heads {
   borders: List<Border> = [],
-  areas: List<i128> = [],
+  areas: List<Area> = [],
   lists_at: List<Int> = [],
-  end: Int = 0,
+  end: Size = 0,
+}
+  claim @areas.size == @borders.size <= max_points, are_listed(@borders, @lists_at, @end)
+
+fn Heads.shelves(self, bytes: [u8]) -> List<Load> {
+  proved require @end <= bytes.size
+  claim never panics
+  claim terminates
+  claim if succeeds { are_shelves(result, @borders.size) }
+
+  parallel.filled_by(@borders.size.ceil_div(shelf_size), number => @shelf(bytes, number))
 }
 
 fn Heads.shelf(self, bytes: [u8], number: Int) -> Load {
+  proved require @end <= bytes.size, 0 <= number < @borders.size.ceil_div(shelf_size)
+  claim never panics
+  claim terminates
+  claim if succeeds { is_shelf(result, number, @borders.size) }
+
   shelving.read(
     bytes,
     @borders.chunk_up_to(number, shelf_size),
@@ -66,37 +89,46 @@ const head_size = 7
 type Head = [u64; head_size]
 
 simd fn read_heads(bytes: [u8]) -> Heads {
-  var input = cursor.new(bytes), heads = Heads {}, previous = zero
+  claim never panics
+  claim if succeeds { result.end <= bytes.size }
+  claim cost.memory() <= 32 * bytes.size + 4096
+
+  var input = cursor.new(bytes), previous = zero
+  var borders = List<Border>(), areas = List<Area>(), lists_at = List<Int>()
   count = input.varint_size()
 
   // A false count mustn't claim much memory.
   if count > min(input.remaining() / head_size, max_points) { fail BadFile.damaged }
-  heads.borders.reserve_exact(count)
-  heads.areas.reserve_exact(count)
-  heads.lists_at.reserve_exact(count)
+  borders.reserve_exact(count)
+  areas.reserve_exact(count)
+  lists_at.reserve_exact(count)
 
   var at = input.position(), later_ends = [u64(0); max_skip + 1]
-  for _ in 0..count {
+  for done in 0..count {
+    invariant at <= bytes.size and borders.size == done and areas.size == done
+    invariant are_listed(borders, lists_at, at)
+
     (head, list_at, next) = read_head_quickly(bytes, at, edit later_ends) else read_head(bytes, at)
     start = moved(previous, head[0], head[1])
     end = moved(start, head[2], head[3])
     (quotient, remainder) = (leb128.from_zigzag(head[4]), leb128.from_zigzag(head[5]))
     layers = head[6]
-
-    // Each of a border's edges sweeps less than 2^63, and it has at most 2^32 of them.
-    if not (-(1 << 34) < quotient < 1 << 34) or layers >> layer_count != 0 { fail BadFile.damaged }
-    heads.borders.push(Border { start, end, layers })
-    heads.areas.push(i128(quotient) * index.area_unit + remainder + shapes.swept_by(start, end))
-    heads.lists_at.push(list_at)
+    area = i128(quotient) * index.area_unit + remainder + shapes.swept_by(start, end)
+    if layers >> layer_count != 0 { fail BadFile.damaged }
+    borders.push(Border { start, end, layers })
+    areas.push(Area.of(area) else fail BadFile.damaged)
+    lists_at.push(list_at)
     (at, previous) = (next, end)
   }
 
-  heads.end = at
-  heads
+  Heads { borders, areas, lists_at, end: at }
 }
 
 // Returns a border's head, where its list of chunks is, and where the next border is.
 fn read_head(bytes: [u8], at: Int) -> (Head, Int, Int) {
+  require 0 <= at <= bytes.size
+  claim if succeeds { at <= result.1 <= result.2 <= bytes.size }
+
   var input = cursor.new(bytes[at..]), head: Head = [0; head_size]
   for edit number in head { number = input.varint() }
   list_at = at + input.position()
@@ -114,6 +146,10 @@ inline fn read_head_quickly(
   at: Int,
   edit later_ends: [u64; max_skip + 1],
 ) -> (Head, Int, Int)? {
+  require 0 <= at <= bytes.size
+  claim never panics
+  claim if result is some((_, list_at, next)) { at <= list_at <= next <= bytes.size }
+
   window = try bytes.slice(at, at + 64 + 8)
   var ends = masks.bitmask_x64(k => window[k] < 0x80), head: Head = [0; head_size]
   var start = 0, all_stops = ~u64(0)
@@ -129,6 +165,9 @@ inline fn read_head_quickly(
   }
 
   for k in 0..=max_skip {
+    invariant k == 0 or ends & later_ends[0] == ends
+    invariant every i in 0..k { later_ends[i] & later_ends[0] == later_ends[i] }
+
     later_ends[k] = ends
     ends &= ends -% 1
   }
@@ -154,7 +193,7 @@ inline fn moved(origin: Point, dx: u64, dy: u64) -> Point {
 
 // `uses` says how many sides follow each border, up to 2.
 type Districts {
-  names: Map<Text, u32> = Map(),
+  names: Set<Text> = Set(),
   entries: List<Entry> = [Entry { route: 0, side: 0 }],
   bounds: List<Bounds> = [],
   routes: List<Route> = [],
@@ -164,21 +203,38 @@ type Districts {
 }
 
 // No more is reserved than the bytes could hold, so a false count can't claim much memory.
-fn read_districts(bytes: [u8], border_count: Int) -> Districts {
+fn read_districts(bytes: [u8], border_count: Size) -> Districts {
+  require border_count <= max_points
+  claim never panics
+  claim if succeeds {
+    result.is_sound(border_count) and result.bounds.size == result.names.size
+  }
+
   var input = cursor.new(bytes), all = Districts { uses: List.filled(border_count, 0) }
   count = input.varint_size()
-  all.names.reserve(min(count, bytes.size / 2))
+  if count > min(input.remaining() / 2, max_points) { fail BadFile.damaged }
+  all.names.reserve(count)
   all.routes.reserve(min(border_count, bytes.size / 4))
   all.sides.reserve(min(2 * border_count, bytes.size))
-  for number in 0..count {
+  for done in 0..count {
+    invariant all.is_sound(border_count)
+      and all.bounds.size == done
+      and all.names.size == done
+      and all.entries.size == done + 1
+
     name = input.length_prefixed().utf8() else fail BadFile.damaged
     first_route = all.routes.size
-    for _ in 0..input.varint_size() { all.read_route(edit input) }
+    for _ in 0..input.varint_size() {
+      invariant all.is_sound(border_count)
+
+      all.read_route(edit input)
+    }
+
     all.bounds.push(
       if all.routes.size == first_route { index.nowhere } else { read_bounds(edit input) }
     )
     all.entries.push(Entry { route: u32(all.routes.size), side: u32(all.sides.size) })
-    if all.names.position_or_insert(name, u32(number)) != number { fail BadFile.damaged }
+    if not all.names.add(name) { fail BadFile.damaged }
   }
 
   if not input.is_at_end() or all.uses.has(0) { fail BadFile.damaged }
@@ -186,11 +242,19 @@ fn read_districts(bytes: [u8], border_count: Int) -> Districts {
 }
 
 inline fn Districts.read_route(edit self, edit input: Cursor) {
+  spec border_count = old @uses.size
+  proved require @is_sound(border_count)
+  claim never panics
+  claim if succeeds { @is_sound(border_count) }
+
   flags = input.varint_size()
   first_side = u32(@sides.size)
   end_side = u32.of(first_side + flags / 4) else fail BadFile.damaged
   if end_side == first_side { fail BadFile.damaged }
-  for _ in first_side..end_side {
+  for at in first_side..end_side {
+    invariant @sides.size == at and @uses.size == border_count
+    invariant every side in @sides { side.border < border_count }
+
     code = input.varint_size()
     edit uses = @uses.get(code / 2) else fail BadFile.damaged
     uses = 1 + u8(uses != 0)
@@ -218,21 +282,41 @@ inline fn read_bounds(edit input: Cursor) -> Bounds {
 
 // Places the chunks in the file, and checks the rings against their borders.
 fn assemble(take heads: Heads, take districts: Districts, take loads: List<Load>) -> Index {
-  var placed = take loads, at = 0
+  spec count = (old heads).borders.size
+  proved require districts.is_sound(count), are_shelves(loads, count)
+  claim never panics
+  claim if succeeds {
+    result.bounds.size == districts.bounds.size and result.names.size == districts.names.size
+  }
+
+  var placed = take loads, at = 0, nodes = 0
   var layer_ends = [0; layer_count], layer_nodes = [0; layer_count]
   for layer in reverse 0..layer_count {
+    invariant are_shelves(placed, count) and 0 <= nodes <= max_points and 0 <= at <= 64 * nodes
+
+    earlier = nodes
     for edit load in placed {
+      invariant are_shelves(placed, count) and 0 <= nodes <= max_points and 0 <= at <= 64 * nodes
+
       load.shelf.layer_starts[layer] = at
       at += load.sizes[layer]
-      layer_nodes[layer] += load.nodes[layer]
+      nodes += load.nodes[layer]
+      if nodes > max_points { fail BadFile.damaged }
     }
 
-    layer_ends[layer] = at
-    if layer_nodes.sum() > max_points { fail BadFile.damaged }
+    (layer_ends[layer], layer_nodes[layer]) = (at, nodes - earlier)
   }
 
   var shelves = List<Shelf>(), routes = take districts.routes
-  for load in take placed { shelves.push(take load.shelf) }
+  for done, load in take placed {
+    invariant shelves.size == done
+    invariant every n in 0..done {
+      shelves[n].inner_points.size == min(shelf_size, count - n * shelf_size)
+    }
+
+    shelves.push(take load.shelf)
+  }
+
   var contents = Index {
     borders: take heads.borders,
     shelves,
@@ -256,6 +340,10 @@ fn assemble(take heads: Heads, take districts: Districts, take loads: List<Load>
 }
 
 inline fn complete(edit route: Route, contents: Index, uses: [u8]) {
+  proved require contents.has_borders(), uses.size == contents.borders.size
+  proved require is_route(route, contents.sides.size, contents.repeats.size)
+  claim never panics
+
   sides = contents.sides_of(route)
   if not is_joined_up(sides, contents.borders) { fail BadFile.damaged }
   route.size = u32.of(contents.ring_size(sides)) else fail BadFile.damaged

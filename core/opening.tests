@@ -59,13 +59,16 @@ test "the districts' circuits are read back" {
   contents = read_index(index_bytes(onemap.pack(districts)))
   entries = contents.names
   expect entries.keys() == ["County", "City", "Closed"]
-  circuits = entries.map((_, entry) => contents.routes_of(entry).map(route => borders.Circuit {
-    sides: contents.sides_of(route).list(),
-    is_hole: route.is_hole,
-    lead: route.lead,
-    is_closed: route.is_closed,
-    repeats: contents.repeats[route.repeats],
-  }))
+  circuits = List.filled_by(
+    entries.size,
+    entry => contents.routes_of(entry).map(route => borders.Circuit {
+      sides: contents.sides_of(route).list(),
+      is_hole: route.is_hole,
+      lead: route.lead,
+      is_closed: route.is_closed,
+      repeats: contents.repeats[route.repeats],
+    }),
+  )
 
   rings = borders.rings_of(districts)
   stops = borders.survey(rings, strips.divide(rings)).stops

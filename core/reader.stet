@@ -8,6 +8,7 @@ import ./tree { Layer, layer_count }
 
 // An open file, of which only the index is in memory.
 pub type Reader<S: Source + Owned> { source: S, pub readonly index: Index, trees_at: Size }
+  claim @index.bounds.size == @index.names.size
 
 pub fn Reader.open(take source: S) -> Reader<S> fails BadFile | S.Failure {
   size = opening.read_header(read_exactly(source, 0, index.header_size))

@@ -10,7 +10,7 @@ fn contents_of(load: Load, borders: [Border]) -> (List<Placed>, List<u32>, List<
     areas: [],
     layer_ends: load.sizes,
     layer_nodes: load.nodes,
-    names: Map(),
+    names: Set(),
     entries: [],
     bounds: [],
     routes: [],
