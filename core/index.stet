@@ -24,7 +24,7 @@
 
 import ./borders { Side }
 import ./shapes { Bounds, Point }
-import ./tree { Chunk, Layer, layer_count }
+import ./tree { Chunk, Layer, Width, layer_count }
 
 pub const magic = "ONEMAP"
 pub const version = 1
@@ -57,7 +57,8 @@ BadFile is Shown {
 pub data Placed { chunk: Chunk, at: Int }
 
 // `layers` has a bit for each layer in which the border has a chunk.
-pub data Border { start: Point, end: Point, layers: u64 }
+pub data Border { start: Point, end: Point, layers: Layers }
+pub type Layers = u64 where it < 1 << layer_count
 
 // The borders' chunks are kept in shelves, so that each core can read some of them from the index.
 pub const shelf_size = 1024
@@ -66,21 +67,24 @@ pub const shelf_size = 1024
 // `stride` apart. A coarse drawing only needs the first rows, which stay in the processor's cache.
 pub data Shelf {
   cells: List<Cell>,
-  stride: Size,
-  large: List<Placed>,
+  stride: u16,
+  large: List<Large>,
 
   // The chunks' positions count from these.
-  layer_starts: [Int; layer_count] = [0; layer_count],
+  layer_starts: [Size; layer_count] = [0; layer_count],
 
   // How many nodes each border has.
   inner_points: List<u32>,
 }
 
-// A chunk in half the room. If it doesn't fit, `shape` is 0, and `at` is its position in `large`.
-pub data Cell { at: u32, shape: u32 }
+// A chunk in half the room. If it doesn't fit, its count is 0, and `at` is its position in `large`.
+pub data Cell { at: u32, shape: Shape }
+pub type Shape = u32 where it & 63 <= 32
+pub data Large { chunk: Chunk, at: Size }
 
-pub inline fn shape_of(count: u16, gap_width: u8, offset_width: u8) -> u32 {
-  (u32(count) << 16) | (u32(gap_width) << 8) | u32(offset_width)
+// A chunk's gaps have at least one bit, so one less than their width is stored.
+pub inline fn shape_of(count: u16, gap_width: u8, offset_width: Width) -> Shape {
+  (u32(count) << 16) | (u32((gap_width -% 1) & 31) << 8) | u32(offset_width)
 }
 
 // A ring, as a stretch of a list of sides. `is_hole`, `is_closed` and `lead` are as in `Circuit`.
@@ -155,7 +159,7 @@ pub inline fn Index.chunks(self, border: Int, lowest: Layer) -> Chunks {
   Chunks { shelf, layers: @borders[border].layers, cell: border % shelf_size, lowest }
 }
 
-pub type Chunks { shelf: read Shelf, layers: u64, cell: Int, pub readonly lowest: Layer }
+pub type Chunks { shelf: read Shelf, layers: Layers, cell: Int, pub readonly lowest: Layer }
 
 // The chunks that haven't been reached, with those that are below `lowest`.
 pub spec fn Chunks.below(self) -> [Placed] { @shelf.column(@layers, @cell) }
@@ -226,35 +230,17 @@ spec fn Shelf.chunk_at(self, cell: Int, layer: Layer) -> Placed? {
   claim if result is some(placed) { placed.chunk.layer == layer }
 
   Cell { at, shape } = try @cells.get(cell)
-  if shape == 0 {
-    large = try @large.get(at)
-    if not (Int.min_value() <= @layer_starts[layer] + large.at <= Int.max_value()) { return none }
-    return Placed { chunk: Chunk { ..large.chunk, layer }, at: @layer_starts[layer] + large.at }
-  }
-
-  (count, gap_width, offset_width) = (shape >> 16, u8((shape >> 8) & 63), u8(shape & 63))
-  if count == 0
-      or gap_width > 32
-      or offset_width > 32
-      or @layer_starts[layer] + at > Int.max_value() {
-    return none
-  }
-
-  Placed { chunk: Chunk { count, layer, gap_width, offset_width }, at: @layer_starts[layer] + at }
+  if shape >> 16 == 0 and at >= @large.size { none } else { @chunk_in(cell, layer) }
 }
 
 inline fn Shelf.chunk_in(self, cell: Int, layer: Layer) -> Placed {
-  claim result == @chunk_at(cell, layer)
-
   Cell { at, shape } = @cells[cell]
-  if shape == 0 {
-    return Placed {
-      chunk: Chunk { ..@large[at].chunk, layer },
-      at: @layer_starts[layer] + @large[at].at,
-    }
+  if shape >> 16 == 0 {
+    large = @large[at]
+    return Placed { chunk: Chunk { ..large.chunk, layer }, at: @layer_starts[layer] + large.at }
   }
 
-  (count, gap_width, offset_width) = (shape >> 16, u8((shape >> 8) & 63), u8(shape & 63))
+  (count, gap_width, offset_width) = (shape >> 16, u8((shape >> 8) & 31) + 1, u8(shape & 63))
   Placed { chunk: Chunk { count, layer, gap_width, offset_width }, at: @layer_starts[layer] + at }
 }
 

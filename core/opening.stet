@@ -9,7 +9,9 @@ import masks
 import parallel
 
 import ./borders { Side }
-import ./index { Area, BadFile, Border, Route, Entry, Index, Shelf, header_size, shelf_size, zero }
+import ./index {
+  Area, BadFile, Border, Route, Entry, Index, Layers, Shelf, header_size, shelf_size, zero,
+}
 import ./outlines { max_points }
 import ./shapes { Bounds, Point }
 import ./shelving { Load, are_listed }
@@ -112,9 +114,8 @@ simd fn read_heads(bytes: [u8]) -> Heads {
     start = moved(previous, head[0], head[1])
     end = moved(start, head[2], head[3])
     (quotient, remainder) = (leb128.from_zigzag(head[4]), leb128.from_zigzag(head[5]))
-    layers = head[6]
+    layers = Layers.of(head[6]) else fail BadFile.damaged
     area = i128(quotient) * index.area_unit + remainder + shapes.swept_by(start, end)
-    if layers >> layer_count != 0 { fail BadFile.damaged }
     borders.push(Border { start, end, layers })
     areas.push(Area.of(area) else fail BadFile.damaged)
     lists_at.push(list_at)

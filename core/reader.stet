@@ -1,6 +1,5 @@
 // Reads the parts of a file that a request needs.
 
-import ./borders { Side }
 import ./index { BadFile, Index, Placed, Region }
 import ./opening
 import ./source { Job, Source }
@@ -72,21 +71,77 @@ pub type Order {
   first_parts: [u32; layer_count],
 }
 
+// Whether a page that started at this byte would have part of a chunk that the region needs. For
+// the whole map, that's any byte before the end of a layer that it needs.
+spec fn is_needed(
+  contents: Index,
+  region: Region,
+  lowest: Layer,
+  page_size: Int,
+  page: Int,
+) -> Bool {
+  if region.is_whole {
+    return any layer in Int(lowest)..layer_count { page < contents.layer_ends[layer] }
+  }
+
+  any sides in region.runs {
+    any side in sides {
+      any placed in contents.all_chunks(side.border) {
+        placed.chunk.layer >= lowest
+          and placed.at - page_size < page < placed.at + placed.chunk.byte_size()
+      }
+    }
+  }
+}
+
+// Whether these bytes touch only such pages, wherever the pages start.
+spec fn is_lean(
+  contents: Index,
+  region: Region,
+  lowest: Layer,
+  page_size: Int,
+  start: Int,
+  end: Int,
+) -> Bool {
+  start < end and every page in start - page_size + 1..end {
+    is_needed(contents, region, lowest, page_size, page)
+  }
+}
+
 // Works out where the chunks of the region's borders are, down to the given layer.
 pub fn order_for(contents: Index, region: Region, lowest: Layer, page_size: Size) -> Order {
+  claim terminates
+  claim result.lowest == lowest
+  claim every read in result.reads {
+    is_lean(contents, region, lowest, page_size, read.0, read.0 + read.1)
+  }
+
   (found, nodes) = if region.is_whole {
     whole_layers(contents, lowest)
   } else {
-    chunk_ranges(contents, region.runs, lowest, page_size)
+    chunk_ranges(contents, region, lowest, page_size)
   }
 
   var ranges = take found
   ranges.sort_by_int(range => range.start)
+  prove every range in ranges {
+    is_lean(contents, region, lowest, page_size, range.start, range.end)
+  }
 
   var reads = List<(Size, Size)>(), first_parts = [u32.max_value(); layer_count], next = 0
   while ranges.get(next) is some(first) {
+    invariant every read in reads {
+      is_lean(contents, region, lowest, page_size, read.0, read.0 + read.1)
+    }
+
+    decreases ranges.size - next
+
     var joined = copy first
+    spec start = next
     while ranges.get(next) is some(range) and joined.absorb(range, page_size) {
+      invariant is_lean(contents, region, lowest, page_size, joined.start, joined.end)
+      invariant start < next or (start == next and joined == first)
+
       first_parts[range.layer] = min(first_parts[range.layer], u32(reads.size))
       next += 1
     }
@@ -99,6 +154,12 @@ pub fn order_for(contents: Index, region: Region, lowest: Layer, page_size: Size
 
 // These two return ranges that cover the chunks, in any order, and how many nodes those have.
 fn whole_layers(contents: Index, lowest: Layer) -> (List<Range>, Int) {
+  claim every range in result.0 {
+    range.start < range.end
+      and lowest <= range.layer
+      and range.end == contents.layer_ends[range.layer]
+  }
+
   var ranges = List<Range>(), start = 0
   for layer in reverse Int(lowest)..layer_count {
     end = contents.layer_ends[layer]
@@ -113,17 +174,37 @@ fn whole_layers(contents: Index, lowest: Layer) -> (List<Range>, Int) {
 // range that their layer had last.
 simd fn chunk_ranges(
   contents: Index,
-  runs: [[Side]],
+  region: Region,
   lowest: Layer,
   page_size: Size,
 ) -> (List<Range>, Int) {
+  require not region.is_whole
+  claim every range in result.0 {
+    is_lean(contents, region, lowest, page_size, range.start, range.end)
+  }
+
   var latest = [-1; layer_count], ranges = List<Range>(), nodes = 0
   ranges.reserve(16)
-  for sides in runs {
+  for sides in region.runs {
+    invariant every range in ranges {
+      is_lean(contents, region, lowest, page_size, range.start, range.end)
+    }
+
     for side in sides {
-      for placed in contents.chunks(side.border, lowest) {
-        Placed { chunk, at } = placed
+      invariant every range in ranges {
+        is_lean(contents, region, lowest, page_size, range.start, range.end)
+      }
+
+      for Placed { chunk, at } in contents.chunks(side.border, lowest) {
+        invariant _rest.lowest == lowest
+          and every placed in _rest.below() { contents.all_chunks(side.border).has(placed) }
+        invariant every range in ranges {
+          is_lean(contents, region, lowest, page_size, range.start, range.end)
+        }
+
         range = Range { start: at, end: at + chunk.byte_size(), layer: chunk.layer }
+        prove contents.all_chunks(side.border).has(Placed { chunk, at })
+        prove is_lean(contents, region, lowest, page_size, range.start, range.end)
         nodes += chunk.count
         number = latest[chunk.layer]
         if number < 0 or not ranges[number].absorb(range, page_size) {

@@ -5,7 +5,7 @@ part proofs/shelving
 import leb128
 import cpu/simd
 
-import ./index { BadFile, Border, Cell, Placed, Shelf, shelf_size }
+import ./index { BadFile, Border, Cell, Large, Shape, Shelf, shelf_size }
 import ./outlines { max_points }
 import ./tree { Chunk, Width, layer_count }
 
@@ -23,12 +23,10 @@ pub spec fn Load.is_within(self, most_nodes: Int) -> Bool {
   }
 }
 
-// Whether each border has only real layers, and its list comes after the previous one's.
+// Whether each border's list comes after the previous one's.
 pub spec fn are_listed(borders: [Border], lists_at: [Int], size: Int) -> Bool {
   borders.size == lists_at.size and every j in 0..borders.size {
-    borders[j].layers >> layer_count == 0
-      and 0 <= lists_at[j] <= size
-      and every i in 0..j { lists_at[i] <= lists_at[j] }
+    0 <= lists_at[j] <= size and every i in 0..j { lists_at[i] <= lists_at[j] }
   }
 }
 
@@ -80,15 +78,14 @@ fn empty_load(borders: [Border]) -> Load {
   }
 
   // Rows that were a power of two apart would compete for the same lines of the cache.
-  stride = borders.size + borders.size / 128
+  stride = u16(borders.size + borders.size / 128)
   cells = List.filled((rows + 1) * stride, Cell { at: 0, shape: 0 })
   Load { shelf: Shelf { cells, stride, large: [], inner_points: List.filled(borders.size, 0) } }
 }
 
 // Reads the list of the shelf's border with this number.
 fn Load.add_one(edit self, bytes: [u8], border: Border, list_at: Int, number: Int) fails BadFile {
-  proved require 0 <= number < @shelf.inner_points.size <= shelf_size,
-    border.layers >> layer_count == 0
+  proved require 0 <= number < @shelf.inner_points.size <= shelf_size
   proved require has_column(@shelf.cells.size, @shelf.stride, number, border.layers),
     @is_within(number * max_points)
   proved require @shelf.large.size <= 64 * number
@@ -121,7 +118,7 @@ fn Load.add_one(edit self, bytes: [u8], border: Border, list_at: Int, number: In
       @shelf.cells[cell] = Cell { at: near, shape: index.shape_of(few, gap_width, offset_width) }
     } else {
       @shelf.cells[cell] = Cell { at: u32(@shelf.large.size), shape: 0 }
-      @shelf.large.push(Placed { chunk, at: @sizes[layer] })
+      @shelf.large.push(Large { chunk, at: @sizes[layer] })
     }
 
     @sizes[layer] += chunk.byte_size()
@@ -189,7 +186,7 @@ inline fn Load.add_row(
     layers |= borders[k].layers
   }
 
-  stride = u32(u16(@shelf.stride))
+  stride = u32(@shelf.stride)
   edit cells = @shelf.cells[..]
   prove every k in 0..lanes {
     has_column(cells.size, stride, cell[k], borders[k].layers & layers)
@@ -216,7 +213,9 @@ inline fn Load.add_row(
     layers ^= u64(1) << layer
     rank_width = u32(tree.rank_width_in(layer))
 
-    var counts: [u16; lanes] = [0; lanes], sizes: Row = [0; lanes], shapes: Row = [0; lanes]
+    var counts: [u16; lanes] = [0; lanes]
+    var sizes: Row = [0; lanes]
+    var shapes: [Shape; lanes] = [0; lanes]
     places = cell
     for k in 0..lanes {
       invariant every i in k..lanes { cell[i] == places[i] }
@@ -248,7 +247,7 @@ inline fn Load.add_row(
       gap_width = u8(max((F32(i32(ends[k])).bits() >> 23) & 255, 126) - 126)
       sizes[k] = (count * (rank_width + u32(gap_width) + 2 * (code & 63)) + 7) >> 3
       counts[k] = u16(count)
-      shapes[k] = index.shape_of(u16(count), gap_width, u8(code & 63))
+      shapes[k] = index.shape_of(u16(count), gap_width, u8(min(code & 63, 32)))
     }
 
     // A border with no chunk here writes to its next cell, which is either replaced or never read.

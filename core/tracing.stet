@@ -179,23 +179,25 @@ inline fn unpack(edit line: Line, contents: Index, border: u32, reading: Reading
 
   line.reset()
   var chunks = contents.chunks(border, reading.fetched.lowest)
+  spec var ahead = chunks.below()
   while chunks.next() is some(placed) {
-    invariant chunks.lowest == reading.fetched.lowest
+    invariant chunks.lowest == reading.fetched.lowest and ahead == chunks.below()
     invariant every trees: List<u8> {
       if reading.is_from(contents, trees) {
-        is_partway(line.waiting(), chunks.below(), contents, trees, reading, border)
+        is_partway(line.waiting(), ahead, contents, trees, reading, border)
       }
     }
 
     decreases chunks.below().size
 
+    prove ahead.size > 0 and ahead[0] == placed and ahead[1..] == chunks.below()
     bytes = reading.fetched.bytes_of(placed)
     count = count_kept(placed.chunk, bytes, reading, border, line.nodes)
     prove every trees: List<u8> {
       if reading.is_from(contents, trees) {
         is_partway(
           line.waiting() + placed.chunk.nodes(bytes, count),
-          chunks.below(),
+          ahead[1..],
           contents,
           trees,
           reading,
@@ -203,20 +205,11 @@ inline fn unpack(edit line: Line, contents: Index, border: u32, reading: Reading
         )
       }
     } by {
-      chunk_is_kept(
-        line.waiting(),
-        placed,
-        chunks.below(),
-        bytes,
-        count,
-        contents,
-        trees,
-        reading,
-        border,
-      )
+      chunk_is_kept(line.waiting(), ahead, bytes, count, contents, trees, reading, border)
     }
 
     line.unpack(placed.chunk, bytes, count)
+    spec ahead = ahead[1..]
   }
 
   prove every trees: List<u8> {
@@ -224,7 +217,7 @@ inline fn unpack(edit line: Line, contents: Index, border: u32, reading: Reading
       line.waiting() == kept(nodes_of(contents, trees, border), reading.cutoff, border)
     }
   } by {
-    rest_is_left_out(line.waiting(), chunks.below(), contents, trees, reading, border)
+    rest_is_left_out(line.waiting(), ahead, contents, trees, reading, border)
   }
 }
 
@@ -264,6 +257,8 @@ inline fn triangle(contents: Index, side: Side, reading: Reading) -> List<Point>
   if layers >> lowest != (u64(1) << top_layer) >> lowest or start != end { return none }
   var chunks = contents.chunks(side.border, lowest)
   placed = try chunks.next()
+  spec all = contents.all_chunks(side.border)
+  prove all.size > 0 and all[0] == placed and all[1..] == chunks.below()
   if placed.chunk.count != 2 { return none }
 
   bytes = reading.fetched.bytes_of(placed)
@@ -275,16 +270,9 @@ inline fn triangle(contents: Index, side: Side, reading: Reading) -> List<Point>
         == placed.chunk.nodes(bytes, 2)
     }
   } by {
-    prove is_partway([], contents.all_chunks(side.border), contents, trees, reading, side.border)
-    chunk_is_kept([], placed, chunks.below(), bytes, 2, contents, trees, reading, side.border)
-    rest_is_left_out(
-      placed.chunk.nodes(bytes, 2),
-      chunks.below(),
-      contents,
-      trees,
-      reading,
-      side.border,
-    )
+    prove is_partway([], all, contents, trees, reading, side.border)
+    chunk_is_kept([], all, bytes, 2, contents, trees, reading, side.border)
+    rest_is_left_out(placed.chunk.nodes(bytes, 2), all[1..], contents, trees, reading, side.border)
   }
 
   if side.is_reversed { [start, b, a] } else { [start, a, b] }

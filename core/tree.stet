@@ -26,7 +26,8 @@ pub type Layer = u8 where it <= top_layer
 pub type Width = u8 where it <= 32
 
 // A chunk has `count` nodes, which are numbered on from those of the border's earlier chunks.
-pub data Chunk { count: u32, layer: Layer, gap_width: Width, offset_width: Width } where count > 0
+pub data Chunk { count: u32, layer: Layer, gap_width: Width, offset_width: Width }
+  where count > 0 and gap_width > 0
 
 pub fn layer_of(rank: Rank) -> Layer { u8(rank.bit_width()) }
 pub fn lowest_rank(layer: Layer) -> Rank { (1 << layer) >> 1 }
@@ -39,7 +40,12 @@ fn make_rank_widths() -> [Width; layer_count] {
   widths
 }
 
-pub inline fn Chunk.byte_size(self) -> Int { (Int(@count) * @node_width() + 7) >> 3 }
+pub inline fn Chunk.byte_size(self) -> Int {
+  claim result > 0
+
+  (Int(@count) * @node_width() + 7) >> 3
+}
+
 inline fn Chunk.node_width(self) -> Int { @rank_width() + @gap_width + 2 * Int(@offset_width) }
 fn Chunk.rank_width(self) -> Int { rank_width_in(@layer) }
 
@@ -108,7 +114,8 @@ inline fn field(bytes: [u8], bit: Int, width: Int) -> u32 {
 inline fn low_part(word: u64, width: Int) -> u32 {
   require 0 <= width <= 32
 
-  u32(word & ((u64(1) << width) - 1))
+  // With a mask of 64 bits, `split_row` is left as scalar code.
+  u32.wrap(word) & u32((u64(1) << width) - 1)
 }
 
 inline fn offset_from(dx: u32, dy: u32) -> Point { Point { x: from_code(dx), y: from_code(dy) } }

@@ -147,8 +147,7 @@ proof fn kept_grows(all: [Ranked], cutoff: Cutoff, border: Int, start: Int, midd
 
 proof fn chunk_is_kept(
   taken: [refining.Node],
-  placed: Placed,
-  rest: [Placed],
+  chunks: [Placed],
   bytes: [u8],
   count: Int,
   contents: Index,
@@ -156,10 +155,14 @@ proof fn chunk_is_kept(
   reading: Reading,
   border: Int,
 ) {
+  require chunks.size > 0
+
+  spec placed = chunks[0]
+  spec rest = chunks[1..]
   spec chunk = placed.chunk
 
   require reading.is_from(contents, trees), 0 <= border < contents.borders.size
-  require is_partway(taken, [placed] + rest, contents, trees, reading, border)
+  require is_partway(taken, chunks, contents, trees, reading, border)
   require chunk.layer >= reading.fetched.lowest, is_under(rest, chunk.layer)
   require bytes.size >= chunk.byte_size(), appears_at(trees, bytes, placed.at)
   require stops_at(count, chunk, bytes, reading, border, taken.size)
@@ -171,25 +174,41 @@ proof fn chunk_is_kept(
   tree.later_bytes_are_ignored(chunk, bytes)
   tree.later_bytes_are_ignored(chunk, trees[placed.at..])
   prove bytes[..chunk.byte_size()] == trees[placed.at..][..chunk.byte_size()]
-  prove nodes_in([placed] + rest, trees) == ranked + nodes_in(rest, trees)
-  prove not is_under([placed] + rest, reading.fetched.lowest) by {
-    prove ([placed] + rest)[0] == placed
-  }
+  prove nodes_in(chunks, trees) == ranked + nodes_in(rest, trees)
+  prove not is_under(chunks, reading.fetched.lowest) by { prove (chunks)[0] == placed }
 
   prove all[start..] == ranked + nodes_in(rest, trees)
   prove all[start..end] == ranked and all[end..] == nodes_in(rest, trees)
   prove is_falling(all)
-  prove count == 0 or all[start + count - 1].rank == chunk.rank_at(bytes, count - 1) by {
-    prove count == 0 or all[start + count - 1] == ranked[count - 1]
+  chunk_adds(all, start, chunk, bytes, count, reading, border)
+}
+
+proof fn chunk_adds(
+  all: [Ranked],
+  start: Int,
+  chunk: Chunk,
+  bytes: [u8],
+  count: Int,
+  reading: Reading,
+  border: Int,
+) {
+  spec end = start + chunk.count
+
+  require 0 <= start, end <= all.size, all[start..end] == chunk.ranked(bytes), is_falling(all)
+  require stops_at(count, chunk, bytes, reading, border, start)
+
+  claim kept(all[..end], reading.cutoff, border)
+    == kept(all[..start], reading.cutoff, border) + chunk.nodes(bytes, count)
+
+  prove every n in 0..chunk.count {
+    all[start + n] == Ranked { rank: chunk.rank_at(bytes, n), node: chunk.node_at(bytes, n) }
+  } by {
+    prove all[start..end][n] == chunk.ranked(bytes)[n]
   }
 
-  prove count == chunk.count or all[start + count].rank == chunk.rank_at(bytes, count) by {
-    prove count == chunk.count or all[start + count] == ranked[count]
-  }
-
+  prove count == 0 or all[start + (count - 1)].rank == chunk.rank_at(bytes, count - 1)
   kept_grows(all, reading.cutoff, border, start, start + count, end)
-  prove all[start..start + count] == ranked[..count]
-  prove ranked[..count].map(each => each.node) == chunk.nodes(bytes, count)
+  prove all[start..start + count].map(each => each.node) == chunk.nodes(bytes, count)
 }
 
 proof fn ranks_are_under(chunks: [Placed], trees: [u8], layer: Layer) {
