@@ -1,5 +1,7 @@
 // Finds a group's outer edge from the index alone, so that its inner borders are never read.
 
+part proofs/group
+
 import ./borders { Side }
 import ./index { Route, Index }
 
@@ -20,6 +22,8 @@ const no_step = u32.max_value()
 // Returns the rings that are left when the borders between these districts are removed. Each has
 // the group on its left.
 pub simd fn outer_edge(contents: Index, numbers: [u32]) -> Edge {
+  claim terminates
+
   members = without_repeats(numbers)
   var steps = List<Step>(), side_count = 0
   for number in members { side_count += contents.all_sides_of(number).size }
@@ -27,7 +31,11 @@ pub simd fn outer_edge(contents: Index, numbers: [u32]) -> Edge {
   // A ring that's alone can't be joined to any other, so it needs no steps.
   steps.reserve_exact(side_count)
   for number in members {
+    invariant are_unpaired(steps) and are_circles(steps)
+
     for route in contents.routes_of(number) {
+      invariant are_unpaired(steps) and are_circles(steps)
+
       if not route.is_alone {
         add_steps(edit steps, contents.sides_of(route), route.is_backward)
       }
@@ -42,13 +50,19 @@ pub simd fn outer_edge(contents: Index, numbers: [u32]) -> Edge {
   edge.holes.reserve_exact(side_count)
   edge.starts.push(0)
   for number in members {
+    invariant covers_twins(is_done, steps)
+
     for route in contents.routes_of(number) {
+      invariant covers_twins(is_done, steps)
+
       if route.is_alone {
         edge.add_loop(contents, route)
         continue
       }
 
       for _ in route.first_side..route.end_side {
+        invariant covers_twins(is_done, steps)
+
         if not is_done[first] { edge.add_ring(contents, steps, first, edit is_done) }
         first += 1
       }
@@ -65,8 +79,17 @@ fn without_repeats(numbers: [u32]) -> List<u32> {
 }
 
 inline fn add_steps(edit steps: List<Step>, sides: [Side], is_backward: Bool) {
+  require steps.size + sides.size <= no_step
+  proved require are_unpaired(steps), are_circles(steps)
+  claim are_unpaired(steps), are_circles(steps)
+
   (first, last) = (u32(steps.size), u32(steps.size + sides.size - 1))
-  for side in sides {
+  for done, side in sides {
+    invariant steps.size == first + done and steps[..first] == old steps and are_unpaired(steps)
+    invariant every i in Int(first)..steps.size {
+      steps[i].next == next_in_circle(i, first, last, is_backward)
+    }
+
     at = u32(steps.size)
     next = if is_backward {
       if at == first { last } else { at - 1 }
@@ -85,14 +108,26 @@ inline fn turned(side: Side, is_backward: Bool) -> Side {
 // Pairs each step with the latest unpaired one that goes the other way along its border. A border
 // only has more than two steps if districts overlap. As many as possible are paired then.
 inline fn pair_twins(edit steps: [Step]) {
+  proved require are_unpaired(steps), are_circles(steps)
+  claim terminates
+  claim are_paired(steps), are_circles(steps)
+
   // A hash table of the unpaired steps, with a chain for each slot, from the latest step back.
-  bits = (4 * steps.size).bit_width()
+  bits: Bits = (4 * steps.size + 1).bit_width()
   var latest = List.filled(1 << bits, no_step), earlier = List.filled(steps.size, no_step)
   for at in 0..steps.size {
+    invariant are_paired(steps)
+      and every i in 0..steps.size { steps[i].next == (old steps)[i].next }
+    invariant every i in at..steps.size { steps[i].twin == no_step }
+    invariant is_table(latest, earlier, steps, at, bits)
+
     side = steps[at].side
-    slot = Int((u64(side.border) *% 0x9e37_79b9_7f4a_7c15) >> (64 - bits))
+    slot = slot_of(side.border, bits)
     var other = latest[slot], later = no_step
     while other != no_step and steps[other].side.border != side.border {
+      invariant is_link(other, later, slot, latest, earlier, steps, at, bits)
+      decreases if other == no_step { 0 } else { other + 1 }
+
       (other, later) = (earlier[other], other)
     }
 
@@ -104,6 +139,12 @@ inline fn pair_twins(edit steps: [Step]) {
       if later == no_step { latest[slot] = earlier[other] } else { earlier[later] = earlier[other] }
     }
   }
+}
+
+type Bits = Int where 1 <= it <= 63
+
+inline fn slot_of(border: u32, bits: Bits) -> Int {
+  Int((u64(border) *% 0x9e37_79b9_7f4a_7c15) >> (64 - bits))
 }
 
 // Turned so that its district is on its left, a loop runs clockwise if it's a hole with any area.
@@ -124,17 +165,50 @@ inline fn Edge.add_ring(
   first: Int,
   edit is_done: [Bool],
 ) {
+  proved require are_paired(steps), are_circles(steps), covers_twins(is_done, steps)
+  claim terminates
+  claim covers_twins(is_done, steps)
+
   first_side = @sides.size
   var at = first
   while not is_done[at] {
+    invariant covers_twins(is_done, steps)
+    decreases is_done.count(done => not done)
+
+    prove steps[at].twin == no_step
     is_done[at] = true
     @sides.push(steps[at].side)
-
-    // At an inner border, cross to the neighbor, and carry on from the same junction in its ring.
-    // No two steps lead to the same one, so this gets back to the edge, and at last to `first`.
-    at = steps[at].next
-    while steps[at].twin != no_step { at = steps[steps[at].twin].next }
+    at = next_on_edge(steps, at)
   }
 
   @end_ring(contents.swept_area(@sides[first_side..]) < 0)
+}
+
+// At an inner border, cross to the neighbor, and carry on from the same junction in its ring. No
+// two steps lead to the same one, so this gets back to the edge, and at last to where it began.
+inline fn next_on_edge(steps: [Step], from: Int) -> Int {
+  proved require are_paired(steps),
+    are_circles(steps),
+    0 <= from < steps.size,
+    steps[from].twin == no_step
+  claim terminates
+  claim 0 <= result < steps.size and steps[result].twin == no_step
+
+  var at = Int(steps[from].next)
+  spec var is_crossed = steps.map(_ => false)
+  while steps[at].twin != no_step {
+    invariant is_crossed.size == steps.size and 0 <= at < steps.size and not is_crossed[at]
+    invariant every i, step in steps {
+      if step.next == at or is_crossed[step.next] {
+        i == from or (step.twin != no_step and is_crossed[step.twin])
+      }
+    }
+
+    decreases is_crossed.count(each => not each)
+
+    spec is_crossed = is_crossed.with_item_at(at, true)
+    at = steps[steps[at].twin].next
+  }
+
+  at
 }
