@@ -24,6 +24,11 @@ const no_step = u32.max_value()
 pub simd fn outer_edge(contents: Index, numbers: [u32]) -> Edge {
   claim terminates
 
+  // No border has the group on both sides. A loop that's marked as alone isn't looked at.
+  claim every a in result.sides {
+    every b in result.sides { a != turned(b, true) or is_alone(contents, a.border) }
+  }
+
   members = without_repeats(numbers)
   var steps = List<Step>(), side_count = 0
   for number in members { side_count += contents.all_sides_of(number).size }
@@ -50,18 +55,19 @@ pub simd fn outer_edge(contents: Index, numbers: [u32]) -> Edge {
   edge.holes.reserve_exact(side_count)
   edge.starts.push(0)
   for number in members {
-    invariant covers_twins(is_done, steps)
+    invariant covers_twins(is_done, steps) and are_outer(edge.sides, contents, steps)
 
     for route in contents.routes_of(number) {
-      invariant covers_twins(is_done, steps)
+      invariant covers_twins(is_done, steps) and are_outer(edge.sides, contents, steps)
 
       if route.is_alone {
+        prove contents.routes.has(route)
         edge.add_loop(contents, route)
         continue
       }
 
       for _ in route.first_side..route.end_side {
-        invariant covers_twins(is_done, steps)
+        invariant covers_twins(is_done, steps) and are_outer(edge.sides, contents, steps)
 
         if not is_done[first] { edge.add_ring(contents, steps, first, edit is_done) }
         first += 1
@@ -70,6 +76,12 @@ pub simd fn outer_edge(contents: Index, numbers: [u32]) -> Edge {
   }
 
   edge
+}
+
+spec fn is_alone(contents: Index, border: Int) -> Bool {
+  any route in contents.routes {
+    route.is_alone and contents.sides.get(route.first_side)?.border == border
+  }
 }
 
 // Keeps the first of each number. Numbers that rise, as they often do, have no repeats to look for.
@@ -110,7 +122,7 @@ inline fn turned(side: Side, is_backward: Bool) -> Side {
 inline fn pair_twins(edit steps: [Step]) {
   proved require are_unpaired(steps), are_circles(steps)
   claim terminates
-  claim are_paired(steps), are_circles(steps)
+  claim are_paired(steps), are_circles(steps), go_one_way(steps, steps.size)
 
   // A hash table of the unpaired steps, with a chain for each slot, from the latest step back.
   bits: Bits = (4 * steps.size + 1).bit_width()
@@ -119,13 +131,17 @@ inline fn pair_twins(edit steps: [Step]) {
     invariant are_paired(steps)
       and every i in 0..steps.size { steps[i].next == (old steps)[i].next }
     invariant every i in at..steps.size { steps[i].twin == no_step }
-    invariant is_table(latest, earlier, steps, at, bits)
+    invariant is_table(latest, earlier, steps, at, bits) and go_one_way(steps, at)
 
     side = steps[at].side
     slot = slot_of(side.border, bits)
     var other = latest[slot], later = no_step
     while other != no_step and steps[other].side.border != side.border {
       invariant is_link(other, later, slot, latest, earlier, steps, at, bits)
+      invariant every i in 0..at {
+        if steps[i].twin == no_step and steps[i].side.border == side.border { i <= other < no_step }
+      }
+
       decreases if other == no_step { 0 } else { other + 1 }
 
       (other, later) = (earlier[other], other)
@@ -166,13 +182,14 @@ inline fn Edge.add_ring(
   edit is_done: [Bool],
 ) {
   proved require are_paired(steps), are_circles(steps), covers_twins(is_done, steps)
+  proved require are_outer(@sides, contents, steps)
   claim terminates
-  claim covers_twins(is_done, steps)
+  claim covers_twins(is_done, steps), are_outer(@sides, contents, steps)
 
   first_side = @sides.size
   var at = first
   while not is_done[at] {
-    invariant covers_twins(is_done, steps)
+    invariant covers_twins(is_done, steps) and are_outer(@sides, contents, steps)
     decreases is_done.count(done => not done)
 
     prove steps[at].twin == no_step

@@ -83,3 +83,21 @@ spec fn is_link(
         earlier.get(later) else no_step
       }
 }
+
+// Whether the unpaired steps along any one border, up to `end`, all go the same way.
+spec fn go_one_way(steps: [Step], end: Int) -> Bool {
+  end <= steps.size and every j in 0..end {
+    every i in 0..end {
+      if steps[i].twin == no_step and steps[j].twin == no_step {
+        steps[i].side != turned(steps[j].side, true)
+      }
+    }
+  }
+}
+
+spec fn are_outer(sides: [Side], contents: Index, steps: [Step]) -> Bool {
+  every side in sides {
+    is_alone(contents, side.border)
+      or any step in steps { step.twin == no_step and step.side == side }
+  }
+}
