@@ -92,6 +92,7 @@ simd fn trace_districts(
   reading: Reading,
   is_full: Bool,
 ) -> List<District> fails BadFile {
+  claim terminates
   claim if succeeds { result.size == numbers.size }
   claim if succeeds and not is_full { are_districts(result, contents, reading, numbers) }
 
@@ -173,6 +174,7 @@ simd fn trace_rings(
   reading: Reading,
 ) -> List<Ring> fails BadFile {
   require start <= end
+  claim terminates
   claim if succeeds {
     result.size == end - start and are_edge_rings(result, contents, reading, edge, start)
   }

@@ -50,6 +50,8 @@ fn deepest_possible(contents: Index, budget: Size) -> Layer {
 
 // Returns how many points each layer adds to these sides, down to `floor`.
 simd fn cost(contents: Index, runs: [[Side]], floor: Layer) -> [Int; layer_count] {
+  claim terminates
+
   var costs = [0; layer_count]
   for sides in runs {
     costs[top_layer] += sides.size  // Each side starts with a junction.
@@ -82,6 +84,8 @@ data Candidate { rank: Rank, border: u32, node: u32 }
 
 // Returns the nodes in the lowest layer, once for each side that has them.
 simd fn candidates_in(contents: Index, runs: [[Side]], fetched: Fetched) -> List<Candidate> {
+  claim terminates
+
   var candidates = List<Candidate>()
   for sides in runs {
     for Side { border, .. } in sides {
@@ -108,6 +112,7 @@ simd fn candidates_in(contents: Index, runs: [[Side]], fetched: Fetched) -> List
 // It narrows them down by a byte of their ranks at a time, so that few have to be sorted.
 fn select(take candidates: List<Candidate>, position: Size) -> Candidate {
   require position < candidates.size
+  claim terminates
 
   var tied = take candidates, ahead: Int = position
   width = tied[0].rank.bit_width()

@@ -209,6 +209,10 @@ pub fn outer_edge<S: Source + Owned>(
 // has to be one that doesn't cover every point.
 fn read_for<S: Source + Owned>(file: Reader<S>, region: Region, detail: Detail) -> (Reading, Detail)
     fails BadRequest | BadFile | S.Failure {
+  claim if succeeds and detail is not :budget(_) {
+    result.0.fetched.lowest == result.0.cutoff.lowest_layer()
+  }
+
   claim if succeeds {
     is_settled(detail, result.1) and result.0.cutoff == cutoff_of(result.1)
   }

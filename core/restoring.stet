@@ -149,6 +149,8 @@ fn Work.pour(edit self) {
 
 // Writes the borders end to end.
 simd fn unpack(contents: Index, wanted: [Side], fetched: Fetched, edit out: [Point]) fails BadFile {
+  claim terminates
+
   simd.enable_gathers()
   simd512.enable()
   var line = Line.new(), at = 0
@@ -174,6 +176,8 @@ inline fn Unpacked.has(self, side: Side) -> Bool { @first <= side.border <= @las
 // Copies in the sides that are in this wave. A ring gets its memory when it's first needed, and
 // starts where the original did.
 simd fn fill_ring(contents: Index, route: Route, unpacked: Unpacked, edit ring: List<Point>) {
+  claim terminates
+
   var at = Int(route.lead)
   for side in contents.sides_of(route) {
     count = contents.inner_points(side.border) + 1

@@ -98,6 +98,7 @@ pub spec fn Chunk.nodes(self, bytes: [u8], count: Int) -> [Node] {
 // Returns the rank of the chunk's nth node. `bytes` begins with this chunk.
 pub inline fn Chunk.rank_of(self, bytes: [u8], n: Int) -> Int {
   require 0 <= n < @count
+  claim never panics
   claim result == @rank_at(bytes, n)
 
   lowest_rank(@layer) + Int(field(bytes, n * @node_width(), @rank_width()))

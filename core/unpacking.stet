@@ -12,7 +12,7 @@ const row_reach = 136
 // replaces those with its point and the slot of the next one, so that a node is added in constant
 // time.
 pub type Line { points: List<Point>, links: List<u32>, pub readonly nodes: Int = 0 }
-  claim 0 <= @nodes, @nodes + 1 < @links.size, @points.size == @links.size
+  claim 0 <= @nodes < u32.max_value(), @nodes + 1 < @links.size, @points.size == @links.size
 
 const origin = Point { x: 0, y: 0 }
 
@@ -33,6 +33,8 @@ pub inline fn Line.reset(edit self) { @nodes = 0 }
 // Adds the first `count` of the chunk's nodes. The chunks have to come in order, and `bytes` begins
 // with this one.
 pub inline fn Line.unpack(edit self, chunk: Chunk, bytes: [u8], count: Size) {
+  require @nodes + count < u32.max_value()
+  claim never panics
   claim @nodes == old @nodes + count
   claim @waiting() == (old self).waiting() + chunk.nodes(bytes, count)
 
@@ -162,6 +164,7 @@ pub inline fn Line.join(
   require out.size == @nodes
   spec nodes = (old self).waiting()
   spec inner = refined(start, end, nodes)[1..nodes.size + 1]
+  claim never panics
   claim result == is_tree(nodes)
   claim if result {
     out == if is_reversed { inner.reversed() } else { inner }
@@ -231,6 +234,7 @@ inline fn link_up(edit points: [Point], edit links: [u32], nodes: ProofOnly<List
 // gap that doesn't exist. Most islands are drawn with just these.
 pub inline fn Chunk.pair_on_loop(self, bytes: [u8], start: Point) -> (Point, Point)? {
   require @count == 2, @layer == top_layer, @gap_width == 2
+  claim never panics
   claim (result is not none) == is_tree(@nodes(bytes, 2))
   claim if result is some((a, b)) {
     refined(start, start, @nodes(bytes, 2)) == [start, a, b, start]
