@@ -138,3 +138,16 @@ test "a read that comes back short or not at all is noticed, wherever it is" {
     expect in_waves(source, numbers, 20) fails :truncated
   }
 }
+
+test "a disk that fails gives an error or the right answer"
+    with Fs, Disk, FileInfo, FileControl = FakeDisk.new() {
+  map = country.make(2, 2, 3, 1)
+  io.save("map", onemap.pack(map))
+  simulate(() => {
+    found = in_waves(io.open("map"), List.filled_by(map.size, i => u32(i)), 30) catch io.Error(_) {
+      return
+    }
+
+    expect found == map
+  })
+}
