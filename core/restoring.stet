@@ -7,10 +7,14 @@ import cpu/simd
 import cpu/simd512
 
 import ./borders { Side }
+import ./cutoff { Cutoff }
+import ./drawing { line_of }
 import ./index { BadFile, Route, Index, Region, zero }
 import ./reader { Fetched, Reader }
+import ./refining
 import ./shapes { District, Point, Ring }
 import ./source { Job, Source }
+import ./tracing { Reading }
 import ./tree { Line }
 
 // A wave has at least this many points, and a core takes a small part of one at a time. Each wave
@@ -42,12 +46,12 @@ pub fn districts<S: Source + Owned>(
   if is_piecemeal { file.check_size(orders) }
 
   blank = numbers.map(number => without_points(contents, number))
-  var work = Work { contents, numbers, starts, wave: [], fetched, answer: blank }
+  var work = Work { contents, numbers, starts, wave: [], reading: in_full(fetched), answer: blank }
   for k, wave in waves {
     work.wave = wave
     if is_piecemeal and k + 1 < waves.size {
       next = file.fetch_during(orders[k + 1], edit work)
-      work.fetched = next
+      work.reading = in_full(next)
     } else {
       work.pour()
     }
@@ -65,13 +69,15 @@ pub fn districts<S: Source + Owned>(
   answer
 }
 
+fn in_full(take fetched: Fetched) -> Reading { Reading { fetched, cutoff: Cutoff.after_all() } }
+
 // An answer that's being filled in, and the next wave to pour into it.
 type Work {
   contents: read Index,
   numbers: [u32],
   starts: [Int],
   wave: [Side],
-  fetched: Fetched,
+  reading: Reading,
   answer: List<District>,
   lines: List<Point> = [],
   is_damaged: Bool = false,
@@ -126,14 +132,14 @@ fn divide(wanted: [Side], starts: [Int], points: Int) -> List<Int> {
 fn Work.pour(edit self) {
   contents = @contents
   (numbers, starts, wave) = (@numbers, @starts, @wave)
-  fetched = @fetched
+  reading = @reading
   (first, last) = (wave[0].border, wave[wave.size - 1].border)
   (base, size) = (starts[first], starts[last + 1] - starts[first])
   @lines.grow_to(size, zero)
   cuts = divide(wave, starts, size / parts_in_wave)
   bounds = cuts.map(cut => if cut < wave.size { starts[wave[cut].border] - base } else { size })
   parallel.parts(edit @lines, bounds, (k, edit part) => {
-    unpack(contents, wave[cuts[k]..cuts[k + 1]], fetched, edit part)
+    unpack(contents, wave[cuts[k]..cuts[k + 1]], reading, edit part)
   }) catch _ {
     @is_damaged = true
   }
@@ -147,25 +153,40 @@ fn Work.pour(edit self) {
   })
 }
 
-// Writes the borders end to end.
-simd fn unpack(contents: Index, wanted: [Side], fetched: Fetched, edit out: [Point]) fails BadFile {
+// Writes the borders end to end, each from its start.
+simd fn unpack(contents: Index, wanted: [Side], reading: Reading, edit out: [Point]) fails BadFile {
   claim terminates
+  claim every trees: List<u8> {
+    if succeeds and reading.is_from(contents, trees) {
+      lines_of(contents, trees, reading.cutoff, wanted).is_prefix_of(out)
+    }
+  }
 
   simd.enable_gathers()
   simd512.enable()
   var line = Line.new(), at = 0
-  for side in wanted {
-    border = contents.borders[side.border]
-    line.reset()
-    for placed in contents.chunks(side.border, 0) {
-      line.unpack(placed.chunk, fetched.bytes_of(placed), placed.chunk.count)
+  for done, side in wanted {
+    invariant 0 <= at <= out.size
+    invariant every trees: List<u8> {
+      if reading.is_from(contents, trees) {
+        out[..at] == lines_of(contents, trees, reading.cutoff, wanted[..done])
+      }
     }
 
+    border = contents.borders[side.border]
+    tracing.unpack(edit line, contents, side.border, reading)
+    spec (earlier, points) = (out[..at], refining.refined(border.start, border.end, line.waiting()))
     end = at + 1 + line.nodes
     (out[at], out[end]) = (border.start, border.end)
     if not line.join(border.start, border.end, false, edit out[at + 1..end]) { fail :damaged }
+    prove out[at..end + 1] == points
+    prove out[..end + 1] == earlier + points and wanted[..done + 1] == wanted[..done] + [side]
     at = end + 1
   }
+}
+
+spec fn lines_of(contents: Index, trees: [u8], cutoff: Cutoff, wanted: [Side]) -> [Point] {
+  wanted.flat_map(side => line_of(contents, trees, cutoff, Side { ..side, is_reversed: false }))
 }
 
 // The points of the wanted borders from `first` to `last`.

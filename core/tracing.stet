@@ -170,7 +170,7 @@ inline fn Tracer.add_inner_points(
 }
 
 // Puts the border's nodes in the line, as far as the cutoff.
-inline fn unpack(edit line: Line, contents: Index, border: u32, reading: Reading) {
+pub inline fn unpack(edit line: Line, contents: Index, border: u32, reading: Reading) {
   claim every trees: List<u8> {
     if reading.is_from(contents, trees) {
       line.waiting() == kept(nodes_of(contents, trees, border), reading.cutoff, border)
