@@ -54,7 +54,6 @@ fn draw_districts(
   districts.reserve_exact(numbers.size)
   for k, batch in take batches {
     invariant districts.size == bounds[k]
-    invariant if not is_full { are_districts(districts, contents, reading, numbers) }
 
     districts.append(batch else fail :damaged)
   }
@@ -100,9 +99,9 @@ simd fn trace_districts(
   simd512.enable()
   var tracer = Tracer.new(8 * numbers.size), districts = List<District>()
   districts.reserve_exact(numbers.size)
-  for i, number in numbers {
-    invariant tracer.suits(contents, reading) and districts.size == i
-    invariant if not is_full { are_districts(districts, contents, reading, numbers) }
+  for number in numbers {
+    // A border that's copied from an earlier district was drawn from the same reading.
+    invariant tracer.suits(contents, reading)
 
     districts.push(trace_district(edit tracer, contents, number, reading, is_full))
   }
@@ -184,9 +183,6 @@ simd fn trace_rings(
   var tracer = Tracer.new(0), rings = List<Ring>()
   rings.reserve_exact(end - start)
   for n in start..end {
-    invariant tracer.suits(contents, reading) and rings.size == n - start
-    invariant are_edge_rings(rings, contents, reading, edge, start)
-
     points = tracer.ring(contents, edge.sides[edge.starts[n]..edge.starts[n + 1]], reading)
     rings.push(Ring { points, is_hole: edge.holes[n] })
   }

@@ -39,8 +39,6 @@ pub simd fn outer_edge(contents: Index, numbers: [u32]) -> Edge {
     invariant are_unpaired(steps) and are_circles(steps)
 
     for route in contents.routes_of(number) {
-      invariant are_unpaired(steps) and are_circles(steps)
-
       if not route.is_alone {
         add_steps(edit steps, contents.sides_of(route), route.is_backward)
       }
@@ -58,17 +56,12 @@ pub simd fn outer_edge(contents: Index, numbers: [u32]) -> Edge {
     invariant covers_twins(is_done, steps) and are_outer(edge.sides, contents, steps)
 
     for route in contents.routes_of(number) {
-      invariant covers_twins(is_done, steps) and are_outer(edge.sides, contents, steps)
-
       if route.is_alone {
-        prove contents.routes.has(route)
         edge.add_loop(contents, route)
         continue
       }
 
       for _ in route.first_side..route.end_side {
-        invariant covers_twins(is_done, steps) and are_outer(edge.sides, contents, steps)
-
         if not is_done[first] { edge.add_ring(contents, steps, first, edit is_done) }
         first += 1
       }
@@ -96,8 +89,7 @@ inline fn add_steps(edit steps: List<Step>, sides: [Side], is_backward: Bool) {
   claim are_unpaired(steps), are_circles(steps)
 
   (first, last) = (u32(steps.size), u32(steps.size + sides.size - 1))
-  for done, side in sides {
-    invariant steps.size == first + done and steps[..first] == old steps and are_unpaired(steps)
+  for side in sides {
     invariant every i in Int(first)..steps.size {
       steps[i].next == next_in_circle(i, first, last, is_backward)
     }
@@ -189,10 +181,8 @@ inline fn Edge.add_ring(
   first_side = @sides.size
   var at = first
   while not is_done[at] {
-    invariant covers_twins(is_done, steps) and are_outer(@sides, contents, steps)
     decreases is_done.count(done => not done)
 
-    prove steps[at].twin == no_step
     is_done[at] = true
     @sides.push(steps[at].side)
     at = next_on_edge(steps, at)

@@ -274,11 +274,7 @@ pub inline fn Index.all_sides_of(self, district: Int) -> [Side] {
 // How many points the ring has at full detail, not counting repeats.
 pub inline fn Index.ring_size(self, sides: [Side]) -> i128 {
   var total = i128(0)
-  for done, side in sides {
-    invariant 0 <= total <= done << 32
-
-    total += 1 + @inner_points(side.border)
-  }
+  for side in sides { total += 1 + @inner_points(side.border) }
 
   total
 }

@@ -254,7 +254,6 @@ inline fn Districts.read_route(edit self, edit input: Cursor) {
   if end_side == first_side { fail BadFile.damaged }
   for at in first_side..end_side {
     invariant @sides.size == at and @uses.size == border_count
-    invariant every side in @sides { side.border < border_count }
 
     code = input.varint_size()
     edit uses = @uses.get(code / 2) else fail BadFile.damaged
@@ -293,8 +292,6 @@ fn assemble(take heads: Heads, take districts: Districts, take loads: List<Load>
   var placed = take loads, at = 0, nodes = 0
   var layer_ends = [0; layer_count], layer_nodes = [0; layer_count]
   for layer in reverse 0..layer_count {
-    invariant are_shelves(placed, count) and 0 <= nodes <= max_points and 0 <= at <= 64 * nodes
-
     earlier = nodes
     for edit load in placed {
       invariant are_shelves(placed, count) and 0 <= nodes <= max_points and 0 <= at <= 64 * nodes

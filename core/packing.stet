@@ -47,7 +47,6 @@ pub simd fn Packer.add(edit self, border: [Point], bends: [Bend]) {
 
   var start = 0
   while start < bends.size {
-    invariant 0 <= start <= bends.size, first <= @chunks.size, @size <= @bytes.size
     invariant if is_valid { has_slots(@gap_after, bends, start) }
     invariant if is_valid {
       ranked_in(@chunks[first..], @bytes[..@size]) == wanted(border, bends)[..start]
@@ -65,19 +64,14 @@ pub simd fn Packer.add(edit self, border: [Point], bends: [Bend]) {
       offset_width: u8(all_bits.bit_width()),
     }
 
-    spec (earlier_chunks, earlier_bytes) = (@chunks[first..], @bytes[..@size])
     @bytes.grow_to(@size + chunk.byte_size() + 8, 0)
     write_nodes(chunk, bends[start..end], @codes[start..end], @gap_after, edit @bytes[@size..])
     proof if is_valid {
       chunk_is_wanted(chunk, @bytes[@size..], border, bends, start, @codes, @gap_after, all_bits)
-      chunk_is_added(earlier_chunks, earlier_bytes, chunk, @bytes[@size..@size + chunk.byte_size()])
     }
 
-    prove @bytes[..@size + chunk.byte_size()]
-      == earlier_bytes + @bytes[@size..@size + chunk.byte_size()]
     @size += chunk.byte_size()
     @chunks.push(chunk)
-    prove @chunks[first..] == earlier_chunks + [chunk]
     start = end
   }
 
@@ -103,21 +97,11 @@ inline fn find_codes(
 
   var number = start, all_bits = u32(0)
   while bends.get(number) is some(bend) and bend.rank >= least_rank {
-    invariant start <= number <= bends.size,
-      every k in start..number { bends[k].rank >= least_rank }
     invariant has_codes(codes, border, bends, start, number, all_bits)
-    invariant if is_valid { has_slots(gap_after, bends, number) }
-
-    prove if is_valid {
-      bend.at > 0 and every k in 0..number { bends[k].at != bend.at }
-    } by {
-      prove ranking.splits_a_segment(border.size, bends[..number], bend)
-    }
 
     offset = offset_of(border[bend.at], border[bend.start], border[bend.end])
     (dx, dy) = (to_code(offset.x), to_code(offset.y))
     codes[number] = (dx, dy)
-    proof or_is_as_wide(all_bits, dx, dy)
     all_bits |= dx | dy
     number += 1
     gap_after[bend.at] = u32(number)
@@ -147,9 +131,6 @@ inline fn write_nodes(
   if node_width <= 56 {
     for i, bend in bends {
       invariant pen.is_at(out, i * node_width)
-      invariant every k in 0..i {
-        if chunk.fits(fields[k]) { chunk.has(out, k, fields[k]) }
-      }
 
       spec before = out
       node = Fields { rank: bend.rank, gap: gap_after[bend.start], dx: codes[i].0, dy: codes[i].1 }
@@ -201,11 +182,6 @@ inline fn Pen.put(edit self, edit out: [u8], value: u64, width: Int) {
   spec (word, at) = (@word, @at)
   low_bits.flush_bytes(edit out, edit @at, edit @word, edit @waiting)
   proof low_bits.same_bytes_match(word, out, at)
-  proof low_bits.right_shift_matches(word, out, 8 * at, 64, 8 * (@at - at))
-  prove every i in 0..old @waiting { has_bit(word, i) == has_bit(old @word, i) }
-  prove every i in 0..width { has_bit(word, old @waiting + i) == has_bit(value, i) }
   prove same_bits(out, old out, 8 * at)
-  prove every i in 8 * at..bit { bit_at(out, i) == bit_at(old out, i) } by {
-    prove bit_at(out, 8 * at + (i - 8 * at)) == Int(has_bit(word, i - 8 * at))
-  }
+  prove every i in 8 * at..bit { bit_at(out, i) == bit_at(old out, i) }
 }

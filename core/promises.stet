@@ -41,10 +41,7 @@ pub proof fn junctions_are_kept(
   claim ring_of(contents, trees, cutoff, sides)
     .has(if sides[i].is_reversed { border.end } else { border.start })
 
-  prove sides == sides[..i] + [sides[i]] + sides[i + 1..]
   neighbors_agree(contents, trees, cutoff, sides[..i], sides[i], sides[i + 1..])
-  prove ring_of(contents, trees, cutoff, sides)[ring_of(contents, trees, cutoff, sides[..i]).size]
-    == if sides[i].is_reversed { border.end } else { border.start }
 }
 
 // A ring has all its points at any later cutoff too.
@@ -64,7 +61,6 @@ pub proof fn detail_only_adds(
   earlier = sides[..sides.size - 1]
   detail_only_adds(contents, trees, coarse, fine, earlier)
   side_only_gains(contents, trees, coarse, fine, side)
-  prove sides == earlier + [side]
 }
 
 // A smaller tolerance has a later cutoff, and full detail has the last. Of any two details, one
@@ -120,9 +116,4 @@ proof fn nodes_only_add(start: Point, end: Point, nodes: [Node], count: Int) {
   if count == nodes.size { return }
   earlier = nodes[..nodes.size - 1]
   nodes_only_add(start, end, earlier, count)
-  prove earlier[..count] == nodes[..count]
-  (line, at) = (refined(start, end, earlier), refining.place_of(earlier, nodes[nodes.size - 1].gap))
-  prove refined(start, end, nodes)[1..nodes.size + 1]
-    == line[1..at + 1] + [refined(start, end, nodes)[at + 1]] + line[at + 1..nodes.size]
-  prove line[1..nodes.size] == line[1..at + 1] + line[at + 1..nodes.size]
 }

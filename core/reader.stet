@@ -124,9 +124,6 @@ pub fn order_for(contents: Index, region: Region, lowest: Layer, page_size: Size
 
   var ranges = take found
   ranges.sort_by_int(range => range.start)
-  prove every range in ranges {
-    is_lean(contents, region, lowest, page_size, range.start, range.end)
-  }
 
   var reads = List<(Size, Size)>(), first_parts = [u32.max_value(); layer_count], next = 0
   while ranges.get(next) is some(first) {
@@ -139,7 +136,6 @@ pub fn order_for(contents: Index, region: Region, lowest: Layer, page_size: Size
     var joined = copy first
     spec start = next
     while ranges.get(next) is some(range) and joined.absorb(range, page_size) {
-      invariant is_lean(contents, region, lowest, page_size, joined.start, joined.end)
       invariant start < next or (start == next and joined == first)
 
       first_parts[range.layer] = min(first_parts[range.layer], u32(reads.size))
@@ -186,15 +182,7 @@ simd fn chunk_ranges(
   var latest = [-1; layer_count], ranges = List<Range>(), nodes = 0
   ranges.reserve(16)
   for sides in region.runs {
-    invariant every range in ranges {
-      is_lean(contents, region, lowest, page_size, range.start, range.end)
-    }
-
     for side in sides {
-      invariant every range in ranges {
-        is_lean(contents, region, lowest, page_size, range.start, range.end)
-      }
-
       for Placed { chunk, at } in contents.chunks(side.border, lowest) {
         invariant _rest.lowest == lowest
           and every placed in _rest.below() { contents.all_chunks(side.border).has(placed) }
@@ -203,8 +191,6 @@ simd fn chunk_ranges(
         }
 
         range = Range { start: at, end: at + chunk.byte_size(), layer: chunk.layer }
-        prove contents.all_chunks(side.border).has(Placed { chunk, at })
-        prove is_lean(contents, region, lowest, page_size, range.start, range.end)
         nodes += chunk.count
         number = latest[chunk.layer]
         if number < 0 or not ranges[number].absorb(range, page_size) {

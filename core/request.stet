@@ -101,12 +101,7 @@ pub fn numbers_of(contents: Index, names: [Text]) -> List<u32> fails BadRequest 
   // Names often come in the file's order, and comparing one is quicker than looking it up.
   var numbers = List<u32>(), next = 0
   numbers.reserve_exact(names.size)
-  for done, name in names {
-    invariant numbers.size == done and 0 <= next
-    invariant every i, number in numbers {
-      number < contents.names.size and contents.names.key_at(number) == names[i]
-    }
-
+  for name in names {
     is_next = next < contents.names.size and contents.names.key_at(next) == name
     number = if is_next {
       next

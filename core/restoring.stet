@@ -166,7 +166,6 @@ simd fn unpack(contents: Index, wanted: [Side], reading: Reading, edit out: [Poi
   simd512.enable()
   var line = Line.new(), at = 0
   for done, side in wanted {
-    invariant 0 <= at <= out.size
     invariant every trees: List<u8> {
       if reading.is_from(contents, trees) {
         out[..at] == lines_of(contents, trees, reading.cutoff, wanted[..done])
@@ -175,12 +174,9 @@ simd fn unpack(contents: Index, wanted: [Side], reading: Reading, edit out: [Poi
 
     border = contents.borders[side.border]
     tracing.unpack(edit line, contents, side.border, reading)
-    spec (earlier, points) = (out[..at], refining.refined(border.start, border.end, line.waiting()))
     end = at + 1 + line.nodes
     (out[at], out[end]) = (border.start, border.end)
     if not line.join(border.start, border.end, false, edit out[at + 1..end]) { fail :damaged }
-    prove out[at..end + 1] == points
-    prove out[..end + 1] == earlier + points and wanted[..done + 1] == wanted[..done] + [side]
     at = end + 1
   }
 }

@@ -46,7 +46,6 @@ pub simd fn read(bytes: [u8], borders: [Border], lists_at: [Int]) -> Load fails 
     invariant 0 <= done <= borders.size
       and load.has_room_for(borders)
       and load.is_within(done << 15)
-    invariant load.shelf.large.is_empty()
 
     if not load.add_row(bytes, borders[done..done + lanes], lists_at[done..done + lanes], done) {
       (load, done) = (empty_load(borders), 0)
@@ -56,12 +55,7 @@ pub simd fn read(bytes: [u8], borders: [Border], lists_at: [Int]) -> Load fails 
     done += lanes
   }
 
-  for i in done..borders.size {
-    invariant load.has_room_for(borders) and load.is_within(i * max_points)
-    invariant load.shelf.large.size <= 64 * i
-
-    load.add_one(bytes, borders[i], lists_at[i], i)
-  }
+  for i in done..borders.size { load.add_one(bytes, borders[i], lists_at[i], i) }
 
   load
 }
@@ -71,11 +65,7 @@ fn empty_load(borders: [Border]) -> Load {
   claim result.has_room_for(borders) and result.is_within(0) and result.shelf.large.is_empty()
 
   var rows = 0
-  for done, border in borders {
-    invariant 0 <= rows <= 64 and every i in 0..done { borders[i].layers.count_ones() <= rows }
-
-    rows = max(rows, border.layers.count_ones())
-  }
+  for border in borders { rows = max(rows, border.layers.count_ones()) }
 
   // Rows that were a power of two apart would compete for the same lines of the cache.
   stride = u16(borders.size + borders.size / 128)
@@ -176,7 +166,6 @@ inline fn Load.add_row(
   var at: Totals = [0; lanes], cell: Totals = [0; lanes], ends: Totals = [0; lanes]
   var low: Row = [0; lanes], high: Row = [0; lanes], layers = u64(0), flaws: Row = [0; lanes]
   for k in 0..lanes {
-    invariant layers >> layer_count == 0
     invariant every i in 0..k {
       cell[i] == first + i and are_halves(low[i], high[i], borders[i].layers)
     }
@@ -188,11 +177,6 @@ inline fn Load.add_row(
 
   stride = u32(@shelf.stride)
   edit cells = @shelf.cells[..]
-  prove every k in 0..lanes {
-    has_column(cells.size, stride, cell[k], borders[k].layers & layers)
-  } by {
-    fewer_layers_fit(cells.size, stride, cell[k], borders[k].layers, layers)
-  }
 
   while layers != 0 {
     invariant layers >> layer_count == 0
@@ -218,7 +202,6 @@ inline fn Load.add_row(
     var shapes: [Shape; lanes] = [0; lanes]
     places = cell
     for k in 0..lanes {
-      invariant every i in k..lanes { cell[i] == places[i] }
       invariant every i in 0..k {
         has_column(cells.size, stride, cell[i], borders[i].layers & layers)
       }

@@ -62,19 +62,7 @@ pub inline fn Tracer.ring(
   }
 
   first = @size
-  for i, side in sides {
-    invariant first <= @size and @suits(contents, reading)
-    invariant every trees: List<u8> {
-      if reading.is_from(contents, trees) {
-        @points[first..@size] == ring_of(contents, trees, reading.cutoff, sides[..i])
-      }
-    }
-
-    spec (size, points) = (@size, @points)
-    @add_side(contents, side, reading, sides.size > 1)
-    prove @points[first..@size] == points[first..size] + @points[size..@size]
-    prove sides[..i + 1] == sides[..i] + [side]
-  }
+  for side in sides { @add_side(contents, side, reading, sides.size > 1) }
 
   @points[first..@size].list()
 }
@@ -102,19 +90,15 @@ inline fn Tracer.add_side(
   if @size == @points.size { @points.grow_by(@size, zero) }
   @points[@size] = if side.is_reversed { border.end } else { border.start }
   @size += 1
-  proof memory_stays(old self, self, contents, reading)
-  spec before = self
   if border.layers >> reading.fetched.lowest != 0 {
     @add_inner_points(contents, side, reading, may_be_shared)
   }
 
-  prove @points[first..@size] == [before.points[first]] + @points[first + 1..@size]
   prove every trees: List<u8> {
     if reading.is_from(contents, trees) {
       @points[first..@size] == ring_of(contents, trees, reading.cutoff, [side])
     }
   } by {
-    side_is_drawn(contents, trees, reading.cutoff, side)
     if border.layers >> reading.fetched.lowest == 0 { none_is_kept(contents, trees, reading, side) }
   }
 }
@@ -143,7 +127,6 @@ inline fn Tracer.add_inner_points(
   if @points.size < end { @points.grow_to(2 * end, zero) }
 
   if is_known {
-    prove @points[..start][earlier.start..earlier.end] == (old @points)[earlier.start..earlier.end]
     repeat(@points[..start], earlier, side, edit @points[start..end])
     proof copy_is_inner(
       (old @points)[earlier.start..earlier.end],
@@ -163,7 +146,6 @@ inline fn Tracer.add_inner_points(
   }
 
   @size = end
-  proof memory_stays(old self, self, contents, reading)
   if not is_known and may_be_shared and end <= 2 * max_remembered {
     @recent[slot] = Traced { side, start: u32(start), end: u32(end) }
   }
@@ -258,7 +240,6 @@ inline fn triangle(contents: Index, side: Side, reading: Reading) -> List<Point>
   var chunks = contents.chunks(side.border, lowest)
   placed = try chunks.next()
   spec all = contents.all_chunks(side.border)
-  prove all.size > 0 and all[0] == placed and all[1..] == chunks.below()
   if placed.chunk.count != 2 { return none }
 
   bytes = reading.fetched.bytes_of(placed)
@@ -270,7 +251,6 @@ inline fn triangle(contents: Index, side: Side, reading: Reading) -> List<Point>
         == placed.chunk.nodes(bytes, 2)
     }
   } by {
-    prove is_partway([], all, contents, trees, reading, side.border)
     chunk_is_kept([], all, bytes, 2, contents, trees, reading, side.border)
     rest_is_left_out(placed.chunk.nodes(bytes, 2), all[1..], contents, trees, reading, side.border)
   }

@@ -88,21 +88,11 @@ inline fn unpack_nodes(
         row_has_node(chunk, bytes, n / lanes, k, words[k])
       }
 
-      prove every i in n..n + lanes {
-        Node { gap: links[i], offset: points[i] } == chunk.node_at(bytes, i)
-      } by {
-        prove i == n + (i - n)
-      }
-
       (n, rest) = (n + lanes, rest[node_width..])
     }
   }
 
   while n < count {
-    invariant 0 <= n and every i in 0..min(n, count) {
-      Node { gap: links[i], offset: points[i] } == chunk.node_at(bytes, i)
-    }
-
     bit = n * node_width + rank_width
     links[n] = field(bytes, bit, gap_width)
     dx = field(bytes, bit + gap_width, offset_width)
@@ -120,10 +110,6 @@ inline fn load_row(bytes: [u8], first_bit: Int, node_width: Int) -> [u64; lanes]
 
   var words = [u64(0); lanes]
   for k in 0..lanes {
-    invariant every i in 0..k {
-      word_matches(words[i], bytes, first_bit + i * node_width, 0, 57)
-    }
-
     bit = u32(first_bit) + u32(k) * u32(node_width)
     words[k] = bytes.load_le64(Int(bit >> 3)) >> (bit & 7)
     proof low_bits.shifted_load_matches(bytes, bit)

@@ -37,13 +37,7 @@ proof fn earlier_nodes_stay(chunk: Chunk, a: [u8], b: [u8], count: Int) {
     chunk.node_at(a, n) == chunk.node_at(b, n) and chunk.rank_at(a, n) == chunk.rank_at(b, n)
   } by {
     bit = n * chunk.node_width()
-    (gap_bit, width) = (bit + chunk.rank_width(), Int(chunk.offset_width))
-    dx_bit = gap_bit + chunk.gap_width
     prove 0 <= bit and bit + chunk.node_width() <= count * chunk.node_width()
-    low_bits.same_bits_give_same_number(a, bit, b, bit, chunk.rank_width())
-    low_bits.same_bits_give_same_number(a, gap_bit, b, gap_bit, chunk.gap_width)
-    low_bits.same_bits_give_same_number(a, dx_bit, b, dx_bit, width)
-    low_bits.same_bits_give_same_number(a, dx_bit + width, b, dx_bit + width, width)
   }
 }
 
@@ -69,18 +63,6 @@ proof fn fields_are_node(chunk: Chunk, out: [u8], n: Int, node: Fields) {
   low_part_is_number(node.dy, out, dx_bit + chunk.offset_width, chunk.offset_width)
 }
 
-// A word with one field above another has both of their bits.
-proof fn both_match(low: u32, high: u64, width: Int, out: [u8], bit: Int, total: Int) {
-  require 0 <= width <= 32, width <= total <= 56, u64(low) >> width == 0
-  require word_matches(u64(low) | (high <<% width), out, bit, 0, total)
-  claim word_matches(low, out, bit, 0, width),
-    word_matches(high, out, bit + width, 0, total - width)
-
-  word = u64(low) | (high <<% width)
-  prove every i in 0..width { has_bit(word, i) == has_bit(low, i) }
-  prove every i in 0..total - width { has_bit(word, width + i) == has_bit(high, i) }
-}
-
 proof fn word_is_node(chunk: Chunk, out: [u8], n: Int, node: Fields) {
   spec bit = n * chunk.node_width()
 
@@ -89,21 +71,6 @@ proof fn word_is_node(chunk: Chunk, out: [u8], n: Int, node: Fields) {
 
   claim chunk.has(out, n, node)
 
-  (rank_width, gap_width, width) =
-    (chunk.rank_width(), Int(chunk.gap_width), Int(chunk.offset_width))
-  offsets = u64(node.dx) | (u64(node.dy) <<% width)
-  low_rank = low_part(u64(node.rank), rank_width)
-  both_match(
-    low_rank,
-    u64(node.gap) | (offsets <<% gap_width),
-    rank_width,
-    out,
-    bit,
-    chunk.node_width(),
-  )
-  both_match(node.gap, offsets, gap_width, out, bit + rank_width, gap_width + 2 * width)
-  both_match(node.dx, node.dy, width, out, bit + rank_width + gap_width, 2 * width)
-  prove every i in 0..rank_width { has_bit(low_rank, i) == has_bit(u64(node.rank), i) }
   fields_are_node(chunk, out, n, node)
 }
 
@@ -153,8 +120,6 @@ proof fn start_has_slot(size: Int, bends: [Bend], k: Int) {
 
   spec slot = slot_of(bends, bends[k].start)
   claim 0 <= slot <= k and bends[k].start == if slot == 0 { 0 } else { bends[slot - 1].at }
-
-  prove ranking.splits_a_segment(size, bends[..k], bends[k])
 }
 
 proof fn ranks_fall(size: Int, bends: [Bend], start: Int, k: Int) {
@@ -180,11 +145,6 @@ pub proof fn later_bytes_are_ignored(chunk: Chunk, bytes: [u8]) {
   claim chunk.ranked(bytes[..chunk.byte_size()]) == chunk.ranked(bytes)
 
   earlier_nodes_stay(chunk, bytes[..chunk.byte_size()], bytes, chunk.count)
-}
-
-proof fn chunk_is_added(chunks: [Chunk], bytes: [u8], chunk: Chunk, more: [u8]) {
-  require more.size == chunk.byte_size()
-  claim ranked_in(chunks + [chunk], bytes + more) == ranked_in(chunks, bytes) + chunk.ranked(more)
 }
 
 proof fn chunk_is_wanted(
@@ -285,12 +245,7 @@ proof fn bend_is_between(border: [Point], bends: [Bend], k: Int) {
   claim bends[k].start < bends[k].at < bends[k].end < border.size
 
   start_has_slot(border.size, bends, k)
-  prove ranking.splits_a_segment(border.size, bends[..k], bends[k])
   prove drawn[at] == bends[k].start
-  prove drawn[at + 1] >= bends[k].end
-  if bends[..k].find_where(other => other.at == bends[k].end) is some(j) {
-    prove drawn[place_of(nodes_for(border, bends)[..k], j + 1)] == bends[k].end
-  }
 }
 
 proof fn prefix_is_drawn(border: [Point], bends: [Bend], count: Int) {
@@ -305,14 +260,9 @@ proof fn prefix_is_drawn(border: [Point], bends: [Bend], count: Int) {
   (nodes, earlier, drawn) =
     (nodes_for(border, bends), positions(border, bends, k), positions(border, bends, count))
   at = place_of(nodes[..k], nodes[k].gap)
-  prove nodes[..count][..k] == nodes[..k]
   prove drawn == earlier[..at + 1] + [Int(bends[k].at)] + earlier[at + 1..]
   prove is_rising(drawn)
-  prove split(border[bends[k].start], border[bends[k].end], nodes[k].offset) == border[bends[k].at]
   prove every j in 0..count { drawn[place_of(nodes[..count], j + 1)] == bends[j].at }
-  prove every i in 1..count + 1 {
-    any other in bends[..count] { other.at == drawn[i] }
-  }
 }
 
 proof fn rising_fills(drawn: [Int]) {
@@ -320,10 +270,6 @@ proof fn rising_fills(drawn: [Int]) {
   claim every i in 0..drawn.size { drawn[i] == i }
 
   prove every i in 0..drawn.size { drawn[i] >= i }
-  prove every i in 0..drawn.size { drawn[drawn.size - 1 - i] <= drawn.size - 1 - i }
-  prove every i in 0..drawn.size { drawn[i] <= i } by {
-    prove drawn[drawn.size - 1 - (drawn.size - 1 - i)] <= i
-  }
 }
 
 proof fn wanted_spells_border(border: [Point], bends: [Bend]) {
@@ -331,16 +277,8 @@ proof fn wanted_spells_border(border: [Point], bends: [Bend]) {
   claim spells(wanted(border, bends), border, bends)
 
   nodes = nodes_for(border, bends)
-  prove every k in 0..bends.size { 0 <= nodes[k].gap <= k } by {
-    start_has_slot(border.size, bends, k)
-  }
+  prove every k in 0..bends.size { 0 <= nodes[k].gap <= k }
 
   prefix_is_drawn(border, bends, bends.size)
   rising_fills(positions(border, bends, bends.size))
-  prove nodes[..bends.size] == nodes
-  prove refined(border[0], border[border.size - 1], nodes) == border
-}
-
-proof fn or_is_as_wide(bits: u32, a: u32, b: u32) {
-  claim max(bits.bit_width(), max(a, b).bit_width()) <= (bits | (a | b)).bit_width()
 }

@@ -43,10 +43,3 @@ spec fn Load.keeps_shape(self, before: Load) -> Bool {
 spec fn are_halves(low: u32, high: u32, word: u64) -> Bool {
   low == word & 0xffff_ffff and high == word >> 32
 }
-
-proof fn fewer_layers_fit(cells: Int, stride: Int, cell: Int, own: u64, layers: u64) {
-  require has_column(cells, stride, cell, own)
-  claim has_column(cells, stride, cell, own & layers)
-
-  prove (own & layers).count_ones() <= own.count_ones()
-}

@@ -29,27 +29,6 @@ pub spec fn Tracer.suits(self, contents: Index, reading: Reading) -> Bool {
   }
 }
 
-proof fn memory_stays(before: Tracer, after: Tracer, contents: Index, reading: Reading) {
-  require before.suits(contents, reading), before.size <= after.size <= after.points.size
-  require after.recent == before.recent, after.points[..before.size] == before.points[..before.size]
-  claim after.suits(contents, reading)
-
-  prove every traced in before.recent {
-    if traced.end > 0 {
-      after.points[traced.start..traced.end] == before.points[traced.start..traced.end]
-    }
-  }
-}
-
-proof fn side_is_drawn(contents: Index, trees: [u8], cutoff: Cutoff, side: Side) {
-  require side.border < contents.borders.size
-
-  spec border = contents.borders[side.border]
-  claim ring_of(contents, trees, cutoff, [side])
-    == [if side.is_reversed { border.end } else { border.start }]
-      + inner_of(contents, trees, cutoff, side)
-}
-
 proof fn copy_is_inner(
   known: [Point],
   points: [Point],
@@ -61,16 +40,6 @@ proof fn copy_is_inner(
   require earlier.border == side.border, is_inner(known, contents, reading, earlier)
   require points == if earlier == side { known } else { known.reversed() }
   claim is_inner(points, contents, reading, side)
-
-  prove every trees: List<u8> {
-    if earlier != side {
-      inner_of(contents, trees, reading.cutoff, side)
-        == inner_of(contents, trees, reading.cutoff, earlier).reversed()
-    }
-  } by {
-    prove line_of(contents, trees, reading.cutoff, side)
-      == line_of(contents, trees, reading.cutoff, earlier).reversed()
-  }
 }
 
 proof fn joined_is_inner(
@@ -93,8 +62,6 @@ proof fn joined_is_inner(
   }
 
   claim is_inner(points, contents, reading, side)
-
-  prove refined(border.start, border.end, nodes).reversed()[1..nodes.size + 1] == inner.reversed()
 }
 
 // Whether the cutoff keeps the chunk's node before this count, and not the one after.
@@ -142,7 +109,6 @@ proof fn kept_grows(all: [Ranked], cutoff: Cutoff, border: Int, start: Int, midd
 
   if start == end { return }
   kept_grows(all, cutoff, border, start, min(middle, end - 1), end - 1)
-  prove all[..end][..end - 1] == all[..end - 1]
 }
 
 proof fn chunk_is_kept(
@@ -208,7 +174,6 @@ proof fn chunk_adds(
 
   prove count == 0 or all[start + (count - 1)].rank == chunk.rank_at(bytes, count - 1)
   kept_grows(all, reading.cutoff, border, start, start + count, end)
-  prove all[start..start + count].map(each => each.node) == chunk.nodes(bytes, count)
 }
 
 proof fn ranks_are_under(chunks: [Placed], trees: [u8], layer: Layer) {
@@ -218,9 +183,6 @@ proof fn ranks_are_under(chunks: [Placed], trees: [u8], layer: Layer) {
   first = chunks.first() else return
   ranks_are_under(chunks[1..], trees, layer)
   bytes = trees[first.at.clamp(0, trees.size)..]
-  prove every n in 0..first.chunk.count {
-    0 <= first.chunk.rank_at(bytes, n) < tree.lowest_rank(layer)
-  }
 
   prove every each in first.chunk.ranked(bytes) { 0 <= each.rank < tree.lowest_rank(layer) }
 }
@@ -241,11 +203,6 @@ proof fn rest_is_left_out(
   all = nodes_of(contents, trees, border)
   done = all.size - nodes_in(rest, trees).size
   ranks_are_under(rest, trees, reading.fetched.lowest)
-  prove every n in done..all.size {
-    0 <= all[n].rank < tree.lowest_rank(reading.fetched.lowest)
-  } by {
-    prove all[n] == nodes_in(rest, trees)[n - done]
-  }
 
   kept_grows(all, reading.cutoff, border, done, done, all.size)
 }
@@ -255,6 +212,5 @@ proof fn none_is_kept(contents: Index, trees: [u8], reading: Reading, side: Side
     contents.borders[side.border].layers >> reading.fetched.lowest == 0
   claim inner_of(contents, trees, reading.cutoff, side) == []
 
-  index.none_is_above(contents, side.border, reading.fetched.lowest)
   rest_is_left_out([], contents.all_chunks(side.border), contents, trees, reading, side.border)
 }

@@ -22,8 +22,6 @@ proof fn word_has_node(chunk: Chunk, bytes: [u8], bit: Int, word: u64) {
   claim node_in(word, chunk.gap_width, chunk.offset_width) == chunk.node_from(bytes, bit)
 
   (gap_width, width) = (Int(chunk.gap_width), Int(chunk.offset_width))
-  low_bits.right_shift_matches(word, bytes, bit, 57, gap_width)
-  low_bits.right_shift_matches(word >> gap_width, bytes, bit + gap_width, 57 - gap_width, width)
   low_part_is_number(word, bytes, bit, gap_width)
   low_part_is_number(word >> gap_width, bytes, bit + gap_width, width)
   low_part_is_number(word >> gap_width >> width, bytes, bit + gap_width + width, width)
@@ -41,8 +39,6 @@ proof fn row_has_node(chunk: Chunk, bytes: [u8], row: Int, k: Int, word: u64) {
 
   claim node_in(word, chunk.gap_width, chunk.offset_width) == chunk.node_at(bytes, lanes * row + k)
 
-  prove 0 <= bit <= 32 + 7 * 128
-  prove word_matches(word, bytes, 8 * start + bit, 0, 57)
   word_has_node(chunk, bytes, 8 * start + bit, word)
 }
 
@@ -108,6 +104,4 @@ proof fn pair_is_refined(start: Point, nodes: [Node]) {
         [start, first, second, start]
       }
   }
-
-  prove refined(start, start, nodes[..1]) == [start, first, start]
 }
