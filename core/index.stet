@@ -22,6 +22,8 @@
 // borders' order within a layer. So a coarse drawing of the whole map only needs the file's start,
 // and borders that were numbered together are read together.
 
+part proofs/index
+
 import ./borders { Side }
 import ./shapes { Bounds, Point }
 import ./tree { Chunk, Layer, Width, layer_count }
@@ -189,6 +191,7 @@ pub spec fn is_under(chunks: [Placed], layer: Int) -> Bool {
   every placed in chunks { placed.chunk.layer < layer }
 }
 
+// All of the border's chunks, from the top layer down.
 pub spec fn Index.all_chunks(self, border: Int) -> [Placed] {
   if not (0 <= border < @borders.size and border / shelf_size < @shelves.size) { return [] }
   @shelves[border / shelf_size].column(@borders[border].layers, border % shelf_size)
@@ -204,26 +207,6 @@ spec fn Shelf.column(self, layers: u64, cell: Int) -> [Placed] {
   placed = @chunk_at(cell, layer) else return []
   proof top_bit_is_cleared(layers)
   [placed] + @column(layers ^ (u64(1) << layer), cell + @stride)
-}
-
-pub proof fn only_top_is_above(contents: Index, border: Int, lowest: Layer) {
-  require 0 <= border < contents.borders.size, contents.all_chunks(border).size > 0
-  require contents.borders[border].layers >> lowest == (u64(1) << tree.top_layer) >> lowest
-  claim is_under(contents.all_chunks(border)[1..], lowest)
-
-  layers = contents.borders[border].layers
-  prove layers.bit_width() == layer_count
-    and (layers ^ (u64(1) << tree.top_layer)).bit_width() <= lowest
-}
-
-pub proof fn none_is_above(contents: Index, border: Int, lowest: Layer) {
-  require 0 <= border < contents.borders.size, contents.borders[border].layers >> lowest == 0
-  claim is_under(contents.all_chunks(border), lowest)
-}
-
-pub proof fn top_bit_is_cleared(layers: u64) {
-  require layers != 0
-  claim (layers ^ (u64(1) << (layers.bit_width() - 1))).bit_width() < layers.bit_width()
 }
 
 spec fn Shelf.chunk_at(self, cell: Int, layer: Layer) -> Placed? {

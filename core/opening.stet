@@ -93,13 +93,13 @@ type Head = [u64; head_size]
 simd fn read_heads(bytes: [u8]) -> Heads {
   claim never panics
   claim if succeeds { result.end <= bytes.size }
+
+  // A false count mustn't claim much memory.
   claim cost.memory() <= 32 * bytes.size + 4096
 
   var input = cursor.new(bytes), previous = zero
   var borders = List<Border>(), areas = List<Area>(), lists_at = List<Int>()
   count = input.varint_size()
-
-  // A false count mustn't claim much memory.
   if count > min(input.remaining() / head_size, max_points) { fail BadFile.damaged }
   borders.reserve_exact(count)
   areas.reserve_exact(count)

@@ -120,6 +120,7 @@ pub fn numbers_of(contents: Index, names: [Text]) -> List<u32> fails BadRequest 
 // any file that has the bytes which were `fetched`.
 pub data Answer<T: Owned> { items: List<T>, detail: Detail, fetched: ProofOnly<Fetched?> }
 
+// Whether it could have been read from a file with these trees, whose nodes are in order.
 pub spec fn Answer.is_from(self, contents: Index, trees: [u8]) -> Bool {
   (if @fetched is some(fetched) { fetched.is_from(trees) }) and is_in_order(contents, trees)
 }
