@@ -108,7 +108,6 @@ test "a hole with no area isn't a hole in the edge" {
   expect edge_of([District { name: "A", rings: [bow] }], ["A"]).map(ring => ring.is_hole) == [false]
 }
 
-// Steps are paired through a hash table, whose chains only get long when many are waiting at once.
 test "a large group in any order has no inner borders left" (seed: u16) {
   districts = country.make(12, 12, 0, seed)
   var names = districts.map(each => each.name), rng = random.new(seed)
