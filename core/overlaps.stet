@@ -113,8 +113,6 @@ fn any_miss(suspects: [Suspect], starts: [Point], ends: [Point]) -> Bool {
   spans.sort_by_int(span => span.key)
   var first = 0, at = 1
   while at < spans.size {
-    decreases spans.size - at
-
     (earlier, span) = (spans[at - 1], spans[at])
     if span.key >> 32 != earlier.key >> 32 { first = at }
     low = (span.key & 0xffff_ffff) - (1 << 31)
