@@ -5,6 +5,7 @@
 - **What if only one neighbor has a point of their shared border,** as where a wall of bricks has a T? Adding the point would change the other's outline, and ignoring it would open a crack. Here such a map is refused, and a separate call adds the points for a caller who wants that.
 - **May simplified borders cross?** The spec doesn't rule it out, and here they may.
 - **Is "only what's needed" counted in bytes or in pages?** Here it's pages, for a file on disk, since the system reads those whole anyway. Keeping the coarse layers in memory from the moment of opening would be faster still, but would read what no request has asked for, so it isn't done.
+- **Should a request's memory have a limit?** A ring may follow one long border thousands of times, so a forged file of 100 KB can describe billions of points, and a real map could too. The spec gives no limit, so there's none here, and files from strangers shouldn't be drawn.
 
 ## Rules that must always hold
 1. Neighboring districts always use exactly the same points along their shared border.
@@ -14,6 +15,7 @@
 5. A group's outer edge encloses just what its districts do, and has none of the borders between them.
 6. A drawing never strays beyond its tolerance or spends more than its point budget.
 7. A request reads only the pages that hold the borders that it draws, and only as deep as its detail requires. A page is 4,096 bytes of a file on disk, 64 of one in memory, and one byte of any other source that doesn't set a size.
+8. No file, however damaged, causes a panic or a hang, and no ring gets memory for nodes that the file doesn't have.
 
 ## Other rules
 - A junction is a point where outlines meet, part or turn back. A ring that meets no other gets one at its leftmost point.
@@ -29,4 +31,6 @@
 - `outer_edge` removes a border that has the group on both sides. It doesn't merge districts that overlap, and doesn't say which outer ring a hole is in.
 - A source with pages is read in several rounds for a full-detail request of more than about half a million points, and its last needed byte is read once more, to see that it's there.
 - A file with a border that no ring follows is `damaged`. `pack` never writes one.
+- A file whose ranks are out of order is `damaged` if that would take a request over its budget.
+- A source that returns fewer bytes than it was asked for has ended early, so the call fails with `truncated`. Any extra bytes are ignored.
 - A file that's cut short after its index still opens. A request that needs the missing part fails with `truncated`.

@@ -50,7 +50,7 @@ fn main() {
 | `:budget(n)` | The most important points, up to n in the whole answer, so a point counts once for each ring that has it. If even the coarsest drawing has more, it fails and says how many. |
 | An earlier answer's `detail` | The same points as that answer, wherever the two share a border. Separate requests with budgets of their own need not agree. |
 
-Neighbors share a border where their coordinates are exactly equal, and nothing is snapped. Simplified borders can cross each other where they run closer than the tolerance. The file has no checksum, so damage can give wrong points.
+Neighbors share a border where their coordinates are exactly equal, and nothing is snapped. Simplified borders can cross each other where they run closer than the tolerance. The file has no checksum, so damage can give wrong points. A ring can follow one border many times, so a small forged file can make a request need a great deal of memory.
 
 The format is described at the top of core/index.stet and core/tree.stet. The coarsest layers come first, so the start of a file is enough for a coarse map of everything.
 
@@ -72,21 +72,31 @@ Your own `Source` is asked for just the bytes that a request needs. If its calls
 
 ## What's proved
 
-These are about the rule that chooses points, and about one coordinate's code. That the packer and the reader apply them is only tested.
+core/drawing.stet defines a file's drawing at a given detail. It depends only on the file, and not on what else is requested.
 
-- Of any two cutoffs, one keeps every point that the other does.
-- A tolerance's cutoff keeps exactly the points that are ranked above it or pinned, and no cutoff drops a pinned point.
-- No point that a cutoff keeps is in a layer below the one that it says to read.
-- Any coordinate is recovered exactly from its code.
+- **Answers are that drawing.** This holds for `outer_edge` at any detail, and for `outlines` at any but full, on one core or several. It starts from the index as it's held in memory and the bytes that were fetched, and takes it as given that each border's ranks are in order. Reading the index correctly, fetching from the right offsets and packing the ranks in order are only tested.
+- **The drawing keeps three of the spec's promises** (core/promises.stet). Rings that follow one border have the same points along it, the junction at the start of each border that a ring follows is kept, and a finer detail never removes a point. A smaller tolerance is finer, and of any two details one is at least as fine as the other. Finding the junctions and the shared borders is only tested, and so is that a larger budget reaches a finer detail.
+- **A tolerance keeps exactly the points that are ranked above it or pinned.** That a rank is the right distance is only tested.
+- **A border's tree reads back.** Its packed bits give each point's rank, and refine a straight line into exactly the original border, whatever the coordinates. The reader's unpacking and joining follow the same definition. This takes a valid ranking as given, which is only tested, as is placing the trees in the file.
+- **The reads that are planned touch only pages that hold a needed chunk,** for the given borders, depth and page size. For the whole map, the proof only says that nothing is read beyond the end of the deepest layer. A tolerance or an earlier detail goes no deeper than the last layer from which it could keep a point. The choice of borders, a budget's depth and the page sizes are only tested.
+- **A group's edge never has a border in both directions,** apart from a loop that the index marks as used just once. That it encloses the right area is only tested.
+- **`open_bytes` neither panics nor hangs, whatever the bytes are,** and `open` reads the index with the same code. `names_in` and `bounds` don't panic either.
+- **Whatever a file says, the loops end** that plan reads, count and choose a budget's points, find a group's edge and trace rings. No bytes make the unpacking or joining of a tree panic.
+
+## What's checked on every call
+
+- An answer is within its budget. If damage has put the ranks out of order and it isn't, the request fails with `damaged`.
+- A chunk isn't empty, it has been read whole before it's used, and the reading stopped at the layer where the detail does. Only a bug could break these, and it would panic.
+- The other indexes and sums in `pack`, `outlines` and `outer_edge` that aren't proved safe. `stet review --guards` lists them.
 
 ## What's only tested
 
 The promises about whole drawings are tested on generated countries, and on rings that touch, cross and repeat. The checks use plain, exact geometry that shares no code with the package.
 
-- Neighbors use the same points, more detail never removes a point, junctions are kept, and full detail restores the original.
-- A tolerance keeps the points that the textbook Douglas-Peucker method does, and a budget is never exceeded.
+- From `pack` to the answer, neighbors use the same points, more detail never removes a point, junctions are kept, and full detail restores the original.
+- A tolerance keeps the points that the textbook Douglas-Peucker method does, and a budget is spent on the most important points.
 - A group's edge is its districts' edges, less those between them.
-- What a request reads is in proportion to what it draws, and a coarse map only needs the file's start. Joining reads touches no extra page.
+- A request reads exactly the pieces that the plain packer says it needs, from a source with or without pages and from a file on disk. A large request at full detail reads each piece once, and fills no ring until it knows that the file is long enough.
 - Files and answers are exactly those of a plain packer and a plain reader that are kept in the tests. On large maps, they match digests from before the package was tuned (test/same_as_before.stet).
-- A damaged file causes no panic. Indexes and sums that aren't proved safe are checked at run time.
-- Maps of millions of points, spirals and zigzags are packed and restored (test/large.stet).
+- A request of a damaged or forged file causes no panic, and a disk that fails or a read that comes back short causes no wrong answer.
+- Maps of millions of points, spirals and zigzags are packed and restored (test/large.stet). Four of `pack`'s loops, in junctions.stet, overlaps.stet and ranking.stet, aren't proved to end.
