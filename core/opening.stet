@@ -2,7 +2,6 @@
 
 part proofs/opening
 
-import cost
 import cursor { Cursor }
 import leb128
 import masks
@@ -94,16 +93,13 @@ simd fn read_heads(bytes: [u8]) -> Heads {
   claim never panics
   claim if succeeds { result.end <= bytes.size }
 
-  // A false count mustn't claim much memory.
-  claim cost.memory() <= 32 * bytes.size + 4096
-
   var input = cursor.new(bytes), previous = zero
   var borders = List<Border>(), areas = List<Area>(), lists_at = List<Int>()
   count = input.varint_size()
   if count > min(input.remaining() / head_size, max_points) { fail BadFile.damaged }
-  borders.reserve_exact(count)
-  areas.reserve_exact(count)
-  lists_at.reserve_exact(count)
+  make_room(edit borders, count, bytes)
+  make_room(edit areas, count, bytes)
+  make_room(edit lists_at, count, bytes)
 
   var at = input.position(), later_ends = [u64(0); max_skip + 1]
   for done in 0..count {
@@ -123,6 +119,13 @@ simd fn read_heads(bytes: [u8]) -> Heads {
   }
 
   Heads { borders, areas, lists_at, end: at }
+}
+
+// A false count mustn't claim much memory, so the bytes have to be enough for that many heads.
+inline fn make_room<T>(edit list: List<T>, count: Size, _bytes: [u8]) {
+  proved require count * head_size <= _bytes.size
+
+  list.reserve_exact(count)
 }
 
 // Returns a border's head, where its list of chunks is, and where the next border is.
