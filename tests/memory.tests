@@ -1,6 +1,7 @@
 // A request with a budget needs memory for what it reads and for its answer, and little more.
 
 import onemap { BadFile, District, Point, Ring }
+import random { Rng }
 import tasks
 
 import ./forgery { Border, Chunk, Forgery, Node }
@@ -41,4 +42,41 @@ test "ranks that are out of order, and would put every point within the cutoff" 
   nodes = List.filled_by(2000, i => Node { rank_bits: Int(i > 0) })
   file = coil([Chunk { layer: 2, nodes }], 2000)
   expect points_drawn(file, ["A"], 4000, 4 << 20) fails BadFile.damaged
+}
+
+// Each layer has one chunk, whose ranks either fall or are in no order.
+fn any_chunks(is_in_order: Bool, edit rng: Rng) -> List<Chunk> {
+  [9, 2, 0].map(layer => {
+    var ranks = List.filled_by(1 << rng.below(11), _ => rng.below(max((1 << layer) / 2, 1)))
+    if is_in_order { ranks.sort_by(rank => -rank) }
+    Chunk { layer, nodes: ranks.map(rank_bits => Node { rank_bits }) }
+  })
+}
+
+test "memory is in proportion to the file and the budget" (seed: u32, is_in_order: Bool) {
+  var rng = random.new(seed)
+  (turns, mentions) = (1 << rng.below(9), 1 << rng.below(4))
+  chunks = any_chunks(is_in_order, edit rng)
+  file = coil(chunks, turns)
+  names: List<Text> = List.filled(mentions, "A")
+  budget = turns * mentions + rng.below(1 << rng.below(14))
+  limits = tasks.Limits { memory: (256 << 10) + 200 * (file.size + budget) }
+
+  (outline, edge) = tasks.isolated(limits, () => {
+    atlas = onemap.open_bytes(file)
+    drawn = atlas.outlines(names, :budget(budget)).districts
+    rings = atlas.outer_edge(names, :budget(budget)).rings
+    (drawn[0].rings[0].points.size, rings.sum(ring => ring.points.size))
+  }) catch BadFile.damaged {
+    expect not is_in_order
+    return
+  }
+
+  expect outline * mentions <= budget and edge <= budget
+  if is_in_order {
+    // Every turn gets the same points, and as many as it can.
+    loop_size = 1 + chunks.sum(chunk => chunk.nodes.size)
+    expect outline == turns * min(budget / (turns * mentions), loop_size)
+    expect edge == turns * min(budget / turns, loop_size)
+  }
 }
