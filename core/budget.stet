@@ -1,6 +1,7 @@
 // Turns a point budget into a cutoff.
 
 import parallel
+import sorted/numbers
 
 import ./borders { Side }
 import ./cutoff { Cutoff }
@@ -13,8 +14,9 @@ import ./tree { Layer, layer_count, top_layer }
 // The layers above `lowest` fit in the budget, and leave `spare` points to spend on that one.
 pub data Plan { lowest: Layer, spare: Size }
 
-// A core takes this many runs at a time.
+// A core takes this many runs at a time, or this many borders.
 const batch_size = 128
+const border_batch_size = 512
 
 // Finds the layer in which the budget runs out, from the index alone.
 pub fn plan(contents: Index, region: Region, budget: Size) -> Plan fails BadRequest {
@@ -70,59 +72,77 @@ simd fn cost(contents: Index, runs: [[Side]], floor: Layer) -> [Int; layer_count
 pub fn Plan.spend(self, contents: Index, region: Region, fetched: Fetched) -> Cutoff {
   if @lowest == top_layer { return Cutoff.at_tolerance(tree.lowest_rank(top_layer)) }
 
-  batches = region.runs.chunks(batch_size).list()
-  candidates = parallel.map(batches, runs => candidates_in(contents, runs, fetched)).flatten()
-  if @spare < candidates.size {
-    Candidate { rank, border, node } = select(candidates, @spare)
+  borders = borders_in(contents, region, @lowest)
+  batches = borders.chunks(border_batch_size).list()
+  candidates = parallel.map(batches, batch => candidates_in(contents, batch, fetched)).flatten()
+  if @spare < price_of(candidates) {
+    Candidate { rank, border, node, .. } = select(candidates, @spare)
     return Cutoff.before(rank, border, node)
   }
 
   if @lowest == 0 { Cutoff.after_all() } else { Cutoff.at_tolerance(tree.lowest_rank(@lowest) - 1) }
 }
 
-data Candidate { rank: Rank, border: u32, node: u32 }
+// A border that this many of a region's sides follow.
+data Followed { border: u32, sides: Size }
 
-// Returns the nodes in the lowest layer, once for each side that has them.
-simd fn candidates_in(contents: Index, runs: [[Side]], fetched: Fetched) -> List<Candidate> {
+// Returns the region's borders that have nodes in this layer. Each comes once, however many sides
+// follow it, or a small request could have billions of candidates.
+fn borders_in(contents: Index, region: Region, layer: Layer) -> List<Followed> {
+  var found = List<u32>()
+  for sides in region.runs {
+    for Side { border, .. } in sides {
+      if (contents.borders[border].layers >> layer) & 1 == 1 { found.push(border) }
+    }
+  }
+
+  numbers.sort_u32s(edit found)
+  found.chunks_by(border => border).map(same => Followed { border: same[0], sides: same.size })
+}
+
+// A node, which adds `price` points to the answer.
+data Candidate { rank: Rank, border: u32, node: u32, price: Size }
+
+fn price_of(candidates: [Candidate]) -> Int { candidates.sum(candidate => Int(candidate.price)) }
+
+// Returns these borders' nodes in the lowest layer.
+simd fn candidates_in(contents: Index, borders: [Followed], fetched: Fetched) -> List<Candidate> {
   claim terminates
 
   var candidates = List<Candidate>()
-  for sides in runs {
-    for Side { border, .. } in sides {
-      if (contents.borders[border].layers >> fetched.lowest) & 1 == 0 { continue }
-      var earlier = 0
-      for placed in contents.chunks(border, fetched.lowest) {
-        if placed.chunk.layer == fetched.lowest {
-          bytes = fetched.bytes_of(placed)
-          for n in 0..placed.chunk.count {
-            rank = placed.chunk.rank_of(bytes, n)
-            candidates.push(Candidate { rank, border, node: u32(earlier + n) })
-          }
+  for Followed { border, sides } in borders {
+    var earlier = 0
+    for placed in contents.chunks(border, fetched.lowest) {
+      if placed.chunk.layer == fetched.lowest {
+        bytes = fetched.bytes_of(placed)
+        for n in 0..placed.chunk.count {
+          rank = placed.chunk.rank_of(bytes, n)
+          candidates.push(Candidate { rank, border, node: u32(earlier + n), price: sides })
         }
-
-        earlier += placed.chunk.count
       }
+
+      earlier += placed.chunk.count
     }
   }
 
   candidates
 }
 
-// Returns the candidate that would have this position, if they were in the order of cutoff.stet.
-// It narrows them down by a byte of their ranks at a time, so that few have to be sorted.
-fn select(take candidates: List<Candidate>, position: Size) -> Candidate {
-  require position < candidates.size
+// Returns the first candidate that can't be paid for, if they're bought in the order of
+// cutoff.stet. It narrows them down by a byte of their ranks at a time, so that few are sorted.
+fn select(take candidates: List<Candidate>, spare: Size) -> Candidate {
+  require spare < price_of(candidates)
   claim terminates
 
-  var tied = take candidates, ahead: Int = position
+  var tied = take candidates, left: Int = spare
   width = tied[0].rank.bit_width()
   for done in 0..width by 8 {
     if tied.size <= 16 { break }
     shift = max(width - done - 8, 0)
-    var counts = [0; 256], digit = 255
-    for candidate in tied { counts[(candidate.rank >> shift) & 255] += 1 }
-    while ahead >= counts[digit] {
-      ahead -= counts[digit]
+    var prices = [0; 256], digit = 255
+    for candidate in tied { prices[(candidate.rank >> shift) & 255] += candidate.price }
+    while left >= prices[digit] {
+      left -= prices[digit]
       digit -= 1
     }
 
@@ -130,5 +150,10 @@ fn select(take candidates: List<Candidate>, position: Size) -> Candidate {
   }
 
   tied.sort_by(candidate => (-candidate.rank, candidate.border, candidate.node))
-  tied[ahead]
+  for candidate in tied {
+    if left < candidate.price { return candidate }
+    left -= candidate.price
+  }
+
+  panic("the candidates cost more than is left")
 }
