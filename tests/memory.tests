@@ -39,9 +39,10 @@ test "a ring that follows one border many times" {
 }
 
 test "ranks that are out of order, and would put every point within the cutoff" {
-  nodes = List.filled_by(2000, i => Node { rank_bits: Int(i > 0) })
+  // The few higher ranks are just where a binary search looks, so it runs on to the end.
+  nodes = List.filled_by(2048, i => Node { rank_bits: Int((2048 - i).is_power_of_two()) })
   file = coil([Chunk { layer: 2, nodes }], 2000)
-  expect points_drawn(file, ["A"], 4000, 4 << 20) fails BadFile.damaged
+  expect points_drawn(file, ["A"], 26_000, 4 << 20) fails BadFile.damaged
 }
 
 // Each layer has one chunk, whose ranks either fall or are in no order.
