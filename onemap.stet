@@ -148,7 +148,7 @@ pub fn Atlas.outer_edge(self, names: [Text], detail: Detail) -> OuterEdge
   OuterEdge { rings: take answer.items, detail: answer.detail }
 }
 
-// A cutoff only stops where the budget ran out if the ranks are in order, which damage can change.
-fn check_spending(points: Int, budget: Size) fails BadFile {
-  if points > budget { fail :damaged }
+// Damage that would overspend has to be refused before the drawing, which could be of any size.
+fn check_spending(points: Int, budget: Size) {
+  if points > budget { panic("a cutoff stops where its budget runs out") }
 }

@@ -73,9 +73,12 @@ test "an island's node can't split a segment that comes after it" {
   expect onemap.open_bytes(file.bytes()).outlines(["A"], :full) fails BadFile.damaged
 }
 
-test "a forged file is drawn without a panic, and never beyond its budget" (seed: u32) {
+test "a forged file is drawn without a panic, and never beyond its budget" (
+  seed: u32,
+  is_in_order: Bool,
+) {
   var rng = random.new(seed)
-  atlas = onemap.open_bytes(forgery.any_forgery(edit rng).bytes())
+  atlas = onemap.open_bytes(forgery.any_forgery(is_in_order, edit rng).bytes())
   for names in [atlas.names(), ["2", "0", "2"], ["1"]] {
     size_at = [Detail.tolerance(1 << 40), :tolerance(rng.below(600)), :full].map(
       detail => points_of(atlas.outlines(names, detail).districts).size
@@ -83,9 +86,17 @@ test "a forged file is drawn without a panic, and never beyond its budget" (seed
     expect size_at.is_sorted()
 
     budget = rng.between(size_at[0], size_at[2])
-    drawn = atlas.outlines(names, :budget(budget)) catch BadFile.damaged { continue }
+    drawn = atlas.outlines(names, :budget(budget)) catch BadFile.damaged {
+      expect not is_in_order
+      continue
+    }
+
     expect points_of(drawn.districts).size <= budget
-    edge = atlas.outer_edge(names, :budget(budget)) catch BadFile.damaged { continue }
+    edge = atlas.outer_edge(names, :budget(budget)) catch BadFile.damaged {
+      expect not is_in_order
+      continue
+    }
+
     expect edge.rings.sum(ring => ring.points.size) <= budget
   }
 }

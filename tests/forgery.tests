@@ -70,14 +70,14 @@ fn put(edit out: List<u8>, numbers: [Int]) {
   for number in numbers { leb128.put(edit out, u64(number)) }
 }
 
-// Returns a file that opens. Its rings wander among two junctions, its ranks are in no order, and
-// its pins and offsets are anything at all.
-pub fn any_forgery(edit rng: Rng) -> Forgery {
+// Returns a file that opens. Its rings wander among two junctions, its ranks may be in no order,
+// and its pins and offsets are anything at all.
+pub fn any_forgery(is_in_order: Bool, edit rng: Rng) -> Forgery {
   junctions = [Point { x: 0, y: 0 }, Point { x: 9, y: -9 }]
   borders = List.filled_by(rng.between(1, [4, 40][rng.below(2)]), _ => Border {
     start: junctions[rng.below(2)],
     end: junctions[rng.below(2)],
-    chunks: any_chunks(edit rng),
+    chunks: any_chunks(is_in_order, edit rng),
     area_quotient: rng.between(-1, 1),
   })
 
@@ -89,20 +89,26 @@ pub fn any_forgery(edit rng: Rng) -> Forgery {
   Forgery { borders, districts }
 }
 
-fn any_chunks(edit rng: Rng) -> List<Chunk> {
+fn any_chunks(is_in_order: Bool, edit rng: Rng) -> List<Chunk> {
   var chunks = List<Chunk>(), slots = 0
   for layer in [34, 33, 9, 3, 2, 1, 0] {
     if rng.chance(0.6) { continue }
-    nodes = List.filled_by(rng.between(1, [3, 20][rng.below(2)]), _ => {
+    ranks = any_ranks(rng.between(1, [3, 20][rng.below(2)]), layer, is_in_order, edit rng)
+    nodes = ranks.map(rank_bits => {
       slots += 1
-      (rank_bits, dx, dy) = (rng.below(1 << 32), rng.below(1 << 32), rng.below(1 << 32))
-      Node { rank_bits, gap: rng.below(slots), dx, dy }
+      Node { rank_bits, gap: rng.below(slots), dx: rng.below(1 << 32), dy: rng.below(1 << 32) }
     })
 
     chunks.push(Chunk { layer, nodes, width: rng.between(0, 32) })
   }
 
   chunks
+}
+
+// Returns the `rank_bits` of a chunk's nodes.
+pub fn any_ranks(count: Size, layer: Int, is_in_order: Bool, edit rng: Rng) -> List<Int> {
+  ranks = List.filled_by(count, _ => rng.below(1 << max(layer - 1, 0)))
+  if is_in_order { ranks.sorted_by(rank => -rank) } else { ranks }
 }
 
 // It follows the first border, and then any that lead on from there until it's back.

@@ -45,11 +45,9 @@ test "ranks that are out of order, and would put every point within the cutoff" 
   expect points_drawn(file, ["A"], 26_000, 4 << 20) fails BadFile.damaged
 }
 
-// Each layer has one chunk, whose ranks either fall or are in no order.
 fn any_chunks(is_in_order: Bool, edit rng: Rng) -> List<Chunk> {
   [9, 2, 0].map(layer => {
-    var ranks = List.filled_by(1 << rng.below(11), _ => rng.below(max((1 << layer) / 2, 1)))
-    if is_in_order { ranks.sort_by(rank => -rank) }
+    ranks = forgery.any_ranks(1 << rng.below(11), layer, is_in_order, edit rng)
     Chunk { layer, nodes: ranks.map(rank_bits => Node { rank_bits }) }
   })
 }
