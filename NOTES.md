@@ -16,6 +16,7 @@
 6. A drawing never strays beyond its tolerance or spends more than its point budget.
 7. A request reads only the pages that hold the borders that it draws, and only as deep as its detail requires. A page is 4,096 bytes of a file on disk, 64 of one in memory, and one byte of any other source that doesn't set a size.
 8. No file, however damaged, causes a panic or a hang, and no ring gets memory for nodes that the file doesn't have.
+9. A request with a budget needs memory only in proportion to that budget, its names and the file.
 
 ## Other rules
 - A junction is a point where outlines meet, part or turn back. A ring that meets no other gets one at its leftmost point.
@@ -31,6 +32,6 @@
 - `outer_edge` removes a border that has the group on both sides. It doesn't merge districts that overlap, and doesn't say which outer ring a hole is in.
 - A source with pages is read in several rounds for a full-detail request of more than about half a million points, and its last needed byte is read once more, to see that it's there.
 - A file with a border that no ring follows is `damaged`. `pack` never writes one.
-- A file whose ranks are out of order is `damaged` if that would take a request over its budget.
+- A request with a budget fails with `damaged` if the ranks are out of order in the layer where the budget runs out.
 - A source that returns fewer bytes than it was asked for has ended early, so the call fails with `truncated`. Any extra bytes are ignored.
 - A file that's cut short after its index still opens. A request that needs the missing part fails with `truncated`.

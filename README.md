@@ -50,7 +50,7 @@ fn main() {
 | `:budget(n)` | The most important points, up to n in the whole answer, so a point counts once for each ring that has it. If even the coarsest drawing has more, it fails and says how many. |
 | An earlier answer's `detail` | The same points as that answer, wherever the two share a border. Separate requests with budgets of their own need not agree. |
 
-Neighbors share a border where their coordinates are exactly equal, and nothing is snapped. Simplified borders can cross each other where they run closer than the tolerance. The file has no checksum, so damage can give wrong points. A ring can follow one border many times, so a small forged file can make a request need a great deal of memory.
+Neighbors share a border where their coordinates are exactly equal, and nothing is snapped. Simplified borders can cross each other where they run closer than the tolerance. The file has no checksum, so damage can give wrong points. A ring can follow one border many times, so a small forged file can describe billions of points. A budget keeps a request's memory in proportion to that budget and the file, and no other detail does.
 
 The format is described at the top of core/index.stet and core/tree.stet. The coarsest layers come first, so the start of a file is enough for a coarse map of everything.
 
@@ -85,8 +85,8 @@ core/drawing.stet defines a file's drawing at a given detail. It depends only on
 
 ## What's checked on every call
 
-- An answer is within its budget. If damage has put the ranks out of order and it isn't, the request fails with `damaged`.
-- A chunk isn't empty, it has been read whole before it's used, and the reading stopped at the layer where the detail does. Only a bug could break these, and it would panic.
+- A budget's last layer has its ranks in order. If it doesn't, the request fails with `damaged` before anything is drawn.
+- An answer is within its budget, a chunk isn't empty, it has been read whole before it's used, and the reading stopped at the layer where the detail does. Only a bug could break these, and it would panic.
 - The other indexes and sums in `pack`, `outlines` and `outer_edge` that aren't proved safe. `stet review --guards` lists them.
 
 ## What's only tested
@@ -98,5 +98,6 @@ The promises about whole drawings are tested on generated countries, and on ring
 - A group's edge is its districts' edges, less those between them.
 - A request reads exactly the pieces that the plain packer says it needs, from a source with or without pages and from a file on disk. A large request at full detail reads each piece once, and fills no ring until it knows that the file is long enough.
 - Files and answers are exactly those of a plain packer and a plain reader that are kept in the tests. On large maps, they match digests from before the package was tuned (test/same_as_before.stet).
+- A request with a budget needs memory in proportion to that budget and the file, however often a ring follows a border or a district is named.
 - A request of a damaged or forged file causes no panic, and a disk that fails or a read that comes back short causes no wrong answer.
 - Maps of millions of points, spirals and zigzags are packed and restored (test/large.stet). Four of `pack`'s loops, in junctions.stet, overlaps.stet and ranking.stet, aren't proved to end.

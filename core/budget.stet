@@ -5,7 +5,7 @@ import sorted/numbers
 
 import ./borders { Side }
 import ./cutoff { Cutoff }
-import ./index { Index, Region }
+import ./index { BadFile, Index, Region }
 import ./ranking { Rank }
 import ./reader { Fetched }
 import ./request { BadRequest }
@@ -69,7 +69,7 @@ simd fn cost(contents: Index, runs: [[Side]], floor: Layer) -> [Int; layer_count
 
 // Takes the lowest layer's nodes in order, and returns the cutoff at the first that doesn't fit.
 // Going on to a cheaper one would be wrong, since a larger budget would then take it away again.
-pub fn Plan.spend(self, contents: Index, region: Region, fetched: Fetched) -> Cutoff {
+pub fn Plan.spend(self, contents: Index, region: Region, fetched: Fetched) -> Cutoff fails BadFile {
   if @lowest == top_layer { return Cutoff.at_tolerance(tree.lowest_rank(top_layer)) }
 
   borders = borders_in(contents, region, @lowest)
@@ -105,8 +105,10 @@ data Candidate { rank: Rank, border: u32, node: u32, price: Size }
 
 fn price_of(candidates: [Candidate]) -> Int { candidates.sum(candidate => Int(candidate.price)) }
 
-// Returns these borders' nodes in the lowest layer.
-simd fn candidates_in(contents: Index, borders: [Followed], fetched: Fetched) -> List<Candidate> {
+// Returns these borders' nodes in the lowest layer. A border is drawn up to its first node that's
+// after the cutoff, which is found by a binary search, so ranks that rose could overspend.
+simd fn candidates_in(contents: Index, borders: [Followed], fetched: Fetched) -> List<Candidate>
+    fails BadFile {
   claim terminates
 
   var candidates = List<Candidate>()
@@ -115,8 +117,11 @@ simd fn candidates_in(contents: Index, borders: [Followed], fetched: Fetched) ->
     for placed in contents.chunks(border, fetched.lowest) {
       if placed.chunk.layer == fetched.lowest {
         bytes = fetched.bytes_of(placed)
+        var previous = ranking.pinned
         for n in 0..placed.chunk.count {
           rank = placed.chunk.rank_of(bytes, n)
+          if rank > previous { fail :damaged }
+          previous = rank
           candidates.push(Candidate { rank, border, node: u32(earlier + n), price: sides })
         }
       }

@@ -86,17 +86,17 @@ test "a forged file is drawn without a panic, and never beyond its budget" (
     expect size_at.is_sorted()
 
     budget = rng.between(size_at[0], size_at[2])
-    drawn = atlas.outlines(names, :budget(budget)) catch BadFile.damaged {
-      expect not is_in_order
-      continue
-    }
+    for is_edge in [false, true] {
+      rings = (if is_edge {
+        atlas.outer_edge(names, :budget(budget)).rings
+      } else {
+        atlas.outlines(names, :budget(budget)).districts.flat_map(district => district.rings)
+      }) catch BadFile.damaged {
+        expect not is_in_order
+        continue
+      }
 
-    expect points_of(drawn.districts).size <= budget
-    edge = atlas.outer_edge(names, :budget(budget)) catch BadFile.damaged {
-      expect not is_in_order
-      continue
+      expect rings.sum(ring => ring.points.size) <= budget
     }
-
-    expect edge.rings.sum(ring => ring.points.size) <= budget
   }
 }
