@@ -208,9 +208,11 @@ simd fn chunk_ranges(
 pub fn Reader.fetch(self, region: Region, lowest: Layer) -> Fetched fails BadFile | S.Failure {
   claim if succeeds { result.lowest == lowest }
 
-  Order { nodes, reads, first_parts, .. } = order_for(@index, region, lowest, S.page_size)
-  parts = reads.map(((at, size)) => Part { at, bytes: read_exactly(@source, @trees_at + at, size) })
-  Fetched { lowest, nodes, parts, first_parts }
+  order = order_for(@index, region, lowest, S.page_size)
+  parts =
+    order.reads.map(((at, size)) => Part { at, bytes: read_exactly(@source, @trees_at + at, size) })
+
+  order.filled_with(parts)
 }
 
 // Reads what the order says to, and runs the job, at the same time if the source can.
@@ -223,7 +225,12 @@ pub fn Reader.fetch_during<S: Source + Owned, J: Job>(self, order: Order, edit j
     bytes: whole(found[i].take(), ranges[i].1),
   })
 
-  Fetched { lowest: order.lowest, nodes: order.nodes, parts, first_parts: order.first_parts }
+  order.filled_with(parts)
+}
+
+// The depth comes from the order, so a claim about it is about the reads that were planned.
+fn Order.filled_with(self, take parts: List<Part>) -> Fetched {
+  Fetched { lowest: @lowest, nodes: @nodes, parts, first_parts: @first_parts }
 }
 
 // Fails if the file ends before the last byte that these orders need.
