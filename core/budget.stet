@@ -30,24 +30,27 @@ pub fn plan(contents: Index, region: Region, budget: Size) -> Plan fails BadRequ
   }
 
   if budget < costs[top_layer] { fail :budget_too_small(costs[top_layer]) }
+  (lowest, spare) = run_out(costs, budget)
+  Plan { lowest, spare }
+}
+
+// A drawing of the whole map has each node at least once, so its budget can't go below this layer.
+fn deepest_possible(contents: Index, budget: Size) -> Layer {
+  run_out(contents.layer_nodes, budget - contents.sides.size).0
+}
+
+// Pays for layers from the top down. Returns the one that takes the last of the budget, or else the
+// bottom one, and how much is left for it.
+fn run_out(costs: [Int; layer_count], budget: Int) -> (Layer, Int) {
+  claim terminates
+
   var spare = budget, lowest = top_layer
   while lowest > 0 and spare > costs[lowest] {
     spare -= costs[lowest]
     lowest -= 1
   }
 
-  Plan { lowest: u8(lowest), spare }
-}
-
-// A drawing of the whole map has each node at least once, so its budget can't go below this layer.
-fn deepest_possible(contents: Index, budget: Size) -> Layer {
-  var spare = budget - contents.sides.size, lowest = top_layer
-  while lowest > 0 and spare > contents.layer_nodes[lowest] {
-    spare -= contents.layer_nodes[lowest]
-    lowest -= 1
-  }
-
-  u8(lowest)
+  (u8(lowest), spare)
 }
 
 // Returns how many points each layer adds to these sides, down to `floor`.
@@ -89,6 +92,8 @@ data Followed { border: u32, sides: Size }
 // Returns the region's borders that have nodes in this layer. Each comes once, however many sides
 // follow it, or a small request could have billions of candidates.
 fn borders_in(contents: Index, region: Region, layer: Layer) -> List<Followed> {
+  claim terminates
+
   var found = List<u32>()
   for sides in region.runs {
     for Side { border, .. } in sides {
