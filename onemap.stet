@@ -43,7 +43,8 @@ pub fn pack(districts: [District]) -> List<u8> fails BadMap {
 
   (rings, survey) = borders.survey_map(districts)
   network = borders.cut(districts, rings, survey.stops)
-  if survey.has_miss and seams.find_miss(network.lines(rings)) is some(miss) {
+  if survey.has_miss {
+    miss = seams.find_miss(network.lines(rings)) else panic("the borders have every ring's edges")
     fail :missing_point(districts[network.first_user(miss.line)].name, miss.point)
   }
 
