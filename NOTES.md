@@ -3,7 +3,8 @@
 ## Open questions
 - **Whose budget is it?** Two neighbors that are requested separately, each with a budget of 100 points, can't both spend it and also agree on their border. Here a budget covers one request, whose districts always agree. Its answer gives the detail that it reached, and any request at that detail agrees with it too.
 - **What if only one neighbor has a point of their shared border,** as where a wall of bricks has a T? Adding the point would change the other's outline, and ignoring it would open a crack. Here such a map is refused, and a separate call adds the points for a caller who wants that.
-- **May simplified borders cross?** The spec doesn't rule it out, and here they may.
+- **May simplified borders cross?** The spec doesn't rule it out, and here they may. An island in a bay can end up on the mainland.
+- **May a thin district vanish?** One that's thinner than the tolerance can be left with just its junctions. If those are in line it has no area, and if they bend inward it runs the other way round. Here that's allowed. Pinning more points could prevent it, but would raise the smallest budget and change the files.
 - **Is "only what's needed" counted in bytes or in pages?** Here it's pages, for a file on disk, since the system reads those whole anyway. Keeping the coarse layers in memory from the moment of opening would be faster still, but would read what no request has asked for, so it isn't done.
 - **Should a request's memory have a limit?** A ring may follow one long border thousands of times, so a forged file of 100 KB can describe billions of points, and a real map could too. The spec gives no limit, so there's none here, and files from strangers shouldn't be drawn.
 
@@ -20,7 +21,7 @@
 
 ## Other rules
 - A junction is a point where outlines meet, part or turn back. A ring that meets no other gets one at its leftmost point.
-- Every ring keeps at least three points at any detail, so no district or island vanishes. The points that ensure this are "pinned", and count toward a budget.
+- Every ring keeps at least three points at any detail, though they may be in line. The points that ensure this are "pinned", and count toward a budget.
 - `pack` refuses a ring with fewer than three points apart from repeats, two districts with one name, and a map of 2^32 points or more. It accepts districts that overlap, and rings that cross themselves.
 - Repeated points, a closing point among them, only come back at full detail, or with a budget that covers everything. At other details a ring keeps its direction, but starts at its first junction.
 - A tolerance of 0 leaves out the points that are exactly in line.
@@ -29,7 +30,7 @@
 - A budget stops at the first point that doesn't fit, so it may leave a point or so unspent. Among equally important points, those of the districts that were packed first come first.
 - A request may read all of its last layer, which spans a factor of two in tolerance, and use only part of it.
 - `outlines` returns a district once for each time that it's named, and `outer_edge` counts it once.
-- `outer_edge` removes a border that has the group on both sides. It doesn't merge districts that overlap, and doesn't say which outer ring a hole is in.
+- `outer_edge` removes a border that has the group on both sides. It doesn't merge districts that overlap, and doesn't say which outer ring a hole is in. A gap in the group that touches the outside at a corner isn't a hole, but part of an outer ring that passes that corner twice.
 - A source with pages is read in several rounds for a full-detail request of more than about half a million points, and its last needed byte is read once more, to see that it's there.
 - A file with a border that no ring follows is `damaged`. `pack` never writes one.
 - A request with a budget fails with `damaged` if the ranks are out of order in the layer where the budget runs out.

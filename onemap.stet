@@ -133,7 +133,9 @@ pub fn Atlas.outlines(self, names: [Text], detail: Detail) -> Outlines
 }
 
 // Returns the edge of these districts taken together, without the borders between them. When y
-// points up, its outer rings run counterclockwise, and its holes run clockwise.
+// points up, its outer rings run counterclockwise at full detail, and its holes run clockwise. A
+// ring that's thinner than the tolerance can come out flat or the other way round, so go by
+// `is_hole`.
 pub fn Atlas.outer_edge(self, names: [Text], detail: Detail) -> OuterEdge
     fails BadRequest | BadFile | S.Failure {
   claim if succeeds { request.is_settled(detail, result.detail) }

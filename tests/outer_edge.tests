@@ -96,6 +96,26 @@ test "districts that only touch at a corner keep their own rings" {
   expect edge_of(corners, ["A", "B"]).map(ring => ring.points.size) == [4, 4]
 }
 
+test "a gap that touches the outside at a corner is part of the outer ring" {
+  horseshoe = district("A", [0, 0, 3, 0, 3, 2, 2, 2, 2, 1, 1, 1, 1, 2, 0, 2])
+  lid = district("B", [0, 2, 1, 2, 2, 2, 2, 3, 0, 3])
+  around = path([2, 2, 2, 1, 1, 1, 1, 2, 2, 2, 2, 3, 0, 3, 0, 2, 0, 0, 3, 0, 3, 2])
+  expect edge_of([horseshoe, lid], ["A", "B"]) == [Ring { points: around }]
+}
+
+test "a thin district that's left with just its junctions isn't taken for a hole" {
+  // The middle one is in line with the others, or bends inward.
+  y = each(i32(0), 4)
+  atlas = onemap.open_bytes(onemap.pack([
+    district("Thin", [0, 0, 50, y, 100, 0, 50, 10]),
+    district("Left", [0, 0, 0, -50, 50, -50, 50, y]),
+    district("Right", [50, y, 50, -50, 100, -50, 100, 0]),
+  ]))
+
+  expect atlas.outer_edge(["Thin"], :tolerance(10)).rings
+    == [Ring { points: path([0, 0, 50, y, 100, 0]) }]
+}
+
 test "the largest ring that there can be keeps its direction" {
   (low, high) = (i32(-0x8000_0000), i32(0x7fff_ffff))
   world = district("World", [low, low, low, high, high, high, high, low])
