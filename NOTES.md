@@ -6,7 +6,10 @@
 - **May simplified borders cross?** The spec doesn't rule it out, and here they may. An island in a bay can end up on the mainland.
 - **May a thin district vanish?** One that's thinner than the tolerance can be left with just its junctions. If those are in line it has no area, and if they bend inward it runs the other way round. Here that's allowed. Pinning more points could prevent it, but would raise the smallest budget and change the files.
 - **Is "only what's needed" counted in bytes or in pages?** Here it's pages, for a file on disk, since the system reads those whole anyway. Keeping the coarse layers in memory from the moment of opening would be faster still, but would read what no request has asked for, so it isn't done.
-- **Should a request's memory have a limit?** A ring may follow one long border thousands of times, so a forged file of 100 KB can describe billions of points, and a real map could too. The spec gives no limit, so there's none here, and files from strangers shouldn't be drawn.
+- **May a request read all of its last layer?** Here it does, and a layer spans a factor of two in tolerance. That's wasteful where most points are equally important: a budget of 10 points reads all 7 MB of a staircase with a million. A budget could read just the start of each long chunk, and a tolerance would have to search it, in several rounds of reads.
+- **Will maps or files come from strangers?** The spec doesn't say so, and here they shouldn't, since nothing limits these costs:
+  - A ring may follow one long border thousands of times, so a forged file of 22 KB can describe 64 million points, and one of 100 KB a billion. Any detail but a budget tries to return them.
+  - The hash tables have fixed hashes, so input that's made to collide takes quadratic time. `pack` took 22 s on 400,000 such points, and `outer_edge` 3 s on a forged file of 5 MB.
 
 ## Rules that must always hold
 1. Neighboring districts always use exactly the same points along their shared border.
@@ -16,7 +19,7 @@
 5. A group's outer edge encloses just what its districts do, and has none of the borders between them.
 6. A drawing never strays beyond its tolerance or spends more than its point budget.
 7. A request reads only the pages that hold the borders that it draws, and only as deep as its detail requires. A page is 4,096 bytes of a file on disk, 64 of one in memory, and one byte of any other source that doesn't set a size.
-8. No file, however damaged, causes a panic or a hang, and no ring gets memory for nodes that the file doesn't have.
+8. No file, however damaged, causes a panic or an endless loop, and no ring gets memory for nodes that the file doesn't have.
 9. A request with a budget needs memory only in proportion to that budget, its names and the file.
 
 ## Other rules
@@ -28,7 +31,6 @@
 - Distances are worked out in floating point, so on a map billions of units wide, a tolerance can be exceeded by about a hundred-thousandth of a unit.
 - On a border whose tree is more than 128 deep, such as a spiral, the deeper splits are taken from the middle half of their stretch. Tolerances still hold, but a few more points may be drawn.
 - A budget stops at the first point that doesn't fit, so it may leave a point or so unspent. Among equally important points, those of the districts that were packed first come first.
-- A request may read all of its last layer, which spans a factor of two in tolerance, and use only part of it.
 - `outlines` returns a district once for each time that it's named, and `outer_edge` counts it once.
 - `outer_edge` removes a border that has the group on both sides. It doesn't merge districts that overlap, and doesn't say which outer ring a hole is in. A gap in the group that touches the outside at a corner isn't a hole, but part of an outer ring that passes that corner twice.
 - A source with pages is read in several rounds for a full-detail request of more than about half a million points, and its last needed byte is read once more, to see that it's there.
