@@ -8,7 +8,7 @@ import system { FakeDisk }
 import ../core/metering { Counter, Exact, Meter, Paged, Read, pages_of }
 import ../core/plain_draw
 import ../core/plain_pack { Network, Piece, Side }
-import ../core/samples { Scribbles, scribbled }
+import ../core/samples { Scribbles, district, scribbled }
 import ../demo/country
 import ./judge { points_of }
 
@@ -104,17 +104,43 @@ test "a request among scribbles reads just what it needs" (scribbles: Scribbles,
   expect_metered(scribbled(scribbles), seed)
 }
 
+fn disk_reads() -> List<Read> {
+  Disk.read_at.calls.map(call => {
+    :ok(size) = call.result else panic("the fake disk doesn't fail")
+    Read { start: call.args.at, end: call.args.at + size }
+  })
+}
+
 test "a file on disk is read in pages of 4,096 bytes"
     with Fs, Disk, FileInfo, FileControl = FakeDisk.new() {
   map = packed(country.make(5, 5, 8, 1))
   expect map.file.size > 10 * 4096
   io.save("map", map.file)
-  expect_only_needed(map, onemap.open(io.open("map")), 4096, 1, () => {
-    Disk.read_at.calls.map(call => {
-      :ok(size) = call.result else panic("the fake disk doesn't fail")
-      Read { start: call.args.at, end: call.args.at + size }
-    })
-  })
+  expect_only_needed(map, onemap.open(io.open("map")), 4096, 1, () => disk_reads())
 }
 
 test "a file in memory is read in pages of 64 bytes" { expect InMemory.page_size == 64 }
+
+fn three_squares() -> List<District> {
+  [("p", i32(0)), ("q", 200), ("r", 400)].map(((name, x)) => district(name, [
+    x,
+    0,
+    x + 100,
+    0,
+    x + 100,
+    100,
+    x,
+    100,
+  ]))
+}
+
+test "a border that lies between two others in the file isn't read"
+    with Fs, Disk, FileInfo, FileControl = FakeDisk.new() {
+  io.save("map", onemap.pack(three_squares()))
+  atlas = onemap.open(io.open("map"))
+  opening = disk_reads().size
+  _ = atlas.outlines(["p", "r"], :tolerance(999))
+  start = disk_reads()[opening - 1].end
+  expect disk_reads()[opening..]
+    == [Read { start, end: start + 5 }, Read { start: start + 10, end: start + 15 }]
+}
