@@ -111,6 +111,31 @@ fn disk_reads() -> List<Read> {
   })
 }
 
+test "a file on disk that's opened in the ordinary way is read to the byte" (seed: u16)
+    with Fs, Disk, FileInfo, FileControl = FakeDisk.new() {
+  map = packed(country.make(3, 2, seed % 6, seed))
+  io.save("map", map.file)
+  expect_only_needed(map, onemap.open(io.open("map")), 1, seed, () => disk_reads())
+}
+
+// It's read as a file in memory is, and reports its reads.
+type Watched { file: InMemory }
+
+Watched is Source {
+  page_size = InMemory.page_size
+
+  fn read_range(self, at: Size, size: Size) -> List<u8>? {
+    Meter.record(Read { start: at, end: at + size })
+    @file.read_range(at, size)
+  }
+}
+
+test "a file in memory that's opened in the ordinary way is read to the byte" (seed: u16) {
+  map = packed(country.make(3, 2, seed % 6, seed))
+  atlas = onemap.open(Watched { file: InMemory { bytes: map.file } })
+  expect_only_needed(map, atlas, 1, seed, () => Meter.reads)
+}
+
 test "a file on disk is read in pages of 4,096 bytes"
     with Fs, Disk, FileInfo, FileControl = FakeDisk.new() {
   map = packed(country.make(5, 5, 8, 1))
