@@ -5,7 +5,6 @@
 - **What if only one neighbor has a point of their shared border,** as where a wall of bricks has a T? Adding the point would change the other's outline, and ignoring it would open a crack. Here such a map is refused, and a separate call adds the points for a caller who wants that.
 - **May simplified borders cross?** The spec doesn't rule it out, and here they may. An island in a bay can end up on the mainland.
 - **May a thin district vanish?** One that's thinner than the tolerance can be left with just its junctions. If those are in line it has no area, and if they bend inward it runs the other way round. Here that's allowed. Pinning more points could prevent it, but would raise the smallest budget and change the files.
-- **Is "only what's needed" counted in bytes or in pages?** Here it's pages, for a file on disk, since the system reads those whole anyway. Keeping the coarse layers in memory from the moment of opening would be faster still, but would read what no request has asked for, so it isn't done.
 - **May a request read all of its last layer?** Here it does, and a layer spans a factor of two in tolerance. That's wasteful where most points are equally important: a budget of 10 points reads all 7 MB of a staircase with a million. A budget could read just the start of each long chunk, and a tolerance would have to search it, in several rounds of reads.
 - **Will maps or files come from strangers?** The spec doesn't say so, and here they shouldn't, since nothing limits these costs:
   - A ring may follow one long border thousands of times, so a forged file of 22 KB can describe 64 million points, and one of 100 KB a billion. Any detail but a budget tries to return them.
@@ -18,7 +17,7 @@
 4. Full detail restores the original outlines.
 5. A group's outer edge encloses just what its districts do, and has none of the borders between them.
 6. A drawing never strays beyond its tolerance or spends more than its point budget.
-7. A request reads only the pages that hold the borders that it draws, and only as deep as its detail requires. A page is 4,096 bytes of a file on disk, 64 of one in memory, and one byte of any other source that doesn't set a size.
+7. Unless its caller chose pages, a request reads no byte of a border that it doesn't draw. With pages, it reads only those that hold the borders that it draws. Either way, it reads only as deep as its detail requires.
 8. No file, however damaged, causes a panic or an endless loop, and no ring gets memory for nodes that the file doesn't have.
 9. A request with a budget needs memory only in proportion to that budget, its names and the file.
 
@@ -33,7 +32,7 @@
 - A budget stops at the first point that doesn't fit, so it may leave a point or so unspent. Among equally important points, those of the districts that were packed first come first.
 - `outlines` returns a district once for each time that it's named, and `outer_edge` counts it once.
 - `outer_edge` removes a border that has the group on both sides. It doesn't merge districts that overlap, and doesn't say which outer ring a hole is in. A gap in the group that touches the outside at a corner isn't a hole, but part of an outer ring that passes that corner twice.
-- A source with pages is read in several rounds for a full-detail request of more than about half a million points, and its last needed byte is read once more, to see that it's there.
+- A file that's read in pages takes several rounds of reads for a full-detail request of more than about half a million points, and its last needed byte is read once more, to see that it's there.
 - A file with a border that no ring follows is `damaged`. `pack` never writes one.
 - A request with a budget fails with `damaged` if the ranks are out of order in the layer where the budget runs out.
 - A source that returns fewer bytes than it was asked for has ended early, so the call fails with `truncated`. Any extra bytes are ignored.

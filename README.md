@@ -38,7 +38,7 @@ fn main() {
 |-|-|
 | `pack(districts)` | Returns a file's bytes. Coordinates are i32s, so project and scale yours first. Rings may run either way, and may repeat their first point at the end. Mark a hole with `is_hole`. |
 | `add_missing_points(districts)` | Mends a map that `pack` refuses because one outline has a point on a shared edge and its neighbor doesn't. |
-| `open(source)`, `open_bytes(bytes)` | Reads the index, and returns an Atlas. A source is an `io.File`, for which package.stet has to grant this package `may use files.read`, or your own type that `is Source`. |
+| `open(source)`, `open_bytes(bytes)` | Reads the index, and returns an Atlas. A source is an `io.File`, for which package.stet has to grant this package `may use files.read`, or your own type that `is Source`. Either call can take a `page_size` (see [Bytes or pages](#bytes-or-pages)). |
 | `atlas.outlines(names, detail)` | Returns those districts. |
 | `atlas.outer_edge(names, detail)` | Returns the rings around the group, without its inner borders. |
 | `atlas.names()`, `names_in(window)`, `bounds(names)` | Choose a region and a scale, from the index alone. |
@@ -68,7 +68,26 @@ Packing, opening and large requests use several cores. bench/main.stet gave thes
 
 bench/day.stet times a graphics desk's day, in which a map of 3,000 counties and 9.6 million points is packed, and 100 jobs open it and draw from it. That took between 2.2 and 3.3 s on a shared machine. Its memory peaked at about 215 MB, of which 77 MB is the caller's map and as much again is an answer at full detail.
 
-Your own `Source` is asked for just the bytes that a request needs. If its calls are costly and it reads in pages anyway, set its `page_size`, and pieces that are less than a page apart are asked for in one call.
+### Bytes or pages
+
+Every source is asked for just the bytes that a request needs, and for none of a border that it doesn't draw. For fewer and larger reads, choose a page size. Pieces that are less than a page apart are then read in one call, with whatever lies between them. The answers are the same.
+
+```stet
+exact = onemap.open(io.open("map.onemap"))
+on_disk = onemap.open(io.open("map.onemap"), page_size: 4096)
+in_memory = onemap.open_bytes(bytes, page_size: 64)
+```
+
+Your own `Source` can set a `page_size` too, which applies unless the call to `open` gives one. These are the times for a day's requests in bench/day.stet:
+
+| Requests | Disk, exact | Disk, pages of 4,096 | Memory, exact | Memory, pages of 64 |
+|-|-:|-:|-:|-:|
+| 300 whole maps | 250 ms | 220 ms | 260 ms | 250 ms |
+| 15,000 edges of states | 720 ms | 320 ms | 410 ms | 390 ms |
+| 2,000 close-ups | 320 ms | 200 ms | 240 ms | 220 ms |
+| 10 whole maps in full | 260 ms | 230 ms | 250 ms | 230 ms |
+
+So exact bytes can take twice as long for scattered borders on disk, and cost little in memory. Pages can read many times the bytes that are needed. With pages, a large request at full detail is read a part at a time, and without them it holds all the bytes that it needs at once.
 
 ## What's proved
 
@@ -96,7 +115,7 @@ The promises about whole drawings are tested on generated countries, and on ring
 - From `pack` to the answer, neighbors use the same points, more detail never removes a point, junctions are kept, and full detail restores the original.
 - A tolerance keeps the points that the textbook Douglas-Peucker method does, and a budget is spent on the most important points.
 - A group's edge is its districts' edges, less those between them.
-- A request reads exactly the pieces that the plain packer says it needs, from a source with or without pages and from a file on disk. A large request at full detail reads each piece once, and fills no ring until it knows that the file is long enough.
+- A request reads exactly the pieces that the plain packer says it needs, with or without pages, from a source of your own, a file on disk or one in memory. A large request at full detail reads each piece once, and fills no ring until it knows that the file is long enough.
 - Files and answers are exactly those of a plain packer and a plain reader that are kept in the tests. On large maps, they match digests from before the package was tuned (test/same_as_before.stet).
 - A request with a budget needs memory in proportion to that budget and the file, however often a ring follows a border or a district is named.
 - A request of a damaged or forged file causes no panic, and a disk that fails or a read that comes back short causes no wrong answer.

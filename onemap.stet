@@ -73,16 +73,20 @@ pub type Atlas<S: Source + Owned> { reader: Reader<S> }
 
 // Reads the file's index, and leaves the borders' points until a request needs them. `file` can be
 // an `io.File` or any other Source.
-pub fn open<S: Source + Owned>(take file: S) -> Atlas<S> fails BadFile | S.Failure {
-  Atlas { reader: Reader.open(file) }
+//
+// A request reads just the bytes that it needs, unless there's a `page_size` here or in a Source of
+// your own. Then pieces that are less than a page apart are read in one call, with what's between.
+pub fn open<S: Source + Owned>(take file: S, page_size: Size? = none) -> Atlas<S>
+    fails BadFile | S.Failure {
+  Atlas { reader: Reader.open(file, page_size) }
 }
 
-// Opens a file that's already in memory.
-pub fn open_bytes(take bytes: List<u8>) -> Atlas<InMemory> fails BadFile {
+// Opens a file that's already in memory. `page_size` is as in `open`.
+pub fn open_bytes(take bytes: List<u8>, page_size: Size? = none) -> Atlas<InMemory> fails BadFile {
   claim never panics
   claim terminates
 
-  open(InMemory { bytes })
+  open(InMemory { bytes }, page_size)
 }
 
 // Returns every district's name, in the order that they were packed.

@@ -43,6 +43,11 @@ test "a file on disk is a source" with Fs, Disk, FileInfo, FileControl = FakeDis
   expect open(io.open("liar.onemap")) fails BadFile.truncated
 }
 
+test "a file in memory only has pages if its caller chooses them" {
+  expect open_bytes(pack(twins())).reader.page_size == 1
+  expect open_bytes(pack(twins()), page_size: 64).reader.page_size == 64
+}
+
 test "a file that's cut short anywhere doesn't give full detail" {
   file = pack(twins())
   for size in 0..file.size { expect read_back(file[..size]) fails BadFile.truncated }

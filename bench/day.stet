@@ -1,5 +1,6 @@
 // Times a graphics desk's day: a map of counties is packed and saved, and 100 jobs draw from it.
-// The arguments are how many days to run, and the width of a county in the map's units.
+// The arguments are how many days to run, the width of a county in the map's units, and the size of
+// the pages that the file is read in.
 //
 // The times go to standard error. Standard output has a digest of one day's answers, so that
 // `stet profile` can check that two builds agree.
@@ -47,8 +48,8 @@ fn half_pixel(window: Bounds, pixels: Int) -> Detail {
   :tolerance((Int(window.high.x) - window.low.x) / pixels / 2)
 }
 
-fn run_job(number: Int, path: Path, states: [List<Text>], edit tally: Tally) {
-  atlas = onemap.open(io.open(path))
+fn run_job(number: Int, path: Path, page_size: Size, states: [List<Text>], edit tally: Tally) {
+  atlas = onemap.open(io.open(path), page_size)
   names = atlas.names()
   whole = atlas.bounds(names) else panic("the map has counties")
   tally.finish(:open)
@@ -100,10 +101,11 @@ fn load_map(cell: Int) -> List<District> {
 }
 
 fn main() -> u8 {
-  (days, cell) = match Env.args().map(arg => arg.to_int()) {
-    [] => (3, 1_000_000)
-    [some(count), some(width)] if count >= 1 and 10_000 <= width <= 30_000_000 => (count, width)
-    else => return io.report(2, "usage: day [DAYS COUNTY_WIDTH]")
+  (days, cell, page_size) = match Env.args().map(arg => arg.to_int()) {
+    [] => (3, 1_000_000, 1)
+    [some(count), some(width), some(page)]
+      if count >= 1 and 10_000 <= width <= 30_000_000 and page >= 1 => (count, width, page)
+    else => return io.report(2, "usage: day [DAYS COUNTY_WIDTH PAGE_SIZE]")
   }
 
   io.make_folders("tmp")
@@ -116,7 +118,9 @@ fn main() -> u8 {
     io.save("tmp/day.onemap", bytes)
     _ = take bytes
     tally.finish(:save)
-    for number in 0..jobs { run_job(number, "tmp/day.onemap", states, edit tally) }
+    for number in 0..jobs {
+      run_job(number, "tmp/day.onemap", page_size, states, edit tally)
+    }
   }
 
   points = map.sum(district => district.rings.sum(ring => ring.points.size))

@@ -6,13 +6,25 @@ import ./source { Job, Source }
 import ./tree { Layer, layer_count }
 
 // An open file, of which only the index is in memory.
-pub type Reader<S: Source + Owned> { source: S, pub readonly index: Index, trees_at: Size }
+pub type Reader<S: Source + Owned> {
+  source: S,
+  pub readonly page_size: Size,
+  pub readonly index: Index,
+  trees_at: Size,
+}
   claim @index.bounds.size == @index.names.size
 
-pub fn Reader.open(take source: S) -> Reader<S> fails BadFile | S.Failure {
+pub fn Reader.open(take source: S, page_size: Size?) -> Reader<S> fails BadFile | S.Failure {
+  claim if succeeds { result.page_size == (page_size else S.page_size) }
+
   size = opening.read_header(read_exactly(source, 0, index.header_size))
   bytes = read_exactly(source, index.header_size, size)
-  Reader { source, index: opening.read_index(bytes), trees_at: index.header_size + size }
+  Reader {
+    source,
+    page_size: page_size else S.page_size,
+    index: opening.read_index(bytes),
+    trees_at: index.header_size + size,
+  }
 }
 
 fn read_exactly<S: Source>(source: S, at: Size, size: Size) -> List<u8> fails BadFile | S.Failure {
@@ -208,7 +220,7 @@ simd fn chunk_ranges(
 pub fn Reader.fetch(self, region: Region, lowest: Layer) -> Fetched fails BadFile | S.Failure {
   claim if succeeds { result.lowest == lowest }
 
-  order = order_for(@index, region, lowest, S.page_size)
+  order = order_for(@index, region, lowest, @page_size)
   parts =
     order.reads.map(((at, size)) => Part { at, bytes: read_exactly(@source, @trees_at + at, size) })
 

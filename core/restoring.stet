@@ -35,11 +35,13 @@ pub fn districts<S: Source + Owned>(
   cuts = divide(wanted, starts, max(least_points, starts[contents.borders.size] / max_waves))
   waves = List.filled_by(cuts.size - 1, k => wanted[cuts[k]..cuts[k + 1]])
 
-  orders =
-    parallel.map(waves, wave => reader.order_for(contents, Region { runs: [wave] }, 0, S.page_size))
+  orders = parallel.map(
+    waves,
+    wave => reader.order_for(contents, Region { runs: [wave] }, 0, file.page_size),
+  )
 
-  // A source without pages may be far away, and is asked for everything at once.
-  is_piecemeal = S.page_size > 1 and waves.size > 1
+  // A source that isn't read in pages may be far away, and is asked for everything at once.
+  is_piecemeal = file.page_size > 1 and waves.size > 1
   fetched = file.fetch(if is_piecemeal { Region { runs: [waves[0]] } } else { region }, 0)
 
   // Otherwise a damaged index could claim any amount of memory for a ring.

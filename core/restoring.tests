@@ -9,18 +9,13 @@ import ./plain_pack
 import ./samples { Scribbles, scribbled }
 import ./source { InMemory }
 
-// A source without pages.
-type Remote { bytes: List<u8> }
-
-Remote is Source {
-  fn read_range(self, at: Size, size: Size) -> List<u8>? {
-    (try @bytes.slice(at, at + size)).list()
-  }
-}
-
-fn in_waves<S: Source + Owned>(take source: S, numbers: [u32], least_points: Size) -> List<District>
-    fails BadFile | S.Failure {
-  file = Reader.open(source)
+fn in_waves<S: Source + Owned>(
+  take source: S,
+  numbers: [u32],
+  least_points: Size,
+  page_size: Size? = none,
+) -> List<District> fails BadFile | S.Failure {
+  file = Reader.open(source, page_size)
   runs = numbers.map(number => file.index.all_sides_of(number))
   districts(file, numbers, Region { runs }, least_points)
 }
@@ -30,8 +25,8 @@ fn expect_restored(map: [District], picks: [u8], least_points: Size) {
   bytes = onemap.pack(map)
   numbers = picks.map(pick => u32(Int(pick) % map.size))
   expected = numbers.map(number => map[number])
+  expect in_waves(InMemory { bytes }, numbers, least_points, 64) == expected
   expect in_waves(InMemory { bytes }, numbers, least_points) == expected
-  expect in_waves(Remote { bytes }, numbers, least_points) == expected
 }
 
 test "waves of any size restore any part of a country" (seed: u16, picks: List<u8>, least: u8) {
@@ -44,20 +39,30 @@ test "waves restore rings that touch, cross and repeat" (scribbles: Scribbles, p
 
 test "a file that's cut short is noticed" {
   bytes = onemap.pack(samples.twins())
-  expect in_waves(InMemory { bytes: bytes[..bytes.size - 1] }, [0, 1], 1) fails :truncated
+  expect in_waves(
+    InMemory { bytes: bytes[..bytes.size - 1] },
+    [0, 1],
+    1,
+    each(1, 64),
+  ) fails :truncated
 }
 
 test "a file on disk is read while the last wave is poured"
     with Fs, Disk, FileInfo, FileControl = FakeDisk.new() {
   map = country.make(3, 3, 4, 1)
   io.save("map", onemap.pack(map))
-  expect in_waves(io.open("map"), List.filled_by(map.size, i => u32(i)), 50) == map
+  expect in_waves(io.open("map"), List.filled_by(map.size, i => u32(i)), 50, 4096) == map
 }
 
 test "damage in any wave is noticed" {
   var bytes = onemap.pack(country.make(3, 3, 4, 1))
   bytes.last_items(200).fill(255)
-  expect in_waves(InMemory { bytes }, [0, 1, 2, 3, 4, 5, 6, 7, 8], each(1, 50, 5000)) fails :damaged
+  expect in_waves(
+    InMemory { bytes },
+    [0, 1, 2, 3, 4, 5, 6, 7, 8],
+    each(1, 50, 5000),
+    each(1, 64),
+  ) fails :damaged
 }
 
 with Meter = Counter {}
@@ -90,6 +95,10 @@ test "a source with pages is read a wave at a time, and one without all at once"
 
   _ = in_waves(Paged { file }, numbers, 100)
   expect Meter.reads[5..].all(read => read.end - read.start < file.size / 20)
+
+  earlier = Meter.reads.size
+  _ = in_waves(Exact { file }, numbers, 100, Paged.page_size)
+  expect Meter.reads[earlier..] == Meter.reads[3..earlier]
 }
 
 // A ring gets all the memory that the index claims for it when its first side is poured.
@@ -143,8 +152,14 @@ test "a disk that fails gives an error or the right answer"
     with Fs, Disk, FileInfo, FileControl = FakeDisk.new() {
   map = country.make(2, 2, 3, 1)
   io.save("map", onemap.pack(map))
+  page_size = each(1, 4096)
   simulate(() => {
-    found = in_waves(io.open("map"), List.filled_by(map.size, i => u32(i)), 30) catch io.Error(_) {
+    found = in_waves(
+      io.open("map"),
+      List.filled_by(map.size, i => u32(i)),
+      30,
+      page_size,
+    ) catch io.Error(_) {
       return
     }
 

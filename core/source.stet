@@ -10,6 +10,7 @@ pub trait Source {
 
   // The source gets its bytes in pages of this size, whatever it's asked for. Pieces that are less
   // than a page apart are asked for in one call, which touches no page that they wouldn't have.
+  // Whoever opens the source can choose another size.
   const page_size: Size = 1
 
   // Returns exactly `size` bytes from offset `at`, or none if the source ends first. A damaged file
@@ -31,17 +32,12 @@ pub trait Job { pure run(edit self) }
 pub data InMemory { bytes: List<u8> }
 
 pub InMemory is Source {
-  // This is a line of the processor's cache.
-  page_size = 64
-
   fn read_range(self, at: Size, size: Size) -> List<u8>? {
     (try @bytes.slice(at, at + size)).list()
   }
 }
 
 pub io.File is Source {
-  page_size = 4096
-
   fn read_range(self, at: Size, size: Size) -> List<u8>? fails io.Error uses files.read {
     @read_exact(at, size)
   }

@@ -45,9 +45,11 @@ fn try_map(title: Str, take given: List<District>, expected: Str) {
 
   path: Path = "tmp/same_as_before.onemap"
   io.save(path, bytes)
-  from_disk = digest_of_answers(onemap.open(io.open(path)))
+  from_disk = [1, 4096].map(page_size => digest_of_answers(onemap.open(io.open(path), page_size)))
+  from_memory =
+    [1, 64].map(page_size => digest_of_answers(onemap.open_bytes(copy bytes, page_size)))
   io.remove(path)
-  for of_answers in [from_disk, digest_of_answers(onemap.open_bytes(copy bytes))] {
+  for of_answers in from_disk + from_memory {
     found = "{of_file.hex(16)} {of_answers.hex(16)}"
     if found != expected { panic("{title} gave {found}, and not {expected}") }
   }

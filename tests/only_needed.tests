@@ -136,15 +136,19 @@ test "a file in memory that's opened in the ordinary way is read to the byte" (s
   expect_only_needed(map, atlas, 1, seed, () => Meter.reads)
 }
 
-test "a file on disk is read in pages of 4,096 bytes"
+test "a file on disk is read in pages if its caller chooses them"
     with Fs, Disk, FileInfo, FileControl = FakeDisk.new() {
   map = packed(country.make(5, 5, 8, 1))
   expect map.file.size > 10 * 4096
   io.save("map", map.file)
-  expect_only_needed(map, onemap.open(io.open("map")), 4096, 1, () => disk_reads())
+  expect_only_needed(map, onemap.open(io.open("map"), page_size: 4096), 4096, 1, () => disk_reads())
 }
 
-test "a file in memory is read in pages of 64 bytes" { expect InMemory.page_size == 64 }
+test "a page size that's chosen takes the place of the source's own" (seed: u16, size: u8) {
+  (map, page_size) = (packed(country.make(3, 2, seed % 6, seed)), Int(size) + 1)
+  atlas = onemap.open(Paged { file: map.file }, page_size)
+  expect_only_needed(map, atlas, page_size, seed, () => Meter.reads)
+}
 
 fn three_squares() -> List<District> {
   [("p", i32(0)), ("q", 200), ("r", 400)].map(((name, x)) => district(name, [
@@ -159,13 +163,18 @@ fn three_squares() -> List<District> {
   ]))
 }
 
-test "a border that lies between two others in the file isn't read"
+test "a border that lies between two others in the file is only read as part of a page"
     with Fs, Disk, FileInfo, FileControl = FakeDisk.new() {
   io.save("map", onemap.pack(three_squares()))
   atlas = onemap.open(io.open("map"))
   opening = disk_reads().size
-  _ = atlas.outlines(["p", "r"], :tolerance(999))
+  answer = atlas.outlines(["p", "r"], :tolerance(999))
   start = disk_reads()[opening - 1].end
   expect disk_reads()[opening..]
     == [Read { start, end: start + 5 }, Read { start: start + 10, end: start + 15 }]
+
+  paged = onemap.open(io.open("map"), page_size: 4096)
+  reopening = disk_reads().size
+  expect paged.outlines(["p", "r"], :tolerance(999)) == answer
+  expect disk_reads()[reopening..] == [Read { start, end: start + 15 }]
 }
