@@ -1,14 +1,7 @@
 # Notes
 
 ## Open questions
-- **Whose budget is it?** Two neighbors that are requested separately, each with a budget of 100 points, can't both spend it and also agree on their border. Here a budget covers one request, whose districts always agree. Its answer gives the detail that it reached, and any request at that detail agrees with it too.
-- **What if only one neighbor has a point of their shared border,** as where a wall of bricks has a T? Adding the point would change the other's outline, and ignoring it would open a crack. Here such a map is refused, and a separate call adds the points for a caller who wants that.
-- **May simplified borders cross?** The spec doesn't rule it out, and here they may. An island in a bay can end up on the mainland.
 - **May a thin district vanish?** One that's thinner than the tolerance can be left with just its junctions. If those are in line it has no area, and if they bend inward it runs the other way round. Here that's allowed. Pinning more points could prevent it, but would raise the smallest budget and change the files.
-- **May a request read all of its last layer?** Here it does, and a layer spans a factor of two in tolerance. That's wasteful where most points are equally important: a budget of 10 points reads all 7 MB of a staircase with a million. A budget could read just the start of each long chunk, and a tolerance would have to search it, in several rounds of reads.
-- **Will maps or files come from strangers?** The spec doesn't say so, and here they shouldn't, since nothing limits these costs:
-  - A ring may follow one long border thousands of times, so a forged file of 22 KB can describe 64 million points, and one of 100 KB a billion. Any detail but a budget tries to return them.
-  - The hash tables have fixed hashes, so input that's made to collide takes quadratic time. `pack` took 22 s on 400,000 such points, and `outer_edge` 3 s on a forged file of 5 MB.
 
 ## Rules that must always hold
 1. Neighboring districts always use exactly the same points along their shared border.
@@ -17,11 +10,15 @@
 4. Full detail restores the original outlines.
 5. A group's outer edge encloses just what its districts do, and has none of the borders between them.
 6. A drawing never strays beyond its tolerance or spends more than its point budget.
-7. Unless its caller chose pages, a request reads no byte of a border that it doesn't draw. With pages, it reads only those that hold the borders that it draws. Either way, it reads only as deep as its detail requires.
+7. Unless its caller chose pages, a request reads no byte of a border that it doesn't draw. With pages, it reads only those that hold the borders that it draws. Either way, it reads only as deep as its detail requires, though it may read all of its last layer. So a tolerance reads no point that half of that tolerance wouldn't draw.
 8. No file, however damaged, causes a panic or an endless loop, and no ring gets memory for nodes that the file doesn't have.
 9. A request with a budget needs memory only in proportion to that budget, its names and the file.
 
 ## Other rules
+- A budget covers one request. Separate requests agree by using an answer's detail.
+- A map in which only one neighbor has a point of their shared border, as at a T, is refused. `add_missing_points` mends it.
+- Simplified borders may cross each other, and an island may end up on the mainland.
+- Maps and files don't come from strangers. So beyond rules 8 and 9, nothing limits the size of a forged file's answer, or the time for input that's made to collide in the hash tables.
 - A junction is a point where outlines meet, part or turn back. A ring that meets no other gets one at its leftmost point.
 - Every ring keeps at least three points at any detail, though they may be in line. The points that ensure this are "pinned", and count toward a budget.
 - `pack` refuses a ring with fewer than three points apart from repeats, two districts with one name, and a map of 2^32 points or more. It accepts districts that overlap, and rings that cross themselves.

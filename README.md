@@ -50,9 +50,13 @@ fn main() {
 | `:budget(n)` | The most important points, up to n in the whole answer, so a point counts once for each ring that has it. If even the coarsest drawing has more, it fails and says how many. |
 | An earlier answer's `detail` | The same points as that answer, wherever the two share a border. Separate requests with budgets of their own need not agree. |
 
-Neighbors share a border where their coordinates are exactly equal, and nothing is snapped. Simplified borders can cross each other where they run closer than the tolerance, and a district that's thinner than that can come out flat or inside out. The file has no checksum, so damage can give wrong points. A ring can follow one border many times, so a small forged file can describe billions of points. A budget keeps a request's memory in proportion to that budget and the file, and no other detail does. A map or a file that's made to collide in the hash tables can make `pack` or `outer_edge` very slow.
+Neighbors share a border where their coordinates are exactly equal, and nothing is snapped. Simplified borders can cross each other where they run closer than the tolerance, so an island in a bay can end up on the mainland. A district that's thinner than that can come out flat or inside out.
+
+Don't take maps or files from strangers. The file has no checksum, so damage can give wrong points. A ring can follow one border many times, so a small forged file can describe billions of points. A budget keeps a request's memory in proportion to that budget and the file, and no other detail does. A map or a file that's made to collide in the hash tables can make `pack` or `outer_edge` very slow.
 
 The format is described at the top of core/index.stet and core/tree.stet. The coarsest layers come first, so the start of a file is enough for a coarse map of everything.
+
+A request may read all of its last layer, and a layer spans a factor of two in tolerance. So a tolerance reads no point that half of that tolerance wouldn't draw. A budget can read far more than it draws where a long border's points are equally important: on a staircase of a million points, a budget of 10 reads all 7 MB.
 
 ## Speed
 
@@ -97,7 +101,7 @@ core/drawing.stet defines a file's drawing at a given detail. It depends only on
 - **The drawing keeps three of the spec's promises** (core/promises.stet). Rings that follow one border have the same points along it, the junction at the start of each border that a ring follows is kept, and a finer detail never removes a point. A smaller tolerance is finer, and of any two details one is at least as fine as the other. Finding the junctions and the shared borders is only tested, and so is that a larger budget reaches a finer detail.
 - **A tolerance keeps exactly the points that are ranked above it or pinned.** That a rank is the right distance is only tested.
 - **A border's tree reads back.** Its packed bits give each point's rank, and refine a straight line into exactly the original border, whatever the coordinates. The reader's unpacking and joining follow the same definition. This takes a valid ranking as given, which is only tested, as is placing the trees in the file.
-- **The reads that are planned touch only pages that hold a needed chunk,** for the given borders, depth and page size. For the whole map, the proof only says that nothing is read beyond the end of the deepest layer. A tolerance or an earlier detail goes no deeper than the last layer from which it could keep a point, but it reads all of that layer's chunks for its borders. The choice of borders, a budget's depth and the page sizes are only tested.
+- **The reads that are planned touch only pages that hold a needed chunk,** for the given borders, depth and page size. For the whole map, the proof only says that nothing is read beyond the end of the deepest layer. A tolerance or an earlier detail goes no deeper than the last layer from which it could keep a point, and for a tolerance, half of it would keep every point of that layer. The choice of borders, a budget's depth and the page sizes are only tested.
 - **A group's edge never has a border in both directions,** apart from a loop that the index marks as used just once. That it encloses the right area is only tested.
 - **`open_bytes` neither panics nor hangs, whatever the bytes are,** and `open` reads the index with the same code. `names_in` and `bounds` don't panic either.
 - **Whatever a file says, the loops end** that plan reads, count and choose a budget's points, find a group's edge and trace rings. No bytes make the unpacking or joining of a tree panic.

@@ -62,6 +62,13 @@ internal fn Cutoff.at_tolerance(tolerance: Size) -> Cutoff {
   Cutoff { rank: min(tolerance, pinned - 1), border: 0, node: 0 }
 }
 
+// A tolerance reads no point that half of it wouldn't draw.
+pub proof fn half_draws_what_is_read(tolerance: Size, rank: Rank, border: Size, node: Size) {
+  require tree.layer_of(rank) >= Cutoff.at_tolerance(tolerance).lowest_layer()
+
+  claim Cutoff.at_tolerance(tolerance / 2).keeps(rank, border, node)
+}
+
 // Returns the deepest layer that has to be read.
 internal fn Cutoff.lowest_layer(self) -> Layer {
   claim every rank: Rank, border: Size, node: Size {
