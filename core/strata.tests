@@ -1,0 +1,96 @@
+// Makes up maps of thin districts and gaps, in which nothing overlaps or crosses. The districts are
+// made of the cells of a grid, whose rows are then squeezed and folded like layers of rock.
+
+import random { Rng }
+
+import ./plain
+import ./shapes { District, Point, Ring }
+
+// A cell's top and bottom each have this many edges.
+const cell_edges = 3
+
+// If `may_be_flat`, a row can have no height in places. That makes spikes, slits and corridors.
+pub fn make(seed: Int, may_be_flat: Bool) -> List<District> {
+  var rng = random.new(seed)
+  (columns, rows, owners) = (rng.between(1, 4), rng.between(1, 5), rng.between(1, 4))
+
+  // The cells of the last owner are gaps.
+  cells = List.filled_by(rows, _ => List.filled_by(columns, _ => rng.below(owners + 1)))
+  lines = folded_lines(columns, rows, may_be_flat, edit rng)
+  List.filled_by(owners, owner => {
+    rings = rings_around(cells, owner).map(corners => {
+      var points = along(corners, lines)
+      if rng.chance(0.3) { points.reverse() }
+      Ring { points, is_hole: plain.twice_area(corners) < 0 }
+    })
+
+    District { name: "{owner}", rings }
+  })
+}
+
+// Returns the lines between the rows, from the bottom up.
+fn folded_lines(columns: Int, rows: Int, may_be_flat: Bool, edit rng: Rng) -> List<List<Point>> {
+  (fold, thickness) = (1 << rng.below(8), 1 << rng.below(6))
+  var x = 0
+  var lines = [List.filled_by(columns * cell_edges + 1, _ => {
+    x += rng.between(1, 20)
+    Point { x: i32(x), y: i32(rng.below(fold)) }
+  })].list()
+
+  for row in 0..rows {
+    flatness = if may_be_flat and rng.chance(0.5) { 0.7 } else { 0.0 }
+    lines.push(lines[row].map(below => {
+      height = if rng.chance(flatness) { 0 } else { rng.between(1, thickness) }
+      Point { x: below.x, y: below.y + i32(height) }
+    }))
+  }
+
+  lines
+}
+
+// These go counterclockwise around a cell, from its low corner.
+const steps: List<(Int, Int)> = [(1, 0), (0, 1), (-1, 0), (0, -1)]
+
+// Returns the grid's corners along each ring that has the owner's cells on its left. Where two of
+// those touch at a corner, the first owner's ring joins them, and any other's keeps them apart.
+fn rings_around(cells: [List<Int>], owner: Int) -> List<List<Point>> {
+  var edges = Set<(Int, Int, Int)>()
+  for row, line in cells {
+    for column in 0..line.size {
+      var x = column, y = row
+      for way, (dx, dy) in steps {
+        beside = cells.get(row - dx).map(other => other.get(column + dy) else -1)
+        if line[column] == owner and beside != owner { edges.add((x, y, way)) }
+        (x, y) = (x + dx, y + dy)
+      }
+    }
+  }
+
+  turns: List<Int> = if owner == 0 { [3, 0, 1] } else { [1, 0, 3] }
+  var rings = List<List<Point>>(), done = Set<(Int, Int, Int)>()
+  for first in edges {
+    var corners = List<Point>(), edge = copy first
+    while done.add(edge) {
+      (x, y, way) = edge
+      corners.push(Point { x: i32(x), y: i32(y) })
+      choices = turns.map(turn => (x + steps[way].0, y + steps[way].1, (way + turn) % 4))
+      edge = choices.first_where(next => edges.has(next)) else panic("an outline goes on")
+    }
+
+    if not corners.is_empty() { rings.push(corners) }
+  }
+
+  rings
+}
+
+fn along(corners: [Point], lines: [List<Point>]) -> List<Point> {
+  var points = List<Point>()
+  for i, corner in corners {
+    dx = Int(corners[(i + 1) % corners.size].x) - corner.x
+    for step in 0..if dx == 0 { 1 } else { cell_edges } {
+      points.push(lines[corner.y][cell_edges * Int(corner.x) + step * dx])
+    }
+  }
+
+  points
+}
