@@ -71,6 +71,34 @@ pub simd fn outer_edge(contents: Index, numbers: [u32]) -> Edge {
   edge
 }
 
+// A district's ring, and whether it has that district on its right.
+pub data Walk { sides: [Side], is_backward: Bool }
+
+// Returns the rings that `outer_edge` would for these ones, before they're in a file.
+pub fn rings_around(walks: [Walk]) -> List<List<Side>> {
+  var steps = List<Step>()
+  steps.reserve_exact(walks.sum(walk => walk.sides.size))
+  for walk in walks {
+    invariant are_unpaired(steps) and are_circles(steps)
+
+    add_steps(edit steps, walk.sides, walk.is_backward)
+  }
+
+  pair_twins(edit steps)
+
+  var rings = List<List<Side>>(), is_done = steps.map(step => step.twin != no_step)
+  for first in 0..steps.size {
+    invariant covers_twins(is_done, steps)
+
+    if is_done[first] { continue }
+    var sides = List<Side>()
+    follow_edge(steps, first, edit is_done, edit sides)
+    rings.push(sides)
+  }
+
+  rings
+}
+
 spec fn is_alone(contents: Index, border: Int) -> Bool {
   any route in contents.routes {
     route.is_alone and contents.sides.get(route.first_side)?.border == border
@@ -179,16 +207,27 @@ inline fn Edge.add_ring(
   claim covers_twins(is_done, steps), are_outer(@sides, contents, steps)
 
   first_side = @sides.size
+  follow_edge(steps, first, edit is_done, edit @sides)
+  @end_ring(contents.swept_area(@sides[first_side..]) < 0)
+}
+
+// Appends the sides of the ring that starts with this step.
+inline fn follow_edge(steps: [Step], first: Int, edit is_done: [Bool], edit sides: List<Side>) {
+  proved require are_paired(steps), are_circles(steps), covers_twins(is_done, steps)
+  claim terminates
+  claim covers_twins(is_done, steps)
+  claim every side in sides {
+    (old sides).has(side) or any step in steps { step.twin == no_step and step.side == side }
+  }
+
   var at = first
   while not is_done[at] {
     decreases is_done.count(done => not done)
 
     is_done[at] = true
-    @sides.push(steps[at].side)
+    sides.push(steps[at].side)
     at = next_on_edge(steps, at)
   }
-
-  @end_ring(contents.swept_area(@sides[first_side..]) < 0)
 }
 
 // At an inner border, cross to the neighbor, and carry on from the same junction in its ring. No

@@ -1,0 +1,77 @@
+// Finds the cycles of borders that have to keep their direction at every detail.
+//
+// Each district's rings are among them. So are the holes in the whole map's edge, which are its
+// gaps. Unless districts overlap or rings cross, a ring of any group's edge goes around some whole
+// districts and gaps. Its area is the sum of theirs, so it keeps its direction if they all do.
+
+import ./borders { Circuit, Network, Side }
+import ./group { Walk }
+
+// A cycle follows this border `weight` more times forward than backward.
+pub data Term { border: u32, weight: Int }
+
+// Each cycle is turned to run counterclockwise, and `areas` has twice its area at full detail.
+pub type Cycles {
+  pub readonly areas: List<i128> = [],
+  terms: List<Term> = [],
+  starts: List<Int> = [0],
+}
+
+pub fn Cycles.terms_of(self, cycle: Int) -> [Term] { @terms[@starts[cycle]..@starts[cycle + 1]] }
+
+// `areas` has what `shapes.swept_area` gives for each border.
+pub fn find(network: Network, areas: [i128]) -> Cycles {
+  var cycles = Cycles {}, weights = List.filled(areas.size, 0), walks = List<Walk>()
+  var last_users = List.filled(areas.size, -1)
+  for district, circuits in network.districts {
+    var has_twins = false
+    for Circuit { sides, is_hole, .. } in circuits {
+      area = area_of(sides, areas)
+      cycles.add(sides, area, edit weights)
+      walks.push(Walk { sides, is_backward: (area < 0) != is_hole })
+      for side in sides {
+        if replace(edit last_users[side.border], district) == district { has_twins = true }
+      }
+    }
+
+    // A district that's on both sides of a border has an edge that's more than its rings. If two
+    // lobes are joined by a corridor of no width, each is a ring of it.
+    if has_twins {
+      for sides in group.rings_around(walks.last_items(circuits.size)) {
+        cycles.add(sides, area_of(sides, areas), edit weights)
+      }
+    }
+  }
+
+  for sides in group.rings_around(walks) {
+    area = area_of(sides, areas)
+    if area < 0 { cycles.add(sides, area, edit weights) }
+  }
+
+  cycles
+}
+
+fn area_of(sides: [Side], areas: [i128]) -> i128 {
+  var total = i128(0)
+  for side in sides {
+    total += if side.is_reversed { -areas[side.border] } else { areas[side.border] }
+  }
+
+  total
+}
+
+// A cycle with no area has no direction to keep. `weights` has a 0 for each border, and is left so.
+fn Cycles.add(edit self, sides: [Side], area: i128, edit weights: [Int]) {
+  if area == 0 { return }
+  for side in sides {
+    weights[side.border] += if side.is_reversed == (area < 0) { 1 } else { -1 }
+  }
+
+  for Side { border, .. } in sides {
+    weight = replace(edit weights[border], 0)
+    if weight != 0 { @terms.push(Term { border, weight }) }
+  }
+
+  @starts.push(@terms.size)
+  @areas.push(area.abs())
+}

@@ -1,0 +1,42 @@
+import ./samples { district, enclave, path, twins }
+import ./shapes { District, Ring }
+
+// Returns each cycle's area, as its terms give it.
+fn areas_in(districts: [District]) -> List<i128> {
+  (rings, survey) = borders.survey_map(districts)
+  network = borders.cut(districts, rings, survey.stops)
+  areas = network.lines(rings).map(line => shapes.swept_area(line))
+  cycles = find(network, areas)
+  List.filled_by(cycles.areas.size, cycle => {
+    var total = i128(0)
+    for term in cycles.terms_of(cycle) { total += areas[term.border] * term.weight }
+    expect total == cycles.areas[cycle]
+    total / 2
+  })
+}
+
+test "each ring is a cycle, whichever way it runs" {
+  expect areas_in(twins()) == [11_410, 8590]
+  expect areas_in(enclave()) == [8100, 900, 900]
+}
+
+test "a ring with no area isn't one" {
+  expect areas_in([district("Bow", [0, 0, 10, 10, 10, 0, 0, 10])]) == []
+}
+
+test "a gap between districts is one, unless it touches the outside" {
+  cup = district("Cup", [0, 0, 3, 0, 3, 2, 2, 2, 2, 1, 1, 1, 1, 2, 0, 2])
+  expect areas_in([cup, district("Lid", [0, 2, 1, 2, 2, 2, 3, 2, 3, 3, 0, 3])]) == [5, 3, 1]
+  expect areas_in([cup, district("Ajar", [0, 2, 1, 2, 2, 2, 2, 3, 0, 3])]) == [5, 2]
+}
+
+test "so is each lobe of a ring that has a corridor" {
+  dumbbell = district("A", [0, 0, 2, 1, 5, 1, 9, 0, 9, 2, 5, 1, 2, 1, 0, 2])
+  expect areas_in([dumbbell]) == [6, 4, 2]
+}
+
+test "so is what's left when a hole runs along its own outer ring" {
+  outer = Ring { points: path([0, 0, 1, 0, 2, 0, 3, 0, 3, 3, 0, 3]) }
+  notch = Ring { points: path([1, 0, 1, 1, 2, 1, 2, 0]), is_hole: true }
+  expect areas_in([District { name: "A", rings: [outer, notch] }]) == [9, 1, 8]
+}
