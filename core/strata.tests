@@ -32,10 +32,12 @@ pub fn make(seed: Int, may_be_flat: Bool) -> List<District> {
 fn folded_lines(columns: Int, rows: Int, may_be_flat: Bool, edit rng: Rng) -> List<List<Point>> {
   (fold, thickness) = (1 << rng.below(8), 1 << rng.below(6))
   var x = 0
-  var lines = [List.filled_by(columns * cell_edges + 1, _ => {
-    x += rng.between(1, 20)
-    Point { x: i32(x), y: i32(rng.below(fold)) }
-  })].list()
+  var lines = [
+    List.filled_by(columns * cell_edges + 1, _ => {
+      x += rng.between(1, 20)
+      Point { x: i32(x), y: i32(rng.below(fold)) }
+    }),
+  ].list()
 
   for row in 0..rows {
     flatness = if may_be_flat and rng.chance(0.5) { 0.7 } else { 0.0 }

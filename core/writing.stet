@@ -4,21 +4,17 @@ import cursor
 import leb128
 import parallel
 
-import ./borders { Circuit, Network }
+import ./borders { Circuit, Network, Stretch }
 import ./index { area_unit, header_size, magic, version, zero }
 import ./outlines { Outline }
-import ./ranking { Ranker }
+import ./ranking { Bend, Ranker }
 import ./shapes { District, Point }
 import ./strips
 import ./tree { Chunk, Packer, layer_count }
 
 // `network` is what the districts' rings were cut into.
 pub fn write_file(districts: [District], rings: [Outline], network: Network) -> List<u8> {
-  pins = ranking.pins_needed(network)
-  cuts = strips.batches(pins.size, 48, border => network.borders[border].edges)
-  batches =
-    parallel.filled_by(cuts.size - 1, k => pack_batch(rings, network, pins, cuts[k], cuts[k + 1]))
-
+  batches = pack_borders(rings, network)
   var start = copy magic.bytes, listed = List<u8>()
   put_districts(edit listed, districts, rings, network)
   start.put_le16(version)
@@ -47,49 +43,89 @@ fn join(parts: [[u8]]) -> List<u8> {
   file
 }
 
-// Some borders' part of the index, and their chunks by layer.
-type Batch { index: List<u8>, chunks: List<u8>, layer_starts: [Int; layer_count + 1] }
+fn pack_borders(rings: [Outline], network: Network) -> List<Batch> {
+  pins = ranking.pins_needed(network)
+  cuts = strips.batches(pins.size, 48, border => network.borders[border].edges)
+  packed =
+    parallel.filled_by(cuts.size - 1, k => pack_batch(rings, network, pins, cuts[k], cuts[k + 1]))
+  areas = packed.flat_map(batch => batch.areas)
+  parallel.filled_by(packed.size, k => {
+    trees = List.filled_by(cuts[k + 1] - cuts[k], i => packed[k].trees.at(i))
+    lay_out(network, areas, cuts[k], trees)
+  })
+}
 
-fn Batch.layer(self, layer: Int) -> [u8] { @chunks[@layer_starts[layer]..@layer_starts[layer + 1]] }
+// Some borders' trees, end to end. `starts` says where each one's chunks and bytes begin.
+type Trees { packer: Packer, starts: List<(Int, Int)> = [(0, 0)] }
+
+data Tree { chunks: [Chunk], bytes: [u8] }
+
+fn Trees.add(edit self, points: [Point], bends: [Bend]) {
+  @packer.add(points, bends)
+  @starts.push((@packer.chunks.size, @packer.bytes().size))
+}
+
+fn Trees.at(self, number: Int) -> Tree {
+  (start, end) = (@starts[number], @starts[number + 1])
+  Tree { chunks: @packer.chunks[start.0..end.0], bytes: @packer.bytes()[start.1..end.1] }
+}
+
+// `areas` has what `shapes.swept_area` gives for each border.
+type Packed { trees: Trees, areas: List<i128> }
 
 // Ranks and packs the borders from `first` up to `end`.
-fn pack_batch(rings: [Outline], network: Network, pins: [Size], first: Int, end: Int) -> Batch {
+fn pack_batch(rings: [Outline], network: Network, pins: [Size], first: Int, end: Int) -> Packed {
   longest = network.borders[first..end].max_by(border => border.edges)?.edges else 0
   total = network.borders[first..end].sum(border => Int(border.edges))
   var ranker = Ranker.new(Int(longest) + 1)
-  var packer = Packer.new(Int(longest) + 1, total)
-  var heads = List<u8>()
+  var trees = Trees { packer: Packer.new(Int(longest) + 1, total) }
+  var areas = List<i128>()
   var points = List<Point>()
   points.reserve_exact(Int(longest) + 1)
   for number in first..end {
     points.clear()
     network.borders[number].append_to(edit points, rings)
     ranker.rank(points, pins[number])
-    earlier = packer.chunks.size
-    packer.add(points, ranker.bends())
-    previous = network.borders.get(number - 1)?.last else zero
-    put_border(edit heads, points, previous, packer.chunks[earlier..])
+    trees.add(points, ranker.bends())
+    areas.push(shapes.swept_area(points))
   }
 
-  var starts = [0; layer_count + 1]
-  for chunk in packer.chunks { starts[chunk.layer + 1] += chunk.byte_size() }
+  Packed { trees, areas }
+}
+
+// Some borders' part of the index, and their chunks by layer.
+type Batch { index: List<u8>, chunks: List<u8>, layer_starts: [Int; layer_count + 1] }
+
+fn Batch.layer(self, layer: Int) -> [u8] { @chunks[@layer_starts[layer]..@layer_starts[layer + 1]] }
+
+// The trees are those of the borders from `first` on.
+fn lay_out(network: Network, areas: [i128], first: Int, trees: [Tree]) -> Batch {
+  var heads = List<u8>(), starts = [0; layer_count + 1]
+  for i, Tree { chunks, .. } in trees {
+    previous = network.borders.get(first + i - 1)?.last else zero
+    put_border(edit heads, network.borders[first + i], previous, areas[first + i], chunks)
+    for chunk in chunks { starts[chunk.layer + 1] += chunk.byte_size() }
+  }
+
   for layer in 0..layer_count { starts[layer + 1] += starts[layer] }
 
-  var chunks = List.filled(starts[layer_count], u8(0)), ends = copy starts, rest = packer.bytes()
-  for chunk in packer.chunks {
-    (at, size) = (ends[chunk.layer], chunk.byte_size())
-    chunks[at..at + size].copy_from(rest[..size])
-    (ends[chunk.layer], rest) = (at + size, rest[size..])
+  var chunks = List.filled(starts[layer_count], u8(0)), ends = copy starts
+  for each in trees {
+    var rest = each.bytes
+    for chunk in each.chunks {
+      (at, size) = (ends[chunk.layer], chunk.byte_size())
+      chunks[at..at + size].copy_from(rest[..size])
+      (ends[chunk.layer], rest) = (at + size, rest[size..])
+    }
   }
 
   Batch { index: heads, chunks, layer_starts: starts }
 }
 
-fn put_border(edit out: List<u8>, points: [Point], previous: Point, chunks: [Chunk]) {
-  (start, end) = (points[0], points[points.size - 1])
-  put_point(edit out, start, previous)
-  put_point(edit out, end, start)
-  bulge = shapes.swept_area(points) - shapes.swept_by(start, end)
+fn put_border(edit out: List<u8>, border: Stretch, previous: Point, area: i128, chunks: [Chunk]) {
+  put_point(edit out, border.first, previous)
+  put_point(edit out, border.last, border.first)
+  bulge = area - shapes.swept_by(border.first, border.last)
   leb128.put_zigzag(edit out, Int(bulge / area_unit))
   leb128.put_zigzag(edit out, Int(bulge % area_unit))
   put(edit out, chunks.sum(chunk => 1 << chunk.layer))
