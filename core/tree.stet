@@ -104,6 +104,36 @@ pub inline fn Chunk.rank_of(self, bytes: [u8], n: Int) -> Int {
   lowest_rank(@layer) + Int(field(bytes, n * @node_width(), @rank_width()))
 }
 
+// A border's chunks from the top layer down, and their bytes end to end.
+pub data Tree { chunks: [Chunk], bytes: [u8] }
+
+// Returns the bends that the tree was packed from.
+pub fn Tree.bends(self) -> List<Bend> {
+  last = u32(@chunks.sum(chunk => Int(chunk.count)) + 1)
+
+  // At first, points are numbered by their slots, and the border's end comes after them all.
+  var bends = List<Bend>(), next = List.filled(Int(last), last), rest = @bytes
+  bends.reserve_exact(last - 1)
+  for chunk in @chunks {
+    for n in 0..chunk.count {
+      start = field(rest, n * chunk.node_width() + chunk.rank_width(), chunk.gap_width)
+      at = u32(bends.size + 1)
+      bends.push(Bend { at, start, end: next[start], rank: chunk.rank_of(rest, n) })
+      (next[at], next[start]) = (next[start], at)
+    }
+
+    rest = rest[chunk.byte_size()..]
+  }
+
+  var places = List.filled(Int(last) + 1, last), slot = u32(0)
+  for place in 0..last { (places[slot], slot) = (place, next[slot]) }
+  for edit bend in bends {
+    (bend.at, bend.start, bend.end) = (places[bend.at], places[bend.start], places[bend.end])
+  }
+
+  bends
+}
+
 inline fn field(bytes: [u8], bit: Int, width: Int) -> u32 {
   require 0 <= bit, 0 <= width <= 32
   claim result == number_at(bytes, bit, width)

@@ -1,11 +1,11 @@
 import ./samples { path }
 
-data Tree { chunks: List<Chunk>, bytes: List<u8> }
+data Packed { chunks: List<Chunk>, bytes: List<u8> }
 
-fn pack(border: [Point], bends: [Bend]) -> Tree {
+fn pack(border: [Point], bends: [Bend]) -> Packed {
   var packer = Packer.new()
   packer.add(border, bends)
-  Tree { chunks: packer.chunks, bytes: packer.bytes() }
+  Packed { chunks: packer.chunks, bytes: packer.bytes() }
 }
 
 fn ranked(border: [Point], pins: Size) -> List<Bend> {
@@ -15,7 +15,7 @@ fn ranked(border: [Point], pins: Size) -> List<Bend> {
 }
 
 // Nodes are unpacked a row at a time if enough bytes follow them, and otherwise one by one.
-fn unpacked(border: [Point], tree: Tree, nodes: Size, is_reversed: Bool) -> List<Point> {
+fn unpacked(border: [Point], tree: Packed, nodes: Size, is_reversed: Bool) -> List<Point> {
   var line = Line.new(), at = 0
   bytes = tree.bytes + List.filled(if is_reversed { 0 } else { row_reach }, 255)
   for chunk in tree.chunks {
@@ -34,7 +34,7 @@ test "the format, worked by hand" {
 
   // The rank is 6, so the layer is 3, and two bits hold the rest of it. The gap is 0, in one bit.
   // The offset from (4, 0) is (0, 6), whose codes are 0 and 12, in four bits each.
-  expect pack(border, ranked(border, 0)) == Tree {
+  expect pack(border, ranked(border, 0)) == Packed {
     chunks: [Chunk { count: 1, layer: 3, gap_width: 1, offset_width: 4 }],
     bytes: [0b0_0000_0_10, 0b110],
   }
@@ -49,6 +49,7 @@ test "every prefix unpacks to its own points, in order" (
   border = [start].list() + middle + [end].list()
   bends = ranked(border, Int(is_pinned))
   tree = pack(border, bends)
+  expect Tree { chunks: tree.chunks, bytes: tree.bytes }.bends() == bends
   for nodes in 0..=bends.size {
     inner = bends[..nodes].map(bend => bend.at).sorted().map(at => border[at])
     expect unpacked(border, tree, nodes, false) == inner

@@ -10,7 +10,7 @@ import ./outlines { Outline }
 import ./ranking { Bend, Ranker }
 import ./shapes { District, Point }
 import ./strips
-import ./tree { Chunk, Packer, layer_count }
+import ./tree { Chunk, Packer, Tree, layer_count }
 
 // `network` is what the districts' rings were cut into.
 pub fn write_file(districts: [District], rings: [Outline], network: Network) -> List<u8> {
@@ -57,8 +57,6 @@ fn pack_borders(rings: [Outline], network: Network) -> List<Batch> {
 
 // Some borders' trees, end to end. `starts` says where each one's chunks and bytes begin.
 type Trees { packer: Packer, starts: List<(Int, Int)> = [(0, 0)] }
-
-data Tree { chunks: [Chunk], bytes: [u8] }
 
 fn Trees.add(edit self, points: [Point], bends: [Bend]) {
   @packer.add(points, bends)
