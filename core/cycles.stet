@@ -10,14 +10,23 @@ import ./group { Walk }
 // A cycle follows this border `weight` more times forward than backward.
 pub data Term { border: u32, weight: Int }
 
+// The same, from the border's side.
+pub data User { cycle: u32, weight: Int }
+
 // Each cycle is turned to run counterclockwise, and `areas` has twice its area at full detail.
 pub type Cycles {
   pub readonly areas: List<i128> = [],
   terms: List<Term> = [],
   starts: List<Int> = [0],
+  users: List<User> = [],
+  user_starts: List<Int> = [],
 }
 
 pub fn Cycles.terms_of(self, cycle: Int) -> [Term] { @terms[@starts[cycle]..@starts[cycle + 1]] }
+
+pub fn Cycles.users_of(self, border: Int) -> [User] {
+  @users[@user_starts[border]..@user_starts[border + 1]]
+}
 
 // `areas` has what `shapes.swept_area` gives for each border.
 pub fn find(network: Network, areas: [i128]) -> Cycles {
@@ -48,7 +57,23 @@ pub fn find(network: Network, areas: [i128]) -> Cycles {
     if area < 0 { cycles.add(sides, area, edit weights) }
   }
 
+  cycles.list_users(areas.size)
   cycles
+}
+
+fn Cycles.list_users(edit self, border_count: Size) {
+  var places = List.filled(border_count + 1, 0)
+  var users = List.filled(@terms.size, User { cycle: 0, weight: 0 })
+  for term in @terms { places[term.border] += 1 }
+  for border in 0..border_count { places[border + 1] += places[border] }
+  for cycle in reverse 0..@areas.size {
+    for Term { border, weight } in @terms_of(cycle) {
+      places[border] -= 1
+      users[places[border]] = User { cycle: u32(cycle), weight }
+    }
+  }
+
+  (@users, @user_starts) = (users, places)
 }
 
 fn area_of(sides: [Side], areas: [i128]) -> i128 {

@@ -134,6 +134,35 @@ pub fn edge_of(network: Network, chosen: [Int]) -> List<List<Side>> {
   edge
 }
 
+// Whether a district's ring, a ring of one district's edge or a gap in the whole map has an area
+// at full detail, and at some other detail has none or runs the other way.
+pub fn has_turn(network: Network) -> Bool {
+  everything = List.filled_by(network.districts.size, i => i)
+  rings = network.districts.flatten().map(circuit => circuit.sides)
+    + everything.flat_map(number => edge_of(network, [number]))
+    + edge_of(network, everything).filter(sides => is_clockwise(network, sides))
+  rings.any(sides => {
+    way = plain.twice_area(follow(network, sides, :full)).sign()
+    way != 0
+      and details_along(network, sides)
+        .any(detail => plain.twice_area(follow(network, sides, detail)).sign() != way)
+  })
+}
+
+// Returns a detail for each drawing of these sides that leaves something out.
+fn details_along(network: Network, sides: [Side]) -> List<Detail> {
+  var details = List<Detail>()
+  for side in sides {
+    for node, bend in network.bends[side.border] {
+      if bend.rank != pinned {
+        details.push(:reached(Cutoff.before(bend.rank, side.border, node)))
+      }
+    }
+  }
+
+  details
+}
+
 fn is_clockwise(network: Network, sides: [Side]) -> Bool {
   plain.twice_area(follow(network, sides, :full)) < 0
 }

@@ -150,9 +150,68 @@ fn farthest(stretch: [Point], margin: Int) -> (Int, F64) {
   (best, (best_score / (ux * ux + uy * uy)).sqrt())
 }
 
+// It goes by distances alone, as `pack` did before it kept thin rings the right way out.
+pub fn pack(districts: [District]) -> List<u8> { write(districts, network_of(districts)) }
+
+// Returns the map's network with the bends that a file of it has.
+pub fn network_in(file: [u8], districts: [District]) -> Network {
+  var network = network_of(districts), index = cursor.new(file[16..])
+  var chunks = List<(Int, Int, Int)>()
+  for border in 0..index.varint_size() {
+    for _ in 0..6 { _ = index.varint() }
+    layers = index.varint_size()
+    for layer in reverse 0..35 {
+      if (layers >> layer) & 1 == 1 { chunks.push((layer, border, index.varint_size())) }
+    }
+  }
+
+  var nodes = network.borders.map(_ => List<Node>()), bit = 8 * (16 + Int(file.load_le64(8)))
+  for (layer, border, code) in chunks.sorted_by(chunk => -chunk.0) {
+    count = code / 64 + 1
+    gap_width = (nodes[border].size + count).bit_width()
+    for _ in 0..count {
+      rank =
+        (1 << layer) / 2 + read_bits(file, edit bit, if 0 < layer < 34 { layer - 1 } else { 0 })
+      nodes[border].push(Node { rank, gap: read_bits(file, edit bit, gap_width) })
+      bit += 2 * (code % 64)
+    }
+
+    bit = bit.round_up(8)
+  }
+
+  network.bends = nodes.map(each => bends_of(each))
+  network
+}
+
+data Node { rank: Int, gap: Int }
+
+fn read_bits(file: [u8], edit bit: Int, width: Int) -> Int {
+  bit += width
+  List
+    .filled_by(width, i => bit - width + i)
+    .sum(at => Int((file[at / 8] >> (at % 8)) & 1) << (at - bit + width))
+}
+
+fn bends_of(nodes: [Node]) -> List<Bend> {
+  var line: List<Int> = [0, nodes.size + 1], ends = List<Int>()
+  for i, node in nodes {
+    place = place_of(line, node.gap) + 1
+    ends.push(line[place])
+    line.insert(place, i + 1)
+  }
+
+  List.filled_by(nodes.size, i => Bend {
+    at: place_of(line, i + 1),
+    start: place_of(line, nodes[i].gap),
+    end: place_of(line, ends[i]),
+    rank: nodes[i].rank,
+  })
+}
+
+fn place_of(line: [Int], slot: Int) -> Int { line.find(slot) else panic("a gap follows a point") }
+
 // The formats are at the top of index.stet and tree.stet.
-pub fn pack(districts: [District]) -> List<u8> {
-  network = network_of(districts)
+pub fn write(districts: [District], network: Network) -> List<u8> {
   var index = List<u8>(), layers = List.filled(35, List<u8>()), previous = Point { x: 0, y: 0 }
   put(edit index, network.borders.size)
   for number, border in network.borders {

@@ -116,6 +116,14 @@ pub simd fn Ranker.rank(edit self, border: [Point], pins: Size) {
   @sort(count, min(pins, count))
 }
 
+// Returns how far a stretch strays from the line between its ends, rounded up as a rank is.
+pub simd fn Ranker.stray(edit self, stretch: [Point]) -> Rank {
+  require stretch.size >= 3
+
+  @search.load(stretch)
+  Int(rank_of(@search.farthest(0, stretch.size - 1, 1).1))
+}
+
 // The stretches that are waiting don't overlap, which limits how many there can be of each size.
 inline fn Ranker.make_room(edit self, count: Int) {
   edges = count + 1

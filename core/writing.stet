@@ -5,6 +5,9 @@ import leb128
 import parallel
 
 import ./borders { Circuit, Network, Stretch }
+import ./chain { Chain }
+import ./cycles
+import ./thinning
 import ./index { area_unit, header_size, magic, version, zero }
 import ./outlines { Outline }
 import ./ranking { Bend, Ranker }
@@ -49,8 +52,24 @@ fn pack_borders(rings: [Outline], network: Network) -> List<Batch> {
   packed =
     parallel.filled_by(cuts.size - 1, k => pack_batch(rings, network, pins, cuts[k], cuts[k + 1]))
   areas = packed.flat_map(batch => batch.areas)
+  var first_trees = List<Tree>()
+  for k, batch in packed {
+    for i in 0..cuts[k + 1] - cuts[k] { first_trees.push(batch.trees.at(i)) }
+  }
+
+  lines = network.lines(rings)
+  chains = thinning.rerank(
+    cycles.find(network, areas),
+    List.filled_by(
+      lines.size,
+      border => Chain.new(copy lines[border], first_trees[border].bends()),
+    ),
+  )
+
   parallel.filled_by(packed.size, k => {
-    trees = List.filled_by(cuts[k + 1] - cuts[k], i => packed[k].trees.at(i))
+    var again = Trees { packer: Packer.new() }
+    for each in chains[cuts[k]..cuts[k + 1]] { again.add(each.points, each.bends) }
+    trees = List.filled_by(cuts[k + 1] - cuts[k], i => again.at(i))
     lay_out(network, areas, cuts[k], trees)
   })
 }

@@ -1,6 +1,7 @@
 import onemap { BadRequest, District, Point }
 
 import ../core/samples { Scribbles, district, path, scribbled, twins }
+import ../core/strata
 import ../demo/country
 import ./judge { points_of }
 
@@ -42,6 +43,11 @@ test "the rules hold at every budget in a country" (seed: u16) {
 
 test "the rules hold at every budget among scribbles" (scribbles: Scribbles) {
   districts = scribbled(scribbles.first_items(3))
+  expect_rules(districts, districts.first_items(2).map(district => district.name))
+}
+
+test "the rules hold at every budget in thin layers" (seed: u32) {
+  districts = strata.make(seed, false)
   expect_rules(districts, districts.first_items(2).map(district => district.name))
 }
 

@@ -17,7 +17,8 @@ with Meter = Counter {}
 data Packed { districts: List<District>, file: List<u8>, network: Network, pieces: List<Piece> }
 
 fn packed(take districts: List<District>) -> Packed {
-  (file, network) = (onemap.pack(districts), plain_pack.network_of(districts))
+  file = onemap.pack(districts)
+  network = plain_pack.network_in(file, districts)
   pieces = plain_pack.pieces_of(network, file.size)
   Packed { districts, file, network, pieces }
 }

@@ -2,6 +2,7 @@ import onemap { BadRequest, Detail, District, Ring }
 import random
 
 import ../core/plain
+import ../core/plain_pack
 import ../core/samples { Scribbles, district, enclave, path, scribbled, twins }
 import ../demo/country
 import ./judge { Edge }
@@ -103,17 +104,19 @@ test "a gap that touches the outside at a corner is part of the outer ring" {
   expect edge_of([horseshoe, lid], ["A", "B"]) == [Ring { points: around }]
 }
 
-test "a thin district that's left with just its junctions isn't taken for a hole" {
+test "a thin district that an older file leaves with just its junctions isn't taken for a hole" {
   // The middle one is in line with the others, or bends inward.
   y = each(i32(0), 4)
-  atlas = onemap.open_bytes(onemap.pack([
+  districts = [
     district("Thin", [0, 0, 50, y, 100, 0, 50, 10]),
     district("Left", [0, 0, 0, -50, 50, -50, 50, y]),
     district("Right", [50, y, 50, -50, 100, -50, 100, 0]),
-  ]))
+  ]
 
-  expect atlas.outer_edge(["Thin"], :tolerance(10)).rings
+  expect onemap.open_bytes(plain_pack.pack(districts)).outer_edge(["Thin"], :tolerance(10)).rings
     == [Ring { points: path([0, 0, 50, y, 100, 0]) }]
+  expect onemap.open_bytes(onemap.pack(districts)).outer_edge(["Thin"], :tolerance(10)).rings
+    == districts[0].rings
 }
 
 test "the largest ring that there can be keeps its direction" {

@@ -4,17 +4,35 @@ import onemap { Detail, District, Point, Ring }
 import random { Rng }
 
 import ../core/plain_draw
-import ../core/plain_pack
+import ../core/plain_pack { Network }
+import ../core/strata
 import ../core/samples { Scribbles, enclave, scribbled, twins }
 import ../demo/country
 import ./judge { points_of }
 
-// Packs the map, and makes requests of every kind about all of it and about random parts.
+// Nothing says which points should keep a ring from turning over, so where one would, the plain
+// versions are given the package's choice. That may only keep a point for longer.
 fn expect_same(districts: [District], seed: Int) {
-  file = onemap.pack(districts)
-  expect file == plain_pack.pack(districts)
+  (file, first) = (onemap.pack(districts), plain_pack.network_of(districts))
+  expect_same_answers(districts, first, seed)
+  if not plain_draw.has_turn(first) {
+    expect file == plain_pack.write(districts, first)
+    return
+  }
 
-  (atlas, network) = (onemap.open_bytes(file), plain_pack.network_of(districts))
+  network = plain_pack.network_in(file, districts)
+  expect file == plain_pack.write(districts, network) and not plain_draw.has_turn(network)
+  for border, bends in network.bends {
+    ranks = Map.of(bends, bend => (bend.at, bend.rank))
+    expect first.bends[border].all(bend => ranks[bend.at] >= bend.rank)
+  }
+
+  expect_same_answers(districts, network, seed)
+}
+
+// Makes requests of every kind about all of the map and about random parts.
+fn expect_same_answers(districts: [District], network: Network, seed: Int) {
+  atlas = onemap.open_bytes(plain_pack.write(districts, network))
   everything = List.filled_by(districts.size, i => i)
   var rng = random.new(seed)
   picks = everything.map(_ => rng.below(districts.size))
@@ -44,6 +62,10 @@ test "the samples" {
 
 test "a country" (seed: u16) { expect_same(country.make(3, 2, seed % 6, seed), seed) }
 test "scribbles" (scribbles: Scribbles, seed: u16) { expect_same(scribbled(scribbles), seed) }
+
+test "thin layers" (seed: u32, may_be_flat: Bool) {
+  expect_same(strata.make(seed, may_be_flat), seed)
+}
 
 test "any coordinates" (rings: List<List<Point>>, seed: u16) {
   corners = samples.path([-0x8000_0000, 5, 0x7fff_ffff, 7, 6, 0x7fff_ffff])

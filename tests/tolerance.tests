@@ -2,6 +2,7 @@ import onemap { District, Point }
 
 import ../core/plain
 import ../core/samples { Scribbles, scribbled }
+import ../core/strata
 import ../demo/country
 import ./judge { points_of }
 
@@ -30,6 +31,10 @@ test "the rules hold at each tolerance in a country" (seed: u16, tolerance: u16)
 
 test "the rules hold at each tolerance among scribbles" (scribbles: Scribbles) {
   expect_rules(scribbled(scribbles), [9, 2, 1, 0])
+}
+
+test "the rules hold at each tolerance in thin layers" (seed: u32) {
+  expect_rules(strata.make(seed, false), List.filled_by(40, i => (39 - i) * (39 - i) / 8))
 }
 
 test "a border has just the points that the textbook keeps" (seed: u16, tolerance: u16) {
