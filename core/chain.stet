@@ -21,13 +21,17 @@ pub type Chain {
   // Where each cluster of `bends[..due]` starts. A cluster is a node and all its descendants that
   // have its rank. Theirs may only be capped by it, so the line can stray farther if it stays.
   clusters: List<u32>,
+
+  // Whether any point has gone otherwise than it was first ranked.
+  pub readonly is_changed: Bool = false,
 }
 
-// `bends` is the border's first ranking.
-pub fn Chain.new(take points: List<Point>, take bends: List<Bend>) -> Chain {
+// `bends` is the border's first ranking, and those below `least_rank` have already gone.
+pub fn Chain.new(take points: List<Point>, take bends: List<Bend>, least_rank: Rank) -> Chain {
+  left = bends.partition_point(bend => bend.rank >= least_rank)
   var links = List.filled(points.size, Link {}), clusters = List<u32>()
   links[0].after = u32(points.size - 1)
-  for number, bend in bends {
+  for number, bend in bends[..left] {
     links[bend.at] = Link { before: bend.start, after: bend.end }
     (links[bend.start].after, links[bend.end].before) = (bend.at, bend.at)
     is_in_cluster = clusters.last() is some(root)
@@ -36,8 +40,18 @@ pub fn Chain.new(take points: List<Point>, take bends: List<Bend>) -> Chain {
     if not is_in_cluster { clusters.push(u32(number)) }
   }
 
-  left = bends.size
   Chain { points, links, bends, due: left, left, clusters }
+}
+
+// What `shapes.swept_area` gives for the points that are left.
+pub fn Chain.swept_area(self) -> i128 {
+  var total = i128(0), at = u32(0)
+  while @links[at].after != 0 {
+    total += shapes.swept_by(@points[at], @points[@links[at].after])
+    at = @links[at].after
+  }
+
+  total
 }
 
 // Returns the rank of the next cluster, or none if only pinned and loose points are left.
@@ -69,7 +83,8 @@ pub fn Chain.remove(edit self, at: u32, rank: Rank) {
   Link { before, after } = replace(edit @links[at], Link {})
   (@links[before].after, @links[after].before) = (after, before)
   @left -= 1
-  @bends[@left] = Bend { at, start: before, end: after, rank }
+  bend = Bend { at, start: before, end: after, rank }
+  if replace(edit @bends[@left], bend) != bend { @is_changed = true }
 }
 
 // How much `shapes.swept_area` grows when the point `at` is taken from between the other two.

@@ -28,6 +28,33 @@ pub fn Cycles.users_of(self, border: Int) -> [User] {
   @users[@user_starts[border]..@user_starts[border + 1]]
 }
 
+// Visits the cycles that share a border with this one, itself among them, once for each border.
+pub fn Cycles.each_neighbor(self, cycle: Int, visit: fn(u32)) {
+  for term in @terms_of(cycle) {
+    for user in @users_of(term.border) { visit(user.cycle) }
+  }
+}
+
+// Returns just these cycles, and the borders that they follow. Those keep their order, and the new
+// terms go by their positions in that list.
+pub fn Cycles.part(self, chosen: [u32]) -> (Cycles, List<u32>) {
+  var part = Cycles {}
+  for cycle in chosen {
+    part.terms.extend(@terms_of(cycle))
+    part.starts.push(part.terms.size)
+    part.areas.push(@areas[cycle])
+  }
+
+  var numbers = part.terms.map(term => term.border).sorted()
+  numbers.dedup()
+  for edit term in part.terms {
+    term.border = u32(numbers.partition_point(number => number < term.border))
+  }
+
+  part.list_users(numbers.size)
+  (part, numbers)
+}
+
 // `areas` has what `shapes.swept_area` gives for each border.
 pub fn find(network: Network, areas: [i128]) -> Cycles {
   var cycles = Cycles {}, weights = List.filled(areas.size, 0), walks = List<Walk>()

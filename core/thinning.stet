@@ -59,7 +59,13 @@ type Thinner {
 // Returns the chains with their new bends.
 pub fn rerank(cycles: Cycles, take chains: List<Chain>) -> List<Chain> {
   waiters = cycles.areas.map(_ => Heap<Waiter>())
-  var thinner = Thinner { cycles, chains, spare: cycles.areas, waiters }
+  var spare = cycles.areas.map(_ => i128(0))
+  for border, line in chains {
+    area = line.swept_area()
+    for User { cycle, weight } in cycles.users_of(border) { spare[cycle] += area * weight }
+  }
+
+  var thinner = Thinner { cycles, chains, spare, waiters }
   for border in 0..thinner.chains.size { thinner.queue_cluster(u32(border)) }
   while thinner.events.pop(is_sooner) is some(event) { thinner.handle(event) }
   for (border, at) in thinner.waiting { thinner.chains[border].remove(at, pinned) }

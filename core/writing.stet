@@ -5,10 +5,8 @@ import leb128
 import parallel
 
 import ./borders { Circuit, Network, Stretch }
-import ./chain { Chain }
-import ./cycles
-import ./thinning
 import ./index { area_unit, header_size, magic, version, zero }
+import ./mending { Draft, Summary }
 import ./outlines { Outline }
 import ./ranking { Bend, Ranker }
 import ./shapes { District, Point }
@@ -49,29 +47,20 @@ fn join(parts: [[u8]]) -> List<u8> {
 fn pack_borders(rings: [Outline], network: Network) -> List<Batch> {
   pins = ranking.pins_needed(network)
   cuts = strips.batches(pins.size, 48, border => network.borders[border].edges)
-  packed =
+  var packed =
     parallel.filled_by(cuts.size - 1, k => pack_batch(rings, network, pins, cuts[k], cuts[k + 1]))
-  areas = packed.flat_map(batch => batch.areas)
-  var first_trees = List<Tree>()
+  var trees = List<Tree>(), summaries = List<Summary>()
+  for edit batch in packed { summaries.append(batch.summaries.take()) }
   for k, batch in packed {
-    for i in 0..cuts[k + 1] - cuts[k] { first_trees.push(batch.trees.at(i)) }
+    for i in 0..cuts[k + 1] - cuts[k] { trees.push(batch.trees.at(i)) }
   }
 
-  lines = network.lines(rings)
-  chains = thinning.rerank(
-    cycles.find(network, areas),
-    List.filled_by(
-      lines.size,
-      border => Chain.new(copy lines[border], first_trees[border].bends()),
-    ),
+  mended = mending.mend(Draft { rings, network, trees, summaries })
+  for border, each in mended { trees[border] = each.tree() }
+  parallel.filled_by(
+    packed.size,
+    k => lay_out(network, summaries, cuts[k], trees[cuts[k]..cuts[k + 1]]),
   )
-
-  parallel.filled_by(packed.size, k => {
-    var again = Trees { packer: Packer.new() }
-    for each in chains[cuts[k]..cuts[k + 1]] { again.add(each.points, each.bends) }
-    trees = List.filled_by(cuts[k + 1] - cuts[k], i => again.at(i))
-    lay_out(network, areas, cuts[k], trees)
-  })
 }
 
 // Some borders' trees, end to end. `starts` says where each one's chunks and bytes begin.
@@ -87,8 +76,7 @@ fn Trees.at(self, number: Int) -> Tree {
   Tree { chunks: @packer.chunks[start.0..end.0], bytes: @packer.bytes()[start.1..end.1] }
 }
 
-// `areas` has what `shapes.swept_area` gives for each border.
-type Packed { trees: Trees, areas: List<i128> }
+type Packed { trees: Trees, summaries: List<Summary> }
 
 // Ranks and packs the borders from `first` up to `end`.
 fn pack_batch(rings: [Outline], network: Network, pins: [Size], first: Int, end: Int) -> Packed {
@@ -96,7 +84,7 @@ fn pack_batch(rings: [Outline], network: Network, pins: [Size], first: Int, end:
   total = network.borders[first..end].sum(border => Int(border.edges))
   var ranker = Ranker.new(Int(longest) + 1)
   var trees = Trees { packer: Packer.new(Int(longest) + 1, total) }
-  var areas = List<i128>()
+  var summaries = List<Summary>()
   var points = List<Point>()
   points.reserve_exact(Int(longest) + 1)
   for number in first..end {
@@ -104,10 +92,10 @@ fn pack_batch(rings: [Outline], network: Network, pins: [Size], first: Int, end:
     network.borders[number].append_to(edit points, rings)
     ranker.rank(points, pins[number])
     trees.add(points, ranker.bends())
-    areas.push(shapes.swept_area(points))
+    summaries.push(Summary.of(points, ranker.bends()))
   }
 
-  Packed { trees, areas }
+  Packed { trees, summaries }
 }
 
 // Some borders' part of the index, and their chunks by layer.
@@ -116,11 +104,11 @@ type Batch { index: List<u8>, chunks: List<u8>, layer_starts: [Int; layer_count 
 fn Batch.layer(self, layer: Int) -> [u8] { @chunks[@layer_starts[layer]..@layer_starts[layer + 1]] }
 
 // The trees are those of the borders from `first` on.
-fn lay_out(network: Network, areas: [i128], first: Int, trees: [Tree]) -> Batch {
+fn lay_out(network: Network, summaries: [Summary], first: Int, trees: [Tree]) -> Batch {
   var heads = List<u8>(), starts = [0; layer_count + 1]
   for i, Tree { chunks, .. } in trees {
     previous = network.borders.get(first + i - 1)?.last else zero
-    put_border(edit heads, network.borders[first + i], previous, areas[first + i], chunks)
+    put_border(edit heads, network.borders[first + i], previous, summaries[first + i].area, chunks)
     for chunk in chunks { starts[chunk.layer + 1] += chunk.byte_size() }
   }
 

@@ -1,5 +1,6 @@
 // Checks the files and answers for maps that are too large for the plain versions, and large enough
-// to be shared among cores. The digests are those that the package gave before it was tuned.
+// to be shared among cores. The digests are those that the package gave before it was tuned,
+// but for the spiral's file, which used to turn over at some small budgets.
 
 import io
 import onemap { Atlas, Detail, District, Point, Ring, Source }
@@ -79,5 +80,5 @@ fn main() {
   try_map("a straight line", line, "18091a1a8712c969 b44b691268b47d21")
   try_map("a staircase", staircase, "91b90c42b5c8ada9 153b74a3bfe562f7")
   try_map("a widening zigzag", zigzag, "b544e4e81bdeb097 e2627e8401cefead")
-  try_map("a square spiral", spiral, "3edf9d7c2072d0de d355298059b61f5b")
+  try_map("a square spiral", spiral, "3bb4c94c6aebd2c7 d355298059b61f5b")
 }

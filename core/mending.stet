@@ -1,0 +1,144 @@
+// Finds the few cycles that may go flat or turn over, and has their borders ranked again.
+//
+// A cycle is safe if it keeps some area with each of its borders at its worst, which takes no look
+// at their points. The others are thinned in groups that share no border, and so on any core. That
+// can put a neighbor in danger, and then it joins them, and they're thinned again.
+
+import parallel
+
+import ./borders { Network }
+import ./chain { Chain, Swing }
+import ./cycles { Cycles, Term, User }
+import ./outlines { Outline }
+import ./ranking { Bend, Rank, pinned }
+import ./shapes { Point }
+import ./thinning
+import ./tree { Chunk, Layer, Packer, Tree, top_layer }
+
+// `area` is what `shapes.swept_area` gives for a border. For each of its layers but the top one,
+// from the bottom up, `swings` has the swing from full detail until that layer has gone.
+pub data Summary { area: i128, swings: List<(Layer, Swing)> }
+
+pub fn Summary.of(points: [Point], bends: [Bend]) -> Summary {
+  var swings = List<(Layer, Swing)>(), swing = Swing {}, end = bends.size
+  while end > 0 and bends[end - 1].rank != pinned {
+    layer = tree.layer_of(bends[end - 1].rank)
+    start = bends[..end].partition_point(bend => tree.layer_of(bend.rank) > layer)
+    swing = swing.without(points, bends[start..end])
+    swings.push((layer, swing))
+    end = start
+  }
+
+  Summary { area: shapes.swept_area(points), swings }
+}
+
+fn Summary.swing_to(self, layer: Int) -> Swing {
+  @swings.last_where(each => each.0 <= layer)?.1 else Swing {}
+}
+
+// The map as it was first ranked. `trees` and `summaries` go by the borders' numbers.
+pub data Draft { rings: [Outline], network: read Network, trees: [Tree], summaries: [Summary] }
+
+// A border's new tree, and its swing from full detail to the coarsest.
+pub type Mended { chunks: List<Chunk>, bytes: List<u8>, swing: Swing }
+
+pub fn Mended.tree(self) -> Tree { Tree { chunks: @chunks, bytes: @bytes } }
+
+// Returns the borders that need new trees, by their numbers.
+pub fn mend(draft: Draft) -> Map<u32, Mended> {
+  all = cycles.find(draft.network, draft.summaries.map(summary => summary.area))
+  var mended = Map<u32, Mended>(), is_watched = all.areas.map(_ => false), reach = 0
+  loop {
+    in_danger = parallel.filled_by(all.areas.size, cycle => {
+      not is_watched[cycle] and not is_safe(all, cycle, border => {
+        mended.get(border)?.swing else draft.summaries[border].swing_to(top_layer)
+      })
+    })
+
+    var added = List<u32>()
+    for cycle, is_added in in_danger {
+      if is_added { added.push(u32(cycle)) }
+    }
+
+    if added.is_empty() { return mended }
+    for cycle in added { is_watched[cycle] = true }
+
+    // The danger could pass along a row of cycles, one in each round. So later rounds look ahead.
+    var done = 0
+    for _ in 0..reach / 4 {
+      latest = added[done..].list()
+      done = added.size
+      for cycle in latest {
+        all.each_neighbor(cycle, other => {
+          if not replace(edit is_watched[other], true) { added.push(other) }
+        })
+      }
+    }
+
+    reach = max(1, 2 * reach)
+    groups = groups_with(all, added, is_watched)
+    for found in take parallel.map(groups, group => draft.thin(all, group)) {
+      for (border, change) in take found {
+        if take change is some(new) { mended[border] = new } else { mended.swap_remove(border) }
+      }
+    }
+  }
+}
+
+fn is_safe(all: Cycles, cycle: Int, swing_of: fn(u32) -> Swing) -> Bool {
+  var least = all.areas[cycle]
+  for Term { border, weight } in all.terms_of(cycle) { least -= swing_of(border).cost(weight) }
+  least > 0
+}
+
+// Returns the groups of watched cycles, joined by shared borders, that have any of these in them.
+fn groups_with(all: Cycles, seeds: [u32], is_watched: [Bool]) -> List<List<u32>> {
+  var groups = List<List<u32>>(), is_free = is_watched.list()
+  for seed in seeds {
+    if not replace(edit is_free[seed], false) { continue }
+    var group: List<u32> = [seed], done = 0
+    while done < group.size {
+      all.each_neighbor(copy group[done], other => {
+        if replace(edit is_free[other], false) { group.push(other) }
+      })
+
+      done += 1
+    }
+
+    groups.push(group)
+  }
+
+  groups
+}
+
+// Returns each of the group's borders, with its new tree if it needs one.
+fn Draft.thin(self, all: Cycles, group: [u32]) -> List<(u32, Mended?)> {
+  // The layers below this one can go as they were first ranked.
+  first = top_layer.partition_point(layer => {
+    group.all(cycle => is_safe(all, cycle, border => @summaries[border].swing_to(layer)))
+  })
+
+  (part, numbers) = all.part(group)
+  least_rank = tree.lowest_rank(u8(first))
+  chains = thinning.rerank(part, parallel.map(numbers, border => @chain_of(border, least_rank)))
+  parallel.filled_by(numbers.size, i => {
+    if not chains[i].is_changed { return (numbers[i], none) }
+    (numbers[i], repack(chains[i], least_rank, @summaries[numbers[i]].swing_to(first - 1)))
+  })
+}
+
+fn Draft.chain_of(self, border: u32, least_rank: Rank) -> Chain {
+  var points = List<Point>()
+  @network.borders[border].append_to(edit points, @rings)
+  Chain.new(points, @trees[border].bends(), least_rank)
+}
+
+// `below` is the swing of the bends that have less than `least_rank`.
+fn repack(line: Chain, least_rank: Rank, below: Swing) -> Mended {
+  var packer = Packer.new(line.points.size, line.bends.size)
+  packer.add(line.points, line.bends)
+  start = line.bends.partition_point(bend => bend.rank == pinned)
+  end = line.bends.partition_point(bend => bend.rank >= least_rank)
+  swing = below.without(line.points, line.bends[start..end])
+  Mended { chunks: packer.chunks, bytes: packer.bytes(), swing }
+}
