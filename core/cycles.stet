@@ -5,7 +5,9 @@
 // districts and gaps. Its area is the sum of theirs, so it keeps its direction if they all do.
 
 import ./borders { Circuit, Network, Side }
+import ./faces
 import ./group { Walk }
+import ./outlines { Outline }
 
 // A cycle follows this border `weight` more times forward than backward.
 pub data Term { border: u32, weight: Int }
@@ -56,7 +58,7 @@ pub fn Cycles.part(self, chosen: [u32]) -> (Cycles, List<u32>) {
 }
 
 // `areas` has what `shapes.swept_area` gives for each border.
-pub fn find(network: Network, areas: [i128]) -> Cycles {
+pub fn find(rings: [Outline], network: Network, areas: [i128]) -> Cycles {
   var cycles = Cycles {}, weights = List.filled(areas.size, 0), walks = List<Walk>()
   var last_users = List.filled(areas.size, -1)
   for district, circuits in network.districts {
@@ -84,8 +86,28 @@ pub fn find(network: Network, areas: [i128]) -> Cycles {
     if area < 0 { cycles.add(sides, area, edit weights) }
   }
 
+  if has_choice_of_twins(walks, areas.size) {
+    for sides in faces.of(rings, network, sides => area_of(sides, areas)) {
+      cycles.add(sides, area_of(sides, areas), edit weights)
+    }
+  }
+
   cycles.list_users(areas.size)
   cycles
+}
+
+// A spike or a corridor of no width can run along another district's border. Which of its sides
+// cancel then depends on the order of a request's names, and so does which gaps are joined at a
+// corner. Any piece of the plane may be a ring by itself. If a border has two more sides going one
+// way than the other, districts overlap, and nothing is promised of their edges.
+fn has_choice_of_twins(walks: [Walk], border_count: Size) -> Bool {
+  var uses = List.filled(border_count, [u32(0); 2])
+  for Walk { sides, is_backward } in walks {
+    for side in sides { uses[side.border][Int(side.is_reversed != is_backward)] += 1 }
+  }
+
+  uses.any(both => both[0] > 1 or both[1] > 1)
+    and uses.all(both => (Int(both[0]) - both[1]).abs() <= 1)
 }
 
 fn Cycles.list_users(edit self, border_count: Size) {

@@ -6,7 +6,7 @@ fn areas_in(districts: [District]) -> List<i128> {
   (rings, survey) = borders.survey_map(districts)
   network = borders.cut(districts, rings, survey.stops)
   areas = network.lines(rings).map(line => shapes.swept_area(line))
-  cycles = find(network, areas)
+  cycles = find(rings, network, areas)
   List.filled_by(cycles.areas.size, cycle => {
     var total = i128(0)
     for term in cycles.terms_of(cycle) { total += areas[term.border] * term.weight }
@@ -39,4 +39,17 @@ test "so is what's left when a hole runs along its own outer ring" {
   outer = Ring { points: path([0, 0, 1, 0, 2, 0, 3, 0, 3, 3, 0, 3]) }
   notch = Ring { points: path([1, 0, 1, 1, 2, 1, 2, 0]), is_hole: true }
   expect areas_in([District { name: "A", rings: [outer, notch] }]) == [9, 1, 8]
+}
+
+test "so is every piece of the plane, if a spike runs along a neighbor" {
+  // The gap between them touches the outside at (2, 2), where the spike starts.
+  spiked = district("A", [0, 0, 2, 0, 1, 1, 2, 2, 4, 2, 2, 2, 0, 2])
+  expect areas_in([spiked, district("B", [2, 0, 4, 0, 4, 2, 2, 2, 4, 1])]).sorted()
+    == [2, 2, 3, 3, 3, 3]
+}
+
+test "but not if its borders cross, so that they don't cut it into pieces" {
+  spiked = district("A", [0, 0, 2, 0, 1, 1, 2, 2, 4, 2, 2, 2, 0, 2])
+  crossing = district("B", [2, 0, 4, 0, 4, 2, 2, 2, -3, 1, 1, -4])
+  expect areas_in([spiked, crossing]).size == 3
 }

@@ -46,7 +46,7 @@ pub fn Mended.tree(self) -> Tree { Tree { chunks: @chunks, bytes: @bytes } }
 
 // Returns the borders that need new trees, by their numbers.
 pub fn mend(draft: Draft) -> Map<u32, Mended> {
-  all = cycles.find(draft.network, draft.summaries.map(summary => summary.area))
+  all = cycles.find(draft.rings, draft.network, draft.summaries.map(summary => summary.area))
   var mended = Map<u32, Mended>(), is_watched = all.areas.map(_ => false), reach = 0
   loop {
     in_danger = parallel.filled_by(all.areas.size, cycle => {

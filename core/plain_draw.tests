@@ -112,7 +112,7 @@ pub fn edge_of(network: Network, chosen: [Int]) -> List<List<Side>> {
   }
 
   for i in 0..steps.size {
-    opposite = Side { border: steps[i].side.border, is_reversed: not steps[i].side.is_reversed }
+    opposite = reverse_of(steps[i].side)
     other =
       steps[..i].find_last_where(step => step.side == opposite and step.twin is none) else continue
     steps[i].twin = other
@@ -134,19 +134,61 @@ pub fn edge_of(network: Network, chosen: [Int]) -> List<List<Side>> {
   edge
 }
 
-// Whether a district's ring, a ring of one district's edge or a gap in the whole map has an area
-// at full detail, and at some other detail has none or runs the other way.
-pub fn has_turn(network: Network) -> Bool {
+// Returns the sides of each district's rings, of its own edge, and of the whole map's gaps.
+pub fn rings_and_gaps(network: Network) -> List<List<Side>> {
   everything = List.filled_by(network.districts.size, i => i)
-  rings = network.districts.flatten().map(circuit => circuit.sides)
+  network.districts.flatten().map(circuit => circuit.sides)
     + everything.flat_map(number => edge_of(network, [number]))
     + edge_of(network, everything).filter(sides => is_clockwise(network, sides))
+}
+
+// Whether one of these has an area at full detail, and at some other detail has none or runs the
+// other way.
+pub fn has_turn(network: Network, rings: [List<Side>]) -> Bool {
   rings.any(sides => {
     way = plain.twice_area(follow(network, sides, :full)).sign()
     way != 0
       and details_along(network, sides)
         .any(detail => plain.twice_area(follow(network, sides, detail)).sign() != way)
   })
+}
+
+// Where a border is followed three times, the gaps depend on the order of the names. Then this
+// returns the sides around each piece that the borders cut out of the plane.
+pub fn pieces_of_plane(network: Network) -> List<List<Side>> {
+  all = network.districts.flatten().flat_map(circuit => circuit.sides)
+  if all.all(side => all.count(other => other.border == side.border) < 3) { return [] }
+
+  ways = Set.of(all + all.map(side => reverse_of(side))).keys()
+  var pieces = List<List<Side>>(), done = Set<Side>()
+  for first in ways {
+    var sides = List<Side>(), side = copy first
+    while done.add(side) {
+      sides.push(side)
+      (junction, back) = heading_of(network, reverse_of(side))
+      side = ways.filter(way => heading_of(network, way).0 == junction).max_by(way => {
+        angle = heading_of(network, way).1
+        (angle < back, angle)
+      }) else panic("there's always the way back")
+    }
+
+    if plain.twice_area(follow(network, sides, :full)) > 0 { pieces.push(sides) }
+  }
+
+  pieces
+}
+
+fn reverse_of(side: Side) -> Side { Side { ..side, is_reversed: not side.is_reversed } }
+
+fn heading_of(network: Network, side: Side) -> (Point, F64) {
+  border = network.borders[side.border]
+  (a, b) = if side.is_reversed {
+    (border[border.size - 1], border[border.size - 2])
+  } else {
+    (border[0], border[1])
+  }
+
+  (a, F64(Int(b.y) - a.y).atan2(F64(Int(b.x) - a.x)))
 }
 
 // Returns a detail for each drawing of these sides that leaves something out.

@@ -101,3 +101,9 @@ test "a map in which nothing would turn over keeps no more points" (seed: u32) {
   expect_no_needless_change(strata.make(seed, false))
   expect_no_needless_change(country.make(2, 1, 3, seed))
 }
+
+// A strip of no width runs along a neighbor's border. Only if the neighbor is named first are the
+// two joined there, and that closes a gap which otherwise touches the outside.
+test "a gap that's only a hole for one order of the names keeps its direction" {
+  expect turn_in_edges(atlas_of(strata.make(1538, true))) is none
+}

@@ -15,13 +15,14 @@ import ./judge { points_of }
 fn expect_same(districts: [District], seed: Int) {
   (file, first) = (onemap.pack(districts), plain_pack.network_of(districts))
   expect_same_answers(districts, first, seed)
-  if not plain_draw.has_turn(first) {
+  rings = plain_draw.rings_and_gaps(first)
+  if not plain_draw.has_turn(first, rings + plain_draw.pieces_of_plane(first)) {
     expect file == plain_pack.write(districts, first)
     return
   }
 
   network = plain_pack.network_in(file, districts)
-  expect file == plain_pack.write(districts, network) and not plain_draw.has_turn(network)
+  expect file == plain_pack.write(districts, network) and not plain_draw.has_turn(network, rings)
   for border, bends in network.bends {
     ranks = Map.of(bends, bend => (bend.at, bend.rank))
     expect first.bends[border].all(bend => ranks[bend.at] >= bend.rank)
