@@ -1,6 +1,6 @@
 // Packs maps of a real size, and shapes that would be slow if any step took quadratic time.
 
-import onemap { District, Point, Ring }
+import onemap { Detail, District, Point, Ring }
 
 import ../demo/country
 
@@ -10,6 +10,19 @@ fn check(holds: Bool, what: Str) {
 
 fn points_in(districts: [District]) -> Int {
   districts.sum(district => district.rings.sum(ring => ring.points.size))
+}
+
+// Returns the sign of each ring's area.
+fn ways_of(districts: [District]) -> List<i128> {
+  districts.flat_map(district => district.rings.map(ring => {
+    var area = i128(0)
+    for i, a in ring.points {
+      b = ring.points[(i + 1) % ring.points.size]
+      area += (i128(a.x) - b.x) * (i128(a.y) + b.y)
+    }
+
+    area.sign()
+  }))
 }
 
 fn try_map(title: Str, take given: List<District>) {
@@ -26,6 +39,13 @@ fn try_map(title: Str, take given: List<District>) {
   budget = least + (points_in(districts) - least) / 3
   drawn = atlas.outlines(names, :budget(budget))
   check(budget - 1 <= points_in(drawn.districts) <= budget, "{title} spends its budget")
+
+  for detail in [Detail.tolerance(1 << 40), :tolerance(3000), :tolerance(100), drawn.detail] {
+    check(
+      ways_of(atlas.outlines(names, detail).districts) == ways_of(districts),
+      "{title} is the right way out",
+    )
+  }
 
   kept = Set.of(drawn.districts.flat_map(each => each.rings.flat_map(ring => ring.points)))
   edge = atlas.outer_edge(names, drawn.detail).rings
@@ -47,6 +67,20 @@ fn island(size: Size, curve: fn(Int) -> (Int, Int)) -> List<District> {
   [District { name: "Island", rings: [Ring { points }] }]
 }
 
+// Returns strips on top of each other, each one unit high, that all follow the curve.
+fn strips(count: Size, size: Size, curve: fn(Int) -> Int) -> List<District> {
+  heights = List.filled_by(size, curve)
+  lines = List.filled_by(count + 1, k => List.filled_by(size, i => Point {
+    x: i32(100 * i),
+    y: i32(heights[i] + k),
+  }))
+
+  List.filled_by(count, k => District {
+    name: "{k}",
+    rings: [Ring { points: lines[k] + lines[k + 1].reversed() }],
+  })
+}
+
 fn main() {
   try_map("a country", country.make(56, 56, 8, 1))
   try_map("many small districts", country.make(200, 200, 1, 2))
@@ -54,4 +88,8 @@ fn main() {
   try_map("a staircase", island(1_000_000, i => (i / 2, (i + 1) / 2)))
   try_map("a widening zigzag", island(1_000_000, i => (i, if i % 2 == 0 { i } else { -i })))
   try_map("a square spiral", island(1_000_000, i => [(i, i), (-i, i), (-i, -i), (i, -i)][i % 4]))
+  try_map("a thin comb", strips(1, 500_000, i => i % 2 * i * 10))
+  try_map("thin combs side by side", strips(4, 100_000, i => i % 2 * i * 10))
+  try_map("thin arches side by side", strips(4, 100_000, i => i * (100_000 - i) / 10))
+  try_map("many thin strips side by side", strips(2000, 200, i => i * i * 7919 % 1009))
 }

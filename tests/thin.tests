@@ -1,8 +1,10 @@
 // Districts and gaps that are thinner than the tolerance.
 
 import onemap { Atlas, BadRequest, Detail, District, InMemory, Point, Ring }
+import random
 
 import ../core/plain { twice_area }
+import ../core/plain_pack
 import ../core/samples { district, path }
 import ./judge { is_rotation }
 
@@ -98,4 +100,51 @@ test "README.md's example" {
   expect outline(atlas, "West", :tolerance(5)).size == 5
   map = atlas.outlines(atlas.names(), :budget(10))
   expect atlas.outer_edge(["West", "East"], map.detail).rings[0].points.size == 6
+}
+
+type Shape = walk | noise | zigzag | comb | arch
+
+// Returns strips on top of each other, each 2 to 4 high, that all follow one line of 600 points.
+fn ribbons(shape: Shape, count: Size, seed: Int) -> List<District> {
+  var rng = random.new(seed), y = 0
+  middle = List.filled_by(600, i => {
+    y = match shape {
+      :walk => y + rng.between(-300, 300)
+      :noise => rng.below(2000)
+      :zigzag => i % 2 * 1000
+      :comb => i % 2 * i * 30
+      :arch => i * (600 - i)
+    }
+
+    y
+  })
+
+  lines = List.filled_by(count + 1, k => {
+    List.filled_by(600, i => Point { x: i32(100 * i), y: i32(middle[i] + 3 * k + rng.below(2)) })
+  })
+
+  List.filled_by(count, k => District {
+    name: "{k}",
+    rings: [Ring { points: lines[k] + lines[k + 1].reversed() }],
+  })
+}
+
+fn size_at(atlas: Atlas<InMemory>, tolerance: Size) -> Int {
+  judge.points_of(atlas.outlines(atlas.names(), :tolerance(tolerance)).districts).size
+}
+
+test "a long, thin ring keeps few more points than its tolerance needs" {
+  districts = ribbons(each(Shape.all), 1, each(0..4))
+  (atlas, first) = (atlas_of(districts), onemap.open_bytes(plain_pack.pack(districts)))
+  expect size_at(atlas, 1 << 40) <= 4
+  for bits in 0..18 {
+    expect twice_area(outline(atlas, "0", :tolerance(1 << bits))) > 0
+    expect size_at(atlas, 1 << bits) <= size_at(first, 1 << bits) * 3 / 2 + 4
+  }
+}
+
+test "thin rings side by side keep at most 2% of their points at the coarsest detail" {
+  count = each(2, 3, 6)
+  atlas = atlas_of(ribbons(each(Shape.all), count, each(0..2)))
+  expect size_at(atlas, 1 << 40) <= size_at(atlas, 0) / 50
 }
