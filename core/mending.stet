@@ -47,42 +47,46 @@ pub fn Mended.tree(self) -> Tree { Tree { chunks: @chunks, bytes: @bytes } }
 // Returns the borders that need new trees, by their numbers.
 pub fn mend(draft: Draft) -> Map<u32, Mended> {
   all = cycles.find(draft.rings, draft.network, draft.summaries.map(summary => summary.area))
-  var mended = Map<u32, Mended>(), is_watched = all.areas.map(_ => false), reach = 0
+  var mended = Map<u32, Mended>(), is_watched = all.areas.map(_ => false), round = 0
   loop {
-    in_danger = parallel.filled_by(all.areas.size, cycle => {
+    is_in_danger = parallel.filled_by(all.areas.size, cycle => {
       not is_watched[cycle] and not is_safe(all, cycle, border => {
         mended.get(border)?.swing else draft.summaries[border].swing_to(top_layer)
       })
     })
 
-    var added = List<u32>()
-    for cycle, is_added in in_danger {
-      if is_added { added.push(u32(cycle)) }
-    }
-
-    if added.is_empty() { return mended }
-    for cycle in added { is_watched[cycle] = true }
+    if not is_in_danger.has(true) { return mended }
 
     // The danger could pass along a row of cycles, one in each round. So later rounds look ahead.
-    var done = 0
-    for _ in 0..reach / 4 {
-      latest = added[done..].list()
-      done = added.size
-      for cycle in latest {
-        all.each_neighbor(cycle, other => {
-          if not replace(edit is_watched[other], true) { added.push(other) }
-        })
-      }
-    }
-
-    reach = max(1, 2 * reach)
+    added = watch(all, is_in_danger, (1 << round) / 4, edit is_watched)
     groups = groups_with(all, added, is_watched)
     for found in take parallel.map(groups, group => draft.thin(all, group)) {
       for (border, change) in take found {
         if take change is some(new) { mended[border] = new } else { mended.swap_remove(border) }
       }
     }
+
+    round += 1
   }
+}
+
+// Starts to watch the cycles that are in danger, and others up to `reach` borders away from them.
+// Returns all of those.
+fn watch(all: Cycles, is_in_danger: [Bool], reach: Size, edit is_watched: [Bool]) -> List<u32> {
+  var added = List<u32>(), done = 0
+  for cycle in 0..is_in_danger.size {
+    if is_in_danger[cycle] and not replace(edit is_watched[cycle], true) { added.push(u32(cycle)) }
+  }
+
+  for _ in 0..reach {
+    for i in replace(edit done, added.size)..added.size {
+      all.each_neighbor(copy added[i], other => {
+        if not replace(edit is_watched[other], true) { added.push(other) }
+      })
+    }
+  }
+
+  added
 }
 
 fn is_safe(all: Cycles, cycle: Int, swing_of: fn(u32) -> Swing) -> Bool {

@@ -28,6 +28,16 @@ pub fn make(seed: Int, may_be_flat: Bool) -> List<District> {
   })
 }
 
+// Returns a district for each of many rows. What one takes from its neighbor can be passed on.
+pub fn stack(seed: Int, rows: Size) -> List<District> {
+  var rng = random.new(seed)
+  lines = folded_lines(rng.between(1, 4), rows, false, edit rng)
+  List.filled_by(rows, row => District {
+    name: "{row}",
+    rings: [Ring { points: lines[row] + lines[row + 1].reversed() }],
+  })
+}
+
 // Returns the lines between the rows, from the bottom up.
 fn folded_lines(columns: Int, rows: Int, may_be_flat: Bool, edit rng: Rng) -> List<List<Point>> {
   (fold, thickness) = (1 << rng.below(8), 1 << rng.below(6))
