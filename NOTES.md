@@ -1,7 +1,7 @@
 # Notes
 
 ## Open questions
-- **May a thin district vanish?** One that's thinner than the tolerance can be left with just its junctions. If those are in line it has no area, and if they bend inward it runs the other way round. Here that's allowed. Pinning more points could prevent it, but would raise the smallest budget and change the files.
+None.
 
 ## Rules that must always hold
 1. Neighboring districts always use exactly the same points along their shared border.
@@ -13,6 +13,7 @@
 7. Unless its caller chose pages, a request reads no byte of a border that it doesn't draw. With pages, it reads only those that hold the borders that it draws. Either way, it reads only as deep as its detail requires, though it may read all of its last layer. So a tolerance reads no point that half of that tolerance wouldn't draw.
 8. No file, however damaged, causes a panic or an endless loop, and no ring gets memory for nodes that the file doesn't have.
 9. A request with a budget needs memory only in proportion to that budget, its names and the file.
+10. At no detail does a ring lose its area or turn inside out. That goes by the exact signed area, for each ring of a district that has an area, and on a map with no overlaps or crossings, for each ring of any group's edge. The points that are kept for this break no other rule.
 
 ## Other rules
 - A budget covers one request. Separate requests agree by using an answer's detail.
@@ -20,7 +21,10 @@
 - Simplified borders may cross each other, and an island may end up on the mainland.
 - Maps and files don't come from strangers. So beyond rules 8 and 9, nothing limits the size of a forged file's answer, or the time for input that's made to collide in the hash tables.
 - A junction is a point where outlines meet, part or turn back. A ring that meets no other gets one at its leftmost point.
-- Every ring keeps at least three points at any detail, though they may be in line. The points that ensure this are "pinned", and count toward a budget.
+- Every ring keeps at least three points at any detail, and any more that rule 10 needs. The points that are always kept are "pinned", and count toward a budget.
+- A map in which no ring or gap would go flat or turn over is ranked by distances alone. No map is refused for rule 10, and a ring that crosses itself is covered by it too, unless its area is 0.
+- Rule 10 holds even where it makes packing more than twice as slow, as on a map of nothing but thin districts.
+- A file that was packed before rule 10 draws as it did, so its thin rings can still go flat or turn over.
 - `pack` refuses a ring with fewer than three points apart from repeats, two districts with one name, and a map of 2^32 points or more. It accepts districts that overlap, and rings that cross themselves.
 - Repeated points, a closing point among them, only come back at full detail, or with a budget that covers everything. At other details a ring keeps its direction, but starts at its first junction.
 - A tolerance of 0 leaves out the points that are exactly in line.

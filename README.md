@@ -50,7 +50,9 @@ fn main() {
 | `:budget(n)` | The most important points, up to n in the whole answer, so a point counts once for each ring that has it. If even the coarsest drawing has more, it fails and says how many. |
 | An earlier answer's `detail` | The same points as that answer, wherever the two share a border. Separate requests with budgets of their own need not agree. |
 
-Neighbors share a border where their coordinates are exactly equal, and nothing is snapped. Simplified borders can cross each other where they run closer than the tolerance, so an island in a bay can end up on the mainland. A district that's thinner than that can come out flat or inside out.
+Neighbors share a border where their coordinates are exactly equal, and nothing is snapped. Simplified borders can cross each other where they run closer than the tolerance, so an island in a bay can end up on the mainland.
+
+A ring that has an area keeps one at every detail, and runs the way that it did. If districts don't overlap and rings don't cross, any group's outer rings run counterclockwise and its holes clockwise, when y points up. A thin district or gap keeps a few more of its points to that end, which count toward a budget and may raise the smallest one. Where many very thin districts lie side by side they can need more than a few: 1,500 winding strips, each about 3 units wide, kept 5% of their points. Files from before this promise draw as they did, so pack them again to get it.
 
 Don't take maps or files from strangers. The file has no checksum, so damage can give wrong points. A ring can follow one border many times, so a small forged file can describe billions of points. A budget keeps a request's memory in proportion to that budget and the file, and no other detail does. A map or a file that's made to collide in the hash tables can make `pack` or `outer_edge` very slow.
 
@@ -64,13 +66,15 @@ Packing, opening and large requests use several cores. bench/main.stet gave thes
 
 | Job | Points returned | Time |
 |-|-:|-:|
-| Pack | | 0.16 s |
-| Open | | 0.8 ms |
-| Every district, coarsely | 26,000 | 0.6 ms |
-| Every district, in full | 13,500,000 | 50 ms |
-| One district, in full | 4,096 | 0.04 ms |
+| Pack | | 0.08 s |
+| Open | | 0.5 ms |
+| Every district, coarsely | 26,000 | 0.3 ms |
+| Every district, in full | 13,500,000 | 17 ms |
+| One district, in full | 4,096 | 0.03 ms |
 
-bench/day.stet times a graphics desk's day, in which a map of 3,000 counties and 9.6 million points is packed, and 100 jobs open it and draw from it. That took between 2.2 and 3.3 s on a shared machine. Its memory peaked at about 215 MB, of which 77 MB is the caller's map and as much again is an answer at full detail.
+About a fifth of packing goes to keeping rings the right way out. A map of nothing but thin districts takes longer: up to 2.6 times what it otherwise would if they're apart, and from 3 to 28 times if they all lie side by side, since those are done on one core. The 1,500 strips above, with 3 million points, took 0.5 s.
+
+bench/day.stet times a graphics desk's day, in which a map of 3,000 counties and 9.6 million points is packed, and 100 jobs open it and draw from it. That took 1.9 s, or 1.3 s with pages. Its memory peaked at about 250 MB, of which 77 MB is the caller's map and as much again is an answer at full detail.
 
 ### Bytes or pages
 
@@ -101,7 +105,7 @@ core/drawing.stet defines a file's drawing at a given detail. It depends only on
 - **The drawing keeps three of the spec's promises** (core/promises.stet). Rings that follow one border have the same points along it, the junction at the start of each border that a ring follows is kept, and a finer detail never removes a point. A smaller tolerance is finer, and of any two details one is at least as fine as the other. Finding the junctions and the shared borders is only tested, and so is that a larger budget reaches a finer detail.
 - **A tolerance keeps exactly the points that are ranked above it or pinned.** That a rank is the right distance is only tested.
 - **A border's tree reads back.** Its packed bits give each point's rank, and refine a straight line into exactly the original border, whatever the coordinates. The reader's unpacking and joining follow the same definition. This takes a valid ranking as given, which is only tested, as is placing the trees in the file.
-- **The reads that are planned touch only pages that hold a needed chunk,** for the given borders, depth and page size. For the whole map, the proof only says that nothing is read beyond the end of the deepest layer. A tolerance or an earlier detail goes no deeper than the last layer from which it could keep a point, and for a tolerance, half of it would keep every point of that layer. The choice of borders, a budget's depth and the page sizes are only tested.
+- **The reads that are planned touch only pages that hold a needed chunk,** for the given borders, depth and page size. Without pages, that's only the needed chunks' bytes. For the whole map, the proof only says that nothing is read beyond the end of the deepest layer. A tolerance or an earlier detail goes no deeper than the last layer from which it could keep a point, and for a tolerance, half of it would keep every point of that layer. The choice of borders, a budget's depth and passing the page size along are only tested.
 - **A group's edge never has a border in both directions,** apart from a loop that the index marks as used just once. That it encloses the right area is only tested.
 - **`open_bytes` neither panics nor hangs, whatever the bytes are,** and `open` reads the index with the same code. `names_in` and `bounds` don't panic either.
 - **Whatever a file says, the loops end** that plan reads, count and choose a budget's points, find a group's edge and trace rings. No bytes make the unpacking or joining of a tree panic.
@@ -109,6 +113,7 @@ core/drawing.stet defines a file's drawing at a given detail. It depends only on
 ## What's checked on every call
 
 - A budget's last layer has its ranks in order. If it doesn't, the request fails with `damaged` before anything is drawn.
+- While `pack` ranks a thin ring's borders again, no point that it takes away leaves that ring without area. Only a bug could break this, and it would panic.
 - An answer is within its budget, a chunk isn't empty, it has been read whole before it's used, and the reading stopped at the layer where the detail does. Only a bug could break these, and it would panic.
 - The other indexes and sums in `pack`, `outlines` and `outer_edge` that aren't proved safe. `stet review --guards` lists them.
 
@@ -117,10 +122,11 @@ core/drawing.stet defines a file's drawing at a given detail. It depends only on
 The promises about whole drawings are tested on generated countries, and on rings that touch, cross and repeat. The checks use plain, exact geometry that shares no code with the package.
 
 - From `pack` to the answer, neighbors use the same points, more detail never removes a point, junctions are kept, and full detail restores the original.
-- A tolerance keeps the points that the textbook Douglas-Peucker method does, and a budget is spent on the most important points.
+- No ring goes flat or turns over. That's tried at every detail and for every group, on generated maps of thin districts, lakes, spikes and corridors. A long, thin ring keeps few more points for it.
+- Where no ring or gap would turn over, a tolerance keeps the points that the textbook Douglas-Peucker method does. A budget is spent on the most important points.
 - A group's edge is its districts' edges, less those between them.
 - A request reads exactly the pieces that the plain packer says it needs, with or without pages, from a source of your own, a file on disk or one in memory. A large request at full detail reads each piece once, and fills no ring until it knows that the file is long enough.
-- Files and answers are exactly those of a plain packer and a plain reader that are kept in the tests. On large maps, they match digests from before the package was tuned (test/same_as_before.stet).
+- Files and answers are exactly those of a plain packer and a plain reader that are kept in the tests. Where a ring would turn over, those are given `pack`'s own ranks, which may only have risen. On large maps, they match digests from before the package was tuned (test/same_as_before.stet).
 - A request with a budget needs memory in proportion to that budget and the file, however often a ring follows a border or a district is named.
 - A request of a damaged or forged file causes no panic, and a disk that fails or a read that comes back short causes no wrong answer.
-- Maps of millions of points, spirals and zigzags are packed and restored (test/large.stet). Four of `pack`'s loops, in junctions.stet, overlaps.stet and ranking.stet, aren't proved to end.
+- Maps of millions of points, spirals and zigzags are packed and restored (test/large.stet). Four of `pack`'s loops, in junctions.stet, overlaps.stet and ranking.stet, aren't proved to end, and nor are those that keep thin rings the right way out.

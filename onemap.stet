@@ -117,7 +117,8 @@ pub fn Atlas.bounds(self, names: [Text]) -> Bounds? fails BadRequest {
   if all == index.nowhere { none } else { all }
 }
 
-// Returns the outlines of these districts, in the order that they're named.
+// Returns the outlines of these districts, in the order that they're named. A ring that has an area
+// has one at any detail, and runs the way that it did.
 pub fn Atlas.outlines(self, names: [Text], detail: Detail) -> Outlines
     fails BadRequest | BadFile | S.Failure {
   claim if succeeds { request.is_settled(detail, result.detail) }
@@ -137,9 +138,8 @@ pub fn Atlas.outlines(self, names: [Text], detail: Detail) -> Outlines
 }
 
 // Returns the edge of these districts taken together, without the borders between them. When y
-// points up, its outer rings run counterclockwise at full detail, and its holes run clockwise. A
-// ring that's thinner than the tolerance can come out flat or the other way round, so go by
-// `is_hole`.
+// points up, its outer rings run counterclockwise and its holes run clockwise, at any detail. That
+// takes a map whose districts don't overlap and whose rings don't cross.
 pub fn Atlas.outer_edge(self, names: [Text], detail: Detail) -> OuterEdge
     fails BadRequest | BadFile | S.Failure {
   claim if succeeds { request.is_settled(detail, result.detail) }
