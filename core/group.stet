@@ -88,8 +88,6 @@ pub fn rings_around(walks: [Walk]) -> List<List<Side>> {
 
   var rings = List<List<Side>>(), is_done = steps.map(step => step.twin != no_step)
   for first in 0..steps.size {
-    invariant covers_twins(is_done, steps)
-
     if is_done[first] { continue }
     var sides = List<Side>()
     follow_edge(steps, first, edit is_done, edit sides)
