@@ -1,32 +1,43 @@
 # Notes
 
 ## Open questions
-None.
+- Is a whole islet that two districts both list "an islet that two districts share"? It has no junction, since the two outlines never part. For now it's taken as shared, and stays.
+- A district of nothing but holes has no largest ring by the ticket's rule, so all of it could be left out. For now it keeps its largest hole, since no district may be removed.
+- Which size applies if a request gives one, and its detail carries another? For now the detail's does, so the two answers always agree. A detail that carries no size takes the request's.
 
 ## Rules that must always hold
 1. Neighboring districts always use exactly the same points along their shared border.
-2. Asking for more detail never removes a point.
-3. Junctions are always kept.
-4. Full detail restores the original outlines.
-5. A group's outer edge encloses just what its districts do, and has none of the borders between them.
-6. A drawing never strays beyond its tolerance or spends more than its point budget.
-7. Unless its caller chose pages, a request reads no byte of a border that it doesn't draw. With pages, it reads only those that hold the borders that it draws. Either way, it reads only as deep as its detail requires, though it may read all of its last layer. So a tolerance reads no point that half of that tolerance wouldn't draw.
+2. At one speck size, asking for more detail never removes a point. At one tolerance, a smaller size only adds rings.
+3. Junctions are always kept. Only a speck's stand-in goes, with the speck.
+4. Full detail restores the original outlines, whatever speck size is given.
+5. A group's outer edge encloses just what its districts do at the same detail and speck size, and has none of the borders between them.
+6. No ring that's drawn strays beyond its tolerance, and a drawing never spends more than its point budget. Specks cost nothing, and no budget brings one back.
+7. Unless its caller chose pages, a request reads no byte of a border that it doesn't draw, and so none of a speck's points. With pages, it reads only those that hold the borders that it draws. Either way, it reads only as deep as its detail requires, though it may read all of its last layer. So a tolerance reads no point that half of that tolerance wouldn't draw.
 8. No file, however damaged, causes a panic or an endless loop, and no ring gets memory for nodes that the file doesn't have.
 9. A request with a budget needs memory only in proportion to that budget, its names and the file.
 10. At no detail does a ring lose its area or turn inside out. That goes by the exact signed area, for each ring of a district that has an area, and on a map with no overlaps or crossings, for each ring of any group's edge. The points that are kept for this break no other rule.
+11. Leaving out specks never removes a district, a junction, or a ring around something that stays.
+12. Which rings are specks depends only on the map and the size. An enclave and its hole go or stay together, whether they're requested together or apart.
+13. At a tolerance, every ring that stays has just the points that it would have with no speck size.
 
 ## Other rules
 - A budget covers one request. Separate requests agree by using an answer's detail.
 - A map in which only one neighbor has a point of their shared border, as at a T, is refused. `add_missing_points` mends it.
 - Simplified borders may cross each other, and an island may end up on the mainland.
 - Maps and files don't come from strangers. So beyond rules 8 and 9, nothing limits the size of a forged file's answer, or the time for input that's made to collide in the hash tables.
-- A junction is a point where outlines meet, part or turn back. A ring that meets no other gets one at its leftmost point.
+- A junction is a point where outlines meet, part or turn back. A ring that meets no other gets a stand-in at its leftmost point. Outlines only meet at a point that both have, so a corner that rests on the middle of another ring's edge is no junction.
+- A ring is a speck if it has no junction but a stand-in, its width and height are both less than the speck size, it isn't its district's largest, and no ring that stays is inside it. The largest goes by the exact area without its sign, among the rings that aren't holes, and the first wins a tie.
+- Where rings cross, one is inside another if its bounds are within the other's, and the other winds around the start of its first edge.
+- Rings with just the same course go or stay together, as an enclave and its hole do.
+- An answer's count of specks is how many more rings it would have with no size. So a district that's named twice counts twice in `outlines`, and an enclave and its hole that are both in a group don't count in its edge.
+- A file that was packed before specks draws as it did. A request that would apply a size to it fails, even if the map has no small rings. Full detail applies none.
+- Finding the specks may make packing take half as long again, even with 100,000 islets.
 - Every ring keeps at least three points at any detail, and any more that rule 10 needs. The points that are always kept are "pinned", and count toward a budget.
 - A map in which no ring or gap would go flat or turn over is ranked by distances alone. No map is refused for rule 10, and a ring that crosses itself is covered by it too, unless its area is 0.
 - Rule 10 holds even where it makes packing more than twice as slow, as on a map of nothing but thin districts.
 - A file that was packed before rule 10 draws as it did, so its thin rings can still go flat or turn over.
 - `pack` refuses a ring with fewer than three points apart from repeats, two districts with one name, and a map of 2^32 points or more. It accepts districts that overlap, and rings that cross themselves.
-- Repeated points, a closing point among them, only come back at full detail, or with a budget that covers everything. At other details a ring keeps its direction, but starts at its first junction.
+- Repeated points, a closing point among them, only come back at full detail, or with a budget that covers every ring that stays. At other details a ring keeps its direction, but starts at its first junction.
 - A tolerance of 0 leaves out the points that are exactly in line.
 - Distances are worked out in floating point, so on a map billions of units wide, a tolerance can be exceeded by about a hundred-thousandth of a unit.
 - On a border whose tree is more than 128 deep, such as a spiral, the deeper splits are taken from the middle half of their stretch. Tolerances still hold, but a few more points may be drawn.
