@@ -1,6 +1,6 @@
 // Slow and obvious geometry, which the tests judge the package by. It calls none of its code.
 
-import ./shapes { Point }
+import ./shapes { Bounds, Point }
 
 // Returns the squared distance from p to the segment between a and b, as an exact fraction. The
 // coordinates have to fit in 30 bits.
@@ -44,4 +44,32 @@ pub fn twice_area(ring: [Point]) -> i128 {
   }
 
   total
+}
+
+pub fn bounds_of(points: [Point]) -> Bounds {
+  var low = points[0], high = points[0]
+  for Point { x, y } in points {
+    low = Point { x: min(low.x, x), y: min(low.y, y) }
+    high = Point { x: max(high.x, x), y: max(high.y, y) }
+  }
+
+  Bounds { low, high }
+}
+
+// Whether the first ring is inside the second, by the rule in NOTES.md. It counts the edges that
+// pass over the first ring's start. Where that's a tie, the next point decides.
+pub fn is_inside(inner: [Point], outer: [Point]) -> Bool {
+  if bounds_of(inner.list() + outer.list()) != bounds_of(outer) { return false }
+
+  (start, next) = (inner[0], inner[1])
+  var winding = 0
+  for i, a in outer {
+    b = outer[(i + 1) % outer.size]
+    (left, right) = if a.x < b.x { (a, b) } else { (b, a) }
+    is_across = (left.x, left.x) <= (start.x, next.x) and (start.x, next.x) < (right.x, right.x)
+    is_over = (twice_area([left, right, start]), twice_area([left, right, next])) < (0, 0)
+    if is_across and is_over { winding += if a == left { 1 } else { -1 } }
+  }
+
+  winding != 0
 }

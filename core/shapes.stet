@@ -16,6 +16,8 @@ pub fn Bounds.overlaps(self, other: Bounds) -> Bool {
     & (max(@low.y, other.low.y) <= min(@high.y, other.high.y))
 }
 
+pub fn Bounds.covers(self, other: Bounds) -> Bool { @joined(other) == self }
+
 // Returns the smallest rectangle around both.
 pub fn Bounds.joined(self, other: Bounds) -> Bounds {
   low = Point { x: min(@low.x, other.low.x), y: min(@low.y, other.low.y) }
