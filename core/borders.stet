@@ -80,9 +80,9 @@ pub fn rings_of(districts: [District]) -> List<Outline> fails BadMap {
   rings
 }
 
-// `stops` has each ring's junctions, as positions in it. `has_miss` is whether any edge has a
-// missing point (see seams.stet).
-pub data Survey { stops: List<List<u32>>, has_miss: Bool }
+// `stops` has each ring's junctions, as positions in it, and `has_junction` says whether those are
+// more than a stand-in. `has_miss` is whether any edge has a missing point (see seams.stet).
+pub data Survey { stops: List<List<u32>>, has_junction: List<Bool>, has_miss: Bool }
 
 // Returns the districts' rings, and what a survey finds in them.
 pub fn survey_map(districts: [District]) -> (List<Outline>, Survey) fails BadMap {
@@ -116,11 +116,12 @@ pub fn survey(rings: [Outline], pieces: [Piece]) -> Survey {
     for visit in visits { stops[visit.ring].push(visit.at) }
   }
 
+  has_junction = stops.map(list => not list.is_empty())
   stops.parallel_each((ring, edit list) => {
     if list.is_empty() { list = junctions.leftmost(rings[ring]) } else { list.sort() }
   })
 
-  Survey { stops, has_miss: found.any(((_, has_miss)) => has_miss) }
+  Survey { stops, has_junction, has_miss: found.any(((_, has_miss)) => has_miss) }
 }
 
 // `stops` has each ring's junctions.

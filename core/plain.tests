@@ -68,7 +68,9 @@ pub fn is_inside(inner: [Point], outer: [Point]) -> Bool {
     (left, right) = if a.x < b.x { (a, b) } else { (b, a) }
     is_across = (left.x, left.x) <= (start.x, next.x) and (start.x, next.x) < (right.x, right.x)
     is_over = (twice_area([left, right, start]), twice_area([left, right, next])) < (0, 0)
-    if is_across and is_over { winding += if a == left { 1 } else { -1 } }
+    if is_across and is_over {
+      winding += if a == left { 1 } else { -1 }
+    }
   }
 
   winding != 0

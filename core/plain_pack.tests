@@ -30,7 +30,8 @@ pub data Network {
 }
 
 pub fn network_of(districts: [District]) -> Network {
-  junctions = junctions_of(districts.flat_map(each => each.rings.map(ring => corners(ring.points))))
+  all = districts.flat_map(each => each.rings.map(ring => corners(ring.points)))
+  junctions = with_stand_ins(junctions_of(all), all)
   var network = Network {}
   for district in districts {
     circuits = district.rings.map(ring => cut(ring, junctions, edit network.borders))
@@ -42,14 +43,14 @@ pub fn network_of(districts: [District]) -> Network {
   network
 }
 
-fn corners(points: [Point]) -> List<Point> {
+pub fn corners(points: [Point]) -> List<Point> {
   var list = points.list()
   list.dedup()
   if list.last() == list.first() { list.pop() }
   list
 }
 
-fn junctions_of(rings: [List<Point>]) -> Set<Point> {
+pub fn junctions_of(rings: [List<Point>]) -> Set<Point> {
   var junctions = Set<Point>(), first_visits = Map<Point, (Point, Point)>()
   for ring in rings {
     for at, point in ring {
@@ -61,6 +62,11 @@ fn junctions_of(rings: [List<Point>]) -> Set<Point> {
     }
   }
 
+  junctions
+}
+
+fn with_stand_ins(take found: Set<Point>, rings: [List<Point>]) -> Set<Point> {
+  var junctions = take found
   for ring in rings {
     if ring.any(point => junctions.has(point)) { continue }
     junctions.add(ring.min_by(point => (point.x, point.y)) else panic("an empty ring"))

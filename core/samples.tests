@@ -12,6 +12,13 @@ pub fn district(name: Str, coordinates: [i32]) -> District {
   District { name, rings: [Ring { points: path(coordinates) }] }
 }
 
+// It runs counterclockwise from its low corner, which is at (x, y).
+pub fn square(size: i32, x: i32, y: i32) -> Ring {
+  Ring { points: path([x, y, x + size, y, x + size, y + size, x, y + size]) }
+}
+
+pub fn hole(size: i32, x: i32, y: i32) -> Ring { Ring { ..square(size, x, y), is_hole: true } }
+
 // Two squares, whose shared border has one large bend and one small one.
 pub fn twins() -> List<District> {
   [
@@ -23,9 +30,9 @@ pub fn twins() -> List<District> {
 // A ring of land around an enclave. The hole and the enclave start at different points.
 pub fn enclave() -> List<District> {
   outer = Ring { points: path([0, 0, 90, 0, 90, 90, 0, 90]) }
-  hole = Ring { points: path([60, 60, 60, 30, 30, 30, 30, 60]), is_hole: true }
+  inner = Ring { points: path([60, 60, 60, 30, 30, 30, 30, 60]), is_hole: true }
   [
-    District { name: "County", rings: [outer, hole] },
+    District { name: "County", rings: [outer, inner] },
     district("City", [60, 30, 60, 60, 30, 60, 30, 30]),
   ]
 }

@@ -1,0 +1,92 @@
+// Decides which rings can be left out as specks, and from what size on.
+//
+// A ring with no junction follows a single loop, and so does any other ring that has its course,
+// such as the hole around an enclave. So it's the border that's marked, and they go together.
+//
+// A ring that's inside another is no wider or higher, so if it can go at all, it has gone by the
+// time that the other could. A loop therefore either always stays, or goes by its own size alone.
+
+import parallel
+
+import ./borders { Circuit, Network }
+import ./cycles
+import ./nesting { Finder, Probe }
+import ./outlines { Outline }
+import ./shapes { Bounds }
+
+// A border's extent is the larger of its width and its height, and it's left out at any speck size
+// above that. One that always stays has this instead, which no ring measures.
+pub const stays = 0
+
+// Returns each border's extent. `has_junction` goes by the rings' numbers, and `areas` has what
+// `shapes.swept_area` gives for each border.
+pub fn extents_of(
+  rings: [Outline],
+  network: Network,
+  has_junction: [Bool],
+  areas: [i128],
+) -> List<u32> {
+  var extents = network.borders.map(border => {
+    if has_junction[border.ring] { u32(stays) } else { extent_of(bounds_of(rings[border.ring])) }
+  })
+
+  keep_largest(network, areas, edit extents)
+  keep_shared(network, edit extents)
+  keep_surrounding(rings, network, edit extents)
+  extents
+}
+
+fn bounds_of(ring: Outline) -> Bounds { ring.bounds else panic("a ring has points") }
+
+fn extent_of(bounds: Bounds) -> u32 {
+  u32(max(Int(bounds.high.x) - bounds.low.x, Int(bounds.high.y) - bounds.low.y))
+}
+
+// If a ring can go at all, this is its only border.
+fn loop_of(circuit: Circuit) -> u32 { circuit.sides[0].border }
+
+// A hole is only the largest in a district that has nothing else, which mustn't vanish either.
+fn keep_largest(network: Network, areas: [i128], edit extents: [u32]) {
+  for circuits in network.districts {
+    largest = circuits.max_by(circuit => {
+      (not circuit.is_hole, cycles.area_of(circuit.sides, areas).abs())
+    }) else continue
+
+    extents[loop_of(largest)] = stays
+  }
+}
+
+// Two districts can share the whole of an islet, and then their outlines never part.
+fn keep_shared(network: Network, edit extents: [u32]) {
+  var owners: List<Int?> = List.filled(extents.size, none)
+  for district, circuits in network.districts {
+    for circuit in circuits {
+      if circuit.is_hole { continue }
+      owner = replace(edit owners[loop_of(circuit)], district) else continue
+      if owner != district { extents[loop_of(circuit)] = stays }
+    }
+  }
+}
+
+// Each round keeps the rings around those that the one before it kept. Unless rings cross, the
+// first round finds them all.
+fn keep_surrounding(rings: [Outline], network: Network, edit extents: [u32]) {
+  loops = network.districts.flat_map(circuits => circuits.map(circuit => loop_of(circuit)))
+  var waiting = List.filled_by(rings.size, ring => u32(ring))
+  loop {
+    kept = waiting.filter(ring => extents[loops[ring]] == stays)
+    waiting.retain(ring => extents[loops[ring]] != stays)
+    if kept.is_empty() or waiting.is_empty() { return }
+
+    finder = Finder.new(kept.map(ring => probe_of(rings[ring])))
+    surrounding = parallel.filter(waiting, ring => {
+      finder.has_any_inside(rings[ring].points(), bounds_of(rings[ring]))
+    })
+
+    for ring in surrounding { extents[loops[ring]] = stays }
+  }
+}
+
+fn probe_of(ring: Outline) -> Probe {
+  Probe { start: ring.points()[0], end: ring.points()[1], bounds: bounds_of(ring) }
+}
