@@ -53,12 +53,12 @@ pub fn pack(districts: [District]) -> List<u8> fails BadMap {
     if not names.add(district.name) { fail :duplicate_name(district.name) }
   }
 
-  writing.write_file(districts, rings, network)
+  writing.write_file(districts, rings, network, survey.has_junction)
 }
 
 spec fn is_in_order(file: [u8]) -> Bool fails BadFile {
   trees_at = index.header_size + Int(file.load_le64(8))
-  drawing.is_in_order(opening.read_index(file[index.header_size..trees_at]), file[trees_at..])
+  drawing.is_in_order(opening.read_index(file[index.header_size..trees_at], true), file[trees_at..])
 }
 
 // Where two outlines run along one line and only one of them has a point, as at a T in a brick

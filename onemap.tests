@@ -89,6 +89,6 @@ test "a window finds the districts that reach it" {
 test "a failure's message says where the problem is, and what to do" {
   message = "{BadMap.missing_point("Long", Point { x: 8, y: 10 })}"
   expect message.contains("Long passes (8, 10)") and message.contains("add_missing_points")
-  expect "{BadFile.unknown_version(2)}" == "the file has version 2 of the format, and not 1"
+  expect "{BadFile.unknown_version(3)}" == "the file has version 3 of the format, and not 1 or 2"
   expect "{BadRequest.budget_too_small(12)}" == "the coarsest drawing of this region has 12 points"
 }

@@ -125,7 +125,7 @@ fn Cycles.list_users(edit self, border_count: Size) {
   (@users, @user_starts) = (users, places)
 }
 
-pub fn area_of(sides: [Side], areas: [i128]) -> i128 {
+fn area_of(sides: [Side], areas: [i128]) -> i128 {
   var total = i128(0)
   for side in sides {
     total += if side.is_reversed { -areas[side.border] } else { areas[side.border] }

@@ -5,6 +5,8 @@
 //
 // The index is made of LEB128 varints, with zigzag codes for the numbers that have a sign:
 //
+//   the size in bytes of the list of borders that can be left out as specks, and for each of those
+//     how many borders come between it and the previous one, and its extent (see specks.stet)
 //   the number of borders, and for each
 //     its start, as an offset from the previous border's end, and its end, as one from its start
 //     twice the area between it and its chord, as a quotient and a remainder by 2^62
@@ -18,6 +20,8 @@
 //       its lead, the number of its repeats, and then each of them (see `Circuit`)
 //     if it has rings, its bounds' low corner, and the high one as an offset from that
 //
+// Version 1 is the same, but has neither the list of specks nor its size.
+//
 // The trees' chunks (see tree.stet) are stored a layer at a time from the top down, and in the
 // borders' order within a layer. So a coarse drawing of the whole map only needs the file's start,
 // and borders that were numbered together are read together.
@@ -29,7 +33,8 @@ import ./shapes { Bounds, Point }
 import ./tree { Chunk, Layer, Width, layer_count }
 
 pub const magic = "ONEMAP"
-pub const version = 1
+pub const version = 2
+pub const version_without_specks = 1
 pub const header_size = 16
 
 // An area can be too large for one varint.
@@ -48,7 +53,9 @@ BadFile is Shown {
   fn text(self) -> Text {
     match self {
       :not_a_map => "this isn't a onemap file"
-      :unknown_version(found) => "the file has version {found} of the format, and not {version}"
+      :unknown_version(found) => {
+        "the file has version {found} of the format, and not {version_without_specks} or {version}"
+      }
       :truncated => "the file ends before the part that's needed"
       :damaged => "the file is damaged"
     }
@@ -126,6 +133,9 @@ pub data Index {
 
   // What `shapes.swept_area` gives for each border at full detail.
   areas: List<Area>,
+
+  // Each border's extent (see specks.stet), or none if the file is too old to have them.
+  extents: List<u32>? = none,
 
   // Where each layer ends, and how many nodes it has.
   layer_ends: [Int; layer_count],

@@ -14,44 +14,73 @@ import ./index {
 import ./outlines { max_points }
 import ./shapes { Bounds, Point }
 import ./shelving { Load, are_listed }
+import ./specks
 import ./tree { layer_count }
 
-// Returns the size of the index that follows.
-pub fn read_header(header: [u8]) -> Size fails BadFile {
+pub data Header { has_specks: Bool, index_size: Size }
+
+pub fn read_header(header: [u8]) -> Header fails BadFile {
   require header.size == header_size
   claim never panics
 
   if not header.starts_with(index.magic) { fail :not_a_map }
-  if header.load_le16(6) != index.version { fail :unknown_version(header.load_le16(6)) }
-  Size.of(header.load_le64(8)) else fail :damaged
+  version = header.load_le16(6)
+  has_specks = version == index.version
+  if not has_specks and version != index.version_without_specks { fail :unknown_version(version) }
+  Header { has_specks, index_size: Size.of(header.load_le64(8)) else fail :damaged }
 }
 
-// One pass finds where each border's chunks are listed. Other cores then read those lists, while
-// this one reads the districts.
-pub fn read_index(bytes: [u8]) -> Index fails BadFile {
+// One pass finds where each border's chunks are listed. Other cores then read those lists and
+// the specks, while this one reads the districts.
+pub fn read_index(all: [u8], has_specks: Bool) -> Index fails BadFile {
   claim never panics
   claim terminates
   claim if succeeds { result.bounds.size == result.names.size }
 
   {
+    var input = cursor.new(all)
+    listed: [u8]? = if has_specks { input.length_prefixed() } else { none }
+    bytes = input.rest
     heads = read_heads(bytes)
     count = heads.borders.size.ceil_div(shelf_size)
-    (districts, loads) = if count > 1 {
+    (districts, (loads, extents)) = if count > 1 {
       parallel.both_complete(
         () => read_districts(bytes[heads.end..], heads.borders.size),
-        () => heads.shelves(bytes),
+        () => (heads.shelves(bytes), read_extents(listed, heads.borders.size)),
       )
     } else {
       (
         read_districts(bytes[heads.end..], heads.borders.size),
-        List.filled_by(count, number => heads.shelf(bytes, number)),
+        (
+          List.filled_by(count, number => heads.shelf(bytes, number)),
+          read_extents(listed, heads.borders.size),
+        ),
       )
     }
 
-    assemble(heads, districts, loads)
+    assemble(heads, districts, loads, extents)
   } catch cursor.Error(_) {
     fail :damaged
   }
+}
+
+// `listed` is the list of specks, if the file has one.
+fn read_extents(listed: [u8]?, border_count: Size) -> List<u32>? {
+  require border_count <= max_points
+  claim never panics
+  claim terminates
+
+  var input = cursor.new(try listed)
+  var extents = List.filled(border_count, u32(specks.stays))
+  var next = 0
+  while not input.is_at_end() {
+    border = next + input.varint_size()
+    if border >= border_count { fail BadFile.damaged }
+    extents[border] = u32.of(input.varint()) else fail BadFile.damaged
+    next = border + 1
+  }
+
+  extents
 }
 
 // All that the index says of the borders, but for their chunks, which are listed at `lists_at`.
@@ -284,7 +313,12 @@ inline fn read_bounds(edit input: Cursor) -> Bounds {
 }
 
 // Places the chunks in the file, and checks the rings against their borders.
-fn assemble(take heads: Heads, take districts: Districts, take loads: List<Load>) -> Index {
+fn assemble(
+  take heads: Heads,
+  take districts: Districts,
+  take loads: List<Load>,
+  take extents: List<u32>?,
+) -> Index {
   spec count = (old heads).borders.size
   proved require districts.is_sound(count), are_shelves(loads, count)
   claim never panics
@@ -322,6 +356,7 @@ fn assemble(take heads: Heads, take districts: Districts, take loads: List<Load>
     borders: take heads.borders,
     shelves,
     areas: take heads.areas,
+    extents,
     layer_ends,
     layer_nodes,
     names: take districts.names,

@@ -1,18 +1,22 @@
 import ../demo/country
 import ../onemap
-import ./samples { district, enclave, twins }
+import ./plain_pack
+import ./samples { district, enclave, shore, twins }
 import ./strips
 
 fn index_bytes(file: [u8]) -> [u8] {
-  file[header_size..header_size + read_header(file[..header_size])]
+  file[header_size..header_size + read_header(file[..header_size]).index_size]
 }
 
 test "a file, worked by hand" {
   file = onemap.pack([district("A", [0, 0, 4, 0, 0, 2])])
   expect file == concat([
     "ONEMAP",
-    [1, 0],
-    [25, 0, 0, 0, 0, 0, 0, 0],
+    [2, 0],
+    [26, 0, 0, 0, 0, 0, 0, 0],
+
+    // No specks.
+    [0],
 
     // One border, from (0, 0) to (0, 0). Its area is 4, and it has two pinned nodes, with offsets
     // of 4 bits.
@@ -40,7 +44,7 @@ test "the chunks fill the rest of the file, from the top layer down" {
   file = onemap.pack(twins())
   bytes = index_bytes(file)
   var at = 0, layer = tree.top_layer
-  contents = read_index(bytes)
+  contents = read_index(bytes, true)
   var chunks = List<index.Placed>()
   for border in 0..contents.borders.size {
     for placed in contents.chunks(border, 0) { chunks.push(placed) }
@@ -56,7 +60,7 @@ test "the chunks fill the rest of the file, from the top layer down" {
 
 test "the districts' circuits are read back" {
   districts = enclave() + [district("Closed", [200, 0, 200, 0, 190, 9, 190, 0, 200, 0])]
-  contents = read_index(index_bytes(onemap.pack(districts)))
+  contents = read_index(index_bytes(onemap.pack(districts)), true)
   entries = contents.names
   expect entries.keys() == ["County", "City", "Closed"]
   circuits = List.filled_by(
@@ -75,17 +79,36 @@ test "the districts' circuits are read back" {
   expect circuits == borders.cut(districts, rings, stops).districts
 }
 
+test "the specks are listed first, and read back" {
+  file = onemap.pack(shore())
+
+  // The first border is passed over, and the others have extents of 10, 300 and 20.
+  expect index_bytes(file).starts_with([7, 1, 10, 0, 0xac, 2, 0, 20])
+  expect read_index(index_bytes(file), true).extents == [0, 10, 300, 20]
+  expect read_index(index_bytes(plain_pack.as_version_1(file)), false).extents is none
+}
+
+test "a list of specks that doesn't fit the borders is refused" {
+  older = plain_pack.as_version_1(onemap.pack(shore()))
+  expect read_index(concat([[2, 3, 9], index_bytes(older)]), true).extents == [0, 0, 0, 9]
+  lists: List<List<u8>> = [[4, 9], [3, 9, 0, 9], [3], [3, 0x80, 0x80, 0x80, 0x80, 0x10]]
+  for listed in lists {
+    expect read_index(concat([[u8(listed.size)], listed, index_bytes(older)]), true) fails :damaged
+  }
+}
+
 test "a header says what's wrong with it" {
   expect read_header("GIF89a..........") fails :not_a_map
-  expect read_header(concat(["ONEMAP", [2, 0], "........"])) fails :unknown_version(2)
-  expect read_header(concat(["ONEMAP", [1, 0], "........"])) fails :damaged
+  expect read_header(concat(["ONEMAP", [0, 0], "........"])) fails :unknown_version(0)
+  expect read_header(concat(["ONEMAP", [3, 0], "........"])) fails :unknown_version(3)
+  expect read_header(concat(["ONEMAP", [each(u8(1), 2), 0], "........"])) fails :damaged
 }
 
 test "an index that's too short or too long is refused" {
   file = onemap.pack(twins())
   bytes = index_bytes(file)
-  for size in 0..bytes.size { expect read_index(bytes[..size]) fails :damaged }
-  expect read_index(concat([bytes, [0]])) fails :damaged
+  for size in 0..bytes.size { expect read_index(bytes[..size], true) fails :damaged }
+  expect read_index(concat([bytes, [0]]), true) fails :damaged
 }
 
 test "two districts can't have the same name" {
@@ -104,7 +127,7 @@ test "the quick way of reading a head agrees with the plain one" (numbers: List<
 test "a map with several shelves is read back" {
   districts = country.make(24, 24, 1, 1)
   atlas = onemap.open_bytes(onemap.pack(districts))
-  expect read_index(index_bytes(onemap.pack(districts))).shelves.size == 2
+  expect read_index(index_bytes(onemap.pack(districts)), true).shelves.size == 2
   expect atlas.outlines(atlas.names(), :full).districts == districts
 }
 
@@ -120,6 +143,6 @@ test "a chunk that's too large for a cell is read back" {
     },
   ].list()
   file = onemap.pack(districts)
-  expect read_index(index_bytes(file)).shelves[0].large.size == 1
+  expect read_index(index_bytes(file), true).shelves[0].large.size == 1
   expect onemap.open_bytes(file).outlines(["Small", "A"], :full).districts == districts
 }

@@ -6,6 +6,7 @@ import leb128
 import cursor/low_bits
 
 import ./plain
+import ./plain_specks
 import ./shapes { District, Point, Ring }
 
 pub const pinned = 1 << 33
@@ -163,6 +164,7 @@ pub fn pack(districts: [District]) -> List<u8> { write(districts, network_of(dis
 pub fn network_in(file: [u8], districts: [District]) -> Network {
   var network = network_of(districts), index = cursor.new(file[16..])
   var chunks = List<(Int, Int, Int)>()
+  _ = index.length_prefixed()
   for border in 0..index.varint_size() {
     for _ in 0..6 { _ = index.varint() }
     layers = index.varint_size()
@@ -219,6 +221,7 @@ fn place_of(line: [Int], slot: Int) -> Int { line.find(slot) else panic("a gap f
 // The formats are at the top of index.stet and tree.stet.
 pub fn write(districts: [District], network: Network) -> List<u8> {
   var index = List<u8>(), layers = List.filled(35, List<u8>()), previous = Point { x: 0, y: 0 }
+  put_specks(districts, network, edit index)
   put(edit index, network.borders.size)
   for number, border in network.borders {
     (start, end) = ends_of(border)
@@ -236,7 +239,31 @@ pub fn write(districts: [District], network: Network) -> List<u8> {
     put_district(district, network.districts[number], edit index)
   }
 
-  concat(["ONEMAP", [1, 0], u64(index.size).le_bytes(), index, layers.reversed().flatten()])
+  concat(["ONEMAP", [2, 0], u64(index.size).le_bytes(), index, layers.reversed().flatten()])
+}
+
+// It lists the borders of the rings that the largest size leaves out.
+fn put_specks(districts: [District], network: Network, edit index: List<u8>) {
+  goes = plain_specks.find(districts, 1 << 32).flatten()
+  var borders = Set<Int>(), listed = List<u8>(), previous = -1
+  for i, circuit in network.districts.flatten() {
+    if goes[i] { borders.extend(circuit.sides.map(side => side.border)) }
+  }
+
+  for border in borders.keys().sorted() {
+    put(edit listed, border - previous - 1)
+    put(edit listed, plain_specks.extent_of(network.borders[border]))
+    previous = border
+  }
+
+  cursor.put_length_prefixed(edit index, listed)
+}
+
+// Returns the file that version 1 of the format had for the same map.
+pub fn as_version_1(file: [u8]) -> List<u8> {
+  var index = cursor.new(file[16..])
+  _ = index.length_prefixed()
+  concat(["ONEMAP", [1, 0], (file.load_le64(8) - u64(index.position())).le_bytes(), index.rest])
 }
 
 // The bytes from `start` up to `end` have a border's nodes in one layer.

@@ -17,13 +17,13 @@ pub type Reader<S: Source + Owned> {
 pub fn Reader.open(take source: S, page_size: Size?) -> Reader<S> fails BadFile | S.Failure {
   claim if succeeds { result.page_size == (page_size else S.page_size) }
 
-  size = opening.read_header(read_exactly(source, 0, index.header_size))
-  bytes = read_exactly(source, index.header_size, size)
+  header = opening.read_header(read_exactly(source, 0, index.header_size))
+  bytes = read_exactly(source, index.header_size, header.index_size)
   Reader {
     source,
     page_size: page_size else S.page_size,
-    index: opening.read_index(bytes),
-    trees_at: index.header_size + size,
+    index: opening.read_index(bytes, header.has_specks),
+    trees_at: index.header_size + header.index_size,
   }
 }
 

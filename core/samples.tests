@@ -37,6 +37,13 @@ pub fn enclave() -> List<District> {
   ]
 }
 
+// A mainland, an islet, a reef and a pond.
+pub fn shore() -> List<District> {
+  reef = Ring { points: path([1200, 0, 1202, 0, 1202, 300, 1200, 300]) }
+  rings = [square(1000, 0, 0), square(10, 1100, 0), reef, hole(20, 100, 100)]
+  [District { name: "shore", rings }]
+}
+
 // Rings with so few places to go that they touch, cross, turn back and repeat in every way.
 pub type Coordinate = i32 where 0 <= it <= 3
 pub type Scribbles = List<List<(Coordinate, Coordinate)>>

@@ -9,28 +9,21 @@
 import parallel
 
 import ./borders { Circuit, Network }
-import ./cycles
 import ./nesting { Finder, Probe }
 import ./outlines { Outline }
-import ./shapes { Bounds }
+import ./shapes { Bounds, Point }
 
 // A border's extent is the larger of its width and its height, and it's left out at any speck size
 // above that. One that always stays has this instead, which no ring measures.
 pub const stays = 0
 
-// Returns each border's extent. `has_junction` goes by the rings' numbers, and `areas` has what
-// `shapes.swept_area` gives for each border.
-pub fn extents_of(
-  rings: [Outline],
-  network: Network,
-  has_junction: [Bool],
-  areas: [i128],
-) -> List<u32> {
+// Returns each border's extent. `has_junction` goes by the rings' numbers.
+pub fn extents_of(rings: [Outline], network: Network, has_junction: [Bool]) -> List<u32> {
   var extents = network.borders.map(border => {
     if has_junction[border.ring] { u32(stays) } else { extent_of(bounds_of(rings[border.ring])) }
   })
 
-  keep_largest(network, areas, edit extents)
+  keep_largest(rings, network, edit extents)
   keep_shared(network, edit extents)
   keep_surrounding(rings, network, edit extents)
   extents
@@ -46,14 +39,26 @@ fn extent_of(bounds: Bounds) -> u32 {
 fn loop_of(circuit: Circuit) -> u32 { circuit.sides[0].border }
 
 // A hole is only the largest in a district that has nothing else, which mustn't vanish either.
-fn keep_largest(network: Network, areas: [i128], edit extents: [u32]) {
+fn keep_largest(rings: [Outline], network: Network, edit extents: [u32]) {
+  var next = 0
   for circuits in network.districts {
-    largest = circuits.max_by(circuit => {
-      (not circuit.is_hole, cycles.area_of(circuit.sides, areas).abs())
-    }) else continue
+    own = rings[next..next + circuits.size]
+    next += circuits.size
+    if circuits.all(circuit => extents[loop_of(circuit)] == stays) { continue }
 
-    extents[loop_of(largest)] = stays
+    var largest = 0, best = (false, i128(-1))
+    for i, circuit in circuits {
+      measure = (not circuit.is_hole, area_of(own[i].points()))
+      if measure > best { (largest, best) = (i, measure) }
+    }
+
+    extents[loop_of(circuits[largest])] = stays
   }
+}
+
+// Twice the ring's area, whichever way it runs.
+fn area_of(ring: [Point]) -> i128 {
+  (shapes.swept_area(ring) + shapes.swept_by(ring[ring.size - 1], ring[0])).abs()
 }
 
 // Two districts can share the whole of an islet, and then their outlines never part.

@@ -8,8 +8,7 @@ import ./shapes { District, Ring }
 fn extents_in(districts: [District]) -> List<List<u32>> {
   (rings, survey) = borders.survey_map(districts)
   network = borders.cut(districts, rings, survey.stops)
-  areas = network.lines(rings).map(line => shapes.swept_area(line))
-  extents = extents_of(rings, network, survey.has_junction, areas)
+  extents = extents_of(rings, network, survey.has_junction)
   network.districts.map(circuits => circuits.map(circuit => extents[loop_of(circuit)]))
 }
 

@@ -10,16 +10,28 @@ import ./mending { Draft, Summary }
 import ./outlines { Outline }
 import ./ranking { Bend, Ranker }
 import ./shapes { District, Point }
+import ./specks
 import ./strips
 import ./tree { Chunk, Packer, Tree, layer_count }
 
-// `network` is what the districts' rings were cut into.
-pub fn write_file(districts: [District], rings: [Outline], network: Network) -> List<u8> {
-  batches = pack_borders(rings, network)
+// `network` is what the districts' rings were cut into, and `has_junction` is as in `Survey`.
+pub fn write_file(
+  districts: [District],
+  rings: [Outline],
+  network: Network,
+  has_junction: [Bool],
+) -> List<u8> {
+  // Each of these does much of its work on one core.
+  (batches, extents) = parallel.both_complete(
+    () => pack_borders(rings, network),
+    () => specks.extents_of(rings, network, has_junction),
+  )
+
   var start = copy magic.bytes, listed = List<u8>()
   put_districts(edit listed, districts, rings, network)
   start.put_le16(version)
   start.put_le64(0)
+  put_specks(edit start, extents)
   put(edit start, network.borders.size)
   index_end = start.size + batches.sum(batch => batch.index.size) + listed.size
   start.store_le64(8, u64(index_end - header_size))
@@ -125,6 +137,18 @@ fn lay_out(network: Network, summaries: [Summary], first: Int, trees: [Tree]) ->
   }
 
   Batch { index: heads, chunks, layer_starts: starts }
+}
+
+fn put_specks(edit out: List<u8>, extents: [u32]) {
+  var listed = List<u8>(), next = 0
+  for border, extent in extents {
+    if extent == specks.stays { continue }
+    put(edit listed, border - next)
+    put(edit listed, extent)
+    next = border + 1
+  }
+
+  cursor.put_length_prefixed(edit out, listed)
 }
 
 fn put_border(edit out: List<u8>, border: Stretch, previous: Point, area: i128, chunks: [Chunk]) {

@@ -1,7 +1,10 @@
 // Checks the files and answers for maps that are too large for the plain versions, and large enough
 // to be shared among cores. The digests are those that the package gave before it was tuned,
-// but for the spiral's file, which used to turn over at some small budgets.
+// but for the spiral's file, which used to turn over at some small budgets. A file's digest is
+// taken without its list of specks, as version 1 of the format had it, and that file is drawn from
+// too.
 
+import cursor
 import io
 import onemap { Atlas, Detail, District, Point, Ring, Source }
 
@@ -39,10 +42,17 @@ fn digest_of_answers<S: Source + Owned>(atlas: Atlas<S>) -> u64
   digest
 }
 
+fn as_version_1(file: [u8]) -> List<u8> {
+  var index = cursor.new(file[16..])
+  _ = index.length_prefixed()
+  concat(["ONEMAP", [1, 0], (file.load_le64(8) - u64(index.position())).le_bytes(), index.rest])
+}
+
 fn try_map(title: Str, take given: List<District>, expected: Str) {
   bytes = onemap.pack(onemap.add_missing_points(given))
+  older = as_version_1(bytes)
   var of_file = u64(0)
-  for byte in bytes { mix(edit of_file, byte) }
+  for byte in older { mix(edit of_file, byte) }
 
   path: Path = "tmp/same_as_before.onemap"
   io.save(path, bytes)
@@ -50,7 +60,7 @@ fn try_map(title: Str, take given: List<District>, expected: Str) {
   from_memory =
     [1, 64].map(page_size => digest_of_answers(onemap.open_bytes(copy bytes, page_size)))
   io.remove(path)
-  for of_answers in from_disk + from_memory {
+  for of_answers in from_disk + from_memory + [digest_of_answers(onemap.open_bytes(older))] {
     found = "{of_file.hex(16)} {of_answers.hex(16)}"
     if found != expected { panic("{title} gave {found}, and not {expected}") }
   }

@@ -3,6 +3,7 @@
 import onemap { Detail, District, Point, Ring }
 import random { Rng }
 
+import ../core/islands
 import ../core/plain_draw
 import ../core/plain_pack { Network }
 import ../core/strata
@@ -63,6 +64,8 @@ test "the samples" {
 
 test "a country" (seed: u16) { expect_same(country.make(3, 2, seed % 6, seed), seed) }
 test "scribbles" (scribbles: Scribbles, seed: u16) { expect_same(scribbled(scribbles), seed) }
+
+test "islands" (seed: u32, may_cross: Bool) { expect_same(islands.make(seed, may_cross), seed) }
 
 test "thin layers" (seed: u32, may_be_flat: Bool) {
   expect_same(strata.make(seed, may_be_flat), seed)
