@@ -26,9 +26,11 @@ pub type Cutoff = cutoff.Cutoff
 pub type InMemory = source.InMemory
 pub trait Source = source.Source
 
-// `detail` is the one that was asked for, or for a budget, the one that it reached. Pass it to
-// another request, and the two will use the same points wherever they share a border.
-pub data Outlines { districts: List<District>, detail: Detail }
+// `detail` is the one that was asked for, or with a budget or a speck size, the one that was
+// reached. Pass it to another request, and the two will leave out the same specks, and use the same
+// points wherever they share a border. `left_out` is how many more rings there would be with no
+// speck size.
+pub data Outlines { districts: List<District>, detail: Detail, left_out: Size = 0 }
 pub data OuterEdge { rings: List<Ring>, detail: Detail }
 
 // Returns the bytes of a file that holds these districts. Neighbors share a border wherever their
@@ -119,14 +121,18 @@ pub fn Atlas.bounds(self, names: [Text]) -> Bounds? fails BadRequest {
 
 // Returns the outlines of these districts, in the order that they're named. A ring that has an area
 // has one at any detail, and runs the way that it did.
-pub fn Atlas.outlines(self, names: [Text], detail: Detail) -> Outlines
+//
+// A ring that's less than `speck_size` wide and high is left out, unless it meets another, is its
+// district's largest, or is around a ring that stays. The size is ignored at full detail, and with
+// an earlier answer's detail that has a size of its own.
+pub fn Atlas.outlines(self, names: [Text], detail: Detail, speck_size: Size = 0) -> Outlines
     fails BadRequest | BadFile | S.Failure {
-  claim if succeeds { request.is_settled(detail, result.detail) }
+  claim if succeeds { request.is_settled(detail, speck_size, result.detail) }
   claim if succeeds and detail is :budget(limit) {
     result.districts.sum(district => district.rings.sum(ring => ring.points.size)) <= limit
   }
 
-  answer = request.outlines(@reader, request.numbers_of(@reader.index, names), detail)
+  answer = request.outlines(@reader, request.numbers_of(@reader.index, names), detail, speck_size)
   if detail is :budget(limit) {
     check_spending(
       answer.items.sum(district => district.rings.sum(ring => ring.points.size)),
@@ -134,7 +140,7 @@ pub fn Atlas.outlines(self, names: [Text], detail: Detail) -> Outlines
     )
   }
 
-  Outlines { districts: take answer.items, detail: answer.detail }
+  Outlines { districts: take answer.items, detail: answer.detail, left_out: answer.left_out }
 }
 
 // Returns the edge of these districts taken together, without the borders between them. When y
@@ -142,7 +148,7 @@ pub fn Atlas.outlines(self, names: [Text], detail: Detail) -> Outlines
 // takes a map whose districts don't overlap and whose rings don't cross.
 pub fn Atlas.outer_edge(self, names: [Text], detail: Detail) -> OuterEdge
     fails BadRequest | BadFile | S.Failure {
-  claim if succeeds { request.is_settled(detail, result.detail) }
+  claim if succeeds { request.is_settled(detail, 0, result.detail) }
   claim if succeeds and detail is :budget(limit) {
     result.rings.sum(ring => ring.points.size) <= limit
   }

@@ -139,27 +139,32 @@ inline fn trace_district(
     }
   }
 
-  routes = contents.routes_of(number)
+  (routes, speck_size) = (contents.routes_of(number), reading.cutoff.speck_size)
   var rings = List<Ring>()
-  rings.reserve_exact(routes.size)
+  rings.reserve_exact(routes.size - contents.speck_count(number, speck_size))
+  spec var kept: [Route] = []
   for done, route in routes {
-    invariant tracer.suits(contents, reading) and rings.size == done
+    invariant tracer.suits(contents, reading) and rings.size == kept.size
+    invariant kept == contents.kept_among(routes[..done], speck_size)
     invariant every trees: List<u8> {
       if not is_full and reading.is_from(contents, trees) {
-        every k in 0..done {
-          rings[k].is_hole == routes[k].is_hole
+        every k in 0..kept.size {
+          rings[k].is_hole == kept[k].is_hole
             and rings[k].points
-              == ring_of(contents, trees, reading.cutoff, contents.sides_for(routes[k]))
+              == ring_of(contents, trees, reading.cutoff, contents.sides_for(kept[k]))
         }
       }
     }
 
-    var points = tracer.ring(contents, contents.sides_of(route), reading)
+    sides = contents.sides_of(route)
+    if contents.is_speck(sides, speck_size) { continue }
+    var points = tracer.ring(contents, sides, reading)
     if is_full {
       points = borders.restore(points, route.lead, route.is_closed, contents.repeats[route.repeats])
     }
 
     rings.push(Ring { points, is_hole: route.is_hole })
+    spec kept = kept + [route]
   }
 
   District { name: contents.names.key_at(number), rings }

@@ -2,12 +2,21 @@
 // highest, then by border, and then by their number in the border. A drawing keeps the nodes that
 // come before its cutoff. That doesn't depend on which district is being drawn, so neighbors agree,
 // and a later cutoff only adds points.
+//
+// A cutoff also has the speck size that it was reached with, so that an answer's detail carries it.
 
 import ./ranking { Rank, pinned }
 import ./tree { Layer }
 
-// The first place in the order that's left out. A rank of -1 comes after every node.
-pub type Cutoff { rank: Int, border: Size, node: Size } where -1 <= rank < pinned
+// The first place in the order that's left out. A rank of -1 comes after every node. If
+// `is_as_packed`, the rings that stay are restored as they are at full detail.
+pub type Cutoff {
+  rank: Int,
+  border: Size,
+  node: Size,
+  internal speck_size: Size = 0,
+  internal is_as_packed: Bool = false,
+} where -1 <= rank < pinned
 
 pub Cutoff is Equal
 
@@ -46,6 +55,12 @@ pub proof fn cutoffs_are_nested(
 }
 
 internal fn Cutoff.after_all() -> Cutoff { Cutoff { rank: -1, border: 0, node: 0 } }
+
+internal fn Cutoff.as_packed() -> Cutoff { Cutoff { ..Cutoff.after_all(), is_as_packed: true } }
+
+internal fn Cutoff.with_speck_size(self, speck_size: Size) -> Cutoff {
+  Cutoff { ..self, speck_size }
+}
 
 // The cutoff at which this node is the first to be left out.
 internal fn Cutoff.before(rank: Rank, border: Size, node: Size) -> Cutoff {

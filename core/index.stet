@@ -30,6 +30,7 @@ part proofs/index
 
 import ./borders { Side }
 import ./shapes { Bounds, Point }
+import ./specks
 import ./tree { Chunk, Layer, Width, layer_count }
 
 pub const magic = "ONEMAP"
@@ -264,6 +265,44 @@ pub inline fn Index.all_sides_of(self, district: Int) -> [Side] {
   @sides[@entries[district].side..@entries[district + 1].side]
 }
 
+// Whether a ring with these sides is left out at this size. A speck follows just one border.
+pub spec fn Index.leaves_out(self, sides: [Side], speck_size: Int) -> Bool {
+  sides.first() is some(side)
+    and @extents is some(extents)
+    and extents.get(side.border) is some(extent)
+    and extent != specks.stays
+    and extent < speck_size
+}
+
+pub spec fn Index.kept_among(self, routes: [Route], speck_size: Int) -> [Route] {
+  routes.filter(route => not @leaves_out(@sides_for(route), speck_size))
+}
+
+pub inline fn Index.is_speck(self, sides: [Side], speck_size: Size) -> Bool {
+  claim result == @leaves_out(sides, speck_size)
+
+  speck_size > 0
+    and @extents is some(extents)
+    and specks.stays < extents[sides[0].border] < speck_size
+}
+
+pub inline fn Index.speck_count(self, district: Int, speck_size: Size) -> Size {
+  claim result == @routes_for(district).count(route => @leaves_out(@sides_for(route), speck_size))
+
+  if speck_size == 0 { return 0 }
+  @routes_of(district).count(route => @is_speck(@sides_of(route), speck_size))
+}
+
+// Visits the district's rings that stay at this size, each with its position among those.
+pub inline fn Index.each_kept(self, district: Int, speck_size: Size, visit: fn(Int, Route)) {
+  var kept = 0
+  for route in @routes_of(district) {
+    if @is_speck(@sides_of(route), speck_size) { continue }
+    visit(kept, route)
+    kept += 1
+  }
+}
+
 // How many points the ring has at full detail, not counting repeats.
 pub inline fn Index.ring_size(self, sides: [Side]) -> i128 {
   var total = i128(0)
@@ -276,14 +315,15 @@ pub inline fn Index.inner_points(self, border: Int) -> Int {
   @shelves[border / shelf_size].inner_points[border % shelf_size]
 }
 
-// Returns how many points the districts have at full detail, but stops once it's past `enough`.
-pub fn Index.full_size(self, districts: [u32], enough: Int) -> Int {
+// Returns how many points the districts have at full detail, apart from their specks. It stops once
+// it's past `enough`.
+pub fn Index.full_size(self, districts: [u32], speck_size: Size, enough: Int) -> Int {
   var total = 0
   for district in districts {
     if total > enough { break }
-    for route in @routes_of(district) {
+    @each_kept(district, speck_size, (_, route) => {
       total += route.size + Int(route.is_closed) + @repeats[route.repeats].size
-    }
+    })
   }
 
   total

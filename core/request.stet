@@ -6,12 +6,12 @@ import parallel
 import cpu/simd
 import cpu/simd512
 
-import ./borders
+import ./borders { Side }
 import ./budget
 import ./cutoff { Cutoff }
 import ./drawing { is_in_order, ring_of }
 import ./group { Edge }
-import ./index { BadFile, Index, Region }
+import ./index { BadFile, Index, Region, Route }
 import ./reader { Fetched, Reader }
 import ./restoring
 import ./shapes { District, Ring }
@@ -29,12 +29,29 @@ pub type Detail =
   // The most important points, up to this many in all of the answer's rings together.
   | budget(Size)
 
-  // The detail that an earlier request's budget reached. It only has a meaning for the same file.
+  // The detail that an earlier request reached with a budget or a speck size, and that size. It
+  // only has a meaning for the same file.
   | reached(Cutoff)
 
-// Whether a request for this detail may be answered with that one.
-pub spec fn is_settled(asked: Detail, given: Detail) -> Bool {
-  if asked is :budget(_) { given is :full | :reached(_) } else { given == asked }
+// The size that applies to a request for this detail and this speck size.
+pub spec fn speck_size_of(asked: Detail, speck_size: Size) -> Size {
+  carried = cutoff_of(asked).speck_size
+  if asked is :full { 0 } else if carried > 0 { carried } else { speck_size }
+}
+
+// Whether a request for this detail and this speck size may be answered with that detail.
+pub spec fn is_settled(asked: Detail, speck_size: Size, given: Detail) -> Bool {
+  size = speck_size_of(asked, speck_size)
+  if asked is :budget(_) {
+    return given is :full | :reached(_) and cutoff_of(given).speck_size == size
+  }
+
+  if size == 0 { given == asked } else { given == :reached(cutoff_of(asked).with_speck_size(size)) }
+}
+
+// Whether the rings that are drawn come back exactly as they were packed.
+fn is_as_packed(detail: Detail) -> Bool {
+  detail is :full or (detail is :reached(cutoff) and cutoff.is_as_packed)
 }
 
 // Where the drawing stops. A budget has no cutoff until it's been spent.
@@ -54,7 +71,7 @@ pub spec fn is_district(
   cutoff: Cutoff,
   number: Int,
 ) -> Bool {
-  routes = contents.routes_for(number)
+  routes = contents.kept_among(contents.routes_for(number), cutoff.speck_size)
   0 <= number < contents.names.size
     and drawn.name == contents.names.key_at(number)
     and drawn.rings.size == routes.size
@@ -78,13 +95,14 @@ pub spec fn is_edge_ring(
 }
 
 // Why a request can't be answered, though the file is sound.
-pub type BadRequest = unknown_district(Text) | budget_too_small(needed: Int)
+pub type BadRequest = unknown_district(Text) | budget_too_small(needed: Int) | too_old_for_specks
 
 BadRequest is Shown {
   fn text(self) -> Text {
     match self {
       :unknown_district(name) => "there's no district named {name}"
       :budget_too_small(needed) => "the coarsest drawing of this region has {needed} points"
+      :too_old_for_specks => "this file is too old to leave out specks, so pack it again"
     }
   }
 }
@@ -116,9 +134,14 @@ pub fn numbers_of(contents: Index, names: [Text]) -> List<u32> fails BadRequest 
   numbers
 }
 
-// `detail` is the one that was asked for, or for a budget, the one that it reached. Claims speak of
-// any file that has the bytes which were `fetched`.
-pub data Answer<T: Owned> { items: List<T>, detail: Detail, fetched: ProofOnly<Fetched?> }
+// `detail` and `left_out` are as in `Outlines`. Claims speak of any file that has the bytes which
+// were `fetched`.
+pub data Answer<T: Owned> {
+  items: List<T>,
+  detail: Detail,
+  left_out: Size = 0,
+  fetched: ProofOnly<Fetched?>,
+}
 
 // Whether it could have been read from a file with these trees, whose nodes are in order.
 pub spec fn Answer.is_from(self, contents: Index, trees: [u8]) -> Bool {
@@ -130,10 +153,11 @@ pub fn outlines<S: Source + Owned>(
   file: Reader<S>,
   numbers: [u32],
   detail: Detail,
+  speck_size: Size,
 ) -> Answer<District> fails BadRequest | BadFile | S.Failure {
-  claim if succeeds { is_settled(detail, result.detail) }
+  claim if succeeds { is_settled(detail, speck_size, result.detail) }
   claim every trees: List<u8> {
-    if succeeds and result.detail is not :full and result.is_from(file.index, trees) {
+    if succeeds and not is_as_packed(result.detail) and result.is_from(file.index, trees) {
       result.items.size == numbers.size and every i, number in numbers {
         is_district(result.items[i], file.index, trees, cutoff_of(result.detail), number)
       }
@@ -141,31 +165,83 @@ pub fn outlines<S: Source + Owned>(
   }
 
   contents = file.index
+  size = size_to_apply(contents, detail, speck_size)
+  left_out = numbers.sum(number => contents.speck_count(number, size))
+  trimmed = sides_without_specks(contents, numbers, size)
   region = Region {
-    runs: numbers.map(number => contents.all_sides_of(number)),
-    is_whole: has_all(numbers, contents.names.size),
+    runs: numbers.map(number => {
+      if left_out > 0 and trimmed.get(number) is some(sides) {
+        sides[..]
+      } else {
+        contents.all_sides_of(number)
+      }
+    }),
+    is_whole: left_out == 0 and has_all(numbers, contents.names.size),
   }
 
-  settled = if detail is :budget(limit) and contents.full_size(numbers, limit) <= limit {
-    Detail.full
-  } else {
-    detail
-  }
-
+  is_covered = detail is :budget(limit) and contents.full_size(numbers, size, limit) <= limit
+  settled = settle(detail, size, is_covered)
   large = max(restoring.least_wave, contents.borders.size)
-  if settled is :full and contents.full_size(numbers, large) > large {
+  if is_as_packed(settled) and contents.full_size(numbers, size, large) > large {
     return Answer {
-      items: restoring.districts(file, numbers, region),
-      detail: :full,
+      items: restoring.districts(file, numbers, region, size),
+      detail: settled,
+      left_out,
       fetched: proof_only(none),
     }
   }
 
-  (reading, reached) = read_for(file, region, settled)
+  (reading, reached) = read_for(file, region, settled, size)
   var starts: List<Int> = [0]
   for i, run in region.runs { starts.push(starts[i] + run.size) }
-  items = draw_districts(contents, numbers, starts, reading, reached is :full)
-  Answer { items, detail: reached, fetched: proof_only(reading.fetched) }
+  items = draw_districts(contents, numbers, starts, reading, is_as_packed(reached))
+  Answer { items, detail: reached, left_out, fetched: proof_only(reading.fetched) }
+}
+
+// Full detail has no speck size, and an earlier answer's detail keeps the one that it has.
+fn size_to_apply(contents: Index, detail: Detail, speck_size: Size) -> Size fails BadRequest {
+  claim fails == (speck_size_of(detail, speck_size) > 0 and contents.extents is none)
+  claim if succeeds { result == speck_size_of(detail, speck_size) }
+
+  size = match detail {
+    :full => 0
+    :reached(earlier) if earlier.speck_size > 0 => earlier.speck_size
+    :tolerance(_) | :budget(_) | :reached(_) => speck_size
+  }
+
+  if size > 0 and contents.extents is none { fail :too_old_for_specks }
+  size
+}
+
+// Returns the detail of the answer, or else a budget that has yet to be spent. `is_covered` is
+// whether it's a budget that's enough for every point that stays.
+fn settle(detail: Detail, speck_size: Size, is_covered: Bool) -> Detail {
+  if speck_size == 0 {
+    return if is_covered { :full } else { detail }
+  }
+
+  cutoff = match detail {
+    :tolerance(tolerance) => Cutoff.at_tolerance(tolerance)
+    :reached(earlier) => earlier
+    :budget(_) if is_covered => Cutoff.as_packed()
+    :budget(_) | :full => return detail
+  }
+
+  :reached(cutoff.with_speck_size(speck_size))
+}
+
+// Returns the sides that are left to each of these districts that has specks. They're listed once,
+// however often it's named, or a small budget could take any amount of memory.
+fn sides_without_specks(contents: Index, numbers: [u32], speck_size: Size) -> Map<u32, List<Side>> {
+  var trimmed = Map<u32, List<Side>>()
+  for number in numbers {
+    if contents.speck_count(number, speck_size) == 0 or trimmed.has(number) { continue }
+    var sides = List<Side>()
+    contents.each_kept(number, speck_size, (_, route) => sides.extend(contents.sides_of(route)))
+    trimmed[number] = sides
+  }
+
+  trimmed
 }
 
 // Whether every number below `count` is among these.
@@ -182,7 +258,7 @@ pub fn outer_edge<S: Source + Owned>(
   numbers: [u32],
   detail: Detail,
 ) -> Answer<Ring> fails BadRequest | BadFile | S.Failure {
-  claim if succeeds { is_settled(detail, result.detail) }
+  claim if succeeds { is_settled(detail, 0, result.detail) }
   claim every trees: List<u8> {
     if succeeds and result.is_from(file.index, trees) {
       edge = group.outer_edge(file.index, numbers)
@@ -196,21 +272,26 @@ pub fn outer_edge<S: Source + Owned>(
   edge = group.outer_edge(contents, numbers)
   region = Region { runs: [edge.sides] }
   is_covered = detail is :budget(limit) and contents.ring_size(edge.sides) <= limit
-  (reading, reached) = read_for(file, region, if is_covered { :full } else { detail })
+  (reading, reached) = read_for(file, region, if is_covered { :full } else { detail }, 0)
   items = draw_rings(contents, edge, reading)
   Answer { items, detail: reached, fetched: proof_only(reading.fetched) }
 }
 
-// Also returns the detail that was asked for, or for a budget, the one that it reached. A budget
-// has to be one that doesn't cover every point.
-fn read_for<S: Source + Owned>(file: Reader<S>, region: Region, detail: Detail) -> (Reading, Detail)
-    fails BadRequest | BadFile | S.Failure {
+// `detail` is what `settle` gave. That's returned too, or for a budget, the one that it reached at
+// this speck size.
+fn read_for<S: Source + Owned>(
+  file: Reader<S>,
+  region: Region,
+  detail: Detail,
+  speck_size: Size,
+) -> (Reading, Detail) fails BadRequest | BadFile | S.Failure {
   claim if succeeds and detail is not :budget(_) {
     result.0.fetched.lowest == result.0.cutoff.lowest_layer()
   }
 
+  claim if succeeds { result.0.cutoff == cutoff_of(result.1) }
   claim if succeeds {
-    is_settled(detail, result.1) and result.0.cutoff == cutoff_of(result.1)
+    if detail is :budget(_) { is_settled(detail, speck_size, result.1) } else { result.1 == detail }
   }
 
   cutoff = match detail {
@@ -221,7 +302,7 @@ fn read_for<S: Source + Owned>(file: Reader<S>, region: Region, detail: Detail) 
       // This cutoff depends on the ranks in the lowest layer, so the reading has to come first.
       plan = budget.plan(file.index, region, limit)
       fetched = file.fetch(region, plan.lowest)
-      reached = plan.spend(file.index, region, fetched)
+      reached = plan.spend(file.index, region, fetched).with_speck_size(speck_size)
       return (Reading { fetched, cutoff: reached }, :reached(reached))
     }
   }

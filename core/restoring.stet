@@ -23,11 +23,12 @@ pub const least_wave = 1 << 19
 const max_waves = 32
 const parts_in_wave = 16
 
-// `region` has the sides of the districts with these numbers.
+// `region` has the sides of the districts with these numbers, apart from those of their specks.
 pub fn districts<S: Source + Owned>(
   file: Reader<S>,
   numbers: [u32],
   region: Region,
+  speck_size: Size,
   least_points: Size = least_wave,
 ) -> List<District> fails BadFile | S.Failure {
   contents = file.index
@@ -47,8 +48,17 @@ pub fn districts<S: Source + Owned>(
   // Otherwise a damaged index could claim any amount of memory for a ring.
   if is_piecemeal { file.check_size(orders) }
 
-  blank = numbers.map(number => without_points(contents, number))
-  var work = Work { contents, numbers, starts, wave: [], reading: in_full(fetched), answer: blank }
+  blank = numbers.map(number => without_points(contents, number, speck_size))
+  var work = Work {
+    contents,
+    numbers,
+    speck_size,
+    starts,
+    wave: [],
+    reading: in_full(fetched),
+    answer: blank,
+  }
+
   for k, wave in waves {
     work.wave = wave
     if is_piecemeal and k + 1 < waves.size {
@@ -62,10 +72,10 @@ pub fn districts<S: Source + Owned>(
   if work.is_damaged { fail :damaged }
   var answer = take work.answer
   answer.parallel_each((i, edit district) => {
-    for k, route in contents.routes_of(numbers[i]) {
+    contents.each_kept(numbers[i], speck_size, (k, route) => {
       edit points = district.rings[k].points
       points = borders.with_repeats(points.take(), route.is_closed, contents.repeats[route.repeats])
-    }
+    })
   })
 
   answer
@@ -77,6 +87,7 @@ fn in_full(take fetched: Fetched) -> Reading { Reading { fetched, cutoff: Cutoff
 type Work {
   contents: read Index,
   numbers: [u32],
+  speck_size: Size,
   starts: [Int],
   wave: [Side],
   reading: Reading,
@@ -89,9 +100,14 @@ Work is Job {
   fn run(edit self) { @pour() }
 }
 
-fn without_points(contents: Index, number: Int) -> District {
-  routes = contents.routes_of(number)
-  rings = routes.map(route => Ring { points: [], is_hole: route.is_hole })
+fn without_points(contents: Index, number: Int, speck_size: Size) -> District {
+  var rings = List<Ring>()
+  rings.reserve_exact(contents.routes_of(number).size - contents.speck_count(number, speck_size))
+  contents.each_kept(number, speck_size, (_, route) => rings.push(Ring {
+    points: [],
+    is_hole: route.is_hole,
+  }))
+
   District { name: contents.names.key_at(number), rings }
 }
 
@@ -133,7 +149,7 @@ fn divide(wanted: [Side], starts: [Int], points: Int) -> List<Int> {
 // Unpacks the wave's borders into `lines`, and copies them to the rings that follow them.
 fn Work.pour(edit self) {
   contents = @contents
-  (numbers, starts, wave) = (@numbers, @starts, @wave)
+  (numbers, speck_size, starts, wave) = (@numbers, @speck_size, @starts, @wave)
   reading = @reading
   (first, last) = (wave[0].border, wave[wave.size - 1].border)
   (base, size) = (starts[first], starts[last + 1] - starts[first])
@@ -149,9 +165,9 @@ fn Work.pour(edit self) {
   unpacked = Unpacked { first, last, points: @lines, starts }
   @answer.parallel_each((i, edit district) => {
     if not contents.all_sides_of(numbers[i]).any(side => unpacked.has(side)) { return }
-    for k, route in contents.routes_of(numbers[i]) {
+    contents.each_kept(numbers[i], speck_size, (k, route) => {
       fill_ring(contents, route, unpacked, edit district.rings[k].points)
-    }
+    })
   })
 }
 

@@ -17,7 +17,7 @@ fn in_waves<S: Source + Owned>(
 ) -> List<District> fails BadFile | S.Failure {
   file = Reader.open(source, page_size)
   runs = numbers.map(number => file.index.all_sides_of(number))
-  districts(file, numbers, Region { runs }, least_points)
+  districts(file, numbers, Region { runs }, 0, least_points)
 }
 
 fn expect_restored(map: [District], picks: [u8], least_points: Size) {
