@@ -31,7 +31,7 @@ pub trait Source = source.Source
 // points wherever they share a border. `left_out` is how many more rings there would be with no
 // speck size.
 pub data Outlines { districts: List<District>, detail: Detail, left_out: Size = 0 }
-pub data OuterEdge { rings: List<Ring>, detail: Detail }
+pub data OuterEdge { rings: List<Ring>, detail: Detail, left_out: Size = 0 }
 
 // Returns the bytes of a file that holds these districts. Neighbors share a border wherever their
 // rings have the same points.
@@ -145,20 +145,21 @@ pub fn Atlas.outlines(self, names: [Text], detail: Detail, speck_size: Size = 0)
 
 // Returns the edge of these districts taken together, without the borders between them. When y
 // points up, its outer rings run counterclockwise and its holes run clockwise, at any detail. That
-// takes a map whose districts don't overlap and whose rings don't cross.
-pub fn Atlas.outer_edge(self, names: [Text], detail: Detail) -> OuterEdge
+// takes a map whose districts don't overlap and whose rings don't cross. `speck_size` is as in
+// `outlines`, and leaves out the same rings.
+pub fn Atlas.outer_edge(self, names: [Text], detail: Detail, speck_size: Size = 0) -> OuterEdge
     fails BadRequest | BadFile | S.Failure {
-  claim if succeeds { request.is_settled(detail, 0, result.detail) }
+  claim if succeeds { request.is_settled(detail, speck_size, result.detail) }
   claim if succeeds and detail is :budget(limit) {
     result.rings.sum(ring => ring.points.size) <= limit
   }
 
-  answer = request.outer_edge(@reader, request.numbers_of(@reader.index, names), detail)
+  answer = request.outer_edge(@reader, request.numbers_of(@reader.index, names), detail, speck_size)
   if detail is :budget(limit) {
     check_spending(answer.items.sum(ring => ring.points.size), limit)
   }
 
-  OuterEdge { rings: take answer.items, detail: answer.detail }
+  OuterEdge { rings: take answer.items, detail: answer.detail, left_out: answer.left_out }
 }
 
 // Damage that would overspend has to be refused before the drawing, which could be of any size.

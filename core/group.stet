@@ -13,6 +13,22 @@ pub spec fn Edge.sides_for(self, n: Int) -> [Side] {
   @sides.slice(@starts[n], @starts[n + 1]) else []
 }
 
+// Returns the edge without the rings that are specks. A speck meets no ring that has another
+// course, so the rest are just what they'd be if it had never been in the map.
+pub fn Edge.without_specks(take self, contents: Index, speck_size: Size) -> Edge {
+  if speck_size == 0 { return self }
+
+  var kept = Edge { starts: [0] }
+  for n, is_hole in @holes {
+    sides = @sides[@starts[n]..@starts[n + 1]]
+    if contents.is_speck(sides, speck_size) { continue }
+    kept.sides.extend(sides)
+    kept.end_ring(is_hole)
+  }
+
+  kept
+}
+
 // A side, with its district on the left. `next` is the step that follows it in its ring, and `twin`
 // is a step that goes along the same border the other way, which makes it an inner border.
 data Step { side: Side, next: u32, twin: u32 = no_step }

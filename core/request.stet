@@ -139,7 +139,7 @@ pub fn numbers_of(contents: Index, names: [Text]) -> List<u32> fails BadRequest 
 pub data Answer<T: Owned> {
   items: List<T>,
   detail: Detail,
-  left_out: Size = 0,
+  left_out: Size,
   fetched: ProofOnly<Fetched?>,
 }
 
@@ -257,11 +257,13 @@ pub fn outer_edge<S: Source + Owned>(
   file: Reader<S>,
   numbers: [u32],
   detail: Detail,
+  speck_size: Size,
 ) -> Answer<Ring> fails BadRequest | BadFile | S.Failure {
-  claim if succeeds { is_settled(detail, 0, result.detail) }
+  claim if succeeds { is_settled(detail, speck_size, result.detail) }
   claim every trees: List<u8> {
     if succeeds and result.is_from(file.index, trees) {
       edge = group.outer_edge(file.index, numbers)
+        .without_specks(file.index, speck_size_of(detail, speck_size))
       result.items.size == edge.starts.size - 1 and every n, ring in result.items {
         is_edge_ring(ring, file.index, trees, cutoff_of(result.detail), edge, n)
       }
@@ -269,12 +271,16 @@ pub fn outer_edge<S: Source + Owned>(
   }
 
   contents = file.index
-  edge = group.outer_edge(contents, numbers)
+  size = size_to_apply(contents, detail, speck_size)
+  whole = group.outer_edge(contents, numbers)
+  ring_count = whole.holes.size
+  edge = whole.without_specks(contents, size)
   region = Region { runs: [edge.sides] }
   is_covered = detail is :budget(limit) and contents.ring_size(edge.sides) <= limit
-  (reading, reached) = read_for(file, region, if is_covered { :full } else { detail }, 0)
+  (reading, reached) = read_for(file, region, settle(detail, size, is_covered), size)
   items = draw_rings(contents, edge, reading)
-  Answer { items, detail: reached, fetched: proof_only(reading.fetched) }
+  left_out = ring_count - edge.holes.size
+  Answer { items, detail: reached, left_out, fetched: proof_only(reading.fetched) }
 }
 
 // `detail` is what `settle` gave. That's returned too, or for a budget, the one that it reached at

@@ -30,6 +30,8 @@ test "a ring goes when its width and its height are both less than the size" {
 test "full detail is the whole original, whatever the size" {
   answer = atlas_of(shore()).outlines(["shore"], :full, speck_size: 5000)
   expect answer.districts == shore() and answer.left_out == 0 and answer.detail is :full
+  expect atlas_of(shore()).outer_edge(["shore"], :full, 5000)
+    == atlas_of(shore()).outer_edge(["shore"], :full)
 }
 
 test "specks cost nothing" {
@@ -42,6 +44,11 @@ test "specks cost nothing" {
   expect rings.size == 2 and rings[0] == square(1000, 0, 0) and answer.left_out == 2
   expect rings[1].points.size == 3
     and rings[1].points.all(point => shore()[0].rings[2].points.has(point))
+
+  edge = atlas.outer_edge(["shore"], answer.detail)
+  expect edge.rings == rings and edge.left_out == 2
+  expect atlas.outer_edge(["shore"], :budget(7), 21) == edge
+  expect atlas.outer_edge(["shore"], :budget(5), 21) fails BadRequest.budget_too_small(6)
 }
 
 test "a budget that covers all that stays gives those rings as they were packed" {
@@ -86,6 +93,18 @@ test "an enclave and its hole go or stay together" {
     == atlas.names().map(name => atlas.outlines([name], :tolerance(0), 50).districts[0])
   expect atlas.outlines(atlas.names(), :budget(11), 50) fails BadRequest.budget_too_small(12)
   expect atlas.outlines(atlas.names(), :budget(11)) fails BadRequest.budget_too_small(18)
+}
+
+test "an edge only counts the specks that it would have had" {
+  atlas = atlas_of(host_and_guests())
+  host = atlas.outer_edge(["host"], :tolerance(0), 50)
+  expect host.rings.map(ring => ring.is_hole) == [false, true] and host.left_out == 1
+  expect host.rings[1].points == path([100, 100, 100, 110, 110, 110, 110, 100])
+  east = atlas.outer_edge(["east"], :tolerance(0), 50)
+  expect east.rings.size == 1 and east.left_out == 1
+  both = atlas.outer_edge(["host", "east"], :tolerance(0), 50)
+  expect both.rings.map(ring => ring.is_hole) == [false, true] and both.left_out == 0
+  expect both.rings[1] == host.rings[1]
 }
 
 test "a detail carries its size from a district that has no specks" {
@@ -164,5 +183,7 @@ test "an older file draws as it did, and has to be packed again to leave out spe
     ["shore"],
     newer.outlines(["shore"], detail, 21).detail,
   ) fails BadRequest.too_old_for_specks
+  expect older.outer_edge(["shore"], detail) == newer.outer_edge(["shore"], detail)
+  expect older.outer_edge(["shore"], detail, 21) fails BadRequest.too_old_for_specks
   expect "{BadRequest.too_old_for_specks}".contains("pack it again")
 }
