@@ -6,7 +6,10 @@ import ./seams
 import ./shapes { District, Point, Ring }
 
 // No ring is wider or higher than this.
-pub const plot_size = 96
+const plot_size = 96
+
+// Returns a size that's that of some rings, or just above it.
+pub fn speck_size(seed: Int) -> Size { (plot_size >> (seed % 5)) + seed / 5 % 2 }
 
 // The plots are in a row, and some have a side or a corner in common. If `may_cross`, they overlap
 // instead, and any ring may be a hole, so a district can have nothing else.

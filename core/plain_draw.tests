@@ -4,8 +4,27 @@
 import ./cutoff { Cutoff }
 import ./plain
 import ./plain_pack { Circuit, Network, Side, pinned }
+import ./plain_specks
 import ./request { BadRequest, Detail }
 import ./shapes { District, Point, Ring }
+
+// Returns the map without its specks. The borders keep their numbers and their ranks.
+pub fn without_specks(
+  districts: [District],
+  network: Network,
+  size: Int,
+) -> (List<District>, Network) {
+  var fewer = districts.list(), rest = copy network
+  for number, goes in plain_specks.find(districts, size) {
+    for i in reverse 0..goes.size {
+      if not goes[i] { continue }
+      fewer[number].rings.remove(i)
+      rest.districts[number].remove(i)
+    }
+  }
+
+  (fewer, rest)
+}
 
 // `chosen` has the districts' numbers.
 pub fn outlines(

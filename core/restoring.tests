@@ -3,6 +3,7 @@ import system { FakeDisk }
 
 import ../demo/country
 import ../onemap
+import ./islands
 import ./metering { Counter, Exact, Meter, Paged, pages_of }
 import ./plain_draw
 import ./plain_pack
@@ -35,6 +36,16 @@ test "waves of any size restore any part of a country" (seed: u16, picks: List<u
 
 test "waves restore rings that touch, cross and repeat" (scribbles: Scribbles, picks: List<u8>) {
   expect_restored(scribbled(scribbles), picks, each(0, 9, 1000))
+}
+
+test "waves restore just the rings that stay" (seed: u32, least: u8) {
+  (map, speck_size) = (islands.make(seed, false), islands.speck_size(seed))
+  file = Reader.open(InMemory { bytes: onemap.pack(map) }, each(1, 64))
+  (fewer, network) = plain_draw.without_specks(map, plain_pack.network_of(map), speck_size)
+  sides = plain_draw.sides_of(network, List.filled_by(map.size, i => i))
+    .map(side => Side { border: u32(side.border), is_reversed: side.is_reversed })
+  numbers = List.filled_by(map.size, i => u32(i))
+  expect districts(file, numbers, Region { runs: [sides] }, speck_size, least) == fewer
 }
 
 test "a file that's cut short is noticed" {

@@ -5,6 +5,7 @@ import onemap { Atlas, BadFile, BadRequest, Detail, District, InMemory, Source }
 import random { Rng }
 import system { FakeDisk }
 
+import ../core/islands
 import ../core/metering { Counter, Exact, Meter, Paged, Read, pages_of }
 import ../core/plain_draw
 import ../core/plain_pack { Network, Piece, Side }
@@ -103,6 +104,29 @@ test "a request in a country reads just what it needs" (seed: u16) {
 
 test "a request among scribbles reads just what it needs" (scribbles: Scribbles, seed: u16) {
   expect_metered(scribbled(scribbles), seed)
+}
+
+test "a request reads none of its specks, even for the whole map" (seed: u32, has_pages: Bool) {
+  (map, speck_size) = (packed(islands.make(seed, false)), islands.speck_size(seed))
+  network = plain_draw.without_specks(map.districts, map.network, speck_size).1
+  page_size = if has_pages { 8 } else { 1 }
+  atlas = onemap.open(Exact { file: map.file }, page_size)
+  everything = List.filled_by(map.districts.size, i => i)
+  var rng = random.new(seed)
+  for chosen in [everything, everything.last_items(2).list()] {
+    names = chosen.map(number => map.districts[number].name)
+    for detail in details_for(map, names, edit rng).filter(detail => detail is not :full) {
+      opening = Meter.reads.size
+      _ = atlas.outlines(names, detail, speck_size)
+      drawing = Meter.reads.size
+      expect Meter.reads[opening..]
+        == map.needs(plain_draw.sides_of(network, chosen), detail, page_size)
+
+      _ = atlas.outer_edge(names, detail, speck_size)
+      edge = plain_draw.edge_of(network, chosen).flatten()
+      expect Meter.reads[drawing..] == map.needs(edge, detail, page_size)
+    }
+  }
 }
 
 fn disk_reads() -> List<Read> {

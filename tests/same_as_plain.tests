@@ -1,6 +1,6 @@
 // Compares the package's files and answers with those of the plain versions.
 
-import onemap { Detail, District, Point, Ring }
+import onemap { BadRequest, Detail, District, Point, Ring }
 import random { Rng }
 
 import ../core/islands
@@ -66,6 +66,53 @@ test "a country" (seed: u16) { expect_same(country.make(3, 2, seed % 6, seed), s
 test "scribbles" (scribbles: Scribbles, seed: u16) { expect_same(scribbled(scribbles), seed) }
 
 test "islands" (seed: u32, may_cross: Bool) { expect_same(islands.make(seed, may_cross), seed) }
+
+// At a speck size, the answers are those for a map that never had the specks.
+fn expect_same_without_specks(districts: [District], speck_size: Size, seed: Int) {
+  file = onemap.pack(districts)
+  (atlas, whole) = (onemap.open_bytes(file), plain_pack.network_in(file, districts))
+  (fewer, network) = plain_draw.without_specks(districts, whole, speck_size)
+  everything = List.filled_by(districts.size, i => i)
+  var rng = random.new(seed)
+  for chosen in [everything, everything.map(_ => rng.below(districts.size))] {
+    names = chosen.map(number => districts[number].name)
+    least = points_of(plain_draw.outlines(fewer, network, chosen, :tolerance(1 << 40)).0).size
+    most = points_of(chosen.map(number => fewer[number])).size
+    if least > 0 {
+      expect atlas.outlines(
+        names,
+        :budget(least - 1),
+        speck_size,
+      ) fails BadRequest.budget_too_small(least)
+    }
+
+    budgets =
+      [least, rng.between(least, most), max(least, most - 1), most].map(each => Detail.budget(each))
+    for detail in budgets + [:tolerance(0), :tolerance(any_size(edit rng))] {
+      drawn = atlas.outlines(names, detail, speck_size)
+      (expected, reached) = plain_draw.outlines(fewer, network, chosen, detail)
+      expect drawn.districts == expected
+      expect drawn.left_out == chosen.sum(i => districts[i].rings.size - fewer[i].rings.size)
+      expect atlas.outlines(atlas.names(), drawn.detail).districts
+        == plain_draw.outlines(fewer, network, everything, reached).0
+      expect atlas.outer_edge(names, drawn.detail).rings
+        == plain_draw.outer_edge(network, chosen, reached).0
+
+      edge = atlas.outer_edge(names, detail, speck_size)
+      expect edge.rings == plain_draw.outer_edge(network, chosen, detail).0
+      expect edge.left_out == plain_draw.edge_of(whole, chosen).size - edge.rings.size
+      expect atlas.outer_edge(names, edge.detail) == edge
+    }
+  }
+}
+
+test "islands at a speck size" (seed: u32, may_cross: Bool) {
+  expect_same_without_specks(islands.make(seed, may_cross), islands.speck_size(seed), seed)
+}
+
+test "a country at a speck size" (seed: u16) {
+  expect_same_without_specks(country.make(3, 2, seed % 5, seed), country.cell / 4, seed)
+}
 
 test "thin layers" (seed: u32, may_be_flat: Bool) {
   expect_same(strata.make(seed, may_be_flat), seed)
