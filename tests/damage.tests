@@ -2,14 +2,20 @@ import leb128
 import onemap { Detail }
 import random
 
-import ../core/samples { district, enclave, twins }
+import ../core/samples { district, enclave, hole, square, twins }
 import ../demo/country
 
-// It has shared borders, a loop, a hole, a point that's in line and both kinds of repeat.
+// It has shared borders, a loop, a hole, specks, a point that's in line and both kinds of repeat.
 const sample: List<u8> = onemap.pack(
   twins()
     + enclave().map(each => moved(each))
     + [district("Z", [0, 300, 5, 300, 9, 300, 9, 300, 9, 309, 0, 300])]
+    + [
+      onemap.District {
+        name: "Y",
+        rings: [square(50, 0, 400), hole(4, 9, 409), square(5, 60, 400)],
+      },
+    ]
 )
 
 fn moved(take original: onemap.District) -> onemap.District {
@@ -22,7 +28,7 @@ fn moved(take original: onemap.District) -> onemap.District {
 }
 
 // Makes every kind of request, and returns how many were answered.
-fn answers(file: [u8], budget: Size = 24) -> Int {
+fn answers(file: [u8], budget: Size = 33) -> Int {
   atlas = onemap.open_bytes(file.list()) catch _ { return 0 }
   var count = 0
   for detail in [Detail.full, :tolerance(0), :tolerance(5), :budget(budget), :budget(budget + 2)] {
@@ -35,13 +41,29 @@ fn answers(file: [u8], budget: Size = 24) -> Int {
   count
 }
 
-test "the sample answers every request" { expect answers(sample) == 10 }
+// Does the same at a speck size.
+fn answers_without_specks(file: [u8]) -> Int {
+  atlas = onemap.open_bytes(file.list()) catch _ { return 0 }
+  var count = 0
+  for detail in [Detail.tolerance(0), :budget(27), :budget(1000)] {
+    _ = atlas.outlines(atlas.names(), detail, 9) catch _ { continue }
+    count += 1
+    _ = atlas.outer_edge(atlas.names(), detail, 9) catch _ { continue }
+    count += 1
+  }
+
+  count
+}
+
+test "the sample answers every request" {
+  expect answers(sample) == 10 and answers_without_specks(sample) == 6
+}
 
 test "no flipped bit causes a panic, and any in the header is refused" {
   for bit in 0..8 * sample.size {
     var file = copy sample
     file[bit / 8] ^= u8(1) << (bit % 8)
-    count = answers(file)
+    count = answers(file) + answers_without_specks(file)
     if bit < 8 * 16 { expect count == 0 }
   }
 }
@@ -49,8 +71,8 @@ test "no flipped bit causes a panic, and any in the header is refused" {
 test "no changed bytes cause a panic" (changes: List<(u16, u8)>) {
   var file = copy sample
   for (at, byte) in changes.first_items(4) { file[Int(at) % sample.size] = byte }
-  count = answers(file)
-  if file == sample { expect count == 10 }
+  count = answers(file) + answers_without_specks(file)
+  if file == sample { expect count == 16 }
 }
 
 test "no huge number in the index causes a panic" {
@@ -61,7 +83,7 @@ test "no huge number in the index causes a panic" {
     for at in 16..16 + index_size {
       var file = concat([sample[..at], number, sample[at + 1..]])
       file.store_le64(8, u64(index_size + number.size - 1))
-      expect answers(file) <= 10
+      expect answers(file) <= 10 and answers_without_specks(file) <= 6
     }
   }
 }

@@ -100,3 +100,21 @@ test "a forged file is drawn without a panic, and never beyond its budget" (
     }
   }
 }
+
+test "any borders may be called specks, with no panic and no budget overspent" (seed: u32) {
+  var rng = random.new(seed), file = forgery.any_forgery(true, edit rng)
+  file.extents = file.borders.map(_ => rng.below(3))
+  atlas = onemap.open_bytes(file.bytes())
+  for names in [atlas.names(), ["2", "0", "2"], ["1"]] {
+    size_at = [Detail.tolerance(1 << 40), :budget(1 << 40)].map(
+      detail => points_of(atlas.outlines(names, detail, 2).districts).size
+    )
+    budget = rng.between(size_at[0], size_at[1])
+    drawn = atlas.outlines(names, :budget(budget), 2)
+    expect points_of(drawn.districts).size <= budget
+
+    coarsest = atlas.outer_edge(names, :tolerance(1 << 40), 2).rings.sum(ring => ring.points.size)
+    edge = atlas.outer_edge(names, :budget(coarsest + budget), 2)
+    expect edge.rings.sum(ring => ring.points.size) <= coarsest + budget
+  }
+}

@@ -19,11 +19,19 @@ pub data Border { start: Point, end: Point, chunks: List<Chunk> = [], area_quoti
 pub data Ring { sides: List<Int>, flags: Int = 0, lead: Int = 0, repeats: List<Int> = [] }
 
 pub data District { name: Text, rings: List<Ring> }
-pub data Forgery { borders: List<Border>, districts: List<District> }
+
+// With an extent for each border, the file has version 2 of the format. Otherwise it has version 1.
+pub data Forgery { borders: List<Border>, districts: List<District>, extents: List<Int>? = none }
 
 // The formats are at the top of index.stet and tree.stet.
 pub fn Forgery.bytes(self) -> List<u8> {
   var index = List<u8>(), layers = List.filled(35, List<u8>()), previous = Point { x: 0, y: 0 }
+  if @extents is some(extents) {
+    var listed = List<u8>()
+    for extent in extents { put(edit listed, [0, extent]) }
+    cursor.put_length_prefixed(edit index, listed)
+  }
+
   put(edit index, [@borders.size])
   for Border { start, end, chunks, area_quotient } in @borders {
     steps = [start.x - previous.x, start.y - previous.y, end.x - start.x, end.y - start.y]
@@ -47,7 +55,8 @@ pub fn Forgery.bytes(self) -> List<u8> {
     if not rings.is_empty() { put(edit index, [0, 0, 0, 0]) }
   }
 
-  concat(["ONEMAP", [1, 0], u64(index.size).le_bytes(), index, layers.reversed().flatten()])
+  version: u8 = if @extents is none { 1 } else { 2 }
+  concat(["ONEMAP", [version, 0], u64(index.size).le_bytes(), index, layers.reversed().flatten()])
 }
 
 fn put_chunks(chunks: [Chunk], edit index: List<u8>, edit layers: [List<u8>]) {

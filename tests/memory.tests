@@ -1,17 +1,24 @@
 // A request with a budget needs memory for what it reads and for its answer, and little more.
 
-import onemap { BadFile, District, Point, Ring }
+import onemap { BadFile, BadRequest, District, Point, Ring }
 import random { Rng }
 import tasks
 
+import ../core/samples { square }
 import ./forgery { Border, Chunk, Forgery, Node }
 
 const home = Point { x: 0, y: 0 }
 
 // Returns how many points are drawn. The test fails if that takes more than this much memory.
-fn points_drawn(file: [u8], names: [Text], budget: Size, memory: Size) -> Int {
+fn points_drawn(
+  file: [u8],
+  names: [Text],
+  budget: Size,
+  memory: Size,
+  speck_size: Size = 0,
+) -> Int {
   tasks.isolated(limits: tasks.Limits { memory }, () => {
-    drawn = onemap.open_bytes(file.list()).outlines(names, :budget(budget)).districts
+    drawn = onemap.open_bytes(file.list()).outlines(names, :budget(budget), speck_size).districts
     drawn.sum(district => district.rings.sum(ring => ring.points.size))
   })
 }
@@ -31,6 +38,17 @@ test "a district that's named many times" {
   ring = Ring { points: stairs + [Point { x: 7, y: -9000 }].list() }
   file = onemap.pack([District { name: "A", rings: [ring] }])
   expect points_drawn(file, List.filled(500, "A"), 5000, 4 << 20) == 5000
+}
+
+test "a district with many specks that's named many times" {
+  // The rings that stay are between the specks.
+  rings = List.filled_by(1000, i => square(if i % 2 == 0 { 5 } else { 9 }, 10 * i32(i), 0))
+  file = onemap.pack([District { name: "A", rings }])
+  names: List<Text> = List.filled(2000, "A")
+  expect points_drawn(file, names, 6000, 4 << 20, speck_size: 10) == 6000
+  expect points_drawn(file, names, 6000, 4 << 20, speck_size: 6) fails BadRequest.budget_too_small(
+    3_000_000
+  )
 }
 
 test "a ring that follows one border many times" {
