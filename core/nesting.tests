@@ -4,9 +4,23 @@ import ./plain
 import ./samples { path }
 import ./seams
 
+// Returns whether each of the rings has one of the others inside it.
+fn found_around(rings: [List<Point>], others: [List<Point>]) -> List<Bool> {
+  var probes =
+    others.map(ring => Probe { start: ring[0], end: ring[1], bounds: plain.bounds_of(ring) })
+  var is_found = rings.map(_ => false)
+  suspects = List.filled_by(rings.size, i => Suspect {
+    number: u32(i),
+    points: rings[i],
+    bounds: plain.bounds_of(rings[i]),
+  })
+
+  search(suspects, edit probes, edit is_found)
+  is_found
+}
+
 fn has_inside(outer: [Point], others: [List<Point>]) -> Bool {
-  probes = others.map(ring => Probe { start: ring[0], end: ring[1], bounds: plain.bounds_of(ring) })
-  Finder.new(probes).has_any_inside(outer, plain.bounds_of(outer))
+  found_around([outer.list()], others)[0]
 }
 
 fn small_triangle(x: i32, y: i32) -> List<Point> { path([x, y, x + 1, y, x, y + 1]) }
@@ -67,4 +81,45 @@ test "it agrees with the plain test of each ring, on a grid so small that many t
   for ring in others.filter(ring => not outside.has(ring)).first_items(5) {
     expect has_inside(outer, outside + [ring].list())
   }
+}
+
+// Long, thin rings at any one angle, or a comb with such teeth, and small rings among them.
+test "it agrees among many slanted edges, at any scale" (seed: u32, is_comb: Bool) {
+  var rng = random.new(seed)
+  (lean, scale) = (rng.between(1, 900) * [-1, 1][rng.below(2)], [1, 1000, 900_000][rng.below(3)])
+  teeth = List.filled_by(30, i => {
+    [(0, 0), (lean, 900), (lean + 9, 900), (9, 0)].map(((x, y)) => Point {
+      x: i32((x + 20 * i) * scale),
+      y: i32(y * scale),
+    })
+  })
+
+  rings: List<List<Point>> = if is_comb {
+    [teeth.flatten() + path([i32(600 * scale), -1, 0, -1])]
+  } else {
+    teeth
+  }
+
+  others = List.filled_by(150, _ => {
+    y = rng.between(1, 898)
+    x = 20 * rng.below(30) + rng.between(if rng.chance(0.05) { 0 } else { 11 }, 19) + lean * y / 900
+    path([
+      i32(x * scale),
+      i32(y * scale),
+      i32(x * scale),
+      i32(y * scale + 1),
+      i32(x * scale + 1),
+      i32(y * scale),
+    ])
+  })
+
+  expect found_around(rings, others)
+    == rings.map(ring => others.any(other => plain.is_inside(other, ring)))
+}
+
+test "a ring is found around many others, whichever of them is within its bounds" {
+  sticking_out = List.filled_by(40, i => path([10 + i32(i), 10, 10 + i32(i), 200, 9, 200]))
+  outer = path([0, 0, 100, 0, 100, 100, 0, 100])
+  expect not has_inside(outer, sticking_out)
+  expect has_inside(outer, sticking_out + [small_triangle(20, 20)].list())
 }

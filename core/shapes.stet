@@ -18,6 +18,9 @@ pub fn Bounds.overlaps(self, other: Bounds) -> Bool {
 
 pub fn Bounds.covers(self, other: Bounds) -> Bool { @joined(other) == self }
 
+// The larger of its width and its height.
+pub fn Bounds.extent(self) -> Int { max(Int(@high.x) - @low.x, Int(@high.y) - @low.y) }
+
 // Returns the smallest rectangle around both.
 pub fn Bounds.joined(self, other: Bounds) -> Bounds {
   low = Point { x: min(@low.x, other.low.x), y: min(@low.y, other.low.y) }

@@ -6,10 +6,8 @@
 // A ring that's inside another is no wider or higher, so if it can go at all, it has gone by the
 // time that the other could. A loop therefore either always stays, or goes by its own size alone.
 
-import parallel
-
 import ./borders { Circuit, Network }
-import ./nesting { Finder, Probe }
+import ./nesting { Probe, Suspect }
 import ./outlines { Outline }
 import ./shapes { Bounds, Point }
 
@@ -20,7 +18,7 @@ pub const stays = 0
 // Returns each border's extent. `has_junction` goes by the rings' numbers.
 pub fn extents_of(rings: [Outline], network: Network, has_junction: [Bool]) -> List<u32> {
   var extents = network.borders.map(border => {
-    if has_junction[border.ring] { u32(stays) } else { extent_of(bounds_of(rings[border.ring])) }
+    if has_junction[border.ring] { u32(stays) } else { u32(bounds_of(rings[border.ring]).extent()) }
   })
 
   keep_largest(rings, network, edit extents)
@@ -30,10 +28,6 @@ pub fn extents_of(rings: [Outline], network: Network, has_junction: [Bool]) -> L
 }
 
 fn bounds_of(ring: Outline) -> Bounds { ring.bounds else panic("a ring has points") }
-
-fn extent_of(bounds: Bounds) -> u32 {
-  u32(max(Int(bounds.high.x) - bounds.low.x, Int(bounds.high.y) - bounds.low.y))
-}
 
 // If a ring can go at all, this is its only border.
 fn loop_of(circuit: Circuit) -> u32 { circuit.sides[0].border }
@@ -83,12 +77,17 @@ fn keep_surrounding(rings: [Outline], network: Network, edit extents: [u32]) {
     waiting.retain(ring => extents[loops[ring]] != stays)
     if kept.is_empty() or waiting.is_empty() { return }
 
-    finder = Finder.new(kept.map(ring => probe_of(rings[ring])))
-    surrounding = parallel.filter(waiting, ring => {
-      finder.has_any_inside(rings[ring].points(), bounds_of(rings[ring]))
+    var probes = kept.map(ring => probe_of(rings[ring])), is_found = List.filled(rings.size, false)
+    suspects = waiting.map(number => Suspect {
+      number,
+      points: rings[number].points(),
+      bounds: bounds_of(rings[number]),
     })
 
-    for ring in surrounding { extents[loops[ring]] = stays }
+    nesting.search(suspects, edit probes, edit is_found)
+    for ring in waiting {
+      if is_found[ring] { extents[loops[ring]] = stays }
+    }
   }
 }
 

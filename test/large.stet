@@ -81,7 +81,86 @@ fn strips(count: Size, size: Size, curve: fn(Int) -> Int) -> List<District> {
   })
 }
 
+// The budget has to leave out this many rings, and restore the rest.
+fn try_specks(title: Str, districts: [District], speck_size: Size, left_out: Size) {
+  start = Clock.monotonic()
+  atlas = onemap.open_bytes(onemap.pack(districts))
+  names = atlas.names()
+  drawn = atlas.outlines(names, :budget(points_in(districts)), speck_size)
+  check(drawn.left_out == left_out, "{title} has {left_out} specks, and not {drawn.left_out}")
+  for number, district in districts {
+    var rest = drawn.districts[number].rings[..]
+    for ring in district.rings {
+      if rest.first() == ring { rest = rest[1..] }
+    }
+
+    check(rest.is_empty(), "the rest of {title} is as it was packed")
+  }
+
+  count = districts.sum(district => district.rings.size) - left_out
+  check(ways_of(drawn.districts).size == count, "{title} keeps its other rings")
+  coarse = atlas.outlines(names, :tolerance(1 << 40), speck_size)
+  check(ways_of(coarse.districts) == ways_of(drawn.districts), "any detail of {title} has those")
+  edge = atlas.outer_edge(names, coarse.detail)
+  check(edge.rings.size == count and edge.left_out == left_out, "so does the edge of {title}")
+  Console.print("{title}: {left_out.with_commas()} specks in {Clock.monotonic() - start}")
+}
+
+fn ring_of(corners: [(Int, Int)]) -> Ring {
+  Ring { points: corners.map(((x, y)) => Point { x: i32(x), y: i32(y) }) }
+}
+
+fn square(size: Int, x: Int, y: Int) -> Ring {
+  ring_of([(x, y), (x + size, y), (x + size, y + size), (x, y + size)])
+}
+
+// Returns a district with these rings and a far-off mainland, and a district for each town.
+fn with_towns(rings: [Ring], towns: [Ring]) -> List<District> {
+  mainland = square(900_000_000, 1_000_000_000, 0)
+  List.filled_by(towns.size, i => District { name: "{i}", rings: [towns[i]] })
+    + [District { name: "Mainland", rings: rings.list() + [mainland] }]
+}
+
+fn try_islets() {
+  // Every fifth islet has a town on it, and so stays. Those have enough points to be restored in
+  // waves.
+  islets = List.filled_by(100_000, i => {
+    (x, y) = (i % 300 * 100, i / 300 * 100)
+    ring_of(List.filled_by(30, k => (x + k, y + k % 2)) + [(x + 30, y + 30), (x, y + 30)])
+  })
+
+  towns = List.filled_by(20_000, i => square(5, 5 * i % 300 * 100 + 9, 5 * i / 300 * 100 + 9))
+  try_specks("a sea of islets", with_towns(islets, towns), 31, 80_000)
+
+  nested = List.filled_by(100_000, i => square(20 * i + 10, -10 * i, -10 * i))
+  try_specks("nested islands", with_towns(nested, [square(2, 400_002, 0)]), 1 << 40, 40_000)
+
+  // The towns are all between the teeth, but for the one that's added.
+  teeth = List.filled_by(50_000, i => {
+    [(0, 0), (999_000, 999_000), (999_040, 999_000), (40, 0)]
+      .map(((x, y)) => (x + 100 * i, y))
+      .list()
+  })
+
+  between = List.filled_by(50_000, i => {
+    y = 10 + i * 7919 % 998_000
+    square(5, 100 * i + 60 + y, y)
+  })
+
+  on_tooth = between + [square(5, 3_500_010, 500_000)]
+  comb = ring_of(teeth.flatten() + [(5_000_000, -1000), (0, -1000)])
+  try_specks("a slanted comb", with_towns([comb], between), 1 << 40, 1)
+  try_specks("a slanted comb with a town", with_towns([comb], on_tooth), 1 << 40, 0)
+  try_specks(
+    "slanted reefs",
+    with_towns(teeth.map(tooth => ring_of(tooth)), on_tooth),
+    1 << 40,
+    49_999,
+  )
+}
+
 fn main() {
+  try_islets()
   try_map("a country", country.make(56, 56, 8, 1))
   try_map("many small districts", country.make(200, 200, 1, 2))
   try_map("a straight line", island(1_000_000, i => (i, 0)))
