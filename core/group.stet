@@ -13,13 +13,27 @@ pub spec fn Edge.sides_for(self, n: Int) -> [Side] {
   @sides.slice(@starts[n], @starts[n + 1]) else []
 }
 
+// Each ring's sides, and whether it's a hole.
+spec fn Edge.rings(self) -> [([Side], Bool)] {
+  range_list(0, @holes.size).map(n => (@sides_for(n), @holes[n]))
+}
+
 // Returns the edge without the rings that are specks. A speck meets no ring that has another
 // course, so the rest are just what they'd be if it had never been in the map.
 pub fn Edge.without_specks(take self, contents: Index, speck_size: Size) -> Edge {
+  spec rings = (old self).rings()
+  claim terminates
+  claim result.rings() == rings.filter(ring => not contents.leaves_out(ring.0, speck_size))
+
   if speck_size == 0 { return self }
 
   var kept = Edge { starts: [0] }
   for n, is_hole in @holes {
+    invariant kept.starts.size == kept.holes.size + 1
+      and kept.starts[kept.holes.size] == kept.sides.size
+    invariant every start in kept.starts { 0 <= start <= kept.sides.size }
+    invariant kept.rings() == rings[..n].filter(ring => not contents.leaves_out(ring.0, speck_size))
+
     sides = @sides[@starts[n]..@starts[n + 1]]
     if contents.is_speck(sides, speck_size) { continue }
     kept.sides.extend(sides)

@@ -4,7 +4,7 @@
 import ./borders { Side }
 import ./cutoff { Cutoff }
 import ./drawing { is_falling, kept, line_of, nodes_of, ring_of }
-import ./index { Index }
+import ./index { Index, Route }
 import ./refining { Node, refined }
 import ./request { Detail, cutoff_of }
 import ./shapes { Point }
@@ -70,6 +70,46 @@ pub proof fn details_are_in_order(large: Size, small: Size, a: Detail, b: Detail
   claim cutoff_of(:tolerance(large)).is_up_to(cutoff_of(:tolerance(small)))
   claim cutoff_of(a).is_up_to(cutoff_of(:full))
   claim cutoff_of(a).is_up_to(cutoff_of(b)) or cutoff_of(b).is_up_to(cutoff_of(a))
+}
+
+// A ring that stays has just the points that it would have with no speck size.
+pub proof fn speck_size_moves_no_point(
+  contents: Index,
+  trees: [u8],
+  cutoff: Cutoff,
+  speck_size: Size,
+  sides: [Side],
+) {
+  claim ring_of(contents, trees, cutoff.with_speck_size(speck_size), sides)
+    == ring_of(contents, trees, cutoff, sides)
+
+  side = sides.last() else return
+  speck_size_moves_no_point(contents, trees, cutoff, speck_size, sides[..sides.size - 1])
+  same_nodes_are_kept(nodes_of(contents, trees, side.border), cutoff, speck_size, side.border)
+}
+
+// A smaller speck size only adds rings, and with none they're all there.
+pub proof fn smaller_size_only_adds(contents: Index, routes: [Route], large: Size, small: Size) {
+  require small <= large
+  claim every route in contents.kept_among(routes, large) {
+    contents.kept_among(routes, small).has(route)
+  }
+
+  claim contents.kept_among(routes, 0) == routes
+}
+
+// Two rings that follow only one border, as an enclave and its hole do, go or stay together.
+pub proof fn enclave_goes_with_its_hole(contents: Index, speck_size: Size, a: [Side], b: [Side]) {
+  require a.size > 0, b.size > 0, every side in a + b { side.border == a[0].border }
+  claim contents.leaves_out(a, speck_size) == contents.leaves_out(b, speck_size)
+}
+
+proof fn same_nodes_are_kept(nodes: [Ranked], cutoff: Cutoff, speck_size: Size, border: Int) {
+  claim kept(nodes, cutoff.with_speck_size(speck_size), border) == kept(nodes, cutoff, border)
+
+  if nodes.size > 0 {
+    same_nodes_are_kept(nodes[..nodes.size - 1], cutoff, speck_size, border)
+  }
 }
 
 proof fn side_only_gains(contents: Index, trees: [u8], coarse: Cutoff, fine: Cutoff, side: Side) {

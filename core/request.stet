@@ -156,6 +156,14 @@ pub fn outlines<S: Source + Owned>(
   speck_size: Size,
 ) -> Answer<District> fails BadRequest | BadFile | S.Failure {
   claim if succeeds { is_settled(detail, speck_size, result.detail) }
+  claim if succeeds {
+    result.left_out == numbers.sum(number => {
+      file.index.routes_for(number).count(route => {
+        file.index.leaves_out(file.index.sides_for(route), speck_size_of(detail, speck_size))
+      })
+    })
+  }
+
   claim every trees: List<u8> {
     if succeeds and not is_as_packed(result.detail) and result.is_from(file.index, trees) {
       result.items.size == numbers.size and every i, number in numbers {
@@ -260,6 +268,12 @@ pub fn outer_edge<S: Source + Owned>(
   speck_size: Size,
 ) -> Answer<Ring> fails BadRequest | BadFile | S.Failure {
   claim if succeeds { is_settled(detail, speck_size, result.detail) }
+  claim if succeeds {
+    all = group.outer_edge(file.index, numbers)
+    kept = all.without_specks(file.index, speck_size_of(detail, speck_size))
+    result.left_out == all.holes.size - kept.holes.size
+  }
+
   claim every trees: List<u8> {
     if succeeds and result.is_from(file.index, trees) {
       edge = group.outer_edge(file.index, numbers)

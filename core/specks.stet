@@ -17,6 +17,12 @@ pub const stays = 0
 
 // Returns each border's extent. `has_junction` goes by the rings' numbers.
 pub fn extents_of(rings: [Outline], network: Network, has_junction: [Bool]) -> List<u32> {
+  // No district loses all of its rings, and no border with a junction is a speck.
+  claim every circuits in network.districts { keeps_a_ring(circuits, result) }
+  claim result.size == network.borders.size and every number, border in network.borders {
+    if has_junction.get(border.ring) == true { result[number] == stays }
+  }
+
   var extents = network.borders.map(border => {
     if has_junction[border.ring] { u32(stays) } else { u32(bounds_of(rings[border.ring]).extent()) }
   })
@@ -25,6 +31,12 @@ pub fn extents_of(rings: [Outline], network: Network, has_junction: [Bool]) -> L
   keep_shared(network, edit extents)
   keep_surrounding(rings, network, edit extents)
   extents
+}
+
+spec fn keeps_a_ring(circuits: [Circuit], extents: [u32]) -> Bool {
+  circuits.is_empty() or any circuit in circuits {
+    circuit.sides.first() is some(side) and extents.get(side.border) == u32(stays)
+  }
 }
 
 fn bounds_of(ring: Outline) -> Bounds { ring.bounds else panic("a ring has points") }
