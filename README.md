@@ -39,7 +39,7 @@ fn main() {
 | `pack(districts)` | Returns a file's bytes. Coordinates are i32s, so project and scale yours first. Rings may run either way, and may repeat their first point at the end. Mark a hole with `is_hole`. |
 | `add_missing_points(districts)` | Mends a map that `pack` refuses because one outline has a point on a shared edge and its neighbor doesn't. |
 | `open(source)`, `open_bytes(bytes)` | Reads the index, and returns an Atlas. A source is an `io.File`, for which package.stet has to grant this package `may use files.read`, or your own type that `is Source`. Either call can take a `page_size` (see [Bytes or pages](#bytes-or-pages)). |
-| `atlas.outlines(names, detail)` | Returns those districts. |
+| `atlas.outlines(names, detail)` | Returns those districts. It and `outer_edge` can take a `speck_size` (see [Specks](#specks)). |
 | `atlas.outer_edge(names, detail)` | Returns the rings around the group, without its inner borders. |
 | `atlas.names()`, `names_in(window)`, `bounds(names)` | Choose a region and a scale, from the index alone. |
 
@@ -48,7 +48,7 @@ fn main() {
 | `:full` | The original rings, point for point. |
 | `:tolerance(t)` | The points that keep the whole original within t units of the drawing. |
 | `:budget(n)` | The most important points, up to n in the whole answer, so a point counts once for each ring that has it. If even the coarsest drawing has more, it fails and says how many. |
-| An earlier answer's `detail` | The same points as that answer, wherever the two share a border. Separate requests with budgets of their own need not agree. |
+| An earlier answer's `detail` | The same points as that answer, wherever the two share a border, and the same specks left out. Separate requests with budgets of their own need not agree. |
 
 Neighbors share a border where their coordinates are exactly equal, and nothing is snapped. Simplified borders can cross each other where they run closer than the tolerance, so an island in a bay can end up on the mainland.
 
@@ -59,6 +59,33 @@ Don't take maps or files from strangers. The file has no checksum, so damage can
 The format is described at the top of core/index.stet and core/tree.stet. The coarsest layers come first, so the start of a file is enough for a coarse map of everything.
 
 A request may read all of its last layer, and a layer spans a factor of two in tolerance. So a tolerance reads no point that half of that tolerance wouldn't draw. A budget can read far more than it draws where a long border's points are equally important: on a staircase of a million points, a budget of 10 reads all 7 MB.
+
+## Specks
+
+Every islet and pond keeps three points at any detail, and on a small map they look like dirt. To leave them out, give a `speck_size` in the coordinates' units, along with a tolerance or a budget. Work it out from a pixel's width:
+
+```stet
+names = atlas.names()
+whole = atlas.bounds(names) else return
+pixel = (Int(whole.high.x) - whole.low.x) / 120  // The thumbnail is 120 pixels wide.
+
+// Leave out what's under two pixels across.
+map = atlas.outlines(names, :tolerance(pixel / 2), speck_size: 2 * pixel)
+if map.left_out > 0 { Console.print("Small islands not shown") }
+
+// The answer's detail carries the size, so the edge leaves out the same rings.
+edge = atlas.outer_edge(names, map.detail)
+```
+
+A ring is left out if its width and its height are both less than the size, unless:
+
+- It has a point in common with another ring, or has any other junction. An enclave and the hole that it exactly fills count as one ring, and go or stay together.
+- It's its district's largest ring by area, among those that aren't holes. So no district disappears.
+- A ring that stays is inside it, whichever district that belongs to.
+
+That depends only on the map and the size. The other rings keep their order, and at a tolerance they have the points that they would with no size. Specks aren't read, and cost a budget nothing. A budget that covers all the other rings gives those as they were packed. An answer's `left_out` is how many more rings it would have with no size. Bounds and windows still go by the whole original.
+
+`:full` is always the whole original, whatever size is given. An answer with a size has a `:reached` detail, even for a tolerance, and a request that's made with it keeps that size whatever other one is given. A file from before specks draws as it did, but a request to leave them out fails with `too_old_for_specks`, so pack it again. Older copies of this package can't open the new files.
 
 ## Speed
 
@@ -73,6 +100,8 @@ Packing, opening and large requests use several cores. bench/main.stet gave thes
 | One district, in full | 4,096 | 0.03 ms |
 
 About a fifth of packing goes to keeping rings the right way out. A map of nothing but thin districts takes longer: up to 2.6 times what it otherwise would if they're apart, and from 3 to 28 times if they all lie side by side, since those are done on one core. The 1,500 strips above, with 3 million points, took 0.5 s.
+
+Finding the specks adds up to about a tenth to packing, even with 100,000 islets. The worst map that was tried took 1.6 times as long. It has 50,000 long, slanted reefs side by side, with 50,000 tiny districts between them.
 
 bench/day.stet times a graphics desk's day, in which a map of 3,000 counties and 9.6 million points is packed, and 100 jobs open it and draw from it. That took 1.9 s, or 1.3 s with pages. Its memory peaked at about 250 MB, of which 77 MB is the caller's map and as much again is an answer at full detail.
 
@@ -101,8 +130,10 @@ So exact bytes can take twice as long for scattered borders on disk, and cost li
 
 core/drawing.stet defines a file's drawing at a given detail. It depends only on the file, and not on what else is requested. The proofs about answers and reads say nothing of a call that fails, so it's only tested that a sound map, file or request is never refused.
 
-- **Answers are that drawing.** This holds for `outer_edge` at any detail, and for `outlines` at any but full, on one core or several. It starts from the index as it's held in memory and the bytes that were fetched, and takes it as given that each border's ranks are in order. Reading the index correctly, fetching from the right offsets and packing the ranks in order are only tested. So are the choice of an edge's borders, and the few lines in onemap.stet that pass the request in and its answer out.
-- **The drawing keeps three of the spec's promises** (core/promises.stet). Rings that follow one border have the same points along it, the junction at the start of each border that a ring follows is kept, and a finer detail never removes a point. A smaller tolerance is finer, and of any two details one is at least as fine as the other. Finding the junctions and the shared borders is only tested, and so is that a larger budget reaches a finer detail.
+- **Answers are that drawing.** This holds for `outer_edge` at any detail, and for `outlines` at any but those that give rings as they were packed, on one core or several. It starts from the index as it's held in memory and the bytes that were fetched, and takes it as given that each border's ranks are in order. Reading the index correctly, fetching from the right offsets and packing the ranks in order are only tested. So are the choice of an edge's borders, and the few lines in onemap.stet that pass the request in and its answer out.
+- **The drawing keeps three of the spec's promises** (core/promises.stet). Rings that follow one border have the same points along it, the junction at the start of each border that a ring follows is kept, and a finer detail never removes a point from a ring that's drawn. A smaller tolerance is finer, and of any two details one is at least as fine as the other. Finding the junctions and the shared borders is only tested, and so is that a larger budget reaches a finer detail.
+- **A speck size leaves out just the rings that the index marks as smaller,** and keeps the others in order. That's part of the drawing, so it's proved for the same details. At any detail, the count is that of the marked rings, and the answer's detail carries the size. A ring that stays has the same points as with no size, a smaller size only adds rings, and two rings that follow just one and the same border go or stay together.
+- **`pack` leaves a ring of every district unmarked,** and marks no border that was cut from a ring in which it found a junction. The rest of the marking is only tested: the rings' sizes, which is the largest, and what's inside what. So is writing the marks and reading them back.
 - **A tolerance keeps exactly the points that are ranked above it or pinned.** That a rank is the right distance is only tested.
 - **A border's tree reads back.** Its packed bits give each point's rank, and refine a straight line into exactly the original border, whatever the coordinates. The reader's unpacking and joining follow the same definition. This takes a valid ranking as given, which is only tested, as is placing the trees in the file.
 - **The reads that are planned touch only pages that hold a needed chunk,** for the given borders, depth and page size. Without pages, that's only the needed chunks' bytes. For the whole map, the proof only says that nothing is read beyond the end of the deepest layer. A tolerance or an earlier detail goes no deeper than the last layer from which it could keep a point, and for a tolerance, half of it would keep every point of that layer. The choice of borders, a budget's depth and passing the page size along are only tested.
@@ -125,8 +156,9 @@ The promises about whole drawings are tested on generated countries, and on ring
 - No ring goes flat or turns over. That's tried at every detail and for every group, on generated maps of thin districts, lakes, spikes and corridors. A long, thin ring keeps few more points for it.
 - Where no ring or gap would turn over, a tolerance keeps the points that the textbook Douglas-Peucker method does. A budget is spent on the most important points.
 - A group's edge is its districts' edges, less those between them.
+- The specks are those that a plain version of the rule finds, on generated islands, lakes and enclaves. At a size, answers and reads are those of a map that never had the specks, and no junction, half of an enclave or ring around another goes. A file from before specks draws as it did, and refuses a size.
 - A request reads exactly the pieces that the plain packer says it needs, with or without pages, from a source of your own, a file on disk or one in memory. A large request at full detail reads each piece once, and fills no ring until it knows that the file is long enough.
 - Files and answers are exactly those of a plain packer and a plain reader that are kept in the tests. Where a ring would turn over, those are given `pack`'s own ranks, which may only have risen. On large maps, they match digests from before the package was tuned (test/same_as_before.stet).
 - A request with a budget needs memory in proportion to that budget and the file, however often a ring follows a border or a district is named.
 - A request of a damaged or forged file causes no panic, and a disk that fails or a read that comes back short causes no wrong answer.
-- Maps of millions of points, spirals and zigzags are packed and restored (test/large.stet). Four of `pack`'s loops, in junctions.stet, overlaps.stet and ranking.stet, aren't proved to end, and nor are those that keep thin rings the right way out.
+- Maps of millions of points, spirals, zigzags and 100,000 islets are packed and restored (test/large.stet). Four of `pack`'s loops, in junctions.stet, overlaps.stet and ranking.stet, aren't proved to end, and nor are those that keep thin rings the right way out or find the specks.
