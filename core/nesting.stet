@@ -5,6 +5,8 @@
 // given the rings that come near it, less the points that make no difference there. So a long coast
 // isn't walked once for each island near it.
 
+import parallel
+
 import ./index { nowhere }
 import ./shapes { Bounds, Point }
 
@@ -19,6 +21,9 @@ const few_probes = 8
 
 // If this many edges go right across a cell, it's halved along them, so that each half has fewer.
 const many_edges = 16
+
+// If a cell's rings have this many points left, its halves are worth a core each.
+const many_points = 1 << 15
 
 // Sets `is_found` at the number of each suspect that has a probe's ring inside it. The two may
 // touch, but can't have a point or a stretch of an edge in common. `slant` is the axis that these
@@ -52,8 +57,19 @@ pub fn search(
 
   if near.is_empty() { return }
   (middle, next) = divide(edit probes, cell.box, view.slant())
-  search(near, edit probes[..middle], edit is_found, next)
-  search(near, edit probes[middle..], edit is_found, next)
+  if view.points.size < many_points {
+    search(near, edit probes[..middle], edit is_found, next)
+    search(near, edit probes[middle..], edit is_found, next)
+    return
+  }
+
+  halves = parallel.map_parts(edit probes, [0, middle, probes.size], (_, edit half) => {
+    var found = List.filled(is_found.size, false)
+    search(near, edit half, edit found, next)
+    found
+  })
+
+  for i, edit found in is_found { found = found or halves[0][i] or halves[1][i] }
 }
 
 // Whether a ring would shed nothing for this box, or is too small for that to be worth it yet.

@@ -135,7 +135,7 @@ fn try_islets() {
   nested = List.filled_by(100_000, i => square(20 * i + 10, -10 * i, -10 * i))
   try_specks("nested islands", with_towns(nested, [square(2, 400_002, 0)]), 1 << 40, 40_000)
 
-  // The towns are all between the teeth, but for the one that's added.
+  // The towns are all between the teeth, but for one that's added near each end.
   teeth = List.filled_by(50_000, i => {
     [(0, 0), (999_000, 999_000), (999_040, 999_000), (40, 0)]
       .map(((x, y)) => (x + 100 * i, y))
@@ -147,15 +147,15 @@ fn try_islets() {
     square(5, 100 * i + 60 + y, y)
   })
 
-  on_tooth = between + [square(5, 3_500_010, 500_000)]
+  on_tooth = between + [square(5, 700_010, 500_000), square(5, 5_300_010, 500_000)]
   comb = ring_of(teeth.flatten() + [(5_000_000, -1000), (0, -1000)])
   try_specks("a slanted comb", with_towns([comb], between), 1 << 40, 1)
-  try_specks("a slanted comb with a town", with_towns([comb], on_tooth), 1 << 40, 0)
+  try_specks("a slanted comb with towns", with_towns([comb], on_tooth), 1 << 40, 0)
   try_specks(
     "slanted reefs",
     with_towns(teeth.map(tooth => ring_of(tooth)), on_tooth),
     1 << 40,
-    49_999,
+    49_998,
   )
 }
 
