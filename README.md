@@ -101,7 +101,7 @@ Packing, opening and large requests use several cores. bench/main.stet gave thes
 
 About a fifth of packing goes to keeping rings the right way out. A map of nothing but thin districts takes longer: up to 2.6 times what it otherwise would if they're apart, and from 3 to 28 times if they all lie side by side, since those are done on one core. The 1,500 strips above, with 3 million points, took 0.5 s.
 
-Finding the specks adds about a tenth to packing, or less, even with 100,000 islets. The worst map that was tried took 1.2 times as long. It has 50,000 long, slanted reefs side by side, with 50,000 tiny districts between them. Most of that work is hidden on other cores, so it shows more on one.
+Finding the specks adds about a tenth to packing, or less, even with 100,000 islets. The worst map that was tried took 1.2 times as long. It has 50,000 long, slanted reefs side by side, with 50,000 tiny districts between them. Most of that work is hidden on other cores, and on one core that map took 1.8 times as long, and the others up to 1.4.
 
 bench/day.stet times a graphics desk's day, in which a map of 3,000 counties and 9.6 million points is packed, and 100 jobs open it and draw from it. That took 1.9 s, or 1.3 s with pages. Its memory peaked at about 250 MB, of which 77 MB is the caller's map and as much again is an answer at full detail.
 

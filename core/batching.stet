@@ -142,7 +142,7 @@ inline fn trace_district(
   (routes, speck_size) = (contents.routes_of(number), reading.cutoff.speck_size)
   var rings = List<Ring>()
   rings.reserve_exact(routes.size - contents.speck_count(number, speck_size))
-  spec var kept: [Route] = []
+  spec var kept: [index.Route] = []
   for done, route in routes {
     invariant tracer.suits(contents, reading) and rings.size == kept.size
     invariant kept == contents.kept_among(routes[..done], speck_size)

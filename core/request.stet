@@ -11,7 +11,7 @@ import ./budget
 import ./cutoff { Cutoff }
 import ./drawing { is_in_order, ring_of }
 import ./group { Edge }
-import ./index { BadFile, Index, Region, Route }
+import ./index { BadFile, Index, Region }
 import ./reader { Fetched, Reader }
 import ./restoring
 import ./shapes { District, Ring }
@@ -165,7 +165,10 @@ pub fn outlines<S: Source + Owned>(
   }
 
   claim every trees: List<u8> {
-    if succeeds and not is_as_packed(result.detail) and result.is_from(file.index, trees) {
+    if succeeds
+        and result.detail is not :full
+        and not cutoff_of(result.detail).is_as_packed
+        and result.is_from(file.index, trees) {
       result.items.size == numbers.size and every i, number in numbers {
         is_district(result.items[i], file.index, trees, cutoff_of(result.detail), number)
       }
