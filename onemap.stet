@@ -125,14 +125,26 @@ pub fn Atlas.bounds(self, names: [Text]) -> Bounds? fails BadRequest {
 // A ring that's less than `speck_size` wide and high is left out, unless it meets another, is its
 // district's largest, or is around a ring that stays. The size is ignored at full detail, and with
 // an earlier answer's detail that has a size of its own.
-pub fn Atlas.outlines(self, names: [Text], detail: Detail, speck_size: Size = 0) -> Outlines
-    fails BadRequest | BadFile | S.Failure {
-  claim if succeeds { request.is_settled(detail, speck_size, result.detail) }
+//
+// With `fit`, a budget that's too small gives the coarsest drawing, at the smallest speck size for
+// which it's enough. `fit` does nothing with a budget that's enough already, or any other detail.
+pub fn Atlas.outlines(
+  self,
+  names: [Text],
+  detail: Detail,
+  speck_size: Size = 0,
+  fit: Bool = false,
+) -> Outlines fails BadRequest | BadFile | S.Failure {
+  claim if succeeds and not (fit and detail is :budget(_)) {
+    request.is_settled(detail, speck_size, result.detail)
+  }
+
   claim if succeeds and detail is :budget(limit) {
     result.districts.sum(district => district.rings.sum(ring => ring.points.size)) <= limit
   }
 
-  answer = request.outlines(@reader, request.numbers_of(@reader.index, names), detail, speck_size)
+  numbers = request.numbers_of(@reader.index, names)
+  answer = request.outlines(@reader, numbers, detail, speck_size, fit)
   if detail is :budget(limit) {
     check_spending(
       answer.items.sum(district => district.rings.sum(ring => ring.points.size)),

@@ -73,7 +73,7 @@ simd fn cost(contents: Index, runs: [[Side]], floor: Layer) -> [Int; layer_count
 // Takes the lowest layer's nodes in order, and returns the cutoff at the first that doesn't fit.
 // Going on to a cheaper one would be wrong, since a larger budget would then take it away again.
 pub fn Plan.spend(self, contents: Index, region: Region, fetched: Fetched) -> Cutoff fails BadFile {
-  if @lowest == top_layer { return Cutoff.at_tolerance(tree.lowest_rank(top_layer)) }
+  if @lowest == top_layer { return Cutoff.coarsest() }
 
   borders = borders_in(contents, region, @lowest)
   batches = borders.chunks(border_batch_size).list()

@@ -56,6 +56,9 @@ pub proof fn cutoffs_are_nested(
 
 internal fn Cutoff.after_all() -> Cutoff { Cutoff { rank: -1, border: 0, node: 0 } }
 
+// It only keeps the points that are pinned.
+internal fn Cutoff.coarsest() -> Cutoff { Cutoff.at_tolerance(pinned) }
+
 internal fn Cutoff.as_packed() -> Cutoff { Cutoff { ..Cutoff.after_all(), is_as_packed: true } }
 
 internal fn Cutoff.with_speck_size(self, speck_size: Size) -> Cutoff {

@@ -10,6 +10,7 @@ import ./borders { Side }
 import ./budget
 import ./cutoff { Cutoff }
 import ./drawing { is_in_order, ring_of }
+import ./fitting
 import ./group { Edge }
 import ./index { BadFile, Index, Region }
 import ./reader { Fetched, Reader }
@@ -154,12 +155,16 @@ pub fn outlines<S: Source + Owned>(
   numbers: [u32],
   detail: Detail,
   speck_size: Size,
+  fit: Bool,
 ) -> Answer<District> fails BadRequest | BadFile | S.Failure {
-  claim if succeeds { is_settled(detail, speck_size, result.detail) }
+  claim if succeeds and not (fit and detail is :budget(_)) {
+    is_settled(detail, speck_size, result.detail)
+  }
+
   claim if succeeds {
     result.left_out == numbers.sum(number => {
       file.index.routes_for(number).count(route => {
-        file.index.leaves_out(file.index.sides_for(route), speck_size_of(detail, speck_size))
+        file.index.leaves_out(file.index.sides_for(route), cutoff_of(result.detail).speck_size)
       })
     })
   }
@@ -176,7 +181,13 @@ pub fn outlines<S: Source + Owned>(
   }
 
   contents = file.index
-  size = size_to_apply(contents, detail, speck_size)
+  wanted = if fit and detail is :budget(limit) {
+    fitting.districts(contents, numbers, limit, speck_size)
+  } else {
+    detail
+  }
+
+  size = size_to_apply(contents, wanted, speck_size)
   left_out = numbers.sum(number => contents.speck_count(number, size))
   trimmed = sides_without_specks(contents, numbers, size)
   region = Region {
@@ -190,8 +201,8 @@ pub fn outlines<S: Source + Owned>(
     is_whole: left_out == 0 and has_all(numbers, contents.names.size),
   }
 
-  is_covered = detail is :budget(limit) and contents.full_size(numbers, size, limit) <= limit
-  settled = settle(detail, size, is_covered)
+  is_covered = wanted is :budget(limit) and contents.full_size(numbers, size, limit) <= limit
+  settled = settle(wanted, size, is_covered)
   large = max(restoring.least_wave, contents.borders.size)
   if is_as_packed(settled) and contents.full_size(numbers, size, large) > large {
     return Answer {

@@ -1,5 +1,7 @@
 // Maps that the tests share.
 
+import codec
+
 import ./seams
 import ./shapes { District, Point, Ring }
 
@@ -42,6 +44,25 @@ pub fn shore() -> List<District> {
   reef = Ring { points: path([1200, 0, 1202, 0, 1202, 300, 1200, 300]) }
   rings = [square(1000, 0, 0), square(10, 1100, 0), reef, hole(20, 100, 100)]
   [District { name: "shore", rings }]
+}
+
+// What `pack` gave for the shore in version 1 of the format.
+pub fn older_shore() -> List<u8> {
+  codec.from_hex(
+    "4f4e454d415001005d000000000000000400000000008092f40180888080404b0a98110000000090039080808040"
+      + "4504c80100000000e01284808080404a099711c801000000c00c90808080404605010573686f72650404000000"
+      + "0402000004040000050600000000e412d00f401ffaa0ef7c508a4a10802502ac04a028d404c43a1f7d28156f52"
+      + "0ac012"
+  ) else panic("it's in hex")
+}
+
+// The city is only an enclave, and the east has an exclave.
+pub fn host_and_guests() -> List<District> {
+  [
+    District { name: "host", rings: [square(1000, 0, 0), hole(10, 100, 100), hole(10, 200, 200)] },
+    District { name: "city", rings: [square(10, 100, 100)] },
+    District { name: "east", rings: [square(10, 200, 200), square(1000, 1000, 0)] },
+  ]
 }
 
 // Rings with so few places to go that they touch, cross, turn back and repeat in every way.

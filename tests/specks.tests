@@ -1,11 +1,10 @@
 // Small maps, worked by hand, from which specks are left out.
 
-import codec
 import onemap { Atlas, BadRequest, Bounds, Detail, District, InMemory, Point, Ring }
 
 import ../core/metering { Counter, Exact, Meter }
 import ../core/plain_pack
-import ../core/samples { hole, path, shore, square }
+import ../core/samples { hole, host_and_guests, older_shore, path, shore, square }
 import ./judge { points_of }
 
 fn atlas_of(districts: [District]) -> Atlas<InMemory> { onemap.open_bytes(onemap.pack(districts)) }
@@ -70,15 +69,6 @@ test "a detail keeps the size that it has, and takes one if it has none" {
   answer = atlas.outlines(["shore"], each(:tolerance(0), :budget(7), :budget(1000)), 21)
   expect atlas.outlines(["shore"], answer.detail, each(0, 11, 5000)) == answer
   expect atlas.outlines(["shore"], atlas.outlines(["shore"], :budget(13)).detail, 21).left_out == 2
-}
-
-// The city is only an enclave, and the east has an exclave.
-fn host_and_guests() -> List<District> {
-  [
-    District { name: "host", rings: [square(1000, 0, 0), hole(10, 100, 100), hole(10, 200, 200)] },
-    District { name: "city", rings: [square(10, 100, 100)] },
-    District { name: "east", rings: [square(10, 200, 200), square(1000, 1000, 0)] },
-  ]
 }
 
 test "an enclave and its hole go or stay together" {
@@ -158,16 +148,6 @@ test "a speck's points aren't read, and it's still within the bounds" with Meter
   expect Meter.reads[opening..].sum(read => read.end - read.start) == bytes
   expect atlas.bounds(["shore"])
     == Bounds { low: Point { x: 0, y: 0 }, high: Point { x: 1202, y: 1000 } }
-}
-
-// What `pack` gave for the shore in version 1 of the format.
-fn older_shore() -> List<u8> {
-  codec.from_hex(
-    "4f4e454d415001005d000000000000000400000000008092f40180888080404b0a98110000000090039080808040"
-      + "4504c80100000000e01284808080404a099711c801000000c00c90808080404605010573686f72650404000000"
-      + "0402000004040000050600000000e412d00f401ffaa0ef7c508a4a10802502ac04a028d404c43a1f7d28156f52"
-      + "0ac012"
-  ) else panic("it's in hex")
 }
 
 test "an older file draws as it did, and has to be packed again to leave out specks" {
