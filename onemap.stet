@@ -158,15 +158,24 @@ pub fn Atlas.outlines(
 // Returns the edge of these districts taken together, without the borders between them. When y
 // points up, its outer rings run counterclockwise and its holes run clockwise, at any detail. That
 // takes a map whose districts don't overlap and whose rings don't cross. `speck_size` is as in
-// `outlines`, and leaves out the same rings.
-pub fn Atlas.outer_edge(self, names: [Text], detail: Detail, speck_size: Size = 0) -> OuterEdge
-    fails BadRequest | BadFile | S.Failure {
-  claim if succeeds { request.is_settled(detail, speck_size, result.detail) }
+// `outlines`, and leaves out the same rings. So is `fit`, which goes by the edge's own points.
+pub fn Atlas.outer_edge(
+  self,
+  names: [Text],
+  detail: Detail,
+  speck_size: Size = 0,
+  fit: Bool = false,
+) -> OuterEdge fails BadRequest | BadFile | S.Failure {
+  claim if succeeds and not (fit and detail is :budget(_)) {
+    request.is_settled(detail, speck_size, result.detail)
+  }
+
   claim if succeeds and detail is :budget(limit) {
     result.rings.sum(ring => ring.points.size) <= limit
   }
 
-  answer = request.outer_edge(@reader, request.numbers_of(@reader.index, names), detail, speck_size)
+  numbers = request.numbers_of(@reader.index, names)
+  answer = request.outer_edge(@reader, numbers, detail, speck_size, fit)
   if detail is :budget(limit) {
     check_spending(answer.items.sum(ring => ring.points.size), limit)
   }

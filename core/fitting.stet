@@ -2,6 +2,7 @@
 
 import ./borders { Side }
 import ./cutoff { Cutoff }
+import ./group { Edge }
 import ./index { Index }
 import ./request { BadRequest, Detail }
 import ./specks
@@ -16,6 +17,17 @@ pub fn districts(contents: Index, numbers: [u32], budget: Size, speck_size: Size
   var bill = Bill {}
   for number in numbers {
     for route in contents.routes_of(number) { bill.add(contents, contents.sides_of(route)) }
+  }
+
+  bill.fit(contents, budget, speck_size)
+}
+
+// Does the same for a group's edge, which still has all its specks.
+pub fn edge(contents: Index, whole: Edge, budget: Size, speck_size: Size) -> Detail
+    fails BadRequest {
+  var bill = Bill {}
+  for n in 0..whole.holes.size {
+    bill.add(contents, whole.sides[whole.starts[n]..whole.starts[n + 1]])
   }
 
   bill.fit(contents, budget, speck_size)

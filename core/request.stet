@@ -280,18 +280,22 @@ pub fn outer_edge<S: Source + Owned>(
   numbers: [u32],
   detail: Detail,
   speck_size: Size,
+  fit: Bool,
 ) -> Answer<Ring> fails BadRequest | BadFile | S.Failure {
-  claim if succeeds { is_settled(detail, speck_size, result.detail) }
+  claim if succeeds and not (fit and detail is :budget(_)) {
+    is_settled(detail, speck_size, result.detail)
+  }
+
   claim if succeeds {
     all = group.outer_edge(file.index, numbers)
-    kept = all.without_specks(file.index, speck_size_of(detail, speck_size))
+    kept = all.without_specks(file.index, cutoff_of(result.detail).speck_size)
     result.left_out == all.holes.size - kept.holes.size
   }
 
   claim every trees: List<u8> {
     if succeeds and result.is_from(file.index, trees) {
       edge = group.outer_edge(file.index, numbers)
-        .without_specks(file.index, speck_size_of(detail, speck_size))
+        .without_specks(file.index, cutoff_of(result.detail).speck_size)
       result.items.size == edge.starts.size - 1 and every n, ring in result.items {
         is_edge_ring(ring, file.index, trees, cutoff_of(result.detail), edge, n)
       }
@@ -299,13 +303,19 @@ pub fn outer_edge<S: Source + Owned>(
   }
 
   contents = file.index
-  size = size_to_apply(contents, detail, speck_size)
   whole = group.outer_edge(contents, numbers)
+  wanted = if fit and detail is :budget(limit) {
+    fitting.edge(contents, whole, limit, speck_size)
+  } else {
+    detail
+  }
+
+  size = size_to_apply(contents, wanted, speck_size)
   ring_count = whole.holes.size
   edge = whole.without_specks(contents, size)
   region = Region { runs: [edge.sides] }
-  is_covered = detail is :budget(limit) and contents.ring_size(edge.sides) <= limit
-  (reading, reached) = read_for(file, region, settle(detail, size, is_covered), size)
+  is_covered = wanted is :budget(limit) and contents.ring_size(edge.sides) <= limit
+  (reading, reached) = read_for(file, region, settle(wanted, size, is_covered), size)
   items = draw_rings(contents, edge, reading)
   left_out = ring_count - edge.holes.size
   Answer { items, detail: reached, left_out, fetched: proof_only(reading.fetched) }

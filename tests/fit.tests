@@ -56,6 +56,7 @@ test "asking to fit does nothing with any other detail" {
   detail: Detail = each(:tolerance(5000), :full, atlas.outlines(["shore"], :budget(13)).detail)
   answer = atlas.outlines(["shore"], detail, fit: true)
   expect answer.districts[0].rings.size == 4 and answer == atlas.outlines(["shore"], detail)
+  expect atlas.outer_edge(["shore"], detail, fit: true) == atlas.outer_edge(["shore"], detail)
 }
 
 test "what's left over isn't spent on points that a larger budget would take away" {
@@ -85,6 +86,17 @@ test "an exclave goes with its hole, and a district's only ring stays with its o
   expect atlas.outlines(atlas.names(), :budget(11), fit: true) fails BadRequest.budget_too_small(12)
 }
 
+test "an edge only pays for its own rings" {
+  atlas = atlas_of(host_and_guests())
+  east = atlas.outer_edge(["east"], :budget(3), fit: true)
+  expect east.rings.map(ring => ring.points.size) == [3] and east.left_out == 1
+
+  both: List<Text> = ["host", "east"]
+  edge = atlas.outer_edge(both, :budget(7), fit: true)
+  expect edge == atlas.outer_edge(both, :budget(7)) and edge.left_out == 0
+  expect atlas.outer_edge(both, :budget(6), fit: true) fails BadRequest.budget_too_small(7)
+}
+
 test "the detail carries the smallest size that's enough to other districts" {
   rings = [square(1000, 5000, 0), square(10, 6100, 0), square(11, 6200, 0)]
   atlas = atlas_of(shore() + [District { name: "far", rings }])
@@ -108,4 +120,8 @@ test "an older file answers if the budget is enough, and otherwise has to be pac
     fit: true,
   ) fails BadRequest.too_old_for_specks
   expect older.outlines(["shore"], :budget(12), 11, fit: true) fails BadRequest.too_old_for_specks
+
+  expect older.outer_edge(["shore"], :budget(12), fit: true)
+    == older.outer_edge(["shore"], :budget(12))
+  expect older.outer_edge(["shore"], :budget(9), fit: true) fails BadRequest.too_old_for_specks
 }
