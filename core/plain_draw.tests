@@ -26,6 +26,20 @@ pub fn without_specks(
   (fewer, rest)
 }
 
+// Returns the map at this speck size and at each larger one where a ring could go, from the
+// smallest. A request that asks to fit takes the first whose coarsest drawing is within its budget.
+pub fn at_sizes_from(districts: [District], network: Network, size: Int) -> List<Trimmed> {
+  extents =
+    districts.flat_map(district => district.rings.map(ring => plain_specks.extent_of(ring.points)))
+  sizes = Set.of(extents.map(extent => max(extent + 1, size)) + [size]).keys().sorted()
+  sizes.map(speck_size => {
+    (fewer, rest) = without_specks(districts, network, speck_size)
+    Trimmed { speck_size, districts: fewer, network: rest }
+  })
+}
+
+pub data Trimmed { speck_size: Size, districts: List<District>, network: Network }
+
 // `chosen` has the districts' numbers.
 pub fn outlines(
   districts: [District],

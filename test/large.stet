@@ -106,6 +106,32 @@ fn try_specks(title: Str, districts: [District], speck_size: Size, left_out: Siz
   Console.print("{title}: {left_out.with_commas()} specks in {Clock.monotonic() - start}")
 }
 
+// No two of the islets are equally large, so each three points of the budget keep one more.
+fn try_fitting(count: Size, kept: Size) {
+  islets = List.filled_by(
+    count,
+    i => square(1 + i * 7919 % count, i % 300 * 2 * count, i / 300 * 2 * count),
+  )
+  atlas = onemap.open_bytes(onemap.pack(with_towns(islets, [])))
+  (budget, start) = (Detail.budget(3 + 3 * kept), Clock.monotonic())
+  drawn = atlas.outlines(atlas.names(), budget, fit: true)
+  edge = atlas.outer_edge(atlas.names(), budget, fit: true)
+  Console.print("{count.with_commas()} sizes of islet: fitted in {Clock.monotonic() - start}")
+
+  check(
+    drawn == atlas.outlines(atlas.names(), :tolerance(1 << 40), count - kept + 1),
+    "the smallest islets go",
+  )
+  check(
+    drawn.left_out == count - kept and points_in(drawn.districts) == 3 + 3 * kept,
+    "no more islets go than have to",
+  )
+  check(
+    edge.detail == drawn.detail and edge.left_out == drawn.left_out,
+    "the edge has the same islets",
+  )
+}
+
 fn ring_of(corners: [(Int, Int)]) -> Ring {
   Ring { points: corners.map(((x, y)) => Point { x: i32(x), y: i32(y) }) }
 }
@@ -161,6 +187,7 @@ fn try_islets() {
 
 fn main() {
   try_islets()
+  try_fitting(100_000, 332)
   try_map("a country", country.make(56, 56, 8, 1))
   try_map("many small districts", country.make(200, 200, 1, 2))
   try_map("a straight line", island(1_000_000, i => (i, 0)))

@@ -55,15 +55,31 @@ fn answers_without_specks(file: [u8]) -> Int {
   count
 }
 
+// Does the same for budgets that have to be fitted. The second is only enough for the edge.
+fn fitted_answers(file: [u8]) -> Int {
+  atlas = onemap.open_bytes(file.list()) catch _ { return 0 }
+  var count = 0
+  for budget in [Detail.budget(27), :budget(14)] {
+    _ = atlas.outer_edge(atlas.names(), budget, fit: true) catch _ { continue }
+    count += 1
+    _ = atlas.outlines(atlas.names(), budget, fit: true) catch _ { continue }
+    count += 1
+  }
+
+  count
+}
+
 test "the sample answers every request" {
-  expect answers(sample) == 10 and answers_without_specks(sample) == 6
+  expect answers(sample) == 10
+    and answers_without_specks(sample) == 6
+    and fitted_answers(sample) == 3
 }
 
 test "no flipped bit causes a panic, and any in the header is refused" {
   for bit in 0..8 * sample.size {
     var file = copy sample
     file[bit / 8] ^= u8(1) << (bit % 8)
-    count = answers(file) + answers_without_specks(file)
+    count = answers(file) + answers_without_specks(file) + fitted_answers(file)
     if bit < 8 * 16 { expect count == 0 }
   }
 }
@@ -71,8 +87,8 @@ test "no flipped bit causes a panic, and any in the header is refused" {
 test "no changed bytes cause a panic" (changes: List<(u16, u8)>) {
   var file = copy sample
   for (at, byte) in changes.first_items(4) { file[Int(at) % sample.size] = byte }
-  count = answers(file) + answers_without_specks(file)
-  if file == sample { expect count == 16 }
+  count = answers(file) + answers_without_specks(file) + fitted_answers(file)
+  if file == sample { expect count == 19 }
 }
 
 test "no huge number in the index causes a panic" {
@@ -83,7 +99,7 @@ test "no huge number in the index causes a panic" {
     for at in 16..16 + index_size {
       var file = concat([sample[..at], number, sample[at + 1..]])
       file.store_le64(8, u64(index_size + number.size - 1))
-      expect answers(file) <= 10 and answers_without_specks(file) <= 6
+      expect answers(file) <= 10 and answers_without_specks(file) <= 6 and fitted_answers(file) <= 4
     }
   }
 }

@@ -74,6 +74,16 @@ test "rings that are equally large go together" {
   expect answer.districts[0].rings == kept.map(i => rings[i]) and answer.left_out == 4 - kept.size
 }
 
+test "a thin ring costs all the points that keep it the right way out" {
+  thin = Ring { points: path([70, 10, 0, 90, 20, 70, 30, 40, 90, 20]) }
+  atlas = atlas_of([District { name: "A", rings: [square(1000, 200, 0), thin, square(5, 100, 0)] }])
+  coarsest = atlas.outlines(["A"], :tolerance(1 << 40)).districts[0]
+  expect coarsest.rings.map(ring => ring.points.size) == [3, 5, 3]
+
+  (budget, left_out) = each((11, 0), (10, 1), (8, 1), (7, 2))
+  expect atlas.outlines(["A"], :budget(budget), fit: true).left_out == left_out
+}
+
 test "an exclave goes with its hole, and a district's only ring stays with its own" {
   atlas = atlas_of(host_and_guests())
   answer = atlas.outlines(atlas.names(), :budget(12), fit: true)

@@ -118,3 +118,28 @@ test "any borders may be called specks, with no panic and no budget overspent" (
     expect edge.rings.sum(ring => ring.points.size) <= coarsest + budget
   }
 }
+
+test "a forged file is fitted to any budget from the least that it names, and never beyond it" (
+  seed: u32,
+) {
+  var rng = random.new(seed), file = forgery.any_forgery(true, edit rng)
+  file.extents = file.borders.map(_ => rng.below(5))
+  atlas = onemap.open_bytes(file.bytes())
+  for names in [atlas.names(), ["2", "0", "2"], ["1"]] {
+    coarsest = Detail.tolerance(1 << 40)
+    size_at = [5, 0].map(size => points_of(atlas.outlines(names, coarsest, size).districts).size)
+    budget = rng.between(size_at[0], size_at[1])
+    expect points_of(atlas.outlines(names, :budget(budget), fit: true).districts).size <= budget
+
+    least = atlas.outer_edge(names, coarsest, 5).rings.sum(ring => ring.points.size)
+    edge = atlas.outer_edge(names, :budget(least + budget / 4), fit: true)
+    expect edge.rings.sum(ring => ring.points.size) <= least + budget / 4
+    if least > 0 {
+      expect atlas.outer_edge(
+        names,
+        :budget(least - 1),
+        fit: true,
+      ) fails BadRequest.budget_too_small(least)
+    }
+  }
+}

@@ -16,9 +16,11 @@ fn points_drawn(
   budget: Size,
   memory: Size,
   speck_size: Size = 0,
+  fit: Bool = false,
 ) -> Int {
   tasks.isolated(limits: tasks.Limits { memory }, () => {
-    drawn = onemap.open_bytes(file.list()).outlines(names, :budget(budget), speck_size).districts
+    drawn =
+      onemap.open_bytes(file.list()).outlines(names, :budget(budget), speck_size, fit).districts
     drawn.sum(district => district.rings.sum(ring => ring.points.size))
   })
 }
@@ -46,6 +48,7 @@ test "a district with many specks that's named many times" {
   file = onemap.pack([District { name: "A", rings }])
   names: List<Text> = List.filled(2000, "A")
   expect points_drawn(file, names, 6000, 4 << 20, speck_size: 10) == 6000
+  expect points_drawn(file, names, 6000, 4 << 20, fit: true) == 6000
   expect points_drawn(file, names, 6000, 4 << 20, speck_size: 6) fails BadRequest.budget_too_small(
     3_000_000
   )

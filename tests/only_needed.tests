@@ -129,6 +129,18 @@ test "a request reads none of its specks, even for the whole map" (seed: u32, ha
   }
 }
 
+test "finding the size that fits reads nothing" (seed: u32) {
+  atlas = onemap.open(Exact { file: onemap.pack(islands.make(seed, false)) })
+  least = points_of(
+    atlas.outlines(atlas.names(), :tolerance(1 << 40), islands.speck_size(seed)).districts
+  ).size
+  opening = Meter.reads.size
+  fitted = atlas.outlines(atlas.names(), :budget(least), fit: true)
+  drawing = Meter.reads.size
+  _ = atlas.outlines(atlas.names(), fitted.detail)
+  expect Meter.reads[opening..drawing] == Meter.reads[drawing..]
+}
+
 fn disk_reads() -> List<Read> {
   Disk.read_at.calls.map(call => {
     :ok(size) = call.result else panic("the fake disk doesn't fail")

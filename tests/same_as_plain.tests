@@ -1,10 +1,10 @@
 // Compares the package's files and answers with those of the plain versions.
 
-import onemap { BadRequest, Detail, District, Point, Ring }
+import onemap { Atlas, BadRequest, Detail, District, InMemory, Point, Ring }
 import random { Rng }
 
 import ../core/islands
-import ../core/plain_draw
+import ../core/plain_draw { Trimmed }
 import ../core/plain_pack { Network }
 import ../core/strata
 import ../core/samples { Scribbles, enclave, scribbled, twins }
@@ -112,6 +112,97 @@ test "islands at a speck size" (seed: u32, may_cross: Bool) {
 
 test "a country at a speck size" (seed: u16) {
   expect_same_without_specks(country.make(3, 2, seed % 5, seed), country.cell / 4, seed)
+}
+
+const coarsest = Detail.tolerance(1 << 40)
+
+// Returns the budgets at which the size changes, and those on either side of them.
+fn budgets_near(needs: [Int]) -> List<Size> {
+  Set.of(needs.flat_map(need => [need - 1, need, need + 1].filter_map(each => Size.of(each))))
+    .keys()
+}
+
+fn expect_outlines_fit(atlas: Atlas<InMemory>, maps: [Trimmed], chosen: [Int]) {
+  (names, given) = (chosen.map(number => maps[0].districts[number].name), maps[0].speck_size)
+  drawings = maps.map(map => plain_draw.outlines(map.districts, map.network, chosen, coarsest).0)
+  needs = drawings.map(drawing => points_of(drawing).size)
+  least = needs[needs.size - 1]
+  for budget in budgets_near(needs) {
+    first = needs.find_where(need => need <= budget) else {
+      expect atlas.outlines(
+        names,
+        :budget(budget),
+        given,
+        fit: true,
+      ) fails BadRequest.budget_too_small(least)
+      continue
+    }
+
+    drawn = atlas.outlines(names, :budget(budget), given, fit: true)
+    if first == 0 {
+      expect drawn == atlas.outlines(names, :budget(budget), given)
+    } else {
+      expect drawn.districts == drawings[first]
+      expect drawn == atlas.outlines(names, coarsest, maps[first].speck_size)
+    }
+  }
+}
+
+fn expect_edge_fits(atlas: Atlas<InMemory>, maps: [Trimmed], chosen: [Int]) {
+  (names, given) = (chosen.map(number => maps[0].districts[number].name), maps[0].speck_size)
+  edges = maps.map(map => plain_draw.outer_edge(map.network, chosen, coarsest).0)
+  needs = edges.map(rings => rings.sum(ring => ring.points.size))
+  least = needs[needs.size - 1]
+  for budget in budgets_near(needs) {
+    first = needs.find_where(need => need <= budget) else {
+      expect atlas.outer_edge(
+        names,
+        :budget(budget),
+        given,
+        fit: true,
+      ) fails BadRequest.budget_too_small(least)
+      continue
+    }
+
+    edge = atlas.outer_edge(names, :budget(budget), given, fit: true)
+    if first == 0 {
+      expect edge == atlas.outer_edge(names, :budget(budget), given)
+    } else {
+      expect edge.rings == edges[first]
+      expect edge == atlas.outer_edge(names, coarsest, maps[first].speck_size)
+    }
+  }
+}
+
+// A request that asks to fit finds the size that trying them all in turn does.
+fn expect_same_fit(districts: [District], speck_size: Size, seed: Int) {
+  file = onemap.pack(districts)
+  maps = plain_draw.at_sizes_from(districts, plain_pack.network_in(file, districts), speck_size)
+  (atlas, everything) = (onemap.open_bytes(file), List.filled_by(districts.size, i => i))
+  var rng = random.new(seed)
+  for chosen in [everything, everything.map(_ => rng.below(districts.size))] {
+    expect_outlines_fit(atlas, maps, chosen)
+    expect_edge_fits(atlas, maps, chosen)
+  }
+}
+
+test "islands that are made to fit" (seed: u32, may_cross: Bool, has_size: Bool) {
+  speck_size = if has_size { islands.speck_size(seed) } else { 0 }
+  expect_same_fit(islands.make(seed, may_cross), speck_size, seed)
+}
+
+test "a country that's made to fit" (seed: u16) {
+  expect_same_fit(country.make(3, 1, seed % 4, seed), 0, seed)
+}
+
+test "thin layers that are made to fit" (seed: u32) {
+  // With a mainland for each district, any of the thin rings that meets no other can go.
+  var districts = strata.make(seed, false)
+  for number, edit district in districts {
+    district.rings.push(samples.square(1_000_000, 2_000_000 * i32(number + 1), 0))
+  }
+
+  expect_same_fit(districts, 0, seed)
 }
 
 test "thin layers" (seed: u32, may_be_flat: Bool) {

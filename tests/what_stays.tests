@@ -77,6 +77,23 @@ test "at one size, a larger budget never removes a point or brings back a speck"
   }
 }
 
+test "a larger budget that asks to fit never removes a point, and no district or junction goes" (
+  seed: u32,
+  may_cross: Bool,
+) {
+  districts = islands.make(seed, may_cross)
+  atlas = onemap.open_bytes(onemap.pack(districts))
+  least = points_of(atlas.outlines(atlas.names(), :tolerance(1 << 40), 1 << 56).districts).size
+  var coarser = judge.junctions_of(districts)
+  for budget in least..=points_of(districts).size {
+    drawn = atlas.outlines(atlas.names(), :budget(budget), fit: true).districts
+    expect drawn.map(each => each.rings.is_empty()) == districts.map(each => each.rings.is_empty())
+    finer = Set.of(points_of(drawn))
+    expect points_of(drawn).size <= budget and finer.has_all(coarser)
+    coarser = finer
+  }
+}
+
 test "a group's edge encloses just what its districts do" (seed: u32, tolerance: u8, skipped: u8) {
   atlas = onemap.open_bytes(onemap.pack(islands.make(seed, false)))
   names = atlas.names().filter(name => name != "{skipped % 5}")
