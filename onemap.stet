@@ -135,8 +135,9 @@ pub fn Atlas.outlines(
   speck_size: Size = 0,
   fit: Bool = false,
 ) -> Outlines fails BadRequest | BadFile | S.Failure {
-  claim if succeeds and not (fit and detail is :budget(_)) {
+  claim if succeeds {
     request.is_settled(detail, speck_size, result.detail)
+      or (fit and request.is_raised(detail, speck_size, result.detail))
   }
 
   claim if succeeds and detail is :budget(limit) {
@@ -166,8 +167,9 @@ pub fn Atlas.outer_edge(
   speck_size: Size = 0,
   fit: Bool = false,
 ) -> OuterEdge fails BadRequest | BadFile | S.Failure {
-  claim if succeeds and not (fit and detail is :budget(_)) {
+  claim if succeeds {
     request.is_settled(detail, speck_size, result.detail)
+      or (fit and request.is_raised(detail, speck_size, result.detail))
   }
 
   claim if succeeds and detail is :budget(limit) {

@@ -1,9 +1,11 @@
 // Makes a request fit its budget, by leaving out its smallest rings. It only needs the index.
 
+part proofs/fitting
+
 import ./borders { Side }
 import ./cutoff { Cutoff }
 import ./group { Edge }
-import ./index { Index }
+import ./index { Index, Placed }
 import ./request { BadRequest, Detail }
 import ./specks
 import ./tree { top_layer }
@@ -11,44 +13,75 @@ import ./tree { top_layer }
 // At this speck size, every ring that can go has gone.
 const largest_size = 1 << 32
 
-// Returns the detail at which these districts fit the budget (see `Bill.fit`).
-pub fn districts(contents: Index, numbers: [u32], budget: Size, speck_size: Size) -> Detail
-    fails BadRequest {
-  var bill = Bill {}
-  for number in numbers {
-    for route in contents.routes_of(number) { bill.add(contents, contents.sides_of(route)) }
-  }
-
-  bill.fit(contents, budget, speck_size)
-}
-
-// Does the same for a group's edge, which still has all its specks.
-pub fn edge(contents: Index, whole: Edge, budget: Size, speck_size: Size) -> Detail
-    fails BadRequest {
-  var bill = Bill {}
-  for n in 0..whole.holes.size {
-    bill.add(contents, whole.sides[whole.starts[n]..whole.starts[n + 1]])
-  }
-
-  bill.fit(contents, budget, speck_size)
-}
-
 // How many points a coarsest drawing has in its rings of each extent (see specks.stet). It doesn't
 // list the rings, or a district that's named many times could take any amount of memory.
-type Bill { points: Map<u32, Int> = Map() }
+pub type Bill { points: Map<u32, Int> = Map() }
+  claim every _, points in @points { points >= 0 }
+
+pub fn Bill.of_districts(contents: Index, numbers: [u32]) -> Bill {
+  claim terminates
+  claim result.is_for(contents, district_rings(contents, numbers))
+
+  var bill = Bill {}
+  for done, number in numbers {
+    invariant bill.is_for(contents, district_rings(contents, numbers[..done]))
+
+    spec earlier = district_rings(contents, numbers[..done])
+    routes = contents.routes_of(number)
+    for k, route in routes {
+      invariant bill.is_for(contents, earlier + routes[..k].map(each => contents.sides_for(each)))
+
+      bill.add(contents, contents.sides_of(route))
+    }
+  }
+
+  bill
+}
+
+pub fn Bill.of_edge(contents: Index, edge: Edge) -> Bill {
+  claim terminates
+  claim result.is_for(contents, edge_rings(edge))
+
+  var bill = Bill {}
+  for n in 0..edge.holes.size {
+    invariant bill.is_for(contents, edge_rings(edge)[..n])
+
+    bill.add(contents, edge.sides[edge.starts[n]..edge.starts[n + 1]])
+  }
+
+  bill
+}
 
 fn Bill.add(edit self, contents: Index, sides: [Side]) {
-  var points: Int = sides.size  // Each side starts with a junction.
-  for side in sides {
-    for placed in contents.chunks(side.border, top_layer) { points += placed.chunk.count }
+  claim terminates
+  claim every size: Size {
+    @at(size) == (old self).at(size) + needed(contents, [sides], size)
   }
 
   extent = if contents.extents is some(extents) { extents[sides[0].border] } else { specks.stays }
-  @points.get_or_insert(extent, 0) += points
+  @points.get_or_insert(extent, 0) += coarsest_size(contents, sides)
+}
+
+fn coarsest_size(contents: Index, sides: [Side]) -> Int {
+  claim terminates
+  claim result == least_points(contents, sides)
+
+  var points = 0
+  for done, side in sides {
+    invariant points == least_points(contents, sides[..done])
+
+    // Each side starts with a junction, and the top layer has the points that are pinned.
+    var top = contents.chunks(side.border, top_layer)
+    points += if top.next() is some(placed) { 1 + Int(placed.chunk.count) } else { 1 }
+  }
+
+  points
 }
 
 // Returns how many points the coarsest drawing has at this speck size.
 fn Bill.total(self, speck_size: Size) -> Int {
+  claim result == @at(speck_size)
+
   var total = 0
   for extent, points in @points {
     if extent == specks.stays or extent >= speck_size { total += points }
@@ -60,7 +93,26 @@ fn Bill.total(self, speck_size: Size) -> Int {
 // Returns the budget itself if it's enough at this speck size. Otherwise it returns the coarsest
 // detail, at the smallest size that's enough. What's left over isn't spent, since a larger budget
 // would have to take those points away again, to pay for the rings that it brings back.
-fn Bill.fit(self, contents: Index, budget: Size, speck_size: Size) -> Detail fails BadRequest {
+pub fn Bill.fit(self, contents: Index, budget: Size, speck_size: Size) -> Detail fails BadRequest {
+  claim terminates
+  claim if @at(speck_size) <= budget {
+    succeeds and result == :budget(budget)
+  } else if contents.extents is none {
+    fails :too_old_for_specks
+  } else if succeeds {
+    result is :reached(cutoff)
+      and cutoff == Cutoff.coarsest().with_speck_size(cutoff.speck_size)
+      and cutoff.speck_size > speck_size
+      and @at(cutoff.speck_size) <= budget
+      and every smaller in 0..cutoff.speck_size { @at(smaller) > budget }
+  } else {
+    // No size is enough, and the budget that it names is the least that one of them needs.
+    fails :budget_too_small(least)
+      and least > budget
+      and least == @at(largest_size)
+      and every size: Size { @at(size) >= least }
+  }
+
   if @total(speck_size) <= budget { return :budget(budget) }
   if contents.extents is none { fail :too_old_for_specks }
   least = @total(largest_size)

@@ -3,8 +3,10 @@
 
 import ./borders { Side }
 import ./cutoff { Cutoff }
-import ./drawing { is_falling, kept, line_of, nodes_of, ring_of }
-import ./index { Index, Route }
+import ./drawing { is_falling, kept, line_of, nodes_in, nodes_of, ring_of }
+import ./fitting { least_points, pinned_in }
+import ./index { Index, Placed, Route }
+import ./ranking
 import ./refining { Node, refined }
 import ./request { Detail, cutoff_of }
 import ./shapes { Point }
@@ -102,6 +104,37 @@ pub proof fn smaller_size_only_adds(contents: Index, routes: [Route], large: Siz
 pub proof fn enclave_goes_with_its_hole(contents: Index, speck_size: Size, a: [Side], b: [Side]) {
   require a.size > 0, b.size > 0, every side in a + b { side.border == a[0].border }
   claim contents.leaves_out(a, speck_size) == contents.leaves_out(b, speck_size)
+}
+
+// Fitting charges a ring for just the points that it's then drawn with.
+pub proof fn fitting_counts_what_is_drawn(
+  contents: Index,
+  trees: [u8],
+  speck_size: Size,
+  sides: [Side],
+) {
+  spec cutoff = Cutoff.coarsest().with_speck_size(speck_size)
+  claim ring_of(contents, trees, cutoff, sides).size == least_points(contents, sides)
+
+  side = sides.last() else return
+  fitting_counts_what_is_drawn(contents, trees, speck_size, sides[..sides.size - 1])
+  coarsest_keeps_pins(nodes_of(contents, trees, side.border), speck_size, side.border)
+  pins_are_the_top_layer(contents.all_chunks(side.border), trees)
+}
+
+proof fn coarsest_keeps_pins(nodes: [Ranked], speck_size: Size, border: Size) {
+  claim kept(nodes, Cutoff.coarsest().with_speck_size(speck_size), border).size
+    == nodes.count(each => each.rank >= ranking.pinned)
+
+  if nodes.size > 0 {
+    coarsest_keeps_pins(nodes[..nodes.size - 1], speck_size, border)
+  }
+}
+
+proof fn pins_are_the_top_layer(chunks: [Placed], trees: [u8]) {
+  claim nodes_in(chunks, trees).count(each => each.rank >= ranking.pinned) == pinned_in(chunks)
+
+  if chunks.size > 0 { pins_are_the_top_layer(chunks[1..], trees) }
 }
 
 proof fn same_nodes_are_kept(nodes: [Ranked], cutoff: Cutoff, speck_size: Size, border: Int) {

@@ -10,7 +10,7 @@ import ./borders { Side }
 import ./budget
 import ./cutoff { Cutoff }
 import ./drawing { is_in_order, ring_of }
-import ./fitting
+import ./fitting { Bill }
 import ./group { Edge }
 import ./index { BadFile, Index, Region }
 import ./reader { Fetched, Reader }
@@ -48,6 +48,11 @@ pub spec fn is_settled(asked: Detail, speck_size: Size, given: Detail) -> Bool {
   }
 
   if size == 0 { given == asked } else { given == :reached(cutoff_of(asked).with_speck_size(size)) }
+}
+
+// Whether a request for a budget at this speck size was answered at a larger one.
+pub spec fn is_raised(asked: Detail, speck_size: Size, given: Detail) -> Bool {
+  asked is :budget(_) and cutoff_of(given).speck_size > speck_size
 }
 
 // Whether the rings that are drawn come back exactly as they were packed.
@@ -149,6 +154,14 @@ pub spec fn Answer.is_from(self, contents: Index, trees: [u8]) -> Bool {
   (if @fetched is some(fetched) { fetched.is_from(trees) }) and is_in_order(contents, trees)
 }
 
+// How many of these districts' rings are left out at this size.
+spec fn specks_in(contents: Index, numbers: [u32], speck_size: Int) -> Int {
+  numbers.sum(number => {
+    contents.routes_for(number)
+      .count(route => { contents.leaves_out(contents.sides_for(route), speck_size) })
+  })
+}
+
 // Returns the districts with these numbers.
 pub fn outlines<S: Source + Owned>(
   file: Reader<S>,
@@ -157,16 +170,18 @@ pub fn outlines<S: Source + Owned>(
   speck_size: Size,
   fit: Bool,
 ) -> Answer<District> fails BadRequest | BadFile | S.Failure {
-  claim if succeeds and not (fit and detail is :budget(_)) {
-    is_settled(detail, speck_size, result.detail)
+  claim if succeeds {
+    rings = fitting.district_rings(file.index, numbers)
+    if fit and detail is :budget(limit) and fitting.needed(file.index, rings, speck_size) > limit {
+      fitting.is_fitted(result.detail, file.index, rings, limit)
+        and is_raised(detail, speck_size, result.detail)
+    } else {
+      is_settled(detail, speck_size, result.detail)
+    }
   }
 
   claim if succeeds {
-    result.left_out == numbers.sum(number => {
-      file.index.routes_for(number).count(route => {
-        file.index.leaves_out(file.index.sides_for(route), cutoff_of(result.detail).speck_size)
-      })
-    })
+    result.left_out == specks_in(file.index, numbers, cutoff_of(result.detail).speck_size)
   }
 
   claim every trees: List<u8> {
@@ -182,13 +197,14 @@ pub fn outlines<S: Source + Owned>(
 
   contents = file.index
   wanted = if fit and detail is :budget(limit) {
-    fitting.districts(contents, numbers, limit, speck_size)
+    Bill.of_districts(contents, numbers).fit(contents, limit, speck_size)
   } else {
     detail
   }
 
   size = size_to_apply(contents, wanted, speck_size)
   left_out = numbers.sum(number => contents.speck_count(number, size))
+  prove left_out == specks_in(contents, numbers, size)
   trimmed = sides_without_specks(contents, numbers, size)
   region = Region {
     runs: numbers.map(number => {
@@ -282,8 +298,14 @@ pub fn outer_edge<S: Source + Owned>(
   speck_size: Size,
   fit: Bool,
 ) -> Answer<Ring> fails BadRequest | BadFile | S.Failure {
-  claim if succeeds and not (fit and detail is :budget(_)) {
-    is_settled(detail, speck_size, result.detail)
+  claim if succeeds {
+    rings = fitting.edge_rings(group.outer_edge(file.index, numbers))
+    if fit and detail is :budget(limit) and fitting.needed(file.index, rings, speck_size) > limit {
+      fitting.is_fitted(result.detail, file.index, rings, limit)
+        and is_raised(detail, speck_size, result.detail)
+    } else {
+      is_settled(detail, speck_size, result.detail)
+    }
   }
 
   claim if succeeds {
@@ -305,7 +327,7 @@ pub fn outer_edge<S: Source + Owned>(
   contents = file.index
   whole = group.outer_edge(contents, numbers)
   wanted = if fit and detail is :budget(limit) {
-    fitting.edge(contents, whole, limit, speck_size)
+    Bill.of_edge(contents, whole).fit(contents, limit, speck_size)
   } else {
     detail
   }
