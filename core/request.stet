@@ -158,7 +158,7 @@ pub spec fn Answer.is_from(self, contents: Index, trees: [u8]) -> Bool {
 spec fn specks_in(contents: Index, numbers: [u32], speck_size: Int) -> Int {
   numbers.sum(number => {
     contents.routes_for(number)
-      .count(route => { contents.leaves_out(contents.sides_for(route), speck_size) })
+      .count(route => contents.leaves_out(contents.sides_for(route), speck_size))
   })
 }
 
