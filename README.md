@@ -39,7 +39,7 @@ fn main() {
 | `pack(districts)` | Returns a file's bytes. Coordinates are i32s, so project and scale yours first. Rings may run either way, and may repeat their first point at the end. Mark a hole with `is_hole`. |
 | `add_missing_points(districts)` | Mends a map that `pack` refuses because one outline has a point on a shared edge and its neighbor doesn't. |
 | `open(source)`, `open_bytes(bytes)` | Reads the index, and returns an Atlas. A source is an `io.File`, for which package.stet has to grant this package `may use files.read`, or your own type that `is Source`. Either call can take a `page_size` (see [Bytes or pages](#bytes-or-pages)). |
-| `atlas.outlines(names, detail)` | Returns those districts. It and `outer_edge` can take a `speck_size` (see [Specks](#specks)). |
+| `atlas.outlines(names, detail)` | Returns those districts. It and `outer_edge` can take a `speck_size` (see [Specks](#specks)), and `fit` (see [Fitting a budget](#fitting-a-budget)). |
 | `atlas.outer_edge(names, detail)` | Returns the rings around the group, without its inner borders. |
 | `atlas.names()`, `names_in(window)`, `bounds(names)` | Choose a region and a scale, from the index alone. |
 
@@ -47,7 +47,7 @@ fn main() {
 |-|-|
 | `:full` | The original rings, point for point. |
 | `:tolerance(t)` | The points that keep the whole original within t units of the drawing. |
-| `:budget(n)` | The most important points, up to n in the whole answer, so a point counts once for each ring that has it. If even the coarsest drawing has more, it fails and says how many. |
+| `:budget(n)` | The most important points, up to n in the whole answer, so a point counts once for each ring that has it. If even the coarsest drawing has more, it fails and says how many, unless it asks to `fit`. |
 | An earlier answer's `detail` | The same points as that answer, wherever the two share a border, and the same specks left out. Separate requests with budgets of their own need not agree. |
 
 Neighbors share a border where their coordinates are exactly equal, and nothing is snapped. Simplified borders can cross each other where they run closer than the tolerance, so an island in a bay can end up on the mainland.
@@ -87,6 +87,24 @@ That depends only on the map and the size. The other rings keep their order, and
 
 `:full` is always the whole original, whatever size is given. An answer with a size has a `:reached` detail, even for a tolerance, and a request that's made with it keeps that size whatever other one is given. A file from before specks draws as it did, but a request to leave them out fails with `too_old_for_specks`, so pack it again. Older copies of this package can't open the new files.
 
+### Fitting a budget
+
+On a ragged coast, even the coarsest drawing can be over a budget. Ask to `fit`, and the request finds the speck size for itself:
+
+```stet
+map = atlas.outlines(atlas.names(), :budget(1000), fit: true)
+if map.left_out > 0 { Console.print("Small islands not shown") }
+
+// The answer's detail carries the size that was found, to any district.
+edge = atlas.outer_edge(atlas.names(), map.detail)
+```
+
+If the budget is enough as it is, at any `speck_size` that you gave, asking changes nothing. Nor does it with any other kind of detail. Otherwise the answer is the coarsest drawing, at the smallest size for which that's within the budget. So rings that are equally large go together, those that always stay still do, and `left_out` counts the ones that went. `outer_edge` can ask too, and goes by the edge's own points.
+
+Such an answer doesn't spend what's left of its budget, even if that would cover the rings that stay, since a larger budget would have to take those points away again to pay for more rings. To have finer borders in place of the islets, give a larger `speck_size`.
+
+If no size is enough, the request fails with `budget_too_small`, and the least budget that could be fitted. A file from before specks answers if the budget is enough as it is, and otherwise fails with `too_old_for_specks`.
+
 ## Speed
 
 Packing, opening and large requests use several cores. bench/main.stet gave these times on four, for 3,448 districts with 13.5 million points, in a file of 29 MB that the system had cached.
@@ -102,6 +120,8 @@ Packing, opening and large requests use several cores. bench/main.stet gave thes
 About a fifth of packing goes to keeping rings the right way out. A map of nothing but thin districts takes longer: up to 2.6 times what it otherwise would if they're apart, and from 3 to 28 times if they all lie side by side, since those are done on one core. The 1,500 strips above, with 3 million points, took 0.5 s.
 
 Finding the specks adds about a tenth to packing, or less, even with 100,000 islets. The worst map that was tried took 1.2 times as long. It has 50,000 long, slanted reefs side by side, with 50,000 tiny districts between them. Most of that work is hidden on other cores, and on one core that map took 1.8 times as long, and the others up to 1.4.
+
+Fitting a budget reads nothing more. With 100,000 islets, all of different sizes, fitting their outlines and then their edge took 17 ms in all.
 
 bench/day.stet times a graphics desk's day, in which a map of 3,000 counties and 9.6 million points is packed, and 100 jobs open it and draw from it. That took 1.9 s, or 1.3 s with pages. Its memory peaked at about 250 MB, of which 77 MB is the caller's map and as much again is an answer at full detail.
 
@@ -133,6 +153,7 @@ core/drawing.stet defines a file's drawing at a given detail. It depends only on
 - **Answers are that drawing.** This holds for `outer_edge` at any detail, and for `outlines` at any but those that give rings as they were packed, on one core or several. It starts from the index as it's held in memory and the bytes that were fetched, and takes it as given that each border's ranks are in order. Reading the index correctly, fetching from the right offsets and packing the ranks in order are only tested. So are the choice of an edge's borders, and the few lines in onemap.stet that pass the request in and its answer out.
 - **The drawing keeps three of the spec's promises** (core/promises.stet). Rings that follow one border have the same points along it, the junction at the start of each border that a ring follows is kept, and a finer detail never removes a point from a ring that's drawn. A smaller tolerance is finer, and of any two details one is at least as fine as the other. Finding the junctions and the shared borders is only tested, and so is that a larger budget reaches a finer detail.
 - **A speck size leaves out just the rings that the index marks as smaller,** and keeps the others in order. That's part of the drawing, so it's proved for the same details. At any detail, the count is that of the marked rings, and the answer's detail carries the size. A ring that stays has the same points as with no size, a smaller size only adds rings, and two rings that follow just one and the same border go or stay together.
+- **Fitting finds the smallest size that's enough,** going by the index's marks. If a request asks to fit and its coarsest drawing is over its budget, the answer is that drawing at a larger size, at which it's within the budget, and at no smaller size would it be. The points that are counted for this are just those of the drawing. The search hands on a budget that's enough unchanged, and only fails if the file is too old, or if no size is enough, when it names the least budget that would do. That a request which succeeds has the very same answer when it asks to fit is only tested.
 - **`pack` leaves a ring of every district unmarked,** and marks no border that was cut from a ring in which it found a junction. The rest of the marking is only tested: the rings' sizes, which is the largest, and what's inside what. So is writing the marks and reading them back.
 - **A tolerance keeps exactly the points that are ranked above it or pinned.** That a rank is the right distance is only tested.
 - **A border's tree reads back.** Its packed bits give each point's rank, and refine a straight line into exactly the original border, whatever the coordinates. The reader's unpacking and joining follow the same definition. This takes a valid ranking as given, which is only tested, as is placing the trees in the file.
@@ -157,6 +178,7 @@ The promises about whole drawings are tested on generated countries, and on ring
 - Where no ring or gap would turn over, a tolerance keeps the points that the textbook Douglas-Peucker method does. A budget is spent on the most important points.
 - A group's edge is its districts' edges, less those between them.
 - The specks are those that a plain version of the rule finds, on generated islands, lakes and enclaves. At a size, answers and reads are those of a map that never had the specks, and no junction, half of an enclave or ring around another goes. A file from before specks draws as it did, and refuses a size.
+- A request that asks to fit finds the size that a plain search of each in turn does, and reads only what a request with its answer's detail does. A larger budget never removes a point from it. If its budget is enough already, it has the answer that it would without asking.
 - A request reads exactly the pieces that the plain packer says it needs, with or without pages, from a source of your own, a file on disk or one in memory. A large request at full detail reads each piece once, and fills no ring until it knows that the file is long enough.
 - Files and answers are exactly those of a plain packer and a plain reader that are kept in the tests. Where a ring would turn over, those are given `pack`'s own ranks, which may only have risen. On large maps, they match digests from before the package was tuned (test/same_as_before.stet).
 - A request with a budget needs memory in proportion to that budget and the file, however often a ring follows a border or a district is named.
