@@ -148,19 +148,39 @@ So exact bytes can take twice as long for scattered borders on disk, and cost li
 
 ## What's proved
 
-core/drawing.stet defines a file's drawing at a given detail. It depends only on the file, and not on what else is requested. The proofs about answers and reads say nothing of a call that fails, so it's only tested that a sound map, file or request is never refused.
+Most of the proofs are about drawing from a file, and they take the file at its word. It's only tested that `pack` puts the right things in it, and that they're read back from the right places. That covers the junctions, the shared borders, each point's rank (how important it is) and their order, and which rings are marked as specks at which size.
 
-- **Answers are that drawing.** This holds for `outer_edge` at any detail, and for `outlines` at any but those that give rings as they were packed, on one core or several. It starts from the index as it's held in memory and the bytes that were fetched, and takes it as given that each border's ranks are in order. Reading the index correctly, fetching from the right offsets and packing the ranks in order are only tested. So are the choice of an edge's borders, and the few lines in onemap.stet that pass the request in and its answer out.
-- **The drawing keeps three of the spec's promises** (core/promises.stet). Rings that follow one border have the same points along it, the junction at the start of each border that a ring follows is kept, and a finer detail never removes a point from a ring that's drawn. A smaller tolerance is finer, and of any two details one is at least as fine as the other. Finding the junctions and the shared borders is only tested, and so is that a larger budget reaches a finer detail.
-- **A speck size leaves out just the rings that the index marks as smaller,** and keeps the others in order. That's part of the drawing, so it's proved for the same details. At any detail, the count is that of the marked rings, and the answer's detail carries the size. A ring that stays has the same points as with no size, a smaller size only adds rings, and two rings that follow just one and the same border go or stay together.
-- **Fitting finds the smallest size that's enough,** going by the index's marks. If a request asks to fit and its coarsest drawing is over its budget, the answer is that drawing at a larger size, at which it's within the budget, and at no smaller size would it be. The points that are counted for this are just those of the drawing. The search hands on a budget that's enough unchanged, and only fails if the file is too old, or if no size is enough, when it names the least budget that would do. That a request which succeeds has the very same answer when it asks to fit is only tested.
-- **`pack` leaves a ring of every district unmarked,** and marks no border that was cut from a ring in which it found a junction. The rest of the marking is only tested: the rings' sizes, which is the largest, and what's inside what. So is writing the marks and reading them back.
-- **A tolerance keeps exactly the points that are ranked above it or pinned.** That a rank is the right distance is only tested.
-- **A border's tree reads back.** Its packed bits give each point's rank, and refine a straight line into exactly the original border, whatever the coordinates. The reader's unpacking and joining follow the same definition. This takes a valid ranking as given, which is only tested, as is placing the trees in the file.
-- **The reads that are planned touch only pages that hold a needed chunk,** for the given borders, depth and page size. Without pages, that's only the needed chunks' bytes. For the whole map, the proof only says that nothing is read beyond the end of the deepest layer. A tolerance or an earlier detail goes no deeper than the last layer from which it could keep a point, and for a tolerance, half of it would keep every point of that layer. The choice of borders, a budget's depth and passing the page size along are only tested.
-- **A group's edge never has a border in both directions,** apart from a loop that the index marks as used just once. That it encloses the right area is only tested.
+The proofs about answers and reads also say nothing of a call that fails, so it's only tested that a sound map, file or request is never refused. The few lines in onemap.stet that pass a request in and its answer out are only tested too.
+
+**Drawings** (core/drawing.stet and core/promises.stet)
+
+- **At a given detail, a border is always drawn the same way,** whatever else is requested, and on one core or several. So neighbors have the same points along a border that they share.
+- **A ring that's drawn keeps its junctions.**
+- **A finer detail never removes a point from a ring that's drawn.** A smaller tolerance is finer, and of any two details, one is at least as fine as the other. That a larger budget reaches a finer detail is only tested.
+- **A tolerance keeps just the points that are ranked above it,** and those that are always kept. That the drawing is then within the tolerance is only tested.
+- **A group's edge never follows a border in both directions,** unless the file wrongly says that only one ring follows it. That the edge has the right borders, joined into the right rings and holes, is only tested.
+- **Packing a border into bits loses nothing.** Its points and their ranks can be read back exactly, whatever the coordinates, if it was ranked correctly.
+
+These leave out `outlines` when it gives rings as they were packed, which is at `:full`, with a budget that covers them all, or with such an answer's detail. So it's only tested that full detail restores the original. It's also only tested that no ring goes flat or turns over.
+
+**Specks and fitting**
+
+- **A speck size leaves out just the rings that are marked as smaller.** The others keep their order, and at the same detail they have the points that they would with no size. This too is only tested where `outlines` gives rings as they were packed.
+- **`left_out` counts the marked rings, and the answer's detail carries the size.**
+- **A smaller size only adds rings,** and an enclave and its hole go or stay together if the file has them as one border.
+- **`pack` never marks all of a district's rings,** or a border of a ring in which it found a junction. The rings' sizes, which is the largest and what's inside what are only tested.
+- **Fitting finds the smallest size that's enough.** If a request asks to fit and its coarsest drawing is over its budget, it gets the coarsest drawing at the smallest size for which that's within the budget. The search only fails if the file is too old, or if no size is enough, and then it names the least budget that would do.
+- **Fitting keeps the given size if the budget is enough already.** That the whole answer is then the same as without asking is only tested.
+
+**Reads**
+
+- **The reads that are planned for some borders have only those borders' bytes,** down to the layer that's needed. With pages, they touch only the pages that hold such bytes. For the whole map, the proof only says that nothing past that layer is read. Choosing the borders and passing the page size along are only tested.
+- **A tolerance or an earlier answer's detail goes no deeper than the last layer from which it could keep a point.** For a tolerance, half of it would keep every point of that layer. How deep a budget goes is only tested.
+
+**Damaged files**
+
 - **`open_bytes` neither panics nor hangs, whatever the bytes are,** and `open` reads the index with the same code. `names_in` and `bounds` don't panic either.
-- **Whatever a file says, the loops end** that plan reads, count and choose a budget's points, find a group's edge and trace rings. No bytes make the unpacking or joining of a tree panic.
+- **Whatever a file says, these steps of a request come to an end:** planning its reads, choosing a budget's points, finding a group's edge and tracing rings. Unpacking a border's points can't panic. That a whole request never panics is only tested.
 
 ## What's checked on every call
 
