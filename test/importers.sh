@@ -26,3 +26,15 @@ release() {
 awk '/^```stet/ { inside = 1; next } /^```/ && inside { exit } inside' README.md > "$projects/example"
 start readme < "$projects/example"
 release '5 points' '6 points'
+
+every_call=$package/test/importers/every_call.stet
+for call in $(sed -nE 's/^pub fn (Atlas\.)?([a-z_]+).*/\2/p' "$package/onemap.stet"); do
+  grep -q "\.$call(" "$every_call" || { echo "every_call.stet has to call $call"; exit 1; }
+done
+
+sed 's|^import onemap|import desk/onemap|' "$every_call" > "$projects/example"
+start every_call < "$projects/example"
+echo '  may use files.read' >> package.stet
+stet needs src/main.stet --fix  # The program's own code saves a file.
+sizes='[17, 13, 10] [11, 7, 7, 4]'
+release "$sizes" "$sizes" "$sizes" "$sizes"
