@@ -101,8 +101,10 @@ fn Heads.shelves(self, bytes: [u8]) -> List<Load> {
   parallel.filled_by(@borders.size.ceil_div(shelf_size), number => @shelf(bytes, number))
 }
 
+// An importer couldn't meet a `proved require` here, since it would be asked to for any closure
+// that `parallel.filled_by` is given. The callers' `never panics` proves the same thing.
 fn Heads.shelf(self, bytes: [u8], number: Int) -> Load {
-  proved require @end <= bytes.size, 0 <= number < @borders.size.ceil_div(shelf_size)
+  require @end <= bytes.size, 0 <= number < @borders.size.ceil_div(shelf_size)
   claim never panics
   claim terminates
   claim if succeeds { is_shelf(result, number, @borders.size) }
