@@ -17,14 +17,42 @@ pub fn make(seed: Int, may_be_flat: Bool) -> List<District> {
   // The cells of the last owner are gaps.
   cells = List.filled_by(rows, _ => List.filled_by(columns, _ => rng.below(owners + 1)))
   lines = folded_lines(columns, rows, may_be_flat, edit rng)
-  List.filled_by(owners, owner => {
-    rings = rings_around(cells, owner).map(corners => {
-      var points = along(corners, lines)
-      if rng.chance(0.3) { points.reverse() }
-      Ring { points, is_hole: plain.twice_area(corners) < 0 }
-    })
+  List.filled_by(owners, owner => District {
+    name: "{owner}",
+    rings: rings_of(cells, [owner], owner == 0, lines, edit rng),
+  })
+}
 
-    District { name: "{owner}", rings }
+// Returns three districts whose cells are scattered, as a traced raster's are. Any of them may join
+// its cells where they touch at a corner, so two often do that at one point.
+pub fn raster(seed: Int, may_be_flat: Bool) -> List<District> {
+  var rng = random.new(seed)
+  (columns, rows) = (rng.between(4, 8), rng.between(4, 8))
+
+  // The 3s are gaps.
+  owners = [0, 0, 0, 0, 1, 1, 1, 1, 1, 1, 2, 2, 3]
+  choices = owners.size - rng.below(2)
+  cells = List.filled_by(rows, _ => List.filled_by(columns, _ => owners[rng.below(choices)]))
+  lines = folded_lines(columns, rows, may_be_flat, edit rng)
+  List.filled_by(3, owner => District {
+    name: "{owner}",
+    rings: rings_of(cells, [owner], rng.chance(0.8), lines, edit rng),
+  })
+}
+
+// Returns the rings around these owners' cells, which may run either way.
+fn rings_of(
+  cells: [List<Int>],
+  owners: [Int],
+  joins_corners: Bool,
+  lines: [List<Point>],
+  edit rng: Rng,
+) -> List<Ring> {
+  is_inside = cells.map(line => line.map(owner => owners.has(owner)))
+  rings_around(is_inside, joins_corners).map(corners => {
+    var points = along(corners, lines)
+    if rng.chance(0.3) { points.reverse() }
+    Ring { points, is_hole: plain.twice_area(corners) < 0 }
   })
 }
 
@@ -63,22 +91,22 @@ fn folded_lines(columns: Int, rows: Int, may_be_flat: Bool, edit rng: Rng) -> Li
 // These go counterclockwise around a cell, from its low corner.
 const steps: List<(Int, Int)> = [(1, 0), (0, 1), (-1, 0), (0, -1)]
 
-// Returns the grid's corners along each ring that has the owner's cells on its left. Where two of
-// those touch at a corner, the first owner's ring joins them, and any other's keeps them apart.
-fn rings_around(cells: [List<Int>], owner: Int) -> List<List<Point>> {
+// Returns the grid's corners along each ring that has the inside cells on its left. Where two of
+// those touch at a corner, the ring either joins them or keeps them apart.
+fn rings_around(is_inside: [List<Bool>], joins_corners: Bool) -> List<List<Point>> {
   var edges = Set<(Int, Int, Int)>()
-  for row, line in cells {
+  for row, line in is_inside {
     for column in 0..line.size {
       var x = column, y = row
       for way, (dx, dy) in steps {
-        beside = cells.get(row - dx).map(other => other.get(column + dy) else -1)
-        if line[column] == owner and beside != owner { edges.add((x, y, way)) }
+        beside = is_inside.get(row - dx).map(other => other.get(column + dy) == true)
+        if line[column] and beside != true { edges.add((x, y, way)) }
         (x, y) = (x + dx, y + dy)
       }
     }
   }
 
-  turns: List<Int> = if owner == 0 { [3, 0, 1] } else { [1, 0, 3] }
+  turns: List<Int> = if joins_corners { [3, 0, 1] } else { [1, 0, 3] }
   var rings = List<List<Point>>(), done = Set<(Int, Int, Int)>()
   for first in edges {
     var corners = List<Point>(), edge = copy first

@@ -86,6 +86,13 @@ test "no ring of any group's edge goes flat or turns over" (seed: u32, may_be_fl
   expect turn_in_edges(atlas_of(strata.make(seed, may_be_flat))) is none
 }
 
+test "nor does one where several rings touch themselves at one point" (
+  seed: u32,
+  may_be_flat: Bool,
+) {
+  expect turn_in_edges(atlas_of(strata.raster(seed, may_be_flat))) is none
+}
+
 test "an edge's outer rings have positive areas, and its holes negative ones" (
   seed: u32,
   tolerance: u8,
