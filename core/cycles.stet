@@ -1,13 +1,15 @@
 // Finds the cycles of borders that have to keep their direction at every detail.
 //
 // Each district's rings are among them. So are the holes in the whole map's edge, which are its
-// gaps. Unless districts overlap or rings cross, a ring of any group's edge goes around some whole
-// districts and gaps. Its area is the sum of theirs, so it keeps its direction if they all do.
+// gaps. On most maps, a ring of any group's edge goes around some whole districts and gaps. Its
+// area is the sum of theirs, so it keeps its direction if they all do. Where that may not be so,
+// each face (see faces.stet) is a cycle too. A ring goes around whole faces, unless it crosses.
 
 import ./borders { Circuit, Network, Side }
 import ./faces
 import ./group { Walk }
 import ./outlines { Outline }
+import ./sheet { Sheet }
 
 // A cycle follows this border `weight` more times forward than backward.
 pub data Term { border: u32, weight: Int }
@@ -60,7 +62,7 @@ pub fn Cycles.part(self, chosen: [u32]) -> (Cycles, List<u32>) {
 // `areas` has what `shapes.swept_area` gives for each border.
 pub fn find(rings: [Outline], network: Network, areas: [i128]) -> Cycles {
   var cycles = Cycles {}, weights = List.filled(areas.size, 0), walks = List<Walk>()
-  var last_users = List.filled(areas.size, -1)
+  var last_users = List.filled(areas.size, -1), glued = Sheet.new(areas.size)
   for district, circuits in network.districts {
     var has_twins = false
     for Circuit { sides, is_hole, .. } in circuits {
@@ -76,17 +78,22 @@ pub fn find(rings: [Outline], network: Network, areas: [i128]) -> Cycles {
     // lobes are joined by a corridor of no width, each is a ring of it.
     if has_twins {
       for sides in group.rings_around(walks.last_items(circuits.size)) {
-        cycles.add(sides, area_of(sides, areas), edit weights)
+        area = area_of(sides, areas)
+        cycles.add(sides, area, edit weights)
+        glued.add(Walk { sides, is_backward: false }, area)
       }
+    } else {
+      for walk in walks.last_items(circuits.size) { glued.add(walk, area_of(walk.sides, areas)) }
     }
   }
 
   for sides in group.rings_around(walks) {
     area = area_of(sides, areas)
     if area < 0 { cycles.add(sides, area, edit weights) }
+    glued.add(Walk { sides, is_backward: true }, area)
   }
 
-  if has_choice_of_twins(walks, areas.size) {
+  if needs_faces(walks, glued, areas.size) {
     for sides in faces.of(rings, network, sides => area_of(sides, areas)) {
       cycles.add(sides, area_of(sides, areas), edit weights)
     }
@@ -96,18 +103,21 @@ pub fn find(rings: [Outline], network: Network, areas: [i128]) -> Cycles {
   cycles
 }
 
-// A spike or a corridor of no width can run along another district's border. Which of its sides
-// cancel then depends on the order of a request's names, and so does which gaps are joined at a
-// corner. Any piece of the plane may be a ring by itself. If a border has two more sides going one
-// way than the other, districts overlap, and nothing is promised of their edges.
-fn has_choice_of_twins(walks: [Walk], border_count: Size) -> Bool {
+// Whether a ring of some group's edge may go around only part of a district or a gap, as it can if
+// they don't lie flat.
+//
+// A spike or a corridor of no width can also run along another district's border. Which of its
+// sides cancel then depends on the order of a request's names, and so does which gaps are joined at
+// a corner. Any piece of the plane may be a ring by itself. If a border has two more sides going
+// one way than the other, districts overlap, and nothing is promised of their edges.
+fn needs_faces(walks: [Walk], take glued: Sheet, border_count: Size) -> Bool {
   var uses = List.filled(border_count, [u32(0); 2])
   for Walk { sides, is_backward } in walks {
     for side in sides { uses[side.border][Int(side.is_reversed != is_backward)] += 1 }
   }
 
-  uses.any(both => both[0] > 1 or both[1] > 1)
-    and uses.all(both => (Int(both[0]) - both[1]).abs() <= 1)
+  if uses.all(both => both[0] <= 1 and both[1] <= 1) { return not glued.lies_flat() }
+  uses.all(both => (Int(both[0]) - both[1]).abs() <= 1)
 }
 
 fn Cycles.list_users(edit self, border_count: Size) {

@@ -53,3 +53,13 @@ test "but not if its borders cross, so that they don't cut it into pieces" {
   crossing = district("B", [2, 0, 4, 0, 4, 2, 2, 2, -3, 1, 1, -4])
   expect areas_in([spiked, crossing]).size == 3
 }
+
+test "so is every piece of the plane, if two rings each touch themselves at one point" {
+  rising = district("A", [0, 0, 1, 0, 1, 1, 3, 1, 3, 3, 1, 3, 1, 1, 0, 1])
+  falling = district("B", [1, 0, 3, 0, 3, 1, 1, 1, 1, 3, 0, 3, 0, 1, 1, 1])
+  expect areas_in([rising, falling]).sorted() == [1, 2, 2, 4, 4, 5]
+
+  // It takes two.
+  corners = [district("B", [1, 0, 3, 0, 3, 1, 1, 1]), district("C", [1, 1, 1, 3, 0, 3, 0, 1])]
+  expect areas_in([rising] + corners) == [5, 2, 2]
+}

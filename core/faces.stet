@@ -45,7 +45,7 @@ pub fn of(rings: [Outline], network: Network, area_of: fn([Side]) -> i128) -> Li
   if meetings.size - network.borders.size + faces.size == 2 * sets { inner } else { [] }
 }
 
-fn number_of(side: Side) -> Int { 2 * Int(side.border) + Int(side.is_reversed) }
+pub fn number_of(side: Side) -> Int { 2 * Int(side.border) + Int(side.is_reversed) }
 
 fn side_of(number: Int) -> Side {
   Side { border: u32(number / 2), is_reversed: number % 2 == 1 }
