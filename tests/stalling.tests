@@ -1,0 +1,38 @@
+// Small maps of thin districts, which would run into a test's time limit if packing stalled.
+
+import onemap { Detail, District, Point, Ring }
+
+import ../core/plain { twice_area }
+import ../core/samples { path }
+
+// Each ring has to run counterclockwise.
+fn expect_packed(districts: [District]) {
+  atlas = onemap.open_bytes(onemap.pack(districts))
+  expect atlas.outlines(atlas.names(), :full).districts == districts
+  for detail in List.filled_by(20, tolerance => Detail.tolerance(tolerance)) {
+    for drawn in atlas.outlines(atlas.names(), detail).districts {
+      expect drawn.rings.all(ring => twice_area(ring.points) > 0)
+    }
+  }
+}
+
+// Returns the strips between these lines, which are repeated every `rise` units up.
+fn repeating(lines: [List<Point>], rise: Int, count: Size) -> List<District> {
+  all = List.filled_by(count + 1, k => {
+    lines[k % lines.size].map(point => Point { ..point, y: i32(point.y + k / lines.size * rise) })
+  })
+
+  List.filled_by(count, k => District {
+    name: "{k}",
+    rings: [Ring { points: all[k] + all[k + 1].reversed() }],
+  })
+}
+
+// Every other strip is in danger from the start, and mending one puts the next in danger.
+fn dominoes() -> List<List<Point>> {
+  [path([0, 0, 7, 2, 8, -9, 13, 4, 14, -3]), path([0, 3, 7, 6, 8, -5, 13, 6, 14, -2])]
+}
+
+test "strips that put each other in danger, one after another" {
+  expect_packed(repeating(dominoes(), 5, each(100, 1000)))
+}
