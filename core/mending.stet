@@ -47,8 +47,8 @@ pub fn Mended.tree(self) -> Tree { Tree { chunks: @chunks, bytes: @bytes } }
 // Returns the borders that need new trees, by their numbers.
 pub fn mend(draft: Draft) -> Map<u32, Mended> {
   all = cycles.find(draft.rings, draft.network, draft.summaries.map(summary => summary.area))
-  var mended = Map<u32, Mended>(), is_watched = all.areas.map(_ => false), round = 0
-  loop {
+  var mended = Map<u32, Mended>(), is_watched = all.areas.map(_ => false)
+  for round in 0..all.areas.size.bit_width() + 4 {
     is_in_danger = parallel.filled_by(all.areas.size, cycle => {
       not is_watched[cycle] and not is_safe(all, cycle, border => {
         mended.get(border)?.swing else draft.summaries[border].swing_to(top_layer)
@@ -65,9 +65,9 @@ pub fn mend(draft: Draft) -> Map<u32, Mended> {
         if take change is some(new) { mended[border] = new } else { mended.swap_remove(border) }
       }
     }
-
-    round += 1
   }
+
+  panic("a round that looks ahead past every cycle leaves none in danger")
 }
 
 // Starts to watch the cycles that are in danger, and others up to `reach` borders away from them.

@@ -1,6 +1,7 @@
 // Small maps of thin districts, which would run into a test's time limit if packing stalled.
 
 import onemap { Detail, District, Point, Ring }
+import random
 
 import ../core/plain { twice_area }
 import ../core/samples { path }
@@ -35,4 +36,25 @@ fn dominoes() -> List<List<Point>> {
 
 test "strips that put each other in danger, one after another" {
   expect_packed(repeating(dominoes(), 5, each(100, 1000)))
+}
+
+// Hardly any pattern that's drawn at random passes danger along, so these start from one that does,
+// and move its points up and down.
+fn lines_near(take lines: List<List<Point>>, edit rng: random.Rng) -> List<List<Point>> {
+  reach = 1 << rng.below(4)
+  for _ in 0..rng.between(1, 4) {
+    (at, shift) = (rng.below(lines[0].size), i32(rng.between(-reach, reach)))
+    for edit line in lines { line[at].y += shift }
+  }
+
+  lines
+}
+
+test "strips that repeat a pattern, in any order" (seed: u32) {
+  var rng = random.new(seed)
+  var districts = repeating(lines_near(dominoes(), edit rng), 5, rng.between(1, 120))
+  order = each(0..3)
+  if order == 1 { districts.reverse() }
+  if order == 2 { rng.shuffle(edit districts) }
+  expect_packed(districts)
 }
