@@ -57,7 +57,8 @@ pub fn mend(draft: Draft) -> Map<u32, Mended> {
 
     if not is_in_danger.has(true) { return mended }
 
-    // The danger could pass along a row of cycles, one in each round. So later rounds look ahead.
+    // The danger could pass along a row of cycles, one in each round. So each round looks twice as
+    // far ahead as the last.
     added = watch(all, is_in_danger, (1 << round) / 4, edit is_watched)
     groups = groups_with(all, added, is_watched)
     for found in take parallel.map(groups, group => draft.thin(all, group)) {
@@ -70,23 +71,25 @@ pub fn mend(draft: Draft) -> Map<u32, Mended> {
   panic("a round that looks ahead past every cycle leaves none in danger")
 }
 
-// Starts to watch the cycles that are in danger, and others up to `reach` borders away from them.
-// Returns all of those.
+// Starts to watch the cycles that are in danger, and others up to `reach` borders away from them,
+// even past those that are watched already. Returns the new ones.
 fn watch(all: Cycles, is_in_danger: [Bool], reach: Size, edit is_watched: [Bool]) -> List<u32> {
-  var added = List<u32>(), done = 0
+  var near = List<u32>(), is_near = is_in_danger.list(), done = 0
   for cycle in 0..is_in_danger.size {
-    if is_in_danger[cycle] and not replace(edit is_watched[cycle], true) { added.push(u32(cycle)) }
+    if is_in_danger[cycle] { near.push(u32(cycle)) }
   }
 
   for _ in 0..reach {
-    for i in replace(edit done, added.size)..added.size {
-      all.each_neighbor(copy added[i], other => {
-        if not replace(edit is_watched[other], true) { added.push(other) }
+    for i in replace(edit done, near.size)..near.size {
+      all.each_neighbor(copy near[i], other => {
+        if not replace(edit is_near[other], true) { near.push(other) }
       })
     }
   }
 
-  added
+  near.retain(cycle => not is_watched[cycle])
+  for cycle in near { is_watched[cycle] = true }
+  near
 }
 
 fn is_safe(all: Cycles, cycle: Int, swing_of: fn(u32) -> Swing) -> Bool {
