@@ -1,9 +1,10 @@
-// Groups' edges on maps whose districts touch themselves.
+// Groups' edges on maps whose districts touch themselves, or repeat or unite others.
 
 import onemap { Atlas, Detail, District, InMemory, Ring }
 
 import ../core/plain { twice_area }
-import ../core/samples { district }
+import ../core/samples { district, path }
+import ./judge { is_rotation }
 
 fn atlas_of(districts: [District]) -> Atlas<InMemory> { onemap.open_bytes(onemap.pack(districts)) }
 
@@ -36,4 +37,41 @@ test "a hole stays clockwise where two rings each touch themselves at one point"
     (outer, hole) = areas_of(atlas.outer_edge(["B", "C"], detail).rings)
     expect outer > 0 and hole < 0
   }
+}
+
+// There's a lake between the three counties. The capital is all of the west.
+fn counties_and_capital() -> List<District> {
+  west = district("west", [0, 0, 100, 0, 100, 90, 50, 50, 0, 50])
+  [
+    district("north", [0, 50, 50, 50, 100, 110, 150, 50, 200, 50, 200, 150, 0, 150]),
+    west,
+    District { ..west, name: "capital" },
+    district("east", [100, 0, 200, 0, 200, 50, 150, 50, 100, 90]),
+  ]
+}
+
+fn in_any_order(take districts: List<District>) -> List<District> {
+  for i in 1..districts.size { districts.swap(i, each(0..=i)) }
+  districts
+}
+
+// The lake's three junctions run the wrong way without its fourth point.
+fn expect_whole_lake(atlas: Atlas<InMemory>, names: [Text]) {
+  for detail in [Detail.full, :tolerance(10), :tolerance(100), :tolerance(1 << 40), :budget(13)] {
+    holes = atlas.outer_edge(names, detail).rings.filter(ring => ring.is_hole)
+    expect holes is [lake] and is_rotation(lake.points, path([50, 50, 100, 110, 150, 50, 100, 90]))
+  }
+}
+
+test "a hole stays clockwise when another district repeats one of the group's" {
+  atlas = atlas_of(in_any_order(counties_and_capital()))
+  expect_whole_lake(atlas, ["north", "west", "east"])
+  expect_whole_lake(atlas, ["north", "capital", "east"])
+}
+
+test "and when another is two of the group's put together" {
+  south = district("south", [0, 0, 100, 0, 200, 0, 200, 50, 150, 50, 100, 90, 50, 50, 0, 50])
+  atlas = atlas_of(in_any_order(counties_and_capital() + [south]))
+  expect_whole_lake(atlas, ["north", "south"])
+  expect_whole_lake(atlas, ["north", "west", "east"])
 }
