@@ -1,5 +1,5 @@
-// Makes up maps of thin districts and gaps, in which nothing overlaps or crosses. The districts are
-// made of the cells of a grid, whose rows are then squeezed and folded like layers of rock.
+// Makes up maps of thin districts and gaps, in which nothing crosses. The districts are made of the
+// cells of a grid, whose rows are then squeezed and folded like layers of rock.
 
 import random { Rng }
 
@@ -38,6 +38,30 @@ pub fn raster(seed: Int, may_be_flat: Bool) -> List<District> {
     name: "{owner}",
     rings: rings_of(cells, [owner], rng.chance(0.8), lines, edit rng),
   })
+}
+
+// Returns three counties and a few more districts, in any order. Each of those repeats a county, or
+// is several put together. A name has the digits of its counties.
+pub fn with_states(seed: Int, may_be_flat: Bool) -> List<District> {
+  var rng = random.new(seed)
+  (columns, rows) = (rng.between(2, 5), rng.between(3, 6))
+  cells = List.filled_by(rows, _ => List.filled_by(columns, _ => rng.below(4)))
+  lines = folded_lines(columns, rows, may_be_flat, edit rng)
+  var sets: List<Int> = [1, 2, 4]
+  for _ in 0..rng.between(1, 3) { sets.push(rng.between(1, 7)) }
+  rng.shuffle(edit sets)
+  List.filled_by(sets.size, i => {
+    owners = [0, 1, 2].filter(owner => (sets[i] >> owner) & 1 == 1)
+    District {
+      name: "{owners}" + "'".repeat(i),
+      rings: rings_of(cells, owners, rng.chance(0.3), lines, edit rng),
+    }
+  })
+}
+
+// Whether no two of these districts from `with_states` have a county in common.
+pub fn are_apart(names: [Text]) -> Bool {
+  "012".bytes.all(digit => names.count(name => name.has(digit)) <= 1)
 }
 
 // Returns the rings around these owners' cells, which may run either way.

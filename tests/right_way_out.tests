@@ -52,8 +52,12 @@ fn turn_in_outlines(atlas: Atlas<InMemory>) -> Detail? {
 }
 
 fn turn_in_edges(atlas: Atlas<InMemory>) -> (List<Text>, Detail)? {
+  turn_in_groups(atlas, every_group(atlas.names()))
+}
+
+fn turn_in_groups(atlas: Atlas<InMemory>, groups: [List<Text>]) -> (List<Text>, Detail)? {
   details = every_detail(atlas)
-  for group in every_group(atlas.names()) {
+  for group in groups {
     if find_turn(details, detail => atlas.outer_edge(group, detail).rings) is some(detail) {
       return (group, detail)
     }
@@ -91,6 +95,15 @@ test "nor does one where several rings touch themselves at one point" (
   may_be_flat: Bool,
 ) {
   expect turn_in_edges(atlas_of(strata.raster(seed, may_be_flat))) is none
+}
+
+test "nor does one whose districts are repeated or united by others" (
+  seed: u32,
+  may_be_flat: Bool,
+) {
+  atlas = atlas_of(strata.with_states(seed, may_be_flat))
+  groups = every_group(atlas.names()).filter(group => strata.are_apart(group))
+  expect turn_in_groups(atlas, groups) is none
 }
 
 test "an edge's outer rings have positive areas, and its holes negative ones" (
