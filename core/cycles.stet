@@ -93,7 +93,8 @@ pub fn find(rings: [Outline], network: Network, areas: [i128]) -> Cycles {
     glued.add(Walk { sides, is_backward: true }, area)
   }
 
-  if needs_faces(walks, glued, areas.size) {
+  // In either case, a ring of a group's edge may go around only part of a district or a gap.
+  if has_choice_of_twins(walks, areas.size) or not glued.lies_flat() {
     for sides in faces.of(rings, network, sides => area_of(sides, areas)) {
       cycles.add(sides, area_of(sides, areas), edit weights)
     }
@@ -103,21 +104,19 @@ pub fn find(rings: [Outline], network: Network, areas: [i128]) -> Cycles {
   cycles
 }
 
-// Whether a ring of some group's edge may go around only part of a district or a gap, as it can if
-// they don't lie flat.
-//
-// A spike or a corridor of no width can also run along another district's border. Which of its
-// sides cancel then depends on the order of a request's names, and so does which gaps are joined at
-// a corner. Any piece of the plane may be a ring by itself. If a border has two more sides going
-// one way than the other, districts overlap, and nothing is promised of their edges.
-fn needs_faces(walks: [Walk], take glued: Sheet, border_count: Size) -> Bool {
-  var uses = List.filled(border_count, [u32(0); 2])
+// Whether two sides go the same way along a border. Which sides cancel then depends on the group,
+// and so does which gaps are closed. That's so if a district repeats or unites others, or if a
+// spike or a corridor of no width runs along another district's border.
+fn has_choice_of_twins(walks: [Walk], border_count: Size) -> Bool {
+  var is_used = List.filled(border_count, [false; 2])
   for Walk { sides, is_backward } in walks {
-    for side in sides { uses[side.border][Int(side.is_reversed != is_backward)] += 1 }
+    for side in sides {
+      way = Int(side.is_reversed != is_backward)
+      if replace(edit is_used[side.border][way], true) { return true }
+    }
   }
 
-  if uses.all(both => both[0] <= 1 and both[1] <= 1) { return not glued.lies_flat() }
-  uses.all(both => (Int(both[0]) - both[1]).abs() <= 1)
+  false
 }
 
 fn Cycles.list_users(edit self, border_count: Size) {

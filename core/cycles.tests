@@ -63,3 +63,9 @@ test "so is every piece of the plane, if two rings each touch themselves at one 
   corners = [district("B", [1, 0, 3, 0, 3, 1, 1, 1]), district("C", [1, 1, 1, 3, 0, 3, 0, 1])]
   expect areas_in([rising] + corners) == [5, 2, 2]
 }
+
+test "so is every piece of the plane, if a district repeats another" {
+  west = twins()[0]
+  areas = areas_in(twins() + [District { ..west, name: "Again" }])
+  expect areas.sorted() == [8590, 8590, 11_410, 11_410, 11_410]
+}

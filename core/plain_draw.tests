@@ -186,11 +186,35 @@ pub fn has_turn(network: Network, rings: [List<Side>]) -> Bool {
   })
 }
 
-// Where a border is followed three times, the gaps depend on the order of the names. Then this
-// returns the sides around each piece that the borders cut out of the plane.
+// Whether the districts' own edges and the whole map's fit together as the faces of a flat map do.
+fn lies_flat(network: Network) -> Bool {
+  everything = List.filled_by(network.districts.size, i => i)
+  faces = everything.flat_map(number => edge_of(network, [number]))
+    + edge_of(network, everything).map(sides => sides.reversed().map(side => reverse_of(side)))
+
+  // Two sides leave the same corner if one follows the other's way back.
+  var corners = faces.flatten().map(side => [side].list())
+  for sides in faces {
+    for i, side in sides {
+      pair = [reverse_of(side), sides[(i + 1) % sides.size]]
+      joined = corners.filter(corner => corner.any(each => pair.has(each))).flatten()
+      corners.retain(corner => not corner.any(each => pair.has(each)))
+      corners.push(joined)
+    }
+  }
+
+  outsides = faces.count(sides => plain.twice_area(follow(network, sides, :full)) <= 0)
+  corners.size - faces.flatten().size / 2 + faces.size == 2 * outsides
+}
+
+// A group's ring may go around part of a district or a gap, if two sides go the same way along a
+// border or the map doesn't lie flat. Then this returns the sides around each piece that the
+// borders cut out of the plane.
 pub fn pieces_of_plane(network: Network) -> List<List<Side>> {
-  all = network.districts.flatten().flat_map(circuit => circuit.sides)
-  if all.all(side => all.count(other => other.border == side.border) < 3) { return [] }
+  var steps = List<Step>()
+  for circuit in network.districts.flatten() { add_steps(edit steps, network, circuit) }
+  all = steps.map(step => step.side)
+  if Set.of(all).size == all.size and lies_flat(network) { return [] }
 
   ways = Set.of(all + all.map(side => reverse_of(side))).keys()
   var pieces = List<List<Side>>(), done = Set<Side>()

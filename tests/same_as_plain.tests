@@ -209,6 +209,11 @@ test "thin layers" (seed: u32, may_be_flat: Bool) {
   expect_same(strata.make(seed, may_be_flat), seed)
 }
 
+test "rasters, and counties with their states" (seed: u32, may_be_flat: Bool) {
+  expect_same(strata.raster(seed, may_be_flat), seed)
+  expect_same(strata.with_states(seed, may_be_flat), seed)
+}
+
 test "any coordinates" (rings: List<List<Point>>, seed: u16) {
   corners = samples.path([-0x8000_0000, 5, 0x7fff_ffff, 7, 6, 0x7fff_ffff])
   district = District { name: "A", rings: rings.map(points => Ring { points: points + corners }) }
