@@ -5,15 +5,17 @@ import random
 
 import ../core/plain { twice_area }
 import ../core/samples { path }
+import ../core/strata
 
-// Each ring has to run counterclockwise.
+fn ways_of(districts: [District]) -> List<i128> {
+  districts.flat_map(district => district.rings.map(ring => twice_area(ring.points).sign()))
+}
+
 fn expect_packed(districts: [District]) {
   atlas = onemap.open_bytes(onemap.pack(districts))
   expect atlas.outlines(atlas.names(), :full).districts == districts
   for detail in List.filled_by(20, tolerance => Detail.tolerance(tolerance)) {
-    for drawn in atlas.outlines(atlas.names(), detail).districts {
-      expect drawn.rings.all(ring => twice_area(ring.points) > 0)
-    }
+    expect ways_of(atlas.outlines(atlas.names(), detail).districts) == ways_of(districts)
   }
 }
 
@@ -57,4 +59,10 @@ test "strips that repeat a pattern, in any order" (seed: u32) {
   if order == 1 { districts.reverse() }
   if order == 2 { rng.shuffle(edit districts) }
   expect_packed(districts)
+}
+
+// Few maps are like these. In each, some points need area from two rings or faces at once, and can
+// take turns to find that it has been set aside for one of the others.
+test "points that wait for each other" {
+  expect_packed(each(strata.raster(2283, false), strata.with_states(7025, false)))
 }
