@@ -49,6 +49,10 @@ type Thinner {
   waiters: List<Heap<Waiter>>,
   waiting: Set<(u32, u32)> = Set(),
 
+  // How many waiters have been woken since a point last went, and how many points there are.
+  wakings: Int = 0,
+  points: Size,
+
   // `rank` and `border` are the latest event's.
   events: Heap<Event> = Heap(),
   rank: Rank = 0,
@@ -65,7 +69,8 @@ pub fn rerank(cycles: Cycles, take chains: List<Chain>) -> List<Chain> {
     for User { cycle, weight } in cycles.users_of(border) { spare[cycle] += area * weight }
   }
 
-  var thinner = Thinner { cycles, chains, spare, waiters }
+  points = chains.sum(line => line.points.size)
+  var thinner = Thinner { cycles, chains, spare, waiters, points }
   for border in 0..thinner.chains.size { thinner.queue_cluster(u32(border)) }
   while thinner.events.pop(is_sooner) is some(event) { thinner.handle(event) }
   for (border, at) in thinner.waiting { thinner.chains[border].remove(at, pinned) }
@@ -112,6 +117,7 @@ fn Thinner.remove(edit self, at: u32) {
   edit line = @chains[@border]
   change = chain.change_of(line.points, line.links[at].before, at, line.links[at].after)
   line.remove(at, @rank)
+  @wakings = 0
   for User { cycle, weight } in @cycles.users_of(@border) {
     @spare[cycle] += change * weight
     if @spare[cycle] <= 0 { panic("a point only goes if its cycles can spare the area") }
@@ -187,6 +193,8 @@ fn Thinner.wake(edit self, cycle: u32) {
     if @chains[border].span(at) != span { continue }
     @waiting.swap_remove((border, at))
     @spare[cycle] -= cost
+    @wakings += 1
+    if @wakings > 2 * @points { panic("no point is woken more than twice before one goes") }
 
     // A later border has had its turn at this rank.
     @queue_point(min(@rank + Int(border > @border), pinned), border, at, :woken(cycle, cost))
