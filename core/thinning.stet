@@ -42,10 +42,11 @@ type Thinner {
   cycles: read Cycles,
   chains: List<Chain>,
 
-  // For each cycle, twice the area that it has and hasn't set aside, and the points that need more.
-  // A waiter is out of date if its span has changed. `waiting` has the border and place of the
-  // rest.
-  spare: List<i128>,
+  // For each cycle, twice the area that it has, how much of that it has set aside for woken points,
+  // and the points that need more. A waiter is out of date if its span has changed. `waiting` has
+  // the border and place of the rest.
+  areas: List<i128>,
+  set_aside: List<i128>,
   waiters: List<Heap<Waiter>>,
   waiting: Set<(u32, u32)> = Set(),
 
@@ -63,14 +64,15 @@ type Thinner {
 // Returns the chains with their new bends.
 pub fn rerank(cycles: Cycles, take chains: List<Chain>) -> List<Chain> {
   waiters = cycles.areas.map(_ => Heap<Waiter>())
-  var spare = cycles.areas.map(_ => i128(0))
+  set_aside = cycles.areas.map(_ => i128(0))
+  var areas = cycles.areas.map(_ => i128(0))
   for border, line in chains {
     area = line.swept_area()
-    for User { cycle, weight } in cycles.users_of(border) { spare[cycle] += area * weight }
+    for User { cycle, weight } in cycles.users_of(border) { areas[cycle] += area * weight }
   }
 
   points = chains.sum(line => line.points.size)
-  var thinner = Thinner { cycles, chains, spare, waiters, points }
+  var thinner = Thinner { cycles, chains, areas, set_aside, waiters, points }
   for border in 0..thinner.chains.size { thinner.queue_cluster(u32(border)) }
   while thinner.events.pop(is_sooner) is some(event) { thinner.handle(event) }
   for (border, at) in thinner.waiting { thinner.chains[border].remove(at, pinned) }
@@ -89,12 +91,12 @@ fn Thinner.queue_point(edit self, rank: Rank, border: u32, at: u32, task: Task) 
 fn Thinner.handle(edit self, event: Event) {
   Event { rank, border, span, at, task } = event
   (@rank, @border) = (rank, border)
-  if task is :woken(cycle, cost) { @spare[cycle] += cost }
+  if task is :woken(cycle, cost) { @set_aside[cycle] -= cost }
   if task is :cluster {
     @try_cluster()
     @queue_cluster(border)
   } else if @chains[border].span(at) == span {
-    @try_point(at, task is :measured)
+    @try_point(at, task)
   } else if @chains[border].span(at) > 0 {
     @queue_point(rank, border, at, :point)
   }
@@ -102,11 +104,16 @@ fn Thinner.handle(edit self, event: Event) {
   for User { cycle, .. } in @cycles.users_of(border) { @wake(cycle) }
 }
 
-// Returns a cycle that this border's swing would leave with no area, and what it would take from
-// it.
-fn Thinner.blocker(self, swing: Swing) -> (u32, i128)? {
+fn Thinner.spare(self, cycle: u32) -> i128 { @areas[cycle] - @set_aside[cycle] }
+
+// Returns a cycle that can't spare what this border's swing would take from it, and what that is.
+//
+// A point that was woken may use what has been set aside for others. Otherwise some that each need
+// two cycles could take turns to find one of them spoken for, without end.
+fn Thinner.blocker(self, swing: Swing, was_woken: Bool = false) -> (u32, i128)? {
   for User { cycle, weight } in @cycles.users_of(@border) {
-    if swing.cost(weight) >= @spare[cycle] { return (cycle, swing.cost(weight)) }
+    limit = if was_woken { @areas[cycle] } else { @spare(cycle) }
+    if swing.cost(weight) >= limit { return (cycle, swing.cost(weight)) }
   }
 
   none
@@ -119,8 +126,8 @@ fn Thinner.remove(edit self, at: u32) {
   line.remove(at, @rank)
   @wakings = 0
   for User { cycle, weight } in @cycles.users_of(@border) {
-    @spare[cycle] += change * weight
-    if @spare[cycle] <= 0 { panic("a point only goes if its cycles can spare the area") }
+    @areas[cycle] += change * weight
+    if @areas[cycle] <= 0 { panic("a point only goes if its cycles can spare the area") }
   }
 }
 
@@ -161,10 +168,10 @@ fn Thinner.find_order(self, start: u32, end: u32) -> List<u32>? {
   if kept.size == 2 { order } else { none }
 }
 
-fn Thinner.try_point(edit self, at: u32, is_measured: Bool) {
+fn Thinner.try_point(edit self, at: u32, task: Task) {
   Link { before, after } = copy @chains[@border].links[at]
   swing = Swing {}.then(chain.change_of(@chains[@border].points, before, at, after))
-  if @blocker(swing) is some((cycle, cost)) {
+  if @blocker(swing, task is :woken(_, _)) is some((cycle, cost)) {
     @waiting.add((@border, at))
     return @waiters[cycle].push(
       Waiter { cost, border: @border, span: after - before, at },
@@ -172,7 +179,7 @@ fn Thinner.try_point(edit self, at: u32, is_measured: Bool) {
     )
   }
 
-  if not is_measured {
+  if task is not :measured {
     stray = @ranker.stray(@chains[@border].points[before..after + 1])
     if stray > @rank { return @queue_point(stray, @border, at, :measured) }
   }
@@ -187,12 +194,12 @@ fn Thinner.try_point(edit self, at: u32, is_measured: Bool) {
 
 // Queues as many of the cycle's waiters as it can now pay for, from the cheapest up.
 fn Thinner.wake(edit self, cycle: u32) {
-  while @waiters[cycle].peek() is some(first) and first.cost < @spare[cycle] {
+  while @waiters[cycle].peek() is some(first) and first.cost < @spare(cycle) {
     Waiter { cost, border, span, at } = copy first
     @waiters[cycle].pop(is_cheaper)
     if @chains[border].span(at) != span { continue }
     @waiting.swap_remove((border, at))
-    @spare[cycle] -= cost
+    @set_aside[cycle] += cost
     @wakings += 1
     if @wakings > 2 * @points { panic("no point is woken more than twice before one goes") }
 
