@@ -53,4 +53,11 @@ fn try_curve(title: Str, size: Size, curve: fn(Int) -> Int) {
 
 fn main() {
   try_curve("a widening zigzag", 1_000_000, i => 200 * i * (i % 2))
+
+  // Each of these loses its teeth one by one too. Those that curve have hulls with many corners.
+  size = 400_000
+  try_curve("a narrowing zigzag", size, i => 200 * (size - i) * (i % 2))
+  try_curve("a saw", size, i => 200 * i * (i % 3))
+  try_curve("a zigzag that curves up", size, i => i * i / 500 * (i % 2))
+  try_curve("a zigzag that curves down", size, i => (i << 38).isqrt() * (i % 2))
 }
