@@ -8,6 +8,7 @@
 
 import ./chain { Chain, Link, Swing }
 import ./cycles { Cycles, User }
+import ./hulls { Gauge }
 import ./ranking { Bend, Rank, Ranker, pinned }
 
 type Task =
@@ -41,6 +42,7 @@ fn is_cheaper(a: Waiter, b: Waiter) -> Bool { a.cost < b.cost }
 type Thinner {
   cycles: read Cycles,
   chains: List<Chain>,
+  gauges: List<Gauge>,
 
   // For each cycle, twice the area that it has, how much of that it has set aside for woken points,
   // and the points that need more. A waiter is out of date if its span has changed. `waiting` has
@@ -72,7 +74,8 @@ pub fn rerank(cycles: Cycles, take chains: List<Chain>) -> List<Chain> {
   }
 
   points = chains.sum(line => line.points.size)
-  var thinner = Thinner { cycles, chains, areas, set_aside, waiters, points }
+  gauges = chains.map(_ => Gauge.new())
+  var thinner = Thinner { cycles, chains, gauges, areas, set_aside, waiters, points }
   for border in 0..thinner.chains.size { thinner.queue_cluster(u32(border)) }
   while thinner.events.pop(is_sooner) is some(event) { thinner.handle(event) }
   for (border, at) in thinner.waiting { thinner.chains[border].remove(at, pinned) }
@@ -180,7 +183,7 @@ fn Thinner.try_point(edit self, at: u32, task: Task) {
   }
 
   if task is not :measured {
-    stray = @ranker.stray(@chains[@border].points[before..after + 1])
+    stray = @gauges[@border].stray(@chains[@border].points, before, after, edit @ranker)
     if stray > @rank { return @queue_point(stray, @border, at, :measured) }
   }
 

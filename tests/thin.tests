@@ -148,3 +148,25 @@ test "thin rings side by side keep at most 2% of their points at the coarsest de
   atlas = atlas_of(ribbons(each(Shape.all), count, each(0..2)))
   expect size_at(atlas, 1 << 40) <= size_at(atlas, 0) / 50
 }
+
+test "steep zigzags side by side keep to their tolerance, though they're measured by their hulls" {
+  curve = each(0, 1)
+  lines = List.filled_by(4, k => List.filled_by(6000, i => Point {
+    x: i32(i),
+    y: i32(i % 2 * i * (200 + curve * i) + 2 * k),
+  }))
+
+  districts = List.filled_by(3, k => District {
+    name: "{k}",
+    rings: [Ring { points: lines[k] + lines[k + 1].reversed() }],
+  })
+
+  atlas = atlas_of(districts)
+  for tolerance in [5000, 500_000, 700_000, 1_100_000, 10_000_000, 30_000_000] {
+    judge.expect_within(
+      tolerance,
+      districts,
+      atlas.outlines(atlas.names(), :tolerance(tolerance)).districts,
+    )
+  }
+}
