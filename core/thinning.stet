@@ -45,12 +45,12 @@ type Thinner {
   gauges: List<Gauge>,
 
   // For each cycle, twice the area that it has, how much of that it has set aside for woken points,
-  // and the points that need more. A waiter is out of date if its span has changed. `waiting` has
-  // the border and place of the rest.
+  // and the points that need more. A waiter is out of date if its span has changed. `is_waiting`
+  // marks the rest, by border and place.
   areas: List<i128>,
   set_aside: List<i128>,
   waiters: List<Heap<Waiter>>,
-  waiting: Set<(u32, u32)> = Set(),
+  is_waiting: List<List<Bool>>,
 
   // How many waiters have been woken since a point last went, and how many points there are.
   wakings: Int = 0,
@@ -74,11 +74,17 @@ pub fn rerank(cycles: Cycles, take chains: List<Chain>) -> List<Chain> {
   }
 
   points = chains.sum(line => line.points.size)
+  is_waiting = chains.map(line => List.filled(line.points.size, false))
   gauges = chains.map(_ => Gauge.new())
-  var thinner = Thinner { cycles, chains, gauges, areas, set_aside, waiters, points }
+  var thinner = Thinner { cycles, chains, gauges, areas, set_aside, waiters, is_waiting, points }
   for border in 0..thinner.chains.size { thinner.queue_cluster(u32(border)) }
   while thinner.events.pop(is_sooner) is some(event) { thinner.handle(event) }
-  for (border, at) in thinner.waiting { thinner.chains[border].remove(at, pinned) }
+  for border, marks in thinner.is_waiting {
+    for at, is_left in marks {
+      if is_left { thinner.chains[border].remove(u32(at), pinned) }
+    }
+  }
+
   take thinner.chains
 }
 
@@ -143,7 +149,7 @@ fn Thinner.try_cluster(edit self) {
     for _, bend in reverse cluster { @remove(bend.at) }
   } else if @find_order(cluster[0].start, cluster[0].end) is some(order) {
     for at in order {
-      @waiting.swap_remove((@border, at))
+      @is_waiting[@border][at] = false
       @remove(at)
     }
   } else {
@@ -175,7 +181,7 @@ fn Thinner.try_point(edit self, at: u32, task: Task) {
   Link { before, after } = copy @chains[@border].links[at]
   swing = Swing {}.then(chain.change_of(@chains[@border].points, before, at, after))
   if @blocker(swing, task is :woken(_, _)) is some((cycle, cost)) {
-    @waiting.add((@border, at))
+    @is_waiting[@border][at] = true
     return @waiters[cycle].push(
       Waiter { cost, border: @border, span: after - before, at },
       is_cheaper,
@@ -191,7 +197,9 @@ fn Thinner.try_point(edit self, at: u32, task: Task) {
 
   // Its neighbors now have other triangles.
   for neighbor in [before, after] {
-    if @waiting.swap_remove((@border, neighbor)) { @queue_point(@rank, @border, neighbor, :point) }
+    if replace(edit @is_waiting[@border][neighbor], false) {
+      @queue_point(@rank, @border, neighbor, :point)
+    }
   }
 }
 
@@ -201,7 +209,7 @@ fn Thinner.wake(edit self, cycle: u32) {
     Waiter { cost, border, span, at } = copy first
     @waiters[cycle].pop(is_cheaper)
     if @chains[border].span(at) != span { continue }
-    @waiting.swap_remove((border, at))
+    @is_waiting[border][at] = false
     @set_aside[cycle] += cost
     @wakings += 1
     if @wakings > 2 * @points { panic("no point is woken more than twice before one goes") }
