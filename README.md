@@ -52,7 +52,14 @@ fn main() {
 
 Neighbors share a border where their coordinates are exactly equal, and nothing is snapped. Simplified borders can cross each other where they run closer than the tolerance, so an island in a bay can end up on the mainland.
 
-A ring that has an area keeps one at every detail, and runs the way that it did. If districts don't overlap and rings don't cross, any group's outer rings run counterclockwise and its holes clockwise, when y points up. A thin district or gap keeps a few more of its points to that end, which count toward a budget and may raise the smallest one. Where many very thin districts lie side by side they can need more than a few: 1,500 winding strips, each about 3 units wide, kept 5% of their points. Files from before this promise draw as they did, so pack them again to get it.
+A ring that has an area keeps one at every detail, and runs the way that it did. A group's outer rings run counterclockwise and its holes clockwise, when y points up, so long as:
+
+- No ring crosses itself or another. Rings may touch themselves and each other, as they do where a traced raster's pixels meet at a corner. But if one passes through another at a point that they share, that's a crossing.
+- The group's own districts don't overlap, and the file's only overlaps are districts that repeat another, or that are exactly several others put together. So one file can have counties, their states, and a city that's all of its county. Other overlaps are accepted, with no promise.
+
+A thin district or gap keeps a few more of its points to that end, which count toward a budget and may raise the smallest one. Where many very thin districts lie side by side they can need more than a few: 1,500 winding strips, each about 3 units wide, kept 5% of their points.
+
+Files that are already packed draw as they did. Pack a map again if districts in it repeat or unite others, if a ring touches itself, or if two rings of one district touch each other at more than one point. So too if its file is from before there was any promise about directions.
 
 Don't take maps or files from strangers. The file has no checksum, so damage can give wrong points. A ring can follow one border many times, so a small forged file can describe billions of points. A budget keeps a request's memory in proportion to that budget and the file, and no other detail does. A map or a file that's made to collide in the hash tables can make `pack` or `outer_edge` very slow.
 
@@ -117,7 +124,7 @@ Packing, opening and large requests use several cores. bench/main.stet gave thes
 | Every district, in full | 13,500,000 | 17 ms |
 | One district, in full | 4,096 | 0.03 ms |
 
-About a fifth of packing goes to keeping rings the right way out. A map of nothing but thin districts takes longer: up to 2.6 times what it otherwise would if they're apart, and from 3 to 28 times if they all lie side by side, since those are done on one core. The 1,500 strips above, with 3 million points, took 0.5 s.
+About a fifth of packing goes to keeping rings the right way out. A map of nothing but thin districts takes longer: up to 2.6 times what it otherwise would if they're apart, and more if they all lie side by side, since those are done on one core. The 1,500 strips above, with 3 million points, took 0.5 s, and three steep zigzags with 6 million took 5 s, which is 9 times as long as when they're wide. The slowest shape that was found is dozens or hundreds of strips whose teeth are thousands of times as tall as the strips are wide. That takes about 2 s for each million points, or up to 100 times as long as wide strips do. No shape was found whose time grows much faster than its points, and maps of a few thousand points took milliseconds, in any order.
 
 Finding the specks adds about a tenth to packing, or less, even with 100,000 islets. The worst map that was tried took 1.2 times as long. It has 50,000 long, slanted reefs side by side, with 50,000 tiny districts between them. Most of that work is hidden on other cores, and on one core that map took 1.8 times as long, and the others up to 1.4.
 
@@ -185,7 +192,7 @@ These leave out `outlines` when it gives rings as they were packed, which is at 
 ## What's checked on every call
 
 - A budget's last layer has its ranks in order. If it doesn't, the request fails with `damaged` before anything is drawn.
-- While `pack` ranks a thin ring's borders again, no point that it takes away leaves that ring without area. Only a bug could break this, and it would panic.
+- While `pack` ranks a thin ring's borders again, no point that it takes away leaves that ring without area. Nor does it go round in circles: it starts over only a few times, and tries no point again and again while nothing changes. Only a bug could break these, and it would panic.
 - An answer is within its budget, a chunk isn't empty, it has been read whole before it's used, and the reading stopped at the layer where the detail does. Only a bug could break these, and it would panic.
 - The other indexes and sums in `pack`, `outlines` and `outer_edge` that aren't proved safe. `stet review --guards` lists them.
 
@@ -194,7 +201,9 @@ These leave out `outlines` when it gives rings as they were packed, which is at 
 The promises about whole drawings are tested on generated countries, and on rings that touch, cross and repeat. The checks use plain, exact geometry that shares no code with the package.
 
 - From `pack` to the answer, neighbors use the same points, more detail never removes a point, junctions are kept, and full detail restores the original.
-- No ring goes flat or turns over. That's tried at every detail and for every group, on generated maps of thin districts, lakes, spikes and corridors. A long, thin ring keeps few more points for it.
+- No ring goes flat or turns over. That's tried at every detail and for every group, on generated maps of thin districts, lakes, spikes and corridors, on rasters whose rings touch themselves, and on counties with repeats and states. A long, thin ring keeps few more points for it.
+- Packing doesn't stall on repeating thin strips in any order, and long, thin zigzags take at most 60 times as long as wide ones (test/thin.stet).
+- A program that imports the package can be proved and released. That's tried on the first example here, and on one that makes every call (test/importers.sh).
 - Where no ring or gap would turn over, a tolerance keeps the points that the textbook Douglas-Peucker method does. A budget is spent on the most important points.
 - A group's edge is its districts' edges, less those between them.
 - The specks are those that a plain version of the rule finds, on generated islands, lakes and enclaves. At a size, answers and reads are those of a map that never had the specks, and no junction, half of an enclave or ring around another goes. A file from before specks draws as it did, and refuses a size.

@@ -158,8 +158,9 @@ pub fn Atlas.outlines(
 
 // Returns the edge of these districts taken together, without the borders between them. When y
 // points up, its outer rings run counterclockwise and its holes run clockwise, at any detail. That
-// takes a map whose districts don't overlap and whose rings don't cross. `speck_size` is as in
-// `outlines`, and leaves out the same rings. So is `fit`, which goes by the edge's own points.
+// takes a map whose rings don't cross, and a group whose districts don't overlap. Others in the
+// file may repeat or unite them. `speck_size` is as in `outlines`, and leaves out the same rings.
+// So is `fit`, which goes by the edge's own points.
 pub fn Atlas.outer_edge(
   self,
   names: [Text],
