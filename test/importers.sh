@@ -27,7 +27,7 @@ awk '/^```stet/ { inside = 1; next } /^```/ && inside { exit } inside' README.md
 start readme < "$projects/example"
 release '5 points' '6 points'
 
-every_call=$package/test/importers/every_call.stet
+every_call=$package/demo/every_call.stet
 for call in $(sed -nE 's/^pub fn (Atlas\.)?([a-z_]+).*/\2/p' "$package/onemap.stet"); do
   grep -q "\.$call(" "$every_call" || { echo "every_call.stet has to call $call"; exit 1; }
 done
