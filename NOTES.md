@@ -2,7 +2,7 @@
 
 ## Open questions
 - Do two rings cross if one passes through the other at a point that both visit twice, as two figure eights would if they were laid across each other? For now they do, so rule 10 doesn't cover groups' edges there. One ring of an edge can then go around both a lake and an island, and its area is the difference between theirs. That can't happen on a raster, where only four pixels meet.
-- Does a piece of a district count as something that "would turn over"? For now it does, on the rare map of simple rings where two districts each have rings that touch at the same two points. A hole could turn over there, so rule 10 needs the pieces watched. Such a map can pack to other bytes than it used to, even if no group's ring would have turned.
+- Does a piece of a district count as something that "would turn over"? For now it does, on the rare map of simple rings where two districts are each cut into pieces by their own holes, which touch at the same points. A hole could turn over there, so rule 10 needs the pieces watched. Such a map can pack to other bytes than it used to, even if no group's ring would have turned.
 
 ## Rules that must always hold
 1. Neighboring districts always use exactly the same points along their shared border.
@@ -40,7 +40,7 @@
 - Fitting goes by the rings of the request's own answer. So a district that's named twice costs twice in `outlines`, and a group's edge can be fitted at another size than its outlines.
 - Finding the specks may make packing take half as long again, even with 100,000 islets. On one core, up to 1.8 times as long is accepted.
 - Every ring keeps at least three points at any detail, and any more that rule 10 needs. The points that are always kept are "pinned", and count toward a budget.
-- A map in which no ring or gap would go flat or turn over is ranked by distances alone. Where districts overlap, a spike runs along a border, or two districts touch themselves at one point, that goes for every piece that the borders cut the plane into. No map is refused for rule 10, and a ring that crosses itself is covered by it too, unless its area is 0.
+- A map in which no ring or gap would go flat or turn over is ranked by distances alone. Where districts overlap, rings cross, a spike runs along a border, or two districts touch themselves at one point, that goes for every piece that the borders cut the plane into. No map is refused for rule 10, and a ring that crosses itself is covered by it too, unless its area is 0.
 - Rule 10 holds even where it makes packing more than twice as slow, as on a map of nothing but thin districts.
 - A file that was packed before rule 10 covered its map draws as it did, so its thin rings can still go flat or turn over.
 - On a long, thin border that curves smoothly, a point that was kept for rule 10 may stay until a tolerance that's up to 1.42 times what it needs.

@@ -59,7 +59,7 @@ A ring that has an area keeps one at every detail, and runs the way that it did.
 
 A thin district or gap keeps a few more of its points to that end, which count toward a budget and may raise the smallest one. Where many very thin districts lie side by side they can need more than a few: 1,500 winding strips, each about 3 units wide, kept 5% of their points.
 
-Files that are already packed draw as they did. Pack a map again if districts in it repeat or unite others, if a ring touches itself, or if two rings of one district touch each other at more than one point. So too if its file is from before there was any promise about directions.
+Files that are already packed draw as they did. Pack a map again if districts in it repeat or unite others, if a ring touches itself, or if a district is cut into pieces by holes that touch each other or its outer ring. So too if its file is from before there was any promise about directions.
 
 Don't take maps or files from strangers. The file has no checksum, so damage can give wrong points. A ring can follow one border many times, so a small forged file can describe billions of points. A budget keeps a request's memory in proportion to that budget and the file, and no other detail does. A map or a file that's made to collide in the hash tables can make `pack` or `outer_edge` very slow.
 
