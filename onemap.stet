@@ -2,6 +2,7 @@
 
 pub module
 
+import ./core/asking
 import ./core/borders
 import ./core/cutoff
 import ./core/drawing
@@ -20,8 +21,8 @@ pub type District = shapes.District
 pub type Bounds = shapes.Bounds
 pub type BadMap = borders.BadMap
 pub type BadFile = index.BadFile
-pub type BadRequest = request.BadRequest
-pub type Detail = request.Detail
+pub type BadRequest = asking.BadRequest
+pub type Detail = asking.Detail
 pub type Cutoff = cutoff.Cutoff
 pub type InMemory = source.InMemory
 pub trait Source = source.Source
@@ -136,8 +137,8 @@ pub fn Atlas.outlines(
   fit: Bool = false,
 ) -> Outlines fails BadRequest | BadFile | S.Failure {
   claim if succeeds {
-    request.is_settled(detail, speck_size, result.detail)
-      or (fit and request.is_raised(detail, speck_size, result.detail))
+    asking.is_settled(detail, speck_size, result.detail)
+      or (fit and asking.is_raised(detail, speck_size, result.detail))
   }
 
   claim if succeeds and detail is :budget(limit) {
@@ -169,8 +170,8 @@ pub fn Atlas.outer_edge(
   fit: Bool = false,
 ) -> OuterEdge fails BadRequest | BadFile | S.Failure {
   claim if succeeds {
-    request.is_settled(detail, speck_size, result.detail)
-      or (fit and request.is_raised(detail, speck_size, result.detail))
+    asking.is_settled(detail, speck_size, result.detail)
+      or (fit and asking.is_raised(detail, speck_size, result.detail))
   }
 
   claim if succeeds and detail is :budget(limit) {

@@ -3,12 +3,12 @@
 import parallel
 import sorted/numbers
 
+import ./asking { BadRequest }
 import ./borders { Side }
 import ./cutoff { Cutoff }
 import ./index { BadFile, Index, Region }
 import ./ranking { Rank }
 import ./reader { Fetched }
-import ./request { BadRequest }
 import ./tree { Layer, layer_count, top_layer }
 
 // The layers above `lowest` fit in the budget, and leave `spare` points to spend on that one.

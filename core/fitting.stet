@@ -2,11 +2,11 @@
 
 part proofs/fitting
 
+import ./asking { BadRequest, Detail }
 import ./borders { Side }
 import ./cutoff { Cutoff }
 import ./group { Edge }
 import ./index { Index, Placed }
-import ./request { BadRequest, Detail }
 import ./specks
 import ./tree { top_layer }
 

@@ -1,11 +1,11 @@
 // Answers requests in the plainest way, from the borders' points and with no file, for the tests to
 // compare an Atlas with. Of the package's code, it only calls the rule in cutoff.stet.
 
+import ./asking { BadRequest, Detail }
 import ./cutoff { Cutoff }
 import ./plain
 import ./plain_pack { Circuit, Network, Side, pinned }
 import ./plain_specks
-import ./request { BadRequest, Detail }
 import ./shapes { District, Point, Ring }
 
 // Returns the map without its specks. The borders keep their numbers and their ranks.

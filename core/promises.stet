@@ -1,6 +1,7 @@
 // The spec's promises, as laws of the drawing that drawing.stet defines. The claims on
 // `request.outlines` and `request.outer_edge` say that an answer's rings are that drawing's.
 
+import ./asking { Detail, cutoff_of }
 import ./borders { Side }
 import ./cutoff { Cutoff }
 import ./drawing { is_falling, kept, line_of, nodes_in, nodes_of, ring_of }
@@ -8,7 +9,6 @@ import ./fitting { least_points, pinned_in }
 import ./index { Index, Placed, Route }
 import ./ranking
 import ./refining { Node, refined }
-import ./request { Detail, cutoff_of }
 import ./shapes { Point }
 import ./tree { Ranked }
 
