@@ -56,6 +56,7 @@ pub spec fn cutoff_of(detail: Detail) -> Cutoff {
   match detail {
     :tolerance(tolerance) => Cutoff.at_tolerance(tolerance)
     :reached(cutoff) => cutoff
-    :full | :budget(_) => Cutoff.after_all()
+    :full => Cutoff.as_packed()
+    :budget(_) => Cutoff.after_all()
   }
 }

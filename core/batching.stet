@@ -35,18 +35,16 @@ fn draw_districts(
   numbers: [u32],
   starts: [Int],
   reading: Reading,
-  is_full: Bool,
 ) -> List<District> fails BadFile {
   require starts.size == numbers.size + 1
   claim if succeeds { result.size == numbers.size }
-  claim if succeeds and not is_full { are_districts(result, contents, reading, numbers) }
+  claim if succeeds and not reading.cutoff.is_as_packed {
+    are_districts(result, contents, reading, numbers)
+  }
 
-  bounds =
-    batches_of(starts, reading) else return trace_districts(contents, numbers, reading, is_full)
+  bounds = batches_of(starts, reading) else return trace_districts(contents, numbers, reading)
   var batches = parallel.filled_by(bounds.size - 1, k => {
-    some(trace_districts(contents, numbers[bounds[k]..bounds[k + 1]], reading, is_full)) catch _ {
-      none
-    }
+    some(trace_districts(contents, numbers[bounds[k]..bounds[k + 1]], reading)) catch _ { none }
   })
 
   spec all = batches
@@ -85,15 +83,13 @@ fn draw_rings(contents: Index, edge: Edge, reading: Reading) -> List<Ring> fails
   rings
 }
 
-simd fn trace_districts(
-  contents: Index,
-  numbers: [u32],
-  reading: Reading,
-  is_full: Bool,
-) -> List<District> fails BadFile {
+simd fn trace_districts(contents: Index, numbers: [u32], reading: Reading) -> List<District>
+    fails BadFile {
   claim terminates
   claim if succeeds { result.size == numbers.size }
-  claim if succeeds and not is_full { are_districts(result, contents, reading, numbers) }
+  claim if succeeds and not reading.cutoff.is_as_packed {
+    are_districts(result, contents, reading, numbers)
+  }
 
   simd.enable_gathers()
   simd512.enable()
@@ -103,7 +99,7 @@ simd fn trace_districts(
     // A border that's copied from an earlier district was drawn from the same reading.
     invariant tracer.suits(contents, reading)
 
-    districts.push(trace_district(edit tracer, contents, number, reading, is_full))
+    districts.push(trace_district(edit tracer, contents, number, reading))
   }
 
   districts
@@ -129,12 +125,11 @@ inline fn trace_district(
   contents: Index,
   number: u32,
   reading: Reading,
-  is_full: Bool,
 ) -> District fails BadFile {
   proved require tracer.suits(contents, reading)
   claim if succeeds { tracer.suits(contents, reading) }
   claim every trees: List<u8> {
-    if succeeds and not is_full and reading.is_from(contents, trees) {
+    if succeeds and not reading.cutoff.is_as_packed and reading.is_from(contents, trees) {
       is_district(result, contents, trees, reading.cutoff, number)
     }
   }
@@ -147,7 +142,7 @@ inline fn trace_district(
     invariant tracer.suits(contents, reading) and rings.size == kept.size
     invariant kept == contents.kept_among(routes[..done], speck_size)
     invariant every trees: List<u8> {
-      if not is_full and reading.is_from(contents, trees) {
+      if not reading.cutoff.is_as_packed and reading.is_from(contents, trees) {
         every k in 0..kept.size {
           rings[k].is_hole == kept[k].is_hole
             and rings[k].points
@@ -159,7 +154,7 @@ inline fn trace_district(
     sides = contents.sides_of(route)
     if contents.is_speck(sides, speck_size) { continue }
     var points = tracer.ring(contents, sides, reading)
-    if is_full {
+    if reading.cutoff.is_as_packed {
       points = borders.restore(points, route.lead, route.is_closed, contents.repeats[route.repeats])
     }
 
@@ -188,7 +183,7 @@ simd fn trace_rings(
   var tracer = Tracer.new(0), rings = List<Ring>()
   rings.reserve_exact(end - start)
   for n in start..end {
-    points = tracer.ring(contents, edge.sides[edge.starts[n]..edge.starts[n + 1]], reading)
+    points = tracer.ring(contents, edge.sides_of(n), reading)
     rings.push(Ring { points, is_hole: edge.holes[n] })
   }
 

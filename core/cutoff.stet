@@ -9,7 +9,8 @@ import ./ranking { Rank, pinned }
 import ./tree { Layer }
 
 // The first place in the order that's left out. A rank of -1 comes after every node. If
-// `is_as_packed`, the rings that stay are restored as they are at full detail.
+// `is_as_packed`, each ring that stays also gets back its starting point and its repeats. Full
+// detail is that with no speck size.
 pub type Cutoff {
   rank: Int,
   border: Size,

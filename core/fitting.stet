@@ -46,7 +46,7 @@ pub fn Bill.of_edge(contents: Index, edge: Edge) -> Bill {
   for n in 0..edge.holes.size {
     invariant bill.is_for(contents, edge_rings(edge)[..n])
 
-    bill.add(contents, edge.sides[edge.starts[n]..edge.starts[n + 1]])
+    bill.add(contents, edge.sides_of(n))
   }
 
   bill
@@ -90,21 +90,18 @@ fn Bill.total(self, speck_size: Size) -> Int {
   total
 }
 
-// Returns the budget itself if it's enough at this speck size. Otherwise it returns the coarsest
-// detail, at the smallest size that's enough. What's left over isn't spent, since a larger budget
-// would have to take those points away again, to pay for the rings that it brings back.
-pub fn Bill.fit(self, contents: Index, budget: Size, speck_size: Size) -> Detail fails BadRequest {
+// Returns the smallest speck size, from the given one up, at which the budget is enough for the
+// coarsest drawing.
+pub fn Bill.fit(self, contents: Index, budget: Size, speck_size: Size) -> Size fails BadRequest {
   claim terminates
   claim if @at(speck_size) <= budget {
-    succeeds and result == :budget(budget)
+    succeeds and result == speck_size
   } else if contents.extents is none {
     fails :too_old_for_specks
   } else if succeeds {
-    result is :reached(cutoff)
-      and cutoff == Cutoff.coarsest().with_speck_size(cutoff.speck_size)
-      and cutoff.speck_size > speck_size
-      and @at(cutoff.speck_size) <= budget
-      and every smaller in 0..cutoff.speck_size { @at(smaller) > budget }
+    result > speck_size
+      and @at(result) <= budget
+      and every smaller in 0..result { @at(smaller) > budget }
   } else {
     // No size is enough, and the budget that it names is the least that one of them needs.
     fails :budget_too_small(least)
@@ -113,7 +110,7 @@ pub fn Bill.fit(self, contents: Index, budget: Size, speck_size: Size) -> Detail
       and every size: Size { @at(size) >= least }
   }
 
-  if @total(speck_size) <= budget { return :budget(budget) }
+  if @total(speck_size) <= budget { return speck_size }
   if contents.extents is none { fail :too_old_for_specks }
   least = @total(largest_size)
   if least > budget { fail :budget_too_small(least) }
@@ -124,5 +121,5 @@ pub fn Bill.fit(self, contents: Index, budget: Size, speck_size: Size) -> Detail
     if @total(middle) <= budget { enough = middle } else { too_small = middle }
   }
 
-  :reached(Cutoff.coarsest().with_speck_size(enough))
+  enough
 }

@@ -8,6 +8,9 @@ import ./index { Route, Index }
 // The rings' sides are end to end. Ring n has those from `starts[n]` up to `starts[n + 1]`.
 pub data Edge { sides: List<Side> = [], starts: List<Int> = [], holes: List<Bool> = [] }
 
+pub inline fn Edge.sides_of(self, n: Int) -> [Side] { @sides[@starts[n]..@starts[n + 1]] }
+
+// It's what `sides_of` returns, and is empty where that would panic.
 pub spec fn Edge.sides_for(self, n: Int) -> [Side] {
   if not (0 <= n < @starts.size - 1) { return [] }
   @sides.slice(@starts[n], @starts[n + 1]) else []
@@ -34,13 +37,26 @@ pub fn Edge.without_specks(take self, contents: Index, speck_size: Size) -> Edge
     invariant every start in kept.starts { 0 <= start <= kept.sides.size }
     invariant kept.rings() == rings[..n].filter(ring => not contents.leaves_out(ring.0, speck_size))
 
-    sides = @sides[@starts[n]..@starts[n + 1]]
+    sides = @sides_of(n)
     if contents.is_speck(sides, speck_size) { continue }
     kept.sides.extend(sides)
     kept.end_ring(is_hole)
   }
 
   kept
+}
+
+// Returns how many points the edge has at full detail, apart from its specks. It stops once it's
+// past `enough`.
+pub fn Edge.full_size(self, contents: Index, speck_size: Size, enough: Int) -> i128 {
+  var total = i128(0)
+  for n in 0..@holes.size {
+    if total > enough { break }
+    sides = @sides_of(n)
+    if not contents.is_speck(sides, speck_size) { total += contents.ring_size(sides) }
+  }
+
+  total
 }
 
 // A side, with its district on the left. `next` is the step that follows it in its ring, and `twin`

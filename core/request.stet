@@ -6,24 +6,20 @@ import parallel
 import cpu/simd
 import cpu/simd512
 
-import ./asking { BadRequest, Detail, cutoff_of, is_raised, is_settled, speck_size_of }
+import ./asking { BadRequest, Detail, cutoff_of, is_raised, is_settled }
 import ./borders { Side }
 import ./budget
 import ./cutoff { Cutoff }
 import ./drawing { is_in_order, ring_of }
-import ./fitting { Bill }
+import ./fitting
 import ./group { Edge }
 import ./index { BadFile, Index, Region }
 import ./reader { Fetched, Reader }
 import ./restoring
+import ./settling { Goal }
 import ./shapes { District, Ring }
 import ./source { Source }
 import ./tracing { Reading, Tracer }
-
-// Whether the rings that are drawn come back exactly as they were packed.
-fn is_as_packed(detail: Detail) -> Bool {
-  detail is :full or (detail is :reached(cutoff) and cutoff.is_as_packed)
-}
 
 // Whether this is the file's drawing of the district with this number.
 pub spec fn is_district(
@@ -129,7 +125,6 @@ pub fn outlines<S: Source + Owned>(
 
   claim every trees: List<u8> {
     if succeeds
-        and result.detail is not :full
         and not cutoff_of(result.detail).is_as_packed
         and result.is_from(file.index, trees) {
       result.items.size == numbers.size and every i, number in numbers {
@@ -139,13 +134,8 @@ pub fn outlines<S: Source + Owned>(
   }
 
   contents = file.index
-  wanted = if fit and detail is :budget(limit) {
-    Bill.of_districts(contents, numbers).fit(contents, limit, speck_size)
-  } else {
-    detail
-  }
-
-  size = size_to_apply(contents, wanted, speck_size)
+  goal = settling.settle(contents, :districts(numbers), detail, speck_size, fit)
+  size = goal.speck_size()
   left_out = numbers.sum(number => contents.speck_count(number, size))
   prove left_out == specks_in(contents, numbers, size)
   trimmed = sides_without_specks(contents, numbers, size)
@@ -160,55 +150,27 @@ pub fn outlines<S: Source + Owned>(
     is_whole: left_out == 0 and has_all(numbers, contents.names.size),
   }
 
-  is_covered = wanted is :budget(limit) and contents.full_size(numbers, size, limit) <= limit
-  settled = settle(wanted, size, is_covered)
   large = max(restoring.least_wave, contents.borders.size)
-  if is_as_packed(settled) and contents.full_size(numbers, size, large) > large {
+  if goal is :cutoff(cutoff)
+      and cutoff.is_as_packed
+      and contents.full_size(numbers, size, large) > large {
     return Answer {
       items: restoring.districts(file, numbers, region, size),
-      detail: settled,
+      detail: settling.detail_of(cutoff, detail),
       left_out,
       fetched: proof_only(none),
     }
   }
 
-  (reading, reached) = read_for(file, region, settled, size)
+  reading = read_for(file, region, goal)
   var starts: List<Int> = [0]
   for i, run in region.runs { starts.push(starts[i] + run.size) }
-  items = draw_districts(contents, numbers, starts, reading, is_as_packed(reached))
-  Answer { items, detail: reached, left_out, fetched: proof_only(reading.fetched) }
-}
-
-// Full detail has no speck size, and an earlier answer's detail keeps the one that it has.
-fn size_to_apply(contents: Index, detail: Detail, speck_size: Size) -> Size fails BadRequest {
-  claim fails == (speck_size_of(detail, speck_size) > 0 and contents.extents is none)
-  claim if succeeds { result == speck_size_of(detail, speck_size) }
-
-  size = match detail {
-    :full => 0
-    :reached(earlier) if earlier.speck_size > 0 => earlier.speck_size
-    :tolerance(_) | :budget(_) | :reached(_) => speck_size
+  Answer {
+    items: draw_districts(contents, numbers, starts, reading),
+    detail: settling.detail_of(reading.cutoff, detail),
+    left_out,
+    fetched: proof_only(reading.fetched),
   }
-
-  if size > 0 and contents.extents is none { fail :too_old_for_specks }
-  size
-}
-
-// Returns the detail of the answer, or else a budget that has yet to be spent. `is_covered` is
-// whether it's a budget that's enough for every point that stays.
-fn settle(detail: Detail, speck_size: Size, is_covered: Bool) -> Detail {
-  if speck_size == 0 {
-    return if is_covered { :full } else { detail }
-  }
-
-  cutoff = match detail {
-    :tolerance(tolerance) => Cutoff.at_tolerance(tolerance)
-    :reached(earlier) => earlier
-    :budget(_) if is_covered => Cutoff.as_packed()
-    :budget(_) | :full => return detail
-  }
-
-  :reached(cutoff.with_speck_size(speck_size))
 }
 
 // Returns the sides that are left to each of these districts that has specks. They're listed once,
@@ -269,52 +231,33 @@ pub fn outer_edge<S: Source + Owned>(
 
   contents = file.index
   whole = group.outer_edge(contents, numbers)
-  wanted = if fit and detail is :budget(limit) {
-    Bill.of_edge(contents, whole).fit(contents, limit, speck_size)
-  } else {
-    detail
-  }
-
-  size = size_to_apply(contents, wanted, speck_size)
+  goal = settling.settle(contents, :edge(whole), detail, speck_size, fit)
   ring_count = whole.holes.size
-  edge = whole.without_specks(contents, size)
-  region = Region { runs: [edge.sides] }
-  is_covered = wanted is :budget(limit) and contents.ring_size(edge.sides) <= limit
-  (reading, reached) = read_for(file, region, settle(wanted, size, is_covered), size)
-  items = draw_rings(contents, edge, reading)
-  left_out = ring_count - edge.holes.size
-  Answer { items, detail: reached, left_out, fetched: proof_only(reading.fetched) }
+  edge = whole.without_specks(contents, goal.speck_size())
+  reading = read_for(file, Region { runs: [edge.sides] }, goal)
+  Answer {
+    items: draw_rings(contents, edge, reading),
+    detail: settling.detail_of(reading.cutoff, detail),
+    left_out: ring_count - edge.holes.size,
+    fetched: proof_only(reading.fetched),
+  }
 }
 
-// `detail` is what `settle` gave. That's returned too, or for a budget, the one that it reached at
-// this speck size.
-fn read_for<S: Source + Owned>(
-  file: Reader<S>,
-  region: Region,
-  detail: Detail,
-  speck_size: Size,
-) -> (Reading, Detail) fails BadRequest | BadFile | S.Failure {
-  claim if succeeds and detail is not :budget(_) {
-    result.0.fetched.lowest == result.0.cutoff.lowest_layer()
+// Reads as much of the region as the goal needs, and finds where a budget runs out.
+fn read_for<S: Source + Owned>(file: Reader<S>, region: Region, goal: Goal) -> Reading
+    fails BadRequest | BadFile | S.Failure {
+  claim if succeeds { result.cutoff.speck_size == goal.speck_size() }
+  claim if succeeds and goal is :cutoff(cutoff) {
+    result.cutoff == cutoff and result.fetched.lowest == cutoff.lowest_layer()
   }
 
-  claim if succeeds { result.0.cutoff == cutoff_of(result.1) }
-  claim if succeeds {
-    if detail is :budget(_) { is_settled(detail, speck_size, result.1) } else { result.1 == detail }
-  }
-
-  cutoff = match detail {
-    :full => Cutoff.after_all()
-    :tolerance(tolerance) => Cutoff.at_tolerance(tolerance)
-    :reached(earlier) => earlier
-    :budget(limit) => {
-      // This cutoff depends on the ranks in the lowest layer, so the reading has to come first.
+  match goal {
+    :cutoff(cutoff) => Reading { fetched: file.fetch(region, cutoff.lowest_layer()), cutoff }
+    :budget(limit, speck_size) => {
       plan = budget.plan(file.index, region, limit)
       fetched = file.fetch(region, plan.lowest)
-      reached = plan.spend(file.index, region, fetched).with_speck_size(speck_size)
-      return (Reading { fetched, cutoff: reached }, :reached(reached))
+      cutoff = plan.spend(file.index, region, fetched).with_speck_size(speck_size)
+      Reading { fetched, cutoff }
     }
   }
-
-  (Reading { fetched: file.fetch(region, cutoff.lowest_layer()), cutoff }, detail)
 }
