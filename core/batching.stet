@@ -29,19 +29,22 @@ fn batches_of(starts: [Int], reading: Reading) -> List<Int>? {
   bounds
 }
 
-// Returns what `trace_districts` would, on several cores if there's enough to do.
-fn draw_districts(
+// Returns what `trace_districts` would, on several cores if there's enough to do. `region` has a
+// run of sides for each number.
+fn districts_in_batches(
   contents: Index,
   numbers: [u32],
-  starts: [Int],
+  region: Region,
   reading: Reading,
 ) -> List<District> fails BadFile {
-  require starts.size == numbers.size + 1
+  require region.runs.size == numbers.size
   claim if succeeds { result.size == numbers.size }
   claim if succeeds and not reading.cutoff.is_as_packed {
     are_districts(result, contents, reading, numbers)
   }
 
+  var starts: List<Int> = [0]
+  for i, run in region.runs { starts.push(starts[i] + run.size) }
   bounds = batches_of(starts, reading) else return trace_districts(contents, numbers, reading)
   var batches = parallel.filled_by(bounds.size - 1, k => {
     some(trace_districts(contents, numbers[bounds[k]..bounds[k + 1]], reading)) catch _ { none }
@@ -60,7 +63,7 @@ fn draw_districts(
 }
 
 // Does the same for `trace_rings`.
-fn draw_rings(contents: Index, edge: Edge, reading: Reading) -> List<Ring> fails BadFile {
+fn rings_in_batches(contents: Index, edge: Edge, reading: Reading) -> List<Ring> fails BadFile {
   claim if succeeds {
     result.size == edge.starts.size - 1 and are_edge_rings(result, contents, reading, edge, 0)
   }

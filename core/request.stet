@@ -7,7 +7,7 @@ import cpu/simd
 import cpu/simd512
 
 import ./asking { BadRequest, Detail, cutoff_of, is_raised, is_settled }
-import ./borders { Side }
+import ./borders
 import ./budget
 import ./cutoff { Cutoff }
 import ./drawing { is_in_order, ring_of }
@@ -16,6 +16,7 @@ import ./group { Edge }
 import ./index { BadFile, Index, Region }
 import ./reader { Fetched, Reader }
 import ./restoring
+import ./selection { Selection, specks_in }
 import ./settling { Goal }
 import ./shapes { District, Ring }
 import ./source { Source }
@@ -93,14 +94,6 @@ pub spec fn Answer.is_from(self, contents: Index, trees: [u8]) -> Bool {
   (if @fetched is some(fetched) { fetched.is_from(trees) }) and is_in_order(contents, trees)
 }
 
-// How many of these districts' rings are left out at this size.
-spec fn specks_in(contents: Index, numbers: [u32], speck_size: Int) -> Int {
-  numbers.sum(number => {
-    contents.routes_for(number)
-      .count(route => contents.leaves_out(contents.sides_for(route), speck_size))
-  })
-}
-
 // Returns the districts with these numbers.
 pub fn outlines<S: Source + Owned>(
   file: Reader<S>,
@@ -133,66 +126,9 @@ pub fn outlines<S: Source + Owned>(
     }
   }
 
-  contents = file.index
-  goal = settling.settle(contents, :districts(numbers), detail, speck_size, fit)
-  size = goal.speck_size()
-  left_out = numbers.sum(number => contents.speck_count(number, size))
-  prove left_out == specks_in(contents, numbers, size)
-  trimmed = sides_without_specks(contents, numbers, size)
-  region = Region {
-    runs: numbers.map(number => {
-      if left_out > 0 and trimmed.get(number) is some(sides) {
-        sides[..]
-      } else {
-        contents.all_sides_of(number)
-      }
-    }),
-    is_whole: left_out == 0 and has_all(numbers, contents.names.size),
-  }
-
-  large = max(restoring.least_wave, contents.borders.size)
-  if goal is :cutoff(cutoff)
-      and cutoff.is_as_packed
-      and contents.full_size(numbers, size, large) > large {
-    return Answer {
-      items: restoring.districts(file, numbers, region, size),
-      detail: settling.detail_of(cutoff, detail),
-      left_out,
-      fetched: proof_only(none),
-    }
-  }
-
-  reading = read_for(file, region, goal)
-  var starts: List<Int> = [0]
-  for i, run in region.runs { starts.push(starts[i] + run.size) }
-  Answer {
-    items: draw_districts(contents, numbers, starts, reading),
-    detail: settling.detail_of(reading.cutoff, detail),
-    left_out,
-    fetched: proof_only(reading.fetched),
-  }
-}
-
-// Returns the sides that are left to each of these districts that has specks. They're listed once,
-// however often it's named, or a small budget could take any amount of memory.
-fn sides_without_specks(contents: Index, numbers: [u32], speck_size: Size) -> Map<u32, List<Side>> {
-  var trimmed = Map<u32, List<Side>>()
-  for number in numbers {
-    if contents.speck_count(number, speck_size) == 0 or trimmed.has(number) { continue }
-    var sides = List<Side>()
-    contents.each_kept(number, speck_size, (_, route) => sides.extend(contents.sides_of(route)))
-    trimmed[number] = sides
-  }
-
-  trimmed
-}
-
-// Whether every number below `count` is among these.
-fn has_all(numbers: [u32], count: Size) -> Bool {
-  if numbers.size < count { return false }
-  var is_there = List.filled(count, false)
-  for number in numbers { is_there[number] = true }
-  not is_there.has(false)
+  goal = settling.settle(file.index, :districts(numbers), detail, speck_size, fit)
+  selection = Selection.of(file.index, numbers, goal.speck_size())
+  draw_outlines(file, selection, goal).answer(detail, selection.left_out)
 }
 
 // Returns the rings around the districts with these numbers.
@@ -229,18 +165,46 @@ pub fn outer_edge<S: Source + Owned>(
     }
   }
 
-  contents = file.index
-  whole = group.outer_edge(contents, numbers)
-  goal = settling.settle(contents, :edge(whole), detail, speck_size, fit)
+  whole = group.outer_edge(file.index, numbers)
+  goal = settling.settle(file.index, :edge(whole), detail, speck_size, fit)
   ring_count = whole.holes.size
-  edge = whole.without_specks(contents, goal.speck_size())
-  reading = read_for(file, Region { runs: [edge.sides] }, goal)
-  Answer {
-    items: draw_rings(contents, edge, reading),
-    detail: settling.detail_of(reading.cutoff, detail),
-    left_out: ring_count - edge.holes.size,
-    fetched: proof_only(reading.fetched),
+  edge = whole.without_specks(file.index, goal.speck_size())
+  draw_edge(file, edge, goal).answer(detail, ring_count - edge.holes.size)
+}
+
+// What was drawn, and at which cutoff. `fetched` is as in `Answer`.
+data Drawn<T: Owned> { items: List<T>, cutoff: Cutoff, fetched: ProofOnly<Fetched?> }
+
+fn Drawn.answer(take self, asked: Detail, left_out: Size) -> Answer<T> {
+  detail = settling.detail_of(@cutoff, asked)
+  Answer { items: take @items, detail, left_out, fetched: @fetched }
+}
+
+// A large request for rings as they were packed is restored in waves. Any other is read at once,
+// and traced ring by ring.
+fn draw_outlines<S: Source + Owned>(
+  file: Reader<S>,
+  selection: Selection,
+  goal: Goal,
+) -> Drawn<District> fails BadRequest | BadFile | S.Failure {
+  (numbers, region) = (selection.numbers, selection.region(file.index))
+  if goal is :cutoff(cutoff)
+      and cutoff.is_as_packed
+      and restoring.is_worthwhile(file.index, numbers, cutoff.speck_size) {
+    items = restoring.districts(file, numbers, region, cutoff.speck_size)
+    return Drawn { items, cutoff, fetched: proof_only(none) }
   }
+
+  reading = read_for(file, region, goal)
+  items = districts_in_batches(file.index, numbers, region, reading)
+  Drawn { items, cutoff: reading.cutoff, fetched: proof_only(reading.fetched) }
+}
+
+fn draw_edge<S: Source + Owned>(file: Reader<S>, edge: Edge, goal: Goal) -> Drawn<Ring>
+    fails BadRequest | BadFile | S.Failure {
+  reading = read_for(file, Region { runs: [edge.sides] }, goal)
+  items = rings_in_batches(file.index, edge, reading)
+  Drawn { items, cutoff: reading.cutoff, fetched: proof_only(reading.fetched) }
 }
 
 // Reads as much of the region as the goal needs, and finds where a budget runs out.

@@ -19,9 +19,16 @@ import ./tree { Line }
 
 // A wave has at least this many points, and a core takes a small part of one at a time. Each wave
 // looks at every side, so there's a limit on how many there are.
-pub const least_wave = 1 << 19
+const least_wave = 1 << 19
 const max_waves = 32
 const parts_in_wave = 16
+
+// Whether these districts have enough points to pay for a look at each of the file's borders, and
+// to fill a wave.
+pub fn is_worthwhile(contents: Index, numbers: [u32], speck_size: Size) -> Bool {
+  large = max(least_wave, contents.borders.size)
+  contents.full_size(numbers, speck_size, large) > large
+}
 
 // `region` has the sides of the districts with these numbers, apart from those of their specks.
 pub fn districts<S: Source + Owned>(
