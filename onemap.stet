@@ -112,12 +112,12 @@ pub fn Atlas.names_in(self, window: Bounds) -> List<Text> {
 pub fn Atlas.bounds(self, names: [Text]) -> Bounds? fails BadRequest {
   claim never panics
 
-  var all = index.nowhere
+  var all = shapes.nowhere
   for number in request.numbers_of(@reader.index, names) {
     all = all.joined(@reader.index.bounds[number])
   }
 
-  if all == index.nowhere { none } else { all }
+  if all == shapes.nowhere { none } else { all }
 }
 
 // Returns the outlines of these districts, in the order that they're named. A ring that has an area

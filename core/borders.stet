@@ -32,6 +32,24 @@ BadMap is Shown {
 // One ring's use of a border.
 pub data Side { border: u32, is_reversed: Bool }
 
+// What `shapes.swept_area` gives for a border. Each of its edges sweeps less than 2^63, and it has
+// fewer than 2^32 of them.
+pub type Area = i128 where -area_limit < it < area_limit
+const area_limit = i128(1) << 95
+
+// Returns twice the area of the ring that has these sides, which is negative if it runs clockwise.
+// `areas` goes by the borders' numbers.
+pub inline fn swept_area(sides: [Side], areas: [Area]) -> i128 {
+  var total = i128(0)
+  for done, side in sides {
+    invariant -done * area_limit <= total <= done * area_limit
+
+    total += if side.is_reversed { -areas[side.border] } else { areas[side.border] }
+  }
+
+  total
+}
+
 // A ring, as the borders that it follows. The last three fields restore it exactly as it was given.
 pub data Circuit {
   sides: List<Side> = [],

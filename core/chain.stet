@@ -89,8 +89,7 @@ pub fn Chain.remove(edit self, at: u32, rank: Rank) {
 
 // How much `shapes.swept_area` grows when the point `at` is taken from between the other two.
 pub inline fn change_of(points: [Point], before: u32, at: u32, after: u32) -> i128 {
-  (a, b, c) = (points[before], points[at], points[after])
-  i128(Int(c.x) - a.x) * (Int(b.y) - a.y) - i128(Int(b.x) - a.x) * (Int(c.y) - a.y)
+  -shapes.cross(points[before], points[at], points[after])
 }
 
 // How a border's swept area changes as points go: in all, and at its lowest and highest on the way.

@@ -5,7 +5,7 @@
 // area is the sum of theirs, so it keeps its direction if they all do. Where that may not be so,
 // each face (see faces.stet) is a cycle too. A ring goes around whole faces, unless it crosses.
 
-import ./borders { Circuit, Network, Side }
+import ./borders { Area, Circuit, Network, Side, swept_area }
 import ./faces
 import ./group { Walk }
 import ./outlines { Outline }
@@ -59,14 +59,14 @@ pub fn Cycles.part(self, chosen: [u32]) -> (Cycles, List<u32>) {
   (part, numbers)
 }
 
-// `areas` has what `shapes.swept_area` gives for each border.
-pub fn find(rings: [Outline], network: Network, areas: [i128]) -> Cycles {
+// `areas` goes by the borders' numbers.
+pub fn find(rings: [Outline], network: Network, areas: [Area]) -> Cycles {
   var cycles = Cycles {}, weights = List.filled(areas.size, 0), walks = List<Walk>()
   var last_users = List.filled(areas.size, -1), glued = Sheet.new(areas.size)
   for district, circuits in network.districts {
     var has_twins = false
     for Circuit { sides, is_hole, .. } in circuits {
-      area = area_of(sides, areas)
+      area = swept_area(sides, areas)
       cycles.add(sides, area, edit weights)
       walks.push(Walk { sides, is_backward: (area < 0) != is_hole })
       for side in sides {
@@ -78,25 +78,25 @@ pub fn find(rings: [Outline], network: Network, areas: [i128]) -> Cycles {
     // lobes are joined by a corridor of no width, each is a ring of it.
     if has_twins {
       for sides in group.rings_around(walks.last_items(circuits.size)) {
-        area = area_of(sides, areas)
+        area = swept_area(sides, areas)
         cycles.add(sides, area, edit weights)
         glued.add(Walk { sides, is_backward: false }, area)
       }
     } else {
-      for walk in walks.last_items(circuits.size) { glued.add(walk, area_of(walk.sides, areas)) }
+      for walk in walks.last_items(circuits.size) { glued.add(walk, swept_area(walk.sides, areas)) }
     }
   }
 
   for sides in group.rings_around(walks) {
-    area = area_of(sides, areas)
+    area = swept_area(sides, areas)
     if area < 0 { cycles.add(sides, area, edit weights) }
     glued.add(Walk { sides, is_backward: true }, area)
   }
 
   // In either case, a ring of a group's edge may go around only part of a district or a gap.
   if has_choice_of_twins(walks, areas.size) or not glued.lies_flat() {
-    for sides in faces.of(rings, network, sides => area_of(sides, areas)) {
-      cycles.add(sides, area_of(sides, areas), edit weights)
+    for sides in faces.of(rings, network, areas) {
+      cycles.add(sides, swept_area(sides, areas), edit weights)
     }
   }
 
@@ -132,15 +132,6 @@ fn Cycles.list_users(edit self, border_count: Size) {
   }
 
   (@users, @user_starts) = (users, places)
-}
-
-fn area_of(sides: [Side], areas: [i128]) -> i128 {
-  var total = i128(0)
-  for side in sides {
-    total += if side.is_reversed { -areas[side.border] } else { areas[side.border] }
-  }
-
-  total
 }
 
 // A cycle with no area has no direction to keep. `weights` has a 0 for each border, and is left so.

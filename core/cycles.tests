@@ -5,7 +5,7 @@ import ./shapes { District, Ring }
 fn areas_in(districts: [District]) -> List<i128> {
   (rings, survey) = borders.survey_map(districts)
   network = borders.cut(districts, rings, survey.stops)
-  areas = network.lines(rings).map(line => shapes.swept_area(line))
+  areas = network.lines(rings).map(line => Area(shapes.swept_area(line)))
   cycles = find(rings, network, areas)
   List.filled_by(cycles.areas.size, cycle => {
     var total = i128(0)

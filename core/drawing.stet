@@ -42,7 +42,7 @@ pub spec fn kept(nodes: [Ranked], cutoff: Cutoff, border: Int) -> [Node] {
 pub spec fn line_of(contents: Index, trees: [u8], cutoff: Cutoff, side: Side) -> [Point] {
   claim result.size >= 2
 
-  border = contents.borders.get(side.border) else return [index.zero, index.zero]
+  border = contents.borders.get(side.border) else return [shapes.zero, shapes.zero]
   nodes = kept(nodes_of(contents, trees, side.border), cutoff, side.border)
   line = refined(border.start, border.end, nodes)
   if side.is_reversed { line.reversed() } else { line }

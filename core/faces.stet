@@ -2,17 +2,16 @@
 
 import parallel
 
-import ./borders { Network, Side }
+import ./borders { Area, Network, Side }
 import ./outlines { Outline }
 import ./shapes { Point }
 
-// The first edge of a side, which goes (dx, dy) from its junction.
-data Spoke { side: Side, junction: Point, dx: Int, dy: Int }
+// The first edge of a side, from its junction to its second point.
+data Spoke { side: Side, junction: Point, second: Point }
 
-// Returns the sides around each face, which is on their left. `area_of` gives a face's area. If
-// borders cross between junctions, the angles may not fit together in a plane, and then there are
-// none.
-pub fn of(rings: [Outline], network: Network, area_of: fn([Side]) -> i128) -> List<List<Side>> {
+// Returns the sides around each face, which is on their left. If borders cross between junctions,
+// the angles may not fit together in a plane, and then there are none.
+pub fn of(rings: [Outline], network: Network, areas: [Area]) -> List<List<Side>> {
   var spokes =
     List.filled_by(2 * network.borders.size, number => spoke_of(rings, network, side_of(number)))
   parallel.sort_by_int(edit spokes, spoke => spoke.junction.key())
@@ -40,7 +39,7 @@ pub fn of(rings: [Outline], network: Network, area_of: fn([Side]) -> i128) -> Li
   }
 
   // Each set of borders that are joined has one face outside it, and meets Euler's formula.
-  inner = faces.filter(sides => area_of(sides) > 0)
+  inner = faces.filter(sides => borders.swept_area(sides, areas) > 0)
   sets = faces.size - inner.size
   if meetings.size - network.borders.size + faces.size == 2 * sets { inner } else { [] }
 }
@@ -60,12 +59,13 @@ fn spoke_of(rings: [Outline], network: Network, side: Side) -> Spoke {
     (border.first, 1)
   }
 
-  second = points[(Int(border.start) + step) % points.size]
-  Spoke { side, junction, dx: Int(second.x) - junction.x, dy: Int(second.y) - junction.y }
+  Spoke { side, junction, second: points[(Int(border.start) + step) % points.size] }
 }
 
-// Orders spokes counterclockwise, from the one that points right.
+// Whether it's in the half turn that starts with pointing right.
+fn Spoke.is_up(self) -> Bool { (@second.y, @second.x) > (@junction.y, @junction.x) }
+
+// Orders a junction's spokes counterclockwise, from the one that points right.
 fn is_before(a: Spoke, b: Spoke) -> Bool {
-  (is_a_up, is_b_up) = ((a.dy, a.dx) > (0, 0), (b.dy, b.dx) > (0, 0))
-  if is_a_up != is_b_up { is_a_up } else { i128(a.dx) * b.dy > i128(a.dy) * b.dx }
+  if a.is_up() != b.is_up() { a.is_up() } else { shapes.cross(a.junction, a.second, b.second) > 0 }
 }

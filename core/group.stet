@@ -252,7 +252,7 @@ inline fn Edge.add_ring(
 
   first_side = @sides.size
   follow_edge(steps, first, edit is_done, edit @sides)
-  @end_ring(contents.swept_area(@sides[first_side..]) < 0)
+  @end_ring(borders.swept_area(@sides[first_side..], contents.areas) < 0)
 }
 
 // Appends the sides of the ring that starts with this step.

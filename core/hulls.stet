@@ -5,7 +5,7 @@
 // the convex hull. So a gap can be covered with a few runs of points whose hulls are known.
 
 import ./ranking { Rank, Ranker }
-import ./shapes { Point }
+import ./shapes { Point, cross }
 
 // The shortest runs have this many points, and each level's are twice as long as the last one's.
 const least_run = 64
@@ -84,15 +84,11 @@ fn Hull.of(take points: List<Point>) -> Hull {
 fn left_turns(points: [Point]) -> List<Point> {
   var kept = List<Point>()
   for next in points {
-    while kept is [.., before, at] and not turns_left(before, at, next) { kept.pop() }
+    while kept is [.., before, at] and cross(before, at, next) <= 0 { kept.pop() }
     kept.push(next)
   }
 
   kept
-}
-
-inline fn turns_left(a: Point, b: Point, c: Point) -> Bool {
-  ahead(b, c, Int(a.y) - b.y, Int(b.x) - a.x) > 0
 }
 
 // How far b is beyond a in the direction (dx, dy), times the length of that.

@@ -28,7 +28,7 @@
 
 part proofs/index
 
-import ./borders { Side }
+import ./borders { Area, Side }
 import ./shapes { Bounds, Point }
 import ./specks
 import ./tree { Chunk, Layer, Width, layer_count }
@@ -40,12 +40,6 @@ pub const header_size = 16
 
 // An area can be too large for one varint.
 pub const area_unit = 1 << 62
-
-// Each of a border's edges sweeps less than 2^63, and it has fewer than 2^32 of them.
-pub type Area = i128 where -area_limit < it < area_limit
-const area_limit = i128(1) << 95
-
-pub const zero = Point { x: 0, y: 0 }
 
 // Why a file can't be read.
 pub type BadFile = not_a_map | unknown_version(u16) | truncated | damaged
@@ -122,17 +116,11 @@ pub data Route {
 // Where a district's rings and sides start in the index's lists of those.
 pub data Entry { route: u32, side: u32 }
 
-// The bounds of a district with no rings. They overlap nothing, and add nothing to other bounds.
-pub const nowhere = Bounds {
-  low: Point { x: i32.max_value(), y: i32.max_value() },
-  high: Point { x: i32.min_value(), y: i32.min_value() },
-}
-
 pub data Index {
   borders: List<Border>,
   shelves: List<Shelf>,
 
-  // What `shapes.swept_area` gives for each border at full detail.
+  // Each border's area at full detail.
   areas: List<Area>,
 
   // Each border's extent (see specks.stet), or none if the file is too old to have them.
@@ -324,18 +312,6 @@ pub fn Index.full_size(self, districts: [u32], speck_size: Size, enough: Int) ->
     @each_kept(district, speck_size, (_, route) => {
       total += route.size + Int(route.is_closed) + @repeats[route.repeats].size
     })
-  }
-
-  total
-}
-
-// Twice the ring's area at full detail, which is negative if it runs clockwise.
-pub inline fn Index.swept_area(self, sides: [Side]) -> i128 {
-  var total = i128(0)
-  for done, side in sides {
-    invariant -done * area_limit <= total <= done * area_limit
-
-    total += if side.is_reversed { -@areas[side.border] } else { @areas[side.border] }
   }
 
   total

@@ -6,7 +6,7 @@
 
 import parallel
 
-import ./borders { Network }
+import ./borders { Area, Network }
 import ./chain { Chain, Swing }
 import ./cycles { Cycles, Term, User }
 import ./outlines { Outline }
@@ -15,9 +15,9 @@ import ./shapes { Point }
 import ./thinning
 import ./tree { Chunk, Layer, Packer, Tree, top_layer }
 
-// `area` is what `shapes.swept_area` gives for a border. For each of its layers but the top one,
-// from the bottom up, `swings` has the swing from full detail until that layer has gone.
-pub data Summary { area: i128, swings: List<(Layer, Swing)> }
+// For each of a border's layers but the top one, from the bottom up, `swings` has the swing from
+// full detail until that layer has gone.
+pub data Summary { area: Area, swings: List<(Layer, Swing)> }
 
 pub fn Summary.of(points: [Point], bends: [Bend]) -> Summary {
   var swings = List<(Layer, Swing)>(), swing = Swing {}, end = bends.size

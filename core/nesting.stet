@@ -7,8 +7,7 @@
 
 import parallel
 
-import ./index { nowhere }
-import ./shapes { Bounds, Point }
+import ./shapes { Bounds, Point, cross, nowhere }
 
 // A ring's first edge, and its bounds.
 pub data Probe { start: Point, end: Point, bounds: Bounds }
@@ -210,7 +209,7 @@ fn winds_around(ring: [Point], start: Point, end: Point) -> Bool {
   for b in ring {
     rise = Int(b.y >= least_above) - Int(a.y >= least_above)
     if rise != 0 {
-      side = if turn(a, b, start) != 0 { turn(a, b, start) } else { turn(a, b, end) }
+      side = if cross(a, b, start) != 0 { cross(a, b, start) } else { cross(a, b, end) }
       if side.sign() == rise { winding += rise }
     }
 
@@ -218,9 +217,4 @@ fn winds_around(ring: [Point], start: Point, end: Point) -> Bool {
   }
 
   winding != 0
-}
-
-// It's positive if the point is on the left of the line from a to b, and 0 if it's on that line.
-inline fn turn(a: Point, b: Point, point: Point) -> i128 {
-  i128(Int(b.x) - a.x) * (Int(point.y) - a.y) - i128(Int(b.y) - a.y) * (Int(point.x) - a.x)
 }

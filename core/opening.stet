@@ -7,12 +7,10 @@ import leb128
 import masks
 import parallel
 
-import ./borders { Side }
-import ./index {
-  Area, BadFile, Border, Route, Entry, Index, Layers, Shelf, header_size, shelf_size, zero,
-}
+import ./borders { Area, Side }
+import ./index { BadFile, Border, Route, Entry, Index, Layers, Shelf, header_size, shelf_size }
 import ./outlines { max_points }
-import ./shapes { Bounds, Point }
+import ./shapes { Bounds, Point, zero }
 import ./shelving { Load, are_listed }
 import ./specks
 import ./tree { layer_count }
@@ -266,7 +264,7 @@ fn read_districts(bytes: [u8], border_count: Size) -> Districts {
     }
 
     all.bounds.push(
-      if all.routes.size == first_route { index.nowhere } else { read_bounds(edit input) }
+      if all.routes.size == first_route { shapes.nowhere } else { read_bounds(edit input) }
     )
     all.entries.push(Entry { route: u32(all.routes.size), side: u32(all.sides.size) })
     if not all.names.add(name) { fail BadFile.damaged }
@@ -390,7 +388,7 @@ inline fn complete(edit route: Route, contents: Index, uses: [u8]) {
     fail BadFile.damaged
   }
 
-  area = contents.swept_area(sides)
+  area = borders.swept_area(sides, contents.areas)
   route.has_area = area != 0
   route.is_backward = (area < 0) != route.is_hole
   route.is_alone = sides.size == 1 and uses[sides[0].border] == 1

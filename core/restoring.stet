@@ -9,10 +9,10 @@ import cpu/simd512
 import ./borders { Side }
 import ./cutoff { Cutoff }
 import ./drawing { line_of }
-import ./index { BadFile, Route, Index, Region, zero }
+import ./index { BadFile, Route, Index, Region }
 import ./reader { Fetched, Reader }
 import ./refining
-import ./shapes { District, Point, Ring }
+import ./shapes { District, Point, Ring, zero }
 import ./source { Job, Source }
 import ./tracing { Reading }
 import ./tree { Line }

@@ -3,6 +3,8 @@
 // Coordinates are whole numbers, so that it's certain whether two outlines share a point.
 pub data Point { x: i32, y: i32 }
 
+pub const zero = Point { x: 0, y: 0 }
+
 // One closed outline. Its last point joins its first, and it may run in either direction.
 pub data Ring { points: List<Point>, is_hole: Bool = false }
 
@@ -10,6 +12,12 @@ pub data District { name: Text, rings: List<Ring> }
 
 // A rectangle, with its edges included.
 pub data Bounds { low: Point, high: Point }
+
+// The bounds of no points at all. They overlap nothing, and add nothing to other bounds.
+pub const nowhere = Bounds {
+  low: Point { x: i32.max_value(), y: i32.max_value() },
+  high: Point { x: i32.min_value(), y: i32.min_value() },
+}
 
 pub fn Bounds.overlaps(self, other: Bounds) -> Bool {
   (max(@low.x, other.low.x) <= min(@high.x, other.high.x))
@@ -39,6 +47,12 @@ pub fn swept_area(path: [Point]) -> i128 {
 }
 
 pub inline fn swept_by(a: Point, b: Point) -> i128 { i128(Int(a.x) * b.y) - Int(b.x) * a.y }
+
+// Twice the area of the triangle. It's positive if c is on the left of the line from a to b, and 0
+// if it's on that line.
+pub inline fn cross(a: Point, b: Point, c: Point) -> i128 {
+  i128(Int(b.x) - a.x) * (Int(c.y) - a.y) - i128(Int(b.y) - a.y) * (Int(c.x) - a.x)
+}
 
 pub inline fn copy_backward(edit out: [Point], points: [Point]) {
   require out.size == points.size

@@ -1,6 +1,7 @@
 import random
 
-import ./index { Index, Placed, zero }
+import ./index { Index, Placed }
+import ./shapes { zero }
 
 // Returns each border's chunks, with the shelf's totals.
 fn contents_of(load: Load, borders: [Border]) -> (List<Placed>, List<u32>, List<Int>) {

@@ -54,7 +54,7 @@ fn keep_largest(rings: [Outline], network: Network, edit extents: [u32]) {
 
     var largest = 0, best = (false, i128(-1))
     for i, circuit in circuits {
-      measure = (not circuit.is_hole, area_of(own[i].points()))
+      measure = (not circuit.is_hole, unsigned_area(own[i].points()))
       if measure > best { (largest, best) = (i, measure) }
     }
 
@@ -63,7 +63,7 @@ fn keep_largest(rings: [Outline], network: Network, edit extents: [u32]) {
 }
 
 // Twice the ring's area, whichever way it runs.
-fn area_of(ring: [Point]) -> i128 {
+fn unsigned_area(ring: [Point]) -> i128 {
   (shapes.swept_area(ring) + shapes.swept_by(ring[ring.size - 1], ring[0])).abs()
 }
 

@@ -5,10 +5,10 @@ part proofs/tracing
 import ./borders { Side }
 import ./cutoff { Cutoff }
 import ./drawing { is_falling, kept, line_of, nodes_in, nodes_of, ring_of }
-import ./index { BadFile, Border, Index, Placed, is_under, zero }
+import ./index { BadFile, Border, Index, Placed, is_under }
 import ./reader { Fetched }
 import ./refining { refined }
-import ./shapes { Point }
+import ./shapes { Point, zero }
 import ./tree { Chunk, Layer, Line, Ranked, top_layer }
 
 // What a request has read, and where its drawing stops.

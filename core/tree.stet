@@ -17,7 +17,7 @@ import cursor/low_bits { bit_at, number_at, word_matches }
 
 import ./ranking { Bend, Rank, is_ranking }
 import ./refining { Node, is_tree, offset_of, place_of, refined, split }
-import ./shapes { Point }
+import ./shapes { Point, zero }
 
 // Layer 0 has the points that are exactly in line, and the top layer has those that are pinned.
 pub const top_layer = 34

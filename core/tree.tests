@@ -24,7 +24,7 @@ fn unpacked(border: [Point], tree: Packed, nodes: Size, is_reversed: Bool) -> Li
   }
 
   expect at == tree.bytes.size
-  var points = List.filled(line.nodes, origin)
+  var points = List.filled(line.nodes, zero)
   expect line.join(border[0], border[border.size - 1], is_reversed, edit points)
   points
 }
@@ -67,8 +67,8 @@ test "every prefix unpacks to its own points, in order" (
 }
 
 test "a node can't split a segment that comes after it" {
-  var line = Line.new(), points = List.filled(1, origin)
+  var line = Line.new(), points = List.filled(1, zero)
   bytes = List.filled(each(1, row_reach), u8(1))
   line.unpack(Chunk { count: 1, layer: 0, gap_width: 1, offset_width: 0 }, bytes, 1)
-  expect not line.join(origin, Point { x: 8, y: 0 }, false, edit points)
+  expect not line.join(zero, Point { x: 8, y: 0 }, false, edit points)
 }

@@ -14,10 +14,8 @@ const row_reach = 136
 pub type Line { points: List<Point>, links: List<u32>, pub readonly nodes: Int = 0 }
   claim 0 <= @nodes < u32.max_value(), @nodes + 1 < @links.size, @points.size == @links.size
 
-const origin = Point { x: 0, y: 0 }
-
 pub fn Line.new() -> Line {
-  Line { points: List.filled(64, origin), links: List.filled(64, 0) }
+  Line { points: List.filled(64, zero), links: List.filled(64, 0) }
 }
 
 // The nodes that have been unpacked, and are waiting to be joined.
@@ -40,7 +38,7 @@ pub inline fn Line.unpack(edit self, chunk: Chunk, bytes: [u8], count: Size) {
 
   (first, end) = (@nodes + 1, @nodes + 1 + count)
   if @links.size < end + lanes {
-    @points.grow_to(end + lanes, origin)
+    @points.grow_to(end + lanes, zero)
     @links.grow_to(end + lanes, 0)
   }
 

@@ -5,11 +5,11 @@ import leb128
 import parallel
 
 import ./borders { Circuit, Network, Stretch }
-import ./index { area_unit, header_size, magic, version, zero }
+import ./index { area_unit, header_size, magic, version }
 import ./mending { Draft, Summary }
 import ./outlines { Outline }
 import ./ranking { Bend, Ranker }
-import ./shapes { District, Point }
+import ./shapes { District, Point, zero }
 import ./specks
 import ./strips
 import ./tree { Chunk, Packer, Tree, layer_count }
@@ -171,7 +171,7 @@ fn put_districts(edit out: List<u8>, districts: [District], rings: [Outline], ne
     put(edit out, circuits.size)
     for circuit in circuits { put_circuit(edit out, circuit) }
     if not circuits.is_empty() {
-      var bounds = index.nowhere
+      var bounds = shapes.nowhere
       for part in rest[..circuits.size].filter_map(ring => ring.bounds) {
         bounds = bounds.joined(part)
       }

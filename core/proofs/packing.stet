@@ -80,7 +80,7 @@ spec fn slot_of(bends: [Bend], position: Int) -> Int {
 }
 
 spec fn offset_for(border: [Point], bend: Bend) -> Point {
-  if max(bend.at, max(bend.start, bend.end)) >= border.size { return origin }
+  if max(bend.at, max(bend.start, bend.end)) >= border.size { return zero }
   offset_of(border[bend.at], border[bend.start], border[bend.end])
 }
 
