@@ -32,6 +32,20 @@ BadMap is Shown {
 // One ring's use of a border.
 pub data Side { border: u32, is_reversed: Bool }
 
+// The side that goes the other way along the same border.
+pub inline fn Side.turned(self) -> Side { @turned_if(true) }
+
+pub inline fn Side.turned_if(self, is_backward: Bool) -> Side {
+  Side { border: @border, is_reversed: @is_reversed != is_backward }
+}
+
+// The sides are numbered from 0 up to twice the number of borders, for tables that go by side.
+pub inline fn Side.number(self) -> Int { 2 * Int(@border) + Int(@is_reversed) }
+
+pub inline fn Side.numbered(number: Int) -> Side {
+  Side { border: u32(number / 2), is_reversed: number % 2 == 1 }
+}
+
 // What `shapes.swept_area` gives for a border. Each of its edges sweeps less than 2^63, and it has
 // fewer than 2^32 of them.
 pub type Area = i128 where -area_limit < it < area_limit

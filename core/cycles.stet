@@ -5,7 +5,7 @@
 // area is the sum of theirs, so it keeps its direction if they all do. Where that may not be so,
 // each face (see faces.stet) is a cycle too. A ring goes around whole faces, unless it crosses.
 
-import ./borders { Area, Circuit, Network, Side, swept_area }
+import ./borders { Area, Network, Side, swept_area }
 import ./faces
 import ./group { Walk }
 import ./outlines { Outline }
@@ -59,64 +59,100 @@ pub fn Cycles.part(self, chosen: [u32]) -> (Cycles, List<u32>) {
   (part, numbers)
 }
 
-// `areas` goes by the borders' numbers.
+// `areas` goes by the borders' numbers. The cycles' order decides ties when points are ranked
+// again, so another order could give another file.
 pub fn find(rings: [Outline], network: Network, areas: [Area]) -> Cycles {
-  var cycles = Cycles {}, weights = List.filled(areas.size, 0), walks = List<Walk>()
-  var last_users = List.filled(areas.size, -1), glued = Sheet.new(areas.size)
-  for district, circuits in network.districts {
-    var has_twins = false
-    for Circuit { sides, is_hole, .. } in circuits {
-      area = swept_area(sides, areas)
-      cycles.add(sides, area, edit weights)
-      walks.push(Walk { sides, is_backward: (area < 0) != is_hole })
-      for side in sides {
-        if replace(edit last_users[side.border], district) == district { has_twins = true }
-      }
-    }
+  walks = walks_of(network, areas)
+  members = members_of(network, walks)
+  whole_edge = group.rings_around(walks)
 
-    // A district that's on both sides of a border has an edge that's more than its rings. If two
-    // lobes are joined by a corridor of no width, each is a ring of it.
-    if has_twins {
-      for sides in group.rings_around(walks.last_items(circuits.size)) {
-        area = swept_area(sides, areas)
-        cycles.add(sides, area, edit weights)
-        glued.add(Walk { sides, is_backward: false }, area)
-      }
-    } else {
-      for walk in walks.last_items(circuits.size) { glued.add(walk, swept_area(walk.sides, areas)) }
+  var cycles = Cycles {}, weights = List.filled(areas.size, 0)
+  for member in members {
+    for walk in member.rings { cycles.add(walk.sides, areas, edit weights) }
+    if member.lobes is some(lobes) {
+      for lobe in lobes { cycles.add(lobe, areas, edit weights) }
     }
   }
 
-  for sides in group.rings_around(walks) {
-    area = swept_area(sides, areas)
-    if area < 0 { cycles.add(sides, area, edit weights) }
-    glued.add(Walk { sides, is_backward: true }, area)
+  for sides in whole_edge {
+    if swept_area(sides, areas) < 0 { cycles.add(sides, areas, edit weights) }
   }
 
-  // In either case, a ring of a group's edge may go around only part of a district or a gap.
-  if has_choice_of_twins(walks, areas.size) or not glued.lies_flat() {
-    for sides in faces.of(rings, network, areas) {
-      cycles.add(sides, swept_area(sides, areas), edit weights)
-    }
+  if needs_faces(walks, members, whole_edge, areas) {
+    for face in faces.of(rings, network, areas) { cycles.add(face, areas, edit weights) }
   }
 
   cycles.list_users(areas.size)
   cycles
 }
 
-// Whether two sides go the same way along a border. Which sides cancel then depends on the group,
-// and so does which gaps are closed. That's so if a district repeats or unites others, or if a
-// spike or a corridor of no width runs along another district's border.
-fn has_choice_of_twins(walks: [Walk], border_count: Size) -> Bool {
-  var is_used = List.filled(border_count, [false; 2])
-  for Walk { sides, is_backward } in walks {
-    for side in sides {
-      way = Int(side.is_reversed != is_backward)
-      if replace(edit is_used[side.border][way], true) { return true }
+// Returns every ring of every district, in order.
+fn walks_of(network: Network, areas: [Area]) -> List<Walk> {
+  var walks = List<Walk>()
+  for circuits in network.districts {
+    for circuit in circuits {
+      is_backward = (swept_area(circuit.sides, areas) < 0) != circuit.is_hole
+      walks.push(Walk { sides: circuit.sides, is_backward })
     }
   }
 
-  false
+  walks
+}
+
+// A district, as it is in a group. If it follows a border twice, its own edge may not be its rings,
+// and `lobes` has that edge. So it is where a corridor of no width joins two parts of one ring.
+data Member { rings: [Walk], lobes: List<List<Side>>? }
+
+fn members_of(network: Network, walks: [Walk]) -> List<Member> {
+  var members = List<Member>(), last_users = List.filled(network.borders.size, -1), rest = walks
+  members.reserve_exact(network.districts.size)
+  for district, circuits in network.districts {
+    rings = rest[..circuits.size]
+    rest = rest[circuits.size..]
+    follows_a_border_twice = rings.any(walk => {
+      walk.sides.any(side => replace(edit last_users[side.border], district) == district)
+    })
+
+    lobes = if follows_a_border_twice { some(group.rings_around(rings)) } else { none }
+    members.push(Member { rings, lobes })
+  }
+
+  members
+}
+
+// Whether a ring of a group's edge may go around only part of a district or a gap.
+//
+// A group's edge is found by gluing its districts together, and never looks at angles. So its rings
+// only have to go around whole pieces if the map's sheet lies flat. It doesn't where two districts
+// each join their cells across one corner of a chessboard, since one has to pass over the other.
+fn needs_faces(walks: [Walk], members: [Member], whole_edge: [List<Side>], areas: [Area]) -> Bool {
+  has_doubled_side(walks, areas.size)
+    or not Sheet.glued(pieces_of(members, whole_edge), areas.size).lies_flat(areas)
+}
+
+// Whether two sides go the same way along a border. Which sides cancel then depends on the group,
+// and so does which gaps are closed. That's so if a district repeats or unites others, or if a
+// spike or a corridor of no width runs along another district's border.
+fn has_doubled_side(walks: [Walk], border_count: Size) -> Bool {
+  var is_used = List.filled(2 * border_count, false)
+  walks.any(walk => {
+    walk.sides.any(side => replace(edit is_used[side.turned_if(walk.is_backward).number()], true))
+  })
+}
+
+// Returns each district's own edge, and the whole map's edge as it's seen from outside.
+fn pieces_of(members: [Member], whole_edge: [List<Side>]) -> List<Walk> {
+  var pieces = List<Walk>()
+  for member in members {
+    if member.lobes is some(lobes) {
+      for sides in lobes { pieces.push(Walk { sides, is_backward: false }) }
+    } else {
+      pieces.extend(member.rings)
+    }
+  }
+
+  for sides in whole_edge { pieces.push(Walk { sides, is_backward: true }) }
+  pieces
 }
 
 fn Cycles.list_users(edit self, border_count: Size) {
@@ -135,10 +171,11 @@ fn Cycles.list_users(edit self, border_count: Size) {
 }
 
 // A cycle with no area has no direction to keep. `weights` has a 0 for each border, and is left so.
-fn Cycles.add(edit self, sides: [Side], area: i128, edit weights: [Int]) {
+fn Cycles.add(edit self, sides: [Side], areas: [Area], edit weights: [Int]) {
+  area = swept_area(sides, areas)
   if area == 0 { return }
   for side in sides {
-    weights[side.border] += if side.is_reversed == (area < 0) { 1 } else { -1 }
+    weights[side.border] += if side.turned_if(area < 0).is_reversed { -1 } else { 1 }
   }
 
   for Side { border, .. } in sides {

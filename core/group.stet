@@ -72,7 +72,7 @@ pub simd fn outer_edge(contents: Index, numbers: [u32]) -> Edge {
 
   // No border has the group on both sides. A loop that's marked as alone isn't looked at.
   claim every a in result.sides {
-    every b in result.sides { a != turned(b, true) or is_alone(contents, a.border) }
+    every b in result.sides { a != b.turned() or is_alone(contents, a.border) }
   }
 
   members = without_repeats(numbers)
@@ -173,16 +173,13 @@ inline fn add_steps(edit steps: List<Step>, sides: [Side], is_backward: Bool) {
       if at == last { first } else { at + 1 }
     }
 
-    steps.push(Step { side: turned(side, is_backward), next })
+    steps.push(Step { side: side.turned_if(is_backward), next })
   }
 }
 
-inline fn turned(side: Side, is_backward: Bool) -> Side {
-  Side { border: side.border, is_reversed: side.is_reversed != is_backward }
-}
-
 // Pairs each step with the latest unpaired one that goes the other way along its border. A border
-// only has more than two steps if districts overlap. As many as possible are paired then.
+// has more than two steps if districts overlap, or if a spike or a corridor of no width runs along
+// another ring's border. As many as possible are paired then.
 inline fn pair_twins(edit steps: [Step]) {
   proved require are_unpaired(steps), are_circles(steps)
   claim terminates
@@ -229,7 +226,7 @@ inline fn slot_of(border: u32, bits: Bits) -> Int {
 
 // Turned so that its district is on its left, a loop runs clockwise if it's a hole with any area.
 inline fn Edge.add_loop(edit self, contents: Index, route: Route) {
-  @sides.push(turned(contents.sides[route.first_side], route.is_backward))
+  @sides.push(contents.sides[route.first_side].turned_if(route.is_backward))
   @end_ring(route.is_hole & route.has_area)
 }
 

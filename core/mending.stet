@@ -8,7 +8,7 @@ import parallel
 
 import ./borders { Area, Network }
 import ./chain { Chain, Swing }
-import ./cycles { Cycles, Term, User }
+import ./cycles { Cycles, Term }
 import ./outlines { Outline }
 import ./ranking { Bend, Rank, pinned }
 import ./shapes { Point }
@@ -44,11 +44,19 @@ pub type Mended { chunks: List<Chunk>, bytes: List<u8>, swing: Swing }
 
 pub fn Mended.tree(self) -> Tree { Tree { chunks: @chunks, bytes: @bytes } }
 
+// Danger could pass along a row of cycles, one in each round, so a round also watches the cycles
+// near those in danger, twice as far as the last did. But most maps are done in this many rounds,
+// and those don't look ahead, since watching a cycle costs a pass over its points.
+const short_rounds = 2
+
 // Returns the borders that need new trees, by their numbers.
 pub fn mend(draft: Draft) -> Map<u32, Mended> {
   all = cycles.find(draft.rings, draft.network, draft.summaries.map(summary => summary.area))
   var mended = Map<u32, Mended>(), is_watched = all.areas.map(_ => false)
-  for round in 0..all.areas.size.bit_width() + 4 {
+
+  // This round's reach is more than there are cycles, so the one after it finds none in danger.
+  longest_round = short_rounds + all.areas.size.bit_width()
+  for round in 0..=longest_round + 1 {
     is_in_danger = parallel.filled_by(all.areas.size, cycle => {
       not is_watched[cycle] and not is_safe(all, cycle, border => {
         mended.get(border)?.swing else draft.summaries[border].swing_to(top_layer)
@@ -57,9 +65,8 @@ pub fn mend(draft: Draft) -> Map<u32, Mended> {
 
     if not is_in_danger.has(true) { return mended }
 
-    // The danger could pass along a row of cycles, one in each round. So each round looks twice as
-    // far ahead as the last.
-    added = watch(all, is_in_danger, (1 << round) / 4, edit is_watched)
+    reach = if round < short_rounds { 0 } else { 1 << (round - short_rounds) }
+    added = watch(all, is_in_danger, reach, edit is_watched)
     groups = groups_with(all, added, is_watched)
     for found in take parallel.map(groups, group => draft.thin(all, group)) {
       for (border, change) in take found {

@@ -1,46 +1,70 @@
 // Glues rings together along their borders, as if each were the edge of a piece of paper.
-//
-// A group's edge is found by the same gluing, and never looks at angles. So each of its rings only
-// has to go around whole pieces if the sheet that they make lies flat. It doesn't where two
-// districts each join their cells across one corner of a chessboard, since one of them has to pass
-// over the other there.
 
-import ./faces { number_of }
+import ./borders { Area, Side }
 import ./group { Walk }
 
-// `next` has the side that follows each one in its ring. A ring that doesn't run counterclockwise
-// is one of the `outsides`.
-pub type Sheet { next: List<Int?>, sides: Int = 0, rings: Int = 0, outsides: Int = 0 }
+// `next` has the side that follows each one in its ring, by the sides' numbers.
+pub type Sheet { next: List<Side?> }
 
 pub fn Sheet.new(border_count: Size) -> Sheet {
   Sheet { next: List.filled(2 * border_count, none) }
 }
 
-// `area` is that of the walk's sides as they're listed.
-pub fn Sheet.add(edit self, walk: Walk, area: i128) {
-  var before = number_of(walk.sides[walk.sides.size - 1])
-  for side in walk.sides {
-    at = number_of(side)
-    if walk.is_backward { @next[at ^ 1] = before ^ 1 } else { @next[before] = at }
-    before = at
+pub fn Sheet.link(edit self, side: Side, following: Side) { @next[side.number()] = following }
+
+// Each ring is turned so that its piece is on its left.
+pub fn Sheet.glued(pieces: [Walk], border_count: Size) -> Sheet {
+  var sheet = Sheet.new(border_count)
+  for Walk { sides, is_backward } in pieces {
+    var before = sides[sides.size - 1]
+    for side in sides {
+      if is_backward {
+        sheet.link(side.turned(), before.turned())
+      } else {
+        sheet.link(before, side)
+      }
+
+      before = side
+    }
   }
 
-  @sides += walk.sides.size
-  @rings += 1
-  @outsides += Int(if walk.is_backward { area >= 0 } else { area <= 0 })
+  sheet
 }
 
-// Each border that was added has to have been followed just once in each direction.
+// Visits the sides of each ring.
+pub fn Sheet.each_ring(self, visit: fn([Side])) { @each_round(side => side, visit) }
+
+// Visits the sides that arrive at each corner where pieces meet.
+fn Sheet.each_corner(self, visit: fn([Side])) { @each_round(side => side.turned(), visit) }
+
+// Goes from each side to what `step` makes of the next one, until it's back where it began.
+inline fn Sheet.each_round(self, step: fn(Side) -> Side, visit: fn([Side])) {
+  var left = copy @next, sides = List<Side>()
+  for first in 0..left.size {
+    var side = Side.numbered(first)
+    while left[side.number()].take() is some(following) {
+      sides.push(side)
+      side = step(following)
+    }
+
+    if not sides.is_empty() { visit(sides) }
+    sides.clear()
+  }
+}
+
+// Each of the sheet's borders has to be followed just once in each direction. A ring that doesn't
+// run counterclockwise is an outside.
 //
 // By Euler's formula, each part of the sheet adds 2 to the left side if it's flat, and otherwise
 // less. Each has at least one outside, so the two are only equal if all are flat and have just one.
-pub fn Sheet.lies_flat(take self) -> Bool {
-  var next = take @next, corners = 0
-  for first in 0..next.size {
-    corners += Int(next[first] is not none)
-    var at = first
-    while next[at].take() is some(following) { at = following ^ 1 }
-  }
+pub fn Sheet.lies_flat(self, areas: [Area]) -> Bool {
+  var corners = 0, side_count = 0, rings = 0, outsides = 0
+  @each_corner(_ => corners += 1)
+  @each_ring(sides => {
+    side_count += sides.size
+    rings += 1
+    outsides += Int(borders.swept_area(sides, areas) <= 0)
+  })
 
-  corners - @sides / 2 + @rings == 2 * @outsides
+  corners - side_count / 2 + rings == 2 * outsides
 }

@@ -29,7 +29,7 @@ spec fn are_paired(steps: [Step]) -> Bool {
     step.twin == no_step
       or (step.twin < steps.size
         and steps[step.twin].twin == i
-        and steps[step.twin].side == turned(step.side, true))
+        and steps[step.twin].side == step.side.turned())
   }
 }
 
@@ -89,7 +89,7 @@ spec fn go_one_way(steps: [Step], end: Int) -> Bool {
   end <= steps.size and every j in 0..end {
     every i in 0..end {
       if steps[i].twin == no_step and steps[j].twin == no_step {
-        steps[i].side != turned(steps[j].side, true)
+        steps[i].side != steps[j].side.turned()
       }
     }
   }
