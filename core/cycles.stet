@@ -9,7 +9,7 @@ import ./borders { Area, Network, Side, swept_area }
 import ./faces
 import ./group { Walk }
 import ./outlines { Outline }
-import ./sheet { Sheet }
+import ./sheet
 
 // A cycle follows this border `weight` more times forward than backward.
 pub data Term { border: u32, weight: Int }
@@ -66,7 +66,7 @@ pub fn find(rings: [Outline], network: Network, areas: [Area]) -> Cycles {
   members = members_of(network, walks)
   whole_edge = group.rings_around(walks)
 
-  var cycles = Cycles {}, weights = List.filled(areas.size, 0)
+  var cycles = Cycles.with_room_for(walks), weights = List.filled(areas.size, 0)
   for member in members {
     for walk in member.rings { cycles.add(walk.sides, areas, edit weights) }
     if member.lobes is some(lobes) {
@@ -89,6 +89,7 @@ pub fn find(rings: [Outline], network: Network, areas: [Area]) -> Cycles {
 // Returns every ring of every district, in order.
 fn walks_of(network: Network, areas: [Area]) -> List<Walk> {
   var walks = List<Walk>()
+  walks.reserve_exact(network.districts.sum(circuits => circuits.size))
   for circuits in network.districts {
     for circuit in circuits {
       is_backward = (swept_area(circuit.sides, areas) < 0) != circuit.is_hole
@@ -121,13 +122,8 @@ fn members_of(network: Network, walks: [Walk]) -> List<Member> {
 }
 
 // Whether a ring of a group's edge may go around only part of a district or a gap.
-//
-// A group's edge is found by gluing its districts together, and never looks at angles. So its rings
-// only have to go around whole pieces if the map's sheet lies flat. It doesn't where two districts
-// each join their cells across one corner of a chessboard, since one has to pass over the other.
 fn needs_faces(walks: [Walk], members: [Member], whole_edge: [List<Side>], areas: [Area]) -> Bool {
-  has_doubled_side(walks, areas.size)
-    or not Sheet.glued(pieces_of(members, whole_edge), areas.size).lies_flat(areas)
+  has_doubled_side(walks, areas.size) or not sheet.lies_flat(pieces_of(members, whole_edge), areas)
 }
 
 // Whether two sides go the same way along a border. Which sides cancel then depends on the group,
@@ -143,6 +139,7 @@ fn has_doubled_side(walks: [Walk], border_count: Size) -> Bool {
 // Returns each district's own edge, and the whole map's edge as it's seen from outside.
 fn pieces_of(members: [Member], whole_edge: [List<Side>]) -> List<Walk> {
   var pieces = List<Walk>()
+  pieces.reserve(members.sum(member => member.rings.size) + whole_edge.size)
   for member in members {
     if member.lobes is some(lobes) {
       for sides in lobes { pieces.push(Walk { sides, is_backward: false }) }
@@ -153,6 +150,14 @@ fn pieces_of(members: [Member], whole_edge: [List<Side>]) -> List<Walk> {
 
   for sides in whole_edge { pieces.push(Walk { sides, is_backward: true }) }
   pieces
+}
+
+fn Cycles.with_room_for(walks: [Walk]) -> Cycles {
+  var cycles = Cycles {}
+  cycles.areas.reserve(walks.size)
+  cycles.starts.reserve(walks.size)
+  cycles.terms.reserve(walks.sum(walk => walk.sides.size))
+  cycles
 }
 
 fn Cycles.list_users(edit self, border_count: Size) {

@@ -4,8 +4,8 @@ import parallel
 
 import ./borders { Area, Network, Side }
 import ./outlines { Outline }
+import ./plane { Census, Links }
 import ./shapes { Point }
-import ./sheet { Sheet }
 
 // The first edge of a side, from its junction to its second point.
 data Spoke { side: Side, junction: Point, second: Point }
@@ -13,34 +13,35 @@ data Spoke { side: Side, junction: Point, second: Point }
 // Returns the sides around each face, which is on their left. If borders cross between junctions,
 // the angles may not fit together in a plane, and then there are none.
 pub fn of(rings: [Outline], network: Network, areas: [Area]) -> List<List<Side>> {
-  sheet = sheet_by_angles(rings, network)
-  if not sheet.lies_flat(areas) { return [] }
-
-  var faces = List<List<Side>>()
-  sheet.each_ring(sides => {
-    if borders.swept_area(sides, areas) > 0 { faces.push(sides.list()) }
-  })
-
-  faces
-}
-
-// A side that arrives at a junction is followed by the next one clockwise from its own way back.
-fn sheet_by_angles(rings: [Outline], network: Network) -> Sheet {
-  var sheet = Sheet.new(network.borders.size)
   var spokes = List.filled_by(2 * network.borders.size, number => {
     spoke_of(rings, network, Side.numbered(number))
   })
 
   parallel.sort_by_int(edit spokes, spoke => spoke.junction.key())
-  for meeting in spokes.chunks_by(spoke => spoke.junction) {
+  meetings = spokes.chunks_by(spoke => spoke.junction)
+
+  var faces = List<List<Side>>(), census = Census.new()
+  links_at(meetings, network.borders.size).each_round(sides => {
+    area = borders.swept_area(sides, areas)
+    census.add_ring(sides.size, area)
+    if area > 0 { faces.push(sides.list()) }
+  })
+
+  if census.is_flat(meetings.size) { faces } else { [] }
+}
+
+// A side that arrives at a junction is followed by the next one clockwise from its own way back.
+fn links_at(meetings: [[Spoke]], border_count: Size) -> Links {
+  var links = Links.new(border_count)
+  for meeting in meetings {
     var around = meeting.list()
     around.sort_with(is_before)
     for i, spoke in around {
-      sheet.link(spoke.side.turned(), around[(i - 1).floor_mod(around.size)].side)
+      links.set(spoke.side.turned(), around[(i - 1).floor_mod(around.size)].side)
     }
   }
 
-  sheet
+  links
 }
 
 fn spoke_of(rings: [Outline], network: Network, side: Side) -> Spoke {
