@@ -37,7 +37,7 @@ fn main() {
 | Call | What it does |
 |-|-|
 | `pack(districts)` | Returns a file's bytes. Coordinates are i32s, so project and scale yours first. Rings may run either way, and may repeat their first point at the end. Mark a hole with `is_hole`. |
-| `add_missing_points(districts)` | Mends a map that `pack` refuses because one outline has a point on a shared edge and its neighbor doesn't. |
+| `add_missing_points(districts)` | Completes a map that `pack` refuses because one outline has a point on a shared edge and its neighbor doesn't. |
 | `open(source)`, `open_bytes(bytes)` | Reads the index, and returns an Atlas. A source is an `io.File`, for which package.stet has to grant this package `may use files.read`, or your own type that `is Source`. Either call can take a `page_size` (see [Bytes or pages](#bytes-or-pages)). |
 | `atlas.outlines(names, detail)` | Returns those districts. It and `outer_edge` can take a `speck_size` (see [Specks](#specks)), and `fit` (see [Fitting a budget](#fitting-a-budget)). |
 | `atlas.outer_edge(names, detail)` | Returns the rings around the group, without its inner borders. |
@@ -212,4 +212,4 @@ The promises about whole drawings are tested on generated countries, and on ring
 - Files and answers are exactly those of a plain packer and a plain reader that are kept in the tests. Where a ring would turn over, those are given `pack`'s own ranks, which may only have risen. On large maps, they match digests from before the package was tuned (test/same_as_before.stet).
 - A request with a budget needs memory in proportion to that budget and the file, however often a ring follows a border or a district is named.
 - A request of a damaged or forged file causes no panic, and a disk that fails or a read that comes back short causes no wrong answer.
-- Maps of millions of points, spirals, zigzags and 100,000 islets are packed and restored (test/large.stet). Four of `pack`'s loops, in junctions.stet, overlaps.stet and ranking.stet, aren't proved to end, and nor are those that keep thin rings the right way out or find the specks.
+- Maps of millions of points, spirals, zigzags and 100,000 islets are packed and restored (test/large.stet). Four of `pack`'s loops, in junctions.stet, missing_check.stet and ranking.stet, aren't proved to end, and nor are those that keep thin rings the right way out or find the specks.

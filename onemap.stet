@@ -7,10 +7,10 @@ import ./core/borders
 import ./core/cutoff
 import ./core/drawing
 import ./core/index
+import ./core/missing_points
 import ./core/opening
 import ./core/reader { Reader }
 import ./core/request
-import ./core/seams
 import ./core/shapes
 import ./core/source
 import ./core/writing
@@ -47,7 +47,8 @@ pub fn pack(districts: [District]) -> List<u8> fails BadMap {
   (rings, survey) = borders.survey_map(districts)
   network = borders.cut(districts, rings, survey.stops)
   if survey.has_miss {
-    miss = seams.find_miss(network.lines(rings)) else panic("the borders have every ring's edges")
+    miss =
+      missing_points.find(network.lines(rings)) else panic("the borders have every ring's edges")
     fail :missing_point(districts[network.first_user(miss.line)].name, miss.point)
   }
 
@@ -68,7 +69,7 @@ spec fn is_in_order(file: [u8]) -> Bool fails BadFile {
 // wall, gives the other that point too. No shape changes. `pack` refuses a map that needs this,
 // since it couldn't both share that border and restore the outlines as they were given.
 pub fn add_missing_points(take districts: List<District>) -> List<District> {
-  seams.add_missing_points(districts)
+  missing_points.add(districts)
 }
 
 // An open file. Requests don't change it.

@@ -36,10 +36,10 @@ fn main() -> u8 {
   Console.print(
     "{districts.size.with_commas()} districts, {points_in(districts).with_commas()} points"
   )
-  (mended, mending) = timed(() => onemap.add_missing_points(districts))
-  (bytes, packing) = timed(() => onemap.pack(mended))
+  (complete, completing) = timed(() => onemap.add_missing_points(districts))
+  (bytes, packing) = timed(() => onemap.pack(complete))
   Console.print(
-    "mended in {mending.ms()} ms, and packed in {packing.ms()} ms to {bytes.size.with_commas()} bytes"
+    "completed in {completing.ms()} ms, and packed in {packing.ms()} ms to {bytes.size.with_commas()} bytes"
   )
 
   io.with_temp_folder(folder => {
@@ -52,7 +52,7 @@ fn main() -> u8 {
     for (title, detail) in [
       ("tolerance 10,000", Detail.tolerance(10_000)),
       ("tolerance 1,000", :tolerance(1000)),
-      ("a budget of a quarter", :budget(points_in(mended) / 4 + 20 * all.size)),
+      ("a budget of a quarter", :budget(points_in(complete) / 4 + 20 * all.size)),
       ("full", :full),
     ] {
       report("all, {title}", "points", () => points_in(atlas.outlines(all, detail).districts))
@@ -68,7 +68,7 @@ fn main() -> u8 {
       atlas.outer_edge(all, :tolerance(1000)).rings.sum(ring => ring.points.size)
     })
 
-    if atlas.outlines(all, :full).districts != mended { panic("full detail isn't the original") }
+    if atlas.outlines(all, :full).districts != complete { panic("full detail isn't the original") }
   })
 
   0

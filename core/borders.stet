@@ -2,11 +2,12 @@
 
 import parallel
 
+import ./bands { Piece }
 import ./junctions { Finder, Visit }
+import ./missing_check { Checker }
 import ./outlines { Outline, max_points }
-import ./overlaps { Checker }
 import ./shapes { District, Point }
-import ./strips { Piece }
+import ./workload
 
 // Why a map can't be packed.
 pub type BadMap =
@@ -113,7 +114,7 @@ pub fn rings_of(districts: [District]) -> List<Outline> fails BadMap {
 }
 
 // `stops` has each ring's junctions, as positions in it, and `has_junction` says whether those are
-// more than a stand-in. `has_miss` is whether any edge has a missing point (see seams.stet).
+// more than a stand-in. `has_miss` is whether any edge has a missing point.
 pub data Survey { stops: List<List<u32>>, has_junction: List<Bool>, has_miss: Bool }
 
 // Returns the districts' rings, and what a survey finds in them.
@@ -123,16 +124,16 @@ pub fn survey_map(districts: [District]) -> (List<Outline>, Survey) fails BadMap
   }
 
   rings = rings_of(districts)
-  found = survey(rings, strips.divide(rings))
+  found = survey(rings, bands.divide(rings))
   (rings, found)
 }
 
-// `pieces` is what `strips.divide` gives.
+// `pieces` is what `bands.divide` gives.
 pub fn survey(rings: [Outline], pieces: [Piece]) -> Survey {
   bins = pieces.chunks_by(piece => piece.bin)
 
   // Each batch has to make tables of its own, so there are few.
-  cuts = strips.batches(bins.size, 16, bin => bins[bin].sum(piece => Int(piece.count)))
+  cuts = workload.batches(bins.size, 16, bin => bins[bin].sum(piece => Int(piece.count)))
   found = parallel.filled_by(cuts.size - 1, k => {
     var finder = Finder.new(), checker = Checker.new(), visits = List<Visit>(), has_miss = false
     for bin in bins[cuts[k]..cuts[k + 1]] {

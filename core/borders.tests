@@ -79,10 +79,10 @@ fn Circuit.restore(self, points: [Point]) -> List<Point> {
   restore(points.list(), @lead, @is_closed, @repeats)
 }
 
-test "strips of any width find the plain version's junctions" (scribbles: Scribbles, across: u8) {
+test "bands of any width find the plain version's junctions" (scribbles: Scribbles, across: u8) {
   districts = raw_scribbled(scribbles)
   rings = rings_of(districts)
-  pieces = strips.divide(rings, across % 3, each(1, 10, 1000))
+  pieces = bands.divide(rings, across % 3, each(1, 10, 1000))
   expect cut(districts, rings, survey(rings, pieces).stops).lines(rings)
     == plain_pack.network_of(districts).borders
 }

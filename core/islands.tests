@@ -2,7 +2,7 @@
 
 import random { Rng }
 
-import ./seams
+import ./missing_points
 import ./shapes { District, Point, Ring }
 
 // No ring is wider or higher than this.
@@ -35,7 +35,7 @@ pub fn make(seed: Int, may_cross: Bool) -> List<District> {
     }
   }
 
-  seams.add_missing_points(districts)
+  missing_points.add(districts)
 }
 
 fn add_island(x: Int, y: Int, size: Int, owner: Int, edit districts: [District], edit rng: Rng) {

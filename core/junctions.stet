@@ -2,10 +2,10 @@
 // visits to it have different neighbors, or an outline turns back there. So all the rings that pass
 // a point that isn't a junction follow the same course, in both directions, until they reach one.
 
+import ./bands { Piece }
+import ./missing_check { Checker }
 import ./outlines { Outline }
-import ./overlaps { Checker }
 import ./shapes { Point }
-import ./strips { Piece }
 
 // Whether each ring stops at just its junctions, or at its leftmost point if it has none.
 pub spec fn are_stops(stops: [List<u32>], rings: [Outline]) -> Bool {

@@ -1,8 +1,8 @@
 import random { Rng }
 
+import ./missing_points
 import ./plain
 import ./samples { path }
-import ./seams
 
 // Returns whether each of the rings has one of the others inside it.
 fn found_around(rings: [List<Point>], others: [List<Point>]) -> List<Bool> {
@@ -73,7 +73,7 @@ test "it agrees with the plain test of each ring, on a grid so small that many t
   others = List.filled_by(120, _ => any_ring(3, 2, edit rng)).filter(ring => {
     ring[0] != ring[1]
       and not ring.any(point => outer.has(point))
-      and seams.find_miss([outer + [outer[0]].list(), ring[..2].list()]) is none
+      and missing_points.find([outer + [outer[0]].list(), ring[..2].list()]) is none
   })
 
   outside = others.filter(ring => not plain.is_inside(ring, outer))

@@ -1,8 +1,8 @@
 import ../demo/country
 import ../onemap
+import ./bands
 import ./plain_pack
 import ./samples { district, enclave, shore, twins }
-import ./strips
 
 fn index_bytes(file: [u8]) -> [u8] {
   file[header_size..header_size + read_header(file[..header_size]).index_size]
@@ -75,7 +75,7 @@ test "the districts' circuits are read back" {
   )
 
   rings = borders.rings_of(districts)
-  stops = borders.survey(rings, strips.divide(rings)).stops
+  stops = borders.survey(rings, bands.divide(rings)).stops
   expect circuits == borders.cut(districts, rings, stops).districts
 }
 

@@ -2,7 +2,7 @@
 
 import codec
 
-import ./seams
+import ./missing_points
 import ./shapes { District, Point, Ring }
 
 // Makes points of a list of coordinates, which alternate between x and y.
@@ -70,7 +70,7 @@ pub type Coordinate = i32 where 0 <= it <= 3
 pub type Scribbles = List<List<(Coordinate, Coordinate)>>
 
 pub fn scribbled(scribbles: Scribbles) -> List<District> {
-  seams.add_missing_points(raw_scribbled(scribbles))
+  missing_points.add(raw_scribbled(scribbles))
 }
 
 // These may have missing points, which `pack` refuses.

@@ -11,8 +11,8 @@ import ./outlines { Outline }
 import ./ranking { Bend, Ranker }
 import ./shapes { District, Point, zero }
 import ./specks
-import ./strips
 import ./tree { Chunk, Packer, Tree, layer_count }
+import ./workload
 
 // `network` is what the districts' rings were cut into, and `has_junction` is as in `Survey`.
 pub fn write_file(
@@ -58,7 +58,7 @@ fn join(parts: [[u8]]) -> List<u8> {
 
 fn pack_borders(rings: [Outline], network: Network) -> List<Batch> {
   pins = ranking.pins_needed(network)
-  cuts = strips.batches(pins.size, 48, border => network.borders[border].edges)
+  cuts = workload.batches(pins.size, 48, border => network.borders[border].edges)
   var packed =
     parallel.filled_by(cuts.size - 1, k => pack_batch(rings, network, pins, cuts[k], cuts[k + 1]))
   var trees = List<Tree>(), summaries = List<Summary>()

@@ -1,19 +1,20 @@
-// Divides a map into upright strips. Outlines can only meet within a strip, so each can be searched
+// Divides a map into upright bands. Outlines can only meet within a band, so each can be searched
 // by itself, on any core, with tables that are small enough to stay in the processor's cache.
 
 import parallel
 
 import ./outlines { Outline }
 import ./shapes { Point }
+import ./workload
 
-// `count` points of a ring, from `start` on, that are all in one strip. With no points, it stands
-// for the edge that leads to `start`, which crosses the strip without stopping.
+// `count` points of a ring, from `start` on, that are all in one band. With no points, it stands
+// for the edge that leads to `start`, which crosses the band without stopping.
 pub data Piece { ring: u32, start: u32, count: u32, bin: u32 }
 
-// A strip is about this many times as wide as the average edge, so few edges leave theirs.
+// A band is about this many times as wide as the average edge, so few edges leave theirs.
 pub const edges_across = 64
 
-// Strips are dealt out in turn to bins, which get about this many points each.
+// Bands are dealt out in turn to bins, which get about this many points each.
 const bin_points = 16_384
 
 // Returns the pieces of all the rings, in the order of their bins.
@@ -26,7 +27,7 @@ pub fn divide(
   width = F64(across) * rings.sum(ring => ring.travel) / F64(max(points, 1))
   shift = min((width.to_int() else panic("an edge is less than 2^32 wide")).bit_width(), 31)
   bins = 1 << (points / per_bin).bit_width()
-  cuts = batches(rings.size, 64, ring => rings[ring].points().size)
+  cuts = workload.batches(rings.size, 64, ring => rings[ring].points().size)
   found = parallel.filled_by(cuts.size - 1, k => {
     var pieces = List<Piece>()
     for ring in cuts[k]..cuts[k + 1] {
@@ -53,48 +54,25 @@ pub fn divide(
   sorted
 }
 
-// A batch has enough points to be worth a core's while.
-const least_batch = 4096
-
-// Returns the bounds of up to about `most` batches of the numbers below `count`, with about as many
-// points in each.
-pub fn batches(count: Int, most: Int, points_in: fn(Int) -> Int) -> List<Int> {
-  sizes = List.filled_by(count, points_in)
-  least = max(least_batch, sizes.sum() / most)
-  var cuts = List<Int>(), filled = least
-  for number, size in sizes {
-    if filled >= least {
-      cuts.push(number)
-      filled = 0
-    }
-
-    filled += size
-  }
-
-  cuts.push(count)
-  cuts
-}
-
 simd fn add_pieces(edit pieces: List<Piece>, ring: u32, points: [Point], shift: Int, bins: Int) {
   require 0 <= shift <= 31
 
   var start = 0, previous = points[points.size - 1].x >> shift
   while start < points.size {
-    strip = points[start].x >> shift
-    for crossed in (Int(min(strip, previous)) + 1)
-        ..min(max(strip, previous), Int(min(strip, previous)) + 1 + bins) {
+    band = points[start].x >> shift
+    for crossed in (Int(min(band, previous)) + 1)
+        ..min(max(band, previous), Int(min(band, previous)) + 1 + bins) {
       pieces.push(Piece { ring, start: u32(start), count: 0, bin: u32(crossed & (bins - 1)) })
     }
 
-    count =
-      points[start..].find_where(point => point.x >> shift != strip) else (points.size - start)
+    count = points[start..].find_where(point => point.x >> shift != band) else (points.size - start)
     pieces.push(Piece {
       ring,
       start: u32(start),
       count: u32(count),
-      bin: u32(Int(strip) & (bins - 1)),
+      bin: u32(Int(band) & (bins - 1)),
     })
 
-    (start, previous) = (start + count, strip)
+    (start, previous) = (start + count, band)
   }
 }

@@ -1,9 +1,9 @@
 import random
 
+import ./bands
 import ./borders
 import ./samples { Scribbles, path, raw_scribbled }
 import ./shapes { District, Ring }
-import ./strips
 
 fn has_miss(lines: [List<Point>]) -> Bool {
   var checker = Checker.new()
@@ -24,7 +24,7 @@ test "edges of any length overlap just when the plain search says so" (seed: u32
     [start, end].map(k => Point { x: i32(x + k * dx), y: i32(y + k * dy) })
   })
 
-  expect has_miss(lines) == (seams.find_miss(lines) is not none)
+  expect has_miss(lines) == (missing_points.find(lines) is not none)
 }
 
 test "a point is found on the longest edge that there can be" {
@@ -41,18 +41,18 @@ test "edges on different lines that have the same hash aren't a miss" {
 
 fn expect_same_verdict(districts: [District], across: Int) {
   rings = borders.rings_of(districts)
-  survey = borders.survey(rings, strips.divide(rings, across, each(1, 1000)))
-  expect survey.has_miss == (seams.add_missing_points(districts.list()) != districts)
+  survey = borders.survey(rings, bands.divide(rings, across, each(1, 1000)))
+  expect survey.has_miss == (missing_points.add(districts.list()) != districts)
 }
 
-test "strips of any width find a miss just when there is one" (scribbles: Scribbles) {
+test "bands of any width find a miss just when there is one" (scribbles: Scribbles) {
   expect_same_verdict(
     raw_scribbled(scribbles.first_items(2).map(s => s.first_items(3).list())),
     each(0, 1, 64),
   )
 }
 
-test "a miss is found in a strip that the long edge only crosses" {
+test "a miss is found in a band that the long edge only crosses" {
   long = Ring { points: path([0, 0, 1000, 0, 500, -90]) }
   small = Ring { points: path([500, 0, 502, 0, 501, 5]) }
   expect_same_verdict([District { name: "A", rings: [long, small] }], 0)

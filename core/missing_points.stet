@@ -17,15 +17,15 @@ pub data Miss { line: u32, at: u32, point: Point }
 data Edge { fingerprint: Int, line: u32, at: u32 }
 
 // Returns a place where an edge passes over a point, though another edge along it ends there.
-pub fn find_miss(lines: [List<Point>]) -> Miss? {
+pub fn find(lines: [List<Point>]) -> Miss? {
   each_miss(lines, miss => fail miss) catch miss { return miss }
   none
 }
 
 // Returns the districts with each missing point added to the edges that pass over it.
-pub fn add_missing_points(take districts: List<District>) -> List<District> {
-  var mended = take districts, lines = List<List<Point>>(), misses = List<Miss>()
-  for district in mended {
+pub fn add(take districts: List<District>) -> List<District> {
+  var complete = take districts, lines = List<List<Point>>(), misses = List<Miss>()
+  for district in complete {
     for ring in district.rings { lines.push(ring.points + ring.points.first_items(1).list()) }
   }
 
@@ -33,7 +33,7 @@ pub fn add_missing_points(take districts: List<District>) -> List<District> {
   misses.sort_by(miss => (miss.line, miss.at))
 
   var line = 0, rest = misses[..]
-  for edit district in mended {
+  for edit district in complete {
     for edit ring in district.rings {
       count = rest.partition_point(miss => miss.line == line)
       if count > 0 { ring.points = with_points(ring, rest[..count]) }
@@ -41,7 +41,7 @@ pub fn add_missing_points(take districts: List<District>) -> List<District> {
     }
   }
 
-  mended
+  complete
 }
 
 fn with_points(ring: Ring, misses: [Miss]) -> List<Point> {

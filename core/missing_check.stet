@@ -1,7 +1,7 @@
-// Says quickly whether any edges in a strip have a missing point. If some do, seams.stet can then
-// take its time to say which.
+// Says quickly whether any edges in a band have a missing point. If some do, missing_points.stet
+// can then take its time to say which.
 
-import ./seams { Course }
+import ./missing_points { Course }
 import ./shapes { Point }
 
 // Gathers one bin's edges at a time, and keeps its lists for the next.
@@ -124,7 +124,7 @@ fn any_miss(suspects: [Suspect], starts: [Point], ends: [Point]) -> Bool {
     // The edges have one hash, but that doesn't make it certain that they're on one line.
     at = spans.partition_point(other => other.key >> 32 <= span.key >> 32)
     lines = spans[first..at].map(each => [starts[each.edge], ends[each.edge]].list())
-    if seams.find_miss(lines) is not none { return true }
+    if missing_points.find(lines) is not none { return true }
   }
 
   false
