@@ -1,8 +1,8 @@
 // Measures how far a stretch of a border strays, without looking at each of its points every time.
 //
-// Thinning can take a long border's points away one by one from the edge of a growing gap, and has
-// to measure that gap for each. But the point that's farthest from a segment is always a corner of
-// the convex hull. So a gap can be covered with a few runs of points whose hulls are known.
+// removal.stet can take a long border's points away one by one from the end of a growing stretch,
+// and has to measure it for each. But the point that's farthest from a segment is always a corner
+// of the convex hull. So a stretch can be covered with a few runs of points whose hulls are known.
 
 import ./ranking { Rank, Ranker }
 import ./shapes { Point, cross }

@@ -11,7 +11,7 @@ import ./shapes { Point }
 
 // A point's rank is how far the border strays from the line that the point splits, rounded up, but
 // no more than its parent's rank. The point is needed at any tolerance that's less than its rank.
-// thinning.stet may raise it later, to keep a thin ring from turning over.
+// reranking.stet may raise it later, to keep a thin ring from turning over.
 pub type Rank = Int where 0 <= it <= pinned
 
 // The rank of a point that's always drawn. No two points are this far apart.

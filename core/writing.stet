@@ -6,9 +6,9 @@ import parallel
 
 import ./borders { Circuit, Network, Stretch }
 import ./index { area_unit, header_size, magic, version }
-import ./mending { Draft, Summary }
 import ./outlines { Outline }
 import ./ranking { Bend, Ranker }
+import ./reranking { Draft, Summary }
 import ./shapes { District, Point, zero }
 import ./specks
 import ./tree { Chunk, Packer, Tree, layer_count }
@@ -67,8 +67,8 @@ fn pack_borders(rings: [Outline], network: Network) -> List<Batch> {
     for i in 0..cuts[k + 1] - cuts[k] { trees.push(batch.trees.at(i)) }
   }
 
-  mended = mending.mend(Draft { rings, network, trees, summaries })
-  for border, each in mended { trees[border] = each.tree() }
+  reranked = reranking.rerank(Draft { rings, network, trees, summaries })
+  for border, each in reranked { trees[border] = each.tree() }
   parallel.filled_by(
     packed.size,
     k => lay_out(network, summaries, cuts[k], trees[cuts[k]..cuts[k + 1]]),

@@ -3,7 +3,7 @@
 
 import onemap { District, Point, Ring }
 
-// It's about 10 on four cores. If thinning took quadratic time, it would be hundreds.
+// It's about 10 on four cores. If reranking took quadratic time, it would be hundreds.
 const most_slowdown = 60
 
 // Returns three strips on top of each other, each `height` high, that all follow the curve.

@@ -80,8 +80,8 @@ test "nor does one whose neighbor had to keep points" (seed: u32) {
   expect turn_in_outlines(atlas_of(strata.stack(seed, 16))) is none
 }
 
-// Few stacks are like these. One takes three rounds, one has a border that's mended in one round
-// and left as it was in the next, and one's neighbor depends on a mended border's finest layers.
+// Few stacks are like these. One takes three rounds, one has a border that's reranked in one round
+// and left as it was in the next, and one's neighbor depends on a reranked border's finest layers.
 test "nor does one that's put in danger late" {
   expect turn_in_outlines(atlas_of(strata.stack(each(1657, 3277, 122), 16))) is none
 }

@@ -31,7 +31,7 @@ fn repeating(lines: [List<Point>], rise: Int, count: Size) -> List<District> {
   })
 }
 
-// Every other strip is in danger from the start, and mending one puts the next in danger.
+// Every other strip is in danger from the start, and reranking one puts the next in danger.
 fn dominoes() -> List<List<Point>> {
   [path([0, 0, 7, 2, 8, -9, 13, 4, 14, -3]), path([0, 3, 7, 6, 8, -5, 13, 6, 14, -2])]
 }

@@ -39,7 +39,7 @@ data Waiter { cost: i128, border: u32, span: u32, at: u32 }
 
 fn is_cheaper(a: Waiter, b: Waiter) -> Bool { a.cost < b.cost }
 
-type Thinner {
+type Remover {
   cycles: read Cycles,
   chains: List<Chain>,
   gauges: List<Gauge>,
@@ -64,7 +64,7 @@ type Thinner {
 }
 
 // Returns the chains with their new bends.
-pub fn rerank(cycles: Cycles, take chains: List<Chain>) -> List<Chain> {
+pub fn remove_all(cycles: Cycles, take chains: List<Chain>) -> List<Chain> {
   waiters = cycles.areas.map(_ => Heap<Waiter>())
   set_aside = cycles.areas.map(_ => i128(0))
   var areas = cycles.areas.map(_ => i128(0))
@@ -76,28 +76,28 @@ pub fn rerank(cycles: Cycles, take chains: List<Chain>) -> List<Chain> {
   points = chains.sum(line => line.points.size)
   is_waiting = chains.map(line => List.filled(line.points.size, false))
   gauges = chains.map(_ => Gauge.new())
-  var thinner = Thinner { cycles, chains, gauges, areas, set_aside, waiters, is_waiting, points }
-  for border in 0..thinner.chains.size { thinner.queue_cluster(u32(border)) }
-  while thinner.events.pop(is_sooner) is some(event) { thinner.handle(event) }
-  for border, marks in thinner.is_waiting {
+  var remover = Remover { cycles, chains, gauges, areas, set_aside, waiters, is_waiting, points }
+  for border in 0..remover.chains.size { remover.queue_cluster(u32(border)) }
+  while remover.events.pop(is_sooner) is some(event) { remover.handle(event) }
+  for border, marks in remover.is_waiting {
     for at, is_left in marks {
-      if is_left { thinner.chains[border].remove(u32(at), pinned) }
+      if is_left { remover.chains[border].remove(u32(at), pinned) }
     }
   }
 
-  take thinner.chains
+  take remover.chains
 }
 
-fn Thinner.queue_cluster(edit self, border: u32) {
+fn Remover.queue_cluster(edit self, border: u32) {
   rank = @chains[border].next_rank() else return
   @events.push(Event { rank, border, span: u32.max_value(), at: 0, task: :cluster }, is_sooner)
 }
 
-fn Thinner.queue_point(edit self, rank: Rank, border: u32, at: u32, task: Task) {
+fn Remover.queue_point(edit self, rank: Rank, border: u32, at: u32, task: Task) {
   @events.push(Event { rank, border, span: @chains[border].span(at), at, task }, is_sooner)
 }
 
-fn Thinner.handle(edit self, event: Event) {
+fn Remover.handle(edit self, event: Event) {
   Event { rank, border, span, at, task } = event
   (@rank, @border) = (rank, border)
   if task is :woken(cycle, cost) { @set_aside[cycle] -= cost }
@@ -113,13 +113,13 @@ fn Thinner.handle(edit self, event: Event) {
   for User { cycle, .. } in @cycles.users_of(border) { @wake(cycle) }
 }
 
-fn Thinner.spare(self, cycle: u32) -> i128 { @areas[cycle] - @set_aside[cycle] }
+fn Remover.spare(self, cycle: u32) -> i128 { @areas[cycle] - @set_aside[cycle] }
 
 // Returns a cycle that can't spare what this border's swing would take from it, and what that is.
 //
 // A point that was woken may use what has been set aside for others. Otherwise some that each need
 // two cycles could take turns to find one of them spoken for, without end.
-fn Thinner.blocker(self, swing: Swing, was_woken: Bool = false) -> (u32, i128)? {
+fn Remover.blocker(self, swing: Swing, was_woken: Bool = false) -> (u32, i128)? {
   for User { cycle, weight } in @cycles.users_of(@border) {
     limit = if was_woken { @areas[cycle] } else { @spare(cycle) }
     if swing.cost(weight) >= limit { return (cycle, swing.cost(weight)) }
@@ -129,7 +129,7 @@ fn Thinner.blocker(self, swing: Swing, was_woken: Bool = false) -> (u32, i128)? 
 }
 
 // Every point that goes, goes here, so this is where a cycle would lose its area.
-fn Thinner.remove(edit self, at: u32) {
+fn Remover.remove(edit self, at: u32) {
   edit line = @chains[@border]
   change = chain.change_of(line.points, line.links[at].before, at, line.links[at].after)
   line.remove(at, @rank)
@@ -142,7 +142,7 @@ fn Thinner.remove(edit self, at: u32) {
 
 // The root's rank is how far the border strays from the line between the cluster's ends. So the
 // tolerance holds if all the points between those go now, in whatever order.
-fn Thinner.try_cluster(edit self) {
+fn Remover.try_cluster(edit self) {
   cluster = @chains[@border].loosen()
   swing = Swing {}.without(@chains[@border].points, cluster)
   if @chains[@border].is_clear(cluster) and @blocker(swing) is none {
@@ -159,7 +159,7 @@ fn Thinner.try_cluster(edit self) {
 
 // Looks for an order in which all the points between these two can go. As in Graham's scan, one
 // that can't is kept on a stack, and is tried again when the one after it has gone.
-fn Thinner.find_order(self, start: u32, end: u32) -> List<u32>? {
+fn Remover.find_order(self, start: u32, end: u32) -> List<u32>? {
   var kept: List<u32> = [start], order = List<u32>(), swing = Swing {}, next = start
   while next != end {
     next = @chains[@border].links[next].after
@@ -177,7 +177,7 @@ fn Thinner.find_order(self, start: u32, end: u32) -> List<u32>? {
   if kept.size == 2 { order } else { none }
 }
 
-fn Thinner.try_point(edit self, at: u32, task: Task) {
+fn Remover.try_point(edit self, at: u32, task: Task) {
   Link { before, after } = copy @chains[@border].links[at]
   swing = Swing {}.then(chain.change_of(@chains[@border].points, before, at, after))
   if @blocker(swing, task is :woken(_, _)) is some((cycle, cost)) {
@@ -204,7 +204,7 @@ fn Thinner.try_point(edit self, at: u32, task: Task) {
 }
 
 // Queues as many of the cycle's waiters as it can now pay for, from the cheapest up.
-fn Thinner.wake(edit self, cycle: u32) {
+fn Remover.wake(edit self, cycle: u32) {
   while @waiters[cycle].peek() is some(first) and first.cost < @spare(cycle) {
     Waiter { cost, border, span, at } = copy first
     @waiters[cycle].pop(is_cheaper)

@@ -1,8 +1,8 @@
 // Finds the few cycles that may go flat or turn over, and has their borders ranked again.
 //
 // A cycle is safe if it keeps some area with each of its borders at its worst, which takes no look
-// at their points. The others are thinned in groups that share no border, and so on any core. That
-// can put a neighbor in danger, and then it joins them, and they're thinned again.
+// at their points. The others are reranked by removal.stet, in groups that share no border, and so
+// on any core. That can put a neighbor in danger, and then it joins them, and they start over.
 
 import parallel
 
@@ -11,8 +11,8 @@ import ./chain { Chain, Swing }
 import ./cycles { Cycles, Term }
 import ./outlines { Outline }
 import ./ranking { Bend, Rank, pinned }
+import ./removal
 import ./shapes { Point }
-import ./thinning
 import ./tree { Chunk, Layer, Packer, Tree, top_layer }
 
 // For each of a border's layers but the top one, from the bottom up, `swings` has the swing from
@@ -40,9 +40,9 @@ fn Summary.swing_to(self, layer: Int) -> Swing {
 pub data Draft { rings: [Outline], network: read Network, trees: [Tree], summaries: [Summary] }
 
 // A border's new tree, and its swing from full detail to the coarsest.
-pub type Mended { chunks: List<Chunk>, bytes: List<u8>, swing: Swing }
+pub type Reranked { chunks: List<Chunk>, bytes: List<u8>, swing: Swing }
 
-pub fn Mended.tree(self) -> Tree { Tree { chunks: @chunks, bytes: @bytes } }
+pub fn Reranked.tree(self) -> Tree { Tree { chunks: @chunks, bytes: @bytes } }
 
 // Danger could pass along a row of cycles, one in each round, so a round also watches the cycles
 // near those in danger, twice as far as the last did. But most maps are done in this many rounds,
@@ -50,27 +50,27 @@ pub fn Mended.tree(self) -> Tree { Tree { chunks: @chunks, bytes: @bytes } }
 const short_rounds = 2
 
 // Returns the borders that need new trees, by their numbers.
-pub fn mend(draft: Draft) -> Map<u32, Mended> {
+pub fn rerank(draft: Draft) -> Map<u32, Reranked> {
   all = cycles.find(draft.rings, draft.network, draft.summaries.map(summary => summary.area))
-  var mended = Map<u32, Mended>(), is_watched = all.areas.map(_ => false)
+  var reranked = Map<u32, Reranked>(), is_watched = all.areas.map(_ => false)
 
   // This round's reach is more than there are cycles, so the one after it finds none in danger.
   longest_round = short_rounds + all.areas.size.bit_width()
   for round in 0..=longest_round + 1 {
     is_in_danger = parallel.filled_by(all.areas.size, cycle => {
       not is_watched[cycle] and not is_safe(all, cycle, border => {
-        mended.get(border)?.swing else draft.summaries[border].swing_to(top_layer)
+        reranked.get(border)?.swing else draft.summaries[border].swing_to(top_layer)
       })
     })
 
-    if not is_in_danger.has(true) { return mended }
+    if not is_in_danger.has(true) { return reranked }
 
     reach = if round < short_rounds { 0 } else { 1 << (round - short_rounds) }
     added = watch(all, is_in_danger, reach, edit is_watched)
     groups = groups_with(all, added, is_watched)
-    for found in take parallel.map(groups, group => draft.thin(all, group)) {
+    for found in take parallel.map(groups, group => draft.rerank_group(all, group)) {
       for (border, change) in take found {
-        if take change is some(new) { mended[border] = new } else { mended.swap_remove(border) }
+        if take change is some(new) { reranked[border] = new } else { reranked.swap_remove(border) }
       }
     }
   }
@@ -126,7 +126,7 @@ fn groups_with(all: Cycles, seeds: [u32], is_watched: [Bool]) -> List<List<u32>>
 }
 
 // Returns each of the group's borders, with its new tree if it needs one.
-fn Draft.thin(self, all: Cycles, group: [u32]) -> List<(u32, Mended?)> {
+fn Draft.rerank_group(self, all: Cycles, group: [u32]) -> List<(u32, Reranked?)> {
   // The layers below this one can go as they were first ranked.
   first = top_layer.partition_point(layer => {
     group.all(cycle => is_safe(all, cycle, border => @summaries[border].swing_to(layer)))
@@ -134,7 +134,7 @@ fn Draft.thin(self, all: Cycles, group: [u32]) -> List<(u32, Mended?)> {
 
   (part, numbers) = all.part(group)
   least_rank = tree.lowest_rank(u8(first))
-  chains = thinning.rerank(part, parallel.map(numbers, border => @chain_of(border, least_rank)))
+  chains = removal.remove_all(part, parallel.map(numbers, border => @chain_of(border, least_rank)))
   parallel.filled_by(numbers.size, i => {
     if not chains[i].is_changed { return (numbers[i], none) }
     (numbers[i], repack(chains[i], least_rank, @summaries[numbers[i]].swing_to(first - 1)))
@@ -148,11 +148,11 @@ fn Draft.chain_of(self, border: u32, least_rank: Rank) -> Chain {
 }
 
 // `below` is the swing of the bends that have less than `least_rank`.
-fn repack(line: Chain, least_rank: Rank, below: Swing) -> Mended {
+fn repack(line: Chain, least_rank: Rank, below: Swing) -> Reranked {
   var packer = Packer.new(line.points.size, line.bends.size)
   packer.add(line.points, line.bends)
   start = line.bends.partition_point(bend => bend.rank == pinned)
   end = line.bends.partition_point(bend => bend.rank >= least_rank)
   swing = below.without(line.points, line.bends[start..end])
-  Mended { chunks: packer.chunks, bytes: packer.bytes(), swing }
+  Reranked { chunks: packer.chunks, bytes: packer.bytes(), swing }
 }
