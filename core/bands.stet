@@ -3,7 +3,7 @@
 
 import parallel
 
-import ./outlines { Outline }
+import ./cleaning { CleanRing }
 import ./shapes { Point }
 import ./workload
 
@@ -19,7 +19,7 @@ const bin_points = 16_384
 
 // Returns the pieces of all the rings, in the order of their bins.
 pub fn divide(
-  rings: [Outline],
+  rings: [CleanRing],
   across: Int = edges_across,
   per_bin: Int = bin_points,
 ) -> List<Piece> {

@@ -3,9 +3,9 @@
 import parallel
 
 import ./bands { Piece }
+import ./cleaning { CleanRing, max_points }
 import ./junctions { Finder, Visit }
 import ./missing_check { Checker }
-import ./outlines { Outline, max_points }
 import ./shapes { District, Point }
 import ./workload
 
@@ -83,7 +83,7 @@ pub data Circuit {
 // Each border runs from one junction to the next, and includes both.
 pub data Network { borders: List<Stretch>, districts: List<List<Circuit>> }
 
-pub fn Network.lines(self, rings: [Outline]) -> List<List<Point>> {
+pub fn Network.lines(self, rings: [CleanRing]) -> List<List<Point>> {
   @borders.map(border => {
     var points = List<Point>()
     border.append_to(edit points, rings)
@@ -99,8 +99,8 @@ pub fn Network.first_user(self, border: Size) -> Size {
 }
 
 // Returns every ring of every district, in order.
-pub fn rings_of(districts: [District]) -> List<Outline> fails BadMap {
-  rings = outlines.of(districts)
+pub fn rings_of(districts: [District]) -> List<CleanRing> fails BadMap {
+  rings = cleaning.clean(districts)
   var next = 0
   for district in districts {
     for number in 0..district.rings.size {
@@ -118,7 +118,7 @@ pub fn rings_of(districts: [District]) -> List<Outline> fails BadMap {
 pub data Survey { stops: List<List<u32>>, has_junction: List<Bool>, has_miss: Bool }
 
 // Returns the districts' rings, and what a survey finds in them.
-pub fn survey_map(districts: [District]) -> (List<Outline>, Survey) fails BadMap {
+pub fn survey_map(districts: [District]) -> (List<CleanRing>, Survey) fails BadMap {
   tested claim if succeeds and result.0.sum(ring => ring.points().size) <= 100 {
     junctions.are_stops(result.1.stops, result.0)
   }
@@ -129,7 +129,7 @@ pub fn survey_map(districts: [District]) -> (List<Outline>, Survey) fails BadMap
 }
 
 // `pieces` is what `bands.divide` gives.
-pub fn survey(rings: [Outline], pieces: [Piece]) -> Survey {
+pub fn survey(rings: [CleanRing], pieces: [Piece]) -> Survey {
   bins = pieces.chunks_by(piece => piece.bin)
 
   // Each batch has to make tables of its own, so there are few.
@@ -158,7 +158,7 @@ pub fn survey(rings: [Outline], pieces: [Piece]) -> Survey {
 }
 
 // `stops` has each ring's junctions.
-pub fn cut(districts: [District], rings: [Outline], stops: [List<u32>]) -> Network {
+pub fn cut(districts: [District], rings: [CleanRing], stops: [List<u32>]) -> Network {
   var cutter = Cutter {}, next = 0
   cutter.by_first_step.reserve(stops.sum(list => list.size) + stops.size)
   circuits = districts.map(district => district.rings.map(given => {
@@ -182,7 +182,7 @@ pub fn cut(districts: [District], rings: [Outline], stops: [List<u32>]) -> Netwo
 pub data Stretch { ring: u32, start: u32, edges: u32, first: Point, last: Point }
 
 // Appends the border's points, with both of its ends.
-pub fn Stretch.append_to(self, edit out: List<Point>, rings: [Outline]) {
+pub fn Stretch.append_to(self, edit out: List<Point>, rings: [CleanRing]) {
   points = rings[@ring].points()
   end = Int(@start) + @edges + 1
   out.extend(points[@start..min(end, points.size)])

@@ -6,9 +6,9 @@
 // each face (see faces.stet) is a cycle too. A ring goes around whole faces, unless it crosses.
 
 import ./borders { Area, Network, Side, swept_area }
+import ./cleaning { CleanRing }
 import ./faces
 import ./group { Walk }
-import ./outlines { Outline }
 import ./sheet
 
 // A cycle follows this border `weight` more times forward than backward.
@@ -61,7 +61,7 @@ pub fn Cycles.part(self, chosen: [u32]) -> (Cycles, List<u32>) {
 
 // `areas` goes by the borders' numbers. The cycles' order decides ties when points are ranked
 // again, so another order could give another file.
-pub fn find(rings: [Outline], network: Network, areas: [Area]) -> Cycles {
+pub fn find(rings: [CleanRing], network: Network, areas: [Area]) -> Cycles {
   walks = walks_of(network, areas)
   members = members_of(network, walks)
   whole_edge = group.rings_around(walks)

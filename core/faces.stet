@@ -3,7 +3,7 @@
 import parallel
 
 import ./borders { Area, Network, Side }
-import ./outlines { Outline }
+import ./cleaning { CleanRing }
 import ./plane { Census, Links }
 import ./shapes { Point }
 
@@ -12,7 +12,7 @@ data Spoke { side: Side, junction: Point, second: Point }
 
 // Returns the sides around each face, which is on their left. If borders cross between junctions,
 // the angles may not fit together in a plane, and then there are none.
-pub fn of(rings: [Outline], network: Network, areas: [Area]) -> List<List<Side>> {
+pub fn of(rings: [CleanRing], network: Network, areas: [Area]) -> List<List<Side>> {
   var spokes = List.filled_by(2 * network.borders.size, number => {
     spoke_of(rings, network, Side.numbered(number))
   })
@@ -44,7 +44,7 @@ fn links_at(meetings: [[Spoke]], border_count: Size) -> Links {
   links
 }
 
-fn spoke_of(rings: [Outline], network: Network, side: Side) -> Spoke {
+fn spoke_of(rings: [CleanRing], network: Network, side: Side) -> Spoke {
   border = network.borders[side.border]
   points = rings[border.ring].points()
   (junction, step) = if side.is_reversed {

@@ -3,12 +3,12 @@
 // a point that isn't a junction follow the same course, in both directions, until they reach one.
 
 import ./bands { Piece }
+import ./cleaning { CleanRing }
 import ./missing_check { Checker }
-import ./outlines { Outline }
 import ./shapes { Point }
 
 // Whether each ring stops at just its junctions, or at its leftmost point if it has none.
-pub spec fn are_stops(stops: [List<u32>], rings: [Outline]) -> Bool {
+pub spec fn are_stops(stops: [List<u32>], rings: [CleanRing]) -> Bool {
   passes = rings.flat_map(ring => passes_of(ring.points()))
   stops.size == rings.size and every number, ring in rings {
     points = ring.points()
@@ -71,7 +71,7 @@ const lookahead = 4
 // gets all of their edges, but for those that are known to repeat an earlier one.
 pub simd fn Finder.search(
   edit self,
-  rings: [Outline],
+  rings: [CleanRing],
   pieces: [Piece],
   edit visits: List<Visit>,
   edit checker: Checker,
@@ -106,7 +106,7 @@ pub simd fn Finder.search(
   }
 }
 
-inline fn Finder.gather(edit self, rings: [Outline], pieces: [Piece]) {
+inline fn Finder.gather(edit self, rings: [CleanRing], pieces: [Piece]) {
   @trail.clear()
   for i, Piece { ring, start, count, .. } in pieces {
     if pieces.get(i + 2 * lookahead) is some(coming) { rings.prefetch(coming.ring) }
@@ -183,7 +183,7 @@ inline fn Finder.match_piece(edit self, start: Int, end: Int, bits: Int, edit ch
 // A ring that meets no other, such as an island, gets its leftmost point as a junction. That
 // doesn't depend on where the ring starts, so an enclave and the hole around it choose alike.
 // Returns each visit to that point, since a ring may go round twice.
-pub fn leftmost(ring: Outline) -> List<u32> {
+pub fn leftmost(ring: CleanRing) -> List<u32> {
   points = ring.points()
   left = (ring.bounds else panic("a ring has points")).low.x
   var visits = List<u32>()

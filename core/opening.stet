@@ -8,8 +8,8 @@ import masks
 import parallel
 
 import ./borders { Area, Side }
+import ./cleaning { max_points }
 import ./index { BadFile, Border, Route, Entry, Index, Layers, Shelf, header_size, shelf_size }
-import ./outlines { max_points }
 import ./shapes { Bounds, Point, zero }
 import ./shelving { Load, are_listed }
 import ./specks

@@ -8,8 +8,8 @@ import parallel
 
 import ./borders { Area, Network }
 import ./chain { Chain, Swing }
+import ./cleaning { CleanRing }
 import ./cycles { Cycles, Term }
-import ./outlines { Outline }
 import ./ranking { Bend, Rank, pinned }
 import ./removal
 import ./shapes { Point }
@@ -37,7 +37,7 @@ fn Summary.swing_to(self, layer: Int) -> Swing {
 }
 
 // The map as it was first ranked. `trees` and `summaries` go by the borders' numbers.
-pub data Draft { rings: [Outline], network: read Network, trees: [Tree], summaries: [Summary] }
+pub data Draft { rings: [CleanRing], network: read Network, trees: [Tree], summaries: [Summary] }
 
 // A border's new tree, and its swing from full detail to the coarsest.
 pub type Reranked { chunks: List<Chunk>, bytes: List<u8>, swing: Swing }

@@ -5,8 +5,8 @@ part proofs/shelving
 import leb128
 import cpu/simd
 
+import ./cleaning { max_points }
 import ./index { BadFile, Border, Cell, Large, Shape, Shelf, shelf_size }
-import ./outlines { max_points }
 import ./tree { Chunk, Width, layer_count }
 
 // A shelf, and how many bytes and nodes it adds to each layer.

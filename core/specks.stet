@@ -7,8 +7,8 @@
 // time that the other could. A loop therefore either always stays, or goes by its own size alone.
 
 import ./borders { Circuit, Network }
+import ./cleaning { CleanRing }
 import ./nesting { Probe, Suspect }
-import ./outlines { Outline }
 import ./shapes { Bounds, Point }
 
 // A border's extent is the larger of its width and its height, and it's left out at any speck size
@@ -16,7 +16,7 @@ import ./shapes { Bounds, Point }
 pub const stays = 0
 
 // Returns each border's extent. `has_junction` goes by the rings' numbers.
-pub fn extents_of(rings: [Outline], network: Network, has_junction: [Bool]) -> List<u32> {
+pub fn extents_of(rings: [CleanRing], network: Network, has_junction: [Bool]) -> List<u32> {
   // No district loses all of its rings, and no border with a junction is a speck.
   claim every circuits in network.districts { keeps_a_ring(circuits, result) }
   claim result.size == network.borders.size and every number, border in network.borders {
@@ -39,13 +39,13 @@ spec fn keeps_a_ring(circuits: [Circuit], extents: [u32]) -> Bool {
   }
 }
 
-fn bounds_of(ring: Outline) -> Bounds { ring.bounds else panic("a ring has points") }
+fn bounds_of(ring: CleanRing) -> Bounds { ring.bounds else panic("a ring has points") }
 
 // If a ring can go at all, this is its only border.
 fn loop_of(circuit: Circuit) -> u32 { circuit.sides[0].border }
 
 // A hole is only the largest in a district that has nothing else, which mustn't vanish either.
-fn keep_largest(rings: [Outline], network: Network, edit extents: [u32]) {
+fn keep_largest(rings: [CleanRing], network: Network, edit extents: [u32]) {
   var next = 0
   for circuits in network.districts {
     own = rings[next..next + circuits.size]
@@ -81,7 +81,7 @@ fn keep_shared(network: Network, edit extents: [u32]) {
 
 // Each round keeps the rings around those that the one before it kept. Unless rings cross, the
 // first round finds them all.
-fn keep_surrounding(rings: [Outline], network: Network, edit extents: [u32]) {
+fn keep_surrounding(rings: [CleanRing], network: Network, edit extents: [u32]) {
   loops = network.districts.flat_map(circuits => circuits.map(circuit => loop_of(circuit)))
   var waiting = List.filled_by(rings.size, ring => u32(ring))
   loop {
@@ -103,6 +103,6 @@ fn keep_surrounding(rings: [Outline], network: Network, edit extents: [u32]) {
   }
 }
 
-fn probe_of(ring: Outline) -> Probe {
+fn probe_of(ring: CleanRing) -> Probe {
   Probe { start: ring.points()[0], end: ring.points()[1], bounds: bounds_of(ring) }
 }

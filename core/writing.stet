@@ -5,8 +5,8 @@ import leb128
 import parallel
 
 import ./borders { Circuit, Network, Stretch }
+import ./cleaning { CleanRing }
 import ./index { area_unit, header_size, magic, version }
-import ./outlines { Outline }
 import ./ranking { Bend, Ranker }
 import ./reranking { Draft, Summary }
 import ./shapes { District, Point, zero }
@@ -17,7 +17,7 @@ import ./workload
 // `network` is what the districts' rings were cut into, and `has_junction` is as in `Survey`.
 pub fn write_file(
   districts: [District],
-  rings: [Outline],
+  rings: [CleanRing],
   network: Network,
   has_junction: [Bool],
 ) -> List<u8> {
@@ -56,7 +56,7 @@ fn join(parts: [[u8]]) -> List<u8> {
   file
 }
 
-fn pack_borders(rings: [Outline], network: Network) -> List<Batch> {
+fn pack_borders(rings: [CleanRing], network: Network) -> List<Batch> {
   pins = ranking.pins_needed(network)
   cuts = workload.batches(pins.size, 48, border => network.borders[border].edges)
   var packed =
@@ -91,7 +91,7 @@ fn Trees.at(self, number: Int) -> Tree {
 type Packed { trees: Trees, summaries: List<Summary> }
 
 // Ranks and packs the borders from `first` up to `end`.
-fn pack_batch(rings: [Outline], network: Network, pins: [Size], first: Int, end: Int) -> Packed {
+fn pack_batch(rings: [CleanRing], network: Network, pins: [Size], first: Int, end: Int) -> Packed {
   longest = network.borders[first..end].max_by(border => border.edges)?.edges else 0
   total = network.borders[first..end].sum(border => Int(border.edges))
   var ranker = Ranker.new(Int(longest) + 1)
@@ -163,7 +163,7 @@ fn put_border(edit out: List<u8>, border: Stretch, previous: Point, area: i128, 
   }
 }
 
-fn put_districts(edit out: List<u8>, districts: [District], rings: [Outline], network: Network) {
+fn put_districts(edit out: List<u8>, districts: [District], rings: [CleanRing], network: Network) {
   put(edit out, districts.size)
   var rest = rings
   for number, circuits in network.districts {

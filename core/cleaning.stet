@@ -8,7 +8,7 @@ import ./shapes { Bounds, District, Point }
 pub const max_points = 0xffff_ffff
 
 // A ring, which is only copied if it has repeats. `is_closed` and `repeats` are as in `Circuit`.
-pub data Outline {
+pub data CleanRing {
   given: [Point],
   cleaned: List<Point>,
   is_closed: Bool,
@@ -20,24 +20,24 @@ pub data Outline {
 }
 
 // Returns the ring's points, without any that's the same as the one before it.
-pub inline fn Outline.points(self) -> [Point] {
+pub inline fn CleanRing.points(self) -> [Point] {
   all = if @repeats.is_empty() { @given } else { @cleaned[..] }
   all[..all.size - Int(@is_closed)]
 }
 
 // Returns every ring of every district, in order.
-pub fn of(districts: [District]) -> List<Outline> {
+pub fn clean(districts: [District]) -> List<CleanRing> {
   var rings = List<[Point]>()
   for district in districts {
     for ring in district.rings { rings.push(ring.points) }
   }
 
-  var all = List<Outline>(), measures = parallel.map(rings, points => measure(points))
+  var all = List<CleanRing>(), measures = parallel.map(rings, points => measure(points))
   all.reserve_exact(rings.size)
   for i, given in rings {
     is_closed = not given.is_empty() and given.first() == given.last()
     edit found = measures[i]
-    all.push(Outline {
+    all.push(CleanRing {
       given,
       cleaned: found.cleaned.take(),
       is_closed,
