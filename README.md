@@ -166,7 +166,7 @@ The proofs about answers and reads also say nothing of a call that fails, so it'
 - **A finer detail never removes a point from a ring that's drawn.** A smaller tolerance is finer, and of any two details, one is at least as fine as the other. That a larger budget reaches a finer detail is only tested.
 - **A tolerance keeps just the points that are ranked above it,** and those that are always kept. That the drawing is then within the tolerance is only tested.
 - **A group's edge never follows a border in both directions,** unless the file wrongly says that only one ring follows it. That the edge has the right borders, joined into the right rings and holes, is only tested.
-- **Packing a border into bits loses nothing.** Its points and their ranks can be read back exactly, whatever the coordinates, if it was ranked correctly.
+- **Encoding a border in bits loses nothing.** Its points and their ranks can be read back exactly, whatever the coordinates, if it was ranked correctly.
 
 These leave out `outlines` when it gives rings as they were packed, which is at `:full`, with a budget that covers them all, or with such an answer's detail. So it's only tested that full detail restores the original. It's also only tested that no ring goes flat or turns over.
 
@@ -187,7 +187,7 @@ These leave out `outlines` when it gives rings as they were packed, which is at 
 **Damaged files**
 
 - **`open_bytes` neither panics nor hangs, whatever the bytes are,** and `open` reads the index with the same code. `names_in` and `bounds` don't panic either.
-- **Whatever a file says, these steps of a request come to an end:** planning its reads, choosing a budget's points, finding a group's edge and tracing rings. Unpacking a border's points can't panic. That a whole request never panics is only tested.
+- **Whatever a file says, these steps of a request come to an end:** planning its reads, choosing a budget's points, finding a group's edge and tracing rings. Decoding a border's points can't panic. That a whole request never panics is only tested.
 
 ## What's checked on every call
 

@@ -2,7 +2,7 @@
 
 part of request
 
-// A batch has to have this much work to be worth waking another core. A node that's unpacked
+// A batch has to have this much work to be worth waking another core. A node that's decoded
 // counts as 1, and a side as `side_work`.
 const least_work = 12_000
 const side_work = 2

@@ -1,4 +1,4 @@
-// Says what a border's nodes mean. The packer and the reader are both proved to agree with it.
+// Says what a border's nodes mean. The encoder and the reader are both proved to agree with it.
 
 import ./shapes { Point }
 

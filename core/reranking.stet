@@ -13,7 +13,7 @@ import ./cycles { Cycles, Term }
 import ./ranking { Bend, Rank, pinned }
 import ./removal
 import ./shapes { Point }
-import ./tree { Chunk, Layer, Packer, Tree, top_layer }
+import ./tree { Chunk, Layer, Encoder, Tree, top_layer }
 
 // For each of a border's layers but the top one, from the bottom up, `swings` has the swing from
 // full detail until that layer has gone.
@@ -137,7 +137,7 @@ fn Draft.rerank_group(self, all: Cycles, group: [u32]) -> List<(u32, Reranked?)>
   chains = removal.remove_all(part, parallel.map(numbers, border => @chain_of(border, least_rank)))
   parallel.filled_by(numbers.size, i => {
     if not chains[i].is_changed { return (numbers[i], none) }
-    (numbers[i], repack(chains[i], least_rank, @summaries[numbers[i]].swing_to(first - 1)))
+    (numbers[i], encode(chains[i], least_rank, @summaries[numbers[i]].swing_to(first - 1)))
   })
 }
 
@@ -148,11 +148,11 @@ fn Draft.chain_of(self, border: u32, least_rank: Rank) -> Chain {
 }
 
 // `below` is the swing of the bends that have less than `least_rank`.
-fn repack(line: Chain, least_rank: Rank, below: Swing) -> Reranked {
-  var packer = Packer.new(line.points.size, line.bends.size)
-  packer.add(line.points, line.bends)
+fn encode(line: Chain, least_rank: Rank, below: Swing) -> Reranked {
+  var encoder = Encoder.new(line.points.size, line.bends.size)
+  encoder.add(line.points, line.bends)
   start = line.bends.partition_point(bend => bend.rank == pinned)
   end = line.bends.partition_point(bend => bend.rank >= least_rank)
   swing = below.without(line.points, line.bends[start..end])
-  Reranked { chunks: packer.chunks, bytes: packer.bytes(), swing }
+  Reranked { chunks: encoder.chunks, bytes: encoder.bytes(), swing }
 }

@@ -1,5 +1,5 @@
 // Restores a large region at full detail. Every ring's size is known then, so it can be filled in
-// any order. Each border is unpacked once and copied to the rings that follow it, and the file is
+// any order. Each border is decoded once and copied to the rings that follow it, and the file is
 // read in waves, so that little more than the answer is ever in memory.
 
 import parallel
@@ -153,7 +153,7 @@ fn divide(wanted: [Side], starts: [Int], points: Int) -> List<Int> {
   cuts
 }
 
-// Unpacks the wave's borders into `lines`, and copies them to the rings that follow them.
+// Decodes the wave's borders into `lines`, and copies them to the rings that follow them.
 fn Work.pour(edit self) {
   contents = @contents
   (numbers, speck_size, starts, wave) = (@numbers, @speck_size, @starts, @wave)
@@ -164,22 +164,22 @@ fn Work.pour(edit self) {
   cuts = divide(wave, starts, size / parts_in_wave)
   bounds = cuts.map(cut => if cut < wave.size { starts[wave[cut].border] - base } else { size })
   parallel.parts(edit @lines, bounds, (k, edit part) => {
-    unpack(contents, wave[cuts[k]..cuts[k + 1]], reading, edit part)
+    decode(contents, wave[cuts[k]..cuts[k + 1]], reading, edit part)
   }) catch _ {
     @is_damaged = true
   }
 
-  unpacked = Unpacked { first, last, points: @lines, starts }
+  decoded = Decoded { first, last, points: @lines, starts }
   @answer.parallel_each((i, edit district) => {
-    if not contents.all_sides_of(numbers[i]).any(side => unpacked.has(side)) { return }
+    if not contents.all_sides_of(numbers[i]).any(side => decoded.has(side)) { return }
     contents.each_kept(numbers[i], speck_size, (k, route) => {
-      fill_ring(contents, route, unpacked, edit district.rings[k].points)
+      fill_ring(contents, route, decoded, edit district.rings[k].points)
     })
   })
 }
 
 // Writes the borders end to end, each from its start.
-simd fn unpack(contents: Index, wanted: [Side], reading: Reading, edit out: [Point]) fails BadFile {
+simd fn decode(contents: Index, wanted: [Side], reading: Reading, edit out: [Point]) fails BadFile {
   claim terminates
   claim every trees: List<u8> {
     if succeeds and reading.is_from(contents, trees) {
@@ -198,7 +198,7 @@ simd fn unpack(contents: Index, wanted: [Side], reading: Reading, edit out: [Poi
     }
 
     border = contents.borders[side.border]
-    tracing.unpack(edit line, contents, side.border, reading)
+    tracing.decode(edit line, contents, side.border, reading)
     end = at + 1 + line.nodes
     (out[at], out[end]) = (border.start, border.end)
     if not line.join(border.start, border.end, false, edit out[at + 1..end]) { fail :damaged }
@@ -211,26 +211,26 @@ spec fn lines_of(contents: Index, trees: [u8], cutoff: Cutoff, wanted: [Side]) -
 }
 
 // The points of the wanted borders from `first` to `last`.
-type Unpacked { first: u32, last: u32, points: [Point], starts: [Int] }
+type Decoded { first: u32, last: u32, points: [Point], starts: [Int] }
 
-inline fn Unpacked.has(self, side: Side) -> Bool { @first <= side.border <= @last }
+inline fn Decoded.has(self, side: Side) -> Bool { @first <= side.border <= @last }
 
 // Copies in the sides that are in this wave. A ring gets its memory when it's first needed, and
 // starts where the original did.
-simd fn fill_ring(contents: Index, route: Route, unpacked: Unpacked, edit ring: List<Point>) {
+simd fn fill_ring(contents: Index, route: Route, decoded: Decoded, edit ring: List<Point>) {
   claim terminates
 
   var at = Int(route.lead)
   for side in contents.sides_of(route) {
     count = contents.inner_points(side.border) + 1
-    if unpacked.has(side) {
+    if decoded.has(side) {
       if ring.is_empty() {
         ring.reserve_exact(route.size + Int(route.is_closed))
         ring.grow_to(route.size, zero)
       }
 
-      start = unpacked.starts[side.border] - unpacked.starts[unpacked.first]
-      line = unpacked.points[start..start + count + 1]
+      start = decoded.starts[side.border] - decoded.starts[decoded.first]
+      line = decoded.points[start..start + count + 1]
       fit = min(count, ring.size - at)
       if side.is_reversed {
         shapes.copy_backward(edit ring[at..at + fit], line[count + 1 - fit..])

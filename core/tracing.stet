@@ -1,4 +1,4 @@
-// Unpacks borders, and joins them into rings.
+// Decodes borders, and joins them into rings.
 
 part proofs/tracing
 
@@ -122,7 +122,7 @@ inline fn Tracer.add_inner_points(
   slot = Int(side.border) & (@recent.size - 1)
   earlier = copy @recent[slot]
   is_known = earlier.side.border == side.border and earlier.end > 0
-  if not is_known { unpack(edit @line, contents, side.border, reading) }
+  if not is_known { decode(edit @line, contents, side.border, reading) }
   end = start + if is_known { Int(earlier.end) - earlier.start } else { @line.nodes }
   if @points.size < end { @points.grow_to(2 * end, zero) }
 
@@ -152,7 +152,7 @@ inline fn Tracer.add_inner_points(
 }
 
 // Puts the border's nodes in the line, as far as the cutoff.
-pub inline fn unpack(edit line: Line, contents: Index, border: u32, reading: Reading) {
+pub inline fn decode(edit line: Line, contents: Index, border: u32, reading: Reading) {
   claim every trees: List<u8> {
     if reading.is_from(contents, trees) {
       line.waiting() == kept(nodes_of(contents, trees, border), reading.cutoff, border)
@@ -190,7 +190,7 @@ pub inline fn unpack(edit line: Line, contents: Index, border: u32, reading: Rea
       chunk_is_kept(line.waiting(), ahead, bytes, count, contents, trees, reading, border)
     }
 
-    line.unpack(placed.chunk, bytes, count)
+    line.decode(placed.chunk, bytes, count)
     spec ahead = ahead[1..]
   }
 

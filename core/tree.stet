@@ -1,4 +1,4 @@
-// Packs a border's refinement tree into bits, and unpacks as much of it as is wanted.
+// Encodes a border's refinement tree into bits, and decodes as much of it as is wanted.
 //
 // The nodes are stored from the highest rank to the lowest, so every level of detail is a prefix of
 // them. They're divided into layers by the bit width of their rank, and a border's nodes in one
@@ -9,9 +9,9 @@
 //           the one that follows the nth node, as the line stands before this node is added
 //   dx, dy  the zigzag codes of the point's offset from the middle of that segment
 //
-// Fields are packed lowest bit first, and a chunk is padded to a whole byte.
+// Fields are stored lowest bit first, and a chunk is padded to a whole byte.
 
-part packing, unpacking, proofs/packing, proofs/unpacking
+part encoding, decoding, proofs/encoding, proofs/decoding
 
 import cursor/low_bits { bit_at, number_at, word_matches }
 
@@ -107,7 +107,7 @@ pub inline fn Chunk.rank_of(self, bytes: [u8], n: Int) -> Int {
 // A border's chunks from the top layer down, and their bytes end to end.
 pub data Tree { chunks: [Chunk], bytes: [u8] }
 
-// Returns the bends that the tree was packed from.
+// Returns the bends that the tree was encoded from.
 pub fn Tree.bends(self) -> List<Bend> {
   last = u32(@chunks.sum(chunk => Int(chunk.count)) + 1)
 

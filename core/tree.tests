@@ -1,11 +1,11 @@
 import ./samples { path }
 
-data Packed { chunks: List<Chunk>, bytes: List<u8> }
+data Encoded { chunks: List<Chunk>, bytes: List<u8> }
 
-fn pack(border: [Point], bends: [Bend]) -> Packed {
-  var packer = Packer.new()
-  packer.add(border, bends)
-  Packed { chunks: packer.chunks, bytes: packer.bytes() }
+fn encode(border: [Point], bends: [Bend]) -> Encoded {
+  var encoder = Encoder.new()
+  encoder.add(border, bends)
+  Encoded { chunks: encoder.chunks, bytes: encoder.bytes() }
 }
 
 fn ranked(border: [Point], pins: Size) -> List<Bend> {
@@ -14,12 +14,12 @@ fn ranked(border: [Point], pins: Size) -> List<Bend> {
   ranker.bends().list()
 }
 
-// Nodes are unpacked a row at a time if enough bytes follow them, and otherwise one by one.
-fn unpacked(border: [Point], tree: Packed, nodes: Size, is_reversed: Bool) -> List<Point> {
+// Nodes are decoded a row at a time if enough bytes follow them, and otherwise one by one.
+fn decoded(border: [Point], tree: Encoded, nodes: Size, is_reversed: Bool) -> List<Point> {
   var line = Line.new(), at = 0
   bytes = tree.bytes + List.filled(if is_reversed { 0 } else { row_reach }, 255)
   for chunk in tree.chunks {
-    line.unpack(chunk, bytes[at..], min(chunk.count, nodes - line.nodes))
+    line.decode(chunk, bytes[at..], min(chunk.count, nodes - line.nodes))
     at += chunk.byte_size()
   }
 
@@ -34,13 +34,13 @@ test "the format, worked by hand" {
 
   // The rank is 6, so the layer is 3, and two bits hold the rest of it. The gap is 0, in one bit.
   // The offset from (4, 0) is (0, 6), whose codes are 0 and 12, in four bits each.
-  expect pack(border, ranked(border, 0)) == Packed {
+  expect encode(border, ranked(border, 0)) == Encoded {
     chunks: [Chunk { count: 1, layer: 3, gap_width: 1, offset_width: 4 }],
     bytes: [0b0_0000_0_10, 0b110],
   }
 }
 
-test "every prefix unpacks to its own points, in order" (
+test "every prefix decodes to its own points, in order" (
   start: Point,
   middle: List<Point>,
   end: Point,
@@ -48,12 +48,12 @@ test "every prefix unpacks to its own points, in order" (
 ) {
   border = [start].list() + middle + [end].list()
   bends = ranked(border, Int(is_pinned))
-  tree = pack(border, bends)
+  tree = encode(border, bends)
   expect Tree { chunks: tree.chunks, bytes: tree.bytes }.bends() == bends
   for nodes in 0..=bends.size {
     inner = bends[..nodes].map(bend => bend.at).sorted().map(at => border[at])
-    expect unpacked(border, tree, nodes, false) == inner
-    expect unpacked(border, tree, nodes, true) == inner.reversed()
+    expect decoded(border, tree, nodes, false) == inner
+    expect decoded(border, tree, nodes, true) == inner.reversed()
   }
 
   var at = 0, earlier = 0
@@ -69,6 +69,6 @@ test "every prefix unpacks to its own points, in order" (
 test "a node can't split a segment that comes after it" {
   var line = Line.new(), points = List.filled(1, zero)
   bytes = List.filled(each(1, row_reach), u8(1))
-  line.unpack(Chunk { count: 1, layer: 0, gap_width: 1, offset_width: 0 }, bytes, 1)
+  line.decode(Chunk { count: 1, layer: 0, gap_width: 1, offset_width: 0 }, bytes, 1)
   expect not line.join(zero, Point { x: 8, y: 0 }, false, edit points)
 }

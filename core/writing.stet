@@ -11,7 +11,7 @@ import ./ranking { Bend, Ranker }
 import ./reranking { Draft, Summary }
 import ./shapes { District, Point, zero }
 import ./specks
-import ./tree { Chunk, Packer, Tree, layer_count }
+import ./tree { Chunk, Encoder, Tree, layer_count }
 import ./workload
 
 // `network` is what the districts' rings were cut into, and `has_junction` is as in `Survey`.
@@ -23,7 +23,7 @@ pub fn write_file(
 ) -> List<u8> {
   // Each of these does much of its work on one core.
   (batches, extents) = parallel.both_complete(
-    () => pack_borders(rings, network),
+    () => encode_borders(rings, network),
     () => specks.extents_of(rings, network, has_junction),
   )
 
@@ -56,46 +56,52 @@ fn join(parts: [[u8]]) -> List<u8> {
   file
 }
 
-fn pack_borders(rings: [CleanRing], network: Network) -> List<Batch> {
+fn encode_borders(rings: [CleanRing], network: Network) -> List<Batch> {
   pins = ranking.pins_needed(network)
   cuts = workload.batches(pins.size, 48, border => network.borders[border].edges)
-  var packed =
-    parallel.filled_by(cuts.size - 1, k => pack_batch(rings, network, pins, cuts[k], cuts[k + 1]))
+  var encoded =
+    parallel.filled_by(cuts.size - 1, k => encode_batch(rings, network, pins, cuts[k], cuts[k + 1]))
   var trees = List<Tree>(), summaries = List<Summary>()
-  for edit batch in packed { summaries.append(batch.summaries.take()) }
-  for k, batch in packed {
+  for edit batch in encoded { summaries.append(batch.summaries.take()) }
+  for k, batch in encoded {
     for i in 0..cuts[k + 1] - cuts[k] { trees.push(batch.trees.at(i)) }
   }
 
   reranked = reranking.rerank(Draft { rings, network, trees, summaries })
   for border, each in reranked { trees[border] = each.tree() }
   parallel.filled_by(
-    packed.size,
+    encoded.size,
     k => lay_out(network, summaries, cuts[k], trees[cuts[k]..cuts[k + 1]]),
   )
 }
 
 // Some borders' trees, end to end. `starts` says where each one's chunks and bytes begin.
-type Trees { packer: Packer, starts: List<(Int, Int)> = [(0, 0)] }
+type Trees { encoder: Encoder, starts: List<(Int, Int)> = [(0, 0)] }
 
 fn Trees.add(edit self, points: [Point], bends: [Bend]) {
-  @packer.add(points, bends)
-  @starts.push((@packer.chunks.size, @packer.bytes().size))
+  @encoder.add(points, bends)
+  @starts.push((@encoder.chunks.size, @encoder.bytes().size))
 }
 
 fn Trees.at(self, number: Int) -> Tree {
   (start, end) = (@starts[number], @starts[number + 1])
-  Tree { chunks: @packer.chunks[start.0..end.0], bytes: @packer.bytes()[start.1..end.1] }
+  Tree { chunks: @encoder.chunks[start.0..end.0], bytes: @encoder.bytes()[start.1..end.1] }
 }
 
-type Packed { trees: Trees, summaries: List<Summary> }
+type Encoded { trees: Trees, summaries: List<Summary> }
 
-// Ranks and packs the borders from `first` up to `end`.
-fn pack_batch(rings: [CleanRing], network: Network, pins: [Size], first: Int, end: Int) -> Packed {
+// Ranks and encodes the borders from `first` up to `end`.
+fn encode_batch(
+  rings: [CleanRing],
+  network: Network,
+  pins: [Size],
+  first: Int,
+  end: Int,
+) -> Encoded {
   longest = network.borders[first..end].max_by(border => border.edges)?.edges else 0
   total = network.borders[first..end].sum(border => Int(border.edges))
   var ranker = Ranker.new(Int(longest) + 1)
-  var trees = Trees { packer: Packer.new(Int(longest) + 1, total) }
+  var trees = Trees { encoder: Encoder.new(Int(longest) + 1, total) }
   var summaries = List<Summary>()
   var points = List<Point>()
   points.reserve_exact(Int(longest) + 1)
@@ -107,7 +113,7 @@ fn pack_batch(rings: [CleanRing], network: Network, pins: [Size], first: Int, en
     summaries.push(Summary.of(points, ranker.bends()))
   }
 
-  Packed { trees, summaries }
+  Encoded { trees, summaries }
 }
 
 // Some borders' part of the index, and their chunks by layer.

@@ -1,4 +1,4 @@
-// Unpacks nodes, and joins them into a line.
+// Decodes nodes, and joins them into a line.
 
 part of tree
 
@@ -18,7 +18,7 @@ pub fn Line.new() -> Line {
   Line { points: List.filled(64, zero), links: List.filled(64, 0) }
 }
 
-// The nodes that have been unpacked, and are waiting to be joined.
+// The nodes that have been decoded, and are waiting to be joined.
 pub spec fn Line.waiting(self) -> [Node] {
   claim result.size == @nodes
 
@@ -30,7 +30,7 @@ pub inline fn Line.reset(edit self) { @nodes = 0 }
 
 // Adds the first `count` of the chunk's nodes. The chunks have to come in order, and `bytes` begins
 // with this one.
-pub inline fn Line.unpack(edit self, chunk: Chunk, bytes: [u8], count: Size) {
+pub inline fn Line.decode(edit self, chunk: Chunk, bytes: [u8], count: Size) {
   require @nodes + count < u32.max_value()
   claim never panics
   claim @nodes == old @nodes + count
@@ -42,7 +42,7 @@ pub inline fn Line.unpack(edit self, chunk: Chunk, bytes: [u8], count: Size) {
     @links.grow_to(end + lanes, 0)
   }
 
-  unpack_nodes(
+  decode_nodes(
     chunk,
     bytes,
     count,
@@ -52,7 +52,7 @@ pub inline fn Line.unpack(edit self, chunk: Chunk, bytes: [u8], count: Size) {
   @nodes += count
 }
 
-inline fn unpack_nodes(
+inline fn decode_nodes(
   chunk: Chunk,
   bytes: [u8],
   count: Size,

@@ -1,4 +1,4 @@
-// Lemmas about unpacking and joining nodes.
+// Lemmas about decoding and joining nodes.
 
 part of tree
 

@@ -1,9 +1,9 @@
-// Packs trees into bits.
+// Encodes trees into bits.
 
 part of tree
 
-// Packs borders' trees one after another. `bytes` has the chunks end to end, and then spare room.
-pub type Packer {
+// Encodes borders' trees one after another. `bytes` has the chunks end to end, and then spare room.
+pub type Encoder {
   pub readonly chunks: List<Chunk> = [],
   bytes: List<u8> = [],
   size: Size = 0,
@@ -15,15 +15,15 @@ pub type Packer {
   claim @size <= @bytes.size
 
 // It reserves room for a border of `longest` points, and for `total` nodes of a usual size.
-pub fn Packer.new(longest: Size = 0, total: Size = 0) -> Packer {
-  var packer = Packer {}
-  packer.gap_after.reserve_exact(longest)
-  packer.codes.reserve_exact(longest)
-  packer.bytes.reserve_exact(6 * total + 8)
-  packer
+pub fn Encoder.new(longest: Size = 0, total: Size = 0) -> Encoder {
+  var encoder = Encoder {}
+  encoder.gap_after.reserve_exact(longest)
+  encoder.codes.reserve_exact(longest)
+  encoder.bytes.reserve_exact(6 * total + 8)
+  encoder
 }
 
-pub fn Packer.bytes(self) -> [u8] { @bytes[..@size] }
+pub fn Encoder.bytes(self) -> [u8] { @bytes[..@size] }
 
 // Whether these nodes have the bends' ranks, and refine a straight line into the border.
 pub spec fn spells(written: [Ranked], border: [Point], bends: [Bend]) -> Bool {
@@ -34,7 +34,7 @@ pub spec fn spells(written: [Ranked], border: [Point], bends: [Bend]) -> Bool {
     and written.map(each => each.rank) == bends.map(bend => Int(bend.rank))
 }
 
-pub simd fn Packer.add(edit self, border: [Point], bends: [Bend]) {
+pub simd fn Encoder.add(edit self, border: [Point], bends: [Bend]) {
   spec first = old @chunks.size
   spec is_valid = is_ranking(border.size, bends)
   claim terminates
