@@ -1,7 +1,7 @@
 import io
 import system { FakeDisk }
 
-import ./core/samples { Scribbles, district, enclave, path, scribbled, twins }
+import ./core/samples { Scribbles, enclave, path, scribbled, twins }
 
 fn read_back(file: [u8]) -> List<District> {
   atlas = open_bytes(file.list())

@@ -9,7 +9,7 @@
 import ./chain { Chain, Link, Swing }
 import ./cycles { Cycles, User }
 import ./hulls { Gauge }
-import ./ranking { Bend, Rank, Ranker, pinned }
+import ./ranking { Rank, Ranker, pinned }
 
 type Task =
   // The border's next cluster has come due.

@@ -3,6 +3,7 @@
 
 import random { Rng }
 
+import ../tests/common { strips_between }
 import ./plain
 import ./shapes { District, Point, Ring }
 
@@ -83,11 +84,7 @@ fn rings_of(
 // Returns a district for each of many rows. What one takes from its neighbor can be passed on.
 pub fn stack(seed: Int, rows: Size) -> List<District> {
   var rng = random.new(seed)
-  lines = folded_lines(rng.between(1, 4), rows, false, edit rng)
-  List.filled_by(rows, row => District {
-    name: "{row}",
-    rings: [Ring { points: lines[row] + lines[row + 1].reversed() }],
-  })
+  strips_between(folded_lines(rng.between(1, 4), rows, false, edit rng))
 }
 
 // Returns the lines between the rows, from the bottom up.

@@ -3,6 +3,7 @@
 import onemap { Detail, District, Point, Ring }
 
 import ../demo/country
+import ../tests/common { atlas_of, coarsest, island, parallel_strips, ways_of }
 
 fn check(holds: Bool, what: Str) {
   if not holds { panic("expected that {what}") }
@@ -12,35 +13,22 @@ fn points_in(districts: [District]) -> Int {
   districts.sum(district => district.rings.sum(ring => ring.points.size))
 }
 
-// Returns the sign of each ring's area.
-fn ways_of(districts: [District]) -> List<i128> {
-  districts.flat_map(district => district.rings.map(ring => {
-    var area = i128(0)
-    for i, a in ring.points {
-      b = ring.points[(i + 1) % ring.points.size]
-      area += (i128(a.x) - b.x) * (i128(a.y) + b.y)
-    }
-
-    area.sign()
-  }))
-}
-
 fn try_map(title: Str, take given: List<District>) {
   start = Clock.monotonic()
   districts = onemap.add_missing_points(given)
-  atlas = onemap.open_bytes(onemap.pack(districts))
+  atlas = atlas_of(districts)
   names = atlas.names()
   check(atlas.outlines(names, :full).districts == districts, "full detail restores {title}")
 
   covered = atlas.outlines(names, :budget(points_in(districts)))
   check(covered.detail is :full and covered.districts == districts, "a budget can cover {title}")
 
-  least = points_in(atlas.outlines(names, :tolerance(1 << 40)).districts)
+  least = points_in(atlas.outlines(names, coarsest).districts)
   budget = least + (points_in(districts) - least) / 3
   drawn = atlas.outlines(names, :budget(budget))
   check(budget - 1 <= points_in(drawn.districts) <= budget, "{title} spends its budget")
 
-  for detail in [Detail.tolerance(1 << 40), :tolerance(3000), :tolerance(100), drawn.detail] {
+  for detail in [coarsest, :tolerance(3000), :tolerance(100), drawn.detail] {
     check(
       ways_of(atlas.outlines(names, detail).districts) == ways_of(districts),
       "{title} is the right way out",
@@ -56,35 +44,15 @@ fn try_map(title: Str, take given: List<District>) {
   )
 }
 
-// Returns one district, whose ring follows the curve and comes back by a corner far below it.
-fn island(size: Size, curve: fn(Int) -> (Int, Int)) -> List<District> {
-  var points = List.filled_by(size, i => {
-    (x, y) = curve(i)
-    Point { x: i32(x), y: i32(y) }
-  })
-
-  points.push(Point { x: 7, y: -1_000_000_007 })
-  [District { name: "Island", rings: [Ring { points }] }]
-}
-
-// Returns strips on top of each other, each one unit high, that all follow the curve.
+// Returns strips that are one unit high, and have this many points along each side.
 fn strips(count: Size, size: Size, curve: fn(Int) -> Int) -> List<District> {
-  heights = List.filled_by(size, curve)
-  lines = List.filled_by(count + 1, k => List.filled_by(size, i => Point {
-    x: i32(100 * i),
-    y: i32(heights[i] + k),
-  }))
-
-  List.filled_by(count, k => District {
-    name: "{k}",
-    rings: [Ring { points: lines[k] + lines[k + 1].reversed() }],
-  })
+  parallel_strips(count, List.filled_by(size, curve), 100, 1)
 }
 
 // The budget has to leave out this many rings, and restore the rest.
 fn try_specks(title: Str, districts: [District], speck_size: Size, left_out: Size) {
   start = Clock.monotonic()
-  atlas = onemap.open_bytes(onemap.pack(districts))
+  atlas = atlas_of(districts)
   names = atlas.names()
   drawn = atlas.outlines(names, :budget(points_in(districts)), speck_size)
   check(drawn.left_out == left_out, "{title} has {left_out} specks, and not {drawn.left_out}")
@@ -99,7 +67,7 @@ fn try_specks(title: Str, districts: [District], speck_size: Size, left_out: Siz
 
   count = districts.sum(district => district.rings.size) - left_out
   check(ways_of(drawn.districts).size == count, "{title} keeps its other rings")
-  coarse = atlas.outlines(names, :tolerance(1 << 40), speck_size)
+  coarse = atlas.outlines(names, coarsest, speck_size)
   check(ways_of(coarse.districts) == ways_of(drawn.districts), "any detail of {title} has those")
   edge = atlas.outer_edge(names, coarse.detail)
   check(edge.rings.size == count and edge.left_out == left_out, "so does the edge of {title}")
@@ -112,14 +80,14 @@ fn try_fitting(count: Size, kept: Size) {
     count,
     i => square(1 + i * 7919 % count, i % 300 * 2 * count, i / 300 * 2 * count),
   )
-  atlas = onemap.open_bytes(onemap.pack(with_towns(islets, [])))
+  atlas = atlas_of(with_towns(islets, []))
   (budget, start) = (Detail.budget(3 + 3 * kept), Clock.monotonic())
   drawn = atlas.outlines(atlas.names(), budget, fit: true)
   edge = atlas.outer_edge(atlas.names(), budget, fit: true)
   Console.print("{count.with_commas()} sizes of islet: fitted in {Clock.monotonic() - start}")
 
   check(
-    drawn == atlas.outlines(atlas.names(), :tolerance(1 << 40), count - kept + 1),
+    drawn == atlas.outlines(atlas.names(), coarsest, count - kept + 1),
     "the smallest islets go",
   )
   check(

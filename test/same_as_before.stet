@@ -6,10 +6,11 @@
 
 import cursor
 import io
-import onemap { Atlas, Detail, District, Point, Ring, Source }
+import onemap { Atlas, Detail, District, Ring, Source }
 
 import ../bench/counties
 import ../demo/country
+import ../tests/common { coarsest, island }
 
 fn mix(edit digest: u64, number: Int) {
   digest = (digest ^ (digest >> 29) ^ u64.wrap(number)) *% 0x9e37_79b9_7f4a_7c15
@@ -30,8 +31,8 @@ fn digest_of_answers<S: Source + Owned>(atlas: Atlas<S>) -> u64
   all = atlas.names()
   scattered = List.filled_by(all.size / 7 + 1, i => all[i * 7919 % all.size])
   for names in [all, all[all.size / 3..].reversed(), scattered] {
-    coarsest = atlas.outlines(names, :tolerance(1 << 40)).districts
-    least = coarsest.sum(district => district.rings.sum(ring => ring.points.size))
+    fewest = atlas.outlines(names, coarsest).districts
+    least = fewest.sum(district => district.rings.sum(ring => ring.points.size))
     for detail in [Detail.full, :tolerance(0), :tolerance(900), :budget(least + 30_000)] {
       drawn = atlas.outlines(names, detail)
       for district in drawn.districts { mix_rings(edit digest, district.rings) }
@@ -66,27 +67,17 @@ fn try_map(title: Str, take given: List<District>, expected: Str) {
   }
 }
 
-// Returns one district, whose ring follows the curve and comes back by a corner far below it.
-fn island(curve: fn(Int) -> (Int, Int)) -> List<District> {
-  var points = List.filled_by(300_000, i => {
-    (x, y) = curve(i)
-    Point { x: i32(x), y: i32(y) }
-  })
-
-  points.push(Point { x: 7, y: -1_000_000_007 })
-  [District { name: "Island", rings: [Ring { points }] }]
-}
-
 fn main() {
   io.make_folders("tmp")
   try_map("the counties", counties.make(1_000_000), "34be5589a660dec0 9839f7ad328b82b5")
   try_map("a country", country.make(40, 40, 7, 1), "17642c8d2124a475 551828ecf64e91b5")
   try_map("many small districts", country.make(200, 200, 1, 2), "859075e4f57ed539 baea49bb2d24fa1e")
 
-  line = island(i => (i, 0))
-  staircase = island(i => (i / 2, (i + 1) / 2))
-  zigzag = island(i => (i, if i % 2 == 0 { i } else { -i }))
-  spiral = island(i => [(i, i), (-i, i), (-i, -i), (i, -i)][i % 4])
+  size = 300_000
+  line = island(size, i => (i, 0))
+  staircase = island(size, i => (i / 2, (i + 1) / 2))
+  zigzag = island(size, i => (i, if i % 2 == 0 { i } else { -i }))
+  spiral = island(size, i => [(i, i), (-i, i), (-i, -i), (i, -i)][i % 4])
   try_map("a straight line", line, "18091a1a8712c969 b44b691268b47d21")
   try_map("a staircase", staircase, "91b90c42b5c8ada9 153b74a3bfe562f7")
   try_map("a widening zigzag", zigzag, "b544e4e81bdeb097 e2627e8401cefead")

@@ -3,12 +3,13 @@ import onemap { BadRequest, District, Point }
 import ../core/samples { Scribbles, district, path, scribbled, twins }
 import ../core/strata
 import ../demo/country
+import ./common { atlas_of, coarsest }
 import ./judge { points_of }
 
 // Tries every budget for the region, from too small to more than enough.
 fn expect_rules(districts: [District], region: [Text]) {
-  atlas = onemap.open_bytes(onemap.pack(districts))
-  least = points_of(atlas.outlines(region, :tolerance(1 << 40)).districts).size
+  atlas = atlas_of(districts)
+  least = points_of(atlas.outlines(region, coarsest).districts).size
   original = districts.filter(district => region.has(district.name))
   most = points_of(original).size
   if least > 0 {
@@ -52,14 +53,14 @@ test "the rules hold at every budget in thin layers" (seed: u32) {
 }
 
 test "a budget goes to the biggest bends, and a shared point counts twice" {
-  atlas = onemap.open_bytes(onemap.pack(twins()))
+  atlas = atlas_of(twins())
   both = atlas.outlines(["West", "East"], :budget(each(10, 11))).districts
   expect both[0].rings[0].points == path([100, 0, 130, 40, 100, 100, 0, 100, 0, 0])
   expect points_of(both).size == 10
 }
 
 test "a budget of what a tolerance uses gives the same drawing" (seed: u16, tolerance: u16) {
-  atlas = onemap.open_bytes(onemap.pack(country.make(3, 2, 4, seed)))
+  atlas = atlas_of(country.make(3, 2, 4, seed))
   drawn = atlas.outlines(atlas.names(), :tolerance(tolerance / 4 + 1000)).districts
   by_budget = atlas.outlines(atlas.names(), :budget(points_of(drawn).size)).districts
   expect Set.of(points_of(by_budget)) == Set.of(points_of(drawn))
@@ -67,7 +68,7 @@ test "a budget of what a tolerance uses gives the same drawing" (seed: u16, tole
 
 test "repeated points only come back when the budget covers them all" {
   closed = district("A", [0, 0, 9, 0, 9, 0, 9, 9, 0, 0])
-  atlas = onemap.open_bytes(onemap.pack([closed]))
+  atlas = atlas_of([closed])
   expect atlas.outlines(["A"], :budget(4)).districts == [district("A", [0, 0, 9, 0, 9, 9])]
   expect atlas.outlines(["A"], :budget(5)).districts == [closed]
 }

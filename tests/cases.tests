@@ -3,13 +3,14 @@
 import onemap { BadRequest, District, Point, Source }
 
 import ../core/samples { district, path, shore, square, twins }
+import ./common { atlas_of }
 
 fn shore_and_town() -> List<District> {
   shore() + [District { name: "town", rings: [square(100, 5000, 0)] }]
 }
 
 test "a budget that covers a district gives full detail, unless it has a speck size to carry" {
-  atlas = onemap.open_bytes(onemap.pack(shore_and_town()))
+  atlas = atlas_of(shore_and_town())
   covered = atlas.outlines(["town"], :budget(10)).detail
   whole = atlas.outlines(["shore"], covered, 50)
   expect covered is :full and whole.districts == shore() and whole.left_out == 0
@@ -21,7 +22,7 @@ test "a budget that covers a district gives full detail, unless it has a speck s
 }
 
 test "a district that's named twice is fitted twice in outlines, and once in an edge" {
-  atlas = onemap.open_bytes(onemap.pack(shore_and_town()))
+  atlas = atlas_of(shore_and_town())
   twice: List<Text> = ["shore", "shore"]
   map = atlas.outlines(twice, :budget(18), fit: true)
   expect map.districts is [first, second] and first == second and map.left_out == 2
@@ -37,7 +38,7 @@ test "a district that's named twice is fitted twice in outlines, and once in an 
 }
 
 test "a fitted detail keeps its own speck size, and is the coarsest for any district" {
-  atlas = onemap.open_bytes(onemap.pack(shore_and_town()))
+  atlas = atlas_of(shore_and_town())
   fitted = atlas.outlines(["shore"], :budget(9), fit: true)
   expect fitted.districts[0].rings.map(ring => ring.points[0].x) == [0, 1200, 100]
   expect atlas.outlines(["shore"], fitted.detail, 5000) == fitted
@@ -45,7 +46,7 @@ test "a fitted detail keeps its own speck size, and is the coarsest for any dist
 }
 
 test "an islet that a county and its state both list is never a speck, though their pond is" {
-  atlas = onemap.open_bytes(onemap.pack(shore() + [District { ..shore()[0], name: "state" }]))
+  atlas = atlas_of(shore() + [District { ..shore()[0], name: "state" }])
   answer = atlas.outlines(["shore"], :tolerance(0), 50)
   expect answer.districts[0].rings == shore()[0].rings[..3] and answer.left_out == 1
   expect atlas.outlines(["shore"], :budget(8), fit: true) fails BadRequest.budget_too_small(9)
@@ -59,7 +60,7 @@ test "a closed ring gets each missing point once, and stays closed" {
     == [district("long", [30, 10, 20, 10, 10, 10, 0, 10, 0, 0, 30, 0, 30, 10])] + squares
   expect onemap.add_missing_points(complete) == complete
 
-  atlas = onemap.open_bytes(onemap.pack(complete))
+  atlas = atlas_of(complete)
   expect atlas.outer_edge(atlas.names(), :full).rings is [edge]
     and edge.points.size == 8
     and not path([10, 10, 20, 10]).any(point => edge.points.has(point))

@@ -1,11 +1,10 @@
 // Small maps, worked by hand, that are made to fit a budget.
 
-import onemap { Atlas, BadRequest, Detail, District, InMemory, Ring }
+import onemap { BadRequest, Detail, District, Ring }
 
 import ../core/samples { host_and_guests, older_shore, path, shore, square }
+import ./common { atlas_of, coarsest }
 import ./judge { points_of }
-
-fn atlas_of(districts: [District]) -> Atlas<InMemory> { onemap.open_bytes(onemap.pack(districts)) }
 
 // Expects three points of each of just these rings of the shore, and that the rest are counted.
 fn expect_triangles(budget: Size, speck_size: Size, kept: [Int]) {
@@ -77,8 +76,8 @@ test "rings that are equally large go together" {
 test "a thin ring costs all the points that keep it the right way out" {
   thin = Ring { points: path([70, 10, 0, 90, 20, 70, 30, 40, 90, 20]) }
   atlas = atlas_of([District { name: "A", rings: [square(1000, 200, 0), thin, square(5, 100, 0)] }])
-  coarsest = atlas.outlines(["A"], :tolerance(1 << 40)).districts[0]
-  expect coarsest.rings.map(ring => ring.points.size) == [3, 5, 3]
+  drawn = atlas.outlines(["A"], coarsest).districts[0]
+  expect drawn.rings.map(ring => ring.points.size) == [3, 5, 3]
 
   (budget, left_out) = each((11, 0), (10, 1), (8, 1), (7, 2))
   expect atlas.outlines(["A"], :budget(budget), fit: true).left_out == left_out

@@ -1,7 +1,8 @@
-import onemap { BadFile, BadRequest, Detail, Point }
+import onemap { BadFile, BadRequest, Point }
 import random
 
 import ../core/samples
+import ./common { coarsest }
 import ./forgery { Border, Chunk, District, Forgery, Node, Ring }
 import ./judge { points_of }
 
@@ -80,7 +81,7 @@ test "a forged file is drawn without a panic, and never beyond its budget" (
   var rng = random.new(seed)
   atlas = onemap.open_bytes(forgery.any_forgery(is_in_order, edit rng).bytes())
   for names in [atlas.names(), ["2", "0", "2"], ["1"]] {
-    size_at = [Detail.tolerance(1 << 40), :tolerance(rng.below(600)), :full].map(
+    size_at = [coarsest, :tolerance(rng.below(600)), :full].map(
       detail => points_of(atlas.outlines(names, detail).districts).size
     )
     expect size_at.is_sorted()
@@ -106,16 +107,16 @@ test "any borders may be called specks, with no panic and no budget overspent" (
   file.extents = file.borders.map(_ => rng.below(3))
   atlas = onemap.open_bytes(file.bytes())
   for names in [atlas.names(), ["2", "0", "2"], ["1"]] {
-    size_at = [Detail.tolerance(1 << 40), :budget(1 << 40)].map(
+    size_at = [coarsest, :budget(1 << 40)].map(
       detail => points_of(atlas.outlines(names, detail, 2).districts).size
     )
     budget = rng.between(size_at[0], size_at[1])
     drawn = atlas.outlines(names, :budget(budget), 2)
     expect points_of(drawn.districts).size <= budget
 
-    coarsest = atlas.outer_edge(names, :tolerance(1 << 40), 2).rings.sum(ring => ring.points.size)
-    edge = atlas.outer_edge(names, :budget(coarsest + budget), 2)
-    expect edge.rings.sum(ring => ring.points.size) <= coarsest + budget
+    least = atlas.outer_edge(names, coarsest, 2).rings.sum(ring => ring.points.size)
+    edge = atlas.outer_edge(names, :budget(least + budget), 2)
+    expect edge.rings.sum(ring => ring.points.size) <= least + budget
   }
 }
 
@@ -126,7 +127,6 @@ test "a forged file is fitted to any budget from the least that it names, and ne
   file.extents = file.borders.map(_ => rng.below(5))
   atlas = onemap.open_bytes(file.bytes())
   for names in [atlas.names(), ["2", "0", "2"], ["1"]] {
-    coarsest = Detail.tolerance(1 << 40)
     size_at = [5, 0].map(size => points_of(atlas.outlines(names, coarsest, size).districts).size)
     budget = rng.between(size_at[0], size_at[1])
     expect points_of(atlas.outlines(names, :budget(budget), fit: true).districts).size <= budget

@@ -11,6 +11,7 @@ import ../core/plain_draw
 import ../core/plain_pack { Network, Piece, Side }
 import ../core/samples { Scribbles, district, scribbled }
 import ../demo/country
+import ./common { coarsest, huge_tolerance }
 import ./judge { points_of }
 
 with Meter = Counter {}
@@ -72,14 +73,15 @@ fn expect_only_needed<S: Source + Owned>(
 // Many of these end just where a layer does, or one step into the next.
 fn details_for(map: Packed, names: [Text], edit rng: Rng) -> List<Detail> {
   atlas = onemap.open_bytes(map.file)
-  size_at = [Detail.tolerance(1 << 40), :tolerance((1 << rng.below(15)) - 1), :full].map(
+  size_at = [coarsest, :tolerance((1 << rng.below(15)) - 1), :full].map(
     detail => points_of(atlas.outlines(names, detail).districts).size
   )
   budgets = [size_at[0], size_at[1], size_at[1] + 1, rng.between(size_at[0], size_at[2])].map(
     budget => Detail.budget(budget)
   )
   top = 2 << rng.below(15)
-  tolerances = [0, top - 2, top - 1, rng.below(top), 1 << 40].map(each => Detail.tolerance(each))
+  tolerances =
+    [0, top - 2, top - 1, rng.below(top), huge_tolerance].map(each => Detail.tolerance(each))
   [Detail.full].list()
     + tolerances
     + budgets
@@ -131,9 +133,8 @@ test "a request reads none of its specks, even for the whole map" (seed: u32, ha
 
 test "finding the size that fits reads nothing" (seed: u32) {
   atlas = onemap.open(Exact { file: onemap.pack(islands.make(seed, false)) })
-  least = points_of(
-    atlas.outlines(atlas.names(), :tolerance(1 << 40), islands.speck_size(seed)).districts
-  ).size
+  least =
+    points_of(atlas.outlines(atlas.names(), coarsest, islands.speck_size(seed)).districts).size
   opening = Meter.reads.size
   fitted = atlas.outlines(atlas.names(), :budget(least), fit: true)
   drawing = Meter.reads.size

@@ -5,10 +5,11 @@ import ../core/plain
 import ../core/plain_pack
 import ../core/samples { Scribbles, district, enclave, path, scribbled, twins }
 import ../demo/country
+import ./common { atlas_of }
 import ./judge { Edge }
 
 fn edge_of(districts: [District], names: [Text]) -> List<Ring> {
-  onemap.open_bytes(onemap.pack(districts)).outer_edge(names, :full).rings
+  atlas_of(districts).outer_edge(names, :full).rings
 }
 
 // Returns how often each edge is followed, less how often it's followed backward.
@@ -30,7 +31,7 @@ fn expect_rules(districts: [District], chosen: u16, detail: Detail) {
     .filter(i => (chosen >> i) & 1 == 1)
     .map(i => districts[i])
   names = members.map(member => member.name)
-  atlas = onemap.open_bytes(onemap.pack(districts))
+  atlas = atlas_of(districts)
   edge = atlas.outer_edge(names, detail)
 
   var expected = List<Edge>(), area = i128(0)
@@ -115,8 +116,7 @@ test "a thin district that an older file leaves with just its junctions isn't ta
 
   expect onemap.open_bytes(plain_pack.pack(districts)).outer_edge(["Thin"], :tolerance(10)).rings
     == [Ring { points: path([0, 0, 50, y, 100, 0]) }]
-  expect onemap.open_bytes(onemap.pack(districts)).outer_edge(["Thin"], :tolerance(10)).rings
-    == districts[0].rings
+  expect atlas_of(districts).outer_edge(["Thin"], :tolerance(10)).rings == districts[0].rings
 }
 
 test "the largest ring that there can be keeps its direction" {
@@ -134,7 +134,7 @@ test "a hole with no area isn't a hole in the edge" {
 test "a large group in any order has no inner borders left" (seed: u16) {
   districts = country.make(12, 12, 0, seed)
   var names = districts.map(each => each.name), rng = random.new(seed)
-  atlas = onemap.open_bytes(onemap.pack(districts))
+  atlas = atlas_of(districts)
   rng.shuffle(edit names)
   rings = atlas.outer_edge(names, :full).rings
   expect rings.count(ring => ring.points.size == 48) == 1

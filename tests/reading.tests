@@ -1,6 +1,7 @@
 import onemap { BadFile, Detail, Source }
 
 import ../demo/country
+import ./common { coarsest }
 import ./judge { points_of }
 
 // A source that reports its reads to the test.
@@ -72,7 +73,7 @@ test "what's read is in proportion to what's drawn" {
 }
 
 test "a drawing that only has junctions reads nothing" {
-  expect cost_of(["2,2"], each(:tolerance(1 << 40), :budget(4))).reads == 0
+  expect cost_of(["2,2"], each(coarsest, :budget(4))).reads == 0
 }
 
 test "a coarse map of everything is one read, and only needs the file's start" {

@@ -7,13 +7,13 @@ import ../core/plain_pack
 import ../core/samples { Scribbles, scribbled }
 import ../core/strata
 import ../demo/country
+import ./common { atlas_of, coarsest }
 import ./judge { points_of }
 
 // The budgets for the whole map reach every drawing that any request can give.
 fn every_detail(atlas: Atlas<InMemory>) -> List<Detail> {
-  size_at = [Detail.tolerance(1 << 40), :full].map(
-    detail => points_of(atlas.outlines(atlas.names(), detail).districts).size
-  )
+  size_at =
+    [coarsest, :full].map(detail => points_of(atlas.outlines(atlas.names(), detail).districts).size)
   var details = List.filled_by(
     size_at[1] - size_at[0] + 1,
     more => atlas.outlines(atlas.names(), :budget(size_at[0] + more)).detail,
@@ -65,8 +65,6 @@ fn turn_in_groups(atlas: Atlas<InMemory>, groups: [List<Text>]) -> (List<Text>, 
 
   none
 }
-
-fn atlas_of(districts: [District]) -> Atlas<InMemory> { onemap.open_bytes(onemap.pack(districts)) }
 
 test "no ring of a district goes flat or turns over" (seed: u32, may_be_flat: Bool) {
   expect turn_in_outlines(atlas_of(strata.make(seed, may_be_flat))) is none

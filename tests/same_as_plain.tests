@@ -6,9 +6,10 @@ import random { Rng }
 import ../core/islands
 import ../core/plain_draw { Trimmed }
 import ../core/plain_pack { Network }
-import ../core/strata
 import ../core/samples { Scribbles, enclave, scribbled, twins }
+import ../core/strata
 import ../demo/country
+import ./common { coarsest }
 import ./judge { points_of }
 
 // Nothing says which points should keep a ring from turning over, so where one would, the plain
@@ -40,7 +41,7 @@ fn expect_same_answers(districts: [District], network: Network, seed: Int) {
   picks = everything.map(_ => rng.below(districts.size))
   for chosen in [everything, everything.reversed() + picks, picks] {
     names = chosen.map(number => districts[number].name)
-    least = points_of(atlas.outlines(names, :tolerance(1 << 40)).districts).size
+    least = points_of(atlas.outlines(names, coarsest).districts).size
     most = points_of(atlas.outlines(names, :full).districts).size
     budget = Detail.budget(rng.between(least, most))
     reached = atlas.outlines(names, budget).detail
@@ -76,7 +77,7 @@ fn expect_same_without_specks(districts: [District], speck_size: Size, seed: Int
   var rng = random.new(seed)
   for chosen in [everything, everything.map(_ => rng.below(districts.size))] {
     names = chosen.map(number => districts[number].name)
-    least = points_of(plain_draw.outlines(fewer, network, chosen, :tolerance(1 << 40)).0).size
+    least = points_of(plain_draw.outlines(fewer, network, chosen, coarsest).0).size
     most = points_of(chosen.map(number => fewer[number])).size
     if least > 0 {
       expect atlas.outlines(
@@ -113,8 +114,6 @@ test "islands at a speck size" (seed: u32, may_cross: Bool) {
 test "a country at a speck size" (seed: u16) {
   expect_same_without_specks(country.make(3, 2, seed % 5, seed), country.cell / 4, seed)
 }
-
-const coarsest = Detail.tolerance(1 << 40)
 
 // Returns the budgets at which the size changes, and those on either side of them.
 fn budgets_near(needs: [Int]) -> List<Size> {

@@ -1,13 +1,12 @@
 // Small maps, worked by hand, from which specks are left out.
 
-import onemap { Atlas, BadRequest, Bounds, Detail, District, InMemory, Point, Ring }
+import onemap { BadRequest, Bounds, Detail, District, Point, Ring }
 
 import ../core/metering { Counter, Exact, Meter }
 import ../core/plain_pack
 import ../core/samples { hole, host_and_guests, older_shore, path, shore, square }
+import ./common { atlas_of }
 import ./judge { points_of }
-
-fn atlas_of(districts: [District]) -> Atlas<InMemory> { onemap.open_bytes(onemap.pack(districts)) }
 
 // Expects that the district has just these of its rings at this size, and that the rest are
 // counted.

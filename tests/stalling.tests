@@ -1,18 +1,14 @@
 // Small maps of thin districts, which would run into a test's time limit if packing stalled.
 
-import onemap { Detail, District, Point, Ring }
+import onemap { Detail, District, Point }
 import random
 
-import ../core/plain { twice_area }
 import ../core/samples { path }
 import ../core/strata
-
-fn ways_of(districts: [District]) -> List<i128> {
-  districts.flat_map(district => district.rings.map(ring => twice_area(ring.points).sign()))
-}
+import ./common { atlas_of, strips_between, ways_of }
 
 fn expect_packed(districts: [District]) {
-  atlas = onemap.open_bytes(onemap.pack(districts))
+  atlas = atlas_of(districts)
   expect atlas.outlines(atlas.names(), :full).districts == districts
   for detail in List.filled_by(20, tolerance => Detail.tolerance(tolerance)) {
     expect ways_of(atlas.outlines(atlas.names(), detail).districts) == ways_of(districts)
@@ -21,14 +17,9 @@ fn expect_packed(districts: [District]) {
 
 // Returns the strips between these lines, which are repeated every `rise` units up.
 fn repeating(lines: [List<Point>], rise: Int, count: Size) -> List<District> {
-  all = List.filled_by(count + 1, k => {
+  strips_between(List.filled_by(count + 1, k => {
     lines[k % lines.size].map(point => Point { ..point, y: i32(point.y + k / lines.size * rise) })
-  })
-
-  List.filled_by(count, k => District {
-    name: "{k}",
-    rings: [Ring { points: all[k] + all[k + 1].reversed() }],
-  })
+  }))
 }
 
 // Every other strip is in danger from the start, and reranking one puts the next in danger.

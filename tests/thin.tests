@@ -6,9 +6,8 @@ import random
 import ../core/plain { twice_area }
 import ../core/plain_pack
 import ../core/samples { district, path }
+import ./common { atlas_of, huge_tolerance, parallel_strips, strips_between }
 import ./judge { is_rotation }
-
-fn atlas_of(districts: [District]) -> Atlas<InMemory> { onemap.open_bytes(onemap.pack(districts)) }
 
 fn outline(atlas: Atlas<InMemory>, name: Str, detail: Detail) -> List<Point> {
   atlas.outlines([name], detail).districts[0].rings[0].points
@@ -119,14 +118,9 @@ fn ribbons(shape: Shape, count: Size, seed: Int) -> List<District> {
     y
   })
 
-  lines = List.filled_by(count + 1, k => {
+  strips_between(List.filled_by(count + 1, k => {
     List.filled_by(600, i => Point { x: i32(100 * i), y: i32(middle[i] + 3 * k + rng.below(2)) })
-  })
-
-  List.filled_by(count, k => District {
-    name: "{k}",
-    rings: [Ring { points: lines[k] + lines[k + 1].reversed() }],
-  })
+  }))
 }
 
 fn size_at(atlas: Atlas<InMemory>, tolerance: Size) -> Int {
@@ -136,7 +130,7 @@ fn size_at(atlas: Atlas<InMemory>, tolerance: Size) -> Int {
 test "a long, thin ring keeps few more points than its tolerance needs" {
   districts = ribbons(each(Shape.all), 1, each(0..4))
   (atlas, first) = (atlas_of(districts), onemap.open_bytes(plain_pack.pack(districts)))
-  expect size_at(atlas, 1 << 40) <= 4
+  expect size_at(atlas, huge_tolerance) <= 4
   for bits in 0..18 {
     expect twice_area(outline(atlas, "0", :tolerance(1 << bits))) > 0
     expect size_at(atlas, 1 << bits) <= size_at(first, 1 << bits) * 3 / 2 + 4
@@ -146,21 +140,12 @@ test "a long, thin ring keeps few more points than its tolerance needs" {
 test "thin rings side by side keep at most 2% of their points at the coarsest detail" {
   count = each(2, 3, 6)
   atlas = atlas_of(ribbons(each(Shape.all), count, each(0..2)))
-  expect size_at(atlas, 1 << 40) <= size_at(atlas, 0) / 50
+  expect size_at(atlas, huge_tolerance) <= size_at(atlas, 0) / 50
 }
 
 test "steep zigzags side by side keep to their tolerance, though they're measured by their hulls" {
   curve = each(0, 1)
-  lines = List.filled_by(4, k => List.filled_by(6000, i => Point {
-    x: i32(i),
-    y: i32(i % 2 * i * (200 + curve * i) + 2 * k),
-  }))
-
-  districts = List.filled_by(3, k => District {
-    name: "{k}",
-    rings: [Ring { points: lines[k] + lines[k + 1].reversed() }],
-  })
-
+  districts = parallel_strips(3, List.filled_by(6000, i => i % 2 * i * (200 + curve * i)), 1, 2)
   atlas = atlas_of(districts)
   for tolerance in [5000, 500_000, 700_000, 1_100_000, 10_000_000, 30_000_000] {
     judge.expect_within(

@@ -4,11 +4,12 @@ import ../core/plain
 import ../core/samples { Scribbles, scribbled }
 import ../core/strata
 import ../demo/country
+import ./common { atlas_of, huge_tolerance }
 import ./judge { points_of }
 
 // The tolerances have to go from coarse to fine.
 fn expect_rules(districts: [District], tolerances: [Size]) {
-  atlas = onemap.open_bytes(onemap.pack(districts))
+  atlas = atlas_of(districts)
   var coarser = Set<Point>()
   for tolerance in tolerances {
     // Each district is its own request, so that agreeing can't come from being drawn together.
@@ -26,7 +27,7 @@ fn expect_rules(districts: [District], tolerances: [Size]) {
 
 test "the rules hold at each tolerance in a country" (seed: u16, tolerance: u16) {
   districts = country.make(3, 2, 4, seed)
-  expect_rules(districts, [1 << 40, 65_536, tolerance, tolerance / 10, tolerance / 100, 0])
+  expect_rules(districts, [huge_tolerance, 65_536, tolerance, tolerance / 10, tolerance / 100, 0])
 }
 
 test "the rules hold at each tolerance among scribbles" (scribbles: Scribbles) {
@@ -43,8 +44,7 @@ test "a border has just the points that the textbook keeps" (seed: u16, toleranc
   ring = (try districts.first_where(district => district.name == "1,1")).rings[0].points
   closed = ring + [ring[0]].list()
   expected = List.filled_by(4, i => plain.simplified(closed[16 * i..16 * i + 17], tolerance / 8))
-  drawn =
-    onemap.open_bytes(onemap.pack(districts)).outlines(["1,1"], :tolerance(tolerance / 8)).districts
+  drawn = atlas_of(districts).outlines(["1,1"], :tolerance(tolerance / 8)).districts
   expect drawn[0].rings[0].points == judge.corners(expected.flatten())
 }
 

@@ -4,9 +4,8 @@ import onemap { Atlas, Detail, District, InMemory, Ring }
 
 import ../core/plain { twice_area }
 import ../core/samples { district, path }
+import ./common { atlas_of, coarsest }
 import ./judge { is_rotation }
-
-fn atlas_of(districts: [District]) -> Atlas<InMemory> { onemap.open_bytes(onemap.pack(districts)) }
 
 // Returns twice the areas of the edge's outer ring and its hole, which have to be all of it.
 fn areas_of(rings: [Ring]) -> (i128, i128) {
@@ -57,7 +56,7 @@ fn in_any_order(take districts: List<District>) -> List<District> {
 
 // The lake's three junctions run the wrong way without its fourth point.
 fn expect_whole_lake(atlas: Atlas<InMemory>, names: [Text]) {
-  for detail in [Detail.full, :tolerance(10), :tolerance(100), :tolerance(1 << 40), :budget(13)] {
+  for detail in [Detail.full, :tolerance(10), :tolerance(100), coarsest, :budget(13)] {
     holes = atlas.outer_edge(names, detail).rings.filter(ring => ring.is_hole)
     expect holes is [lake] and is_rotation(lake.points, path([50, 50, 100, 110, 150, 50, 100, 90]))
   }

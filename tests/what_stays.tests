@@ -1,10 +1,11 @@
 // What leaving out specks must never do. These only look at answers, and not at the rule for
 // specks.
 
-import onemap { Detail, District, Point, Ring }
+import onemap { Detail, District, Ring }
 
 import ../core/islands
 import ../core/plain
+import ./common { atlas_of, coarsest }
 import ./judge { corners, points_of }
 
 // Returns the rings that are missing from `fewer`, and expects the rest to be the same and in
@@ -29,7 +30,7 @@ test "no district, junction or ring around another goes, and nor does half of an
   may_cross: Bool,
 ) {
   districts = islands.make(seed, may_cross)
-  atlas = onemap.open_bytes(onemap.pack(districts))
+  atlas = atlas_of(districts)
   apart = atlas.names().map(name => {
     atlas.outlines([name], :budget(1 << 40), islands.speck_size(seed)).districts[0]
   })
@@ -50,7 +51,7 @@ test "at one tolerance, a smaller size only adds rings" (
   may_cross: Bool,
   tolerance: u8,
 ) {
-  atlas = onemap.open_bytes(onemap.pack(islands.make(seed, may_cross)))
+  atlas = atlas_of(islands.make(seed, may_cross))
   detail = Detail.tolerance(tolerance % 32)
   var larger = atlas.outlines(atlas.names(), detail, 1 << 56)
   for speck_size in [96, 49, 48, 25, 13, 12, 7, 1, 0] {
@@ -65,14 +66,14 @@ test "at one tolerance, a smaller size only adds rings" (
 
 test "at one size, a larger budget never removes a point or brings back a speck" (seed: u32) {
   (districts, speck_size) = (islands.make(seed, false), islands.speck_size(seed))
-  atlas = onemap.open_bytes(onemap.pack(districts))
-  coarsest = atlas.outlines(atlas.names(), :tolerance(1 << 40), speck_size)
-  var coarser = points_of(coarsest.districts)
+  atlas = atlas_of(districts)
+  first = atlas.outlines(atlas.names(), coarsest, speck_size)
+  var coarser = points_of(first.districts)
   for budget in coarser.size..=points_of(districts).size {
     drawn = atlas.outlines(atlas.names(), :budget(budget), speck_size)
     finer = points_of(drawn.districts)
     expect finer.size <= budget and Set.of(finer).has_all(Set.of(coarser))
-    expect drawn.left_out == coarsest.left_out
+    expect drawn.left_out == first.left_out
     coarser = finer
   }
 }
@@ -82,8 +83,8 @@ test "a larger budget that asks to fit never removes a point, and no district or
   may_cross: Bool,
 ) {
   districts = islands.make(seed, may_cross)
-  atlas = onemap.open_bytes(onemap.pack(districts))
-  least = points_of(atlas.outlines(atlas.names(), :tolerance(1 << 40), 1 << 56).districts).size
+  atlas = atlas_of(districts)
+  least = points_of(atlas.outlines(atlas.names(), coarsest, 1 << 56).districts).size
   var coarser = judge.junctions_of(districts)
   for budget in least..=points_of(districts).size {
     drawn = atlas.outlines(atlas.names(), :budget(budget), fit: true).districts
@@ -95,7 +96,7 @@ test "a larger budget that asks to fit never removes a point, and no district or
 }
 
 test "a group's edge encloses just what its districts do" (seed: u32, tolerance: u8, skipped: u8) {
-  atlas = onemap.open_bytes(onemap.pack(islands.make(seed, false)))
+  atlas = atlas_of(islands.make(seed, false))
   names = atlas.names().filter(name => name != "{skipped % 5}")
   edge = atlas.outer_edge(names, :tolerance(tolerance % 32), islands.speck_size(seed))
   rings = atlas.outlines(names, edge.detail).districts.flat_map(district => district.rings)
