@@ -27,59 +27,48 @@ fn moved(take original: onemap.District) -> onemap.District {
   shifted
 }
 
-// Makes every kind of request, and returns how many were answered.
-fn answers(file: [u8], budget: Size = 33) -> Int {
-  atlas = onemap.open_bytes(file.list()) catch _ { return 0 }
-  var count = 0
-  for detail in [Detail.full, :tolerance(0), :tolerance(5), :budget(budget), :budget(budget + 2)] {
-    _ = atlas.outlines(atlas.names(), detail) catch _ { continue }
-    count += 1
-    _ = atlas.outer_edge(atlas.names(), detail) catch _ { continue }
-    count += 1
-  }
+data Request { detail: Detail, speck_size: Size = 0, fit: Bool = false }
 
-  count
+fn at_each_detail(budget: Size) -> List<Request> {
+  [Detail.full, :tolerance(0), :tolerance(5), :budget(budget), :budget(budget + 2)].map(
+    detail => Request { detail }
+  )
 }
 
-// Does the same at a speck size.
-fn answers_without_specks(file: [u8]) -> Int {
+const without_specks: List<Request> =
+  [Detail.tolerance(0), :budget(27), :budget(1000)].map(detail => Request { detail, speck_size: 9 })
+
+// The second budget is only enough for the sample's edge.
+const fitted: List<Request> =
+  [Detail.budget(27), :budget(14)].map(detail => Request { detail, fit: true })
+
+const every_kind: List<Request> = at_each_detail(33) + without_specks + fitted
+
+// Makes each request for the whole map's outlines and for its edge, and returns how many of those
+// calls were answered.
+fn answers(file: [u8], requests: [Request]) -> Int {
   atlas = onemap.open_bytes(file.list()) catch _ { return 0 }
   var count = 0
-  for detail in [Detail.tolerance(0), :budget(27), :budget(1000)] {
-    _ = atlas.outlines(atlas.names(), detail, 9) catch _ { continue }
-    count += 1
-    _ = atlas.outer_edge(atlas.names(), detail, 9) catch _ { continue }
-    count += 1
-  }
-
-  count
-}
-
-// Does the same for budgets that have to be fitted. The second is only enough for the edge.
-fn fitted_answers(file: [u8]) -> Int {
-  atlas = onemap.open_bytes(file.list()) catch _ { return 0 }
-  var count = 0
-  for budget in [Detail.budget(27), :budget(14)] {
-    _ = atlas.outer_edge(atlas.names(), budget, fit: true) catch _ { continue }
-    count += 1
-    _ = atlas.outlines(atlas.names(), budget, fit: true) catch _ { continue }
-    count += 1
+  for Request { detail, speck_size, fit } in requests {
+    count += 2
+    _ = atlas.outlines(atlas.names(), detail, speck_size, fit) catch _ { count -= 1 }
+    _ = atlas.outer_edge(atlas.names(), detail, speck_size, fit) catch _ { count -= 1 }
   }
 
   count
 }
 
 test "the sample answers every request" {
-  expect answers(sample) == 10
-    and answers_without_specks(sample) == 6
-    and fitted_answers(sample) == 3
+  expect answers(sample, at_each_detail(33)) == 10
+  expect answers(sample, without_specks) == 6
+  expect answers(sample, fitted) == 3
 }
 
 test "no flipped bit causes a panic, and any in the header is refused" {
   for bit in 0..8 * sample.size {
     var file = copy sample
     file[bit / 8] ^= u8(1) << (bit % 8)
-    count = answers(file) + answers_without_specks(file) + fitted_answers(file)
+    count = answers(file, every_kind)
     if bit < 8 * 16 { expect count == 0 }
   }
 }
@@ -87,7 +76,7 @@ test "no flipped bit causes a panic, and any in the header is refused" {
 test "no changed bytes cause a panic" (changes: List<(u16, u8)>) {
   var file = copy sample
   for (at, byte) in changes.first_items(4) { file[Int(at) % sample.size] = byte }
-  count = answers(file) + answers_without_specks(file) + fitted_answers(file)
+  count = answers(file, every_kind)
   if file == sample { expect count == 19 }
 }
 
@@ -99,7 +88,7 @@ test "no huge number in the index causes a panic" {
     for at in 16..16 + index_size {
       var file = concat([sample[..at], number, sample[at + 1..]])
       file.store_le64(8, u64(index_size + number.size - 1))
-      expect answers(file) <= 10 and answers_without_specks(file) <= 6 and fitted_answers(file) <= 4
+      expect answers(file, every_kind) <= 20
     }
   }
 }
@@ -108,11 +97,11 @@ test "no huge number in the index causes a panic" {
 test "no changed bytes in a larger file cause a panic" (seed: u32) {
   var file = onemap.pack(country.make(7, 7, 4, 1)), rng = random.new(seed)
   index_size = Int(file.load_le64(8))
-  expect index_size > 3000 and answers(file, 700) == 10
+  expect index_size > 3000 and answers(file, at_each_detail(700)) == 10
 
   for _ in 0..rng.between(1, 4) {
     at = 16 + rng.below(if rng.chance(0.7) { index_size } else { file.size - 16 })
     for edit byte in file[at..min(at + rng.between(1, 4), file.size)] { byte = u8(rng.below(256)) }
-    expect answers(file, 700) <= 10
+    expect answers(file, at_each_detail(700)) <= 10
   }
 }

@@ -1,40 +1,21 @@
 import onemap { BadFile, Detail, Source }
 
+import ../core/metering { Counter, Exact, Meter, Paged, Read, pages_of }
 import ../demo/country
 import ./common { coarsest }
 import ./judge { points_of }
 
-// A source that reports its reads to the test.
-port Meter {
-  record(at: Size, size: Size)
-}
-
-shared type FakeMeter { reads: Int = 0, bytes: Int = 0, end: Int = 0 }
-
-FakeMeter is Meter {
-  fn record(edit self, at: Size, size: Size) {
-    @reads += 1
-    @bytes += size
-    @end = max(@end, at + size)
-  }
-}
-
-type Metered { file: List<u8> }
-
-Metered is Source {
-  fn read_range(self, at: Size, size: Size) -> List<u8>? {
-    Meter.record(at, size)
-    (try @file.slice(at, at + size)).list()
-  }
-}
-
 data Cost { points: Int, reads: Int, bytes: Int, end: Int }
 
+fn bytes_in(reads: [Read]) -> Int { reads.sum(read => read.end - read.start) }
+
+// It doesn't count opening the file.
 fn cost_of(names: [Text], detail: Detail) -> Cost {
-  atlas = onemap.open(Metered { file })
-  with Meter = FakeMeter {} {
+  atlas = onemap.open(Exact { file })
+  with Meter = Counter {} {
     points = points_of(atlas.outlines(names, detail).districts).size
-    Cost { points, reads: Meter.reads, bytes: Meter.bytes, end: Meter.end }
+    end = Meter.reads.map(read => read.end).max() else 0
+    Cost { points, reads: Meter.reads.size, bytes: bytes_in(Meter.reads), end }
   }
 }
 
@@ -42,13 +23,13 @@ const file: List<u8> = onemap.pack(country.make(5, 5, 7, 1))
 
 fn everything() -> List<Text> { onemap.open_bytes(file).names() }
 
-with Meter = FakeMeter {}
+with Meter = Counter {}
 
 test "opening reads the index, and full detail reads the rest once" {
-  _ = onemap.open(Metered { file })
-  expect Meter.reads == 2 and Meter.bytes < file.size / 8
+  _ = onemap.open(Exact { file })
+  expect Meter.reads.size == 2 and bytes_in(Meter.reads) < file.size / 8
 
-  opening = Meter.bytes
+  opening = bytes_in(Meter.reads)
   all = cost_of(everything(), :full)
   expect all.reads == 1 and opening + all.bytes == file.size
 }
@@ -88,43 +69,26 @@ test "a coarse map of everything is one read, and only needs the file's start" {
 }
 
 test "an outer edge doesn't read the inner borders" {
-  atlas = onemap.open(Metered { file })
-  opening = Meter.bytes
+  atlas = onemap.open(Exact { file })
+  opening = bytes_in(Meter.reads)
   _ = atlas.outer_edge(everything(), :full)
 
   // The coast has 20 of the grid's 60 borders, and some islands.
-  expect Meter.bytes - opening < (file.size - opening) * 2 / 5
-}
-
-// A source that has pages, as a disk does, and that reports its reads too.
-type Paged { file: List<u8> }
-
-Paged is Source {
-  page_size = 64
-
-  fn read_range(self, at: Size, size: Size) -> List<u8>? {
-    Meter.record(at, size)
-    (try @file.slice(at, at + size)).list()
-  }
-}
-
-// Returns the pages that the reads have touched, leaving out the first few reads.
-fn pages_read(skipped: Int) -> Set<Int> {
-  Set.of(Meter.record.calls[skipped..].flat_map(call => {
-    (first, last) = (call.args.at / 64, (call.args.at + call.args.size - 1) / 64)
-    List.filled_by(last - first + 1, i => first + i)
-  }))
+  expect bytes_in(Meter.reads) - opening < (file.size - opening) * 2 / 5
 }
 
 test "a source with pages gets fewer calls, for just the same pages" (chosen: List<u8>, bits: u8) {
-  (exact, paged) = (onemap.open(Metered { file }), onemap.open(Paged { file }))
+  page_size = each(Paged.page_size, 64)
+  paged = onemap.open(Paged { file }, if page_size == Paged.page_size { none } else { page_size })
+  exact = onemap.open(Exact { file })
   names = chosen.first_items(6).map(i => everything()[Int(i) % everything().size])
   detail = Detail.tolerance((1 << (bits % 16)) - 1)
 
-  opening = Meter.reads
+  opening = Meter.reads.size
   answer = paged.outlines(names, detail)
-  (calls, pages) = (Meter.reads - opening, pages_read(opening))
+  by_pages = Meter.reads[opening..].list()
   expect answer == exact.outlines(names, detail)
-  expect pages == pages_read(opening + calls)
-  expect calls <= Meter.reads - opening - calls
+  by_bytes = Meter.reads[opening + by_pages.size..]
+  expect pages_of(by_pages, page_size) == pages_of(by_bytes, page_size)
+  expect by_pages.size <= by_bytes.size
 }
