@@ -61,6 +61,13 @@ test "a tolerance drops the smaller bends" {
   expect east.rings[0].points == path([100, 100, 112, 70, 130, 40, 100, 0, 200, 0, 200, 100])
 }
 
+test "an edge can be drawn on top of a budget's answer, at the detail that it reached" {
+  atlas = open_bytes(pack(twins()))
+  expect atlas.outlines(["West"], :tolerance(5)).districts[0].rings[0].points.size == 5
+  map = atlas.outlines(atlas.names(), :budget(10))
+  expect atlas.outer_edge(["West", "East"], map.detail).rings[0].points.size == 6
+}
+
 test "an island is still a triangle at the largest tolerance" {
   city = open_bytes(pack(enclave())).outlines(["City"], :tolerance(1 << 56)).districts[0]
   expect city.rings[0].points.size == 3

@@ -49,7 +49,7 @@ test "many rings may start at one point" {
   expect has_inside(path([0, 0, 9, 0, 0, 9]), List.filled(50, small_triangle(1, 1)))
 }
 
-test "it's exact at the largest coordinates" {
+test "what's inside a ring is exact at the largest coordinates" {
   (low, high) = (i32(-0x8000_0000), i32(0x7fff_ffff))
   half = path([low, low, high, low, high, high])
   above =
@@ -67,7 +67,7 @@ fn any_ring(size: Int, width: Int, edit rng: Rng) -> List<Point> {
 }
 
 // All but one of the rings are outside, so that missing that one or taking any other would show.
-test "it agrees with the plain test of each ring, on a grid so small that many touch" (seed: u32) {
+test "the search agrees with the plain test, on a grid so small that many rings touch" (seed: u32) {
   var rng = random.new(seed)
   outer = any_ring(rng.between(3, 12), rng.between(5, 40), edit rng)
   others = List.filled_by(120, _ => any_ring(3, 2, edit rng)).filter(ring => {
@@ -84,7 +84,10 @@ test "it agrees with the plain test of each ring, on a grid so small that many t
 }
 
 // Long, thin rings at any one angle, or a comb with such teeth, and small rings among them.
-test "it agrees among many slanted edges, at any scale" (seed: u32, is_comb: Bool) {
+test "the search agrees with the plain test among many slanted edges, at any scale" (
+  seed: u32,
+  is_comb: Bool,
+) {
   var rng = random.new(seed)
   (lean, scale) = (rng.between(1, 900) * [-1, 1][rng.below(2)], [1, 1000, 900_000][rng.below(3)])
   teeth = List.filled_by(30, i => {

@@ -8,7 +8,7 @@ fn index_bytes(file: [u8]) -> [u8] {
   file[header_size..header_size + read_header(file[..header_size]).index_size]
 }
 
-test "a file, worked by hand" {
+test "a triangle's file has the bytes that were worked out by hand" {
   file = onemap.pack([district("A", [0, 0, 4, 0, 0, 2])])
   expect file == concat([
     "ONEMAP",

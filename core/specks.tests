@@ -31,7 +31,7 @@ test "the extents follow the rule among islands" (seed: u32, may_cross: Bool) {
   expect_same_as_plain(islands.make(seed, may_cross))
 }
 
-test "and among rings that touch, cross and repeat" (scribbles: Scribbles) {
+test "the extents follow the rule among rings that touch, cross and repeat" (scribbles: Scribbles) {
   var districts = scribbled(scribbles)
   for i, edit district in districts { district.rings.push(square(9, 10 * i32(i) + 10, 0)) }
   expect_same_as_plain(districts)

@@ -29,7 +29,7 @@ fn decoded(border: [Point], tree: Encoded, nodes: Size, is_reversed: Bool) -> Li
   points
 }
 
-test "the format, worked by hand" {
+test "a tree of one node has the bits that were worked out by hand" {
   border = path([0, 0, 4, 6, 8, 0])
 
   // The rank is 6, so the layer is 3, and two bits hold the rest of it. The gap is 0, in one bit.

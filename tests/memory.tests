@@ -34,7 +34,7 @@ fn coil(take chunks: List<Chunk>, turns: Size) -> List<u8> {
   }.bytes()
 }
 
-test "a district that's named many times" {
+test "a budget limits memory for a district that's named many times" {
   // Nearly all of a staircase's points are in one layer.
   stairs = List.filled_by(4000, i => Point { x: i32(i / 2), y: i32((i + 1) / 2) })
   ring = Ring { points: stairs + [Point { x: 7, y: -9000 }].list() }
@@ -42,7 +42,7 @@ test "a district that's named many times" {
   expect points_drawn(file, List.filled(500, "A"), 5000, 4 << 20) == 5000
 }
 
-test "a district with many specks that's named many times" {
+test "a budget limits memory for a district with many specks that's named many times" {
   // The rings that stay are between the specks.
   rings = List.filled_by(1000, i => square(if i % 2 == 0 { 5 } else { 9 }, 10 * i32(i), 0))
   file = onemap.pack([District { name: "A", rings }])
@@ -54,12 +54,12 @@ test "a district with many specks that's named many times" {
   )
 }
 
-test "a ring that follows one border many times" {
+test "a budget limits memory for a ring that follows one border many times" {
   file = coil([Chunk { layer: 2, nodes: List.filled(2000, Node {}) }], 2000)
   expect points_drawn(file, ["A"], 4000, 4 << 20) == 4000
 }
 
-test "ranks that are out of order, and would put every point within the cutoff" {
+test "ranks that are out of order are refused before they put every point within the cutoff" {
   // The few higher ranks are just where a binary search looks, so it runs on to the end.
   nodes = List.filled_by(2048, i => Node { rank_bits: Int((2048 - i).is_power_of_two()) })
   file = coil([Chunk { layer: 2, nodes }], 2000)

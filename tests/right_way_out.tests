@@ -70,17 +70,17 @@ test "no ring of a district goes flat or turns over" (seed: u32, may_be_flat: Bo
   expect turn_in_outlines(atlas_of(strata.make(seed, may_be_flat))) is none
 }
 
-test "nor does one that touches, crosses and repeats" (scribbles: Scribbles) {
+test "no ring that touches, crosses and repeats goes flat or turns over" (scribbles: Scribbles) {
   expect turn_in_outlines(atlas_of(scribbled(scribbles))) is none
 }
 
-test "nor does one whose neighbor had to keep points" (seed: u32) {
+test "no ring goes flat or turns over because its neighbor had to keep points" (seed: u32) {
   expect turn_in_outlines(atlas_of(strata.stack(seed, 16))) is none
 }
 
 // Few stacks are like these. One takes three rounds, one has a border that's reranked in one round
 // and left as it was in the next, and one's neighbor depends on a reranked border's finest layers.
-test "nor does one that's put in danger late" {
+test "no ring that's put in danger in a late round goes flat or turns over" {
   expect turn_in_outlines(atlas_of(strata.stack(each(1657, 3277, 122), 16))) is none
 }
 
@@ -88,14 +88,14 @@ test "no ring of any group's edge goes flat or turns over" (seed: u32, may_be_fl
   expect turn_in_edges(atlas_of(strata.make(seed, may_be_flat))) is none
 }
 
-test "nor does one where several rings touch themselves at one point" (
+test "no group's ring turns over where several rings touch themselves at one point" (
   seed: u32,
   may_be_flat: Bool,
 ) {
   expect turn_in_edges(atlas_of(strata.raster(seed, may_be_flat))) is none
 }
 
-test "nor does one whose districts are repeated or united by others" (
+test "no group's ring turns over when other districts repeat or unite the group's" (
   seed: u32,
   may_be_flat: Bool,
 ) {

@@ -57,16 +57,23 @@ fn expect_same_answers(districts: [District], network: Network, seed: Int) {
 
 fn any_size(edit rng: Rng) -> Size { rng.below(1 << rng.below(15)) }
 
-test "the samples" {
+test "the samples are packed and drawn as in the plain versions" {
   for districts in [twins(), enclave(), [], [District { name: "", rings: [] }]] {
     expect_same(districts, each(0..8))
   }
 }
 
-test "a country" (seed: u16) { expect_same(country.make(3, 2, seed % 6, seed), seed) }
-test "scribbles" (scribbles: Scribbles, seed: u16) { expect_same(scribbled(scribbles), seed) }
+test "a country is packed and drawn as in the plain versions" (seed: u16) {
+  expect_same(country.make(3, 2, seed % 6, seed), seed)
+}
 
-test "islands" (seed: u32, may_cross: Bool) { expect_same(islands.make(seed, may_cross), seed) }
+test "scribbles are packed and drawn as in the plain versions" (scribbles: Scribbles, seed: u16) {
+  expect_same(scribbled(scribbles), seed)
+}
+
+test "islands are packed and drawn as in the plain versions" (seed: u32, may_cross: Bool) {
+  expect_same(islands.make(seed, may_cross), seed)
+}
 
 // At a speck size, the answers are those for a map that never had the specks.
 fn expect_same_without_specks(districts: [District], speck_size: Size, seed: Int) {
@@ -107,11 +114,11 @@ fn expect_same_without_specks(districts: [District], speck_size: Size, seed: Int
   }
 }
 
-test "islands at a speck size" (seed: u32, may_cross: Bool) {
+test "islands are drawn at a speck size as in the plain versions" (seed: u32, may_cross: Bool) {
   expect_same_without_specks(islands.make(seed, may_cross), islands.speck_size(seed), seed)
 }
 
-test "a country at a speck size" (seed: u16) {
+test "a country is drawn at a speck size as in the plain versions" (seed: u16) {
   expect_same_without_specks(country.make(3, 2, seed % 5, seed), country.cell / 4, seed)
 }
 
@@ -185,16 +192,16 @@ fn expect_same_fit(districts: [District], speck_size: Size, seed: Int) {
   }
 }
 
-test "islands that are made to fit" (seed: u32, may_cross: Bool, has_size: Bool) {
+test "islands are fitted as in the plain versions" (seed: u32, may_cross: Bool, has_size: Bool) {
   speck_size = if has_size { islands.speck_size(seed) } else { 0 }
   expect_same_fit(islands.make(seed, may_cross), speck_size, seed)
 }
 
-test "a country that's made to fit" (seed: u16) {
+test "a country is fitted as in the plain versions" (seed: u16) {
   expect_same_fit(country.make(3, 1, seed % 4, seed), 0, seed)
 }
 
-test "thin layers that are made to fit" (seed: u32) {
+test "thin layers are fitted as in the plain versions" (seed: u32) {
   // With a mainland for each district, any of the thin rings that meets no other can go.
   var districts = strata.make(seed, false)
   for number, edit district in districts {
@@ -204,23 +211,29 @@ test "thin layers that are made to fit" (seed: u32) {
   expect_same_fit(districts, 0, seed)
 }
 
-test "thin layers" (seed: u32, may_be_flat: Bool) {
+test "thin layers are packed and drawn as in the plain versions" (seed: u32, may_be_flat: Bool) {
   expect_same(strata.make(seed, may_be_flat), seed)
 }
 
-test "rasters, and counties with their states" (seed: u32, may_be_flat: Bool) {
+test "rasters, and counties with their states, are packed and drawn as in the plain versions" (
+  seed: u32,
+  may_be_flat: Bool,
+) {
   expect_same(strata.raster(seed, may_be_flat), seed)
   expect_same(strata.with_states(seed, may_be_flat), seed)
 }
 
-test "any coordinates" (rings: List<List<Point>>, seed: u16) {
+test "any coordinates are packed and drawn as in the plain versions" (
+  rings: List<List<Point>>,
+  seed: u16,
+) {
   corners = samples.path([-0x8000_0000, 5, 0x7fff_ffff, 7, 6, 0x7fff_ffff])
   district = District { name: "A", rings: rings.map(points => Ring { points: points + corners }) }
   expect_same(onemap.add_missing_points([district]), seed)
 }
 
 // Short steps on a small grid make many ties, repeats, crossings and edges that are in line.
-test "random walks" (seed: u16) {
+test "random walks are packed and drawn as in the plain versions" (seed: u16) {
   var rng = random.new(seed)
   (reach, scale) = (rng.between(1, 9), [1, 1, 1000, 600_000][rng.below(4)])
   districts = List.filled_by(3, number => {
@@ -237,12 +250,12 @@ test "random walks" (seed: u16) {
   expect_same(onemap.add_missing_points(districts), seed)
 }
 
-test "a tree that's too deep to split freely" {
+test "a tree that's too deep to split freely is packed and drawn as in the plain versions" {
   zigzag = List.filled_by(400, i => Point { x: i32(i), y: i32(if i % 2 == 0 { i } else { -i }) })
   ring = Ring { points: zigzag + samples.path([7, -9000]) }
   expect_same([District { name: "A", rings: [ring] }], 1)
 }
 
-test "a ring that goes round twice" {
+test "a ring that goes round twice is packed and drawn as in the plain versions" {
   expect_same([samples.district("A", [9, 0, 9, 9, 0, 0, 9, 0, 9, 9, 0, 0])], 1)
 }

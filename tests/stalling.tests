@@ -27,7 +27,7 @@ fn dominoes() -> List<List<Point>> {
   [path([0, 0, 7, 2, 8, -9, 13, 4, 14, -3]), path([0, 3, 7, 6, 8, -5, 13, 6, 14, -2])]
 }
 
-test "strips that put each other in danger, one after another" {
+test "packing doesn't stall on strips that put each other in danger, one after another" {
   expect_packed(repeating(dominoes(), 5, each(100, 1000)))
 }
 
@@ -43,7 +43,7 @@ fn lines_near(take lines: List<List<Point>>, edit rng: random.Rng) -> List<List<
   lines
 }
 
-test "strips that repeat a pattern, in any order" (seed: u32) {
+test "packing doesn't stall on strips that repeat a pattern, in any order" (seed: u32) {
   var rng = random.new(seed)
   var districts = repeating(lines_near(dominoes(), edit rng), 5, rng.between(1, 120))
   order = each(0..3)
@@ -54,6 +54,6 @@ test "strips that repeat a pattern, in any order" (seed: u32) {
 
 // Few maps are like these. In each, some points need area from two rings or faces at once, and can
 // take turns to find that it has been set aside for one of the others.
-test "points that wait for each other" {
+test "packing doesn't stall on points that wait for each other" {
   expect_packed(each(strata.raster(2283, false), strata.with_states(7025, false)))
 }

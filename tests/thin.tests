@@ -94,13 +94,6 @@ test "a bow tie has no area to keep" {
   expect outline(atlas_of([bow]), "bow", :full) == bow.rings[0].points
 }
 
-test "README.md's example" {
-  atlas = atlas_of(samples.twins())
-  expect outline(atlas, "West", :tolerance(5)).size == 5
-  map = atlas.outlines(atlas.names(), :budget(10))
-  expect atlas.outer_edge(["West", "East"], map.detail).rings[0].points.size == 6
-}
-
 type Shape = walk | noise | zigzag | comb | arch
 
 // Returns strips on top of each other, each 2 to 4 high, that all follow one line of 600 points.

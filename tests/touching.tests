@@ -68,7 +68,7 @@ test "a hole stays clockwise when another district repeats one of the group's" {
   expect_whole_lake(atlas, ["north", "capital", "east"])
 }
 
-test "and when another is two of the group's put together" {
+test "a hole stays clockwise when another district is two of the group's put together" {
   south = district("south", [0, 0, 100, 0, 200, 0, 200, 50, 150, 50, 100, 90, 50, 50, 0, 50])
   atlas = atlas_of(in_any_order(counties_and_capital() + [south]))
   expect_whole_lake(atlas, ["north", "south"])
