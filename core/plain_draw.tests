@@ -237,7 +237,7 @@ pub fn pieces_of_plane(network: Network) -> List<List<Side>> {
 
 fn reverse_of(side: Side) -> Side { Side { ..side, is_reversed: not side.is_reversed } }
 
-fn heading_of(network: Network, side: Side) -> (Point, F64) {
+fn heading_of(network: Network, side: Side) -> (Point, i128) {
   border = network.borders[side.border]
   (a, b) = if side.is_reversed {
     (border[border.size - 1], border[border.size - 2])
@@ -245,7 +245,15 @@ fn heading_of(network: Network, side: Side) -> (Point, F64) {
     (border[0], border[1])
   }
 
-  (a, F64(Int(b.y) - a.y).atan2(F64(Int(b.x) - a.x)))
+  (a, angle_of(i128(b.x) - a.x, i128(b.y) - a.y))
+}
+
+// Returns a number that grows as a direction turns counterclockwise from straight down. Any two
+// directions have slopes that differ within 66 bits, so it tells them apart where a float can't.
+fn angle_of(dx: i128, dy: i128) -> i128 {
+  quarter_turn = i128(1) << 70
+  rise = dy * quarter_turn / (dx.abs() + dy.abs())
+  if dx >= 0 { rise } else { 2 * quarter_turn - rise }
 }
 
 // Returns a detail for each drawing of these sides that leaves something out.

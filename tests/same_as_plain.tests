@@ -232,6 +232,14 @@ test "any coordinates are packed and drawn as in the plain versions" (
   expect_same(onemap.add_missing_points([district]), seed)
 }
 
+// Two edges leave (6, 0x7fff_ffff) at angles that a float can't tell apart.
+test "a face between edges that are all but parallel is packed and drawn as in the plain versions" {
+  corners = samples.path([-0x8000_0000, 5, 0x7fff_ffff, 7, 6, 0x7fff_ffff])
+  starts = [samples.path([7, 0]), samples.path([7, -1, 0, 1])]
+  rings = starts.map(points => Ring { points: points + corners })
+  expect_same([District { name: "A", rings }], 0)
+}
+
 // Short steps on a small grid make many ties, repeats, crossings and edges that are in line.
 test "random walks are packed and drawn as in the plain versions" (seed: u16) {
   var rng = random.new(seed)
