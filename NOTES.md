@@ -26,28 +26,24 @@ These are the ones that neither SPEC.md nor README.md gives.
 ### Points
 - A junction is a point where outlines meet, part or turn back. A ring that meets no other gets a stand-in at its leftmost point. Outlines only meet at a point that both have, so a corner that rests on the middle of another ring's edge is no junction.
 - A map in which no ring or gap would go flat or turn over is ranked by distances alone. Where districts overlap, rings cross, a spike runs along a border, or two districts touch themselves at one point, each piece that the borders cut the plane into counts as something that would turn over. So does each piece of two districts that are cut up by their own holes, if those touch at the same points.
-- Repeated points, a closing point among them, only come back at full detail, or with a budget that covers every ring that stays and didn't have to be fitted. At other details a ring keeps its direction, but starts at its first junction.
+- Repeated points, a closing point among them, only come back when `outlines` gives rings as they were packed. Otherwise a ring keeps its direction, but starts at its first junction.
 - A tolerance of 0 leaves out the points that are exactly in line.
 - A budget stops at the first point that doesn't fit, so it may leave a point or so unspent. Among equally important points, those of the districts that were packed first come first.
-- On a long, thin border that curves smoothly, a point that was kept for rule 9 may stay until a tolerance that's up to 1.42 times what it needs.
-- Distances are worked out in floating point, so on a map billions of units wide, a tolerance can be exceeded by about a hundred-thousandth of a unit.
-- On a border whose tree is more than 128 deep, such as a spiral, the deeper splits are taken from the middle half of their stretch. Tolerances still hold, but a few more points may be drawn.
 
 ### Answers
 - `outlines` returns a district once for each time that it's named, and each time counts toward the budget, the fitting and `left_out`. `outer_edge` counts it once, and goes by the edge's own rings. So an enclave and its hole that are both in the group don't count in its `left_out`, and an edge can be fitted at another size than the outlines.
+- A budget that covers every ring that stays, and didn't have to be fitted, gives them as they were packed. With no speck size, its detail is `:full`, which gives every point of any other district too.
+- Asking to fit does nothing with any detail but a budget.
 - `outer_edge` removes a border that has the group on both sides. A gap in the group that touches the outside at a corner isn't a hole, but part of an outer ring that passes that corner twice.
-- `outer_edge` doesn't merge districts that overlap, and doesn't say which outer ring a hole is in.
-- `pack` refuses a ring with fewer than three points apart from repeats, two districts with one name, and a map of 2^32 points or more. It accepts districts that overlap, and rings that cross themselves.
 
 ### Specks
+- An answer with a speck size has a `:reached` detail, even for a tolerance. A detail that carries no size takes the request's, unless it's `:full`.
+- Bounds and windows go by the whole original, specks and all.
 - A district's largest ring goes by the exact area without its sign, and the first wins a tie. A district of nothing but holes keeps its largest hole.
 - Where rings cross, one is inside another if its bounds are within the other's, and the other winds around the start of its first edge.
-- A whole islet that two districts both list stays, though it has no junction.
-- A detail that carries no speck size takes the request's, unless it's `:full`.
-- A file from before specks refuses a size even if the map has no small rings, and refuses to be fitted even if no size would be enough.
-- Finding the specks may make packing take half as long again, even with 100,000 islets. On one core, up to 1.8 times as long is accepted.
 
 ### Reads and damaged files
+- A `Source` can set its own `page_size`, which applies unless the call to `open` gives one.
 - A file that's read in pages takes several rounds of reads for a full-detail request of more than about half a million points, and its last needed byte is read once more, to see that it's there.
 - A file that's cut short after its index still opens. A call fails with `truncated` if it needs the missing part, or if its source returns fewer bytes than it was asked for. Any extra bytes are ignored, and a source's own failure is passed on as it is.
 - A file with a border that no ring follows is `damaged`.
