@@ -169,7 +169,11 @@ pub fn outer_edge<S: Source + Owned>(
   goal = settling.settle(file.index, :edge(whole), detail, speck_size, fit)
   ring_count = whole.holes.size
   edge = whole.without_specks(file.index, goal.speck_size())
-  draw_edge(file, edge, goal).answer(detail, ring_count - edge.holes.size)
+  drawn = draw_edge(file, edge, goal)
+
+  // The answer's detail stands for the cutoff that it was drawn at.
+  prove cutoff_of(settling.detail_of(drawn.cutoff, detail)) == drawn.cutoff
+  drawn.answer(detail, ring_count - edge.holes.size)
 }
 
 // What was drawn, and at which cutoff. `fetched` is as in `Answer`.
