@@ -97,6 +97,7 @@ inline fn find_codes(
 
   var number = start, all_bits = u32(0)
   while bends.get(number) is some(bend) and bend.rank >= least_rank {
+    // The bends so far have their codes, and `all_bits` covers them.
     invariant has_codes(codes, border, bends, start, number, all_bits)
 
     offset = offset_of(border[bend.at], border[bend.start], border[bend.end])

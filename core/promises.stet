@@ -43,6 +43,7 @@ pub proof fn junctions_are_kept(
   claim ring_of(contents, trees, cutoff, sides)
     .has(if sides[i].is_reversed { border.end } else { border.start })
 
+  // The ring has this side's line, which starts with that junction.
   neighbors_agree(contents, trees, cutoff, sides[..i], sides[i], sides[i + 1..])
 }
 

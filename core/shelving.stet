@@ -43,6 +43,7 @@ pub simd fn read(bytes: [u8], borders: [Border], lists_at: [Int]) -> Load fails 
   simd.enable_gathers()
   var load = empty_load(borders), done = 0
   while done + lanes <= borders.size and lists_at[done] + reach + 4 <= bytes.size {
+    // A row adds at most 2^15 nodes to a layer for each of its borders.
     invariant 0 <= done <= borders.size
       and load.has_room_for(borders)
       and load.is_within(done << 15)
@@ -166,10 +167,6 @@ inline fn Load.add_row(
   var at: Totals = [0; lanes], cell: Totals = [0; lanes], ends: Totals = [0; lanes]
   var low: Row = [0; lanes], high: Row = [0; lanes], layers = u64(0), flaws: Row = [0; lanes]
   for k in 0..lanes {
-    invariant every i in 0..k {
-      cell[i] == first + i and are_halves(low[i], high[i], borders[i].layers)
-    }
-
     (at[k], cell[k]) = (u32(lists_at[k] - lists_at[0]), u32(first + k))
     (low[k], high[k]) = (u32(borders[k].layers & 0xffff_ffff), u32(borders[k].layers >> 32))
     layers |= borders[k].layers

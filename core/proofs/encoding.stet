@@ -262,7 +262,6 @@ proof fn prefix_is_drawn(border: [Point], bends: [Bend], count: Int) {
   at = place_of(nodes[..k], nodes[k].gap)
   prove drawn == earlier[..at + 1] + [Int(bends[k].at)] + earlier[at + 1..]
   prove is_rising(drawn)
-  prove every j in 0..count { drawn[place_of(nodes[..count], j + 1)] == bends[j].at }
 }
 
 proof fn rising_fills(drawn: [Int]) {

@@ -39,7 +39,3 @@ spec fn Load.keeps_shape(self, before: Load) -> Bool {
     and @shelf.stride == before.shelf.stride
     and @shelf.inner_points.size == before.shelf.inner_points.size
 }
-
-spec fn are_halves(low: u32, high: u32, word: u64) -> Bool {
-  low == word & 0xffff_ffff and high == word >> 32
-}
