@@ -89,7 +89,7 @@ pub fn Chain.remove(edit self, at: u32, rank: Rank) {
 
 // How much `shapes.swept_area` grows when the point `at` is taken from between the other two.
 pub inline fn change_of(points: [Point], before: u32, at: u32, after: u32) -> i128 {
-  -shapes.cross(points[before], points[at], points[after])
+  shapes.cross(points[before], points[after], points[at])
 }
 
 // How a border's swept area changes as points go: in all, and at its lowest and highest on the way.
